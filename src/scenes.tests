@@ -1,0 +1,20 @@
+// Steps for the tests that run the real server on a simulated network, disk and clock. That clock
+// starts on Monday 2027-03-01, just after 09:00 UTC.
+import server/scenarios { Reply, TestClient, anonymous, as_user }
+import ./main
+
+pub fn with_server(scene: fn()) {
+  scenarios.run(main.main, settings: ["ADMIN_NAME=admin", "ADMIN_PASSWORD=admin password"], scene)
+}
+
+pub fn log_in(name: Str) -> TestClient {
+  as_user(name)
+    .with_login(anonymous().post("/login", "name={name}&password={name}+password", :form))
+}
+
+// A refusal's status and code, as in "409 taken".
+pub fn refusal(reply: Reply) -> Text { "{reply.status()} {reply.text_at("error")}" }
+
+pub fn add_region(supervisor: TestClient, name: Str, time_zone: Str = "UTC") {
+  expect supervisor.put("/regions/{name}", "\{\"time_zone\":\"{time_zone}\"}").status() == 200
+}

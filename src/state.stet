@@ -1,0 +1,31 @@
+// The stored data, and the rules that every change to it has to follow.
+import server/saved_state { Tx }
+import server/store
+
+// Accounts' roles. A higher one includes the lower ones.
+pub const supervisor_role = 1
+pub const admin_role = 2
+
+// Every date and time of day in a region is on the clocks of its time zone.
+pub data Region { time_zone: Text }
+
+pub type State {
+  pub regions: store.Table<Text, Region> = store.Table(),  // by name
+}
+
+pub State is store.Tables
+
+pub const database = saved_state.Database<State>.new()
+
+pub State is saved_state.Stored {
+  keeps_members = true
+
+  fn rules(before: State, after: State, edit tx: Tx) {
+    // A new table won't compile until it's listed here.
+    State { regions } = after
+
+    is_supervisor = tx.role >= supervisor_role
+    same_design = regions.all_changes(before.regions, (_, _, _) => false)
+    tx.guard_rule("only a supervisor changes the survey's design", is_supervisor or same_design)
+  }
+}
