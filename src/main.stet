@@ -11,10 +11,12 @@ import server/members
 import server/saved_state
 import ./accounts
 import ./regions
+import ./staff
 import ./state { admin_role, database, supervisor_role }
 
 fn add_routes(edit router: http.Router<Text>) {
   accounts.add_routes(edit router)
+  staff.add_routes(edit router)
   regions.add_routes(edit router)
   router.health("/healthz", () => true)
 }

@@ -1,5 +1,6 @@
 // Steps for the tests that run the real server on a simulated network, disk and clock. That clock
 // starts on Monday 2027-03-01, just after 09:00 UTC.
+import json
 import server/scenarios { Reply, TestClient, anonymous, as_user }
 import ./main
 
@@ -17,4 +18,19 @@ pub fn refusal(reply: Reply) -> Text { "{reply.status()} {reply.text_at("error")
 
 pub fn add_region(supervisor: TestClient, name: Str, time_zone: Str = "UTC") {
   expect supervisor.put("/regions/{name}", "\{\"time_zone\":\"{time_zone}\"}").status() == 200
+}
+
+// Someone who has an account, and is signed in.
+pub data Person { id: Text, client: TestClient }
+
+pub fn add_supervisor(admin: TestClient, name: Str) -> Person {
+  body = json.object().put("name", name).put("password", "{name} password")
+  id = admin.post("/supervisors", body.finish()).text_at("id")
+  Person { id, client: log_in(name) }
+}
+
+pub fn add_interviewer(supervisor: TestClient, name: Str, region: Str = "north") -> Person {
+  body = json.object().put("name", name).put("password", "{name} password").put("region", region)
+  id = supervisor.post("/interviewers", body.finish()).text_at("id")
+  Person { id, client: log_in(name) }
 }

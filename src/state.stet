@@ -9,8 +9,12 @@ pub const admin_role = 2
 // Every date and time of day in a region is on the clocks of its time zone.
 pub data Region { time_zone: Text }
 
+// Someone who visits the households of one region. An account that has left has no such row.
+pub data Interviewer { region: Text }
+
 pub type State {
-  pub regions: store.Table<Text, Region> = store.Table(),  // by name
+  pub regions: store.Table<Text, Region> = store.Table(),            // by name
+  pub interviewers: store.Table<Text, Interviewer> = store.Table(),  // by account id
 }
 
 pub State is store.Tables
@@ -22,10 +26,11 @@ pub State is saved_state.Stored {
 
   fn rules(before: State, after: State, edit tx: Tx) {
     // A new table won't compile until it's listed here.
-    State { regions } = after
+    State { regions, interviewers } = after
 
     is_supervisor = tx.role >= supervisor_role
     same_design = regions.all_changes(before.regions, (_, _, _) => false)
+      and interviewers.all_changes(before.interviewers, (_, _, _) => false)
     tx.guard_rule("only a supervisor changes the survey's design", is_supervisor or same_design)
   }
 }
