@@ -10,6 +10,7 @@ import server/http
 import server/members
 import server/saved_state
 import ./accounts
+import ./seasons
 import ./regions
 import ./staff
 import ./state { admin_role, database, supervisor_role }
@@ -18,6 +19,7 @@ fn add_routes(edit router: http.Router<Text>) {
   accounts.add_routes(edit router)
   staff.add_routes(edit router)
   regions.add_routes(edit router)
+  seasons.add_routes(edit router)
   router.health("/healthz", () => true)
 }
 
@@ -32,7 +34,7 @@ pub fn main() {
   http_config = http.Config {
     max_body: 65_536,
     staff_role: supervisor_role,
-    logged_params: ["id", "region"],
+    logged_params: ["id", "region", "season"],
   }
 
   // Check the settings first, since opening the data may upgrade it, and that can't be undone.

@@ -2,6 +2,7 @@
 // starts on Monday 2027-03-01, just after 09:00 UTC.
 import json
 import server/scenarios { Reply, TestClient, anonymous, as_user }
+import ./calendar { Weekday }
 import ./main
 
 pub fn with_server(scene: fn()) {
@@ -33,4 +34,21 @@ pub fn add_interviewer(supervisor: TestClient, name: Str, region: Str = "north")
   body = json.object().put("name", name).put("password", "{name} password").put("region", region)
   id = supervisor.post("/interviewers", body.finish()).text_at("id")
   Person { id, client: log_in(name) }
+}
+
+pub fn add_season(supervisor: TestClient, name: Str, first: Str, last: Str) -> Reply {
+  body = json.object().put("name", name).put("first", first).put("last", last)
+  supervisor.post("/seasons", body.finish())
+}
+
+// The counts begin with Monday's.
+pub fn set_targets(
+  supervisor: TestClient,
+  counts: [Int; 7],
+  season: Str = "spring",
+  region: Str = "north",
+) -> Reply {
+  var body = json.object()
+  for at, weekday in Weekday.all { body = body.put(weekday.name, counts[at]) }
+  supervisor.put("/regions/{region}/targets/{season}", body.finish())
 }

@@ -1,0 +1,41 @@
+// The seasons and weekdays over which the survey is spread.
+import json { Json }
+import time { Date, days_between }
+import ./names { Name }
+
+pub type Weekday is Json = monday | tuesday | wednesday | thursday | friday | saturday | sunday
+
+// A season includes its first and last dates.
+pub data Season is Json { name: Name, first: Date, last: Date }
+  where 6 <= days_between(first, last) <= 365, "a season lasts from 7 to 366 days"
+
+pub fn Season.has(self, date: Date) -> Bool {
+  days_between(@first, date) >= 0 and days_between(date, @last) >= 0
+}
+
+pub fn Season.overlaps(self, other: Season) -> Bool { @has(other.first) or other.has(@first) }
+
+pub type Target = Int where 0 <= it <= 1_000_000
+
+// How many diaries one region wants from one season, on each day of the week.
+pub data Targets is Json {
+  monday: Target,
+  tuesday: Target,
+  wednesday: Target,
+  thursday: Target,
+  friday: Target,
+  saturday: Target,
+  sunday: Target,
+}
+
+pub fn Targets.on(self, weekday: Weekday) -> Target {
+  match weekday {
+    :monday => @monday
+    :tuesday => @tuesday
+    :wednesday => @wednesday
+    :thursday => @thursday
+    :friday => @friday
+    :saturday => @saturday
+    :sunday => @sunday
+  }
+}

@@ -1,0 +1,45 @@
+import server/scenarios
+import ./scenes { add_region, add_season, log_in, refusal, set_targets, with_server }
+
+with scenarios
+
+test "seasons are listed in order, and no date is in two" {
+  with_server(() => {
+    admin = log_in("admin")
+    expect add_season(admin, "spring", "2027-03-01", "2027-05-31").status() == 201
+    expect refusal(add_season(admin, "spring", "2028-03-01", "2028-05-31")) == "409 taken"
+    expect refusal(add_season(admin, "summer", "2027-05-31", "2027-08-31")) == "409 overlap"
+    expect refusal(add_season(admin, "winter", "2026-12-01", "2027-03-01")) == "409 overlap"
+    expect refusal(add_season(admin, "year", "2027-01-01", "2027-12-31")) == "409 overlap"
+    expect add_season(admin, "winter", "2026-12-01", "2027-02-28").status() == 201
+    expect admin.get("/seasons").text_at("seasons.0.name") == "winter"
+
+    expect admin.delete("/seasons/winter").status() == 204
+    expect admin.delete("/seasons/winter").status() == 404
+    expect admin.get("/seasons").int_at("seasons.size") == 1
+  })
+}
+
+test "a season has every weekday, and lasts at most a year" {
+  with_server(() => {
+    admin = log_in("admin")
+    expect add_season(admin, "backward", "2027-05-31", "2027-03-01").status() == 400
+    expect add_season(admin, "short", "2027-03-01", "2027-03-06").status() == 400
+    expect add_season(admin, "long", "2028-01-01", "2029-01-01").status() == 400
+    expect add_season(admin, "week", "2027-03-01", "2027-03-07").status() == 201
+    expect add_season(admin, "year", "2028-01-01", "2028-12-31").status() == 201
+  })
+}
+
+test "targets need a region, a season and a count for every weekday" {
+  with_server(() => {
+    admin = log_in("admin")
+    add_region(admin, "north")
+    _ = add_season(admin, "spring", "2027-03-01", "2027-05-31")
+    expect set_targets(admin, [1, 2, 3, 4, 5, 6, 0]).int_at("saturday") == 6
+    expect set_targets(admin, [1, 2, 3, 4, 5, 6, -1]).status() == 400
+    expect admin.put("/regions/north/targets/spring", `{"monday":1}`).status() == 400
+    expect set_targets(admin, [1; 7], season: "summer").status() == 404
+    expect set_targets(admin, [1; 7], region: "south").status() == 404
+  })
+}
