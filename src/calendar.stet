@@ -1,7 +1,7 @@
 // The seasons and weekdays over which the survey is spread.
 import json { Json }
 import time { Date, days_between }
-import ./names { Name }
+import ./inputs { Name }
 
 pub type Weekday is Json = monday | tuesday | wednesday | thursday | friday | saturday | sunday
 

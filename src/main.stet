@@ -10,6 +10,7 @@ import server/http
 import server/members
 import server/saved_state
 import ./accounts
+import ./slots
 import ./seasons
 import ./regions
 import ./staff
@@ -20,6 +21,7 @@ fn add_routes(edit router: http.Router<Text>) {
   staff.add_routes(edit router)
   regions.add_routes(edit router)
   seasons.add_routes(edit router)
+  slots.add_routes(edit router)
   router.health("/healthz", () => true)
 }
 

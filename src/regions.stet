@@ -4,7 +4,7 @@ import json { Json }
 import tzdata
 import server/http { Request, Response, SignedIn, Staff }
 import server/verbs { Verbs }
-import ./names { Name }
+import ./inputs { Name }
 import ./state { database, Region }
 
 pub fn add_routes(edit router: http.Router<Text>) {

@@ -4,13 +4,17 @@ import json { Json }
 import server/http { Created, Reply, Request, Response, SignedIn, Staff }
 import server/verbs { Verbs }
 import ./calendar { Season, Targets }
-import ./names { Name }
+import ./inputs { Name }
 import ./state { database }
 
 pub fn add_routes(edit router: http.Router<Text>) {
   router.read("GET /seasons", list)
+
+  // allow(mass-assignment): a supervisor sets every field of a season.
   router.write("POST /seasons", create)
   router.write("DELETE /seasons/:season", delete)
+
+  // allow(mass-assignment): a supervisor sets every weekday's target.
   router.write("PUT /regions/:region/targets/:season", put_targets)
 }
 

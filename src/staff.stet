@@ -5,7 +5,7 @@ import json { Json }
 import server/http { Created, Reply, Request, Response, Staff }
 import server/members
 import server/verbs { Verbs }
-import ./names { Name }
+import ./inputs { Name }
 import ./state { admin_role, database, Interviewer, State, supervisor_role }
 
 pub fn add_routes(edit router: http.Router<Text>) {

@@ -1,4 +1,7 @@
 // The stored data, and the rules that every change to it has to follow.
+import time { Date, TimeOfDay }
+import tzdata
+import zone { LocalTime }
 import server/saved_state { Tx }
 import server/store
 import ./calendar { Season, Targets }
@@ -13,11 +16,18 @@ pub data Region { time_zone: Text }
 // Someone who visits the households of one region. An account that has left has no such row.
 pub data Interviewer { region: Text }
 
+// An interviewer's id, a date and a starting time.
+pub type SlotKey = (Text, Date, TimeOfDay)
+
+// A time for one interview. It's free until it has the id of a household.
+pub data Slot { region: Text, ends: TimeOfDay, household: Text? = none }
+
 pub type State {
   pub regions: store.Table<Text, Region> = store.Table(),            // by name
   pub interviewers: store.Table<Text, Interviewer> = store.Table(),  // by account id
   pub seasons: store.Table<Text, Season> = store.Table(),            // by name
   pub targets: store.Table<(Text, Text), Targets> = store.Table(),   // by season and region
+  pub slots: store.Table<SlotKey, Slot> = store.Table(),
 }
 
 pub State is store.Tables
@@ -28,12 +38,26 @@ pub fn State.seasons_in_order(self) -> List<Season> {
   @seasons.all().values().sorted_by(season => season.first)
 }
 
+// What the clocks of a region show. Regions are never removed.
+pub fn State.local_time(self, region: Str, now: Moment) -> LocalTime {
+  name = @regions.get(region)?.time_zone else panic("a stored row names a missing region")
+  (tzdata.load(name) else panic("a region's time zone was checked")).to_local(now)
+}
+
+// Slots are stored in order and apart, so only the two next to this key could overlap it.
+pub fn State.overlaps_another_slot(self, key: SlotKey, ends: TimeOfDay) -> Bool {
+  (interviewer, date, starts) = key
+  earlier = @slots.all().under((interviewer, date)).before(key).reversed().limit(1).values()
+  later = @slots.all().under((interviewer, date)).after(key).limit(1).keys()
+  earlier.any(slot => slot.ends > starts) or later.any(next => next.2 < ends)
+}
+
 pub State is saved_state.Stored {
   keeps_members = true
 
   fn rules(before: State, after: State, edit tx: Tx) {
     // A new table won't compile until it's listed here.
-    State { regions, interviewers, seasons, targets } = after
+    State { regions, interviewers, seasons, targets, slots } = after
 
     is_supervisor = tx.role >= supervisor_role
     same_design = regions.all_changes(before.regions, (_, _, _) => false)
@@ -48,5 +72,12 @@ pub State is saved_state.Stored {
     })
 
     tx.guard_rule("no date is in two seasons", seasons_apart)
+
+    slots_apart = slots.all_changes(before.slots, (key, _, saved) => {
+      slot = saved else return true
+      not after.overlaps_another_slot(key, slot.ends)
+    })
+
+    tx.guard_rule("an interviewer's slots don't overlap", slots_apart)
   }
 }

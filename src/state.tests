@@ -1,8 +1,8 @@
 // These tests break each rule in `State.rules` on purpose. The routes never do, so nothing else
 // would notice if a rule were weakened or removed.
-import time { Date }
-
 fn march(day: Int) -> Date { Date.of(2027, 3, day) else panic("March has no such day") }
+
+fn at(hour: Int) -> TimeOfDay { TimeOfDay.of(hour, 0, 0) else panic("there's no such hour") }
 
 fn spring() -> Season { Season { name: "spring", first: march(1), last: march(28) } }
 
@@ -16,6 +16,10 @@ fn survey() -> State {
   state.interviewers.put("ian", Interviewer { region: "north" })
   state.seasons.put("spring", spring())
   state.targets.put(("spring", "north"), one_of_each())
+  for day in 1..=31 {
+    state.slots.put(("ian", march(day), at(10)), Slot { region: "north", ends: at(12) })
+  }
+
   state
 }
 
@@ -42,4 +46,11 @@ test "only a supervisor changes the survey's design" {
 test "no date is in two seasons" {
   late = Season { name: "late", first: march(25), last: march(31) }
   expect broken_by("sue", state => state.seasons.put("late", late)) == "no date is in two seasons"
+}
+
+test "an interviewer's slots don't overlap" {
+  slot = Slot { region: "north", ends: at(13) }
+  expect broken_by("ian", state => state.slots.put(("ian", march(2), at(12)), slot)) == ""
+  expect broken_by("ian", state => state.slots.put(("ian", march(2), at(each(9, 11))), slot))
+    == "an interviewer's slots don't overlap"
 }

@@ -1,0 +1,82 @@
+// The routes for slots: the times at which an interviewer can visit a household.
+import error
+import json { Json }
+import time { Date, TimeOfDay, days_between }
+import server/http { Request, Response, SignedIn }
+import server/verbs { Verbs }
+import ./access
+import ./inputs { PageSize }
+import ./state { database, Slot }
+
+pub fn add_routes(edit router: http.Router<Text>) {
+  router.read("GET /interviewers/:id/slots", list)
+  router.write("POST /interviewers/:id/slots", offer)
+  router.write("DELETE /interviewers/:id/slots/:date/:starts", withdraw)
+}
+
+// These bound the work of one search for dates, and of one interviewer's leaving.
+const max_days_ahead = 730
+const max_upcoming_slots = 3_000
+
+data SlotView is Json { date: Date, starts: TimeOfDay, ends: TimeOfDay, household: Text? }
+data SlotPage is Json { slots: List<SlotView>, next: Text? }
+data Wanted is http.Query { since: Date?, from: Text = "", limit: PageSize = 50 }
+
+fn list(caller: SignedIn<Text>, request: Request, id: Str, wanted: Wanted) -> SlotPage {
+  now = Clock.now()
+  database.read(request, state => {
+    interviewer = access.interviewer(state, access.viewer_for(caller), id)
+    since = wanted.since else state.local_time(interviewer.region, now).date
+    rows = state.slots.all().under(id).from((id, since))
+    page = rows.page(wanted.from, wanted.limit, ((_, date, starts), slot) => {
+      SlotView { date, starts, ends: slot.ends, household: slot.household }
+    })
+
+    SlotPage { slots: page.items, next: page.next }
+  })
+}
+
+data NewSlot is Json { date: Date, starts: TimeOfDay, ends: TimeOfDay }
+  where starts < ends, "a slot has to end after it starts, on the same date"
+
+data Offer is Json { slots: List<NewSlot> }
+
+fn offer(caller: SignedIn<Text>, request: Request, id: Str, input: Offer) -> Response {
+  database.write(request, caller, (state, tx) => {
+    region = access.interviewer(state, access.writer_for(tx), id).region
+    today = state.local_time(region, tx.now).date
+    for NewSlot { date, starts, ends } in input.slots {
+      if not (0 <= days_between(today, date) <= max_days_ahead) {
+        fail error.bad_request("a slot has to be from today to {max_days_ahead} days ahead")
+      }
+
+      key = (Text(id), date, starts)
+      if state.slots.has(key) or state.overlaps_another_slot(key, ends) {
+        fail error.conflict("an interviewer's slots can't overlap", code: "overlap")
+      }
+
+      state.slots.insert(key, Slot { region, ends })
+    }
+
+    if state.slots.all().under(id).from((id, today)).count() > max_upcoming_slots {
+      fail error.conflict("at most {max_upcoming_slots} slots can be upcoming", code: "too_many")
+    }
+
+    http.empty(204)
+  })
+}
+
+fn withdraw(
+  caller: SignedIn<Text>,
+  request: Request,
+  id: Str,
+  date: Date,
+  starts: TimeOfDay,
+) -> Response {
+  database.write(request, caller, (state, tx) => {
+    _ = access.interviewer(state, access.writer_for(tx), id)
+    _ = error.found(state.slots.get((id, date, starts)))
+    state.slots.remove((id, date, starts))
+    http.empty(204)
+  })
+}

@@ -1,0 +1,69 @@
+import server/scenarios { wait }
+import ./scenes { Person, add_interviewer, add_region, log_in, refusal, with_server }
+
+with scenarios
+
+fn offer_one(interviewer: Person, date: Str, starts: Str, ends: Str) -> scenarios.Reply {
+  slot = json.object().put("date", date).put("starts", starts).put("ends", ends).finish()
+  interviewer.client.post("/interviewers/{interviewer.id}/slots", "\{\"slots\":[{slot}]}")
+}
+
+test "an interviewer's slots may touch, but not overlap" {
+  with_server(() => {
+    admin = log_in("admin")
+    add_region(admin, "north")
+    (ian, ivy) = (add_interviewer(admin, "ian"), add_interviewer(admin, "ivy"))
+    expect offer_one(ian, "2027-03-02", "10:00", "11:00").status() == 204
+    for (starts, ends) in [
+      ("10:00", "11:00"),
+      ("09:00", "10:01"),
+      ("10:59", "12:00"),
+      ("09:00", "12:00"),
+    ] {
+      expect refusal(offer_one(ian, "2027-03-02", starts, ends)) == "409 overlap"
+    }
+
+    expect offer_one(ian, "2027-03-02", "09:00", "10:00").status() == 204
+    expect offer_one(ian, "2027-03-02", "11:00", "12:00").status() == 204
+    expect offer_one(ian, "2027-03-03", "10:30", "11:30").status() == 204
+    expect offer_one(ivy, "2027-03-02", "10:00", "11:00").status() == 204
+    expect offer_one(ivy, "2027-03-02", "13:00", "13:00").status() == 400
+
+    slots = "/interviewers/{ian.id}/slots"
+    expect ian.client.delete("{slots}/2027-03-02/09:00").status() == 204
+    expect ian.client.delete("{slots}/2027-03-02/09:00").status() == 404
+    first = ian.client.get("{slots}?limit=2")
+    expect first.json_at("slots.0") == `{"date":"2027-03-02","starts":"10:00:00","ends":"11:00:00"}`
+    expect ian.client.get("{slots}?from={first.text_at("next")}").int_at("slots.size") == 1
+  })
+}
+
+test "today is the region's today" {
+  with_server(() => {
+    admin = log_in("admin")
+    add_region(admin, "north", "Pacific/Auckland")
+    ian = add_interviewer(admin, "ian")
+    expect offer_one(ian, "2027-03-01", "23:00", "23:30").status() == 204
+
+    wait(3h)  // It's noon in UTC, and past midnight in Auckland.
+    expect offer_one(ian, "2027-03-01", "23:30", "23:45").status() == 400
+    expect offer_one(ian, "2029-03-01", "10:00", "11:00").status() == 204
+    expect offer_one(ian, "2029-03-02", "10:00", "11:00").status() == 400
+    expect admin.get("/interviewers/{ian.id}/slots").int_at("slots.size") == 1
+    expect admin.get("/interviewers/{ian.id}/slots?since=2027-03-01").int_at("slots.size") == 2
+  })
+}
+
+test "an interviewer can't see or edit another's slots" {
+  with_server(() => {
+    admin = log_in("admin")
+    add_region(admin, "north")
+    (ian, ivy) = (add_interviewer(admin, "ian"), add_interviewer(admin, "ivy"))
+    expect offer_one(Person { ..ian, client: admin }, "2027-03-02", "10:00", "11:00").status()
+      == 204
+    expect offer_one(Person { ..ian, client: ivy.client }, "2027-03-03", "10:00", "11:00").status()
+      == 404
+    expect ivy.client.get("/interviewers/{ian.id}/slots").status() == 404
+    expect ivy.client.delete("/interviewers/{ian.id}/slots/2027-03-02/10:00").status() == 404
+  })
+}
