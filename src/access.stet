@@ -1,8 +1,9 @@
 // Who may see and do what. Supervisors may use everything, and an interviewer only their own work.
 import error
 import server/http
+import server/private_rows { Reader }
 import server/saved_state { Tx }
-import ./state { Interviewer, State, supervisor_role }
+import ./state { Contact, Household, Interviewer, State, supervisor_role }
 
 // Who is asking. The fields are private, so that a handler can't ask as someone else.
 pub check Viewer { id: Text, is_supervisor: Bool }
@@ -26,4 +27,24 @@ pub fn interviewer(state: State, viewer: Viewer, id: Str) -> Interviewer {
 
   if not viewer.is_supervisor and viewer.id != id { fail error.not_found() }
   error.found(state.interviewers.get(id))
+}
+
+// A household that the viewer may not see gets 404, as if it didn't exist.
+pub fn household(state: State, viewer: Viewer, id: Str) -> Household {
+  if not viewer.is_supervisor { fail error.not_found() }
+  error.found(state.households.get(id))
+}
+
+// The only way to a household's private rows.
+pub fn reader_for(state: State, viewer: Viewer, id: Str) -> Reader {
+  claim if succeeds { result.owner == id and viewer.is_supervisor }
+
+  _ = household(state, viewer, id)
+  private_rows.read_as(id)
+}
+
+pub fn contact(state: State, viewer: Viewer, id: Str) -> Contact {
+  reader = reader_for(state, viewer, id)
+  stored = state.contacts.get(id) else panic("a household is enrolled with its contact")
+  stored.read(reader) else panic("a contact belongs to its household")
 }

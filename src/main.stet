@@ -8,13 +8,20 @@ import server/auth
 import server/config
 import server/http
 import server/members
+import server/private_rows
 import server/saved_state
+import ./access
 import ./accounts
+import ./households
 import ./slots
 import ./seasons
 import ./regions
 import ./staff
 import ./state { admin_role, database, supervisor_role }
+
+// A household's address and members can only be read through access.stet, which checks who's
+// asking.
+claim never uses private_rows.read_as except [access.reader_for]
 
 fn add_routes(edit router: http.Router<Text>) {
   accounts.add_routes(edit router)
@@ -22,6 +29,7 @@ fn add_routes(edit router: http.Router<Text>) {
   regions.add_routes(edit router)
   seasons.add_routes(edit router)
   slots.add_routes(edit router)
+  households.add_routes(edit router)
   router.health("/healthz", () => true)
 }
 

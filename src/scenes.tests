@@ -52,3 +52,8 @@ pub fn set_targets(
   for at, weekday in Weekday.all { body = body.put(weekday.name, counts[at]) }
   supervisor.put("/regions/{region}/targets/{season}", body.finish())
 }
+
+pub fn add_household(supervisor: TestClient, id: Str, region: Str = "north") -> Reply {
+  body = json.object().put("id", id).put("region", region).put("address", "{id} Mill Lane")
+  supervisor.post("/households", body.put("members", ["Ada", "Ben"]).finish())
+}

@@ -2,6 +2,7 @@
 import time { Date, TimeOfDay }
 import tzdata
 import zone { LocalTime }
+import server/private_rows { Private }
 import server/saved_state { Tx }
 import server/store
 import ./calendar { Season, Targets }
@@ -22,12 +23,19 @@ pub type SlotKey = (Text, Date, TimeOfDay)
 // A time for one interview. It's free until it has the id of a household.
 pub data Slot { region: Text, ends: TimeOfDay, household: Text? = none }
 
+pub data Household { region: Text }
+
+// Who lives where. Its row's owner is the household's id.
+pub data Contact { address: Text, members: List<Text> }
+
 pub type State {
   pub regions: store.Table<Text, Region> = store.Table(),            // by name
   pub interviewers: store.Table<Text, Interviewer> = store.Table(),  // by account id
   pub seasons: store.Table<Text, Season> = store.Table(),            // by name
   pub targets: store.Table<(Text, Text), Targets> = store.Table(),   // by season and region
   pub slots: store.Table<SlotKey, Slot> = store.Table(),
+  pub households: store.Table<Text, Household> = store.Table(),       // by serial number
+  pub contacts: store.Table<Text, Private<Contact>> = store.Table(),  // by household
 }
 
 pub State is store.Tables
@@ -57,7 +65,7 @@ pub State is saved_state.Stored {
 
   fn rules(before: State, after: State, edit tx: Tx) {
     // A new table won't compile until it's listed here.
-    State { regions, interviewers, seasons, targets, slots } = after
+    State { regions, interviewers, seasons, targets, slots, households: _, contacts: _ } = after
 
     is_supervisor = tx.role >= supervisor_role
     same_design = regions.all_changes(before.regions, (_, _, _) => false)
