@@ -15,6 +15,9 @@ pub fn Season.has(self, date: Date) -> Bool {
 
 pub fn Season.overlaps(self, other: Season) -> Bool { @has(other.first) or other.has(@first) }
 
+// A date for a diary, with the season that it's in.
+pub data DiaryDay { season: Season, date: Date } where season.has(date)
+
 pub type Target = Int where 0 <= it <= 1_000_000
 
 // How many diaries one region wants from one season, on each day of the week.

@@ -6,6 +6,7 @@ import server/private_rows { Private }
 import server/saved_state { Tx }
 import server/store
 import ./calendar { Season, Targets }
+import ./diary { Diary, SlotKey }
 
 // Accounts' roles. A higher one includes the lower ones.
 pub const supervisor_role = 1
@@ -17,13 +18,18 @@ pub data Region { time_zone: Text }
 // Someone who visits the households of one region. An account that has left has no such row.
 pub data Interviewer { region: Text }
 
-// An interviewer's id, a date and a starting time.
-pub type SlotKey = (Text, Date, TimeOfDay)
-
 // A time for one interview. It's free until it has the id of a household.
 pub data Slot { region: Text, ends: TimeOfDay, household: Text? = none }
 
-pub data Household { region: Text }
+pub data SlotIndexes { free: store.Index<(Text, Date, TimeOfDay)> }  // by region and start
+
+pub SlotIndexes is store.Indexes<SlotKey, Slot> {
+  fn add_keys(edit self, key: SlotKey, slot: Slot) {
+    if slot.household is none { @free.add((slot.region, key.1, key.2)) }
+  }
+}
+
+pub data Household { region: Text, diary: Diary = :waiting }
 
 // Who lives where. Its row's owner is the household's id.
 pub data Contact { address: Text, members: List<Text> }
@@ -33,7 +39,7 @@ pub type State {
   pub interviewers: store.Table<Text, Interviewer> = store.Table(),  // by account id
   pub seasons: store.Table<Text, Season> = store.Table(),            // by name
   pub targets: store.Table<(Text, Text), Targets> = store.Table(),   // by season and region
-  pub slots: store.Table<SlotKey, Slot> = store.Table(),
+  pub slots: store.Table<SlotKey, Slot, store.InMemory, SlotIndexes> = store.Table(),
   pub households: store.Table<Text, Household> = store.Table(),       // by serial number
   pub contacts: store.Table<Text, Private<Contact>> = store.Table(),  // by household
 }
@@ -52,6 +58,8 @@ pub fn State.local_time(self, region: Str, now: Moment) -> LocalTime {
   (tzdata.load(name) else panic("a region's time zone was checked")).to_local(now)
 }
 
+fn State.holder(self, slot: SlotKey) -> Text? { @slots.get(slot)?.household }
+
 // Slots are stored in order and apart, so only the two next to this key could overlap it.
 pub fn State.overlaps_another_slot(self, key: SlotKey, ends: TimeOfDay) -> Bool {
   (interviewer, date, starts) = key
@@ -65,7 +73,7 @@ pub State is saved_state.Stored {
 
   fn rules(before: State, after: State, edit tx: Tx) {
     // A new table won't compile until it's listed here.
-    State { regions, interviewers, seasons, targets, slots, households: _, contacts: _ } = after
+    State { regions, interviewers, seasons, targets, slots, households, contacts: _ } = after
 
     is_supervisor = tx.role >= supervisor_role
     same_design = regions.all_changes(before.regions, (_, _, _) => false)
@@ -87,5 +95,21 @@ pub State is saved_state.Stored {
     })
 
     tx.guard_rule("an interviewer's slots don't overlap", slots_apart)
+
+    // A slot names only one household, so these two also keep it from being booked twice.
+    has_interviews = households.all_changes(before.households, (id, _, household) => {
+      booking = household?.diary.booking() else return true
+      after.holder(booking.introduction.slot()) == some(id)
+        and after.holder(booking.collection.slot()) == some(id)
+    })
+
+    tx.guard_rule("a date is confirmed only with both of its slots", has_interviews)
+
+    keeps_interviews = slots.all_changes(before.slots, (key, old_slot, new_slot) => {
+      id = old_slot?.household else return true
+      new_slot?.household == some(id) or not (households.get(id)?.diary.uses_slot(key) else false)
+    })
+
+    tx.guard_rule("a confirmed date keeps both of its slots", keeps_interviews)
   }
 }

@@ -1,25 +1,16 @@
 // These tests break each rule in `State.rules` on purpose. The routes never do, so nothing else
 // would notice if a rule were weakened or removed.
-fn march(day: Int) -> Date { Date.of(2027, 3, day) else panic("March has no such day") }
+import ./booking
+import ./samples { at, booking_with, march }
 
-fn at(hour: Int) -> TimeOfDay { TimeOfDay.of(hour, 0, 0) else panic("there's no such hour") }
-
-fn spring() -> Season { Season { name: "spring", first: march(1), last: march(28) } }
-
-fn one_of_each() -> Targets {
-  Targets { monday: 1, tuesday: 1, wednesday: 1, thursday: 1, friday: 1, saturday: 1, sunday: 1 }
-}
-
+// Both interviewers have a slot on every day, and Ian has h1's diary on Monday the 8th.
 fn survey() -> State {
-  var state = State {}
-  state.regions.put("north", Region { time_zone: "UTC" })
-  state.interviewers.put("ian", Interviewer { region: "north" })
-  state.seasons.put("spring", spring())
-  state.targets.put(("spring", "north"), one_of_each())
-  for day in 1..=31 {
-    state.slots.put(("ian", march(day), at(10)), Slot { region: "north", ends: at(12) })
+  var state = samples.survey()
+  for id in ["ian", "ivy"] {
+    samples.add_slots(edit state, id, List.filled_by(31, i => i + 1))
   }
 
+  booking.save(edit state, "h1", :booked(booking_with("ian", 8)))
   state
 }
 
@@ -53,4 +44,22 @@ test "an interviewer's slots don't overlap" {
   expect broken_by("ian", state => state.slots.put(("ian", march(2), at(12)), slot)) == ""
   expect broken_by("ian", state => state.slots.put(("ian", march(2), at(each(9, 11))), slot))
     == "an interviewer's slots don't overlap"
+}
+
+test "a date is confirmed only with both of its slots" {
+  // The slots around one are h1's, and those around the other haven't been taken.
+  day = each(8, 16)
+  household = Household { region: "north", diary: :booked(booking_with("ian", day)) }
+  expect broken_by("sue", state => state.households.put("h2", household))
+    == "a date is confirmed only with both of its slots"
+  expect broken_by("sue", state => booking.save(edit state, "h2", :booked(booking_with("ian", 16))))
+    == ""
+}
+
+test "a confirmed date keeps both of its slots" {
+  key = (Text("ian"), march(each(7, 9)), at(10))
+  rule = "a confirmed date keeps both of its slots"
+  expect broken_by("ian", state => state.slots.remove(key)) == rule
+  expect broken_by("ian", state => state.slots.put(key, Slot { region: "north", ends: at(12) }))
+    == rule
 }

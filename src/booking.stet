@@ -1,0 +1,76 @@
+// Finds interviews for a diary day, and keeps slots in step with the diaries that use them.
+import time { Date, days_between }
+import ./calendar { DiaryDay }
+import ./diary { Booking, Diary, Interview, Purpose, SlotKey, window }
+import ./state { Slot, State }
+
+// The first and last dates for an interview, if any of them are `earliest` or later.
+fn dates_for(purpose: Purpose, day: DiaryDay, earliest: Date) -> (Date, Date)? {
+  (start, end) = window(purpose)
+  first = try day.date.plus_days(max(start, days_between(day.date, earliest)))
+  last = try day.date.plus_days(end)
+  if first <= last { (first, last) } else { none }
+}
+
+fn interview_in(key: SlotKey, slot: Slot) -> Interview {
+  Interview { interviewer: key.0, date: key.1, starts: key.2, ends: slot.ends }
+}
+
+// Finds one interviewer for both interviews, with the earliest collection that's possible and then
+// the latest introduction. Neither is today, so that the household gets some notice.
+pub fn find(state: State, region: Str, day: DiaryDay, today: Date) -> Booking? {
+  tomorrow = try today.plus_days(1)
+  introduction_dates = try dates_for(:introduction, day, tomorrow)
+  (first, last) = try dates_for(:collection, day, tomorrow)
+
+  var tried = Set<Text>()
+  for row in state.slots.all_by(it => it.free).from((region, first)).through((region, last)) {
+    collection = interview_in(row.key(), row.value())
+    if tried.has(collection.interviewer) { continue }
+    if last_free(state, collection.interviewer, introduction_dates) is some(introduction) {
+      return Booking { day, introduction, collection }
+    }
+
+    tried.add(collection.interviewer)
+  }
+
+  none
+}
+
+fn last_free(state: State, interviewer: Str, dates: (Date, Date)) -> Interview? {
+  slots = state.slots.all().from((interviewer, dates.0)).through((interviewer, dates.1))
+  for row in slots.reversed() {
+    if row.value().household is none { return interview_in(row.key(), row.value()) }
+  }
+
+  none
+}
+
+// Every change to a diary is made here. It frees the old one's slots, and takes the new one's.
+pub fn save(edit state: State, id: Str, diary: Diary) {
+  var household = state.households.get(id) else panic("only an enrolled household has a diary")
+  if household.diary is :booked(booking) {
+    free_slot(edit state, booking.introduction.slot(), id)
+    free_slot(edit state, booking.collection.slot(), id)
+  }
+
+  if diary is :booked(booking) {
+    take_slot(edit state, booking.introduction.slot(), id)
+    take_slot(edit state, booking.collection.slot(), id)
+  }
+
+  household.diary = diary
+  state.households.put(id, household)
+}
+
+fn free_slot(edit state: State, key: SlotKey, id: Str) {
+  slot = state.slots.get(key) else panic("a booked slot is never removed")
+  if slot.household != some(Text(id)) { panic("a booked slot names its household") }
+  state.slots.put(key, Slot { ..slot, household: none })
+}
+
+fn take_slot(edit state: State, key: SlotKey, id: Str) {
+  slot = state.slots.get(key) else panic("an interview is found among the slots")
+  if slot.household is not none { panic("an interview is found among the free slots") }
+  state.slots.put(key, Slot { ..slot, household: id })
+}

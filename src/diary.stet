@@ -1,0 +1,53 @@
+// A household's diary: its one date, and the interviews around it.
+import json { Json }
+import time { Date, TimeOfDay, days_between }
+import ./calendar { DiaryDay }
+
+// An interviewer's id, a date and a starting time.
+pub type SlotKey = (Text, Date, TimeOfDay)
+
+pub data Interview { interviewer: Text, date: Date, starts: TimeOfDay, ends: TimeOfDay }
+
+pub fn Interview.slot(self) -> SlotKey { (@interviewer, @date, @starts) }
+
+pub type Purpose = introduction | collection
+
+// The first and last days for an interview, counted from the diary day.
+pub table window(purpose: Purpose) -> (Int, Int) {
+  :introduction => (-7, -1)
+  :collection   => (1, 3)
+}
+
+// A confirmed date, which can't be written down without both of its interviews.
+pub data Booking { day: DiaryDay, introduction: Interview, collection: Interview }
+  where 1 <= days_between(introduction.date, day.date) <= 7
+    and 1 <= days_between(day.date, collection.date) <= 3
+
+// It belongs to the household and not to a member, so members can't have different dates.
+pub type Diary = waiting | booked(Booking)
+
+pub type Status is Json = waiting | booked
+
+pub fn Diary.status(self) -> Status {
+  match self {
+    :waiting => :waiting
+    :booked(_) => :booked
+  }
+}
+
+pub fn Diary.booking(self) -> Booking? {
+  if self is :booked(booking) { booking } else { none }
+}
+
+// The day that the household was last given.
+pub fn Diary.day(self) -> DiaryDay? {
+  match self {
+    :waiting => none
+    :booked(booking) => booking.day
+  }
+}
+
+pub fn Diary.uses_slot(self, slot: SlotKey) -> Bool {
+  self is :booked(booking)
+    and (booking.introduction.slot() == slot or booking.collection.slot() == slot)
+}
