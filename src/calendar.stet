@@ -5,6 +5,8 @@ import ./inputs { Name }
 
 pub type Weekday is Json = monday | tuesday | wednesday | thursday | friday | saturday | sunday
 
+pub fn Weekday.of(date: Date) -> Weekday { Weekday.all[date.weekday() - 1] }
+
 // A season includes its first and last dates.
 pub data Season is Json { name: Name, first: Date, last: Date }
   where 6 <= days_between(first, last) <= 365, "a season lasts from 7 to 366 days"
@@ -17,6 +19,11 @@ pub fn Season.overlaps(self, other: Season) -> Bool { @has(other.first) or other
 
 // A date for a diary, with the season that it's in.
 pub data DiaryDay { season: Season, date: Date } where season.has(date)
+
+// A kind of day is one weekday in one season. Each kind has its own target.
+pub fn DiaryDay.is_same_kind(self, other: DiaryDay) -> Bool {
+  @date.weekday() == other.date.weekday() and @season == other.season
+}
 
 pub type Target = Int where 0 <= it <= 1_000_000
 

@@ -47,6 +47,14 @@ pub fn Diary.day(self) -> DiaryDay? {
   }
 }
 
+// The day on which the household counts toward the targets, if it does.
+pub fn Diary.counted_day(self) -> DiaryDay? {
+  match self {
+    :waiting => none
+    :booked(booking) => booking.day
+  }
+}
+
 pub fn Diary.uses_slot(self, slot: SlotKey) -> Bool {
   self is :booked(booking)
     and (booking.introduction.slot() == slot or booking.collection.slot() == slot)

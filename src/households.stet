@@ -7,6 +7,7 @@ import server/verbs { Verbs }
 import ./access { Viewer }
 import ./inputs { Name }
 import ./state { Contact, database, Household, State }
+import ./views { DiaryView }
 
 pub fn add_routes(edit router: http.Router<Text>) {
   router.write("POST /households", enroll)
@@ -23,12 +24,24 @@ type MemberName = Text
 
 type Members = List<MemberName> where 1 <= it.size <= 50, "must have 1 to 50 names"
 
-data HouseholdView is Json { id: Text, region: Text, address: Text, members: List<Text> }
+data HouseholdView is Json {
+  id: Text,
+  region: Text,
+  address: Text,
+  members: List<Text>,
+  diary: DiaryView,
+}
 
 fn view(state: State, viewer: Viewer, id: Str) -> HouseholdView {
   household = access.household(state, viewer, id)
   Contact { address, members } = access.contact(state, viewer, id)
-  HouseholdView { id, region: household.region, address, members }
+  HouseholdView {
+    id,
+    region: household.region,
+    address,
+    members,
+    diary: views.of_diary(household.diary),
+  }
 }
 
 // The id is the household's serial number in the sample, so enrolling it twice is noticed.
@@ -41,7 +54,8 @@ fn enroll(caller: Staff<Text>, request: Request, new: NewHousehold) -> Response 
       fail error.conflict("that household is already enrolled", code: "taken")
     }
 
-    state.households.insert(new.id, Household { region: new.region })
+    lot = Random.below(1 << 40)
+    state.households.insert(new.id, Household { region: new.region, lot })
     state.contacts.put(new.id, contact_row(new.id, new.address, new.members))
     Created(view(state, access.writer_for(tx), new.id)).respond()
   })
@@ -67,7 +81,10 @@ fn correct(caller: SignedIn<Text>, request: Request, id: Name, input: Correction
 
 fn delete(caller: Staff<Text>, request: Request, id: Name) -> Response {
   database.write(request, caller, (state, _) => {
-    _ = error.found(state.households.get(id))
+    if error.found(state.households.get(id)).diary is not :waiting {
+      fail error.conflict("only a waiting household can be removed", code: "in_use")
+    }
+
     state.households.remove(id)
     state.contacts.remove(id)
     http.empty(204)

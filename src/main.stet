@@ -12,6 +12,7 @@ import server/private_rows
 import server/saved_state
 import ./access
 import ./accounts
+import ./assignment
 import ./households
 import ./slots
 import ./seasons
@@ -30,6 +31,7 @@ fn add_routes(edit router: http.Router<Text>) {
   seasons.add_routes(edit router)
   slots.add_routes(edit router)
   households.add_routes(edit router)
+  assignment.add_routes(edit router)
   router.health("/healthz", () => true)
 }
 

@@ -29,7 +29,7 @@ pub fn survey() -> State {
   })
 
   for id in ["ian", "ivy"] { state.interviewers.put(id, Interviewer { region: "north" }) }
-  for id in ["h1", "h2"] { state.households.put(id, Household { region: "north" }) }
+  for lot, id in ["h1", "h2"] { state.households.put(id, Household { region: "north", lot }) }
   state
 }
 

@@ -4,6 +4,7 @@ import json
 import server/scenarios { Reply, TestClient, anonymous, as_user }
 import ./calendar { Weekday }
 import ./main
+import ./samples { at, march }
 
 pub fn with_server(scene: fn()) {
   scenarios.run(main.main, settings: ["ADMIN_NAME=admin", "ADMIN_PASSWORD=admin password"], scene)
@@ -56,4 +57,39 @@ pub fn set_targets(
 pub fn add_household(supervisor: TestClient, id: Str, region: Str = "north") -> Reply {
   body = json.object().put("id", id).put("region", region).put("address", "{id} Mill Lane")
   supervisor.post("/households", body.put("members", ["Ada", "Ben"]).finish())
+}
+
+// Enrolls h1, h2 and so on.
+pub fn add_households(supervisor: TestClient, count: Int) {
+  for n in 1..=count { expect add_household(supervisor, "h{n}").status() == 201 }
+}
+
+// Offers an hour's slot at each of these hours, on each of these days of March.
+pub fn offer_slots(interviewer: Person, days: [Int], hours: [Int] = [10]) {
+  var slots = List<Text>()
+  for day in days {
+    for hour in hours {
+      slot = json.object().put("date", march(day)).put("starts", at(hour)).put("ends", at(hour + 1))
+      slots.push(slot.finish())
+    }
+  }
+
+  body = "\{\"slots\":[{slots.join(",")}]}"
+  expect interviewer.client.post("/interviewers/{interviewer.id}/slots", body).status() == 204
+}
+
+pub fn assign(supervisor: TestClient, query: Str = "") -> Reply {
+  supervisor.post("/regions/north/assignments{query}", "")
+}
+
+// Gives the scene the supervisor Sue and the interviewer Ian, who has no slots yet. The north wants
+// one diary for each weekday of a spring that runs from March 1 to 28.
+pub fn with_survey(scene: fn(TestClient, Person)) {
+  with_server(() => {
+    sue = add_supervisor(log_in("admin"), "sue").client
+    add_region(sue, "north")
+    expect add_season(sue, "spring", "2027-03-01", "2027-03-28").status() == 201
+    expect set_targets(sue, [1; 7]).status() == 200
+    scene(sue, add_interviewer(sue, "ian"))
+  })
 }

@@ -45,6 +45,10 @@ fn create(caller: Staff<Text>, request: Request, season: Season) -> Response {
 fn delete(caller: Staff<Text>, request: Request, season: Name) -> Response {
   database.write(request, caller, (state, _) => {
     _ = error.found(state.seasons.get(season))
+    if state.is_season_in_use(season) {
+      fail error.conflict("households have been given dates in that season", code: "in_use")
+    }
+
     state.seasons.remove(season)
     _ = state.targets.remove_range(:under(season))
     http.empty(204)

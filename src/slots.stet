@@ -75,7 +75,10 @@ fn withdraw(
 ) -> Response {
   database.write(request, caller, (state, tx) => {
     _ = access.interviewer(state, access.writer_for(tx), id)
-    _ = error.found(state.slots.get((id, date, starts)))
+    if error.found(state.slots.get((id, date, starts))).household is not none {
+      fail error.conflict("that slot is booked", code: "in_use")
+    }
+
     state.slots.remove((id, date, starts))
     http.empty(204)
   })

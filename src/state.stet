@@ -5,7 +5,7 @@ import zone { LocalTime }
 import server/private_rows { Private }
 import server/saved_state { Tx }
 import server/store
-import ./calendar { Season, Targets }
+import ./calendar { Season, Targets, Weekday }
 import ./diary { Diary, SlotKey }
 
 // Accounts' roles. A higher one includes the lower ones.
@@ -29,7 +29,32 @@ pub SlotIndexes is store.Indexes<SlotKey, Slot> {
   }
 }
 
-pub data Household { region: Text, diary: Diary = :waiting }
+// Households get their dates in the order of `lot`, which is drawn at random. A sample is often
+// listed street by street, and in that order each street would end up in one season.
+pub data Household { region: Text, lot: Int, diary: Diary = :waiting }
+
+// Every count comes from these, so there's no total to keep in step with the households.
+pub data HouseholdIndexes {
+  queue: store.Index<(Text, Text, Int)>,         // by region, status and lot
+  tally: store.Index<(Text, Text, Text, Text)>,  // by season, region, weekday and status
+  counted: store.Index<(Text, Text, Text)>,      // by season, region and weekday
+  counted_on: store.Index<(Text, Date)>,         // by region and date
+}
+
+pub HouseholdIndexes is store.Indexes<Text, Household> {
+  fn add_keys(edit self, _id: Text, household: Household) {
+    Household { region, lot, diary } = household
+    @queue.add((region, diary.status().name, lot))
+    if diary.day() is some(day) {
+      @tally.add((day.season.name, region, Weekday.of(day.date).name, diary.status().name))
+    }
+
+    if diary.counted_day() is some(day) {
+      @counted.add((day.season.name, region, Weekday.of(day.date).name))
+      @counted_on.add((region, day.date))
+    }
+  }
+}
 
 // Who lives where. Its row's owner is the household's id.
 pub data Contact { address: Text, members: List<Text> }
@@ -40,7 +65,8 @@ pub type State {
   pub seasons: store.Table<Text, Season> = store.Table(),            // by name
   pub targets: store.Table<(Text, Text), Targets> = store.Table(),   // by season and region
   pub slots: store.Table<SlotKey, Slot, store.InMemory, SlotIndexes> = store.Table(),
-  pub households: store.Table<Text, Household> = store.Table(),       // by serial number
+  // by serial number
+  pub households: store.Table<Text, Household, store.InMemory, HouseholdIndexes> = store.Table(),
   pub contacts: store.Table<Text, Private<Contact>> = store.Table(),  // by household
 }
 
@@ -56,6 +82,15 @@ pub fn State.seasons_in_order(self) -> List<Season> {
 pub fn State.local_time(self, region: Str, now: Moment) -> LocalTime {
   name = @regions.get(region)?.time_zone else panic("a stored row names a missing region")
   (tzdata.load(name) else panic("a region's time zone was checked")).to_local(now)
+}
+
+// How many households count toward the region's target for this kind of day.
+pub fn State.counted(self, season: Str, region: Str, weekday: Weekday) -> Size {
+  @households.count_by(it => it.counted, (season, region, weekday.name))
+}
+
+pub fn State.is_season_in_use(self, season: Str) -> Bool {
+  @households.all_by(it => it.tally).under(season).limit(1).count() > 0
 }
 
 fn State.holder(self, slot: SlotKey) -> Text? { @slots.get(slot)?.household }
@@ -88,6 +123,22 @@ pub State is saved_state.Stored {
     })
 
     tx.guard_rule("no date is in two seasons", seasons_apart)
+
+    seasons_kept =
+      seasons.all_changes(before.seasons, (name, _, _) => not after.is_season_in_use(name))
+    tx.guard_rule("a season that has diaries stays as it is", seasons_kept)
+
+    within_target = households.all_changes(before.households, (_, earlier, saved) => {
+      household = saved else return true
+      day = household.diary.day() else return true
+      if earlier?.diary.day() is not none { return true }
+      (season, weekday) = (day.season.name, Weekday.of(day.date))
+      target = targets.get((season, household.region))?.on(weekday) else 0
+      seasons.get(season) == some(day.season)
+        and after.counted(season, household.region, weekday) <= target
+    })
+
+    tx.guard_rule("a first date is on a kind of day that's short of its target", within_target)
 
     slots_apart = slots.all_changes(before.slots, (key, _, saved) => {
       slot = saved else return true

@@ -47,9 +47,9 @@ test "an interviewer's slots don't overlap" {
 }
 
 test "a date is confirmed only with both of its slots" {
-  // The slots around one are h1's, and those around the other haven't been taken.
-  day = each(8, 16)
-  household = Household { region: "north", diary: :booked(booking_with("ian", day)) }
+  // The slot on the 9th is h1's, and the others haven't been taken.
+  day = each(10, 16)
+  household = Household { region: "north", lot: 2, diary: :booked(booking_with("ian", day)) }
   expect broken_by("sue", state => state.households.put("h2", household))
     == "a date is confirmed only with both of its slots"
   expect broken_by("sue", state => booking.save(edit state, "h2", :booked(booking_with("ian", 16))))
@@ -62,4 +62,15 @@ test "a confirmed date keeps both of its slots" {
   expect broken_by("ian", state => state.slots.remove(key)) == rule
   expect broken_by("ian", state => state.slots.put(key, Slot { region: "north", ends: at(12) }))
     == rule
+}
+
+test "a season that has diaries stays as it is" {
+  expect broken_by("sue", state => state.seasons.remove("spring"))
+    == "a season that has diaries stays as it is"
+}
+
+test "a first date is on a kind of day that's short of its target" {
+  another_monday = booking_with("ivy", 15)
+  expect broken_by("sue", state => booking.save(edit state, "h2", :booked(another_monday)))
+    == "a first date is on a kind of day that's short of its target"
 }

@@ -1,0 +1,83 @@
+// Gives dates to the households of a region that have none.
+import error
+import json { Json }
+import time { Date }
+import server/http { Request, Response, Staff }
+import server/verbs { Verbs }
+import ./booking
+import ./calendar { DiaryDay, Weekday }
+import ./diary { Booking, Status }
+import ./inputs { Name }
+import ./openings { Opening }
+import ./state { database, State }
+import ./views { DiaryView }
+
+pub fn add_routes(edit router: http.Router<Text>) {
+  router.write("POST /regions/:region/assignments", assign)
+}
+
+// Other writes wait for a batch, so it's kept short.
+type BatchSize = Int where 1 <= it <= 500
+data Batch is http.Query { limit: BatchSize = 500 }
+
+data Assigned is Json { id: Text, diary: DiaryView }
+data BatchResult is Json { assigned: List<Assigned>, still_waiting: Int }
+
+fn assign(caller: Staff<Text>, request: Request, region: Name, batch: Batch) -> Response {
+  database.write(request, caller, (state, tx) => {
+    _ = error.found(state.regions.get(region))
+    today = state.local_time(region, tx.now).date
+    booked = book_waiting(edit state, region, today, batch.limit)
+    http.json_of(200, BatchResult {
+      assigned: booked.map(((id, made)) => Assigned { id, diary: views.of_diary(:booked(made)) }),
+      still_waiting: state.households
+        .all_by(it => it.queue)
+        .under((region, Status.waiting.name))
+        .count(),
+    })
+  })
+}
+
+// Books up to `limit` households for the first time, and returns them.
+fn book_waiting(edit state: State, region: Str, today: Date, limit: Int) -> List<(Text, Booking)> {
+  var open = openings_in(state, region, today), booked = List<(Text, Booking)>()
+  queue = state.households.all_by(it => it.queue).under((region, Status.waiting.name))
+  for id in queue.limit(limit).keys() {
+    found = next_booking(state, region, today, edit open) else break
+    booking.save(edit state, id, :booked(found))
+    openings.count_booking(edit open, found.day)
+    booked.push((id, found))
+  }
+
+  booked
+}
+
+// Drops each opening that has no interviews, since a batch frees no slots that could change that.
+fn next_booking(state: State, region: Str, today: Date, edit open: List<Opening>) -> Booking? {
+  loop {
+    at = try openings.neediest(open)
+    if booking.find(state, region, open[at].day, today) is some(found) { return found }
+    _ = open.swap_remove(at)
+  }
+}
+
+// Every date that has a target, from today until the region's last free slot.
+fn openings_in(state: State, region: Str, today: Date) -> List<Opening> {
+  var open = List<Opening>()
+  free_slots = state.slots.all_by(it => it.free).under(region)
+  (_, horizon, _) = free_slots.reversed().limit(1).keys().first() else return open
+  for season in state.seasons.all().values() {
+    targets = state.targets.get((season.name, region)) else continue
+    for date in max(season.first, today).through(min(season.last, horizon)) {
+      weekday = Weekday.of(date)
+      open.push(Opening {
+        day: DiaryDay { season, date },
+        target: targets.on(weekday),
+        counted: state.counted(season.name, region, weekday),
+        on_date: state.households.count_by(it => it.counted_on, (region, date)),
+      })
+    }
+  }
+
+  open
+}

@@ -1,0 +1,71 @@
+import tasks
+import server/scenarios { Reply }
+import ./scenes { add_household, add_households, offer_slots, refusal, set_targets, with_survey }
+
+with scenarios
+
+fn dates_in(batch: Reply) -> List<Text> {
+  List.filled_by(batch.int_at("assigned.size"), i => batch.text_at("assigned.{i}.diary.date"))
+}
+
+test "households are spread over the weekdays and then the weeks, until the targets are met" {
+  with_survey((sue, ian) => {
+    _ = set_targets(sue, [2, 0, 0, 0, 0, 1, 2])
+    offer_slots(ian, List.filled_by(31, i => i + 1), hours: [10, 14])
+    add_households(sue, 7)
+
+    expect dates_in(scenes.assign(sue, "?limit=3")) == ["2027-03-06", "2027-03-07", "2027-03-08"]
+    rest = scenes.assign(sue)
+    expect dates_in(rest) == ["2027-03-14", "2027-03-15"] and rest.int_at("still_waiting") == 2
+    expect dates_in(scenes.assign(sue)).is_empty()
+  })
+}
+
+test "a later season gets its share before an earlier one is full" {
+  with_survey((sue, ian) => {
+    _ = scenes.add_season(sue, "late", "2027-03-29", "2027-04-30")
+    _ = set_targets(sue, [5, 0, 0, 0, 0, 0, 0])
+    _ = set_targets(sue, [5, 0, 0, 0, 0, 0, 0], season: "late")
+    offer_slots(ian, List.filled_by(31, i => i + 1))
+    add_households(sue, 3)
+    expect dates_in(scenes.assign(sue)) == ["2027-03-08", "2027-03-29", "2027-03-15"]
+  })
+}
+
+test "a household waits until both interviews can be booked" {
+  with_survey((sue, ian) => {
+    _ = add_household(sue, "h1")
+    offer_slots(ian, [2])
+    expect scenes.assign(sue).int_at("still_waiting") == 1
+    expect sue.get("/households/h1").json_at("diary") == `{"status":"waiting"}`
+
+    offer_slots(ian, [4])
+    expect scenes.assign(sue).int_at("still_waiting") == 0
+    shown = sue.get("/households/h1")
+    expect shown.contains(`"date":"2027-03-03","season":"spring","weekday":"wednesday"`)
+    expect shown.text_at("diary.introduction.date") == "2027-03-02"
+    expect shown.text_at("diary.collection.interviewer") == ian.id
+    expect ian.client.get("/interviewers/{ian.id}/slots").text_at("slots.1.household") == "h1"
+  })
+}
+
+test "nothing that a booking rests on can be deleted" {
+  with_survey((sue, ian) => {
+    _ = add_household(sue, "h1")
+    offer_slots(ian, [2, 4])
+    _ = scenes.assign(sue)
+    expect refusal(sue.delete("/households/h1")) == "409 in_use"
+    expect refusal(sue.delete("/seasons/spring")) == "409 in_use"
+    expect refusal(sue.delete("/interviewers/{ian.id}/slots/2027-03-02/10:00")) == "409 in_use"
+  })
+}
+
+test "batches that run at the same time share out the slots and the targets" {
+  with_survey((sue, ian) => {
+    _ = set_targets(sue, [0, 0, 3, 0, 0, 0, 0])
+    offer_slots(ian, [2, 4, 9, 11], hours: [10, 14])
+    add_households(sue, 5)
+    batches = simulate(only: [], () => tasks.map_index(3, _ => scenes.assign(sue, "?limit=2")))
+    expect batches.flat_map(dates_in).sorted() == ["2027-03-03", "2027-03-03", "2027-03-10"]
+  })
+}

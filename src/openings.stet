@@ -1,0 +1,40 @@
+// Chooses which date the next household gets.
+import time { days_between }
+import ./calendar { DiaryDay, Target }
+
+// A date that could be given out.
+pub data Opening {
+  day: DiaryDay,
+  target: Target,  // for its kind of day: its weekday in its season
+  counted: Size,   // the diaries that count toward that target
+  on_date: Size,   // those of them that are on this date
+}
+
+// The position of the opening whose kind of day has met the least of its target. Among equals it's
+// the date with the fewest diaries, and then the earliest. It's none if every target is met.
+pub fn neediest(openings: [Opening]) -> Int? {
+  var best: Int? = none
+  for at, opening in openings {
+    if opening.counted >= opening.target { continue }
+    if best is some(so_far) and not goes_before(opening, openings[so_far]) { continue }
+    best = at
+  }
+
+  best
+}
+
+fn goes_before(a: Opening, b: Opening) -> Bool {
+  // These compare `counted / target` without rounding.
+  (a_share, b_share) = (a.counted * b.target, b.counted * a.target)
+  if a_share != b_share { return a_share < b_share }
+  if a.on_date != b.on_date { return a.on_date < b.on_date }
+  days_between(a.day.date, b.day.date) > 0
+}
+
+// Brings the counts up to date after a diary is booked on `day`.
+pub fn count_booking(edit openings: [Opening], day: DiaryDay) {
+  for edit opening in openings {
+    if opening.day.is_same_kind(day) { opening.counted += 1 }
+    if opening.day.date == day.date { opening.on_date += 1 }
+  }
+}

@@ -1,0 +1,32 @@
+// How a diary is shown in replies.
+import json { Json }
+import time { Date, TimeOfDay }
+import ./calendar { Weekday }
+import ./diary { Diary, Interview, Status }
+
+pub data InterviewView is Json { interviewer: Text, date: Date, starts: TimeOfDay, ends: TimeOfDay }
+
+pub data DiaryView is Json {
+  status: Status,
+  date: Date?,
+  season: Text?,
+  weekday: Weekday?,
+  introduction: InterviewView?,
+  collection: InterviewView?,
+}
+
+pub fn of_diary(diary: Diary) -> DiaryView {
+  DiaryView {
+    status: diary.status(),
+    date: diary.counted_day()?.date,
+    season: diary.day().map(day => Text(day.season.name)),
+    weekday: diary.day().map(day => Weekday.of(day.date)),
+    introduction: diary.booking().map(booking => of_interview(booking.introduction)),
+    collection: diary.booking().map(booking => of_interview(booking.collection)),
+  }
+}
+
+fn of_interview(interview: Interview) -> InterviewView {
+  Interview { interviewer, date, starts, ends } = interview
+  InterviewView { interviewer, date, starts, ends }
+}
