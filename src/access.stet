@@ -29,15 +29,29 @@ pub fn interviewer(state: State, viewer: Viewer, id: Str) -> Interviewer {
   error.found(state.interviewers.get(id))
 }
 
+spec fn may_use(state: State, viewer: Viewer, id: Str) -> Bool {
+  row = state.households.row(id) else return false
+  if viewer.is_supervisor { return true }
+  row.diary is :booked(booking)
+    and (booking.introduction.interviewer == viewer.id
+      or booking.collection.interviewer == viewer.id)
+}
+
 // A household that the viewer may not see gets 404, as if it didn't exist.
 pub fn household(state: State, viewer: Viewer, id: Str) -> Household {
-  if not viewer.is_supervisor { fail error.not_found() }
-  error.found(state.households.get(id))
+  claim succeeds == may_use(state, viewer, id)
+
+  found = error.found(state.households.get(id))
+  if not viewer.is_supervisor and not found.diary.has_interviewer(viewer.id) {
+    fail error.not_found()
+  }
+
+  found
 }
 
 // The only way to a household's private rows.
 pub fn reader_for(state: State, viewer: Viewer, id: Str) -> Reader {
-  claim if succeeds { result.owner == id and viewer.is_supervisor }
+  claim if succeeds { result.owner == id and may_use(state, viewer, id) }
 
   _ = household(state, viewer, id)
   private_rows.read_as(id)

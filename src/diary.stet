@@ -24,14 +24,16 @@ pub data Booking { day: DiaryDay, introduction: Interview, collection: Interview
     and 1 <= days_between(day.date, collection.date) <= 3
 
 // It belongs to the household and not to a member, so members can't have different dates.
-pub type Diary = waiting | booked(Booking)
+pub type Diary = waiting | booked(Booking) | collected(DiaryDay) | refused(DiaryDay?)
 
-pub type Status is Json = waiting | booked
+pub type Status is Json = waiting | booked | collected | refused
 
 pub fn Diary.status(self) -> Status {
   match self {
     :waiting => :waiting
     :booked(_) => :booked
+    :collected(_) => :collected
+    :refused(_) => :refused
   }
 }
 
@@ -44,15 +46,25 @@ pub fn Diary.day(self) -> DiaryDay? {
   match self {
     :waiting => none
     :booked(booking) => booking.day
+    :collected(day) => day
+    :refused(day) => day
   }
 }
 
 // The day on which the household counts toward the targets, if it does.
 pub fn Diary.counted_day(self) -> DiaryDay? {
   match self {
-    :waiting => none
+    :waiting | :refused(_) => none
     :booked(booking) => booking.day
+    :collected(day) => day
   }
+}
+
+pub fn Diary.is_closed(self) -> Bool { self is :collected(_) | :refused(_) }
+
+pub fn Diary.has_interviewer(self, id: Str) -> Bool {
+  self is :booked(booking)
+    and (booking.introduction.interviewer == id or booking.collection.interviewer == id)
 }
 
 pub fn Diary.uses_slot(self, slot: SlotKey) -> Bool {

@@ -12,6 +12,7 @@ import server/private_rows
 import server/saved_state
 import ./access
 import ./accounts
+import ./outcomes
 import ./assignment
 import ./households
 import ./slots
@@ -32,6 +33,7 @@ fn add_routes(edit router: http.Router<Text>) {
   slots.add_routes(edit router)
   households.add_routes(edit router)
   assignment.add_routes(edit router)
+  outcomes.add_routes(edit router)
   router.health("/healthz", () => true)
 }
 

@@ -147,6 +147,16 @@ pub State is saved_state.Stored {
 
     tx.guard_rule("an interviewer's slots don't overlap", slots_apart)
 
+    own_households = households.all_changes(before.households, (_, earlier, _) => {
+      is_supervisor or (earlier?.diary.has_interviewer(tx.user_id) else false)
+    })
+
+    tx.guard_rule("only a supervisor or its interviewer changes a household", own_households)
+
+    stays_closed =
+      households.all_old_rows(before.households, household => not household.diary.is_closed())
+    tx.guard_rule("a collection or a refusal is final", stays_closed)
+
     // A slot names only one household, so these two also keep it from being booked twice.
     has_interviews = households.all_changes(before.households, (id, _, household) => {
       booking = household?.diary.booking() else return true

@@ -1,23 +1,28 @@
 // These tests break each rule in `State.rules` on purpose. The routes never do, so nothing else
 // would notice if a rule were weakened or removed.
 import ./booking
-import ./samples { at, booking_with, march }
+import ./samples { at, booking_with, march, spring_day }
 
-// Both interviewers have a slot on every day, and Ian has h1's diary on Monday the 8th.
+// Both interviewers have a slot on every day.
 fn survey() -> State {
   var state = samples.survey()
   for id in ["ian", "ivy"] {
     samples.add_slots(edit state, id, List.filled_by(31, i => i + 1))
   }
 
-  booking.save(edit state, "h1", :booked(booking_with("ian", 8)))
   state
 }
 
 // The name of the rule that this edit of `survey()` breaks, or "" if it's allowed. Sue is the only
-// supervisor.
+// supervisor, and Ian has h1's diary on Monday the 8th.
 fn broken_by(user_id: Str, make_edit: fn(edit State)) -> Text {
-  before = survey()
+  broken_from(:booked(booking_with("ian", 8)), user_id, make_edit)
+}
+
+// The same, if h1 begins with this diary.
+fn broken_from(diary: Diary, user_id: Str, make_edit: fn(edit State)) -> Text {
+  var before = survey()
+  booking.save(edit before, "h1", diary)
   role = if user_id == "sue" { supervisor_role } else { 0 }
   var after = copy before, tx = saved_state.fake_tx(user_id, Moment.epoch(), role)
   make_edit(edit after)
@@ -73,4 +78,19 @@ test "a first date is on a kind of day that's short of its target" {
   another_monday = booking_with("ivy", 15)
   expect broken_by("sue", state => booking.save(edit state, "h2", :booked(another_monday)))
     == "a first date is on a kind of day that's short of its target"
+}
+
+test "only a supervisor or its interviewer changes a household" {
+  expect broken_by("ian", state => booking.save(edit state, "h1", :refused(spring_day(8)))) == ""
+  expect broken_by("ivy", state => booking.save(edit state, "h1", :refused(spring_day(8))))
+    == "only a supervisor or its interviewer changes a household"
+}
+
+test "a collection or a refusal is final" {
+  closed = each(Diary.collected(spring_day(8)), :refused(spring_day(8)))
+  expect broken_from(
+    closed,
+    "sue",
+    state => booking.save(edit state, "h1", :booked(booking_with("ian", 8))),
+  ) == "a collection or a refusal is final"
 }

@@ -1,0 +1,54 @@
+// The routes by which interviewers record what became of a diary.
+import error
+import json { Json }
+import time { Date }
+import server/http { Request, Response, SignedIn }
+import server/verbs { Verbs }
+import ./access
+import ./booking
+import ./calendar { DiaryDay }
+import ./diary { Diary }
+import ./inputs { Name }
+import ./state { database }
+import ./views
+
+pub fn add_routes(edit router: http.Router<Text>) {
+  router.write("POST /households/:id/refusal", refuse)
+  router.write("POST /households/:id/collection", collect)
+}
+
+fn refuse(caller: SignedIn<Text>, request: Request, id: Name) -> Response {
+  database.write(request, caller, (state, tx) => {
+    diary = access.household(state, access.writer_for(tx), id).diary
+    if diary.is_closed() { fail error.conflict("that diary is closed", code: "closed") }
+    refused = Diary.refused(diary.day())
+    booking.save(edit state, id, refused)
+    http.json_of(200, views.of_diary(refused))
+  })
+}
+
+// It names the diary's date, so that a late or repeated request can't act on a newer one.
+data Outcome is Json { date: Date }
+
+fn booked_day(diary: Diary, date: Date) -> DiaryDay {
+  :booked(current) =
+    diary else fail error.conflict("that household has no date", code: "not_booked")
+  if current.day.date != date {
+    fail error.conflict("that isn't the household's date", code: "wrong_date")
+  }
+
+  current.day
+}
+
+fn collect(caller: SignedIn<Text>, request: Request, id: Name, input: Outcome) -> Response {
+  database.write(request, caller, (state, tx) => {
+    household = access.household(state, access.writer_for(tx), id)
+    day = booked_day(household.diary, input.date)
+    if state.local_time(household.region, tx.now).date <= day.date {
+      fail error.conflict("the diary day isn't over yet", code: "too_early")
+    }
+
+    booking.save(edit state, id, :collected(day))
+    http.json_of(200, views.of_diary(:collected(day)))
+  })
+}
