@@ -27,7 +27,10 @@ fn assign(caller: Staff<Text>, request: Request, region: Name, batch: Batch) -> 
   database.write(request, caller, (state, tx) => {
     _ = error.found(state.regions.get(region))
     today = state.local_time(region, tx.now).date
-    booked = book_waiting(edit state, region, today, batch.limit)
+
+    // A postponed household has fewer dates that it can take, so it gets the first of the slots.
+    rebooked = book_postponed(edit state, region, today, batch.limit)
+    booked = rebooked + book_waiting(edit state, region, today, batch.limit - rebooked.size)
     http.json_of(200, BatchResult {
       assigned: booked.map(((id, made)) => Assigned { id, diary: views.of_diary(:booked(made)) }),
       still_waiting: state.households
@@ -36,6 +39,26 @@ fn assign(caller: Staff<Text>, request: Request, region: Name, batch: Batch) -> 
         .count(),
     })
   })
+}
+
+// Books replacements for up to `limit` postponed households, and returns them.
+fn book_postponed(
+  edit state: State,
+  region: Str,
+  today: Date,
+  limit: Int,
+) -> List<(Text, Booking)> {
+  var unbookable = Set<Date>(), booked = List<(Text, Booking)>()
+  queue = state.households.all_by(it => it.queue).under((region, Status.postponed.name))
+  for (id, household) in queue.to_list() {
+    if booked.size >= limit { break }
+    :postponed(day) = household.diary else panic("the queue is by status")
+    found = booking.find_replacement(state, region, day, today, edit unbookable) else continue
+    booking.save(edit state, id, :booked(found))
+    booked.push((id, found))
+  }
+
+  booked
 }
 
 // Books up to `limit` households for the first time, and returns them.

@@ -46,6 +46,34 @@ fn last_free(state: State, interviewer: Str, dates: (Date, Date)) -> Interview? 
   none
 }
 
+// Finds the earliest day that can replace `day`, with its interviews. `unbookable` remembers the
+// dates that have none, so it may be used again only while no slot is freed or added.
+pub fn find_replacement(
+  state: State,
+  region: Str,
+  day: DiaryDay,
+  today: Date,
+  edit unbookable: Set<Date>,
+) -> Booking? {
+  for later in day.replacements() {
+    if unbookable.has(later.date) { continue }
+    if find(state, region, later, today) is some(found) { return found }
+    unbookable.add(later.date)
+  }
+
+  none
+}
+
+// Moves a booked diary to its replacement, or leaves it postponed if there's none yet.
+pub fn postpone(edit state: State, id: Str, region: Str, day: DiaryDay, today: Date) -> Diary {
+  // This comes first, since the old collection's slot may suit the new introduction.
+  save(edit state, id, :postponed(day))
+  var unbookable = Set<Date>()
+  found = find_replacement(state, region, day, today, edit unbookable) else return :postponed(day)
+  save(edit state, id, :booked(found))
+  :booked(found)
+}
+
 // Every change to a diary is made here. It frees the old one's slots, and takes the new one's.
 pub fn save(edit state: State, id: Str, diary: Diary) {
   var household = state.households.get(id) else panic("only an enrolled household has a diary")

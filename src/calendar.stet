@@ -25,6 +25,18 @@ pub fn DiaryDay.is_same_kind(self, other: DiaryDay) -> Bool {
   @date.weekday() == other.date.weekday() and @season == other.season
 }
 
+pub fn DiaryDay.can_replace(self, earlier: DiaryDay) -> Bool {
+  @is_same_kind(earlier) and days_between(earlier.date, @date) > 0
+}
+
+// The days that a diary may be postponed to, with the earliest first.
+pub fn DiaryDay.replacements(self) -> List<DiaryDay> {
+  List.filled_by(days_between(@date, @season.last) / 7, weeks => {
+    date = @date.plus_days(7 * (weeks + 1)) else panic("it's no later than the season's last date")
+    DiaryDay { season: @season, date }
+  })
+}
+
 pub type Target = Int where 0 <= it <= 1_000_000
 
 // How many diaries one region wants from one season, on each day of the week.

@@ -24,14 +24,20 @@ pub data Booking { day: DiaryDay, introduction: Interview, collection: Interview
     and 1 <= days_between(day.date, collection.date) <= 3
 
 // It belongs to the household and not to a member, so members can't have different dates.
-pub type Diary = waiting | booked(Booking) | collected(DiaryDay) | refused(DiaryDay?)
+pub type Diary =
+  | waiting
+  | booked(Booking)
+  | postponed(DiaryDay)  // from this day, and no replacement has been found yet
+  | collected(DiaryDay)
+  | refused(DiaryDay?)
 
-pub type Status is Json = waiting | booked | collected | refused
+pub type Status is Json = waiting | booked | postponed | collected | refused
 
 pub fn Diary.status(self) -> Status {
   match self {
     :waiting => :waiting
     :booked(_) => :booked
+    :postponed(_) => :postponed
     :collected(_) => :collected
     :refused(_) => :refused
   }
@@ -46,7 +52,7 @@ pub fn Diary.day(self) -> DiaryDay? {
   match self {
     :waiting => none
     :booked(booking) => booking.day
-    :collected(day) => day
+    :postponed(day) | :collected(day) => day
     :refused(day) => day
   }
 }
@@ -54,7 +60,7 @@ pub fn Diary.day(self) -> DiaryDay? {
 // The day on which the household counts toward the targets, if it does.
 pub fn Diary.counted_day(self) -> DiaryDay? {
   match self {
-    :waiting | :refused(_) => none
+    :waiting | :postponed(_) | :refused(_) => none
     :booked(booking) => booking.day
     :collected(day) => day
   }

@@ -14,6 +14,7 @@ import ./views
 
 pub fn add_routes(edit router: http.Router<Text>) {
   router.write("POST /households/:id/refusal", refuse)
+  router.write("POST /households/:id/postponement", postpone)
   router.write("POST /households/:id/collection", collect)
 }
 
@@ -38,6 +39,16 @@ fn booked_day(diary: Diary, date: Date) -> DiaryDay {
   }
 
   current.day
+}
+
+fn postpone(caller: SignedIn<Text>, request: Request, id: Name, input: Outcome) -> Response {
+  database.write(request, caller, (state, tx) => {
+    household = access.household(state, access.writer_for(tx), id)
+    day = booked_day(household.diary, input.date)
+    today = state.local_time(household.region, tx.now).date
+    moved = booking.postpone(edit state, id, household.region, day, today)
+    http.json_of(200, views.of_diary(moved))
+  })
 }
 
 fn collect(caller: SignedIn<Text>, request: Request, id: Name, input: Outcome) -> Response {

@@ -1,4 +1,6 @@
+import tasks
 import server/scenarios { TestClient, day, wait }
+import ./samples { march }
 import ./scenes { Person, add_household, offer_slots, refusal, with_survey }
 
 with scenarios
@@ -70,5 +72,77 @@ test "an interviewer has a household only while they're booked with it" {
 
     _ = ian.client.post("/households/h1/refusal", "")
     expect ian.client.get("/households/h1").status() == 404
+  })
+}
+
+fn postpone_from(client: TestClient, day_of_march: Int) -> scenarios.Reply {
+  client.post(
+    "/households/h1/postponement",
+    json.object().put("date", march(day_of_march)).finish(),
+  )
+}
+
+test "a postponed diary takes the next date of its weekday that has both interviews" {
+  with_booking((sue, ian) => {
+    offer_slots(ian, [8, 9, 16, 18])  // Other weekdays could be booked sooner.
+    moved = postpone_from(ian.client, 3)
+    expect moved.text_at("date") == "2027-03-17"
+    expect moved.text_at("introduction.date") == "2027-03-16"
+    expect moved.text_at("collection.date") == "2027-03-18"
+    expect refusal(postpone_from(ian.client, 3)) == "409 wrong_date"
+    expect not sue.get("/interviewers/{ian.id}/slots?limit=2").contains("h1")
+  })
+}
+
+test "the old collection's slot can become the new introduction's" {
+  with_booking((_, ian) => {
+    offer_slots(ian, [11])
+    expect postpone_from(ian.client, 3).text_at("introduction.date") == "2027-03-04"
+  })
+}
+
+test "a diary that wasn't kept is postponed afterward, to a date that's still to come" {
+  with_booking((_, ian) => {
+    offer_slots(ian, [9, 11, 16, 18])
+    wait(8 * day)  // The introduction for the 10th would be today.
+    expect postpone_from(ian.client, 3).text_at("date") == "2027-03-17"
+  })
+}
+
+test "a diary with no replacement yet has no date, and goes first once there are slots" {
+  with_booking((sue, ian) => {
+    expect postpone_from(ian.client, 3).body
+      == `{"status":"postponed","season":"spring","weekday":"wednesday"}`
+
+    _ = add_household(sue, "h2")
+    offer_slots(ian, [11])
+    batch = scenes.assign(sue)
+    expect batch.int_at("assigned.size") == 1 and batch.text_at("assigned.0.id") == "h1"
+    expect batch.text_at("assigned.0.diary.date") == "2027-03-10"
+  })
+}
+
+test "a diary is never postponed into the next season" {
+  with_booking((sue, ian) => {
+    _ = scenes.add_season(sue, "late", "2027-03-29", "2027-04-30")
+    _ = scenes.set_targets(sue, [1; 7], season: "late")
+    offer_slots(ian, [23, 25, 30])
+    april = `{"slots":[{"date":"2027-04-01","starts":"10:00","ends":"11:00"}]}`
+    expect ian.client.post("/interviewers/{ian.id}/slots", april).status() == 204
+
+    expect postpone_from(sue, 3).text_at("date") == "2027-03-24"
+    expect postpone_from(sue, 24).text_at("status") == "postponed"
+    expect scenes.assign(sue).int_at("assigned.size") == 0
+  })
+}
+
+test "when two people record the same postponement at once, the diary moves once" {
+  with_booking((sue, ian) => {
+    offer_slots(ian, [9, 11, 16, 18])
+    callers = [sue, ian.client]
+    statuses =
+      simulate(only: [], () => tasks.map_index(2, i => postpone_from(callers[i], 3).status()))
+    expect statuses.sorted() == [200, 409]
+    expect sue.get("/households/h1").text_at("diary.date") == "2027-03-10"
   })
 }

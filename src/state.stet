@@ -157,6 +157,14 @@ pub State is saved_state.Stored {
       households.all_old_rows(before.households, household => not household.diary.is_closed())
     tx.guard_rule("a collection or a refusal is final", stays_closed)
 
+    keeps_kind = households.all_changes(before.households, (_, earlier, saved) => {
+      old_day = earlier?.diary.day() else return true
+      new_day = saved?.diary.day() else return false
+      saved?.region == earlier?.region and (new_day == old_day or new_day.can_replace(old_day))
+    })
+
+    tx.guard_rule("a diary only moves to a later date of the same weekday and season", keeps_kind)
+
     // A slot names only one household, so these two also keep it from being booked twice.
     has_interviews = households.all_changes(before.households, (id, _, household) => {
       booking = household?.diary.booking() else return true

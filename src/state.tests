@@ -1,6 +1,8 @@
 // These tests break each rule in `State.rules` on purpose. The routes never do, so nothing else
 // would notice if a rule were weakened or removed.
 import ./booking
+import ./calendar { DiaryDay }
+import ./diary { Booking }
 import ./samples { at, booking_with, march, spring_day }
 
 // Both interviewers have a slot on every day.
@@ -93,4 +95,30 @@ test "a collection or a refusal is final" {
     "sue",
     state => booking.save(edit state, "h1", :booked(booking_with("ian", 8))),
   ) == "a collection or a refusal is final"
+}
+
+test "a diary only moves to a later date of the same weekday and season" {
+  rule = "a diary only moves to a later date of the same weekday and season"
+  expect broken_by("ian", state => booking.save(edit state, "h1", :booked(booking_with("ivy", 22))))
+    == ""
+
+  late = Season {
+    name: "late",
+    first: march(29),
+    last: Date.of(2027, 4, 30) else panic("it's a date"),
+  }
+
+  moved = each(
+    Diary.booked(booking_with("ian", 16)),
+    :booked(Booking {
+      ..booking_with("ian", 28),
+      day: DiaryDay { season: late, date: march(29) },
+      collection: samples.interview("ian", 30),
+    }),
+    :postponed(spring_day(1)),
+    :waiting,
+  )
+
+  expect broken_by("ian", state => booking.save(edit state, "h1", moved)) == rule
+  expect broken_by("sue", state => state.households.remove("h1")) == rule
 }
