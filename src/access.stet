@@ -3,7 +3,7 @@ import error
 import server/http
 import server/private_rows { Reader }
 import server/saved_state { Tx }
-import ./state { Contact, Household, Interviewer, State, supervisor_role }
+import ./state { Contact, Event, Household, Interviewer, State, supervisor_role }
 
 // Who is asking. The fields are private, so that a handler can't ask as someone else.
 pub check Viewer { id: Text, is_supervisor: Bool }
@@ -61,4 +61,10 @@ pub fn contact(state: State, viewer: Viewer, id: Str) -> Contact {
   reader = reader_for(state, viewer, id)
   stored = state.contacts.get(id) else panic("a household is enrolled with its contact")
   stored.read(reader) else panic("a contact belongs to its household")
+}
+
+pub fn history(state: State, viewer: Viewer, id: Str) -> List<Event> {
+  reader = reader_for(state, viewer, id)
+  rows = state.events.all().under(id).values()
+  rows.map(stored => stored.read(reader) else panic("an event belongs to its household"))
 }

@@ -1,12 +1,13 @@
 // The routes that enroll the sample's households, and show them.
 import error
 import json { Json }
+import time { Date }
 import server/http { Created, Reply, Request, Response, SignedIn, Staff }
 import server/private_rows { Private }
 import server/verbs { Verbs }
 import ./access { Viewer }
 import ./inputs { Name }
-import ./state { Contact, database, Household, State }
+import ./state { Contact, database, Event, Household, Outcome, State }
 import ./views { DiaryView }
 
 pub fn add_routes(edit router: http.Router<Text>) {
@@ -24,12 +25,15 @@ type MemberName = Text
 
 type Members = List<MemberName> where 1 <= it.size <= 50, "must have 1 to 50 names"
 
+data EventView is Json { outcome: Outcome, date: Date?, note: Text, by: Text, at: Moment }
+
 data HouseholdView is Json {
   id: Text,
   region: Text,
   address: Text,
   members: List<Text>,
   diary: DiaryView,
+  history: List<EventView>,
 }
 
 fn view(state: State, viewer: Viewer, id: Str) -> HouseholdView {
@@ -41,6 +45,9 @@ fn view(state: State, viewer: Viewer, id: Str) -> HouseholdView {
     address,
     members,
     diary: views.of_diary(household.diary),
+    history: access.history(state, viewer, id).map((Event { outcome, date, note, by, at }) => {
+      EventView { outcome, date, note, by, at }
+    }),
   }
 }
 

@@ -18,18 +18,23 @@ pub fn add_routes(edit router: http.Router<Text>) {
   router.write("POST /households/:id/collection", collect)
 }
 
-fn refuse(caller: SignedIn<Text>, request: Request, id: Name) -> Response {
+type Note = Text where it.char_count() <= 500, "must have at most 500 characters"
+
+data Refusal is Json { note: Note = "" }
+
+fn refuse(caller: SignedIn<Text>, request: Request, id: Name, input: Refusal) -> Response {
   database.write(request, caller, (state, tx) => {
     diary = access.household(state, access.writer_for(tx), id).diary
     if diary.is_closed() { fail error.conflict("that diary is closed", code: "closed") }
     refused = Diary.refused(diary.day())
     booking.save(edit state, id, refused)
+    state.record(tx, id, :refusal, diary.counted_day()?.date, input.note)
     http.json_of(200, views.of_diary(refused))
   })
 }
 
 // It names the diary's date, so that a late or repeated request can't act on a newer one.
-data Outcome is Json { date: Date }
+data Report is Json { date: Date, note: Note = "" }
 
 fn booked_day(diary: Diary, date: Date) -> DiaryDay {
   :booked(current) =
@@ -41,17 +46,18 @@ fn booked_day(diary: Diary, date: Date) -> DiaryDay {
   current.day
 }
 
-fn postpone(caller: SignedIn<Text>, request: Request, id: Name, input: Outcome) -> Response {
+fn postpone(caller: SignedIn<Text>, request: Request, id: Name, input: Report) -> Response {
   database.write(request, caller, (state, tx) => {
     household = access.household(state, access.writer_for(tx), id)
     day = booked_day(household.diary, input.date)
     today = state.local_time(household.region, tx.now).date
     moved = booking.postpone(edit state, id, household.region, day, today)
+    state.record(tx, id, :postponement, day.date, input.note)
     http.json_of(200, views.of_diary(moved))
   })
 }
 
-fn collect(caller: SignedIn<Text>, request: Request, id: Name, input: Outcome) -> Response {
+fn collect(caller: SignedIn<Text>, request: Request, id: Name, input: Report) -> Response {
   database.write(request, caller, (state, tx) => {
     household = access.household(state, access.writer_for(tx), id)
     day = booked_day(household.diary, input.date)
@@ -60,6 +66,7 @@ fn collect(caller: SignedIn<Text>, request: Request, id: Name, input: Outcome) -
     }
 
     booking.save(edit state, id, :collected(day))
+    state.record(tx, id, :collection, day.date, input.note)
     http.json_of(200, views.of_diary(:collected(day)))
   })
 }

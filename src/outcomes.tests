@@ -20,9 +20,9 @@ const third = `{"date":"2027-03-03"}`
 test "a refusal is final, and frees its slots and its place for another household" {
   with_booking((sue, ian) => {
     _ = add_household(sue, "h2")
-    expect ian.client.post("/households/h1/refusal", "").body
+    expect ian.client.post("/households/h1/refusal", `{}`).body
       == `{"status":"refused","season":"spring","weekday":"wednesday"}`
-    expect refusal(sue.post("/households/h1/refusal", "")) == "409 closed"
+    expect refusal(sue.post("/households/h1/refusal", `{}`)) == "409 closed"
     expect refusal(sue.post("/households/h1/collection", third)) == "409 not_booked"
 
     batch = scenes.assign(sue)
@@ -35,7 +35,7 @@ test "a household can refuse before it has a date" {
   with_survey((sue, ian) => {
     _ = add_household(sue, "h1")
     offer_slots(ian, [2, 4])
-    expect sue.post("/households/h1/refusal", "").body == `{"status":"refused"}`
+    expect sue.post("/households/h1/refusal", `{}`).body == `{"status":"refused"}`
     expect scenes.assign(sue).int_at("assigned.size") == 0
   })
 }
@@ -49,7 +49,7 @@ test "a diary is collected once, after its day, and keeps its place in the targe
       == "409 wrong_date"
     expect ian.client.post("/households/h1/collection", third).text_at("status") == "collected"
     expect refusal(sue.post("/households/h1/collection", third)) == "409 not_booked"
-    expect refusal(sue.post("/households/h1/refusal", "")) == "409 closed"
+    expect refusal(sue.post("/households/h1/refusal", `{}`)) == "409 closed"
 
     _ = scenes.set_targets(sue, [0, 0, 1, 0, 0, 0, 0])
     _ = add_household(sue, "h2")
@@ -62,7 +62,7 @@ test "an interviewer has a household only while they're booked with it" {
   with_booking((sue, ian) => {
     ivy = scenes.add_interviewer(sue, "ivy").client
     expect ivy.get("/households/h1").status() == 404
-    expect ivy.post("/households/h1/refusal", "").status() == 404
+    expect ivy.post("/households/h1/refusal", `{}`).status() == 404
     expect ivy.post("/households/h1/collection", third).status() == 404
 
     contact = `{"address":"h1 Mill Lane","members":["Ada","Ben","Cy"]}`
@@ -70,7 +70,7 @@ test "an interviewer has a household only while they're booked with it" {
     shown = ian.client.get("/households/h1")
     expect shown.int_at("members.size") == 3 and shown.text_at("diary.date") == "2027-03-03"
 
-    _ = ian.client.post("/households/h1/refusal", "")
+    _ = ian.client.post("/households/h1/refusal", `{}`)
     expect ian.client.get("/households/h1").status() == 404
   })
 }
@@ -144,5 +144,20 @@ test "when two people record the same postponement at once, the diary moves once
       simulate(only: [], () => tasks.map_index(2, i => postpone_from(callers[i], 3).status()))
     expect statuses.sorted() == [200, 409]
     expect sue.get("/households/h1").text_at("diary.date") == "2027-03-10"
+  })
+}
+
+test "a household's history says who recorded what, and why" {
+  with_booking((sue, ian) => {
+    offer_slots(ian, [9, 11])
+    _ = ian.client.post("/households/h1/postponement", `{"date":"2027-03-03","note":"In hospital"}`)
+    _ = sue.post("/households/h1/refusal", `{"note":"Too ill"}`)
+
+    shown = sue.get("/households/h1")
+    expect shown.int_at("history.size") == 2 and shown.text_at("history.0.by") == ian.id
+    expect shown.json_at("history.0")
+      .starts_with(`{"outcome":"postponement","date":"2027-03-03","note":"In hospital"`)
+    expect shown.json_at("history.1")
+      .starts_with(`{"outcome":"refusal","date":"2027-03-10","note":"Too ill"`)
   })
 }

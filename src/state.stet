@@ -1,4 +1,5 @@
 // The stored data, and the rules that every change to it has to follow.
+import json { Json }
 import time { Date, TimeOfDay }
 import tzdata
 import zone { LocalTime }
@@ -59,6 +60,12 @@ pub HouseholdIndexes is store.Indexes<Text, Household> {
 // Who lives where. Its row's owner is the household's id.
 pub data Contact { address: Text, members: List<Text> }
 
+pub type Outcome is Json = postponement | refusal | collection
+
+// An entry in a household's history, with the diary date that it was about. It's private, as a
+// contact is.
+pub data Event { outcome: Outcome, date: Date?, note: Text, by: Text, at: Moment }
+
 pub type State {
   pub regions: store.Table<Text, Region> = store.Table(),            // by name
   pub interviewers: store.Table<Text, Interviewer> = store.Table(),  // by account id
@@ -67,7 +74,8 @@ pub type State {
   pub slots: store.Table<SlotKey, Slot, store.InMemory, SlotIndexes> = store.Table(),
   // by serial number
   pub households: store.Table<Text, Household, store.InMemory, HouseholdIndexes> = store.Table(),
-  pub contacts: store.Table<Text, Private<Contact>> = store.Table(),  // by household
+  pub contacts: store.Table<Text, Private<Contact>> = store.Table(),     // by household
+  pub events: store.Table<(Text, Int), Private<Event>> = store.Table(),  // by household, from 0
 }
 
 pub State is store.Tables
@@ -93,6 +101,11 @@ pub fn State.is_season_in_use(self, season: Str) -> Bool {
   @households.all_by(it => it.tally).under(season).limit(1).count() > 0
 }
 
+pub fn State.record(edit self, tx: Tx, id: Str, outcome: Outcome, date: Date?, note: Str) {
+  event = Event { outcome, date, note, by: tx.user_id, at: tx.now }
+  @events.insert((id, @events.count_under(id)), Private(id, event))
+}
+
 fn State.holder(self, slot: SlotKey) -> Text? { @slots.get(slot)?.household }
 
 // Slots are stored in order and apart, so only the two next to this key could overlap it.
@@ -108,7 +121,8 @@ pub State is saved_state.Stored {
 
   fn rules(before: State, after: State, edit tx: Tx) {
     // A new table won't compile until it's listed here.
-    State { regions, interviewers, seasons, targets, slots, households, contacts: _ } = after
+    State { regions, interviewers, seasons, targets, slots, households, contacts: _, events } =
+      after
 
     is_supervisor = tx.role >= supervisor_role
     same_design = regions.all_changes(before.regions, (_, _, _) => false)
@@ -164,6 +178,8 @@ pub State is saved_state.Stored {
     })
 
     tx.guard_rule("a diary only moves to a later date of the same weekday and season", keeps_kind)
+
+    tx.guard_rule("history is never rewritten", events.all_old_rows(before.events, _ => false))
 
     // A slot names only one household, so these two also keep it from being booked twice.
     has_interviews = households.all_changes(before.households, (id, _, household) => {

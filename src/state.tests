@@ -25,6 +25,7 @@ fn broken_by(user_id: Str, make_edit: fn(edit State)) -> Text {
 fn broken_from(diary: Diary, user_id: Str, make_edit: fn(edit State)) -> Text {
   var before = survey()
   booking.save(edit before, "h1", diary)
+  before.record(saved_state.fake_tx("ian", Moment.epoch()), "h1", :postponement, march(1), "")
   role = if user_id == "sue" { supervisor_role } else { 0 }
   var after = copy before, tx = saved_state.fake_tx(user_id, Moment.epoch(), role)
   make_edit(edit after)
@@ -121,4 +122,8 @@ test "a diary only moves to a later date of the same weekday and season" {
 
   expect broken_by("ian", state => booking.save(edit state, "h1", moved)) == rule
   expect broken_by("sue", state => state.households.remove("h1")) == rule
+}
+
+test "history is never rewritten" {
+  expect broken_by("sue", state => state.events.remove(("h1", 0))) == "history is never rewritten"
 }
