@@ -10,7 +10,7 @@ import ./diary { Booking, Status }
 import ./inputs { Name }
 import ./openings { Opening }
 import ./state { database, State }
-import ./views { DiaryView }
+import ./views { HouseholdDiary }
 
 pub fn add_routes(edit router: http.Router<Text>) {
   router.write("POST /regions/:region/assignments", assign)
@@ -20,8 +20,7 @@ pub fn add_routes(edit router: http.Router<Text>) {
 type BatchSize = Int where 1 <= it <= 500
 data Batch is http.Query { limit: BatchSize = 500 }
 
-data Assigned is Json { id: Text, diary: DiaryView }
-data BatchResult is Json { assigned: List<Assigned>, still_waiting: Int }
+data BatchResult is Json { assigned: List<HouseholdDiary>, still_waiting: Int }
 
 fn assign(caller: Staff<Text>, request: Request, region: Name, batch: Batch) -> Response {
   database.write(request, caller, (state, tx) => {
@@ -32,7 +31,10 @@ fn assign(caller: Staff<Text>, request: Request, region: Name, batch: Batch) -> 
     rebooked = book_postponed(edit state, region, today, batch.limit)
     booked = rebooked + book_waiting(edit state, region, today, batch.limit - rebooked.size)
     http.json_of(200, BatchResult {
-      assigned: booked.map(((id, made)) => Assigned { id, diary: views.of_diary(:booked(made)) }),
+      assigned: booked.map(((id, made)) => HouseholdDiary {
+        id,
+        diary: views.of_diary(:booked(made)),
+      }),
       still_waiting: state.households
         .all_by(it => it.queue)
         .under((region, Status.waiting.name))

@@ -6,12 +6,14 @@ import server/http { Created, Reply, Request, Response, SignedIn, Staff }
 import server/private_rows { Private }
 import server/verbs { Verbs }
 import ./access { Viewer }
-import ./inputs { Name }
+import ./diary { Status }
+import ./inputs { Name, PageSize }
 import ./state { Contact, database, Event, Household, Outcome, State }
-import ./views { DiaryView }
+import ./views { DiaryView, HouseholdDiary }
 
 pub fn add_routes(edit router: http.Router<Text>) {
   router.write("POST /households", enroll)
+  router.read("GET /regions/:region/households", list)
   router.read("GET /households/:id", show)
   router.write("PUT /households/:id/contact", correct)
   router.write("DELETE /households/:id", delete)
@@ -74,6 +76,22 @@ fn contact_row(id: Str, address: Address, members: Members) -> Private<Contact> 
 
 fn show(caller: SignedIn<Text>, request: Request, id: Name) -> HouseholdView {
   database.read(request, state => view(state, access.viewer_for(caller), id))
+}
+
+data Wanted is http.Query { status: Status?, from: Text = "", limit: PageSize = 50 }
+data HouseholdPage is Json { households: List<HouseholdDiary>, next: Text? }
+
+fn list(_: Staff<Text>, request: Request, region: Name, wanted: Wanted) -> HouseholdPage {
+  database.read(request, state => {
+    _ = error.found(state.regions.get(region))
+    rows = state.households.all_with_key(it => it.region, region)
+    page = rows.page(wanted.from, wanted.limit, (id, household) => {
+      if wanted.status is some(status) and status != household.diary.status() { return none }
+      HouseholdDiary { id, diary: views.of_diary(household.diary) }
+    })
+
+    HouseholdPage { households: page.items, next: page.next }
+  })
 }
 
 data Correction is Json { address: Address, members: Members }

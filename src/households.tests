@@ -36,3 +36,20 @@ test "an interviewer can't see or edit a household that isn't theirs" {
     expect add_household(ian, "h2").status() == 403
   })
 }
+
+test "a region's households are listed in pages, and by status" {
+  scenes.with_survey((sue, ian) => {
+    add_region(sue, "south")
+    _ = add_household(sue, "s1", "south")
+    scenes.add_households(sue, 3)
+    _ = sue.post("/households/h2/refusal", `{}`)
+
+    path = "/regions/north/households"
+    expect sue.get(path).int_at("households.size") == 3
+    expect sue.get("{path}?status=refused").body
+      == `{"households":[{"id":"h2","diary":{"status":"refused"}}]}`
+    next = sue.get("{path}?status=waiting&limit=1").text_at("next")
+    expect sue.get("{path}?status=waiting&from={next}").text_at("households.0.id") == "h3"
+    expect ian.client.get(path).status() == 403
+  })
+}

@@ -12,6 +12,7 @@ import server/private_rows
 import server/saved_state
 import ./access
 import ./accounts
+import ./coverage
 import ./outcomes
 import ./assignment
 import ./households
@@ -34,6 +35,7 @@ fn add_routes(edit router: http.Router<Text>) {
   households.add_routes(edit router)
   assignment.add_routes(edit router)
   outcomes.add_routes(edit router)
+  coverage.add_routes(edit router)
   router.health("/healthz", () => true)
 }
 

@@ -7,7 +7,7 @@ import server/private_rows { Private }
 import server/saved_state { Tx }
 import server/store
 import ./calendar { Season, Targets, Weekday }
-import ./diary { Diary, SlotKey }
+import ./diary { Booking, Diary, SlotKey }
 
 // Accounts' roles. A higher one includes the lower ones.
 pub const supervisor_role = 1
@@ -36,15 +36,18 @@ pub data Household { region: Text, lot: Int, diary: Diary = :waiting }
 
 // Every count comes from these, so there's no total to keep in step with the households.
 pub data HouseholdIndexes {
+  region: store.Index<Text>,
   queue: store.Index<(Text, Text, Int)>,         // by region, status and lot
   tally: store.Index<(Text, Text, Text, Text)>,  // by season, region, weekday and status
   counted: store.Index<(Text, Text, Text)>,      // by season, region and weekday
   counted_on: store.Index<(Text, Date)>,         // by region and date
+  due: store.Index<(Text, Text, Text, Date)>,    // by season, region, weekday and collection date
 }
 
 pub HouseholdIndexes is store.Indexes<Text, Household> {
   fn add_keys(edit self, _id: Text, household: Household) {
     Household { region, lot, diary } = household
+    @region.add(region)
     @queue.add((region, diary.status().name, lot))
     if diary.day() is some(day) {
       @tally.add((day.season.name, region, Weekday.of(day.date).name, diary.status().name))
@@ -53,6 +56,10 @@ pub HouseholdIndexes is store.Indexes<Text, Household> {
     if diary.counted_day() is some(day) {
       @counted.add((day.season.name, region, Weekday.of(day.date).name))
       @counted_on.add((region, day.date))
+    }
+
+    if diary is :booked(Booking { day, collection, .. }) {
+      @due.add((day.season.name, region, Weekday.of(day.date).name, collection.date))
     }
   }
 }

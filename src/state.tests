@@ -2,7 +2,6 @@
 // would notice if a rule were weakened or removed.
 import ./booking
 import ./calendar { DiaryDay }
-import ./diary { Booking }
 import ./samples { at, booking_with, march, spring_day }
 
 // Both interviewers have a slot on every day.

@@ -15,6 +15,8 @@ pub data DiaryView is Json {
   collection: InterviewView?,
 }
 
+pub data HouseholdDiary is Json { id: Text, diary: DiaryView }
+
 pub fn of_diary(diary: Diary) -> DiaryView {
   DiaryView {
     status: diary.status(),

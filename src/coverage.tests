@@ -1,0 +1,57 @@
+import server/scenarios { Reply, day, wait }
+import ./scenes { add_households, offer_slots, set_targets, with_survey }
+
+with scenarios
+
+fn kinds_listed(report: Reply) -> List<Text> {
+  List.filled_by(report.int_at("days.size"), i => {
+    ["region", "season", "weekday"].map(field => report.text_at("days.{i}.{field}")).join(" ")
+  })
+}
+
+test "each household is in one column, and only those booked or collected meet the target" {
+  with_survey((sue, ian) => {
+    _ = set_targets(sue, [0, 0, 5, 0, 0, 0, 0])
+    offer_slots(ian, [2, 4], hours: [10, 11, 12, 13])
+    add_households(sue, 4)
+    _ = scenes.assign(sue)
+    wait(3 * day)
+    _ = sue.post("/households/h1/collection", `{"date":"2027-03-03"}`)
+    _ = sue.post("/households/h2/postponement", `{"date":"2027-03-03"}`)
+    _ = sue.post("/households/h3/refusal", `{}`)
+
+    report = sue.get("/regions/north/coverage")
+    expect report.int_at("days.size") == 7
+    expect report.json_at("days.2")
+      == `{"region":"north","season":"spring","weekday":"wednesday","target":5,"short_by":3,`
+        + `"dates_left":3,"booked":1,"overdue":0,"collected":1,"postponed":1,"refused":1}`
+    expect report.int_at("days.4.dates_left") == 3 and report.int_at("days.5.dates_left") == 4
+
+    wait(day)
+    _ = set_targets(sue, [0, 0, 1, 0, 0, 0, 0])
+    later = sue.get("/regions/north/coverage")
+    expect later.int_at("days.2.overdue") == 1 and later.int_at("days.2.short_by") == 0
+    expect ian.client.get("/regions/north/coverage").status() == 403
+    expect sue.get("/regions/east/coverage").status() == 404
+  })
+}
+
+test "shortfalls come worst first from every region, and leave out met targets and past seasons" {
+  with_survey((sue, ian) => {
+    scenes.add_region(sue, "south")
+    _ = scenes.add_season(sue, "winter", "2026-12-01", "2027-02-28")
+    _ = set_targets(sue, [9; 7], season: "winter")
+    _ = set_targets(sue, [1, 0, 8, 0, 0, 0, 2])
+    _ = set_targets(sue, [0, 0, 0, 0, 0, 3, 0], region: "south")
+    offer_slots(ian, [2, 4, 7, 9])
+    add_households(sue, 2)
+    _ = scenes.assign(sue, "?limit=1")  // Wednesday the 3rd
+    _ = set_targets(sue, [1, 0, 8, 0, 0, 0, 0])
+    _ = scenes.assign(sue)  // Monday the 8th
+    _ = set_targets(sue, [1, 0, 8, 0, 0, 0, 2])
+
+    expect kinds_listed(sue.get("/shortfalls"))
+      == ["south spring saturday", "north spring sunday", "north spring wednesday"]
+    expect kinds_listed(sue.get("/shortfalls?limit=1")) == ["south spring saturday"]
+  })
+}
