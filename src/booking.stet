@@ -27,7 +27,7 @@ pub fn find(state: State, region: Str, day: DiaryDay, today: Date) -> Booking? {
   for row in state.slots.all_by(it => it.free).from((region, first)).through((region, last)) {
     collection = interview_in(row.key(), row.value())
     if tried.has(collection.interviewer) { continue }
-    if last_free(state, collection.interviewer, introduction_dates) is some(introduction) {
+    if free_slots(state, collection.interviewer, introduction_dates).last() is some(introduction) {
       return Booking { day, introduction, collection }
     }
 
@@ -37,13 +37,29 @@ pub fn find(state: State, region: Str, day: DiaryDay, today: Date) -> Booking? {
   none
 }
 
-fn last_free(state: State, interviewer: Str, dates: (Date, Date)) -> Interview? {
-  slots = state.slots.all().from((interviewer, dates.0)).through((interviewer, dates.1))
-  for row in slots.reversed() {
-    if row.value().household is none { return interview_in(row.key(), row.value()) }
-  }
+// The interviewer's free slots on these dates, in order.
+fn free_slots(state: State, interviewer: Str, dates: (Date, Date)) -> List<Interview> {
+  rows = state.slots.all().from((interviewer, dates.0)).through((interviewer, dates.1)).to_list()
+  rows.filter_map(((key, slot)) => if slot.household is none {
+    interview_in(key, slot)
+  } else {
+    none
+  })
+}
 
-  none
+// Finds the earliest other slot for one interview, with the same interviewer if they have one.
+pub fn find_stand_in(
+  state: State,
+  region: Str,
+  day: DiaryDay,
+  purpose: Purpose,
+  interviewer: Str,
+  today: Date,
+) -> Interview? {
+  (first, last) = try dates_for(purpose, day, try today.plus_days(1))
+  if free_slots(state, interviewer, (first, last)).first() is some(own) { return own }
+  free = state.slots.all_by(it => it.free).from((region, first)).through((region, last))
+  free.first().map(row => interview_in(row.key(), row.value()))
 }
 
 // Finds the earliest day that can replace `day`, with its interviews. `unbookable` remembers the
@@ -74,17 +90,20 @@ pub fn postpone(edit state: State, id: Str, region: Str, day: DiaryDay, today: D
   :booked(found)
 }
 
-// Every change to a diary is made here. It frees the old one's slots, and takes the new one's.
+// Every change to a diary is made here. It frees the slots that are no longer used, and takes the
+// new ones.
 pub fn save(edit state: State, id: Str, diary: Diary) {
   var household = state.households.get(id) else panic("only an enrolled household has a diary")
   if household.diary is :booked(booking) {
-    free_slot(edit state, booking.introduction.slot(), id)
-    free_slot(edit state, booking.collection.slot(), id)
+    for slot in [booking.introduction.slot(), booking.collection.slot()] {
+      if not diary.uses_slot(slot) { free_slot(edit state, slot, id) }
+    }
   }
 
   if diary is :booked(booking) {
-    take_slot(edit state, booking.introduction.slot(), id)
-    take_slot(edit state, booking.collection.slot(), id)
+    for slot in [booking.introduction.slot(), booking.collection.slot()] {
+      if not household.diary.uses_slot(slot) { take_slot(edit state, slot, id) }
+    }
   }
 
   household.diary = diary
@@ -94,7 +113,11 @@ pub fn save(edit state: State, id: Str, diary: Diary) {
 fn free_slot(edit state: State, key: SlotKey, id: Str) {
   slot = state.slots.get(key) else panic("a booked slot is never removed")
   if slot.household != some(Text(id)) { panic("a booked slot names its household") }
-  state.slots.put(key, Slot { ..slot, household: none })
+  if state.interviewers.has(key.0) {
+    state.slots.put(key, Slot { ..slot, household: none })
+  } else {
+    state.slots.remove(key)  // Its interviewer has left.
+  }
 }
 
 fn take_slot(edit state: State, key: SlotKey, id: Str) {

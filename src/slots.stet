@@ -5,6 +5,7 @@ import time { Date, TimeOfDay, days_between }
 import server/http { Request, Response, SignedIn }
 import server/verbs { Verbs }
 import ./access
+import ./handover
 import ./inputs { PageSize }
 import ./state { database, Slot }
 
@@ -74,12 +75,16 @@ fn withdraw(
   starts: TimeOfDay,
 ) -> Response {
   database.write(request, caller, (state, tx) => {
-    _ = access.interviewer(state, access.writer_for(tx), id)
-    if error.found(state.slots.get((id, date, starts))).household is not none {
-      fail error.conflict("that slot is booked", code: "in_use")
+    region = access.interviewer(state, access.writer_for(tx), id).region
+    key = (Text(id), date, starts)
+    if error.found(state.slots.get(key)).household is some(household) {
+      today = state.local_time(region, tx.now).date
+      if not handover.move_interview(edit state, household, key, today) {
+        fail error.conflict("no other slot can take that interview", code: "in_use")
+      }
     }
 
-    state.slots.remove((id, date, starts))
+    state.slots.remove(key)
     http.empty(204)
   })
 }

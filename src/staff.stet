@@ -5,6 +5,7 @@ import json { Json }
 import server/http { Created, Reply, Request, Response, Staff }
 import server/members
 import server/verbs { Verbs }
+import ./handover
 import ./inputs { Name }
 import ./state { admin_role, database, Interviewer, State, supervisor_role }
 
@@ -87,7 +88,6 @@ fn reset_password(caller: Staff<Text>, request: Request, id: Str, new: NewPasswo
 fn dismiss(caller: Staff<Text>, request: Request, id: Str) -> Response {
   database.write(request, caller, (state, tx) => {
     members.disable(edit tx, id, members.as_staff(caller), database)
-    state.interviewers.remove(id)
-    http.empty(204)
+    http.json_of(200, handover.remove_interviewer(edit state, tx, id))
   })
 }

@@ -36,7 +36,7 @@ test "someone who is dismissed is locked out at once, but only by a higher role"
 
     expect refusal(sue.client.delete("/staff/{sam.id}")) == "403 outranked"
     expect sue.client.delete("/staff/nobody").status() == 404
-    expect sue.client.delete("/staff/{ian.id}").status() == 204
+    expect sue.client.delete("/staff/{ian.id}").status() == 200
     expect ian.client.get("/regions").status() == 401
     expect anonymous().post("/login", "name=ian&password=ian+password", :form).status() == 403
   })

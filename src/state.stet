@@ -188,6 +188,17 @@ pub State is saved_state.Stored {
 
     tx.guard_rule("history is never rewritten", events.all_old_rows(before.events, _ => false))
 
+    is_staffed = slots.all_changes(before.slots, ((interviewer, _, _), _, new_slot) => {
+      slot = new_slot else return true
+      if slot.household is some(id) and households.get(id)?.region != some(slot.region) {
+        return false
+      }
+
+      interviewers.get(interviewer)?.region == some(slot.region)
+    })
+
+    tx.guard_rule("a slot is offered and booked only in its interviewer's region", is_staffed)
+
     // A slot names only one household, so these two also keep it from being booked twice.
     has_interviews = households.all_changes(before.households, (id, _, household) => {
       booking = household?.diary.booking() else return true

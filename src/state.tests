@@ -126,3 +126,13 @@ test "a diary only moves to a later date of the same weekday and season" {
 test "history is never rewritten" {
   expect broken_by("sue", state => state.events.remove(("h1", 0))) == "history is never rewritten"
 }
+
+test "a slot is offered and booked only in its interviewer's region" {
+  rule = "a slot is offered and booked only in its interviewer's region"
+  expect broken_by("sue", state => samples.add_slots(edit state, "ivy", [2], region: "south"))
+    == rule
+  expect broken_by("sue", state => {
+    state.interviewers.remove("ivy")
+    booking.save(edit state, "h2", :booked(booking_with("ivy", 16)))
+  }) == rule
+}
