@@ -1,0 +1,113 @@
+// Tests of the whole server: who may use each route, generated requests, and failures.
+import json
+import tasks
+import time
+import server/access_test { Customer }
+import server/request_search
+import server/scenarios { Reply, TestClient, day, wait }
+import ./samples { march }
+import ./scenes { add_households, add_interviewer, log_in, offer_slots, with_server, with_survey }
+
+with scenarios
+
+fn with_spring(scene: fn()) {
+  with_server(() => {
+    _ = scenes.add_season(log_in("admin"), "spring", "2027-03-01", "2027-05-31")
+    scene()
+  })
+}
+
+// What's kept apart is each interviewer's work. This one has a region to themselves, and takes its
+// households through each outcome.
+fn set_up_interviewer(name: Str) -> Customer {
+  admin = log_in("admin")
+  supervisor = scenes.add_supervisor(admin, "{name}-supervisor").client
+  region = "region-{name.size}-{name.bytes.sum(byte => Int(byte))}"  // Everyone may list regions.
+  scenes.add_region(supervisor, region)
+  _ = scenes.set_targets(supervisor, [0, 0, 3, 0, 0, 0, 0], region: region)
+
+  // Each set-up takes a week, so it begins on a Monday. The diaries are for that Wednesday.
+  monday = Int(time.date(Clock.now()).day)
+  interviewer = add_interviewer(supervisor, name, region)
+  client = interviewer.client
+  offer_slots(interviewer, [monday + 1, monday + 3], hours: [10, 12, 14])
+  for n in 1..=3 { _ = scenes.add_household(supervisor, "{name}-{n}", region) }
+  _ = supervisor.post("/regions/{region}/assignments", "")
+  wait(7 * day)
+
+  offer_slots(interviewer, [monday + 15, monday + 17, monday + 18])
+  report = json.object().put("date", march(monday + 2)).finish()
+  contact = json.object().put("address", "{name} Road").put("members", [name]).finish()
+  _ = client.post("/households/{name}-1/postponement", report)
+  _ = client.put("/households/{name}-1/contact", contact)
+  _ = client.post("/households/{name}-2/refusal", `{}`)
+  _ = client.post("/households/{name}-3/collection", report)
+  _ = client.delete("/interviewers/{interviewer.id}/slots/{march(monday + 17)}/10:00")
+
+  spare = add_interviewer(supervisor, "{name}-spare", region)
+  offer_slots(spare, [monday + 8, monday + 10])
+  _ = scenes.add_household(supervisor, "{name}-4", region)
+  _ = supervisor.post("/regions/{region}/assignments", "")
+
+  // These still work when they're replayed, after the search has moved the clock.
+  next_year = `{"slots":[{"date":"2028-06-01","starts":"10:00","ends":"11:00"}]}`
+  _ = client.post("/interviewers/{interviewer.id}/slots", next_year)
+  _ = scenes.add_season(supervisor, "trial", "2028-01-01", "2028-01-31")
+  _ = supervisor.delete("/seasons/trial")
+  Customer {
+    people: [client, spare.client],
+    staff: [admin, supervisor],
+    staff_only: [
+      "/staff/*",
+      "POST /interviewers",
+      "POST /supervisors",
+      "POST DELETE /seasons/*",
+      "/regions/:region/*",
+      "/shortfalls",
+      "POST /households",
+      "DELETE /households/:id",
+    ],
+    leavers: [(spare.client, supervisor.new_request("DELETE", "/staff/{spare.id}", ""))],
+  }
+}
+
+test "each route keeps interviewers apart, and out of supervisors' work" {
+  set_time_limit(5m)
+  access_test.run(with_spring, set_up_interviewer, [
+    :shared("GET /regions"),
+    :shared("GET /seasons"),
+  ])
+}
+
+test "no sequence of requests breaks a rule, or panics" (seed: request_search.Seed) {
+  set_time_limit(5m)
+  request_search.run(with_spring, seed, set_up_interviewer)
+}
+
+fn postpone_once(client: TestClient, id: Str) -> Reply {
+  client.with_header("idempotency-key", id)
+    .post("/households/{id}/postponement", `{"date":"2027-03-03"}`)
+}
+
+test "whatever fails, an acknowledged postponement is kept, and a retry doesn't move it again" {
+  with_survey((sue, ian) => {
+    _ = scenes.set_targets(sue, [0, 0, 2, 0, 0, 0, 0])
+    add_households(sue, 2)
+    offer_slots(ian, [2, 4], hours: [10, 14])
+    _ = scenes.assign(sue)
+    offer_slots(ian, [9, 11, 16, 18], hours: [10, 14])
+
+    ids = ["h1", "h2"]
+    replies = simulate(() => tasks.map_index(2, i => postpone_once(ian.client, ids[i])))
+    for at, id in ids {
+      if replies[at].end is :status(200) {
+        expect sue.get("/households/{id}").text_at("diary.date") == "2027-03-10"
+      }
+
+      expect postpone_once(ian.client, id).text_at("date") == "2027-03-10"
+      expect sue.get("/households/{id}").int_at("history.size") == 1
+    }
+
+    expect sue.get("/regions/north/coverage").int_at("days.2.booked") == 2
+  })
+}
