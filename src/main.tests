@@ -76,6 +76,8 @@ test "each route keeps interviewers apart, and out of supervisors' work" {
   access_test.run(with_spring, set_up_interviewer, [
     :shared("GET /regions"),
     :shared("GET /seasons"),
+    // The test can't replay this one. slots.tests has another interviewer try it.
+    :untested("POST /interviewers/:id/slots"),
   ])
 }
 
