@@ -1,0 +1,118 @@
+#!/usr/bin/env python3
+"""Runs a large region through the built server, with each request as big as the limits allow."""
+import datetime, http.client, json, os, subprocess, threading, time
+from concurrent.futures import ThreadPoolExecutor
+
+INTERVIEWERS = int(os.environ.get("INTERVIEWERS", 10))
+HOUSEHOLDS = int(os.environ.get("HOUSEHOLDS", 4000))
+REGIONS = int(os.environ.get("REGIONS", 20))
+SEASONS, SLOTS_EACH, DAYS_AHEAD = 200, 3000, 729
+WEEKDAYS = "monday tuesday wednesday thursday friday saturday sunday".split()
+
+today = datetime.datetime.now(datetime.timezone.utc).date()
+local, slowest, token = threading.local(), {}, ""
+
+
+def date(days):
+    return str(today + datetime.timedelta(days))
+
+
+def call(label, method, path, body=None):
+    if not hasattr(local, "connection"):
+        local.connection = http.client.HTTPConnection("127.0.0.1", int(os.environ["PORT"]))
+    headers = {"content-type": "application/json"}
+    if token:
+        headers["authorization"] = "Bearer " + token
+    began = time.monotonic()
+    sent = None if body is None else json.dumps(body, ensure_ascii=False).encode()
+    local.connection.request(method, path, sent, headers)
+    reply = local.connection.getresponse()
+    text = reply.read()
+    slowest[label] = max(slowest.get(label, 0), time.monotonic() - began)
+    assert reply.status < 300, (label, reply.status, text)
+    return json.loads(text) if text else None
+
+
+def in_parallel(work, items):
+    with ThreadPoolExecutor(16) as pool:
+        return list(pool.map(work, items))
+
+
+def add_interviewer(name, region, days):
+    account = {"name": name, "password": "a long password", "region": region}
+    id = call("add an interviewer", "POST", "/interviewers", account)["id"]
+    slots = [
+        {"date": date(days[n % len(days)]), "starts": minute(n // len(days) * 30),
+         "ends": minute(n // len(days) * 30 + 29)}
+        for n in range(SLOTS_EACH)
+    ]
+    for at in range(0, SLOTS_EACH, 1000):
+        call("offer slots", "POST", f"/interviewers/{id}/slots", {"slots": slots[at:at + 1000]})
+    return id
+
+
+def minute(n):
+    return f"{n // 60:02}:{n % 60:02}"
+
+
+def enroll(id, region):
+    household = {"id": id, "region": region, "address": "é" * 500, "members": ["é" * 100] * 50}
+    call("enroll", "POST", "/households", household)
+
+
+def assign_all(region):
+    assigned = []
+    while batch := call("assign " + region, "POST", f"/regions/{region}/assignments")["assigned"]:
+        assigned += batch
+    return assigned
+
+
+def run():
+    global token
+    token = call("log in", "POST", "/login", {"name": "admin", "password": "a long password"})["token"]
+    regions, seasons = [f"r{n}" for n in range(REGIONS)], [f"s{n}" for n in range(SEASONS)]
+    in_parallel(lambda name: call("region", "PUT", f"/regions/{name}", {"time_zone": "UTC"}), regions)
+    for n, name in enumerate(seasons):
+        season = {"name": name, "first": date(n * 91), "last": date(n * 91 + 90)}
+        call("season", "POST", "/seasons", season)
+    targets = dict.fromkeys(WEEKDAYS, 1_000_000)
+    paths = [f"/regions/{region}/targets/{season}" for region in regions for season in seasons]
+    in_parallel(lambda path: call("targets", "PUT", path, targets), paths)
+
+    # The first interviewer is fully booked before the others come, and then leaves.
+    every_day = range(1, DAYS_AHEAD + 1)
+    leaver = add_interviewer("leaver", "r0", every_day)
+    in_parallel(lambda n: enroll(f"h{n}", "r0"), range(HOUSEHOLDS))
+    first = assign_all("r0")
+    for n in range(INTERVIEWERS):
+        add_interviewer(f"colleague-{n}", "r0", every_day)
+    assert len(first) + len(assign_all("r0")) == HOUSEHOLDS
+    handover = call("dismiss", "DELETE", f"/staff/{leaver}")
+    assert len(handover["moved"]) + len(handover["postponed"]) == len(first) > 1400
+    assign_all("r0")
+
+    booked = call("list", "GET", "/regions/r0/households?status=booked&limit=500")["households"][0]
+    call("postpone", "POST", f"/households/{booked['id']}/postponement", {"date": booked["diary"]["date"]})
+    assert len(call("show", "GET", f"/households/{booked['id']}")["members"]) == 50
+    days = call("coverage", "GET", "/regions/r0/coverage")["days"]
+    assert sum(day["booked"] + day["postponed"] for day in days) == HOUSEHOLDS
+    assert len(call("shortfalls", "GET", "/shortfalls?limit=500")["days"]) == 500
+
+    # The longest search: every slot is free, and no two are close enough for one diary.
+    for n in range(INTERVIEWERS):
+        add_interviewer(f"sparse-{n}", "r1", range(1 + n % 11, DAYS_AHEAD + 1, 11))
+    enroll("unlucky", "r1")
+    assert assign_all("r1") == []
+
+
+settings = {**os.environ, "ADMIN_NAME": "admin", "ADMIN_PASSWORD": "a long password"}
+with open("server.log", "w") as log:
+    server = subprocess.Popen([os.environ["PROGRAM"]], env=settings, stdout=subprocess.PIPE, stderr=log)
+try:
+    server.stdout.readline()
+    run()
+finally:
+    server.terminate()
+    server.wait()
+    for label, seconds in slowest.items():
+        print(f"{label}: at most {seconds * 1000:.0f} ms")
