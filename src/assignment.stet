@@ -9,7 +9,7 @@ import ./calendar { DiaryDay, Weekday }
 import ./diary { Booking, Status }
 import ./inputs { Name }
 import ./openings { Opening }
-import ./state { database, State }
+import ./state { database, Household, State }
 import ./views { HouseholdDiary }
 
 pub fn add_routes(edit router: http.Router<Text>) {
@@ -43,6 +43,23 @@ fn assign(caller: Staff<Text>, request: Request, region: Name, batch: Batch) -> 
   })
 }
 
+// All that a batch may do to a household: give it a first date, or a replacement.
+spec fn only_books(before: State, after: State) -> Bool {
+  every id: Text {
+    is_same_or_booked(before.households.row(id), after.households.row(id))
+  }
+}
+
+spec fn is_same_or_booked(before: Household?, after: Household?) -> Bool {
+  if before == after { return true }
+  earlier = before else return false
+  later = after else return false
+  :booked(made) = later.diary else return false
+  later.region == earlier.region
+    and (earlier.diary is :waiting
+      or (earlier.diary is :postponed(day) and made.day.can_replace(day)))
+}
+
 // Books replacements for up to `limit` postponed households, and returns them.
 fn book_postponed(
   edit state: State,
@@ -50,11 +67,15 @@ fn book_postponed(
   today: Date,
   limit: Int,
 ) -> List<(Text, Booking)> {
+  claim only_books(old state, state)
+
   var unbookable = Set<Date>(), booked = List<(Text, Booking)>()
   queue = state.households.all_by(it => it.queue).under((region, Status.postponed.name))
-  for (id, household) in queue.to_list() {
+  for id in queue.keys() {
+    invariant only_books(old state, state)
+
     if booked.size >= limit { break }
-    :postponed(day) = household.diary else panic("the queue is by status")
+    some(:postponed(day)) = state.households.get(id)?.diary else panic("the queue is by status")
     found = booking.find_replacement(state, region, day, today, edit unbookable) else continue
     booking.save(edit state, id, :booked(found))
     booked.push((id, found))
@@ -65,9 +86,14 @@ fn book_postponed(
 
 // Books up to `limit` households for the first time, and returns them.
 fn book_waiting(edit state: State, region: Str, today: Date, limit: Int) -> List<(Text, Booking)> {
+  claim only_books(old state, state)
+
   var open = openings_in(state, region, today), booked = List<(Text, Booking)>()
   queue = state.households.all_by(it => it.queue).under((region, Status.waiting.name))
   for id in queue.limit(limit).keys() {
+    invariant only_books(old state, state)
+
+    if state.households.get(id)?.diary is not some(:waiting) { panic("the queue is by status") }
     found = next_booking(state, region, today, edit open) else break
     booking.save(edit state, id, :booked(found))
     openings.count_booking(edit open, found.day)

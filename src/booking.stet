@@ -2,7 +2,7 @@
 import time { Date, days_between }
 import ./calendar { DiaryDay }
 import ./diary { Booking, Diary, Interview, Purpose, SlotKey, window }
-import ./state { Slot, State }
+import ./state { Household, Slot, State }
 
 // The first and last dates for an interview, if any of them are `earliest` or later.
 fn dates_for(purpose: Purpose, day: DiaryDay, earliest: Date) -> (Date, Date)? {
@@ -19,6 +19,8 @@ fn interview_in(key: SlotKey, slot: Slot) -> Interview {
 // Finds one interviewer for both interviews, with the earliest collection that's possible and then
 // the latest introduction. Neither is today, so that the household gets some notice.
 pub fn find(state: State, region: Str, day: DiaryDay, today: Date) -> Booking? {
+  claim if result is some(found) { found.day == day }
+
   tomorrow = try today.plus_days(1)
   introduction_dates = try dates_for(:introduction, day, tomorrow)
   (first, last) = try dates_for(:collection, day, tomorrow)
@@ -71,6 +73,8 @@ pub fn find_replacement(
   today: Date,
   edit unbookable: Set<Date>,
 ) -> Booking? {
+  claim if result is some(found) { found.day.can_replace(day) }
+
   for later in day.replacements() {
     if unbookable.has(later.date) { continue }
     if find(state, region, later, today) is some(found) { return found }
@@ -93,6 +97,11 @@ pub fn postpone(edit state: State, id: Str, region: Str, day: DiaryDay, today: D
 // Every change to a diary is made here. It frees the slots that are no longer used, and takes the
 // new ones.
 pub fn save(edit state: State, id: Str, diary: Diary) {
+  claim identical(state, State { ..old state, households: state.households, slots: state.slots })
+  claim state.households.differs_only_at(old state.households, id)
+  claim (old state).households.row(id) is some(earlier)
+    and state.households.row(id) == some(Household { ..earlier, diary })
+
   var household = state.households.get(id) else panic("only an enrolled household has a diary")
   if household.diary is :booked(booking) {
     for slot in [booking.introduction.slot(), booking.collection.slot()] {

@@ -25,12 +25,27 @@ pub fn DiaryDay.is_same_kind(self, other: DiaryDay) -> Bool {
   @date.weekday() == other.date.weekday() and @season == other.season
 }
 
+// The spec's rule, in day numbers: a whole number of weeks later, and no later than its season
+// ends.
+spec fn is_replacement(earlier: DiaryDay, date: Date) -> Bool {
+  days = date.day_number() - earlier.date.day_number()
+  days > 0 and days % 7 == 0 and date.day_number() <= earlier.season.last.day_number()
+}
+
 pub fn DiaryDay.can_replace(self, earlier: DiaryDay) -> Bool {
+  claim result == (@season == earlier.season and is_replacement(earlier, @date))
+
   @is_same_kind(earlier) and days_between(earlier.date, @date) > 0
 }
 
 // The days that a diary may be postponed to, with the earliest first.
 pub fn DiaryDay.replacements(self) -> List<DiaryDay> {
+  claim every later in result { later.can_replace(self) }
+
+  // None is skipped, and one more week would be past the season's end.
+  claim every at, later in result { days_between(@date, later.date) == 7 * (at + 1) }
+  claim days_between(@date, @season.last) < 7 * (result.size + 1)
+
   List.filled_by(days_between(@date, @season.last) / 7, weeks => {
     date = @date.plus_days(7 * (weeks + 1)) else panic("it's no later than the season's last date")
     DiaryDay { season: @season, date }

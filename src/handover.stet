@@ -10,6 +10,14 @@ import ./state { State }
 // Moves the household's interview out of this slot, and keeps its diary date. Returns false, and
 // changes nothing, if no other slot will do.
 pub fn move_interview(edit state: State, id: Str, slot: SlotKey, today: Date) -> Bool {
+  claim state.households.differs_only_at(old state.households, id)
+  claim (old state).households.row(id) is some(earlier)
+    and state.households.row(id) is some(later)
+    and earlier.diary is :booked(_)
+    and later.diary is :booked(_)
+    and later.region == earlier.region
+    and later.diary.day() == earlier.diary.day()
+
   (region, current) = booking_of(state, id)
   moved = if current.introduction.slot() == slot {
     booking.find_stand_in(state, region, current.day, :introduction, slot.0, today)

@@ -13,6 +13,15 @@ pub data Opening {
 // The position of the opening whose kind of day has met the least of its target. Among equals it's
 // the date with the fewest diaries, and then the earliest. It's none if every target is met.
 pub fn neediest(openings: [Opening]) -> Int? {
+  claim (result is none) == openings.all(opening => opening.counted >= opening.target)
+  claim if result is some(at) {
+    0 <= at < openings.size
+      and openings[at].counted < openings[at].target
+      and every other in openings {
+        openings[at].counted * other.target <= other.counted * openings[at].target
+      }
+  }
+
   var best: Int? = none
   for at, opening in openings {
     if opening.counted >= opening.target { continue }

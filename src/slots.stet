@@ -75,9 +75,11 @@ fn withdraw(
   starts: TimeOfDay,
 ) -> Response {
   database.write(request, caller, (state, tx) => {
-    region = access.interviewer(state, access.writer_for(tx), id).region
+    viewer = access.writer_for(tx)
+    region = access.interviewer(state, viewer, id).region
     key = (Text(id), date, starts)
     if error.found(state.slots.get(key)).household is some(household) {
+      _ = access.household(state, viewer, household)
       today = state.local_time(region, tx.now).date
       if not handover.move_interview(edit state, household, key, today) {
         fail error.conflict("no other slot can take that interview", code: "in_use")

@@ -99,8 +99,29 @@ pub fn State.local_time(self, region: Str, now: Moment) -> LocalTime {
   (tzdata.load(name) else panic("a region's time zone was checked")).to_local(now)
 }
 
+spec fn counts_toward(household: Household, season: Str, region: Str, weekday: Weekday) -> Bool {
+  day = match household.diary {
+    :booked(booking) => booking.day
+    :collected(kept) => kept
+    :waiting | :postponed(_) | :refused(_) => return false
+  }
+
+  household.region == region
+    and day.season.name == season
+    and day.date.weekday() == Int(weekday) + 1
+}
+
 // How many households count toward the region's target for this kind of day.
 pub fn State.counted(self, season: Str, region: Str, weekday: Weekday) -> Size {
+  // It's the size of a set of households, so none is counted twice.
+  spec rows = @households.rows_with(it => it.counted, (season, region, weekday.name))
+  claim result == min(rows.size(), 1 << 50)
+  claim every id: Text {
+    rows.has(id)
+      == (@households.row(id) is some(household)
+        and counts_toward(household, season, region, weekday))
+  }
+
   @households.count_by(it => it.counted, (season, region, weekday.name))
 }
 
@@ -136,7 +157,9 @@ pub State is saved_state.Stored {
       and interviewers.all_changes(before.interviewers, (_, _, _) => false)
       and seasons.all_changes(before.seasons, (_, _, _) => false)
       and targets.all_changes(before.targets, (_, _, _) => false)
-    tx.guard_rule("only a supervisor changes the survey's design", is_supervisor or same_design)
+    kept_design =
+      tx.keeps_rule("only a supervisor changes the survey's design", is_supervisor or same_design)
+    proved require kept_design
 
     seasons_apart = seasons.all_changes(before.seasons, (name, _, saved) => {
       season = saved else return true
@@ -172,11 +195,14 @@ pub State is saved_state.Stored {
       is_supervisor or (earlier?.diary.has_interviewer(tx.user_id) else false)
     })
 
-    tx.guard_rule("only a supervisor or its interviewer changes a household", own_households)
+    kept_own_households =
+      tx.keeps_rule("only a supervisor or its interviewer changes a household", own_households)
+    proved require kept_own_households
 
     stays_closed =
       households.all_old_rows(before.households, household => not household.diary.is_closed())
-    tx.guard_rule("a collection or a refusal is final", stays_closed)
+    kept_closed = tx.keeps_rule("a collection or a refusal is final", stays_closed)
+    proved require kept_closed
 
     keeps_kind = households.all_changes(before.households, (_, earlier, saved) => {
       old_day = earlier?.diary.day() else return true
@@ -184,9 +210,13 @@ pub State is saved_state.Stored {
       saved?.region == earlier?.region and (new_day == old_day or new_day.can_replace(old_day))
     })
 
-    tx.guard_rule("a diary only moves to a later date of the same weekday and season", keeps_kind)
+    kept_kind =
+      tx.keeps_rule("a diary only moves to a later date of the same weekday and season", keeps_kind)
+    proved require kept_kind
 
-    tx.guard_rule("history is never rewritten", events.all_old_rows(before.events, _ => false))
+    kept_history =
+      tx.keeps_rule("history is never rewritten", events.all_old_rows(before.events, _ => false))
+    proved require kept_history
 
     is_staffed = slots.all_changes(before.slots, ((interviewer, _, _), _, new_slot) => {
       slot = new_slot else return true
