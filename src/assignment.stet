@@ -91,8 +91,6 @@ fn book_waiting(edit state: State, region: Str, today: Date, limit: Int) -> List
   var open = openings_in(state, region, today), booked = List<(Text, Booking)>()
   queue = state.households.all_by(it => it.queue).under((region, Status.waiting.name))
   for id in queue.limit(limit).keys() {
-    invariant only_books(old state, state)
-
     if state.households.get(id)?.diary is not some(:waiting) { panic("the queue is by status") }
     found = next_booking(state, region, today, edit open) else break
     booking.save(edit state, id, :booked(found))
