@@ -49,6 +49,10 @@ pub fn Diary.booking(self) -> Booking? {
 
 // The day that the household was last given.
 pub fn Diary.day(self) -> DiaryDay? {
+  // The rule on postponing looks only at this, so it mustn't miss a day.
+  claim (result is none) == (self is :waiting | :refused(none))
+  claim if self is :booked(booking) { result == some(booking.day) }
+
   match self {
     :waiting => none
     :booked(booking) => booking.day

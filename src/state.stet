@@ -199,8 +199,10 @@ pub State is saved_state.Stored {
       tx.keeps_rule("only a supervisor or its interviewer changes a household", own_households)
     proved require kept_own_households
 
-    stays_closed =
-      households.all_old_rows(before.households, household => not household.diary.is_closed())
+    stays_closed = households.all_old_rows(
+      before.households,
+      household => household.diary is :waiting | :booked(_) | :postponed(_),
+    )
     kept_closed = tx.keeps_rule("a collection or a refusal is final", stays_closed)
     proved require kept_closed
 
