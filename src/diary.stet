@@ -52,6 +52,7 @@ pub fn Diary.day(self) -> DiaryDay? {
   // The rule on postponing looks only at this, so it mustn't miss a day.
   claim (result is none) == (self is :waiting | :refused(none))
   claim if self is :booked(booking) { result == some(booking.day) }
+  claim if self is :postponed(day) | :collected(day) | :refused(some(day)) { result == some(day) }
 
   match self {
     :waiting => none
