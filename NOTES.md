@@ -18,3 +18,29 @@
 5. Nobody chooses a date. A household's first date is on a kind of day that's short of its target.
 6. No interviewer is expected in two places at once.
 7. Only supervisors and a household's own interviewers see who lives there, or record what it did.
+
+## Other rules
+- Seasons are shared by all regions, last 7 to 366 days and don't overlap. Interviews may fall outside them.
+- Dates are given out only by a batch that a supervisor starts. Postponed households go first, and then
+  waiting ones in a random order.
+- A first date goes to the bookable kind of day that has met the smallest share of its target, on its
+  date with the fewest diaries, and then the earliest. So a season is spread only over the weeks for
+  which slots have been offered. A batch never moves a booking to make room for another.
+- A new booking has one interviewer, from the household's region, with the earliest collection and then
+  the latest introduction. No interview is booked for today.
+- A replacement is the earliest later date that can have both interviews, which are booked afresh. A
+  diary may be postponed again, and after its day if it wasn't kept.
+- A diary can be collected from the day after its date. If its collection's date passes with nothing
+  recorded, it still counts as booked, and reports show it as overdue.
+- An interviewer sees a household only while they're booked with it. So only a supervisor can record
+  the refusal of one that has no date.
+- A booked slot can be withdrawn only if another can take its interview: the same interviewer's if
+  possible, and otherwise a colleague's. The diary keeps its date.
+- When an interviewer leaves, colleagues take the interviews that haven't started. A diary that can't be
+  covered is postponed, unless its day has begun, when it stays booked for a supervisor to collect. So
+  offer a successor's slots first.
+- Lowering a target cancels no booking.
+- Shortfalls leave out seasons that have ended. A region's coverage still shows them.
+- Whoever adds an account or resets its password knows that password until its owner changes it.
+- The quotas are 1,000 regions, 200 seasons, 50 members in a household, and 3,000 upcoming slots for an
+  interviewer, at most 730 days ahead.

@@ -1,4 +1,100 @@
 # Diary days
 
 An HTTP service that books households' diary days for a time use survey, and the interviews around
-them. SPEC.md is the brief, and NOTES.md has the rules.
+them. Supervisors set targets for each weekday of each season in each region, and interviewers offer
+slots. The service picks every date, replaces those that are postponed, and shows which kinds of day
+are falling short. NOTES.md has the finer rules, and the questions that the brief leaves open.
+
+## Running it
+
+    stet build
+    ADMIN_NAME=admin ADMIN_PASSWORD='a long password' tmp/main
+
+It listens on 127.0.0.1:8080 and saves its data in data/. HOST, PORT and DATA change those.
+
+This books one household, postpones its diary by a week and shows what's still short. It needs GNU
+`date`.
+
+    field() { sed "s/.*\"$1\":\"\([^\"]*\)\".*/\1/"; }
+    day() { date -d "+$1 days" +%F; }
+    slot() { echo '{"date":"'$(day $1)'","starts":"17:30","ends":"18:30"}'; }
+    token=$(curl -s 127.0.0.1:8080/login --json '{"name":"admin","password":"a long password"}' | field token)
+    api() { curl -s -X $1 127.0.0.1:8080$2 -H "Authorization: Bearer $token" ${3:+--json "$3"}; echo; }
+
+    api PUT /regions/north '{"time_zone":"Europe/Oslo"}'
+    api POST /seasons '{"name":"pilot","first":"'$(day 0)'","last":"'$(day 90)'"}'
+    api PUT /regions/north/targets/pilot \
+      '{"monday":2,"tuesday":2,"wednesday":2,"thursday":2,"friday":2,"saturday":2,"sunday":2}'
+    ian=$(api POST /interviewers '{"name":"ian","password":"his first password","region":"north"}' | field id)
+    api POST /interviewers/$ian/slots '{"slots":['$(slot 4),$(slot 6),$(slot 13)']}'
+    api POST /households '{"id":"n-001","region":"north","address":"1 Mill Lane","members":["Ada","Ben"]}'
+    api POST /regions/north/assignments
+    api POST /households/n-001/postponement '{"date":"'$(day 5)'","note":"In hospital"}'
+    api GET /shortfalls
+
+## Routes
+
+Bodies are JSON. Dates and times of day are local to the region. The names of regions and seasons,
+and households' ids, have lower-case letters, digits and hyphens.
+
+| Route | Who | What it takes or does |
+|-|-|-|
+| `POST /login` | anyone | `name`, `password`. Returns a bearer `token` and the account's `id` |
+| `POST /logout` | signed in | |
+| `PUT /me/password` | signed in | `old_password`, `password`. Returns a new `token` |
+| `POST /supervisors` | admin | `name`, `password` |
+| `POST /interviewers` | supervisor | `name`, `password`, `region` |
+| `GET /staff` | supervisor | Lists the accounts |
+| `PUT /staff/:id/password` | a higher role | `password` |
+| `DELETE /staff/:id` | a higher role | Locks the account for good, and hands its interviews over |
+| `GET /regions`, `GET /seasons` | signed in | |
+| `PUT /regions/:region` | supervisor | `time_zone` |
+| `POST /seasons` | supervisor | `name`, `first`, `last` |
+| `DELETE /seasons/:season` | supervisor | Only before any diary has been given a date in it |
+| `PUT /regions/:region/targets/:season` | supervisor | A count for each of `monday` to `sunday` |
+| `POST /interviewers/:id/slots` | that interviewer | `slots`, each with `date`, `starts`, `ends` |
+| `GET /interviewers/:id/slots` | that interviewer | Their calendar from today or `?since=`, with each booked slot's `household` |
+| `DELETE /interviewers/:id/slots/:date/:starts` | that interviewer | Withdraws a slot, and moves its interview if it's booked |
+| `POST /households` | supervisor | `id` (its serial number in the sample), `region`, `address`, `members` |
+| `DELETE /households/:id` | supervisor | Only while it's waiting |
+| `GET /regions/:region/households` | supervisor | All of them, or those with a `?status=` |
+| `POST /regions/:region/assignments` | supervisor | Gives dates to up to 500 households, or `?limit=`. Repeat it until `assigned` is empty |
+| `GET /households/:id` | its interviewer | Its address, members, diary and history |
+| `PUT /households/:id/contact` | its interviewer | `address`, `members` |
+| `POST /households/:id/postponement` | its interviewer | The diary's current `date`, and any `note`. Returns the replacement |
+| `POST /households/:id/refusal` | its interviewer | Any `note` |
+| `POST /households/:id/collection` | its interviewer | The diary's `date`, and any `note` |
+| `GET /regions/:region/coverage` | supervisor | Every kind of day against its target |
+| `GET /shortfalls` | supervisor | The 50 (or `?limit=`) kinds of day that are furthest short, in all regions |
+| `GET /healthz` | anyone | |
+
+A supervisor may do whatever an interviewer may, and the admin is also a supervisor. A diary's
+`status` is `waiting`, `booked`, `postponed` (with no replacement yet), `collected` or `refused`.
+Lists of slots and households come in pages: pass a reply's `next` as `?from=`. A refused request
+gets `{"error": code, "message": …}`. A write that repeats an `Idempotency-Key` isn't done twice.
+
+## How sure each rule is
+
+**Proved**
+- No route moves a diary except to a later date of the same weekday and season, or removes a
+  household that has had a date. The dates that are tried as replacements are all such dates, in
+  order. That the first bookable one is taken is only tested.
+- The count that's compared with a target is the number of the region's households that are booked
+  or collected on that kind of day, each once. The reports built from it are only tested.
+- Among the dates still open in a batch, the one chosen is of a kind that has met the least of its
+  target. Listing those dates and keeping their counts during the batch are only tested.
+- An address, its members and their history are read from the store only for a supervisor, or an
+  interviewer who is booked with that household. Only they change its diary. This trusts sign-in.
+- A collection or a refusal is final, history isn't rewritten, and only supervisors change regions,
+  seasons, targets and interviewers.
+
+**True by the types:** a household has one diary date, and its members have none of their own. A
+booking has both interviews.
+
+**Checked at every change,** which saves nothing if a check fails: the interviews are 1 to 7 days
+before and 1 to 3 days after, each holds a slot that no other household has, an interviewer's slots
+don't overlap, and no first date goes over its target.
+
+**Only tested:** finding interviews, handing them over, the reports, accounts, and who may use each
+route. The tests include a slow model of the brief, generated requests, races, crashes and disk
+faults. test/large.py runs the built server at the limits of each request.
