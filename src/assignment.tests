@@ -1,5 +1,6 @@
 import tasks
 import server/scenarios { Reply }
+import ./samples { march }
 import ./scenes { add_household, add_households, offer_slots, refusal, set_targets, with_survey }
 
 with scenarios
@@ -18,6 +19,26 @@ test "households are spread over the weekdays and then the weeks, until the targ
     rest = scenes.assign(sue)
     expect dates_in(rest) == ["2027-03-14", "2027-03-15"] and rest.int_at("still_waiting") == 2
     expect dates_in(scenes.assign(sue)).is_empty()
+  })
+}
+
+test "each weekday gets as many diaries as its own target" {
+  with_survey((sue, ian) => {
+    targets = [3, 1, 4, 0, 5, 2, 6]
+    _ = set_targets(sue, targets)
+    offer_slots(ian, List.filled_by(31, i => i + 1), hours: [10, 11, 12, 13])
+    add_households(sue, 22)
+    dates = dates_in(scenes.assign(sue))
+    report = sue.get("/regions/north/coverage")
+
+    // March 1 is a Monday.
+    for at, name in "monday tuesday wednesday thursday friday saturday sunday".words().list() {
+      expect dates.count(date => [1, 8, 15, 22].any(monday => date == "{march(monday + at)}"))
+        == targets[at]
+      expect report.text_at("days.{at}.weekday") == name
+      expect report.int_at("days.{at}.target") == targets[at]
+      expect report.int_at("days.{at}.booked") == targets[at]
+    }
   })
 }
 

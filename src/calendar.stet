@@ -66,6 +66,11 @@ pub data Targets is Json {
 }
 
 pub fn Targets.on(self, weekday: Weekday) -> Target {
+  // The batch, the check on first dates and the reports all read targets here, so none of them
+  // would notice two that were swapped.
+  spec week = [@monday, @tuesday, @wednesday, @thursday, @friday, @saturday, @sunday]
+  claim result == week[Int(weekday)]
+
   match weekday {
     :monday => @monday
     :tuesday => @tuesday
