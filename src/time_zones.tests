@@ -1,0 +1,109 @@
+// Each route that reads the clock, on both sides of a region's midnight. The date in UTC is the
+// same on both sides, so a route that went by UTC would fail one of them.
+import time
+import server/scenarios { TestClient, day, hour, minute, wait }
+import ./scenes { Person, add_household, add_interviewer, offer_slots, with_survey }
+
+with scenarios
+
+data Scene { sue: TestClient, ian: Person, hours_from_utc: Int }
+
+// Runs a scene east of UTC, and again west of it. Only Wednesdays are wanted, and Ian has h1's
+// diary on the 10th, with interviews at 10:00 on the 8th and the 11th.
+fn in_each_zone(scene: fn(Scene)) {
+  (zone, hours_from_utc) = each(("Pacific/Auckland", 13), ("Pacific/Honolulu", -10))
+  with_survey((sue, ian) => {
+    scenes.add_region(sue, "north", zone)
+    _ = scenes.set_targets(sue, [0, 0, 9, 0, 0, 0, 0])
+    _ = add_household(sue, "h1")
+    offer_slots(ian, [8, 11])
+    expect scenes.assign(sue).text_at("assigned.0.diary.date") == "2027-03-10"
+    scene(Scene { sue, ian, hours_from_utc })
+  })
+}
+
+// Waits until a minute before the region's clocks show this hour of a day in March, and in another
+// run until a minute after. Returns whether the hour has passed.
+fn Scene.wait_for_either_side(self, day_of_march: Int, at_hour: Int = 0) -> Bool {
+  has_passed = each(false, true)
+  march_begins = time.parse("2027-03-01T00:00:00Z") else panic("it's a time")
+  moment = march_begins + day * (day_of_march - 1) + hour * (at_hour - @hours_from_utc)
+  wait((if has_passed { moment + minute } else { moment - minute }) - Clock.now())
+  has_passed
+}
+
+const tenth = `{"date":"2027-03-10"}`
+
+test "a batch books no interview for the region's today" {
+  in_each_zone(scene => {
+    if each(false, true) {
+      _ = scene.sue.post("/households/h1/postponement", tenth)
+    } else {
+      _ = add_household(scene.sue, "h2")
+    }
+
+    offer_slots(scene.ian, [16, 18, 23, 25])
+    is_the_16th = scene.wait_for_either_side(16)
+    expect scenes.assign(scene.sue).text_at("assigned.0.diary.date")
+      == if is_the_16th { "2027-03-24" } else { "2027-03-17" }
+  })
+}
+
+test "a postponement books no interview for the region's today" {
+  in_each_zone(scene => {
+    offer_slots(scene.ian, [16, 18, 23, 25])
+    is_the_16th = scene.wait_for_either_side(16)
+    expect scene.ian.client.post("/households/h1/postponement", tenth).text_at("date")
+      == if is_the_16th { "2027-03-24" } else { "2027-03-17" }
+  })
+}
+
+test "a diary is collected only once its day is over in its region" {
+  in_each_zone(scene => {
+    is_over = scene.wait_for_either_side(11)
+    expect scene.ian.client.post("/households/h1/collection", tenth).status()
+      == if is_over { 200 } else { 409 }
+  })
+}
+
+test "a withdrawn interview isn't moved to the region's today" {
+  in_each_zone(scene => {
+    offer_slots(scene.ian, [7])
+    is_the_7th = scene.wait_for_either_side(7)
+    expect scene.ian.client.delete("/interviewers/{scene.ian.id}/slots/2027-03-08/10:00").status()
+      == if is_the_7th { 409 } else { 204 }
+  })
+}
+
+test "a leaver's diary is left to collect once its day has begun in its region" {
+  in_each_zone(scene => {
+    has_begun = scene.wait_for_either_side(10)
+    outcome = if has_begun { "to_collect" } else { "postponed" }
+    expect scene.sue.delete("/staff/{scene.ian.id}").json_at(outcome) == `["h1"]`
+  })
+}
+
+test "a leaver's interview is handed over until it starts on the region's clocks" {
+  in_each_zone(scene => {
+    offer_slots(add_interviewer(scene.sue, "ivy"), [9, 12])
+    has_started = scene.wait_for_either_side(8, at_hour: 10)
+    expect scene.sue.delete("/staff/{scene.ian.id}").json_at("moved") == `["h1"]`
+    expect scene.sue.get("/households/h1").text_at("diary.introduction.date")
+      == if has_started { "2027-03-08" } else { "2027-03-09" }
+  })
+}
+
+test "a collection is overdue once its date is over in its region" {
+  in_each_zone(scene => {
+    overdue = if scene.wait_for_either_side(12) { 1 } else { 0 }
+    expect scene.sue.get("/regions/north/coverage").int_at("days.2.overdue") == overdue
+    expect scene.sue.get("/shortfalls").int_at("days.0.overdue") == overdue
+  })
+}
+
+test "a season's shortfalls are listed until it has ended in their region" {
+  in_each_zone(scene => {
+    has_ended = scene.wait_for_either_side(29)
+    expect scene.sue.get("/shortfalls").int_at("days.size") == if has_ended { 0 } else { 1 }
+  })
+}
