@@ -53,6 +53,22 @@ test "a later season gets its share before an earlier one is full" {
   })
 }
 
+test "dates go out in a random order, and not in the order of the sample" {
+  with_survey((sue, ian) => {
+    _ = set_targets(sue, [10; 7])
+    offer_slots(ian, List.filled_by(31, i => i + 1), hours: [9, 10, 11, 12, 13, 14, 15, 16])
+    for serial in 100..160 { _ = add_household(sue, "{serial}") }
+    batch = scenes.assign(sue)
+    order = List.filled_by(60, i => batch.text_at("assigned.{i}.id"))
+
+    // A fair shuffle puts both counts near the middle of these ranges, and misses one less than
+    // once in 100 million runs.
+    rises = List.filled_by(59, i => order[i] < order[i + 1]).count(is_rise => is_rise)
+    from_first_half = order[..30].count(serial => serial < "130")
+    expect 16 <= rises <= 43 and 4 <= from_first_half <= 26
+  })
+}
+
 test "a household waits until both interviews can be booked" {
   with_survey((sue, ian) => {
     _ = add_household(sue, "h1")
