@@ -76,6 +76,8 @@ gets `{"error": code, "message": …}`. A write that repeats an `Idempotency-Key
 ## How sure each rule is
 
 **Proved**
+- After any route, each booked household has a slot for both of its interviews, which no other
+  household has.
 - No route moves a diary except to a later date of the same weekday and season, or removes a
   household that has had a date. The dates that are tried as replacements are all such dates, in
   order. That the first bookable one is taken is only tested.
@@ -92,8 +94,8 @@ gets `{"error": code, "message": …}`. A write that repeats an `Idempotency-Key
 booking has both interviews.
 
 **Checked at every change,** which saves nothing if a check fails: the interviews are 1 to 7 days
-before and 1 to 3 days after, each holds a slot that no other household has, an interviewer's slots
-don't overlap, and no first date goes over its target.
+before and 1 to 3 days after, an interviewer's slots don't overlap,
+and no first date goes over its target.
 
 **Only tested:** finding interviews, handing them over, the reports, accounts, and who may use each
 route. The tests include a slow model of the brief, generated requests, races, crashes and disk

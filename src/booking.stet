@@ -16,10 +16,20 @@ fn interview_in(key: SlotKey, slot: Slot) -> Interview {
   Interview { interviewer: key.0, date: key.1, starts: key.2, ends: slot.ends }
 }
 
+// The interview is at the time of a slot that no household has.
+pub spec fn is_free(state: State, interview: Interview) -> Bool {
+  state.slots.row((interview.interviewer, interview.date, interview.starts)) is some(slot)
+    and slot.household is none
+    and slot.ends == interview.ends
+}
+
 // Finds one interviewer for both interviews, with the earliest collection that's possible and then
 // the latest introduction. Neither is today, so that the household gets some notice.
 pub fn find(state: State, region: Str, day: DiaryDay, today: Date) -> Booking? {
   claim if result is some(found) { found.day == day }
+  claim if result is some(found) {
+    is_free(state, found.introduction) and is_free(state, found.collection)
+  }
 
   tomorrow = try today.plus_days(1)
   introduction_dates = try dates_for(:introduction, day, tomorrow)
@@ -28,6 +38,9 @@ pub fn find(state: State, region: Str, day: DiaryDay, today: Date) -> Booking? {
   var tried = Set<Text>()
   for row in state.slots.all_by(it => it.free).from((region, first)).through((region, last)) {
     collection = interview_in(row.key(), row.value())
+    prove state.slots.row(row.key()) == some(row.value())
+    prove row.value().household is none
+    prove is_free(state, collection)
     if tried.has(collection.interviewer) { continue }
     if free_slots(state, collection.interviewer, introduction_dates).last() is some(introduction) {
       return Booking { day, introduction, collection }
@@ -41,6 +54,8 @@ pub fn find(state: State, region: Str, day: DiaryDay, today: Date) -> Booking? {
 
 // The interviewer's free slots on these dates, in order.
 fn free_slots(state: State, interviewer: Str, dates: (Date, Date)) -> List<Interview> {
+  claim every interview in result { is_free(state, interview) }
+
   rows = state.slots.all().from((interviewer, dates.0)).through((interviewer, dates.1)).to_list()
   rows.filter_map(((key, slot)) => if slot.household is none {
     interview_in(key, slot)
@@ -58,6 +73,8 @@ pub fn find_stand_in(
   interviewer: Str,
   today: Date,
 ) -> Interview? {
+  claim if result is some(found) { is_free(state, found) }
+
   (first, last) = try dates_for(purpose, day, try today.plus_days(1))
   if free_slots(state, interviewer, (first, last)).first() is some(own) { return own }
   free = state.slots.all_by(it => it.free).from((region, first)).through((region, last))
@@ -101,6 +118,7 @@ pub fn save(edit state: State, id: Str, diary: Diary) {
   claim state.households.differs_only_at(old state.households, id)
   claim (old state).households.row(id) is some(earlier)
     and state.households.row(id) == some(Household { ..earlier, diary })
+  claim if (old state).has_all_interviews() { state.has_all_interviews() }
 
   var household = state.households.get(id) else panic("only an enrolled household has a diary")
   if household.diary is :booked(booking) {

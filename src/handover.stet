@@ -7,16 +7,30 @@ import ./booking
 import ./diary { Booking, SlotKey }
 import ./state { State }
 
+// Only this household and the slots have changed, and it's still booked for the same day.
+spec fn only_moves_interviews(before: State, after: State, id: Str) -> Bool {
+  identical(after, State { ..before, households: after.households, slots: after.slots })
+    and after.households.differs_only_at(before.households, id)
+    and before.households.row(id) is some(earlier)
+    and after.households.row(id) is some(later)
+    and earlier.diary is :booked(old_booking)
+    and later.diary is :booked(new_booking)
+    and later.region == earlier.region
+    and new_booking.day == old_booking.day
+}
+
 // Moves the household's interview out of this slot, and keeps its diary date. Returns false, and
 // changes nothing, if no other slot will do.
 pub fn move_interview(edit state: State, id: Str, slot: SlotKey, today: Date) -> Bool {
-  claim state.households.differs_only_at(old state.households, id)
-  claim (old state).households.row(id) is some(earlier)
-    and state.households.row(id) is some(later)
-    and earlier.diary is :booked(_)
-    and later.diary is :booked(_)
-    and later.region == earlier.region
-    and later.diary.day() == earlier.diary.day()
+  claim only_moves_interviews(old state, state, id)
+  claim if (old state).has_all_interviews() { state.has_all_interviews() }
+
+  // The household has left the slot, so it can be removed.
+  spec was_held =
+    (old state).has_all_interviews() and (old state).slots.row(slot)?.household == some(id)
+  claim if result and was_held {
+    state.households.row(id)?.diary.uses_slot(slot) == some(false)
+  }
 
   (region, current) = booking_of(state, id)
   moved = if current.introduction.slot() == slot {
@@ -51,6 +65,8 @@ pub fn remove_interviewer(edit state: State, tx: Tx, interviewer: Str) -> Handov
 
   var households = Set<Text>()
   for (key, slot) in state.slots.all().under(interviewer).from((interviewer, now.date)).to_list() {
+    invariant if (old state).has_all_interviews() { state.has_all_interviews() }
+
     if slot.household is some(id) {
       if (key.1, key.2) > (now.date, now.time) { households.add(id) }
     } else {
@@ -60,6 +76,8 @@ pub fn remove_interviewer(edit state: State, tx: Tx, interviewer: Str) -> Handov
 
   var handover = Handover {}
   for id in households {
+    invariant if (old state).has_all_interviews() { state.has_all_interviews() }
+
     (_, current) = booking_of(state, id)
     if move_interviews(edit state, id, interviewer, now) {
       handover.moved.push(id)
@@ -77,6 +95,9 @@ pub fn remove_interviewer(edit state: State, tx: Tx, interviewer: Str) -> Handov
 
 // Returns false if the household is left with an upcoming interview of this interviewer's.
 fn move_interviews(edit state: State, id: Str, interviewer: Str, now: LocalTime) -> Bool {
+  claim only_moves_interviews(old state, state, id)
+  claim if (old state).has_all_interviews() { state.has_all_interviews() }
+
   (_, current) = booking_of(state, id)
   for interview in [current.introduction, current.collection] {
     is_upcoming = (interview.date, interview.starts) > (now.date, now.time)

@@ -7,7 +7,7 @@ import server/private_rows { Private }
 import server/saved_state { Tx }
 import server/store
 import ./calendar { Season, Targets, Weekday }
-import ./diary { Booking, Diary, SlotKey }
+import ./diary { Booking, Diary, Interview, SlotKey }
 
 // Accounts' roles. A higher one includes the lower ones.
 pub const supervisor_role = 1
@@ -144,6 +144,24 @@ pub fn State.overlaps_another_slot(self, key: SlotKey, ends: TimeOfDay) -> Bool 
   earlier.any(slot => slot.ends > starts) or later.any(next => next.2 < ends)
 }
 
+// The interview's interviewer has a slot at that time, which is held for this household.
+pub spec fn State.holds(self, id: Str, interview: Interview) -> Bool {
+  @slots.row((interview.interviewer, interview.date, interview.starts)) is some(slot)
+    and slot.household is some(holder)
+    and holder == id
+}
+
+// No date is confirmed without both interviews. A slot names one household, so none is shared.
+pub spec fn State.has_all_interviews(self) -> Bool {
+  every id: Text {
+    if @households.row(id) is some(household) and household.diary is :booked(booking) {
+      @holds(id, booking.introduction) and @holds(id, booking.collection)
+    }
+  }
+}
+
+pub proof fn new_state_has_all_interviews() { claim State {}.has_all_interviews() }
+
 pub State is saved_state.Stored {
   keeps_members = true
 
@@ -246,5 +264,10 @@ pub State is saved_state.Stored {
     })
 
     tx.guard_rule("a confirmed date keeps both of its slots", keeps_interviews)
+
+    // Those two checks are still made, since this proof says nothing of data that's already wrong.
+    if not tx.skips_proof {
+      proved require if before.has_all_interviews() { after.has_all_interviews() }
+    }
   }
 }
