@@ -91,6 +91,9 @@ pub fn find_replacement(
   edit unbookable: Set<Date>,
 ) -> Booking? {
   claim if result is some(found) { found.day.can_replace(day) }
+  claim if result is some(found) {
+    is_free(state, found.introduction) and is_free(state, found.collection)
+  }
 
   for later in day.replacements() {
     if unbookable.has(later.date) { continue }
@@ -111,6 +114,13 @@ pub fn postpone(edit state: State, id: Str, region: Str, day: DiaryDay, today: D
   :booked(found)
 }
 
+// Each of the diary's interviews is in a slot that's free, or is already this household's.
+pub spec fn has_room(state: State, id: Str, diary: Diary) -> Bool {
+  :booked(booking) = diary else return true
+  (is_free(state, booking.introduction) or state.holds(id, booking.introduction))
+    and (is_free(state, booking.collection) or state.holds(id, booking.collection))
+}
+
 // Every change to a diary is made here. It frees the slots that are no longer used, and takes the
 // new ones.
 pub fn save(edit state: State, id: Str, diary: Diary) {
@@ -118,7 +128,9 @@ pub fn save(edit state: State, id: Str, diary: Diary) {
   claim state.households.differs_only_at(old state.households, id)
   claim (old state).households.row(id) is some(earlier)
     and state.households.row(id) == some(Household { ..earlier, diary })
-  claim if (old state).has_all_interviews() { state.has_all_interviews() }
+  claim if (old state).has_all_interviews() and has_room(old state, id, diary) {
+    state.has_all_interviews()
+  }
 
   var household = state.households.get(id) else panic("only an enrolled household has a diary")
   if household.diary is :booked(booking) {

@@ -144,11 +144,13 @@ pub fn State.overlaps_another_slot(self, key: SlotKey, ends: TimeOfDay) -> Bool 
   earlier.any(slot => slot.ends > starts) or later.any(next => next.2 < ends)
 }
 
-// The interview's interviewer has a slot at that time, which is held for this household.
+// The interview's interviewer has a slot from its start to its end, which is held for this
+// household.
 pub spec fn State.holds(self, id: Str, interview: Interview) -> Bool {
   @slots.row((interview.interviewer, interview.date, interview.starts)) is some(slot)
     and slot.household is some(holder)
     and holder == id
+    and slot.ends == interview.ends
 }
 
 // No date is confirmed without both interviews. A slot names one household, so none is shared.

@@ -53,6 +53,28 @@ test "an interviewer's slots don't overlap" {
     == "an interviewer's slots don't overlap"
 }
 
+type Hour = Int where 8 <= it <= 16
+data Offer { is_ians: Bool, is_tuesday: Bool, starts: Hour, ends: Hour }
+
+// The route and the rule share this search, and a proof knows nothing of the order of date keys.
+test "a slot overlaps another just if they share an hour" (offers: List<Offer>) {
+  var state = State {}, busy = Set<(Bool, Bool, Int)>()
+  for Offer { is_ians, is_tuesday, starts, ends } in offers {
+    key = (
+      Text(if is_ians { "ian" } else { "ian2" }),
+      march(if is_tuesday { 2 } else { 3 }),
+      at(starts),
+    )
+    if ends <= starts or state.slots.has(key) { continue }
+    hours = List.filled_by(ends - starts, i => (is_ians, is_tuesday, starts + i))
+    is_clash = hours.any(hour => busy.has(hour))
+    expect state.overlaps_another_slot(key, at(ends)) == is_clash
+    if is_clash { continue }
+    state.slots.put(key, Slot { region: "north", ends: at(ends) })
+    busy.extend(hours)
+  }
+}
+
 test "a date is confirmed only with both of its slots" {
   // The slot on the 9th is h1's, and the others haven't been taken.
   day = each(10, 16)
