@@ -77,7 +77,7 @@ gets `{"error": code, "message": …}`. A write that repeats an `Idempotency-Key
 
 **Proved**
 - After any route, each booked household has a slot for each of its two interviews, at just that
-  time, which no other household has.
+  time, which no other household has. No other slot is held.
 - No route moves a diary except to a later date of the same weekday and season, or removes a
   household that has had a date. The dates that are tried as replacements are all such dates, in
   order. That the first bookable one is taken is only tested.

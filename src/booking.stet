@@ -128,9 +128,7 @@ pub fn save(edit state: State, id: Str, diary: Diary) {
   claim state.households.differs_only_at(old state.households, id)
   claim (old state).households.row(id) is some(earlier)
     and state.households.row(id) == some(Household { ..earlier, diary })
-  claim if (old state).has_all_interviews() and has_room(old state, id, diary) {
-    state.has_all_interviews()
-  }
+  claim if (old state).is_valid() and has_room(old state, id, diary) { state.is_valid() }
 
   var household = state.households.get(id) else panic("only an enrolled household has a diary")
   if household.diary is :booked(booking) {

@@ -23,11 +23,10 @@ spec fn only_moves_interviews(before: State, after: State, id: Str) -> Bool {
 // changes nothing, if no other slot will do.
 pub fn move_interview(edit state: State, id: Str, slot: SlotKey, today: Date) -> Bool {
   claim only_moves_interviews(old state, state, id)
-  claim if (old state).has_all_interviews() { state.has_all_interviews() }
+  claim if (old state).is_valid() { state.is_valid() }
 
   // The household has left the slot, so it can be removed.
-  spec was_held =
-    (old state).has_all_interviews() and (old state).slots.row(slot)?.household == some(id)
+  spec was_held = (old state).is_valid() and (old state).slots.row(slot)?.household == some(id)
   claim if result and was_held {
     state.households.row(id)?.diary.uses_slot(slot) == some(false)
   }
@@ -65,7 +64,7 @@ pub fn remove_interviewer(edit state: State, tx: Tx, interviewer: Str) -> Handov
 
   var households = Set<Text>()
   for (key, slot) in state.slots.all().under(interviewer).from((interviewer, now.date)).to_list() {
-    invariant if (old state).has_all_interviews() { state.has_all_interviews() }
+    invariant if (old state).is_valid() { state.is_valid() }
 
     if slot.household is some(id) {
       if (key.1, key.2) > (now.date, now.time) { households.add(id) }
@@ -76,7 +75,7 @@ pub fn remove_interviewer(edit state: State, tx: Tx, interviewer: Str) -> Handov
 
   var handover = Handover {}
   for id in households {
-    invariant if (old state).has_all_interviews() { state.has_all_interviews() }
+    invariant if (old state).is_valid() { state.is_valid() }
 
     (_, current) = booking_of(state, id)
     if move_interviews(edit state, id, interviewer, now) {
@@ -96,7 +95,7 @@ pub fn remove_interviewer(edit state: State, tx: Tx, interviewer: Str) -> Handov
 // Returns false if the household is left with an upcoming interview of this interviewer's.
 fn move_interviews(edit state: State, id: Str, interviewer: Str, now: LocalTime) -> Bool {
   claim only_moves_interviews(old state, state, id)
-  claim if (old state).has_all_interviews() { state.has_all_interviews() }
+  claim if (old state).is_valid() { state.is_valid() }
 
   (_, current) = booking_of(state, id)
   for interview in [current.introduction, current.collection] {

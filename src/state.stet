@@ -154,7 +154,7 @@ pub spec fn State.holds(self, id: Str, interview: Interview) -> Bool {
 }
 
 // No date is confirmed without both interviews. A slot names one household, so none is shared.
-pub spec fn State.has_all_interviews(self) -> Bool {
+spec fn State.has_all_interviews(self) -> Bool {
   every id: Text {
     if @households.row(id) is some(household) and household.diary is :booked(booking) {
       @holds(id, booking.introduction) and @holds(id, booking.collection)
@@ -162,7 +162,19 @@ pub spec fn State.has_all_interviews(self) -> Bool {
   }
 }
 
-pub proof fn new_state_has_all_interviews() { claim State {}.has_all_interviews() }
+// No slot is held for a household that has moved, refused or been collected.
+spec fn State.wastes_no_slot(self) -> Bool {
+  every key: SlotKey {
+    if @slots.row(key) is some(slot) and slot.household is some(id) {
+      @households.row(id) is some(household) and household.diary.uses_slot(key)
+    }
+  }
+}
+
+// What's true of a new server, and is kept true by every change.
+pub spec fn State.is_valid(self) -> Bool { @has_all_interviews() and @wastes_no_slot() }
+
+pub proof fn new_state_is_valid() { claim State {}.is_valid() }
 
 pub State is saved_state.Stored {
   keeps_members = true
@@ -269,7 +281,7 @@ pub State is saved_state.Stored {
 
     // Those two checks are still made, since this proof says nothing of data that's already wrong.
     if not tx.skips_proof {
-      proved require if before.has_all_interviews() { after.has_all_interviews() }
+      proved require if before.is_valid() { after.is_valid() }
     }
   }
 }
