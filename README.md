@@ -86,7 +86,8 @@ gets `{"error": code, "message": …}`. A write that repeats an `Idempotency-Key
 - Among the dates still open in a batch, the one chosen is of a kind that has met the least of its
   target. Listing those dates and keeping their counts during the batch are only tested.
 - An address, its members and their history are read from the store only for a supervisor, or an
-  interviewer who is booked with that household. Only they change its diary. This trusts sign-in.
+  interviewer who is booked with that household. Only they change those or its diary. This trusts
+  sign-in.
 - A collection or a refusal is final, history isn't rewritten, and only supervisors change regions,
   seasons, targets and interviewers.
 

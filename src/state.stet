@@ -134,6 +134,15 @@ pub fn State.record(edit self, tx: Tx, id: Str, outcome: Outcome, date: Date?, n
   @events.insert((id, @events.count_under(id)), Private(id, event))
 }
 
+fn State.is_booked_with(self, id: Str, interviewer: Str) -> Bool {
+  claim result
+    == (@households.row(id)?.diary is some(:booked(booking))
+      and (booking.introduction.interviewer == interviewer
+        or booking.collection.interviewer == interviewer))
+
+  @households.get(id)?.diary.has_interviewer(interviewer) else false
+}
+
 fn State.holder(self, slot: SlotKey) -> Text? { @slots.get(slot)?.household }
 
 // Slots are stored in order and apart, so only the two next to this key could overlap it.
@@ -181,8 +190,7 @@ pub State is saved_state.Stored {
 
   fn rules(before: State, after: State, edit tx: Tx) {
     // A new table won't compile until it's listed here.
-    State { regions, interviewers, seasons, targets, slots, households, contacts: _, events } =
-      after
+    State { regions, interviewers, seasons, targets, slots, households, contacts, events } = after
 
     is_supervisor = tx.role >= supervisor_role
     same_design = regions.all_changes(before.regions, (_, _, _) => false)
@@ -230,6 +238,23 @@ pub State is saved_state.Stored {
     kept_own_households =
       tx.keeps_rule("only a supervisor or its interviewer changes a household", own_households)
     proved require kept_own_households
+
+    // A private row's owner decides who can read it, so it has to be the row's own household.
+    own_contacts = contacts.all_changes(before.contacts, (id, _, saved) => {
+      (is_supervisor or before.is_booked_with(id, tx.user_id))
+        and (saved is none or saved?.owner == some(id))
+    })
+
+    own_events = events.all_changes(before.events, ((id, _), _, saved) => {
+      (is_supervisor or before.is_booked_with(id, tx.user_id))
+        and (saved is none or saved?.owner == some(id))
+    })
+
+    kept_own_records = tx.keeps_rule(
+      "only a supervisor or its interviewer writes a household's private rows",
+      own_contacts and own_events,
+    )
+    proved require kept_own_records
 
     stays_closed = households.all_old_rows(
       before.households,

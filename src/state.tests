@@ -110,6 +110,21 @@ test "only a supervisor or its interviewer changes a household" {
     == "only a supervisor or its interviewer changes a household"
 }
 
+test "only a supervisor or its interviewer writes a household's private rows" {
+  rule = "only a supervisor or its interviewer writes a household's private rows"
+  (user_id, id, expected) =
+    each(("sue", "h2", ""), ("ian", "h1", ""), ("ian", "h2", rule), ("ivy", "h1", rule))
+  contact = Contact { address: "1 Mill Lane", members: ["Ada"] }
+  tx = saved_state.fake_tx(user_id, Moment.epoch())
+  expect broken_by(user_id, state => state.contacts.put(id, Private(id, contact))) == expected
+  expect broken_by(user_id, state => state.record(tx, id, :refusal, none, "")) == expected
+
+  // Whoever may read h2's rows could read these.
+  event = Event { outcome: :refusal, date: none, note: "", by: "sue", at: Moment.epoch() }
+  expect broken_by("sue", state => state.contacts.put("h1", Private("h2", contact))) == rule
+  expect broken_by("sue", state => state.events.put(("h1", 1), Private("h2", event))) == rule
+}
+
 test "a collection or a refusal is final" {
   closed = each(Diary.collected(spring_day(8)), :refused(spring_day(8)))
   expect broken_from(
