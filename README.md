@@ -88,6 +88,8 @@ gets `{"error": code, "message": …}`. A write that repeats an `Idempotency-Key
 - An address, its members and their history are read from the store only for a supervisor, or an
   interviewer who is booked with that household. Only they change those or its diary. This trusts
   sign-in.
+- Showing a household that isn't the viewer's gives the same refusal as if there were none, and who
+  lives there changes nothing that's shown of another. The other routes are only tested for leaks.
 - A collection or a refusal is final, history isn't rewritten, and only supervisors change regions,
   seasons, targets and interviewers.
 

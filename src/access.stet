@@ -29,7 +29,7 @@ pub fn interviewer(state: State, viewer: Viewer, id: Str) -> Interviewer {
   error.found(state.interviewers.get(id))
 }
 
-spec fn may_use(state: State, viewer: Viewer, id: Str) -> Bool {
+pub spec fn may_use(state: State, viewer: Viewer, id: Str) -> Bool {
   row = state.households.row(id) else return false
   if viewer.is_supervisor { return true }
   row.diary is :booked(booking)

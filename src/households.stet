@@ -27,9 +27,9 @@ type MemberName = Text
 
 type Members = List<MemberName> where 1 <= it.size <= 50, "must have 1 to 50 names"
 
-data EventView is Json { outcome: Outcome, date: Date?, note: Text, by: Text, at: Moment }
+pub data EventView is Json { outcome: Outcome, date: Date?, note: Text, by: Text, at: Moment }
 
-data HouseholdView is Json {
+pub data HouseholdView is Json {
   id: Text,
   region: Text,
   address: Text,
@@ -38,7 +38,7 @@ data HouseholdView is Json {
   history: List<EventView>,
 }
 
-fn view(state: State, viewer: Viewer, id: Str) -> HouseholdView {
+pub fn view(state: State, viewer: Viewer, id: Str) -> HouseholdView {
   household = access.household(state, viewer, id)
   Contact { address, members } = access.contact(state, viewer, id)
   HouseholdView {

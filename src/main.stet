@@ -16,6 +16,7 @@ import ./coverage
 import ./outcomes
 import ./assignment
 import ./households
+import ./privacy
 import ./slots
 import ./seasons
 import ./regions

@@ -1,0 +1,35 @@
+// Each scene is played with and without a secret, and no route may answer Ivy differently. Every
+// word in a scene is tried in every input, so these have as few as they can.
+import server/scenarios { TestClient }
+import server/two_worlds
+import ./scenes { add_household, add_interviewer, log_in, offer_slots, with_server }
+
+with scenarios
+
+// The test can't make up these requests. One has the diary's date, and the other doesn't.
+fn guess_at_diary(ivy: TestClient) {
+  for action in ["postponement", "collection"] {
+    for date in ["2027-03-03", "2027-03-04"] {
+      _ = ivy.post("/households/h1/{action}", "\{\"date\":\"{date}\"}")
+    }
+  }
+}
+
+test "an interviewer can't tell that a colleague's household exists, or anything about it" {
+  set_time_limit(5m)
+  two_worlds.run(with_server, worlds => {
+    sue = log_in("admin")
+    scenes.add_region(sue, "north")
+    _ = scenes.add_season(sue, "spring", "2027-03-01", "2027-03-28")
+    _ = scenes.set_targets(sue, [1; 7])
+    (ian, ivy) = (add_interviewer(sue, "ian"), add_interviewer(sue, "ivy"))
+    offer_slots(ian, [2, 4])
+    _ = worlds.secretly(owner: ian.client, outsiders: [ivy.client], () => {
+      enrolled = add_household(sue, "h1")
+      _ = scenes.assign(sue)
+      enrolled
+    })
+
+    guess_at_diary(ivy.client)
+  })
+}
