@@ -90,6 +90,7 @@ gets `{"error": code, "message": …}`. A write that repeats an `Idempotency-Key
   sign-in.
 - Showing a household that isn't the viewer's gives the same refusal as if there were none, and who
   lives there changes nothing that's shown of another. The other routes are only tested for leaks.
+- Only a supervisor, or the interviewer whose slot it is, offers or withdraws one.
 - A collection or a refusal is final, history isn't rewritten, and only supervisors change regions,
   seasons, targets and interviewers.
 

@@ -106,6 +106,14 @@ pub fn find_replacement(
 
 // Moves a booked diary to its replacement, or leaves it postponed if there's none yet.
 pub fn postpone(edit state: State, id: Str, region: Str, day: DiaryDay, today: Date) -> Diary {
+  claim identical(state, State { ..old state, households: state.households, slots: state.slots })
+  claim state.households.differs_only_at(old state.households, id)
+  claim (old state).households.row(id) is some(earlier)
+    and state.households.row(id) == some(Household { ..earlier, diary: result })
+  claim result == :postponed(day) or (result is :booked(moved) and moved.day.can_replace(day))
+  claim keeps_calendars(old state, state)
+  claim if (old state).is_valid() { state.is_valid() }
+
   // This comes first, since the old collection's slot may suit the new introduction.
   save(edit state, id, :postponed(day))
   var unbookable = Set<Date>()
@@ -121,6 +129,15 @@ pub spec fn has_room(state: State, id: Str, diary: Diary) -> Bool {
     and (is_free(state, booking.collection) or state.holds(id, booking.collection))
 }
 
+// Every slot is there as it was, though it may have a new household, unless its interviewer has
+// left.
+pub spec fn keeps_calendars(before: State, after: State) -> Bool {
+  every key: SlotKey {
+    after.slots.row(key)?.ends == before.slots.row(key)?.ends
+      or (after.slots.row(key) is none and before.interviewers.row(key.0) is none)
+  }
+}
+
 // Every change to a diary is made here. It frees the slots that are no longer used, and takes the
 // new ones.
 pub fn save(edit state: State, id: Str, diary: Diary) {
@@ -128,6 +145,7 @@ pub fn save(edit state: State, id: Str, diary: Diary) {
   claim state.households.differs_only_at(old state.households, id)
   claim (old state).households.row(id) is some(earlier)
     and state.households.row(id) == some(Household { ..earlier, diary })
+  claim keeps_calendars(old state, state)
   claim if (old state).is_valid() and has_room(old state, id, diary) { state.is_valid() }
 
   var household = state.households.get(id) else panic("only an enrolled household has a diary")

@@ -10,6 +10,7 @@ import ./state { State }
 // Only this household and the slots have changed, and it's still booked for the same day.
 spec fn only_moves_interviews(before: State, after: State, id: Str) -> Bool {
   identical(after, State { ..before, households: after.households, slots: after.slots })
+    and booking.keeps_calendars(before, after)
     and after.households.differs_only_at(before.households, id)
     and before.households.row(id) is some(earlier)
     and after.households.row(id) is some(later)

@@ -17,6 +17,13 @@ fn with_spring(scene: fn()) {
   })
 }
 
+// The access test needs an offer of each size that it can repeat, so every offer has one slot.
+fn offer_singly(interviewer: scenes.Person, days: [Int], hours: [Int] = [10]) {
+  for date in days {
+    for hour in hours { offer_slots(interviewer, [date], [hour]) }
+  }
+}
+
 // What's kept apart is each interviewer's work. This one has a region to themselves, and takes its
 // households through each outcome.
 fn set_up_interviewer(name: Str) -> Customer {
@@ -30,12 +37,12 @@ fn set_up_interviewer(name: Str) -> Customer {
   monday = Int(time.date(Clock.now()).day)
   interviewer = add_interviewer(supervisor, name, region)
   client = interviewer.client
-  offer_slots(interviewer, [monday + 1, monday + 3], hours: [10, 12, 14])
+  offer_singly(interviewer, [monday + 1, monday + 3], hours: [10, 12, 14])
   for n in 1..=3 { _ = scenes.add_household(supervisor, "{name}-{n}", region) }
   _ = supervisor.post("/regions/{region}/assignments", "")
   wait(7 * day)
 
-  offer_slots(interviewer, [monday + 15, monday + 17, monday + 18])
+  offer_singly(interviewer, [monday + 15, monday + 17, monday + 18])
   report = json.object().put("date", march(monday + 2)).finish()
   contact = json.object().put("address", "{name} Road").put("members", [name]).finish()
   _ = client.post("/households/{name}-1/postponement", report)
@@ -45,13 +52,14 @@ fn set_up_interviewer(name: Str) -> Customer {
   _ = client.delete("/interviewers/{interviewer.id}/slots/{march(monday + 17)}/10:00")
 
   spare = add_interviewer(supervisor, "{name}-spare", region)
-  offer_slots(spare, [monday + 8, monday + 10])
+  offer_singly(spare, [monday + 8, monday + 10])
   _ = scenes.add_household(supervisor, "{name}-4", region)
   _ = supervisor.post("/regions/{region}/assignments", "")
 
   // These still work when they're replayed, after the search has moved the clock.
   next_year = `{"slots":[{"date":"2028-06-01","starts":"10:00","ends":"11:00"}]}`
   _ = client.post("/interviewers/{interviewer.id}/slots", next_year)
+  _ = client.delete("/interviewers/{interviewer.id}/slots/2028-06-01/10:00")
   _ = scenes.add_season(supervisor, "trial", "2028-01-01", "2028-01-31")
   _ = supervisor.delete("/seasons/trial")
   Customer {
@@ -76,8 +84,6 @@ test "each route keeps interviewers apart, and out of supervisors' work" {
   access_test.run(with_spring, set_up_interviewer, [
     :shared("GET /regions"),
     :shared("GET /seasons"),
-    // The test can't replay this one. slots.tests has another interviewer try it.
-    :untested("POST /interviewers/:id/slots"),
   ])
 }
 

@@ -5,9 +5,10 @@ import time { Date, TimeOfDay, days_between }
 import server/http { Request, Response, SignedIn }
 import server/verbs { Verbs }
 import ./access
+import ./diary { SlotKey }
 import ./handover
 import ./inputs { PageSize }
-import ./state { database, Slot }
+import ./state { database, Slot, State }
 
 pub fn add_routes(edit router: http.Router<Text>) {
   router.read("GET /interviewers/:id/slots", list)
@@ -46,25 +47,36 @@ fn offer(caller: SignedIn<Text>, request: Request, id: Str, input: Offer) -> Res
   database.write(request, caller, (state, tx) => {
     region = access.interviewer(state, access.writer_for(tx), id).region
     today = state.local_time(region, tx.now).date
-    for NewSlot { date, starts, ends } in input.slots {
-      if not (0 <= days_between(today, date) <= max_days_ahead) {
-        fail error.bad_request("a slot has to be from today to {max_days_ahead} days ahead")
-      }
-
-      key = (Text(id), date, starts)
-      if state.slots.has(key) or state.overlaps_another_slot(key, ends) {
-        fail error.conflict("an interviewer's slots can't overlap", code: "overlap")
-      }
-
-      state.slots.insert(key, Slot { region, ends })
-    }
-
+    add_slots(edit state, id, region, input.slots, today)
     if state.slots.all().under(id).from((id, today)).count() > max_upcoming_slots {
       fail error.conflict("at most {max_upcoming_slots} slots can be upcoming", code: "too_many")
     }
 
     http.empty(204)
   })
+}
+
+fn add_slots(edit state: State, id: Str, region: Str, offered: [NewSlot], today: Date) {
+  claim identical(state, State { ..old state, slots: state.slots })
+  claim every key: SlotKey {
+    state.slots.row(key) == (old state).slots.row(key)
+      or (key.0 == id
+        and (old state).slots.row(key) is none
+        and state.slots.row(key)?.household is none)
+  }
+
+  for NewSlot { date, starts, ends } in offered {
+    if not (0 <= days_between(today, date) <= max_days_ahead) {
+      fail error.bad_request("a slot has to be from today to {max_days_ahead} days ahead")
+    }
+
+    key = (Text(id), date, starts)
+    if state.slots.has(key) or state.overlaps_another_slot(key, ends) {
+      fail error.conflict("an interviewer's slots can't overlap", code: "overlap")
+    }
+
+    state.slots.insert(key, Slot { region, ends })
+  }
 }
 
 fn withdraw(

@@ -231,6 +231,18 @@ pub State is saved_state.Stored {
 
     tx.guard_rule("an interviewer's slots don't overlap", slots_apart)
 
+    // Any booking may take or free a slot, and a leaver's slot goes once it's freed.
+    own_slots = slots.all_changes(before.slots, ((interviewer, _, _), earlier, saved) => {
+      is_supervisor
+        or interviewer == tx.user_id
+        or saved?.ends == earlier?.ends
+        or (saved is none and not interviewers.has(interviewer))
+    })
+
+    kept_own_slots =
+      tx.keeps_rule("only a supervisor or its interviewer offers or withdraws a slot", own_slots)
+    proved require kept_own_slots
+
     own_households = households.all_changes(before.households, (_, earlier, _) => {
       is_supervisor or (earlier?.diary.has_interviewer(tx.user_id) else false)
     })

@@ -104,6 +104,17 @@ test "a first date is on a kind of day that's short of its target" {
     == "a first date is on a kind of day that's short of its target"
 }
 
+test "only a supervisor or its interviewer offers or withdraws a slot" {
+  rule = "only a supervisor or its interviewer offers or withdraws a slot"
+  (user_id, expected) = each(("sue", ""), ("ian", ""), ("ivy", rule))
+  offered = (Text("ian"), march(2), at(10))
+  unoffered = (Text("ian"), march(2), at(12))
+  slot = Slot { region: "north", ends: at(13) }
+  expect broken_by(user_id, state => state.slots.put(unoffered, slot)) == expected
+  expect broken_by(user_id, state => state.slots.put(offered, slot)) == expected
+  expect broken_by(user_id, state => state.slots.remove(offered)) == expected
+}
+
 test "only a supervisor or its interviewer changes a household" {
   expect broken_by("ian", state => booking.save(edit state, "h1", :refused(spring_day(8)))) == ""
   expect broken_by("ivy", state => booking.save(edit state, "h1", :refused(spring_day(8))))
