@@ -24,23 +24,28 @@ fn offer_singly(interviewer: scenes.Person, days: [Int], hours: [Int] = [10]) {
   }
 }
 
+fn offer_on(interviewer: scenes.Person, date: Str) -> Reply {
+  slot = json.object().put("date", date).put("starts", "10:00").put("ends", "11:00").finish()
+  interviewer.client.post("/interviewers/{interviewer.id}/slots", "\{\"slots\":[{slot}]}")
+}
+
 // What's kept apart is each interviewer's work. This one has a region to themselves, and takes its
-// households through each outcome.
+// households through each outcome. Three are left overdue, so that a search can collect them.
 fn set_up_interviewer(name: Str) -> Customer {
   admin = log_in("admin")
   supervisor = scenes.add_supervisor(admin, "{name}-supervisor").client
   region = "region-{name.size}-{name.bytes.sum(byte => Int(byte))}"  // Everyone may list regions.
   scenes.add_region(supervisor, region)
-  _ = scenes.set_targets(supervisor, [0, 0, 3, 0, 0, 0, 0], region: region)
+  _ = scenes.set_targets(supervisor, [0, 0, 8, 0, 0, 0, 0], region: region)
 
   // Each set-up takes a week, so it begins on a Monday. The diaries are for that Wednesday.
   monday = Int(time.date(Clock.now()).day)
   interviewer = add_interviewer(supervisor, name, region)
   client = interviewer.client
-  offer_singly(interviewer, [monday + 1, monday + 3], hours: [10, 12, 14])
-  for n in 1..=3 { _ = scenes.add_household(supervisor, "{name}-{n}", region) }
+  offer_singly(interviewer, [monday + 1, monday + 3], hours: [10, 11, 12, 13, 14, 15, 16])
+  for n in 1..=7 { _ = scenes.add_household(supervisor, "{name}-{n}", region) }
   _ = supervisor.post("/regions/{region}/assignments", "")
-  wait(7 * day)
+  wait(7 * day, jumps: 2)  // The server has no jobs, and every search repeats this wait.
 
   offer_singly(interviewer, [monday + 15, monday + 17, monday + 18])
   report = json.object().put("date", march(monday + 2)).finish()
@@ -49,19 +54,26 @@ fn set_up_interviewer(name: Str) -> Customer {
   _ = client.put("/households/{name}-1/contact", contact)
   _ = client.post("/households/{name}-2/refusal", `{}`)
   _ = client.post("/households/{name}-3/collection", report)
+  _ = supervisor.post("/households/{name}-4/collection", report)
   _ = client.delete("/interviewers/{interviewer.id}/slots/{march(monday + 17)}/10:00")
 
   spare = add_interviewer(supervisor, "{name}-spare", region)
   offer_singly(spare, [monday + 8, monday + 10])
-  _ = scenes.add_household(supervisor, "{name}-4", region)
+  _ = scenes.add_household(supervisor, "{name}-8", region)
   _ = supervisor.post("/regions/{region}/assignments", "")
 
+  // The next batch has one household to book, on the last Wednesday of spring.
+  _ = scenes.add_household(supervisor, "{name}-9", region)
+  for date in ["2027-05-25", "2027-05-27"] { _ = offer_on(interviewer, date) }
+
   // These still work when they're replayed, after the search has moved the clock.
-  next_year = `{"slots":[{"date":"2028-06-01","starts":"10:00","ends":"11:00"}]}`
-  _ = client.post("/interviewers/{interviewer.id}/slots", next_year)
+  _ = offer_on(interviewer, "2028-06-01")
   _ = client.delete("/interviewers/{interviewer.id}/slots/2028-06-01/10:00")
   _ = scenes.add_season(supervisor, "trial", "2028-01-01", "2028-01-31")
   _ = supervisor.delete("/seasons/trial")
+  temp = add_interviewer(supervisor, "{name}-temp", region).id
+  _ = supervisor.put("/staff/{temp}/password", `{"password":"another password"}`)
+  _ = supervisor.delete("/staff/{temp}")
   Customer {
     people: [client, spare.client],
     staff: [admin, supervisor],
