@@ -91,6 +91,7 @@ gets `{"error": code, "message": …}`. A write that repeats an `Idempotency-Key
 - Showing a household that isn't the viewer's gives the same refusal as if there were none, and who
   lives there changes nothing that's shown of another. The other routes are only tested for leaks.
 - Only a supervisor, or the interviewer whose slot it is, offers or withdraws one.
+- A diary is collected only from the day after the one that it's booked for.
 - A collection or a refusal is final, history isn't rewritten, and only supervisors change regions,
   seasons, targets and interviewers.
 
@@ -98,8 +99,8 @@ gets `{"error": code, "message": …}`. A write that repeats an `Idempotency-Key
 booking has both interviews.
 
 **Checked at every change,** which saves nothing if a check fails: the interviews are 1 to 7 days
-before and 1 to 3 days after, an interviewer's slots don't overlap,
-and no first date goes over its target.
+before and 1 to 3 days after, an interviewer's slots don't overlap, no interview is booked for
+today or earlier, and no first date goes over its target.
 
 **Only tested:** finding interviews, handing them over, the reports, accounts, and who may use each
 route. The tests include a slow model of the brief, generated requests, races, crashes and disk

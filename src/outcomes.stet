@@ -37,6 +37,9 @@ fn refuse(caller: SignedIn<Text>, request: Request, id: Name, input: Refusal) ->
 data Report is Json { date: Date, note: Note = "" }
 
 fn booked_day(diary: Diary, date: Date) -> DiaryDay {
+  claim succeeds == (diary is :booked(booking) and booking.day.date == date)
+  claim if succeeds { diary.day() == some(result) }
+
   :booked(current) =
     diary else fail error.conflict("that household has no date", code: "not_booked")
   if current.day.date != date {

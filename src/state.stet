@@ -285,6 +285,28 @@ pub State is saved_state.Stored {
       tx.keeps_rule("a diary only moves to a later date of the same weekday and season", keeps_kind)
     proved require kept_kind
 
+    collected_in_time = households.all_changes(before.households, (_, earlier, saved) => {
+      household = saved else return true
+      :collected(day) = household.diary else return true
+      earlier?.diary.booking()?.day == some(day)
+        and day.date < after.local_time(household.region, tx.now).date
+    })
+
+    kept_in_time =
+      tx.keeps_rule("a diary is collected only after its booked day", collected_in_time)
+    proved require kept_in_time
+
+    gives_notice = households.all_changes(before.households, (_, earlier, saved) => {
+      household = saved else return true
+      booking = household.diary.booking() else return true
+      today = after.local_time(household.region, tx.now).date
+      [booking.introduction, booking.collection].all(interview => {
+        interview.date > today or (earlier?.diary.uses_slot(interview.slot()) else false)
+      })
+    })
+
+    tx.guard_rule("no interview is booked for today or earlier", gives_notice)
+
     kept_history =
       tx.keeps_rule("history is never rewritten", events.all_old_rows(before.events, _ => false))
     proved require kept_history

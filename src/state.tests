@@ -21,12 +21,17 @@ fn broken_by(user_id: Str, make_edit: fn(edit State)) -> Text {
 }
 
 // The same, if h1 begins with this diary.
-fn broken_from(diary: Diary, user_id: Str, make_edit: fn(edit State)) -> Text {
+fn broken_from(
+  diary: Diary,
+  user_id: Str,
+  make_edit: fn(edit State),
+  now: Moment = Moment.epoch(),
+) -> Text {
   var before = survey()
   booking.save(edit before, "h1", diary)
   before.record(saved_state.fake_tx("ian", Moment.epoch()), "h1", :postponement, march(1), "")
   role = if user_id == "sue" { supervisor_role } else { 0 }
-  var after = copy before, tx = saved_state.fake_tx(user_id, Moment.epoch(), role)
+  var after = copy before, tx = saved_state.fake_tx(user_id, now, role)
   make_edit(edit after)
   saved_state.run_rules(before, after, edit tx)
   if tx.broken_rule is some(rule) { "{rule}" } else { "" }
@@ -169,6 +174,36 @@ test "a diary only moves to a later date of the same weekday and season" {
 
   expect broken_by("ian", state => booking.save(edit state, "h1", moved)) == rule
   expect broken_by("sue", state => state.households.remove("h1")) == rule
+}
+
+// The rule that Sue breaks by changing h1's diary at this hour in UTC, on a day of March. The
+// region is 13 hours ahead of that.
+fn broken_at(day: Int, hour: Int, from: Diary, to: Diary) -> Text {
+  broken_from(from, "sue", now: march(day).at(at(hour)), make_edit: state => {
+    state.regions.put("north", Region { time_zone: "Pacific/Auckland" })
+    booking.save(edit state, "h1", to)
+  })
+}
+
+test "a diary is collected only after its booked day" {
+  rule = "a diary is collected only after its booked day"
+  (booked, collected) = (Diary.booked(booking_with("ian", 8)), Diary.collected(spring_day(8)))
+  expect broken_at(8, 10, booked, collected) == rule
+  expect broken_at(8, 11, booked, collected) == ""
+  expect broken_at(20, 0, booked, :collected(spring_day(15))) == rule
+  expect broken_at(20, 0, :postponed(spring_day(8)), collected) == rule
+}
+
+test "no interview is booked for today or earlier" {
+  rule = "no interview is booked for today or earlier"
+  first = booking_with("ian", 8)
+  expect broken_at(13, 10, :booked(first), :booked(booking_with("ian", 15))) == ""
+  expect broken_at(13, 11, :booked(first), :booked(booking_with("ian", 15))) == rule
+
+  // The introduction has been held, and stays as it was.
+  handed_over = Booking { ..first, collection: samples.interview("ivy", 10) }
+  expect broken_at(9, 10, :booked(first), :booked(handed_over)) == ""
+  expect broken_at(9, 11, :booked(first), :booked(handed_over)) == rule
 }
 
 test "history is never rewritten" {
