@@ -1,5 +1,5 @@
 import tasks
-import server/scenarios { Reply }
+import server/scenarios { Reply, TestClient }
 import ./samples { march }
 import ./scenes { add_household, add_households, offer_slots, refusal, set_targets, with_survey }
 
@@ -83,6 +83,69 @@ test "a household waits until both interviews can be booked" {
     expect shown.text_at("diary.introduction.date") == "2027-03-02"
     expect shown.text_at("diary.collection.interviewer") == ian.id
     expect ian.client.get("/interviewers/{ian.id}/slots").text_at("slots.1.household") == "h1"
+  })
+}
+
+test "the last day of a season is given out, and a season with no targets is passed over" {
+  with_survey((sue, ian) => {
+    _ = scenes.add_season(sue, "autumn", "2027-09-01", "2027-11-30")
+    _ = set_targets(sue, [0, 0, 0, 0, 0, 0, 1])
+    _ = add_household(sue, "h1")
+    offer_slots(ian, [27, 29])
+    expect dates_in(scenes.assign(sue)) == ["2027-03-28"]
+  })
+}
+
+test "a date whose household refused is as empty as any other" {
+  with_survey((sue, ian) => {
+    _ = set_targets(sue, [0, 0, 2, 0, 0, 0, 0])
+    _ = add_household(sue, "h1")
+    offer_slots(ian, [2, 4, 9, 11])
+    expect dates_in(scenes.assign(sue)) == ["2027-03-03"]
+    _ = sue.post("/households/h1/refusal", `{}`)
+    _ = add_household(sue, "h2")
+    expect dates_in(scenes.assign(sue)) == ["2027-03-03"]
+  })
+}
+
+// Gives dates to the households that are waiting, and postpones each of them with no replacement.
+fn book_and_postpone(sue: TestClient, count: Int) {
+  batch = scenes.assign(sue)
+  expect batch.int_at("assigned.size") == count
+  for i, date in dates_in(batch) {
+    path = "/households/{batch.text_at("assigned.{i}.id")}/postponement"
+    expect sue.post(path, json.object().put("date", date).finish()).text_at("status") == "postponed"
+  }
+}
+
+test "a batch's limit covers postponed and waiting households together" {
+  with_survey((sue, ian) => {
+    _ = set_targets(sue, [0, 0, 9, 0, 0, 0, 0])
+    add_households(sue, 3)
+    offer_slots(ian, [2, 4], hours: [10, 12, 14])
+    book_and_postpone(sue, 3)
+    for id in ["h4", "h5"] { _ = add_household(sue, id) }
+    offer_slots(ian, [9, 11], hours: [10, 11, 12, 13, 14])
+
+    for (assigned, still_waiting) in [(2, 2), (2, 1), (1, 0)] {
+      batch = scenes.assign(sue, "?limit=2")
+      expect batch.int_at("assigned.size") == assigned
+      expect batch.int_at("still_waiting") == still_waiting
+    }
+  })
+}
+
+test "a postponed household that can't have a date doesn't hold up one that can" {
+  with_survey((sue, ian) => {
+    _ = set_targets(sue, [0, 0, 1, 0, 0, 0, 1])
+    add_households(sue, 2)
+    offer_slots(ian, [2, 4, 6, 8])
+    book_and_postpone(sue, 2)
+
+    // Either may be first in the queue, so each has a turn at being the one that can.
+    (days, date) = each(([16, 18], "2027-03-17"), ([20, 22], "2027-03-21"))
+    offer_slots(ian, days)
+    expect dates_in(scenes.assign(sue)) == [date]
   })
 }
 
