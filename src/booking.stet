@@ -16,6 +16,9 @@ fn interview_in(key: SlotKey, slot: Slot) -> Interview {
   Interview { interviewer: key.0, date: key.1, starts: key.2, ends: slot.ends }
 }
 
+// A leaver's past slots stay stored, and come round again if the clock is set back.
+fn has_left(state: State, interviewer: Str) -> Bool { not state.interviewers.has(interviewer) }
+
 // The interview is at the time of a slot that no household has.
 pub spec fn is_free(state: State, interview: Interview) -> Bool {
   state.slots.row((interview.interviewer, interview.date, interview.starts)) is some(slot)
@@ -41,7 +44,7 @@ pub fn find(state: State, region: Str, day: DiaryDay, today: Date) -> Booking? {
     prove state.slots.row(row.key()) == some(row.value())
     prove row.value().household is none
     prove is_free(state, collection)
-    if tried.has(collection.interviewer) { continue }
+    if tried.has(collection.interviewer) or has_left(state, collection.interviewer) { continue }
     if free_slots(state, collection.interviewer, introduction_dates).last() is some(introduction) {
       return Booking { day, introduction, collection }
     }
@@ -78,7 +81,9 @@ pub fn find_stand_in(
   (first, last) = try dates_for(purpose, day, try today.plus_days(1))
   if free_slots(state, interviewer, (first, last)).first() is some(own) { return own }
   free = state.slots.all_by(it => it.free).from((region, first)).through((region, last))
-  free.first().map(row => interview_in(row.key(), row.value()))
+  free
+    .first_where(row => not has_left(state, row.key().0))
+    .map(row => interview_in(row.key(), row.value()))
 }
 
 // Finds the earliest day that can replace `day`, with its interviews. `unbookable` remembers the
@@ -161,6 +166,18 @@ pub fn save(edit state: State, id: Str, diary: Diary) {
     }
   }
 
+  // What has become of each slot. Saying so keeps the proof of `is_valid` short.
+  prove every key: SlotKey {
+    match (household.diary.uses_slot(key), diary.uses_slot(key)) {
+      (true, false) => (old state).slots.row(key)?.household == some(id)
+        and state.slots.row(key)?.household is none
+      (false, true) => (old state).slots.row(key) is some(slot)
+        and slot.household is none
+        and state.slots.row(key) == some(Slot { ..slot, household: id })
+      else => state.slots.row(key) == (old state).slots.row(key)
+    }
+  }
+
   household.diary = diary
   state.households.put(id, household)
 }
@@ -168,10 +185,10 @@ pub fn save(edit state: State, id: Str, diary: Diary) {
 fn free_slot(edit state: State, key: SlotKey, id: Str) {
   slot = state.slots.get(key) else panic("a booked slot is never removed")
   if slot.household != some(Text(id)) { panic("a booked slot names its household") }
-  if state.interviewers.has(key.0) {
-    state.slots.put(key, Slot { ..slot, household: none })
+  if has_left(state, key.0) {
+    state.slots.remove(key)
   } else {
-    state.slots.remove(key)  // Its interviewer has left.
+    state.slots.put(key, Slot { ..slot, household: none })
   }
 }
 

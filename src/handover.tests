@@ -1,4 +1,4 @@
-import server/scenarios { TestClient, day, wait }
+import server/scenarios { TestClient, day, move_clock, wait }
 import ./scenes { Person, add_household, add_interviewer, offer_slots, refusal, with_survey }
 
 with scenarios
@@ -54,6 +54,9 @@ test "a diary is postponed if nobody can take over both of a leaver's interviews
     offer_slots(ivy, [9])
     expect sue.delete("/staff/{ian.id}").json_at("postponed") == `["h1"]`
     expect sue.get("/households/h1").text_at("history.0.note") == "The interviewer left."
+    expect sue.get("/households/h1")
+      .json_at("history.0")
+      .starts_with(`{"outcome":"postponement","date":"2027-03-10"`)
     expect not sue.get("/interviewers/{ivy.id}/slots").contains("h1")
 
     offer_slots(ivy, [16, 18])
@@ -76,5 +79,41 @@ test "a diary that's being kept when its interviewer leaves is left for a superv
     expect sue.delete("/staff/{ian.id}").json_at("to_collect") == `["h1"]`
     wait(day)
     expect sue.post("/households/h1/collection", `{"date":"2027-03-10"}`).status() == 200
+  })
+}
+
+test "a leaver's collection is handed over on its own day, until it starts" {
+  with_colleague((sue, ian, ivy) => {
+    offer_slots(ivy, [12])
+    wait(10 * day)  // It's just after 09:00 on the 11th.
+    expect sue.delete("/staff/{ian.id}").json_at("moved") == `["h1"]`
+    expect sue.get("/households/h1").text_at("diary.collection.interviewer") == ivy.id
+  })
+}
+
+test "a colleague's interview with a leaver's household stays where it is" {
+  with_colleague((sue, ian, ivy) => {
+    offer_slots(ivy, [9])
+    expect ian.client.delete("/interviewers/{ian.id}/slots/2027-03-08/10:00").status() == 204
+    offer_slots(ivy, [5, 12])
+    expect sue.delete("/staff/{ian.id}").json_at("moved") == `["h1"]`
+    shown = sue.get("/households/h1")
+    expect shown.text_at("diary.introduction.date") == "2027-03-09"
+    expect shown.text_at("diary.collection.date") == "2027-03-12"
+  })
+}
+
+test "a leaver's past slots aren't booked when a clock that ran fast is put right" {
+  with_colleague((sue, ian, ivy) => {
+    offer_slots(ivy, [2, 4, 9])
+    move_clock(9 * day)
+    expect sue.delete("/staff/{ivy.id}").status() == 200
+    move_clock(-9 * day)
+
+    _ = scenes.set_targets(sue, [9; 7])
+    _ = add_household(sue, "h2")
+    expect scenes.assign(sue).int_at("still_waiting") == 1
+    expect refusal(ian.client.delete("/interviewers/{ian.id}/slots/2027-03-08/10:00"))
+      == "409 in_use"
   })
 }
