@@ -92,6 +92,7 @@ gets `{"error": code, "message": …}`. A write that repeats an `Idempotency-Key
   lives there changes nothing that's shown of another. The other routes are only tested for leaks.
 - Only a supervisor, or the interviewer whose slot it is, offers or withdraws one.
 - A diary is collected only from the day after the one that it's booked for.
+- A removed household's address and members are removed with it.
 - A collection or a refusal is final, history isn't rewritten, and only supervisors change regions,
   seasons, targets and interviewers.
 

@@ -40,6 +40,7 @@ pub spec fn may_use(state: State, viewer: Viewer, id: Str) -> Bool {
 // A household that the viewer may not see gets 404, as if it didn't exist.
 pub fn household(state: State, viewer: Viewer, id: Str) -> Household {
   claim succeeds == may_use(state, viewer, id)
+  claim if succeeds { state.households.row(id) == some(result) }
 
   found = error.found(state.households.get(id))
   if not viewer.is_supervisor and not found.diary.has_interviewer(viewer.id) {

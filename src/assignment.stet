@@ -68,6 +68,7 @@ fn book_postponed(
   limit: Int,
 ) -> List<(Text, Booking)> {
   claim only_books(old state, state)
+  claim if (old state).is_valid() { state.is_valid() }
 
   var unbookable = Set<Date>(), booked = List<(Text, Booking)>()
   queue = state.households.all_by(it => it.queue).under((region, Status.postponed.name))
@@ -87,6 +88,7 @@ fn book_postponed(
 // Books up to `limit` households for the first time, and returns them.
 fn book_waiting(edit state: State, region: Str, today: Date, limit: Int) -> List<(Text, Booking)> {
   claim only_books(old state, state)
+  claim if (old state).is_valid() { state.is_valid() }
 
   var open = openings_in(state, region, today), booked = List<(Text, Booking)>()
   queue = state.households.all_by(it => it.queue).under((region, Status.waiting.name))
@@ -103,6 +105,10 @@ fn book_waiting(edit state: State, region: Str, today: Date, limit: Int) -> List
 
 // Drops each opening that has no interviews, since a batch frees no slots that could change that.
 fn next_booking(state: State, region: Str, today: Date, edit open: List<Opening>) -> Booking? {
+  claim if result is some(found) {
+    booking.is_free(state, found.introduction) and booking.is_free(state, found.collection)
+  }
+
   loop {
     at = try openings.neediest(open)
     if booking.find(state, region, open[at].day, today) is some(found) { return found }

@@ -81,6 +81,7 @@ test "a household waits until both interviews can be booked" {
     shown = sue.get("/households/h1")
     expect shown.contains(`"date":"2027-03-03","season":"spring","weekday":"wednesday"`)
     expect shown.text_at("diary.introduction.date") == "2027-03-02"
+    expect shown.json_at("diary.introduction").ends_with(`"starts":"10:00:00","ends":"11:00:00"}`)
     expect shown.text_at("diary.collection.interviewer") == ian.id
     expect ian.client.get("/interviewers/{ian.id}/slots").text_at("slots.1.household") == "h1"
   })

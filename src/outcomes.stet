@@ -69,6 +69,9 @@ fn collect(caller: SignedIn<Text>, request: Request, id: Name, input: Report) ->
     }
 
     booking.save(edit state, id, :collected(day))
+
+    // The date doesn't move. Without this step, the proof of that gets lost among the dates.
+    prove state.households.row(id)?.diary.day() == household.diary.day()
     state.record(tx, id, :collection, day.date, input.note)
     http.json_of(200, views.of_diary(:collected(day)))
   })

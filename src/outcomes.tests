@@ -161,3 +161,44 @@ test "a household's history says who recorded what, and why" {
       .starts_with(`{"outcome":"refusal","date":"2027-03-10","note":"Too ill"`)
   })
 }
+
+test "a collection is in the history, with its time" {
+  with_booking((sue, ian) => {
+    wait(3 * day)
+    _ = ian.client.post("/households/h1/collection", `{"date":"2027-03-03","note":"Both kept"}`)
+    expect sue.get("/households/h1")
+      .json_at("history")
+      .starts_with(
+        `[{"outcome":"collection","date":"2027-03-03","note":"Both kept","by":"`
+          + ian.id
+          + `","at":"2027-03-04T09:`
+      )
+  })
+}
+
+test "a refusal names no date if the household had none at the time" {
+  with_booking((sue, ian) => {
+    _ = postpone_from(ian.client, 3)
+    _ = sue.post("/households/h1/refusal", `{}`)
+    expect sue.get("/households/h1")
+      .json_at("history.1")
+      .starts_with(`{"outcome":"refusal","note":""`)
+  })
+}
+
+test "a refusal can't be taken back by enrolling the household again" {
+  with_survey((sue, _) => {
+    _ = add_household(sue, "h1")
+    _ = sue.post("/households/h1/refusal", `{}`)
+    expect refusal(sue.delete("/households/h1")) == "409 in_use"
+    expect refusal(add_household(sue, "h1")) == "409 taken"
+  })
+}
+
+test "a household's history has nothing from one whose id begins the same way" {
+  with_booking((sue, ian) => {
+    _ = add_household(sue, "h10")
+    _ = sue.post("/households/h10/refusal", `{}`)
+    expect ian.client.get("/households/h1").json_at("history") == "[]"
+  })
+}

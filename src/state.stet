@@ -268,6 +268,13 @@ pub State is saved_state.Stored {
     )
     proved require kept_own_records
 
+    forgets_contact = households.all_changes(before.households, (id, _, saved) => {
+      saved is not none or not contacts.has(id)
+    })
+
+    kept_forgetting = tx.keeps_rule("a removed household's contact goes with it", forgets_contact)
+    proved require kept_forgetting
+
     stays_closed = households.all_old_rows(
       before.households,
       household => household.diary is :waiting | :booked(_) | :postponed(_),

@@ -141,6 +141,15 @@ test "only a supervisor or its interviewer writes a household's private rows" {
   expect broken_by("sue", state => state.events.put(("h1", 1), Private("h2", event))) == rule
 }
 
+test "a removed household's contact goes with it" {
+  contact = Private("h2", Contact { address: "1 Mill Lane", members: ["Ada"] })
+  expect broken_by("sue", state => state.households.remove("h2")) == ""
+  expect broken_by("sue", state => {
+    state.contacts.put("h2", contact)
+    state.households.remove("h2")
+  }) == "a removed household's contact goes with it"
+}
+
 test "a collection or a refusal is final" {
   closed = each(Diary.collected(spring_day(8)), :refused(spring_day(8)))
   expect broken_from(
