@@ -12,10 +12,20 @@ pub data Season is Json { name: Name, first: Date, last: Date }
   where 6 <= days_between(first, last) <= 365, "a season lasts from 7 to 366 days"
 
 pub fn Season.has(self, date: Date) -> Bool {
+  claim result == (@first.day_number() <= date.day_number() <= @last.day_number())
+
   days_between(@first, date) >= 0 and days_between(date, @last) >= 0
 }
 
-pub fn Season.overlaps(self, other: Season) -> Bool { @has(other.first) or other.has(@first) }
+pub fn Season.overlaps(self, other: Season) -> Bool {
+  // The route and the rule on seasons share this. It's false just if one ends before the other
+  // begins.
+  claim result
+    != (@last.day_number() < other.first.day_number()
+      or other.last.day_number() < @first.day_number())
+
+  @has(other.first) or other.has(@first)
+}
 
 // A date for a diary, with the season that it's in.
 pub data DiaryDay { season: Season, date: Date } where season.has(date)

@@ -36,6 +36,34 @@ test "each household is in one column, and only those booked or collected meet t
   })
 }
 
+test "postponed and refused households each have their own column" {
+  with_survey((sue, ian) => {
+    _ = set_targets(sue, [0, 0, 3, 0, 0, 0, 0])
+    offer_slots(ian, [2, 4], hours: [10, 11, 12])
+    add_households(sue, 3)
+    _ = scenes.assign(sue)
+    _ = sue.post("/households/h1/postponement", `{"date":"2027-03-03"}`)
+    for id in ["h2", "h3"] { _ = sue.post("/households/{id}/refusal", `{}`) }
+    expect sue.get("/regions/north/coverage")
+      .json_at("days.2")
+      .ends_with(`"booked":0,"overdue":0,"collected":0,"postponed":1,"refused":2}`)
+  })
+}
+
+test "a shortfall is ranked by the share of its target that's met, and not by a count" {
+  with_survey((sue, ian) => {
+    // Wednesdays get two diaries, and Thursdays and Fridays one each.
+    _ = set_targets(sue, [0, 0, 2, 1, 1, 0, 0])
+    offer_slots(ian, [2, 6], hours: [10, 11, 12, 13])
+    add_households(sue, 4)
+    expect scenes.assign(sue).int_at("still_waiting") == 0
+
+    _ = set_targets(sue, [0, 0, 7, 2, 4, 0, 0])
+    expect kinds_listed(sue.get("/shortfalls"))
+      == ["north spring friday", "north spring wednesday", "north spring thursday"]
+  })
+}
+
 test "shortfalls come worst first from every region, and leave out met targets and past seasons" {
   with_survey((sue, ian) => {
     scenes.add_region(sue, "south")

@@ -43,3 +43,22 @@ test "targets need a region, a season and a count for every weekday" {
     expect set_targets(admin, [1; 7], region: "south").status() == 404
   })
 }
+
+test "a season that's removed takes its targets with it" {
+  scenes.with_survey((sue, _) => {
+    expect sue.delete("/seasons/spring").status() == 204
+    expect add_season(sue, "spring", "2027-03-01", "2027-05-31").status() == 201
+    expect sue.get("/regions/north/coverage").json_at("days") == "[]"
+  })
+}
+
+test "a season stays even if none of its diaries counts any more" {
+  scenes.with_survey((sue, ian) => {
+    _ = scenes.add_household(sue, "h1")
+    scenes.offer_slots(ian, [2, 4])
+    _ = scenes.assign(sue)
+    (action, body) = each(("postponement", `{"date":"2027-03-03"}`), ("refusal", `{}`))
+    expect sue.post("/households/h1/{action}", body).status() == 200
+    expect refusal(sue.delete("/seasons/spring")) == "409 in_use"
+  })
+}

@@ -107,6 +107,12 @@ test "a first date is on a kind of day that's short of its target" {
   another_monday = booking_with("ivy", 15)
   expect broken_by("sue", state => booking.save(edit state, "h2", :booked(another_monday)))
     == "a first date is on a kind of day that's short of its target"
+
+  // This has the name of a season that has targets, but it isn't that season.
+  longer = DiaryDay { season: Season { ..samples.spring(), last: march(31) }, date: march(16) }
+  in_longer = Booking { ..booking_with("ivy", 16), day: longer }
+  expect broken_by("sue", state => booking.save(edit state, "h2", :booked(in_longer)))
+    == "a first date is on a kind of day that's short of its target"
 }
 
 test "only a supervisor or its interviewer offers or withdraws a slot" {
@@ -226,5 +232,11 @@ test "a slot is offered and booked only in its interviewer's region" {
   expect broken_by("sue", state => {
     state.interviewers.remove("ivy")
     booking.save(edit state, "h2", :booked(booking_with("ivy", 16)))
+  }) == rule
+
+  expect broken_by("sue", state => {
+    state.interviewers.put("sol", Interviewer { region: "south" })
+    samples.add_slots(edit state, "sol", [15, 17], region: "south")
+    booking.save(edit state, "h2", :booked(booking_with("sol", 16)))
   }) == rule
 }
