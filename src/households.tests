@@ -53,3 +53,12 @@ test "a region's households are listed in pages, and by status" {
     expect ian.client.get(path).status() == 403
   })
 }
+
+test "a household has at most 50 members" {
+  scenes.with_survey((sue, _) => {
+    _ = add_household(sue, "h1")
+    (size, status) = each((50, 204), (51, 400))
+    body = json.object().put("address", "2 Elm Road").put("members", List.filled(size, "Cy"))
+    expect sue.put("/households/h1/contact", body.finish()).status() == status
+  })
+}

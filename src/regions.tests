@@ -24,3 +24,12 @@ test "a region needs a plain name, a real time zone and a signed-in caller" {
     expect admin.get("/regions").int_at("regions.size") == 0
   })
 }
+
+test "there are at most 1,000 regions, which can still be corrected" {
+  with_server(() => {
+    admin = log_in("admin")
+    for n in 0..1_000 { add_region(admin, "r{n}") }
+    expect scenes.refusal(admin.put("/regions/north", `{"time_zone":"UTC"}`)) == "409 too_many"
+    add_region(admin, "r0", "Europe/Oslo")
+  })
+}

@@ -62,3 +62,14 @@ test "a season stays even if none of its diaries counts any more" {
     expect refusal(sue.delete("/seasons/spring")) == "409 in_use"
   })
 }
+
+test "there are at most 200 seasons" {
+  with_server(() => {
+    admin = log_in("admin")
+    for year in 2028..2228 {
+      expect add_season(admin, "{year}", "{year}-03-01", "{year}-05-31").status() == 201
+    }
+
+    expect refusal(add_season(admin, "spring", "2027-03-01", "2027-05-31")) == "409 too_many"
+  })
+}

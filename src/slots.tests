@@ -28,6 +28,7 @@ test "an interviewer's slots may touch, but not overlap" {
     expect offer_one(ian, "2027-03-03", "10:30", "11:30").status() == 204
     expect offer_one(ivy, "2027-03-02", "10:00", "11:00").status() == 204
     expect offer_one(ivy, "2027-03-02", "13:00", "13:00").status() == 400
+    expect offer_one(ivy, "2027-03-02", "23:00", "01:00").status() == 400
 
     slots = "/interviewers/{ian.id}/slots"
     expect ian.client.delete("{slots}/2027-03-02/09:00").status() == 204
@@ -65,5 +66,39 @@ test "an interviewer can't see or edit another's slots" {
       == 404
     expect ivy.client.get("/interviewers/{ian.id}/slots").status() == 404
     expect ivy.client.delete("/interviewers/{ian.id}/slots/2027-03-02/10:00").status() == 404
+  })
+}
+
+// Offers 1,000 slots of a minute each.
+fn offer_thousand(interviewer: Person, date: Str) -> scenarios.Reply {
+  slots = List.filled_by(1_000, n => {
+    slot = json.object().put("date", date).put("starts", minute_of_day(n))
+    slot.put("ends", minute_of_day(n + 1)).finish()
+  })
+
+  interviewer.client.post(
+    "/interviewers/{interviewer.id}/slots",
+    "\{\"slots\":[{slots.join(",")}]}",
+  )
+}
+
+fn minute_of_day(n: Int) -> Text { "{(n / 60).zero_pad(2)}:{(n % 60).zero_pad(2)}" }
+
+test "an interviewer has at most 3,000 slots from today on" {
+  scenes.with_survey((_, ian) => {
+    for day in 1..=3 { expect offer_thousand(ian, "2027-03-0{day}").status() == 204 }
+    expect refusal(offer_one(ian, "2027-03-04", "20:00", "21:00")) == "409 too_many"
+    wait(24h)
+    expect offer_thousand(ian, "2027-03-04").status() == 204
+  })
+}
+
+test "an offer whose own slots overlap saves none of them" {
+  scenes.with_survey((_, ian) => {
+    slots = "/interviewers/{ian.id}/slots"
+    first = `{"date":"2027-03-02","starts":"10:00","ends":"12:00"}`
+    second = `{"date":"2027-03-02","starts":"11:00","ends":"13:00"}`
+    expect refusal(ian.client.post(slots, "\{\"slots\":[{first},{second}]}")) == "409 overlap"
+    expect ian.client.get(slots).int_at("slots.size") == 0
   })
 }

@@ -38,6 +38,7 @@ test "someone who is dismissed is locked out at once, but only by a higher role"
     expect sue.client.delete("/staff/nobody").status() == 404
     expect sue.client.delete("/staff/{ian.id}").status() == 200
     expect ian.client.get("/regions").status() == 401
+    expect sue.client.get("/staff").contains(`"name":"ian","role":"interviewer","has_left":true`)
     expect anonymous().post("/login", "name=ian&password=ian+password", :form).status() == 403
   })
 }
@@ -54,5 +55,13 @@ test "a password is changed by its owner, or reset by a higher role" {
     expect refusal(sam.client.put("/staff/{sue.id}/password", reset)) == "403 outranked"
     expect admin.put("/staff/{sue.id}/password", reset).status() == 204
     expect log_in("sue").get("/staff").status() == 200
+  })
+}
+
+test "a token stops working once it has logged out" {
+  with_server(() => {
+    admin = log_in("admin")
+    expect admin.post("/logout", "").status() == 204
+    expect admin.get("/regions").status() == 401
   })
 }
