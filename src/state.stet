@@ -171,11 +171,16 @@ spec fn State.has_all_interviews(self) -> Bool {
   }
 }
 
+spec fn is_at(interview: Interview, key: SlotKey) -> Bool {
+  (interview.interviewer, interview.date, interview.starts) == key
+}
+
 // No slot is held for a household that has moved, refused or been collected.
 spec fn State.wastes_no_slot(self) -> Bool {
   every key: SlotKey {
     if @slots.row(key) is some(slot) and slot.household is some(id) {
-      @households.row(id) is some(household) and household.diary.uses_slot(key)
+      @households.row(id)?.diary is some(:booked(booking))
+        and (is_at(booking.introduction, key) or is_at(booking.collection, key))
     }
   }
 }
