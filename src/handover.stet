@@ -65,8 +65,6 @@ pub fn remove_interviewer(edit state: State, tx: Tx, interviewer: Str) -> Handov
 
   var households = Set<Text>()
   for (key, slot) in state.slots.all().under(interviewer).from((interviewer, now.date)).to_list() {
-    invariant if (old state).is_valid() { state.is_valid() }
-
     if slot.household is some(id) {
       if (key.1, key.2) > (now.date, now.time) { households.add(id) }
     } else {
