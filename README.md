@@ -75,34 +75,51 @@ gets `{"error": code, "message": …}`. A write that repeats an `Idempotency-Key
 
 ## How sure each rule is
 
-**Proved**
-- After any route, each booked household has a slot for each of its two interviews, at just that
-  time, which no other household has. No other slot is held.
-- No route moves a diary except to a later date of the same weekday and season, or removes a
-  household that has had a date. The dates that are tried as replacements are all such dates, in
+The proofs take the store's word for its tables, and trust sign-in to say who is calling. They'd
+also hold of a server that refused everything, so that valid requests are accepted is only tested.
+
+**Proved for every route**
+- Each booked household has a slot for each of its two interviews, at just that time, which no other
+  household has. No other slot is held. This is proved from an empty server on, so it wouldn't mend
+  data that was already wrong. It doesn't say that the interviewer is still on the staff.
+- A diary never moves except to a later date of the same weekday and season, and a household that
+  has had a date is never removed.
+- A diary is collected only after the day that it's booked for. Reading the region's date from the
+  clock is only tested.
+- A collection or a refusal is final, and history isn't rewritten. That each outcome is added to the
+  history is only tested.
+- An address, its members and their history are read from the store only for a supervisor, or an
+  interviewer who is booked with that household. Only they change those or its diary. The address
+  and members are removed with their household.
+- Only a supervisor, or the interviewer whose slot it is, offers or withdraws one, except that a
+  leaver's slot goes as soon as it's freed. Only supervisors change regions, seasons, targets and
+  interviewers.
+
+**Proved of one function**
+- The dates that are tried as replacements are all the later ones of that weekday and season, in
   order. That the first bookable one is taken is only tested.
 - The count that's compared with a target is the number of the region's households that are booked
-  or collected on that kind of day, each once. The reports built from it are only tested.
+  or collected on that kind of day, each once, and the target is the one for that weekday. The
+  reports built from them are only tested.
 - Among the dates still open in a batch, the one chosen is of a kind that has met the least of its
   target. Listing those dates and keeping their counts during the batch are only tested.
-- An address, its members and their history are read from the store only for a supervisor, or an
-  interviewer who is booked with that household. Only they change those or its diary. This trusts
-  sign-in.
+- The interviews that a search finds are in free slots. That it finds the best, or any, is only
+  tested.
 - Showing a household that isn't the viewer's gives the same refusal as if there were none, and who
   lives there changes nothing that's shown of another. The other routes are only tested for leaks.
-- Only a supervisor, or the interviewer whose slot it is, offers or withdraws one.
-- A diary is collected only from the day after the one that it's booked for.
-- A removed household's address and members are removed with it.
-- A collection or a refusal is final, history isn't rewritten, and only supervisors change regions,
-  seasons, targets and interviewers.
 
 **True by the types:** a household has one diary date, and its members have none of their own. A
 booking has both interviews.
 
-**Checked at every change,** which saves nothing if a check fails: the interviews are 1 to 7 days
-before and 1 to 3 days after, an interviewer's slots don't overlap, no interview is booked for
-today or earlier, and no first date goes over its target.
+**Checked at every change,** which saves nothing if a check fails:
+- The interviews are 1 to 7 days before and 1 to 3 days after, and none is booked for the region's
+  today or earlier.
+- An interviewer's slots don't overlap, so with the first proof, nor do their interviews.
+- A slot is offered and booked only for a current interviewer, in their own region.
+- No first date goes over its target.
+- No date is in two seasons, and a season that has diaries stays as it is.
 
-**Only tested:** finding interviews, handing them over, the reports, accounts, and who may use each
-route. The tests include a slow model of the brief, generated requests, races, crashes and disk
-faults. test/large.py runs the built server at the limits of each request.
+**Only tested:** the random order of a batch, handing interviews over, the reports, the quotas,
+accounts, and who may read each route. The tests include a slow model of the brief, generated
+requests, every route as every kind of caller, both sides of a region's midnight, races, crashes and
+disk faults. test/large.py runs the built server at the limits of each request.
