@@ -117,3 +117,18 @@ test "a leaver's past slots aren't booked when a clock that ran fast is put righ
       == "409 in_use"
   })
 }
+
+test "a successor who offers all of a leaver's times takes over all of their diaries" {
+  with_colleague((sue, ian, ivy) => {
+    _ = scenes.set_targets(sue, [0, 0, 0, 0, 0, 0, 1])
+    _ = add_household(sue, "h2")
+    offer_slots(ian, [6, 10])
+    expect scenes.assign(sue).text_at("assigned.0.diary.date") == "2027-03-07"
+
+    // The 8th would suit h2's collection, but h1's introduction can't do without it.
+    offer_slots(ivy, [6, 8, 10, 11])
+    expect sue.delete("/staff/{ian.id}").json_at("postponed") == "[]"
+    expect sue.get("/households/h1").text_at("diary.date") == "2027-03-10"
+    expect sue.get("/households/h2").text_at("diary.date") == "2027-03-07"
+  })
+}
