@@ -1,4 +1,8 @@
+import server/saved_state
 import server/scenarios { TestClient, day, move_clock, wait }
+import ./diary { Diary, Interview }
+import ./samples { at, march, spring_day }
+import ./state { Household, Slot }
 import ./scenes { Person, add_household, add_interviewer, offer_slots, refusal, with_survey }
 
 with scenarios
@@ -131,4 +135,107 @@ test "a successor who offers all of a leaver's times takes over all of their dia
     expect sue.get("/households/h1").text_at("diary.date") == "2027-03-10"
     expect sue.get("/households/h2").text_at("diary.date") == "2027-03-07"
   })
+}
+
+type DiaryDate = Int where 8 <= it <= 14
+type DaysBefore = Int where 1 <= it <= 7
+type DaysAfter = Int where 1 <= it <= 3
+type SlotDate = Int where 1 <= it <= 17
+
+// A diary whose interviews are Ian's, unless Ivy has them. Dates are days of March.
+data Case {
+  date: DiaryDate,
+  before: DaysBefore,
+  after: DaysAfter,
+  ivy_introduces: Bool,
+  ivy_collects: Bool,
+}
+
+type Cases = List<Case> where it.size <= 5
+type SlotDates = List<SlotDate> where it.size <= 10
+
+// Gives the interviewer a slot of an hour, which may be booked.
+fn add_slot(edit state: State, interviewer: Str, date: Int, hour: Int) -> Interview {
+  visit = Interview { interviewer, date: march(date), starts: at(hour), ends: at(hour + 1) }
+  state.slots.put(visit.slot(), Slot { region: "north", ends: visit.ends })
+  visit
+}
+
+// Books case n for the household "cn", at n o'clock, and gives Ivy a free slot on each date.
+fn survey_with(cases: [Case], free: [SlotDate]) -> State {
+  var state = samples.survey()
+  for n, Case { date, before, after, ivy_introduces, ivy_collects } in cases {
+    introduction =
+      add_slot(edit state, if ivy_introduces { "ivy" } else { "ian" }, date - before, n)
+    collection = add_slot(edit state, if ivy_collects { "ivy" } else { "ian" }, date + after, n)
+    state.households.put("c{n}", Household { region: "north", lot: n })
+    booked = Diary.booked(Booking { day: spring_day(date), introduction, collection })
+    booking.save(edit state, "c{n}", booked)
+  }
+
+  for n, date in free { _ = add_slot(edit state, "ivy", date, 12 + n) }
+  state
+}
+
+// Ian leaves at noon, when that day's interviews have started.
+fn ian_leaves(edit state: State, today: Int) -> Handover {
+  remove_interviewer(edit state, saved_state.fake_tx("sue", march(today).at(at(12))), "ian")
+}
+
+// The first and last dates for each of Ian's interviews that's still to come.
+fn Case.needs(self, today: Int) -> List<(Int, Int)> {
+  var needs = List<(Int, Int)>()
+  if not @ivy_introduces and @date - @before > today { needs.push((@date - 7, @date - 1)) }
+  if not @ivy_collects and @date + @after > today { needs.push((@date + 1, @date + 3)) }
+  needs
+}
+
+// Tries every way to give each need a slot of its own.
+fn can_arrange(needs: [(Int, Int)], free: [SlotDate]) -> Bool {
+  (first, last) = needs.first() else return true
+  for date in first..=last {
+    var left = copy free
+    _ = left.remove(left.find_where(other => other == date) else continue)
+    if can_arrange(needs[1..], left) { return true }
+  }
+
+  false
+}
+
+test "a leaver's diary is given up only if covering it would cost an earlier one its cover" (
+  cases: Cases,
+  free: SlotDates,
+  has_successor: Bool,
+) {
+  today = each(1, 7, 10)
+  var offered = List<SlotDate>()
+  if has_successor {
+    offered = cases.flat_map(it => [SlotDate(it.date - it.before), SlotDate(it.date + it.after)])
+  } else {
+    offered = free
+  }
+
+  var state = survey_with(cases, offered)
+  handover = ian_leaves(edit state, today)
+  usable = offered.filter(date => date > today)
+  for n, case in cases {
+    diary = state.households.get("c{n}")?.diary else panic("it's enrolled")
+    if case.needs(today).is_empty() or handover.moved.has("c{n}") {
+      kept = diary.booking() else panic("a covered diary stays booked")
+      expect kept.day.date == march(case.date)
+      expect [kept.introduction, kept.collection].all(
+        visit => visit.interviewer == "ivy" or visit.date <= march(today)
+      )
+      continue
+    }
+
+    var needs = case.needs(today)
+    for m, other in cases {
+      if other.date <= case.date and handover.moved.has("c{m}") { needs += other.needs(today) }
+    }
+
+    expect not can_arrange(needs, usable)
+    expect handover.postponed.has("c{n}") == (case.date > today)
+    expect (diary is :postponed(_)) == (case.date > today)
+  }
 }
