@@ -86,6 +86,17 @@ pub fn find_stand_in(
     .map(row => interview_in(row.key(), row.value()))
 }
 
+// How many slots `find_stand_in` could choose from on this date. It stops counting at `limit`.
+pub fn count_free(state: State, region: Str, date: Date, limit: Int) -> Int {
+  var count = 0
+  for row in state.slots.all_by(it => it.free).under((region, date)) {
+    if count >= limit { break }
+    if not has_left(state, row.key().0) { count += 1 }
+  }
+
+  count
+}
+
 // Finds the earliest day that can replace `day`, with its interviews. `unbookable` remembers the
 // dates that have none, so it may be used again only while no slot is freed or added.
 pub fn find_replacement(

@@ -1,10 +1,11 @@
 // Moves interviews that their interviewer can no longer make.
 import json { Json }
-import time { Date }
+import time { Date, days_between }
 import zone { LocalTime }
 import server/saved_state { Tx }
 import ./booking
-import ./diary { Booking, SlotKey }
+import ./cover { Cover, Window }
+import ./diary { Booking, Purpose, SlotKey, window }
 import ./state { State }
 
 // Only this household and the slots have changed, and it's still booked for the same day.
@@ -72,14 +73,13 @@ pub fn remove_interviewer(edit state: State, tx: Tx, interviewer: Str) -> Handov
     }
   }
 
-  var handover = Handover {}
-  for id in households {
+  (moves, uncovered) = plan(state, region, households.keys(), interviewer, now)
+  var handover = Handover { moved: households.keys().filter(id => not uncovered.has(id)) }
+  for id in uncovered {
     invariant if (old state).is_valid() { state.is_valid() }
 
     (_, current) = booking_of(state, id)
-    if move_interviews(edit state, id, interviewer, now) {
-      handover.moved.push(id)
-    } else if current.day.date <= now.date {
+    if current.day.date <= now.date {
       handover.to_collect.push(id)  // Postponing it would throw away a diary that's been kept.
     } else {
       booking.save(edit state, id, :postponed(current.day))
@@ -88,20 +88,70 @@ pub fn remove_interviewer(edit state: State, tx: Tx, interviewer: Str) -> Handov
     }
   }
 
+  for Move { household, slot, .. } in moves {
+    invariant if (old state).is_valid() { state.is_valid() }
+
+    if not move_interview(edit state, household, slot, now.date) { panic("it was promised a slot") }
+  }
+
   handover
 }
 
-// Returns false if the household is left with an upcoming interview of this interviewer's.
-fn move_interviews(edit state: State, id: Str, interviewer: Str, now: LocalTime) -> Bool {
-  claim only_moves_interviews(old state, state, id)
-  claim if (old state).is_valid() { state.is_valid() }
+// An interview that has to leave its slot.
+data Move { household: Text, slot: SlotKey, window: Window }
 
-  (_, current) = booking_of(state, id)
-  for interview in [current.introduction, current.collection] {
-    is_upcoming = (interview.date, interview.starts) > (now.date, now.time)
-    if interview.interviewer != interviewer or not is_upcoming { continue }
-    if not move_interview(edit state, id, interview.slot(), now.date) { return false }
+// Returns the moves that can be made, in the order to make them, and the households that can't be
+// covered. Earlier diaries come first if there aren't enough slots for all.
+fn plan(
+  state: State,
+  region: Str,
+  households: [Text],
+  interviewer: Str,
+  now: LocalTime,
+) -> (List<Move>, Set<Text>) {
+  diaries = households
+    .map(id => (id, booking_of(state, id).1))
+    .sorted_by(((_, current)) => current.day.date)
+  wanted = diaries.map(((id, current)) => moves_for(id, current, interviewer, now))
+  var cover = Cover(wanted.flat_map(own => windows_of(own)), (day, limit) => {
+    date = now.date.plus_days(day) else panic("it's no later than an interview's last date")
+    booking.count_free(state, region, date, limit)
+  })
+
+  var moves = List<Move>(), uncovered = Set<Text>()
+  for at, (id, current) in diaries {
+    if cover.promise(windows_of(wanted[at])) {
+      moves += wanted[at]
+      continue
+    }
+
+    uncovered.add(id)
+
+    // Postponing it frees any slot that it has with a colleague.
+    if current.day.date <= now.date { continue }
+    for interview in [current.introduction, current.collection] {
+      if state.interviewers.has(interview.interviewer) {
+        cover.add_slot(days_between(now.date, interview.date))
+      }
+    }
   }
 
-  true
+  (moves.sorted_by(move => move.window.last), uncovered)
+}
+
+fn windows_of(moves: [Move]) -> List<Window> { moves.map(move => move.window) }
+
+// The household's interviews with this interviewer that haven't started.
+fn moves_for(id: Str, current: Booking, interviewer: Str, now: LocalTime) -> List<Move> {
+  diary_day = days_between(now.date, current.day.date)
+  visits = [(Purpose.introduction, current.introduction), (Purpose.collection, current.collection)]
+  visits.filter_map(((purpose, interview)) => {
+    is_upcoming = (interview.date, interview.starts) > (now.date, now.time)
+    if interview.interviewer != interviewer or not is_upcoming { return none }
+
+    // No interview is booked for today, so the window may be empty.
+    (start, end) = window(purpose)
+    days = Window { first: max(diary_day + start, 1), last: diary_day + end }
+    Move { household: id, slot: interview.slot(), window: days }
+  })
 }

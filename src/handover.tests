@@ -86,6 +86,17 @@ test "a diary that's being kept when its interviewer leaves is left for a superv
   })
 }
 
+test "a diary is postponed if its introduction was later today, and there's no other day for it" {
+  with_survey((sue, ian) => {
+    _ = add_household(sue, "h1")
+    offer_slots(ian, [2, 4])
+    _ = scenes.assign(sue)
+    offer_slots(add_interviewer(sue, "ivy"), [2, 4], hours: [15])
+    wait(day)
+    expect sue.delete("/staff/{ian.id}").json_at("postponed") == `["h1"]`
+  })
+}
+
 test "a leaver's collection is handed over on its own day, until it starts" {
   with_colleague((sue, ian, ivy) => {
     offer_slots(ivy, [12])
@@ -134,6 +145,32 @@ test "a successor who offers all of a leaver's times takes over all of their dia
     expect sue.delete("/staff/{ian.id}").json_at("postponed") == "[]"
     expect sue.get("/households/h1").text_at("diary.date") == "2027-03-10"
     expect sue.get("/households/h2").text_at("diary.date") == "2027-03-07"
+  })
+}
+
+test "a colleague's slot that a postponed diary frees can cover a later diary" {
+  with_colleague((sue, ian, ivy) => {
+    offer_slots(ivy, [9])
+    expect ian.client.delete("/interviewers/{ian.id}/slots/2027-03-08/10:00").status() == 204
+    _ = scenes.set_targets(sue, [0, 0, 0, 0, 0, 0, 1])
+    _ = add_household(sue, "h2")
+    offer_slots(ian, [13, 15])
+    expect scenes.assign(sue).text_at("assigned.0.diary.date") == "2027-03-14"
+
+    offer_slots(ivy, [15])
+    expect sue.delete("/staff/{ian.id}").body
+      == `{"moved":["h2"],"postponed":["h1"],"to_collect":[]}`
+    expect sue.get("/households/h2").text_at("diary.introduction.date") == "2027-03-09"
+  })
+}
+
+test "a leaver's slots aren't counted as cover when a clock that ran fast is put right" {
+  with_colleague((sue, ian, ivy) => {
+    offer_slots(ivy, [9, 12])
+    move_clock(12 * day)
+    expect sue.delete("/staff/{ivy.id}").status() == 200
+    move_clock(-12 * day)
+    expect sue.delete("/staff/{ian.id}").json_at("postponed") == `["h1"]`
   })
 }
 
