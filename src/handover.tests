@@ -86,6 +86,13 @@ test "a diary that's being kept when its interviewer leaves is left for a superv
   })
 }
 
+test "a leaver's overdue diary is left for a supervisor to collect" {
+  with_colleague((sue, ian, _) => {
+    wait(11 * day)
+    expect sue.delete("/staff/{ian.id}").json_at("to_collect") == `["h1"]`
+  })
+}
+
 test "a diary is postponed if its introduction was later today, and there's no other day for it" {
   with_survey((sue, ian) => {
     _ = add_household(sue, "h1")
