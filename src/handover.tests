@@ -283,3 +283,26 @@ test "a leaver's diary is given up only if covering it would cost an earlier one
     expect (diary is :postponed(_)) == (case.date > today)
   }
 }
+
+test "a handover lists just the diaries that it moved, postponed or left with nobody to collect" (
+  cases: Cases,
+  free: SlotDates,
+) {
+  before = survey_with(cases, free)
+  var state = copy before
+  handover = ian_leaves(edit state, today: each(1, 7, 10, 13, 20))
+  var expected = Handover {}
+  for (id, household) in state.households.all().to_list() {
+    if household.diary is :postponed(_) {
+      expected.postponed.push(id)
+    } else if household.diary.booking()?.collection.interviewer == "ian" {
+      expected.to_collect.push(id)
+    } else if before.households.get(id) != some(household) {
+      expected.moved.push(id)
+    }
+  }
+
+  expect handover.moved.sorted() == expected.moved
+  expect handover.postponed.sorted() == expected.postponed
+  expect handover.to_collect.sorted() == expected.to_collect
+}
