@@ -39,7 +39,7 @@
 - When an interviewer leaves, colleagues take the interviews that haven't started: all of them if their
   free slots can be shared out that way, and otherwise those of the earliest diaries. A diary that can't
   be covered is postponed, unless its day has begun, when it stays booked for a supervisor to collect.
-  So offer a successor's slots first.
+  So does one whose collection has started or is overdue. Offer a successor's slots first.
 - Lowering a target cancels no booking.
 - Shortfalls leave out seasons that have ended. A region's coverage still shows them.
 - Whoever adds an account or resets its password knows that password until its owner changes it.

@@ -46,7 +46,7 @@ and households' ids, have lower-case letters, digits and hyphens.
 | `POST /interviewers` | supervisor | `name`, `password`, `region` |
 | `GET /staff` | supervisor | Lists the accounts |
 | `PUT /staff/:id/password` | a higher role | `password` |
-| `DELETE /staff/:id` | a higher role | Locks the account for good, and hands its interviews over |
+| `DELETE /staff/:id` | a higher role | Locks the account for good, and hands its interviews over. Lists the households that were `moved` or `postponed`, and those left for a supervisor `to_collect` |
 | `GET /regions`, `GET /seasons` | signed in | |
 | `PUT /regions/:region` | supervisor | `time_zone` |
 | `POST /seasons` | supervisor | `name`, `first`, `last` |

@@ -67,14 +67,18 @@ pub fn remove_interviewer(edit state: State, tx: Tx, interviewer: Str) -> Handov
   var households = Set<Text>()
   for (key, slot) in state.slots.all().under(interviewer).from((interviewer, now.date)).to_list() {
     if slot.household is some(id) {
-      if (key.1, key.2) > (now.date, now.time) { households.add(id) }
+      if is_upcoming(key, now) { households.add(id) }
     } else {
       state.slots.remove(key)
     }
   }
 
   (moves, uncovered) = plan(state, region, households.keys(), interviewer, now)
-  var handover = Handover { moved: households.keys().filter(id => not uncovered.has(id)) }
+  var handover = Handover {
+    moved: households.keys().filter(id => not uncovered.has(id)),
+    to_collect: uncollected(state, interviewer, now),
+  }
+
   for id in uncovered {
     invariant if (old state).is_valid() { state.is_valid() }
 
@@ -95,6 +99,20 @@ pub fn remove_interviewer(edit state: State, tx: Tx, interviewer: Str) -> Handov
   }
 
   handover
+}
+
+fn is_upcoming(slot: SlotKey, now: LocalTime) -> Bool { (slot.1, slot.2) > (now.date, now.time) }
+
+// The households whose collection by this interviewer has started, with nothing recorded.
+fn uncollected(state: State, interviewer: Str, now: LocalTime) -> List<Text> {
+  var households = List<Text>()
+  for row in state.slots.all().under(interviewer) {
+    if is_upcoming(row.key(), now) { break }
+    id = row.value().household else continue
+    if booking_of(state, id).1.collection.slot() == row.key() { households.push(id) }
+  }
+
+  households
 }
 
 // An interview that has to leave its slot.
@@ -146,8 +164,9 @@ fn moves_for(id: Str, current: Booking, interviewer: Str, now: LocalTime) -> Lis
   diary_day = days_between(now.date, current.day.date)
   visits = [(Purpose.introduction, current.introduction), (Purpose.collection, current.collection)]
   visits.filter_map(((purpose, interview)) => {
-    is_upcoming = (interview.date, interview.starts) > (now.date, now.time)
-    if interview.interviewer != interviewer or not is_upcoming { return none }
+    if interview.interviewer != interviewer or not is_upcoming(interview.slot(), now) {
+      return none
+    }
 
     // No interview is booked for today, so the window may be empty.
     (start, end) = window(purpose)
