@@ -145,8 +145,7 @@ fn plan(
 
     uncovered.add(id)
 
-    // Postponing it frees any slot that it has with a colleague.
-    if current.day.date <= now.date { continue }
+    // Postponing it frees any upcoming slot of a colleague's. One whose day has begun has none.
     for interview in [current.introduction, current.collection] {
       if state.interviewers.has(interview.interviewer) {
         cover.add_slot(days_between(now.date, interview.date))
