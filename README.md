@@ -90,7 +90,8 @@ also hold of a server that refused everything, so that valid requests are accept
   history is only tested.
 - An address, its members and their history are read from the store only for a supervisor, or an
   interviewer who is booked with that household. Only they change those or its diary. The address
-  and members are removed with their household.
+  and members are removed with their household, but not erased at once: the data files, and a reply
+  that's kept for an `Idempotency-Key`, can hold them for a day or two.
 - Only a supervisor, or the interviewer whose slot it is, offers or withdraws one, except that a
   leaver's slot goes as soon as it's freed. Only supervisors change regions, seasons, targets and
   interviewers.
@@ -120,6 +121,7 @@ booking has both interviews.
 - No date is in two seasons, and a season that has diaries stays as it is.
 
 **Only tested:** the random order of a batch, handing interviews over, the reports, the quotas,
-accounts, and who may read each route. The tests include a slow model of the brief, generated
-requests, every route as every kind of caller, both sides of a region's midnight, races, crashes and
-disk faults. test/large.py runs the built server at the limits of each request.
+accounts, and who may read each route. The tests include a slow model of the brief, handovers against
+every way of sharing out the slots, generated requests, every route as every kind of caller, both
+sides of a region's midnight, races, crashes and disk faults. test/large.py runs the built server at
+the limits of each request.
