@@ -9,6 +9,15 @@
   the target meanwhile. Dropping it would skew the sample toward households that never postpone.
 - **Can a refusal be taken back?** Not here, since a household could then refuse a busy day and come
   back for a quiet one.
+- **Should a slot have a shortest length?** Here it has none. So an interviewer can offer thousands of
+  tiny slots, be booked with that many households and read their addresses, and two who do so on the
+  same dates can make a full batch fail with 422. A minimum, such as 15 minutes, would curb both.
+- **Should staff have to change a password that someone else set?** Not here, so a dismissed supervisor
+  can still sign in as an interviewer whose password they set, until it's changed or reset.
+- **May an interview's slot be withdrawn after it has started?** Here it may, and the interview is booked
+  again. That's how a missed visit is rearranged, but it also repeats an introduction that was held.
+- **Should shortfalls put the current season first?** Here only the share of the target counts, so later
+  seasons with no bookings yet can fill the list. A region's coverage still shows every season.
 
 ## Rules that must always hold
 1. A postponed diary keeps its day of the week and stays within its season.
