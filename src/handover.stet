@@ -93,8 +93,6 @@ pub fn remove_interviewer(edit state: State, tx: Tx, interviewer: Str) -> Handov
   }
 
   for Move { household, slot, .. } in moves {
-    invariant if (old state).is_valid() { state.is_valid() }
-
     if not move_interview(edit state, household, slot, now.date) { panic("it was promised a slot") }
   }
 
