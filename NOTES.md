@@ -1,21 +1,11 @@
 # Notes
 
 ## Open questions about the spec
-- **How long before and after the diary day are the interviews?** The spec says "beforehand" and
-  "soon afterward". Here the introduction is 1 to 7 days before, and the collection 1 to 3 days after.
-- **What becomes of a diary that's postponed from the last such weekday of its season?** It gets no
-  other date and stops counting, so that another household can make up the shortfall.
-- **May a postponed diary take its kind of day over the target?** Here it may, if others have filled
-  the target meanwhile. Dropping it would skew the sample toward households that never postpone.
-- **Can a refusal be taken back?** Not here, since a household could then refuse a busy day and come
-  back for a quiet one.
 - **Should a slot have a shortest length?** Here it has none. So an interviewer can offer thousands of
   tiny slots, be booked with that many households and read their addresses, and two who do so on the
   same dates can make a full batch fail with 422. A minimum, such as 15 minutes, would curb both.
 - **Should staff have to change a password that someone else set?** Not here, so a dismissed supervisor
   can still sign in as an interviewer whose password they set, until it's changed or reset.
-- **May an interview's slot be withdrawn after it has started?** Here it may, and the interview is booked
-  again. That's how a missed visit is rearranged, but it also repeats an introduction that was held.
 - **Should shortfalls put the current season first?** Here only the share of the target counts, so later
   seasons with no bookings yet can fill the list. A region's coverage still shows every season.
 
@@ -35,16 +25,22 @@
 - A first date goes to the bookable kind of day that has met the smallest share of its target, on its
   date with the fewest diaries, and then the earliest. So a season is spread only over the weeks for
   which slots have been offered. A batch never moves a booking to make room for another.
+- The introduction is 1 to 7 days before the diary day, and the collection 1 to 3 days after.
 - A new booking has one interviewer, from the household's region, with the earliest collection and then
   the latest introduction. No interview is booked for today.
 - A replacement is the earliest later date that can have both interviews, which are booked afresh. A
   diary may be postponed again, and after its day if it wasn't kept.
+- A diary that's postponed from the last such weekday of its season gets no other date, and stops
+  counting, so that another household can make up the shortfall.
+- A postponed diary may take its kind of day over the target, if others have filled it meanwhile.
+- A refusal is final.
 - A diary can be collected from the day after its date. If its collection's date passes with nothing
   recorded, it still counts as booked, and reports show it as overdue.
 - An interviewer sees a household only while they're booked with it. So only a supervisor can record
   the refusal of one that has no date.
 - A booked slot can be withdrawn only if another can take its interview: the same interviewer's if
-  possible, and otherwise a colleague's. The diary keeps its date.
+  possible, and otherwise a colleague's. The diary keeps its date. A slot may be withdrawn after it has
+  started, and its interview is then booked again.
 - When an interviewer leaves, colleagues take the interviews that haven't started: all of them if their
   free slots can be shared out that way, and otherwise those of the earliest diaries. A diary that can't
   be covered is postponed, unless its day has begun, when it stays booked for a supervisor to collect.
