@@ -1,4 +1,4 @@
-import server/scenarios { Reply, day, wait }
+import server/scenarios { Reply, TestClient, day, wait }
 import ./scenes { add_households, offer_slots, set_targets, with_survey }
 
 with scenarios
@@ -81,5 +81,46 @@ test "shortfalls come worst first from every region, and leave out met targets a
     expect kinds_listed(sue.get("/shortfalls"))
       == ["south spring saturday", "north spring sunday", "north spring wednesday"]
     expect kinds_listed(sue.get("/shortfalls?limit=1")) == ["south spring saturday"]
+  })
+}
+
+// Spring ends on Sunday, May 30, and wants two diaries for each weekday. Summer follows, and wants
+// five. One household is booked, for a Tuesday in spring.
+fn with_two_seasons(scene: fn(TestClient)) {
+  scenes.with_server(() => {
+    sue = scenes.log_in("admin")
+    scenes.add_region(sue, "north")
+    _ = scenes.add_season(sue, "spring", "2027-03-01", "2027-05-30")
+    _ = scenes.add_season(sue, "summer", "2027-05-31", "2027-08-29")
+    _ = set_targets(sue, [2; 7])
+    _ = set_targets(sue, [5; 7], season: "summer")
+    offer_slots(scenes.add_interviewer(sue, "ian"), [8, 10])
+    add_households(sue, 1)
+    expect scenes.assign(sue).text_at("assigned.0.diary.date") == "2027-03-09"
+    scene(sue)
+  })
+}
+
+const whole_week = "monday tuesday wednesday thursday friday saturday sunday"
+
+fn in_north(season: Str, weekdays: Str) -> List<Text> {
+  weekdays.words().map(weekday => "north {season} {weekday}")
+}
+
+test "the season that's in the field is listed before a later one with no bookings" {
+  with_two_seasons(sue => {
+    spring = in_north("spring", "monday wednesday thursday friday saturday sunday tuesday")
+    expect kinds_listed(sue.get("/shortfalls?limit=7")) == spring
+    expect kinds_listed(sue.get("/shortfalls")) == spring + in_north("summer", whole_week)
+  })
+}
+
+test "kinds of day with no dates left are listed last" {
+  with_two_seasons(_ => {
+    wait(86 * day)  // It's Wednesday, May 26.
+    expect kinds_listed(scenes.log_in("admin").get("/shortfalls"))
+      == in_north("spring", "friday saturday sunday")
+        + in_north("summer", whole_week)
+        + in_north("spring", "monday wednesday thursday tuesday")
   })
 }
