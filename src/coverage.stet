@@ -81,25 +81,27 @@ fn show_region(_: Staff<Text>, request: Request, region: Name) -> Report {
 
 data Wanted is http.Query { limit: PageSize = 50 }
 
-// The short kinds of day in every season that hasn't ended, with the worst first.
 fn list_shortfalls(_: Staff<Text>, request: Request, wanted: Wanted) -> Report {
   now = Clock.now()
-  database.read(request, state => {
-    seasons = state.seasons_in_order()
-    var worst = List<Kind>()
-    for region in state.regions.all().keys() {
-      today = state.local_time(region, now).date
-      for season in seasons {
-        if season.last < today { continue }
-        worst += kinds_in(state, region, season).filter(kind => kind.counted < kind.target)
-      }
+  database.read(request, state => Report { days: shortfalls(state, now, wanted.limit) })
+}
 
-      worst.sort_with(is_worse)
-      worst.truncate(wanted.limit)
+// The short kinds of day in every season that hasn't ended, with the worst first.
+fn shortfalls(state: State, now: Moment, limit: PageSize) -> List<KindView> {
+  seasons = state.seasons_in_order()
+  var worst = List<Kind>()
+  for region in state.regions.all().keys() {
+    today = state.local_time(region, now).date
+    for season in seasons {
+      if season.last < today { continue }
+      worst += kinds_in(state, region, season).filter(kind => kind.counted < kind.target)
     }
 
-    Report { days: worst.map(kind => view(state, kind, state.local_time(kind.region, now).date)) }
-  })
+    worst.sort_with(is_worse)
+    worst.truncate(limit)
+  }
+
+  worst.map(kind => view(state, kind, state.local_time(kind.region, now).date))
 }
 
 // It has met less of its target, or as much of a larger one.

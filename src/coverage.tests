@@ -1,4 +1,7 @@
 import server/scenarios { Reply, TestClient, day, wait }
+import ./calendar { DiaryDay, Targets }
+import ./samples { at, march }
+import ./state { Household, Region }
 import ./scenes { add_households, offer_slots, set_targets, with_survey }
 
 with scenarios
@@ -123,4 +126,76 @@ test "kinds of day with no dates left are listed last" {
         + in_north("summer", whole_week)
         + in_north("spring", "monday wednesday thursday tuesday")
   })
+}
+
+// A drawn survey's seasons, with their first and last days of March. Their names are out of order.
+const drawn_seasons: List<(Text, Int, Int)> = [("c", 2, 11), ("a", 12, 18), ("b", 19, 31)]
+
+// Its regions, with their time zones and how many days ahead of UTC they are at 10:00.
+const drawn_regions: List<(Text, Text, Int)> = [("east", "Etc/GMT-14", 1), ("west", "UTC", 0)]
+
+type DayOfMarch = Int where 1 <= it <= 31
+type Few = Int where 0 <= it <= 4
+type Limit = Int where 1 <= it <= 42  // A drawn survey has 42 kinds of day.
+
+// The targets are by region, season and weekday. Each diary has been collected.
+data Survey { targets: [[[Few; 7]; 3]; 2], diaries: [List<DayOfMarch>; 2] }
+
+fn Survey.state(self) -> State {
+  var state = State {}
+  for r, (region, time_zone, _) in drawn_regions {
+    state.regions.put(region, Region { time_zone })
+    for s, (name, first, last) in drawn_seasons {
+      season = Season { name, first: march(first), last: march(last) }
+      state.seasons.put(name, season)
+      [monday, tuesday, wednesday, thursday, friday, saturday, sunday] = @targets[r][s]
+      targets = Targets { monday, tuesday, wednesday, thursday, friday, saturday, sunday }
+      state.targets.put((name, region), targets)
+      for lot, date in @diaries[r] {
+        if not (first <= date <= last) { continue }
+        diary_day = DiaryDay { season, date: march(date) }
+        state.households.put("{region}{lot}", Household {
+          region,
+          lot,
+          diary: :collected(diary_day),
+        })
+      }
+    }
+  }
+
+  state
+}
+
+// The whole list, as each kind's region, season, weekday and dates left. It's worked out from the
+// rule's words, with none of the server's code.
+fn Survey.expected(self, utc_day: Int) -> List<Text> {
+  var rows = List<((Bool, Int, Int, Int, Int, Int), Text)>()
+  for r, (region, _, days_ahead) in drawn_regions {
+    today = utc_day + days_ahead
+    for s, (season, first, last) in drawn_seasons {
+      for w, target in @targets[r][s] {
+        dates = List.filled_by(last - first + 1, i => first + i).filter(date => (date - 1) % 7 == w)
+        counted = @diaries[r].count(date => dates.has(date))
+        if last < today or counted >= target { continue }
+        left = dates.count(date => date >= today + 2)
+        rank = (left == 0, first, 12 * counted / target, -target, r, w)  // Any target divides 12.
+        rows.push((rank, "{region} {season} {Weekday.all[w].name} {left}"))
+      }
+    }
+  }
+
+  rows.sorted().map(row => row.1)
+}
+
+test "shortfalls are cut off only after those that can be mended soonest" (
+  survey: Survey,
+  utc_day: DayOfMarch,
+  limit: Limit,
+) {
+  state = survey.state()
+  for size in [limit, 42] {
+    listed = shortfalls(state, march(utc_day).at(at(10)), size)
+    expect listed.map(it => "{it.region} {it.season} {it.weekday.name} {it.dates_left}")
+      == survey.expected(utc_day).first_items(size)
+  }
 }
