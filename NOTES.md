@@ -6,8 +6,6 @@
   same dates can make a full batch fail with 422. A minimum, such as 15 minutes, would curb both.
 - **Should staff have to change a password that someone else set?** Not here, so a dismissed supervisor
   can still sign in as an interviewer whose password they set, until it's changed or reset.
-- **Should shortfalls put the current season first?** Here only the share of the target counts, so later
-  seasons with no bookings yet can fill the list. A region's coverage still shows every season.
 
 ## Rules that must always hold
 1. A postponed diary keeps its day of the week and stays within its season.
@@ -17,6 +15,8 @@
 5. Nobody chooses a date. A household's first date is on a kind of day that's short of its target.
 6. No interviewer is expected in two places at once.
 7. Only supervisors and a household's own interviewers see who lives there, or record what it did.
+8. A later season never pushes off the shortfalls list an earlier season's kind of day that still has a
+   date left.
 
 ## Other rules
 - Seasons are shared by all regions, last 7 to 366 days and don't overlap. Interviews may fall outside them.
@@ -46,7 +46,8 @@
   be covered is postponed, unless its day has begun, when it stays booked for a supervisor to collect.
   So does one whose collection has started or is overdue. Offer a successor's slots first.
 - Lowering a target cancels no booking.
-- Shortfalls leave out seasons that have ended. A region's coverage still shows them.
+- Shortfalls leave out seasons that have ended. A region's coverage still shows them. Those that tie are
+  listed by region, and then from Monday to Sunday.
 - Whoever adds an account or resets its password knows that password until its owner changes it.
 - The quotas are 1,000 regions, 200 seasons, 50 members in a household, and 3,000 upcoming slots for an
   interviewer, at most 730 days ahead.

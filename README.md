@@ -65,7 +65,7 @@ and households' ids, have lower-case letters, digits and hyphens.
 | `POST /households/:id/refusal` | its interviewer | Any `note` |
 | `POST /households/:id/collection` | its interviewer | The diary's `date`, and any `note` |
 | `GET /regions/:region/coverage` | supervisor | Every kind of day against its target |
-| `GET /shortfalls` | supervisor | The 50 (or `?limit=`) kinds of day that are furthest short, in all regions |
+| `GET /shortfalls` | supervisor | The 50 (or `?limit=`) kinds of day that are short, in all regions. Those with `dates_left` come first, then the earliest season, the smallest share of its target met, and the larger target |
 | `GET /healthz` | anyone | |
 
 A supervisor may do whatever an interviewer may, and the admin is also a supervisor. A diary's
@@ -122,6 +122,6 @@ booking has both interviews.
 
 **Only tested:** the random order of a batch, handing interviews over, the reports, the quotas,
 accounts, and who may read each route. The tests include a slow model of the brief, handovers against
-every way of sharing out the slots, generated requests, every route as every kind of caller, both
+every way of sharing out the slots, shortfalls on drawn surveys, generated requests, every route as every kind of caller, both
 sides of a region's midnight, races, crashes and disk faults. test/large.py runs the built server at
 the limits of each request.

@@ -15,14 +15,32 @@ pub fn add_routes(edit router: http.Router<Text>) {
 }
 
 // One kind of day in one region.
-data Kind { region: Text, season: Season, weekday: Weekday, target: Target, counted: Size }
+data Kind {
+  region: Text,
+  season: Season,
+  weekday: Weekday,
+  target: Target,
+  counted: Size,
+  dates_left: Int,
+}
 
-fn kinds_in(state: State, region: Str, season: Season) -> List<Kind> {
+fn kinds_in(state: State, region: Str, season: Season, today: Date) -> List<Kind> {
   targets = state.targets.get((season.name, region)) else return []
   Weekday.all.map(weekday => {
     counted = state.counted(season.name, region, weekday)
-    Kind { region, season, weekday, target: targets.on(weekday), counted }
+    dates_left = count_dates_left(season, weekday, today)
+    Kind { region, season, weekday, target: targets.on(weekday), counted, dates_left }
   })
+}
+
+// The shortfalls list asks this of every kind of day, so it doesn't go through the season's dates.
+fn count_dates_left(season: Season, weekday: Weekday, today: Date) -> Int {
+  // These are in days from today. The soonest that a diary can be booked for is the day after an
+  // introduction tomorrow.
+  soonest = max(days_between(today, season.first), 2)
+  first = soonest + (Int(weekday) - Int(Weekday.of(today)) - soonest).floor_mod(7)
+  last = days_between(today, season.last)
+  if first > last { 0 } else { (last - first) / 7 + 1 }
 }
 
 data KindView is Json {
@@ -42,13 +60,8 @@ data KindView is Json {
 data Report is Json { days: List<KindView> }
 
 fn view(state: State, kind: Kind, today: Date) -> KindView {
-  Kind { region, season, weekday, target, counted } = kind
+  Kind { region, season, weekday, target, counted, dates_left } = kind
   due = state.households.all_by(it => it.due).under((season.name, region, weekday.name))
-
-  // The soonest that a diary can be booked for is the day after an introduction tomorrow.
-  dates_left = season.first.through(season.last)
-    .count(date => Weekday.of(date) == weekday and days_between(today, date) >= 2)
-
   KindView {
     region,
     season: season.name,
@@ -74,7 +87,7 @@ fn show_region(_: Staff<Text>, request: Request, region: Name) -> Report {
   database.read(request, state => {
     _ = error.found(state.regions.get(region))
     today = state.local_time(region, now).date
-    kinds = state.seasons_in_order().flat_map(season => kinds_in(state, region, season))
+    kinds = state.seasons_in_order().flat_map(season => kinds_in(state, region, season, today))
     Report { days: kinds.map(kind => view(state, kind, today)) }
   })
 }
@@ -86,25 +99,27 @@ fn list_shortfalls(_: Staff<Text>, request: Request, wanted: Wanted) -> Report {
   database.read(request, state => Report { days: shortfalls(state, now, wanted.limit) })
 }
 
-// The short kinds of day in every season that hasn't ended, with the worst first.
+// The short kinds of day in every season that hasn't ended, with the most urgent first.
 fn shortfalls(state: State, now: Moment, limit: PageSize) -> List<KindView> {
   seasons = state.seasons_in_order()
-  var worst = List<Kind>()
+  var urgent = List<Kind>()
   for region in state.regions.all().keys() {
     today = state.local_time(region, now).date
     for season in seasons {
       if season.last < today { continue }
-      worst += kinds_in(state, region, season).filter(kind => kind.counted < kind.target)
+      urgent += kinds_in(state, region, season, today).filter(kind => kind.counted < kind.target)
     }
 
-    worst.sort_with(is_worse)
-    worst.truncate(limit)
+    urgent.sort_with(is_more_urgent)
+    urgent.truncate(limit)
   }
 
-  worst.map(kind => view(state, kind, state.local_time(kind.region, now).date))
+  urgent.map(kind => view(state, kind, state.local_time(kind.region, now).date))
 }
 
-// It has met less of its target, or as much of a larger one.
-fn is_worse(a: Kind, b: Kind) -> Bool {
-  (a.counted * b.target, b.target) < (b.counted * a.target, a.target)
+// What can still be mended comes first, and then the earlier season. After that, it's the one that
+// has met less of its target, or as much of a larger one.
+fn is_more_urgent(a: Kind, b: Kind) -> Bool {
+  (a.dates_left == 0, a.season.first, a.counted * b.target, b.target)
+    < (b.dates_left == 0, b.season.first, b.counted * a.target, a.target)
 }
