@@ -1,5 +1,6 @@
 // What becomes of the passwords that a supervisor set, once they're dismissed.
 import json
+import tasks
 import server/scenarios { Reply, TestClient, anonymous, kill, start }
 import ./scenes { Person, add_interviewer, add_supervisor, log_in }
 
@@ -114,5 +115,128 @@ test "a password that's changed to itself is still the supervisor's" {
     dismissal = admin.delete("/staff/{sue.id}")
     expect try_login("ian", again).status() == 401
     expect needs_password(dismissal) == [ian.id]
+  })
+}
+
+type Boss = Int where 0 <= it <= 2  // Sue, Sam or the admin
+type Supervisor = Int where 0 <= it <= 1
+type Who = Int where 0 <= it <= 2
+
+type Step =
+  | reset(Boss, Who)
+  | change(Who)
+  | change_to_itself(Who)
+  | interviewer_leaves(Who)
+  | supervisor_leaves(Supervisor)
+  | crash
+
+type Steps = List<Step> where it.size <= 8
+
+// What the test knows of an interviewer. Nobody has set a password that its owner chose.
+data Account {
+  name: Text,
+  id: Text,
+  password: Text,
+  client: TestClient,
+  set_by: Boss?,
+  has_left: Bool = false,
+}
+
+// `leavers` are the supervisors who have been dismissed.
+fn Account.works(self, leavers: [Boss]) -> Bool {
+  not @has_left and not (@set_by is some(boss) and leavers.has(boss))
+}
+
+test "just those whose password no leaver set can sign in, or stay signed in" (
+  added_by: [Boss; 3],
+  steps: Steps,
+) {
+  set_time_limit(2m)
+  with_sue((admin, sue) => {
+    bosses = [sue, add_supervisor(admin, "sam"), Person { id: "", client: admin }]
+    var leavers = List<Boss>(), accounts = List<Account>()
+    for at, name in ["ian", "ivy", "ida"] {
+      Person { id, client } = add_interviewer(bosses[added_by[at]].client, name)
+      accounts.push(Account { name, id, password: "{name} password", client, set_by: added_by[at] })
+    }
+
+    ending: List<Step> = [:supervisor_leaves(0), :supervisor_leaves(1)]
+    for number, step in steps + ending {
+      fresh = "set in step {number}"
+      match step {
+        :reset(boss, who) => if not leavers.has(boss) {
+          edit account = accounts[who]
+          expect reset(bosses[boss].client, account.id, fresh).status() == 204
+          account = Account { ..account, password: fresh, set_by: boss }
+          if not account.has_left { account.client = session(account.name, fresh) }
+        }
+        :change(who) | :change_to_itself(who) => if accounts[who].works(leavers) {
+          edit account = accounts[who]
+          password = if step is :change(_) { fresh } else { account.password }
+          reply = change(account.client, account.password, password)
+          account.client = scenarios.as_user(account.name).with_login(reply)
+          if step is :change(_) {
+            account = Account { ..account, password: fresh, set_by: none }
+          }
+        }
+        :interviewer_leaves(who) => {
+          expect needs_password(admin.delete("/staff/{accounts[who].id}")).is_empty()
+          accounts[who].has_left = true
+        }
+        :supervisor_leaves(boss) => {
+          stopped = accounts.filter(it => it.works(leavers) and it.set_by == some(Boss(boss)))
+          dismissal = admin.delete("/staff/{bosses[boss].id}")
+          leavers.push(boss)
+          for it in accounts {
+            expect is_signed_in(it.client) == it.works(leavers)
+            expect (try_login(it.name, it.password).status() == 200) == it.works(leavers)
+          }
+
+          expect needs_password(dismissal) == stopped.map(it => it.id).sorted()
+        }
+        :crash => {
+          kill()
+          start([])
+        }
+      }
+    }
+  })
+}
+
+test "a supervisor who acts as they're dismissed is left no way in" {
+  with_sue((admin, sue) => {
+    _ = add_interviewer(sue.client, "ian")
+    ivy = add_interviewer(admin, "ivy")
+    ida = `{"name":"ida","password":"ida password","region":"north"}`
+    (login, _, _, dismissal) = simulate(
+      only: [],
+      () => tasks.all(
+        () => try_login("ian", "ian password"),
+        () => reset(sue.client, ivy.id, "set by sue"),
+        () => sue.client.post("/interviewers", ida),
+        () => admin.delete("/staff/{sue.id}"),
+      ),
+    )
+
+    expect dismissal.status() == 200
+    expect login.status() != 200 or not is_signed_in(scenarios.as_user("ian").with_login(login))
+    for (name, password) in [
+      ("ian", "ian password"),
+      ("ivy", "set by sue"),
+      ("ida", "ida password"),
+    ] {
+      expect try_login(name, password).status() == 401
+    }
+  })
+}
+
+test "whatever fails, a supervisor's passwords stop just if they're dismissed" {
+  with_sue((admin, sue) => {
+    ian = add_interviewer(sue.client, "ian")
+    dismissal = simulate(() => admin.delete("/staff/{sue.id}"))
+    has_left = admin.get("/staff").contains(`"name":"sue","role":"supervisor","has_left":true`)
+    expect has_left or dismissal.end is not :status(200)
+    expect is_signed_in(ian.client) != has_left
+    expect try_login("ian", "ian password").status() == if has_left { 401 } else { 200 }
   })
 }
