@@ -4,8 +4,6 @@
 - **Should a slot have a shortest length?** Here it has none. So an interviewer can offer thousands of
   tiny slots, be booked with that many households and read their addresses, and two who do so on the
   same dates can make a full batch fail with 422. A minimum, such as 15 minutes, would curb both.
-- **Should staff have to change a password that someone else set?** Not here, so a dismissed supervisor
-  can still sign in as an interviewer whose password they set, until it's changed or reset.
 
 ## Rules that must always hold
 1. A postponed diary keeps its day of the week and stays within its season.
@@ -17,6 +15,7 @@
 7. Only supervisors and a household's own interviewers see who lives there, or record what it did.
 8. A later season never pushes off the shortfalls list an earlier season's kind of day that still has a
    date left.
+9. Nobody can sign in, or stay signed in, by a password that a dismissed supervisor set.
 
 ## Other rules
 - Seasons are shared by all regions, last 7 to 366 days and don't overlap. Interviews may fall outside them.
@@ -48,6 +47,9 @@
 - Lowering a target cancels no booking.
 - Shortfalls leave out seasons that have ended. A region's coverage still shows them. Those that tie are
   listed by region, and then from Monday to Sunday.
-- Whoever adds an account or resets its password knows that password until its owner changes it.
+- Whoever adds an account or resets its password knows that password until its owner changes it. Changing
+  it to the same password is accepted, but it's then still stopped when whoever set it is dismissed.
+- A supervisor's dismissal also stops the passwords that they set for those who have left, whose sign-in
+  then gets 401 and no longer 403.
 - The quotas are 1,000 regions, 200 seasons, 50 members in a household, and 3,000 upcoming slots for an
   interviewer, at most 730 days ahead.

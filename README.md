@@ -46,7 +46,7 @@ and households' ids, have lower-case letters, digits and hyphens.
 | `POST /interviewers` | supervisor | `name`, `password`, `region` |
 | `GET /staff` | supervisor | Lists the accounts |
 | `PUT /staff/:id/password` | a higher role | `password` |
-| `DELETE /staff/:id` | a higher role | Locks the account for good, and hands its interviews over. Lists the households that were `moved` or `postponed`, and those left for a supervisor `to_collect` |
+| `DELETE /staff/:id` | a higher role | Locks the account for good, and hands its interviews over. Lists the households that were `moved` or `postponed`, and those left for a supervisor `to_collect`. `needs_password` has the ids of the current staff whose passwords it stopped, in order |
 | `GET /regions`, `GET /seasons` | signed in | |
 | `PUT /regions/:region` | supervisor | `time_zone` |
 | `POST /seasons` | supervisor | `name`, `first`, `last` |
@@ -73,6 +73,15 @@ A supervisor may do whatever an interviewer may, and the admin is also a supervi
 Lists of slots and households come in pages: pass a reply's `next` as `?from=`. A refused request
 gets `{"error": code, "message": …}`. A write that repeats an `Idempotency-Key` isn't done twice.
 
+Dismissing a supervisor stops every password that they set, by adding an account or resetting it, and
+ends those accounts' sessions. It leaves alone one that its owner has since changed, or that someone
+else has since reset. A stopped password is refused as a wrong one is. Its owner keeps their slots and
+bookings, and can sign in again once a higher role sets a new one.
+
+The service can't tell who set a password before it began to record that, or who really changed one
+from inside an account. It counts both as the owner's own, so a dismissal doesn't stop them. Reset any
+that a leaver may know.
+
 ## How sure each rule is
 
 The proofs take the store's word for its tables, and trust sign-in to say who is calling. They'd
@@ -95,6 +104,9 @@ also hold of a server that refused everything, so that valid requests are accept
 - Only a supervisor, or the interviewer whose slot it is, offers or withdraws one, except that a
   leaver's slot goes as soon as it's freed. Only supervisors change regions, seasons, targets and
   interviewers.
+- Whoever is recorded as having set a password made that request, and only the account's owner or a
+  supervisor clears the record. That each password is recorded, and that a dismissal stops the right
+  ones, are only tested.
 
 **Proved of one function**
 - The dates that are tried as replacements are all the later ones of that weekday and season, in
@@ -122,6 +134,7 @@ booking has both interviews.
 
 **Only tested:** the random order of a batch, handing interviews over, the reports, the quotas,
 accounts, and who may read each route. The tests include a slow model of the brief, handovers against
-every way of sharing out the slots, shortfalls on drawn surveys, generated requests, every route as every kind of caller, both
+every way of sharing out the slots, shortfalls on drawn surveys, passwords on drawn histories,
+generated requests, every route as every kind of caller, both
 sides of a region's midnight, races, crashes and disk faults. test/large.py runs the built server at
 the limits of each request.

@@ -8,3 +8,5 @@ limits src/main.stet
   may edit ($DATA or data) including $MORE_DATA
   // The proofs in `State.rules` would leave out a route that called this.
   nobody may use saved_state.Tx.skip_proof
+  // A dismissal has to stop the leaver's passwords, so it has to know who set each.
+  only src/passwords may use members.add_account, members.set_password, members.disable

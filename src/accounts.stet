@@ -1,9 +1,11 @@
 // Logging in and out. Nobody signs up: the first account comes from the server's settings, and
 // staff.stet adds the rest.
 import json { Json }
+import unicode
 import server/account { Password }
 import server/http { Anyone, NoLimit, Request, Response, SignedIn }
 import server/members
+import server/saved_state { Draft }
 import server/verbs { Verbs }
 import ./state { database }
 
@@ -29,13 +31,25 @@ fn log_out(caller: SignedIn<Text>, request: Request) -> Response {
 data PasswordChange is Json { old_password: Password, password: Password }
 
 // This ends the caller's sessions, and the reply has the token of a new one.
-fn change_password(caller: SignedIn<Text>, request: Request, input: PasswordChange) -> Response {
+fn change_password(
+  caller: SignedIn<Text>,
+  request: Request,
+  input: PasswordChange,
+  body: http.Later<json.Doc>,
+) -> Response {
+  // Whoever set a password still knows it if it's changed to itself. A Password can't be compared,
+  // so this reads the body, and takes each in the form that's hashed.
+  sent = body.read()
+  is_new = unicode.nfc(sent.at("password").text()) != unicode.nfc(sent.at("old_password").text())
   members.new_password(
     request,
     caller,
     input.old_password,
     input.password,
     database,
-    (_, member) => { member.to_response() },
+    (Draft { state, tx }, member) => {
+      if is_new { state.password_setters.remove(tx.user_id) }
+      member.to_response()
+    },
   )
 }

@@ -43,7 +43,8 @@ test "a leaver's interviews go to a colleague, and their free slots are never bo
   with_colleague((sue, ian, ivy) => {
     offer_slots(ian, [9, 12, 16, 18])
     offer_slots(ivy, [5, 13])
-    expect sue.delete("/staff/{ian.id}").body == `{"moved":["h1"],"postponed":[],"to_collect":[]}`
+    expect sue.delete("/staff/{ian.id}").body
+      == `{"moved":["h1"],"postponed":[],"to_collect":[],"needs_password":[]}`
     shown = sue.get("/households/h1")
     expect shown.text_at("diary.date") == "2027-03-10" and not shown.contains(ian.id)
 
@@ -166,7 +167,7 @@ test "a colleague's slot that a postponed diary frees can cover a later diary" {
 
     offer_slots(ivy, [15])
     expect sue.delete("/staff/{ian.id}").body
-      == `{"moved":["h2"],"postponed":["h1"],"to_collect":[]}`
+      == `{"moved":["h2"],"postponed":["h1"],"to_collect":[],"needs_password":[]}`
     expect sue.get("/households/h2").text_at("diary.introduction.date") == "2027-03-09"
   })
 }

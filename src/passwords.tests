@@ -101,6 +101,7 @@ test "someone who has left doesn't need a password" {
     ian = add_interviewer(sue.client, "ian")
     expect needs_password(sue.client.delete("/staff/{ian.id}")).is_empty()
     expect needs_password(admin.delete("/staff/{sue.id}")).is_empty()
+    expect try_login("ian", "ian password").status() == 401
   })
 }
 
@@ -227,6 +228,24 @@ test "a supervisor who acts as they're dismissed is left no way in" {
     ] {
       expect try_login(name, password).status() == 401
     }
+  })
+}
+
+test "a password that's changed during a dismissal is either changed or stopped" {
+  with_sue((admin, sue) => {
+    ian = add_interviewer(sue.client, "ian")
+    (changed, dismissal) = simulate(
+      only: [],
+      () => tasks.all(
+        () => change(ian.client, "ian password", "ian's own"),
+        () => admin.delete("/staff/{sue.id}"),
+      ),
+    )
+
+    is_stopped = needs_password(dismissal) == [ian.id]
+    expect (changed.status() == 200) != is_stopped
+    expect try_login("ian", "ian's own").status() == if is_stopped { 401 } else { 200 }
+    expect try_login("ian", "ian password").status() == 401
   })
 }
 

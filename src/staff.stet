@@ -1,12 +1,14 @@
 // The routes by which supervisors manage interviewers' accounts, and the admin manages
 // supervisors'.
 import error
+import format
 import json { Json }
 import server/http { Created, Reply, Request, Response, Staff }
 import server/members
 import server/verbs { Verbs }
-import ./handover
+import ./handover { Handover }
 import ./inputs { Name }
+import ./passwords
 import ./state { admin_role, database, Interviewer, State, supervisor_role }
 
 pub fn add_routes(edit router: http.Router<Text>) {
@@ -54,7 +56,7 @@ fn add_interviewer(caller: Staff<Text>, request: Request, new: NewInterviewer) -
   password = members.hash_password(new.password, database)
   database.write(request, caller, (state, tx) => {
     _ = error.check_field("region", state.regions.get(new.region), "must be one of the regions")
-    member = members.add_account(edit tx, new.name, password, database).to_member()
+    member = passwords.add_account(edit state, edit tx, new.name, password)
     state.interviewers.insert(member.id, Interviewer { region: new.region })
     Created(view(state, member)).respond()
   })
@@ -67,7 +69,7 @@ fn add_supervisor(caller: Staff<Text>, request: Request, new: NewSupervisor) -> 
   if caller.role < admin_role { fail error.forbidden("only the admin adds supervisors") }
   password = members.hash_password(new.password, database)
   database.write(request, caller, (state, tx) => {
-    member = members.add_account(edit tx, new.name, password, database).to_member()
+    member = passwords.add_account(edit state, edit tx, new.name, password)
     members.set_role(edit tx, member.id, supervisor_role, members.as_staff(caller), database)
     Created(view(state, members.Member { ..member, role: supervisor_role })).respond()
   })
@@ -78,16 +80,19 @@ data NewPassword is Json { password: Text }
 // Here and in `dismiss`, `as_staff` only covers accounts whose role is below the caller's.
 fn reset_password(caller: Staff<Text>, request: Request, id: Str, new: NewPassword) -> Response {
   password = members.hash_password(new.password, database)
-  database.write(request, caller, (_, tx) => {
-    members.set_password(edit tx, id, password, members.as_staff(caller), database)
+  database.write(request, caller, (state, tx) => {
+    passwords.set(edit state, edit tx, id, password, members.as_staff(caller))
     http.empty(204)
   })
 }
 
+data Dismissal is Json { households: format.Flat<Handover>, needs_password: List<Text> }
+
 // The account is disabled and not removed, so that what it recorded still has a name.
 fn dismiss(caller: Staff<Text>, request: Request, id: Str) -> Response {
   database.write(request, caller, (state, tx) => {
-    members.disable(edit tx, id, members.as_staff(caller), database)
-    http.json_of(200, handover.remove_interviewer(edit state, tx, id))
+    needs_password = passwords.lock_out(edit state, edit tx, id, members.as_staff(caller))
+    households = format.Flat(handover.remove_interviewer(edit state, tx, id))
+    http.json_of(200, Dismissal { households, needs_password })
   })
 }

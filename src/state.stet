@@ -73,6 +73,12 @@ pub type Outcome is Json = postponement | refusal | collection
 // contact is.
 pub data Event { outcome: Outcome, date: Date?, note: Text, by: Text, at: Moment }
 
+pub data SetterIndexes { setter: store.Index<Text> }
+
+pub SetterIndexes is store.Indexes<Text, Text> {
+  fn add_keys(edit self, _account: Text, setter: Text) { @setter.add(setter) }
+}
+
 pub type State {
   pub regions: store.Table<Text, Region> = store.Table(),            // by name
   pub interviewers: store.Table<Text, Interviewer> = store.Table(),  // by account id
@@ -83,6 +89,8 @@ pub type State {
   pub households: store.Table<Text, Household, store.InMemory, HouseholdIndexes> = store.Table(),
   pub contacts: store.Table<Text, Private<Contact>> = store.Table(),     // by household
   pub events: store.Table<(Text, Int), Private<Event>> = store.Table(),  // by household, from 0
+  // Who set each account's password, by account id. One that's its owner's own has no row.
+  pub password_setters: store.Table<Text, Text, store.InMemory, SetterIndexes> = store.Table(),
 }
 
 pub State is store.Tables
@@ -195,7 +203,17 @@ pub State is saved_state.Stored {
 
   fn rules(before: State, after: State, edit tx: Tx) {
     // A new table won't compile until it's listed here.
-    State { regions, interviewers, seasons, targets, slots, households, contacts, events } = after
+    State {
+      regions,
+      interviewers,
+      seasons,
+      targets,
+      slots,
+      households,
+      contacts,
+      events,
+      password_setters,
+    } = after
 
     is_supervisor = tx.role >= supervisor_role
     same_design = regions.all_changes(before.regions, (_, _, _) => false)
@@ -205,6 +223,20 @@ pub State is saved_state.Stored {
     kept_design =
       tx.keeps_rule("only a supervisor changes the survey's design", is_supervisor or same_design)
     proved require kept_design
+
+    true_setters = password_setters.all_changes(before.password_setters, (account, _, saved) => {
+      if saved is some(setter) {
+        setter == tx.user_id
+      } else {
+        is_supervisor or account == tx.user_id
+      }
+    })
+
+    kept_setters = tx.keeps_rule(
+      "a password is put down to whoever sets it, until its owner or a supervisor replaces it",
+      true_setters,
+    )
+    proved require kept_setters
 
     seasons_apart = seasons.all_changes(before.seasons, (name, _, saved) => {
       season = saved else return true

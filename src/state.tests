@@ -4,13 +4,14 @@ import ./booking
 import ./calendar { DiaryDay }
 import ./samples { at, booking_with, march, spring_day }
 
-// Both interviewers have a slot on every day.
+// Both interviewers have a slot on every day, and Ian has the password that Sue gave him.
 fn survey() -> State {
   var state = samples.survey()
   for id in ["ian", "ivy"] {
     samples.add_slots(edit state, id, List.filled_by(31, i => i + 1))
   }
 
+  state.password_setters.put("ian", "sue")
   state
 }
 
@@ -44,6 +45,15 @@ test "only a supervisor changes the survey's design" {
   expect broken_by("ian", state => state.regions.put("south", Region { time_zone: "UTC" })) == rule
   expect broken_by("ian", state => state.seasons.remove("spring")) == rule
   expect broken_by("ian", state => state.interviewers.remove("ian")) == rule
+}
+
+test "a password is put down to whoever sets it, until its owner or a supervisor replaces it" {
+  rule = "a password is put down to whoever sets it, until its owner or a supervisor replaces it"
+  expect broken_by("sue", state => state.password_setters.put("ivy", "sue")) == ""
+  expect broken_by("sue", state => state.password_setters.put("ivy", "sam")) == rule
+
+  (user_id, expected) = each(("sue", ""), ("ian", ""), ("ivy", rule))
+  expect broken_by(user_id, state => state.password_setters.remove("ian")) == expected
 }
 
 test "no date is in two seasons" {
