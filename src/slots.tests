@@ -1,4 +1,5 @@
 import server/scenarios { wait }
+import ./samples
 import ./scenes { Person, add_interviewer, add_region, log_in, refusal, with_server }
 
 with scenarios
@@ -69,11 +70,12 @@ test "an interviewer can't see or edit another's slots" {
   })
 }
 
-// Offers 1,000 slots of a minute each.
-fn offer_thousand(interviewer: Person, date: Str) -> scenarios.Reply {
-  slots = List.filled_by(1_000, n => {
-    slot = json.object().put("date", date).put("starts", minute_of_day(n))
-    slot.put("ends", minute_of_day(n + 1)).finish()
+// Offers this many slots of 15 minutes each, 50 a day from this many days after March 1.
+fn offer_many(interviewer: Person, count: Int, first_day: Int) -> scenarios.Reply {
+  slots = List.filled_by(count, n => {
+    date = samples.march(1).plus_days(first_day + n / 50) else panic("it's in 2027")
+    slot = json.object().put("date", date).put("starts", minute_of_day(n % 50 * 15))
+    slot.put("ends", minute_of_day(n % 50 * 15 + 15)).finish()
   })
 
   interviewer.client.post(
@@ -86,10 +88,11 @@ fn minute_of_day(n: Int) -> Text { "{(n / 60).zero_pad(2)}:{(n % 60).zero_pad(2)
 
 test "an interviewer has at most 3,000 slots from today on" {
   scenes.with_survey((_, ian) => {
-    for day in 1..=3 { expect offer_thousand(ian, "2027-03-0{day}").status() == 204 }
+    for first_day in [0, 20, 40] { expect offer_many(ian, 1_000, first_day).status() == 204 }
     expect refusal(offer_one(ian, "2027-03-04", "20:00", "21:00")) == "409 too_many"
     wait(24h)
-    expect offer_thousand(ian, "2027-03-04").status() == 204
+    expect offer_many(ian, 50, first_day: 60).status() == 204
+    expect refusal(offer_one(ian, "2027-03-04", "20:00", "21:00")) == "409 too_many"
   })
 }
 
