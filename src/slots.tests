@@ -105,3 +105,18 @@ test "an offer whose own slots overlap saves none of them" {
     expect ian.client.get(slots).int_at("slots.size") == 0
   })
 }
+
+test "an offer with a slot of under 15 minutes saves none of its slots" {
+  scenes.with_survey((_, ian) => {
+    expect offer_one(ian, "2027-03-02", "17:00", "17:15").status() == 204
+
+    slots = "/interviewers/{ian.id}/slots"
+    hour = `{"date":"2027-03-03","starts":"17:00","ends":"18:00"}`
+    ends = each("19:14:59", "19:14:59.999", "19:00:00.001")
+    short =
+      json.object().put("date", "2027-03-03").put("starts", "19:00").put("ends", ends).finish()
+    expect ian.client.post(slots, "\{\"slots\":[{hour},{short}]}").status() == 400
+    expect ian.client.get(slots).json_at("slots")
+      == `[{"date":"2027-03-02","starts":"17:00:00","ends":"17:15:00"}]`
+  })
+}
