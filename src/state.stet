@@ -268,6 +268,16 @@ pub State is saved_state.Stored {
 
     tx.guard_rule("an interviewer's slots don't overlap", slots_apart)
 
+    // A shorter one that was saved before this rule can still be booked, freed and withdrawn.
+    long_enough = slots.all_changes(before.slots, ((_, _, starts), earlier, saved) => {
+      slot = saved else return true
+      earlier?.ends == some(slot.ends)
+        or slot.ends.ms_since_midnight() - starts.ms_since_midnight() >= 15 * 60_000
+    })
+
+    kept_length = tx.keeps_rule("a slot that's offered lasts at least 15 minutes", long_enough)
+    proved require kept_length
+
     // Any booking may take or free a slot, and a leaver's slot goes once it's freed.
     own_slots = slots.all_changes(before.slots, ((interviewer, _, _), earlier, saved) => {
       is_supervisor

@@ -68,6 +68,37 @@ test "an interviewer's slots don't overlap" {
     == "an interviewer's slots don't overlap"
 }
 
+// A slot that ends this long after 10:00.
+fn slot_of(length: Duration) -> Slot { Slot { region: "north", ends: at(10).plus(length) } }
+
+test "a slot that's offered lasts at least 15 minutes" {
+  rule = "a slot that's offered lasts at least 15 minutes"
+  (length, expected) = each((15m, ""), (15m - 1ms, rule), (0s, rule), (-1h, rule))
+
+  // Ian has a slot on the first of these dates, and none on the second.
+  date = each(march(2), march(31).plus_days(1) else panic("it's a date"))
+  expect broken_by("ian", state => state.slots.put(("ian", date, at(10)), slot_of(length)))
+    == expected
+}
+
+test "a shorter slot that's already saved can be booked, freed and withdrawn" {
+  key = (Text("ian"), march(7), at(10))
+  var free = survey()
+  free.slots.put(key, slot_of(1m))
+
+  var booked = copy free, withdrawn = copy free, plan = booking_with("ian", 8)
+  plan.introduction.ends = slot_of(1m).ends
+  booking.save(edit booked, "h1", :booked(plan))
+  var freed = copy booked
+  booking.save(edit freed, "h1", :postponed(plan.day))
+  withdrawn.slots.remove(key)
+
+  (before, after) = each((free, booked), (booked, freed), (free, withdrawn))
+  var tx = saved_state.fake_tx("sue", Moment.epoch(), supervisor_role)
+  saved_state.run_rules(before, after, edit tx)
+  expect tx.broken_rule is none
+}
+
 type Hour = Int where 8 <= it <= 16
 data Offer { is_ians: Bool, is_tuesday: Bool, starts: Hour, ends: Hour }
 
