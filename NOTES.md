@@ -1,9 +1,8 @@
 # Notes
 
 ## Open questions about the spec
-- **Should a slot have a shortest length?** Here it has none. So an interviewer can offer thousands of
-  tiny slots, be booked with that many households and read their addresses, and two who do so on the
-  same dates can make a full batch fail with 422. A minimum, such as 15 minutes, would curb both.
+- **Is a slot's length measured on the region's clocks?** Here it is, as its times are. So on the night
+  that they go forward, a slot from 01:55 to 03:05 is accepted, though it lasts ten minutes.
 
 ## Rules that must always hold
 1. A postponed diary keeps its day of the week and stays within its season.
@@ -16,6 +15,7 @@
 8. A later season never pushes off the shortfalls list an earlier season's kind of day that still has a
    date left.
 9. Nobody can sign in, or stay signed in, by a password that a dismissed supervisor set.
+10. No slot shorter than 15 minutes is accepted.
 
 ## Other rules
 - Seasons are shared by all regions, last 7 to 366 days and don't overlap. Interviews may fall outside them.
@@ -44,6 +44,7 @@
   free slots can be shared out that way, and otherwise those of the earliest diaries. A diary that can't
   be covered is postponed, unless its day has begun, when it stays booked for a supervisor to collect.
   So does one whose collection has started or is overdue. Offer a successor's slots first.
+- Slots of under 15 minutes that were saved before they were refused stay, and work as any other does.
 - Lowering a target cancels no booking.
 - Shortfalls leave out seasons that have ended. A region's coverage still shows them. Those that tie are
   listed by region, and then from Monday to Sunday.

@@ -52,7 +52,7 @@ and households' ids, have lower-case letters, digits and hyphens.
 | `POST /seasons` | supervisor | `name`, `first`, `last` |
 | `DELETE /seasons/:season` | supervisor | Only before any diary has been given a date in it |
 | `PUT /regions/:region/targets/:season` | supervisor | A count for each of `monday` to `sunday` |
-| `POST /interviewers/:id/slots` | that interviewer | `slots`, each with `date`, `starts`, `ends` |
+| `POST /interviewers/:id/slots` | that interviewer | `slots`, each with `date`, `starts`, `ends`. If any is under 15 minutes, none is saved |
 | `GET /interviewers/:id/slots` | that interviewer | Their calendar from today or `?since=`, with each booked slot's `household` |
 | `DELETE /interviewers/:id/slots/:date/:starts` | that interviewer | Withdraws a slot, and moves its interview if it's booked |
 | `POST /households` | supervisor | `id` (its serial number in the sample), `region`, `address`, `members` |
@@ -104,6 +104,8 @@ also hold of a server that refused everything, so that valid requests are accept
 - Only a supervisor, or the interviewer whose slot it is, offers or withdraws one, except that a
   leaver's slot goes as soon as it's freed. Only supervisors change regions, seasons, targets and
   interviewers.
+- A slot that's offered ends at least 15 minutes after it starts, on the region's clocks. Shorter ones
+  in older data stay.
 - Whoever is recorded as having set a password made that request, and only the account's owner or a
   supervisor clears the record. That each password is recorded, and that a dismissal stops the right
   ones, are only tested.

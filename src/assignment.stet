@@ -68,6 +68,7 @@ fn book_postponed(
   limit: Int,
 ) -> List<(Text, Booking)> {
   claim only_books(old state, state)
+  claim booking.offers_no_slot(old state, state)
   claim if (old state).is_valid() { state.is_valid() }
 
   var unbookable = Set<Date>(), booked = List<(Text, Booking)>()
@@ -88,6 +89,7 @@ fn book_postponed(
 // Books up to `limit` households for the first time, and returns them.
 fn book_waiting(edit state: State, region: Str, today: Date, limit: Int) -> List<(Text, Booking)> {
   claim only_books(old state, state)
+  claim booking.offers_no_slot(old state, state)
   claim if (old state).is_valid() { state.is_valid() }
 
   var open = openings_in(state, region, today), booked = List<(Text, Booking)>()

@@ -154,6 +154,13 @@ pub spec fn keeps_calendars(before: State, after: State) -> Bool {
   }
 }
 
+// Each slot was already there, with the same times.
+pub spec fn offers_no_slot(before: State, after: State) -> Bool {
+  every key: SlotKey {
+    if after.slots.row(key) is some(slot) { before.slots.row(key)?.ends == some(slot.ends) }
+  }
+}
+
 // Every change to a diary is made here. It frees the slots that are no longer used, and takes the
 // new ones.
 pub fn save(edit state: State, id: Str, diary: Diary) {

@@ -66,6 +66,8 @@ pub fn remove_interviewer(edit state: State, tx: Tx, interviewer: Str) -> Handov
 
   var households = Set<Text>()
   for (key, slot) in state.slots.all().under(interviewer).from((interviewer, now.date)).to_list() {
+    invariant booking.offers_no_slot(old state, state)
+
     if slot.household is some(id) {
       if is_upcoming(key, now) { households.add(id) }
     } else {
@@ -81,6 +83,7 @@ pub fn remove_interviewer(edit state: State, tx: Tx, interviewer: Str) -> Handov
 
   for id in uncovered {
     invariant if (old state).is_valid() { state.is_valid() }
+    invariant booking.offers_no_slot(old state, state)
 
     (_, current) = booking_of(state, id)
     if current.day.date <= now.date {
@@ -93,6 +96,8 @@ pub fn remove_interviewer(edit state: State, tx: Tx, interviewer: Str) -> Handov
   }
 
   for Move { household, slot, .. } in moves {
+    invariant booking.offers_no_slot(old state, state)
+
     if not move_interview(edit state, household, slot, now.date) { panic("it was promised a slot") }
   }
 

@@ -39,7 +39,8 @@ fn list(caller: SignedIn<Text>, request: Request, id: Str, wanted: Wanted) -> Sl
 }
 
 data NewSlot is Json { date: Date, starts: TimeOfDay, ends: TimeOfDay }
-  where starts < ends, "a slot has to end after it starts, on the same date"
+  where ends.ms_since_midnight() - starts.ms_since_midnight() >= 15 * 60_000,
+    "a slot has to end at least 15 minutes after it starts, on the same date"
 
 data Offer is Json { slots: List<NewSlot> }
 
@@ -62,7 +63,9 @@ fn add_slots(edit state: State, id: Str, region: Str, offered: [NewSlot], today:
     state.slots.row(key) == (old state).slots.row(key)
       or (key.0 == id
         and (old state).slots.row(key) is none
-        and state.slots.row(key)?.household is none)
+        and state.slots.row(key) is some(slot)
+        and slot.household is none
+        and slot.ends.ms_since_midnight() - key.2.ms_since_midnight() >= 15 * 60_000)
   }
 
   for NewSlot { date, starts, ends } in offered {
