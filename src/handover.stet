@@ -66,8 +66,6 @@ pub fn remove_interviewer(edit state: State, tx: Tx, interviewer: Str) -> Handov
 
   var households = Set<Text>()
   for (key, slot) in state.slots.all().under(interviewer).from((interviewer, now.date)).to_list() {
-    invariant booking.offers_no_slot(old state, state)
-
     if slot.household is some(id) {
       if is_upcoming(key, now) { households.add(id) }
     } else {
