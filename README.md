@@ -135,8 +135,8 @@ booking has both interviews.
 - No date is in two seasons, and a season that has diaries stays as it is.
 
 **Only tested:** the random order of a batch, handing interviews over, the reports, the quotas,
-accounts, and who may read each route. The tests include a slow model of the brief, handovers against
-every way of sharing out the slots, shortfalls on drawn surveys, passwords on drawn histories,
-generated requests, every route as every kind of caller, both
-sides of a region's midnight, races, crashes and disk faults. test/large.py runs the built server at
-the limits of each request.
+accounts, and who may read each route. The tests include a slow model of the brief, handovers
+against every way of sharing out the slots, shortfalls on drawn surveys, passwords on drawn
+histories, generated requests, every route as every kind of caller, both sides of a region's
+midnight, races, crashes and disk faults. test/large.py runs the built server at the limits of each
+request, and test/old_data.py on data that an earlier build saved.
