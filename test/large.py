@@ -6,6 +6,7 @@ from concurrent.futures import ThreadPoolExecutor
 INTERVIEWERS = int(os.environ.get("INTERVIEWERS", 10))
 HOUSEHOLDS = int(os.environ.get("HOUSEHOLDS", 4000))
 REGIONS = int(os.environ.get("REGIONS", 20))
+PASSWORDS = int(os.environ.get("PASSWORDS", 200))
 SEASONS, SLOTS_EACH, DAYS_AHEAD = 200, 3000, 729
 WEEKDAYS = "monday tuesday wednesday thursday friday saturday sunday".split()
 
@@ -103,6 +104,15 @@ def run():
         add_interviewer(f"sparse-{n}", "r1", range(1 + n % 11, DAYS_AHEAD + 1, 11))
     enroll("unlucky", "r1")
     assert assign_all("r1") == []
+
+    # A supervisor leaves who has set many passwords.
+    admin, sue = token, {"name": "sue", "password": "a long password"}
+    leaver = call("add a supervisor", "POST", "/supervisors", sue)["id"]
+    token = call("log in", "POST", "/login", sue)["token"]
+    accounts = [{**sue, "name": f"recruit-{n}", "region": "r0"} for n in range(PASSWORDS)]
+    added = in_parallel(lambda new: call("add an interviewer", "POST", "/interviewers", new)["id"], accounts)
+    token = admin
+    assert call("dismiss a supervisor", "DELETE", f"/staff/{leaver}")["needs_password"] == sorted(added)
 
 
 settings = {**os.environ, "ADMIN_NAME": "admin", "ADMIN_PASSWORD": "a long password"}
