@@ -1,8 +1,9 @@
 # Notes
 
 ## Open questions about the spec
-- **Is a slot's length measured on the region's clocks?** Here it is, as its times are. So on the night
-  that they go forward, a slot from 01:55 to 03:05 is accepted, though it lasts ten minutes.
+- **Should a missed introduction postpone a diary whose day has already begun?** Here it does, however
+  late it's reported, since nobody has explained the diary. If the household kept it anyway, collect it
+  and don't report the miss.
 
 ## Rules that must always hold
 1. A postponed diary keeps its day of the week and stays within its season.
@@ -16,6 +17,9 @@
    date left.
 9. Nobody can sign in, or stay signed in, by a password that a dismissed supervisor set.
 10. No slot shorter than 15 minutes is accepted.
+11. A diary never stays booked on an introduction that's recorded as missed.
+12. An introduction that was held is never moved or booked again while the diary keeps its date.
+13. Moving an interview never changes the diary's date.
 
 ## Other rules
 - Seasons are shared by all regions, last 7 to 366 days and don't overlap. Interviews may fall outside them.
@@ -32,18 +36,33 @@
 - A diary that's postponed from the last such weekday of its season gets no other date, and stops
   counting, so that another household can make up the shortfall.
 - A postponed diary may take its kind of day over the target, if others have filled it meanwhile.
-- A refusal is final.
+- A refusal is final. So is a loss, which a supervisor records for a household that can't be reached.
+  Nothing becomes lost by itself.
 - A diary can be collected from the day after its date. If its collection's date passes with nothing
-  recorded, it still counts as booked, and reports show it as overdue.
+  collected, it still counts as booked, and reports show it as overdue. Collecting it doesn't need its
+  introduction to be recorded as held.
+- An introduction is overdue once its date has passed, unless it's recorded as held. An empty `?overdue=`
+  filters nothing, as an empty `?status=` does.
 - An interviewer sees a household only while they're booked with it. So only a supervisor can record
   the refusal of one that has no date.
 - A booked slot can be withdrawn only if another can take its interview: the same interviewer's if
   possible, and otherwise a colleague's. The diary keeps its date. A slot may be withdrawn after it has
   started, and its interview is then booked again.
+- An interview can be moved to any free slot in its window from tomorrow on, even after it has started.
+  An interviewer can choose only their own slots, and a supervisor any current interviewer's.
+- Either of a household's interviewers may move either interview, or record it as held or missed.
+- An interview is recorded as held or missed only once it has started, on the region's clocks.
+- A held introduction can't be recorded again, moved or reported missed, and its slot can't be withdrawn.
+  Nor is it handed over, even if the clocks have gone back to before it started. A postponement books a
+  fresh one, which isn't held.
+- A missed interview is booked again as if its slot were withdrawn, and that slot is freed. If no slot can
+  take it, a missed introduction postpones the diary, and a missed collection stays as it's booked.
 - When an interviewer leaves, colleagues take the interviews that haven't started: all of them if their
   free slots can be shared out that way, and otherwise those of the earliest diaries. A diary that can't
   be covered is postponed, unless its day has begun, when it stays booked for a supervisor to collect.
   So does one whose collection has started or is overdue. Offer a successor's slots first.
+- A slot's length is measured on the region's clocks. So on the night that they go forward, a slot from
+  01:55 to 03:05 is accepted, though it lasts ten minutes.
 - Slots of under 15 minutes that were saved before they were refused stay, and work as any other does.
 - Lowering a target cancels no booking.
 - Shortfalls leave out seasons that have ended. A region's coverage still shows them. Those that tie are
