@@ -63,13 +63,14 @@ and households' ids, have lower-case letters, digits and hyphens.
 | `PUT /households/:id/contact` | its interviewer | `address`, `members` |
 | `POST /households/:id/postponement` | its interviewer | The diary's current `date`, and any `note`. Returns the replacement |
 | `POST /households/:id/refusal` | its interviewer | Any `note` |
+| `POST /households/:id/loss` | supervisor | Any `note`. Gives up on a household that can't be reached, which closes its diary as a refusal does |
 | `POST /households/:id/collection` | its interviewer | The diary's `date`, and any `note` |
 | `GET /regions/:region/coverage` | supervisor | Every kind of day against its target |
 | `GET /shortfalls` | supervisor | The 50 (or `?limit=`) kinds of day that are short, in all regions. Those with `dates_left` come first, then the earliest season, the smallest share of its target met, and the larger target |
 | `GET /healthz` | anyone | |
 
 A supervisor may do whatever an interviewer may, and the admin is also a supervisor. A diary's
-`status` is `waiting`, `booked`, `postponed` (with no replacement yet), `collected` or `refused`.
+`status` is `waiting`, `booked`, `postponed` (with no replacement yet), `collected`, `refused` or `lost`.
 Lists of slots and households come in pages: pass a reply's `next` as `?from=`. A refused request
 gets `{"error": code, "message": …}`. A write that repeats an `Idempotency-Key` isn't done twice.
 

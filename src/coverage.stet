@@ -55,6 +55,7 @@ data KindView is Json {
   collected: Int,
   postponed: Int,
   refused: Int,
+  lost: Int,
 }
 
 data Report is Json { days: List<KindView> }
@@ -74,6 +75,7 @@ fn view(state: State, kind: Kind, today: Date) -> KindView {
     collected: tally(state, kind, :collected),
     postponed: tally(state, kind, :postponed),
     refused: tally(state, kind, :refused),
+    lost: tally(state, kind, :lost),
   }
 }
 

@@ -27,7 +27,7 @@ test "each household is in one column, and only those booked or collected meet t
     expect report.int_at("days.size") == 7
     expect report.json_at("days.2")
       == `{"region":"north","season":"spring","weekday":"wednesday","target":5,"short_by":3,`
-        + `"dates_left":3,"booked":1,"overdue":0,"collected":1,"postponed":1,"refused":1}`
+        + `"dates_left":3,"booked":1,"overdue":0,"collected":1,"postponed":1,"refused":1,"lost":0}`
     expect report.int_at("days.4.dates_left") == 3 and report.int_at("days.5.dates_left") == 4
 
     wait(day)
@@ -49,7 +49,7 @@ test "postponed and refused households each have their own column" {
     for id in ["h2", "h3"] { _ = sue.post("/households/{id}/refusal", `{}`) }
     expect sue.get("/regions/north/coverage")
       .json_at("days.2")
-      .ends_with(`"booked":0,"overdue":0,"collected":0,"postponed":1,"refused":2}`)
+      .ends_with(`"booked":0,"overdue":0,"collected":0,"postponed":1,"refused":2,"lost":0}`)
   })
 }
 

@@ -30,8 +30,9 @@ pub type Diary =
   | postponed(DiaryDay)  // from this day, and no replacement has been found yet
   | collected(DiaryDay)
   | refused(DiaryDay?)
+  | lost(DiaryDay?)  // A supervisor has given up trying to reach the household.
 
-pub type Status is Json = waiting | booked | postponed | collected | refused
+pub type Status is Json = waiting | booked | postponed | collected | refused | lost
 
 pub fn Diary.status(self) -> Status {
   match self {
@@ -40,6 +41,7 @@ pub fn Diary.status(self) -> Status {
     :postponed(_) => :postponed
     :collected(_) => :collected
     :refused(_) => :refused
+    :lost(_) => :lost
   }
 }
 
@@ -50,28 +52,30 @@ pub fn Diary.booking(self) -> Booking? {
 // The day that the household was last given.
 pub fn Diary.day(self) -> DiaryDay? {
   // The rule on postponing looks only at this, so it mustn't miss a day.
-  claim (result is none) == (self is :waiting | :refused(none))
+  claim (result is none) == (self is :waiting | :refused(none) | :lost(none))
   claim if self is :booked(booking) { result == some(booking.day) }
-  claim if self is :postponed(day) | :collected(day) | :refused(some(day)) { result == some(day) }
+  claim if self is :postponed(day) | :collected(day) | :refused(some(day)) | :lost(some(day)) {
+    result == some(day)
+  }
 
   match self {
     :waiting => none
     :booked(booking) => booking.day
     :postponed(day) | :collected(day) => day
-    :refused(day) => day
+    :refused(day) | :lost(day) => day
   }
 }
 
 // The day on which the household counts toward the targets, if it does.
 pub fn Diary.counted_day(self) -> DiaryDay? {
   match self {
-    :waiting | :postponed(_) | :refused(_) => none
+    :waiting | :postponed(_) | :refused(_) | :lost(_) => none
     :booked(booking) => booking.day
     :collected(day) => day
   }
 }
 
-pub fn Diary.is_closed(self) -> Bool { self is :collected(_) | :refused(_) }
+pub fn Diary.is_closed(self) -> Bool { self is :collected(_) | :refused(_) | :lost(_) }
 
 pub fn Diary.has_interviewer(self, id: Str) -> Bool {
   self is :booked(booking)

@@ -86,6 +86,7 @@ fn set_up_interviewer(name: Str) -> Customer {
       "/shortfalls",
       "POST /households",
       "DELETE /households/:id",
+      "POST /households/:id/loss",
     ],
     leavers: [(spare.client, supervisor.new_request("DELETE", "/staff/{spare.id}", ""))],
   }

@@ -2,34 +2,51 @@
 import error
 import json { Json }
 import time { Date }
-import server/http { Request, Response, SignedIn }
+import server/http { Request, Response, SignedIn, Staff }
+import server/saved_state { Tx }
 import server/verbs { Verbs }
 import ./access
 import ./booking
 import ./calendar { DiaryDay }
 import ./diary { Diary }
 import ./inputs { Name }
-import ./state { database }
+import ./state { database, State }
 import ./views
 
 pub fn add_routes(edit router: http.Router<Text>) {
   router.write("POST /households/:id/refusal", refuse)
+  router.write("POST /households/:id/loss", give_up)
   router.write("POST /households/:id/postponement", postpone)
   router.write("POST /households/:id/collection", collect)
 }
 
 type Note = Text where it.char_count() <= 500, "must have at most 500 characters"
 
-data Refusal is Json { note: Note = "" }
+data Closure is Json { note: Note = "" }
 
-fn refuse(caller: SignedIn<Text>, request: Request, id: Name, input: Refusal) -> Response {
+fn open_diary(state: State, tx: Tx, id: Str) -> Diary {
+  diary = access.household(state, access.writer_for(tx), id).diary
+  if diary.is_closed() { fail error.conflict("that diary is closed", code: "closed") }
+  diary
+}
+
+fn refuse(caller: SignedIn<Text>, request: Request, id: Name, input: Closure) -> Response {
   database.write(request, caller, (state, tx) => {
-    diary = access.household(state, access.writer_for(tx), id).diary
-    if diary.is_closed() { fail error.conflict("that diary is closed", code: "closed") }
+    diary = open_diary(state, tx, id)
     refused = Diary.refused(diary.day())
     booking.save(edit state, id, refused)
     state.record(tx, id, :refusal, diary.counted_day()?.date, input.note)
     http.json_of(200, views.of_diary(refused))
+  })
+}
+
+fn give_up(caller: Staff<Text>, request: Request, id: Name, input: Closure) -> Response {
+  database.write(request, caller, (state, tx) => {
+    diary = open_diary(state, tx, id)
+    lost = Diary.lost(diary.day())
+    booking.save(edit state, id, lost)
+    state.record(tx, id, :loss, diary.counted_day()?.date, input.note)
+    http.json_of(200, views.of_diary(lost))
   })
 }
 

@@ -202,3 +202,58 @@ test "a household's history has nothing from one whose id begins the same way" {
     expect ian.client.get("/households/h1").json_at("history") == "[]"
   })
 }
+
+test "a supervisor gives up on a household, and a batch makes up the shortfall" {
+  scenes.with_visits((sue, ian, _) => {
+    scenes.wait_until(12)
+    expect ian.client.post("/households/h1/loss", `{}`).status() == 403
+    expect sue.post("/households/h1/loss", `{"note":"Moved away"}`).body
+      == `{"status":"lost","season":"spring","weekday":"wednesday"}`
+    expect sue.get("/regions/north/households?status=lost").text_at("households.0.id") == "h1"
+    expect not sue.get("/interviewers/{ian.id}/slots?since=2027-03-01").contains("h1")
+    for row in [
+      sue.get("/regions/north/coverage").json_at("days.2"),
+      sue.get("/shortfalls").json_at("days.0"),
+    ] {
+      expect row.contains(`"short_by":1,`)
+      expect row.ends_with(
+        `"booked":0,"overdue":0,"collected":0,"postponed":0,"refused":0,"lost":1}`
+      )
+    }
+
+    expect refusal(sue.post("/households/h1/loss", `{}`)) == "409 closed"
+    expect refusal(sue.post("/households/h1/refusal", `{}`)) == "409 closed"
+    expect refusal(sue.post("/households/h1/collection", scenes.dated(10))) == "409 not_booked"
+    expect scenes.history(sue) == ["loss 2027-03-10"]
+    expect sue.get("/households/h1").text_at("history.0.note") == "Moved away"
+
+    _ = add_household(sue, "h2")
+    batch = scenes.assign(sue)
+    expect batch.int_at("assigned.size") == 1 and batch.text_at("assigned.0.id") == "h2"
+    expect batch.text_at("assigned.0.diary.date") == "2027-03-17"
+  })
+}
+
+test "a household with no date can be lost, and then can't be booked or removed" {
+  with_booking((sue, ian) => {
+    _ = postpone_from(ian.client, 3)
+    _ = add_household(sue, "h2")
+    expect sue.post("/households/h1/loss", `{}`).text_at("weekday") == "wednesday"
+    expect sue.get("/households/h1").json_at("history.1").starts_with(`{"outcome":"loss","note":""`)
+    expect sue.post("/households/h2/loss", `{}`).body == `{"status":"lost"}`
+
+    offer_slots(ian, [9, 11])
+    expect scenes.assign(sue).int_at("assigned.size") == 0
+    expect refusal(sue.delete("/households/h2")) == "409 in_use"
+    expect sue.post("/households/h3/loss", `{}`).status() == 404
+  })
+}
+
+test "a diary that's been collected or refused can't be lost" {
+  with_booking((sue, _) => {
+    wait(3 * day)
+    (action, body) = each(("collection", third), ("refusal", `{}`))
+    expect sue.post("/households/h1/{action}", body).status() == 200
+    expect refusal(sue.post("/households/h1/loss", `{}`)) == "409 closed"
+  })
+}

@@ -1,7 +1,7 @@
 // Steps for the tests that run the real server on a simulated network, disk and clock. That clock
 // starts on Monday 2027-03-01, just after 09:00 UTC.
 import json
-import server/scenarios { Reply, TestClient, anonymous, as_user }
+import server/scenarios { Reply, TestClient, anonymous, as_user, wait }
 import ./calendar { Weekday }
 import ./main
 import ./samples { at, march }
@@ -91,5 +91,40 @@ pub fn with_survey(scene: fn(TestClient, Person)) {
     expect add_season(sue, "spring", "2027-03-01", "2027-03-28").status() == 201
     expect set_targets(sue, [1; 7]).status() == 200
     scene(sue, add_interviewer(sue, "ian"))
+  })
+}
+
+// Waits until this time in UTC on a day of March, or just after it.
+pub fn wait_until(day_of_march: Int, hour: Int = 9, minute: Int = 0) {
+  wait(march(day_of_march).at(at(hour)) + 1m * minute - Clock.now())
+}
+
+// The body of a request about a diary on this day of March.
+pub fn dated(day_of_march: Int) -> Text { json.object().put("date", march(day_of_march)).finish() }
+
+// Each entry in a household's history, as in "postponement 2027-03-10".
+pub fn history(supervisor: TestClient, id: Str = "h1") -> List<Text> {
+  shown = supervisor.get("/households/{id}")
+  List.filled_by(shown.int_at("history.size"), i => {
+    "{shown.text_at("history.{i}.outcome")} {shown.text_at("history.{i}.date")}"
+  })
+}
+
+// Gives the scene Sue, Ian and Ivy. Spring runs to May 30 and wants one Wednesday, which is h1's
+// diary on March 10. Its interviews are Ian's, at 17:00 on the 9th and the 11th. He's also free
+// then on the 2nd, 5th, 10th, 13th, 16th and 18th, and Ivy is at 10:00 on the 5th and the 12th.
+pub fn with_visits(scene: fn(TestClient, Person, Person)) {
+  with_server(() => {
+    sue = add_supervisor(log_in("admin"), "sue").client
+    add_region(sue, "north")
+    expect add_season(sue, "spring", "2027-03-01", "2027-05-30").status() == 201
+    expect set_targets(sue, [0, 0, 1, 0, 0, 0, 0]).status() == 200
+    (ian, ivy) = (add_interviewer(sue, "ian"), add_interviewer(sue, "ivy"))
+    add_households(sue, 1)
+    offer_slots(ian, [9, 11], hours: [17])
+    expect assign(sue).text_at("assigned.0.diary.date") == "2027-03-10"
+    offer_slots(ian, [2, 5, 10, 13, 16, 18], hours: [17])
+    offer_slots(ivy, [5, 12])
+    scene(sue, ian, ivy)
   })
 }

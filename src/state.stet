@@ -67,7 +67,7 @@ pub HouseholdIndexes is store.Indexes<Text, Household> {
 // Who lives where. Its row's owner is the household's id.
 pub data Contact { address: Text, members: List<Text> }
 
-pub type Outcome is Json = postponement | refusal | collection
+pub type Outcome is Json = postponement | refusal | collection | loss
 
 // An entry in a household's history, with the diary date that it was about. It's private, as a
 // contact is.
@@ -111,7 +111,7 @@ spec fn counts_toward(household: Household, season: Str, region: Str, weekday: W
   day = match household.diary {
     :booked(booking) => booking.day
     :collected(kept) => kept
-    :waiting | :postponed(_) | :refused(_) => return false
+    :waiting | :postponed(_) | :refused(_) | :lost(_) => return false
   }
 
   household.region == region
@@ -183,7 +183,7 @@ spec fn is_at(interview: Interview, key: SlotKey) -> Bool {
   (interview.interviewer, interview.date, interview.starts) == key
 }
 
-// No slot is held for a household that has moved, refused or been collected.
+// No slot is held for a household that has moved, or whose diary is closed.
 spec fn State.wastes_no_slot(self) -> Bool {
   every key: SlotKey {
     if @slots.row(key) is some(slot) and slot.household is some(id) {
@@ -326,8 +326,15 @@ pub State is saved_state.Stored {
       before.households,
       household => household.diary is :waiting | :booked(_) | :postponed(_),
     )
-    kept_closed = tx.keeps_rule("a collection or a refusal is final", stays_closed)
+    kept_closed = tx.keeps_rule("a collection, a refusal or a loss is final", stays_closed)
     proved require kept_closed
+
+    loses_none = households.all_changes(before.households, (_, _, saved) => {
+      saved?.diary is not some(:lost(_))
+    })
+
+    kept_losses = tx.keeps_rule("only a supervisor records a loss", is_supervisor or loses_none)
+    proved require kept_losses
 
     keeps_kind = households.all_changes(before.households, (_, earlier, saved) => {
       old_day = earlier?.diary.day() else return true

@@ -197,13 +197,19 @@ test "a removed household's contact goes with it" {
   }) == "a removed household's contact goes with it"
 }
 
-test "a collection or a refusal is final" {
-  closed = each(Diary.collected(spring_day(8)), :refused(spring_day(8)))
+test "only a supervisor records a loss" {
+  (user_id, expected) = each(("sue", ""), ("ian", "only a supervisor records a loss"))
+  expect broken_by(user_id, state => booking.save(edit state, "h1", :lost(spring_day(8))))
+    == expected
+}
+
+test "a collection, a refusal or a loss is final" {
+  closed = each(Diary.collected(spring_day(8)), :refused(spring_day(8)), :lost(spring_day(8)))
   expect broken_from(
     closed,
     "sue",
     state => booking.save(edit state, "h1", :booked(booking_with("ian", 8))),
-  ) == "a collection or a refusal is final"
+  ) == "a collection, a refusal or a loss is final"
 }
 
 test "a diary only moves to a later date of the same weekday and season" {
