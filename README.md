@@ -61,6 +61,7 @@ and households' ids, have lower-case letters, digits and hyphens.
 | `POST /regions/:region/assignments` | supervisor | Gives dates to up to 500 households, or `?limit=`. Repeat it until `assigned` is empty |
 | `GET /households/:id` | its interviewer | Its address, members, diary and history |
 | `PUT /households/:id/contact` | its interviewer | `address`, `members` |
+| `GET /households/:id/interviews/:which/options` | its interviewer | The free `slots` that could take its `introduction` or `collection`, by date, start and interviewer's id. An interviewer gets only their own |
 | `POST /households/:id/postponement` | its interviewer | The diary's current `date`, and any `note`. Returns the replacement |
 | `POST /households/:id/refusal` | its interviewer | Any `note` |
 | `POST /households/:id/loss` | supervisor | Any `note`. Gives up on a household that can't be reached, which closes its diary as a refusal does |

@@ -21,11 +21,20 @@ pub fn writer_for(tx: Tx) -> Viewer {
   Viewer { id: tx.user_id, is_supervisor: tx.role >= supervisor_role }
 }
 
+// Whether the viewer may read, edit or choose among this interviewer's slots. Nobody may a
+// leaver's.
+pub fn may_use_slots(state: State, viewer: Viewer, id: Str) -> Bool {
+  claim result
+    == ((viewer.is_supervisor or viewer.id == id) and state.interviewers.row(id) is not none)
+
+  (viewer.is_supervisor or viewer.id == id) and state.interviewers.has(id)
+}
+
 // The interviewer whose slots the viewer wants to read or edit. Another's get 404.
 pub fn interviewer(state: State, viewer: Viewer, id: Str) -> Interviewer {
   claim if succeeds { viewer.is_supervisor or viewer.id == id }
 
-  if not viewer.is_supervisor and viewer.id != id { fail error.not_found() }
+  if not may_use_slots(state, viewer, id) { fail error.not_found() }
   error.found(state.interviewers.get(id))
 }
 

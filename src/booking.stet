@@ -4,15 +4,15 @@ import ./calendar { DiaryDay }
 import ./diary { Booking, Diary, Interview, Purpose, SlotKey, window }
 import ./state { Household, Slot, State }
 
-// The first and last dates for an interview, if any of them are `earliest` or later.
-fn dates_for(purpose: Purpose, day: DiaryDay, earliest: Date) -> (Date, Date)? {
+// The first and last dates for an interview from tomorrow on, if it has any left.
+pub fn dates_for(purpose: Purpose, day: DiaryDay, today: Date) -> (Date, Date)? {
   (start, end) = window(purpose)
-  first = try day.date.plus_days(max(start, days_between(day.date, earliest)))
+  first = try day.date.plus_days(max(start, days_between(day.date, today) + 1))
   last = try day.date.plus_days(end)
   if first <= last { (first, last) } else { none }
 }
 
-fn interview_in(key: SlotKey, slot: Slot) -> Interview {
+pub fn interview_in(key: SlotKey, slot: Slot) -> Interview {
   Interview { interviewer: key.0, date: key.1, starts: key.2, ends: slot.ends }
 }
 
@@ -34,9 +34,8 @@ pub fn find(state: State, region: Str, day: DiaryDay, today: Date) -> Booking? {
     is_free(state, found.introduction) and is_free(state, found.collection)
   }
 
-  tomorrow = try today.plus_days(1)
-  introduction_dates = try dates_for(:introduction, day, tomorrow)
-  (first, last) = try dates_for(:collection, day, tomorrow)
+  introduction_dates = try dates_for(:introduction, day, today)
+  (first, last) = try dates_for(:collection, day, today)
 
   var tried = Set<Text>()
   for row in state.slots.all_by(it => it.free).from((region, first)).through((region, last)) {
@@ -78,7 +77,7 @@ pub fn find_stand_in(
 ) -> Interview? {
   claim if result is some(found) { is_free(state, found) }
 
-  (first, last) = try dates_for(purpose, day, try today.plus_days(1))
+  (first, last) = try dates_for(purpose, day, today)
   if free_slots(state, interviewer, (first, last)).first() is some(own) { return own }
   free = state.slots.all_by(it => it.free).from((region, first)).through((region, last))
   free

@@ -10,7 +10,7 @@ pub data Interview { interviewer: Text, date: Date, starts: TimeOfDay, ends: Tim
 
 pub fn Interview.slot(self) -> SlotKey { (@interviewer, @date, @starts) }
 
-pub type Purpose = introduction | collection
+pub type Purpose is Json = introduction | collection
 
 // The first and last days for an interview, counted from the diary day.
 pub table window(purpose: Purpose) -> (Int, Int) {

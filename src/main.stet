@@ -21,6 +21,7 @@ import ./slots
 import ./seasons
 import ./regions
 import ./staff
+import ./visits
 import ./state { admin_role, database, supervisor_role }
 
 // A household's address and members can only be read through access.stet, which checks who's
@@ -36,6 +37,7 @@ fn add_routes(edit router: http.Router<Text>) {
   households.add_routes(edit router)
   assignment.add_routes(edit router)
   outcomes.add_routes(edit router)
+  visits.add_routes(edit router)
   coverage.add_routes(edit router)
   router.health("/healthz", () => true)
 }

@@ -62,6 +62,10 @@ fn set_up_interviewer(name: Str) -> Customer {
   _ = scenes.add_household(supervisor, "{name}-8", region)
   _ = supervisor.post("/regions/{region}/assignments", "")
 
+  // The first household's collection has an option, which is still to come after the next set-up.
+  offer_singly(interviewer, [monday + 19])
+  _ = client.get("/households/{name}-1/interviews/collection/options")
+
   // The next batch has one household to book, on the last Wednesday of spring.
   _ = scenes.add_household(supervisor, "{name}-9", region)
   for date in ["2027-05-25", "2027-05-27"] { _ = offer_on(interviewer, date) }

@@ -8,7 +8,7 @@ import server/verbs { Verbs }
 import ./access
 import ./booking
 import ./calendar { DiaryDay }
-import ./diary { Diary }
+import ./diary { Booking, Diary }
 import ./inputs { Name }
 import ./state { database, State }
 import ./views
@@ -53,12 +53,15 @@ fn give_up(caller: Staff<Text>, request: Request, id: Name, input: Closure) -> R
 // It names the diary's date, so that a late or repeated request can't act on a newer one.
 data Report is Json { date: Date, note: Note = "" }
 
+pub fn require_booked(diary: Diary) -> Booking {
+  diary.booking() else fail error.conflict("that household has no date", code: "not_booked")
+}
+
 fn booked_day(diary: Diary, date: Date) -> DiaryDay {
   claim succeeds == (diary is :booked(booking) and booking.day.date == date)
   claim if succeeds { diary.day() == some(result) }
 
-  :booked(current) =
-    diary else fail error.conflict("that household has no date", code: "not_booked")
+  current = require_booked(diary)
   if current.day.date != date {
     fail error.conflict("that isn't the household's date", code: "wrong_date")
   }

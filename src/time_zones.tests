@@ -107,3 +107,12 @@ test "a season's shortfalls are listed until it has ended in their region" {
     expect scene.sue.get("/shortfalls").int_at("days.size") == if has_ended { 0 } else { 1 }
   })
 }
+
+test "an interview's options begin on the region's tomorrow" {
+  in_each_zone(scene => {
+    offer_slots(scene.ian, [7])
+    is_the_7th = scene.wait_for_either_side(7)
+    listed = scene.ian.client.get("/households/h1/interviews/introduction/options")
+    expect listed.int_at("slots.size") == if is_the_7th { 0 } else { 1 }
+  })
+}

@@ -28,7 +28,7 @@ pub fn of_diary(diary: Diary) -> DiaryView {
   }
 }
 
-fn of_interview(interview: Interview) -> InterviewView {
+pub fn of_interview(interview: Interview) -> InterviewView {
   Interview { interviewer, date, starts, ends } = interview
   InterviewView { interviewer, date, starts, ends }
 }
