@@ -23,6 +23,25 @@ pub data Booking { day: DiaryDay, introduction: Interview, collection: Interview
   where 1 <= days_between(introduction.date, day.date) <= 7
     and 1 <= days_between(day.date, collection.date) <= 3
 
+pub fn Booking.interview(self, purpose: Purpose) -> Interview {
+  match purpose {
+    :introduction => @introduction
+    :collection => @collection
+  }
+}
+
+pub fn Booking.with_interview(self, purpose: Purpose, interview: Interview) -> Booking {
+  claim result.day == @day and result.interview(purpose) == interview
+  claim every other: Purpose {
+    other == purpose or result.interview(other) == @interview(other)
+  }
+
+  match purpose {
+    :introduction => Booking { ..self, introduction: interview }
+    :collection => Booking { ..self, collection: interview }
+  }
+}
+
 // It belongs to the household and not to a member, so members can't have different dates.
 pub type Diary =
   | waiting

@@ -62,8 +62,11 @@ fn set_up_interviewer(name: Str) -> Customer {
   _ = scenes.add_household(supervisor, "{name}-8", region)
   _ = supervisor.post("/regions/{region}/assignments", "")
 
-  // The first household's collection has an option, which is still to come after the next set-up.
+  // The first household's collection moves, and its old slot is still an option after the next
+  // set-up.
   offer_singly(interviewer, [monday + 19])
+  move = scenes.move_to(monday + 16, interviewer, monday + 19, 10)
+  _ = client.post("/households/{name}-1/interviews/collection/move", move)
   _ = client.get("/households/{name}-1/interviews/collection/options")
 
   // The next batch has one household to book, on the last Wednesday of spring.

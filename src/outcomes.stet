@@ -7,7 +7,6 @@ import server/saved_state { Tx }
 import server/verbs { Verbs }
 import ./access
 import ./booking
-import ./calendar { DiaryDay }
 import ./diary { Booking, Diary }
 import ./inputs { Name }
 import ./state { database, State }
@@ -20,7 +19,7 @@ pub fn add_routes(edit router: http.Router<Text>) {
   router.write("POST /households/:id/collection", collect)
 }
 
-type Note = Text where it.char_count() <= 500, "must have at most 500 characters"
+pub type Note = Text where it.char_count() <= 500, "must have at most 500 characters"
 
 data Closure is Json { note: Note = "" }
 
@@ -57,22 +56,22 @@ pub fn require_booked(diary: Diary) -> Booking {
   diary.booking() else fail error.conflict("that household has no date", code: "not_booked")
 }
 
-fn booked_day(diary: Diary, date: Date) -> DiaryDay {
+pub fn require_booked_on(diary: Diary, date: Date) -> Booking {
   claim succeeds == (diary is :booked(booking) and booking.day.date == date)
-  claim if succeeds { diary.day() == some(result) }
+  claim if succeeds { diary == :booked(result) }
 
   current = require_booked(diary)
   if current.day.date != date {
     fail error.conflict("that isn't the household's date", code: "wrong_date")
   }
 
-  current.day
+  current
 }
 
 fn postpone(caller: SignedIn<Text>, request: Request, id: Name, input: Report) -> Response {
   database.write(request, caller, (state, tx) => {
     household = access.household(state, access.writer_for(tx), id)
-    day = booked_day(household.diary, input.date)
+    day = require_booked_on(household.diary, input.date).day
     today = state.local_time(household.region, tx.now).date
     moved = booking.postpone(edit state, id, household.region, day, today)
     state.record(tx, id, :postponement, day.date, input.note)
@@ -83,7 +82,7 @@ fn postpone(caller: SignedIn<Text>, request: Request, id: Name, input: Report) -
 fn collect(caller: SignedIn<Text>, request: Request, id: Name, input: Report) -> Response {
   database.write(request, caller, (state, tx) => {
     household = access.household(state, access.writer_for(tx), id)
-    day = booked_day(household.diary, input.date)
+    day = require_booked_on(household.diary, input.date).day
     if state.local_time(household.region, tx.now).date <= day.date {
       fail error.conflict("the diary day isn't over yet", code: "too_early")
     }

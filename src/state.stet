@@ -67,7 +67,13 @@ pub HouseholdIndexes is store.Indexes<Text, Household> {
 // Who lives where. Its row's owner is the household's id.
 pub data Contact { address: Text, members: List<Text> }
 
-pub type Outcome is Json = postponement | refusal | collection | loss
+pub type Outcome is Json =
+  | postponement
+  | refusal
+  | collection
+  | loss
+  | moved_introduction
+  | moved_collection
 
 // An entry in a household's history, with the diary date that it was about. It's private, as a
 // contact is.

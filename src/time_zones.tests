@@ -114,5 +114,9 @@ test "an interview's options begin on the region's tomorrow" {
     is_the_7th = scene.wait_for_either_side(7)
     listed = scene.ian.client.get("/households/h1/interviews/introduction/options")
     expect listed.int_at("slots.size") == if is_the_7th { 0 } else { 1 }
+
+    path = "/households/h1/interviews/introduction/move"
+    expect scene.ian.client.post(path, scenes.move_to(10, scene.ian, 7, 10)).status()
+      == if is_the_7th { 409 } else { 200 }
   })
 }

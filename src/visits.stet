@@ -1,17 +1,21 @@
 // The routes that rearrange a booked diary's interviews, and record how each visit went.
+import error
 import json { Json }
-import server/http { Request, SignedIn }
+import time { Date, TimeOfDay, days_between }
+import server/http { Request, Response, SignedIn }
 import server/verbs { Verbs }
-import ./access
+import ./access { Viewer }
 import ./booking
-import ./diary { Purpose }
+import ./calendar { DiaryDay }
+import ./diary { Diary, Interview, Purpose, SlotKey }
 import ./inputs { Name, PageSize }
-import ./outcomes
-import ./state { database, Household }
+import ./outcomes { Note }
+import ./state { database, Household, Outcome, State }
 import ./views { InterviewView }
 
 pub fn add_routes(edit router: http.Router<Text>) {
   router.read("GET /households/:id/interviews/:which/options", list_options)
+  router.write("POST /households/:id/interviews/:which/move", move)
 }
 
 data Wanted is http.Query { from: Text = "", limit: PageSize = 50 }
@@ -40,5 +44,59 @@ fn list_options(
     })
 
     OptionPage { slots: page.items, next: page.next }
+  })
+}
+
+// The interview that's in this slot, if that's one of the viewer's options.
+fn option_at(
+  state: State,
+  viewer: Viewer,
+  region: Str,
+  day: DiaryDay,
+  purpose: Purpose,
+  key: SlotKey,
+  today: Date,
+) -> Interview? {
+  spec days_after = days_between(day.date, key.1)
+  claim (result is not none)
+    == (state.slots.row(key) is some(slot)
+      and slot.household is none
+      and slot.region == region
+      and access.may_use_slots(state, viewer, key.0)
+      and days_between(today, key.1) >= 1
+      and if purpose is :introduction { -7 <= days_after <= -1 } else { 1 <= days_after <= 3 })
+  claim if result is some(found) { found.slot() == key and booking.is_free(state, found) }
+
+  (first, last) = try booking.dates_for(purpose, day, today)
+  slot = try state.slots.get(key)
+  if slot.household is not none or slot.region != region { return none }
+  if not (first <= key.1 <= last) or not access.may_use_slots(state, viewer, key.0) { return none }
+  booking.interview_in(key, slot)
+}
+
+data Choice is Json { interviewer: Text, date: Date, starts: TimeOfDay }
+data Move is Json { date: Date, slot: Choice, note: Note = "" }
+
+fn move(
+  caller: SignedIn<Text>,
+  request: Request,
+  id: Name,
+  which: Purpose,
+  input: Move,
+) -> Response {
+  database.write(request, caller, (state, tx) => {
+    viewer = access.writer_for(tx)
+    Household { region, diary, .. } = access.household(state, viewer, id)
+    current = outcomes.require_booked_on(diary, input.date)
+    key = (input.slot.interviewer, input.slot.date, input.slot.starts)
+    today = state.local_time(region, tx.now).date
+    chosen = option_at(state, viewer, region, current.day, which, key, today)
+      else fail error.conflict("that slot can't take this interview", code: "not_an_option")
+
+    moved = Diary.booked(current.with_interview(which, chosen))
+    booking.save(edit state, id, moved)
+    outcome: Outcome = if which is :introduction { :moved_introduction } else { :moved_collection }
+    state.record(tx, id, outcome, current.day.date, input.note)
+    http.json_of(200, views.of_diary(moved))
   })
 }

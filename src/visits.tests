@@ -1,8 +1,14 @@
+import tasks
 import server/scenarios { Reply, TestClient }
 import ./samples { at, march }
-import ./scenes { Person, add_interviewer, offer_slots, refusal, wait_until, with_visits }
+import ./scenes {
+  Person, add_interviewer, history, move_to, offer_slots, refusal, wait_until, with_visits,
+}
 
 with scenarios
+
+const move_introduction = "/households/h1/interviews/introduction/move"
+const move_collection = "/households/h1/interviews/collection/move"
 
 fn options(client: TestClient, which: Str, query: Str = "") -> Reply {
   client.get("/households/h1/interviews/{which}/options{query}")
@@ -76,16 +82,108 @@ fn with_outsiders(scene: fn(TestClient, Person, Person, Person)) {
   })
 }
 
-test "the options leave out a leaver's slots, and another region's" {
-  with_outsiders((sue, ian, _, _) => {
+test "a leaver's slot isn't an option, and nor is another region's" {
+  with_outsiders((sue, ian, ivy, sol) => {
     expect options(sue, "introduction").body == only_page([shown(ian, 5, 17)])
+    for outsider in [ivy, sol] {
+      expect refusal(sue.post(move_introduction, move_to(10, outsider, 5, 10)))
+        == "409 not_an_option"
+    }
   })
 }
 
-test "only a booked diary has options" {
+test "only a booked diary has interviews to rearrange" {
   with_visits((sue, ian, _) => {
     _ = sue.post("/households/h1/refusal", `{}`)
     expect refusal(options(sue, "collection")) == "409 not_booked"
     expect options(ian.client, "collection").status() == 404
+    expect refusal(sue.post(move_collection, move_to(10, ian, 13, 17))) == "409 not_booked"
+  })
+}
+
+// The days of March on which the interviewer is booked.
+fn booked_days(sue: TestClient, interviewer: Person) -> List<Int> {
+  listed = sue.get("/interviewers/{interviewer.id}/slots?since=2027-03-01")
+  slots = List.filled_by(listed.int_at("slots.size"), i => listed.json_at("slots.{i}"))
+  List.filled_by(31, i => i + 1).filter(day => {
+    slots.any(slot => slot.contains("{march(day)}") and slot.contains("household"))
+  })
+}
+
+// The dates of a diary's introduction, its day and its collection, as in "03-09 03-10 03-11".
+fn dates(diary: Reply, under: Str = "") -> Text {
+  fields = ["introduction.date", "date", "collection.date"]
+  fields.map(field => Text(diary.text_at(under + field).trim_prefix("2027-"))).join(" ")
+}
+
+test "an interview moves only to one of the caller's options, and the diary keeps its date" {
+  with_visits((sue, ian, ivy) => {
+    before = sue.get("/households/h1").body
+    for (owner, day, hour) in [
+      (ian, 2, 17),
+      (ian, 10, 17),
+      (ivy, 5, 10),
+      (ian, 9, 17),
+      (ian, 5, 10),
+    ] {
+      expect refusal(ian.client.post(move_introduction, move_to(10, owner, day, hour)))
+        == "409 not_an_option"
+    }
+
+    expect refusal(ian.client.post(move_introduction, move_to(17, ian, 5, 17))) == "409 wrong_date"
+    expect ivy.client.post(move_introduction, move_to(10, ivy, 5, 10)).status() == 404
+    expect sue.get("/households/h1").body == before
+
+    expect dates(ian.client.post(move_introduction, move_to(10, ian, 5, 17))) == "03-05 03-10 03-11"
+    expect booked_days(sue, ian) == [5, 11]
+
+    expect sue.post(move_introduction, move_to(10, ivy, 5, 10)).json_at("introduction")
+      == shown(ivy, 5, 10)
+    expect dates(ivy.client.get("/households/h1"), "diary.") == "03-05 03-10 03-11"
+    expect booked_days(sue, ian) == [11] and booked_days(sue, ivy) == [5]
+    expect history(sue) == ["moved_introduction 2027-03-10", "moved_introduction 2027-03-10"]
+  })
+}
+
+test "an interview that has started can be moved, which frees its slot and records the note" {
+  with_visits((sue, ian, ivy) => {
+    wait_until(12)
+    expect refusal(sue.post(move_collection, move_to(10, ivy, 12, 10))) == "409 not_an_option"
+    body = `{"note":"At work",` + move_to(10, ian, 13, 17)[1..]
+    expect dates(ian.client.post(move_collection, body)) == "03-09 03-10 03-13"
+    expect booked_days(sue, ian) == [9, 13]
+    expect sue.get("/households/h1")
+      .json_at("history.0")
+      .starts_with(
+        `{"outcome":"moved_collection","date":"2027-03-10","note":"At work","by":"` + ian.id
+      )
+  })
+}
+
+test "an interviewer who takes over a colleague's only interview ends the colleague's access" {
+  with_visits((sue, ian, ivy) => {
+    _ = sue.post(move_introduction, move_to(10, ivy, 5, 10))
+    expect dates(ivy.client.post(move_collection, move_to(10, ivy, 12, 10))) == "03-05 03-10 03-12"
+    expect ian.client.get("/households/h1").status() == 404
+  })
+}
+
+test "when two interviews are moved to one slot at once, one stays as it was" {
+  with_visits((sue, _, ivy) => {
+    _ = scenes.set_targets(sue, [0, 0, 2, 0, 0, 0, 0])
+    _ = scenes.add_household(sue, "h2")
+    expect dates(scenes.assign(sue), "assigned.0.diary.") == "03-02 03-03 03-05"
+
+    moves = [(sue, "h1", "introduction", 10), (scenes.log_in("admin"), "h2", "collection", 3)]
+    before = moves.map(it => Text(sue.get("/households/{it.1}").body))
+    replies = simulate(only: [], () => tasks.map_index(2, i => {
+      (client, id, which, diary_day) = moves[i]
+      client.post("/households/{id}/interviews/{which}/move", move_to(diary_day, ivy, 5, 10))
+    }))
+
+    loser = if replies[0].status() == 200 { 1 } else { 0 }
+    expect replies[1 - loser].json_at(moves[1 - loser].2) == shown(ivy, 5, 10)
+    expect refusal(replies[loser]) == "409 not_an_option"
+    expect sue.get("/households/{moves[loser].1}").body == before[loser]
   })
 }
