@@ -54,7 +54,7 @@ and households' ids, have lower-case letters, digits and hyphens.
 | `PUT /regions/:region/targets/:season` | supervisor | A count for each of `monday` to `sunday` |
 | `POST /interviewers/:id/slots` | that interviewer | `slots`, each with `date`, `starts`, `ends`. If any is under 15 minutes, none is saved |
 | `GET /interviewers/:id/slots` | that interviewer | Their calendar from today or `?since=`, with each booked slot's `household` |
-| `DELETE /interviewers/:id/slots/:date/:starts` | that interviewer | Withdraws a slot, and moves its interview if it's booked |
+| `DELETE /interviewers/:id/slots/:date/:starts` | that interviewer | Withdraws a slot, and moves its interview if it's booked. A held introduction's slot stays |
 | `POST /households` | supervisor | `id` (its serial number in the sample), `region`, `address`, `members` |
 | `DELETE /households/:id` | supervisor | Only while it's waiting |
 | `GET /regions/:region/households` | supervisor | All of them, or those with a `?status=` |
@@ -63,6 +63,7 @@ and households' ids, have lower-case letters, digits and hyphens.
 | `PUT /households/:id/contact` | its interviewer | `address`, `members` |
 | `GET /households/:id/interviews/:which/options` | its interviewer | The free `slots` that could take its `introduction` or `collection`, by date, start and interviewer's id. An interviewer gets only their own |
 | `POST /households/:id/interviews/:which/move` | its interviewer | The diary's `date`, any `note`, and one of the caller's options as `slot`, with just its `interviewer`, `date` and `starts` |
+| `POST /households/:id/introduction` | its interviewer | The diary's `date`, and any `note`. Records that the introduction took place, which then has `"held": true` |
 | `POST /households/:id/postponement` | its interviewer | The diary's current `date`, and any `note`. Returns the replacement |
 | `POST /households/:id/refusal` | its interviewer | Any `note` |
 | `POST /households/:id/loss` | supervisor | Any `note`. Gives up on a household that can't be reached, which closes its diary as a refusal does |

@@ -1,10 +1,16 @@
 // A household's diary: its one date, and the interviews around it.
 import json { Json }
 import time { Date, TimeOfDay, days_between }
+import zone { LocalTime }
 import ./calendar { DiaryDay }
 
 // An interviewer's id, a date and a starting time.
 pub type SlotKey = (Text, Date, TimeOfDay)
+
+// Whether the slot has yet to start, given what its region's clocks show.
+pub fn is_upcoming(slot: SlotKey, now: LocalTime) -> Bool {
+  (slot.1, slot.2) > (now.date, now.time)
+}
 
 pub data Interview { interviewer: Text, date: Date, starts: TimeOfDay, ends: TimeOfDay }
 
@@ -19,7 +25,12 @@ pub table window(purpose: Purpose) -> (Int, Int) {
 }
 
 // A confirmed date, which can't be written down without both of its interviews.
-pub data Booking { day: DiaryDay, introduction: Interview, collection: Interview }
+pub data Booking {
+  day: DiaryDay,
+  introduction: Interview,
+  collection: Interview,
+  is_introduced: Bool = false,  // The introduction is recorded as held.
+}
   where 1 <= days_between(introduction.date, day.date) <= 7
     and 1 <= days_between(day.date, collection.date) <= 3
 
@@ -28,6 +39,11 @@ pub fn Booking.interview(self, purpose: Purpose) -> Interview {
     :introduction => @introduction
     :collection => @collection
   }
+}
+
+// Whether this slot has the introduction, and that's recorded as held.
+pub fn Booking.was_introduced_in(self, slot: SlotKey) -> Bool {
+  @is_introduced and @introduction.slot() == slot
 }
 
 pub fn Booking.with_interview(self, purpose: Purpose, interview: Interview) -> Booking {

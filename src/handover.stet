@@ -5,7 +5,7 @@ import zone { LocalTime }
 import server/saved_state { Tx }
 import ./booking
 import ./cover { Cover, Window }
-import ./diary { Booking, Purpose, SlotKey, window }
+import ./diary { Booking, Purpose, SlotKey, is_upcoming, window }
 import ./state { State }
 
 // Only this household and the slots have changed, and it's still booked for the same day.
@@ -34,6 +34,7 @@ pub fn move_interview(edit state: State, id: Str, slot: SlotKey, today: Date) ->
   }
 
   (region, current) = booking_of(state, id)
+  if current.was_introduced_in(slot) { panic("a held introduction is never moved") }
   moved = if current.introduction.slot() == slot {
     booking.find_stand_in(state, region, current.day, :introduction, slot.0, today)
       .map(introduction => Booking { ..current, introduction })
@@ -67,7 +68,7 @@ pub fn remove_interviewer(edit state: State, tx: Tx, interviewer: Str) -> Handov
   var households = Set<Text>()
   for (key, slot) in state.slots.all().under(interviewer).from((interviewer, now.date)).to_list() {
     if slot.household is some(id) {
-      if is_upcoming(key, now) { households.add(id) }
+      if is_still_to_come(booking_of(state, id).1, key, now) { households.add(id) }
     } else {
       state.slots.remove(key)
     }
@@ -102,7 +103,10 @@ pub fn remove_interviewer(edit state: State, tx: Tx, interviewer: Str) -> Handov
   handover
 }
 
-fn is_upcoming(slot: SlotKey, now: LocalTime) -> Bool { (slot.1, slot.2) > (now.date, now.time) }
+// An introduction that was held seems upcoming again if the region's clocks go back.
+fn is_still_to_come(current: Booking, slot: SlotKey, now: LocalTime) -> Bool {
+  is_upcoming(slot, now) and not current.was_introduced_in(slot)
+}
 
 // The households whose collection by this interviewer has started, with nothing recorded.
 fn uncollected(state: State, interviewer: Str, now: LocalTime) -> List<Text> {
@@ -164,7 +168,8 @@ fn moves_for(id: Str, current: Booking, interviewer: Str, now: LocalTime) -> Lis
   diary_day = days_between(now.date, current.day.date)
   visits = [(Purpose.introduction, current.introduction), (Purpose.collection, current.collection)]
   visits.filter_map(((purpose, interview)) => {
-    if interview.interviewer != interviewer or not is_upcoming(interview.slot(), now) {
+    if interview.interviewer != interviewer
+        or not is_still_to_come(current, interview.slot(), now) {
       return none
     }
 

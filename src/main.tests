@@ -53,6 +53,7 @@ fn set_up_interviewer(name: Str) -> Customer {
   _ = client.post("/households/{name}-1/postponement", report)
   _ = client.put("/households/{name}-1/contact", contact)
   _ = client.post("/households/{name}-2/refusal", `{}`)
+  _ = client.post("/households/{name}-3/introduction", report)
   _ = client.post("/households/{name}-3/collection", report)
   _ = supervisor.post("/households/{name}-4/collection", report)
   _ = client.delete("/interviewers/{interviewer.id}/slots/{march(monday + 17)}/10:00")

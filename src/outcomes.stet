@@ -7,7 +7,7 @@ import server/saved_state { Tx }
 import server/verbs { Verbs }
 import ./access
 import ./booking
-import ./diary { Booking, Diary }
+import ./diary { Booking, Diary, SlotKey }
 import ./inputs { Name }
 import ./state { database, State }
 import ./views
@@ -50,7 +50,7 @@ fn give_up(caller: Staff<Text>, request: Request, id: Name, input: Closure) -> R
 }
 
 // It names the diary's date, so that a late or repeated request can't act on a newer one.
-data Report is Json { date: Date, note: Note = "" }
+pub data Report is Json { date: Date, note: Note = "" }
 
 pub fn require_booked(diary: Diary) -> Booking {
   diary.booking() else fail error.conflict("that household has no date", code: "not_booked")
@@ -66,6 +66,12 @@ pub fn require_booked_on(diary: Diary, date: Date) -> Booking {
   }
 
   current
+}
+
+pub fn require_not_held(current: Booking, slot: SlotKey) {
+  if current.was_introduced_in(slot) {
+    fail error.conflict("that introduction has been held", code: "held")
+  }
 }
 
 fn postpone(caller: SignedIn<Text>, request: Request, id: Name, input: Report) -> Response {

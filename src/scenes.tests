@@ -96,7 +96,8 @@ pub fn with_survey(scene: fn(TestClient, Person)) {
 
 // Waits until this time in UTC on a day of March, or just after it.
 pub fn wait_until(day_of_march: Int, hour: Int = 9, minute: Int = 0) {
-  wait(march(day_of_march).at(at(hour)) + 1m * minute - Clock.now())
+  left = march(day_of_march).at(at(hour)) + 1m * minute - Clock.now()
+  wait(left + 1ms)  // A long wait drops any fraction of a millisecond.
 }
 
 // The body of a request about a diary on this day of March.

@@ -8,6 +8,7 @@ import ./access
 import ./diary { SlotKey }
 import ./handover
 import ./inputs { PageSize }
+import ./outcomes
 import ./state { database, Slot, State }
 
 pub fn add_routes(edit router: http.Router<Text>) {
@@ -94,7 +95,8 @@ fn withdraw(
     region = access.interviewer(state, viewer, id).region
     key = (Text(id), date, starts)
     if error.found(state.slots.get(key)).household is some(household) {
-      _ = access.household(state, viewer, household)
+      diary = access.household(state, viewer, household).diary
+      if diary is :booked(current) { outcomes.require_not_held(current, key) }
       today = state.local_time(region, tx.now).date
       if not handover.move_interview(edit state, household, key, today) {
         fail error.conflict("no other slot can take that interview", code: "in_use")

@@ -7,7 +7,7 @@ import server/private_rows { Private }
 import server/saved_state { Tx }
 import server/store
 import ./calendar { Season, Targets, Weekday }
-import ./diary { Booking, Diary, Interview, SlotKey }
+import ./diary { Booking, Diary, Interview, SlotKey, is_upcoming }
 
 // Accounts' roles. A higher one includes the lower ones.
 pub const supervisor_role = 1
@@ -74,6 +74,7 @@ pub type Outcome is Json =
   | loss
   | moved_introduction
   | moved_collection
+  | introduction
 
 // An entry in a household's history, with the diary date that it was about. It's private, as a
 // contact is.
@@ -362,6 +363,31 @@ pub State is saved_state.Stored {
     kept_in_time =
       tx.keeps_rule("a diary is collected only after its booked day", collected_in_time)
     proved require kept_in_time
+
+    held_in_time = households.all_changes(before.households, (_, earlier, saved) => {
+      household = saved else return true
+      booking = household.diary.booking() else return true
+      if not booking.is_introduced { return true }
+      was = earlier?.diary.booking() else return false
+      now = after.local_time(household.region, tx.now)
+      was.introduction == booking.introduction
+        and (was.is_introduced or not is_upcoming(was.introduction.slot(), now))
+    })
+
+    kept_held_in_time =
+      tx.keeps_rule("an introduction is held only once it's booked and has started", held_in_time)
+    proved require kept_held_in_time
+
+    stays_held = households.all_changes(before.households, (_, earlier, saved) => {
+      was = earlier?.diary.booking() else return true
+      booking = saved?.diary.booking() else return true
+      if not was.is_introduced or booking.day.date != was.day.date { return true }
+      booking.is_introduced and booking.introduction == was.introduction
+    })
+
+    kept_held =
+      tx.keeps_rule("a held introduction stays while its diary keeps its date", stays_held)
+    proved require kept_held
 
     gives_notice = households.all_changes(before.households, (_, earlier, saved) => {
       household = saved else return true

@@ -256,6 +256,31 @@ test "a diary is collected only after its booked day" {
   expect broken_at(20, 0, :postponed(spring_day(8)), collected) == rule
 }
 
+fn introduced(plan: Booking) -> Diary { :booked(Booking { ..plan, is_introduced: true }) }
+
+test "an introduction is held only once it's booked and has started" {
+  rule = "an introduction is held only once it's booked and has started"
+  first = booking_with("ian", 8)
+  expect broken_at(6, 20, :booked(first), introduced(first)) == rule
+  expect broken_at(6, 21, :booked(first), introduced(first)) == ""
+
+  later = introduced(booking_with("ian", 15))
+  expect broken_at(6, 21, each(introduced(first), :postponed(first.day)), later) == rule
+}
+
+test "a held introduction stays while its diary keeps its date" {
+  rule = "a held introduction stays while its diary keeps its date"
+  first = booking_with("ian", 8)
+  (after, expected) = each<(Diary, Text)>(
+    (:booked(first), rule),
+    (:booked(Booking { ..first, introduction: samples.interview("ian", 6) }), rule),
+    (introduced(Booking { ..first, collection: samples.interview("ivy", 10) }), ""),
+    (:booked(booking_with("ian", 15)), ""),
+  )
+
+  expect broken_at(1, 0, introduced(first), after) == expected
+}
+
 test "no interview is booked for today or earlier" {
   rule = "no interview is booked for today or earlier"
   first = booking_with("ian", 8)

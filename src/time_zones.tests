@@ -120,3 +120,11 @@ test "an interview's options begin on the region's tomorrow" {
       == if is_the_7th { 409 } else { 200 }
   })
 }
+
+test "an introduction is recorded as held once it starts on the region's clocks" {
+  in_each_zone(scene => {
+    has_started = scene.wait_for_either_side(8, at_hour: 10)
+    expect scene.ian.client.post("/households/h1/introduction", tenth).status()
+      == if has_started { 200 } else { 409 }
+  })
+}

@@ -2,20 +2,22 @@
 import error
 import json { Json }
 import time { Date, TimeOfDay, days_between }
+import zone { LocalTime }
 import server/http { Request, Response, SignedIn }
 import server/verbs { Verbs }
 import ./access { Viewer }
 import ./booking
 import ./calendar { DiaryDay }
-import ./diary { Diary, Interview, Purpose, SlotKey }
+import ./diary { Booking, Diary, Interview, Purpose, SlotKey, is_upcoming }
 import ./inputs { Name, PageSize }
-import ./outcomes { Note }
+import ./outcomes { Note, Report }
 import ./state { database, Household, Outcome, State }
 import ./views { InterviewView }
 
 pub fn add_routes(edit router: http.Router<Text>) {
   router.read("GET /households/:id/interviews/:which/options", list_options)
   router.write("POST /households/:id/interviews/:which/move", move)
+  router.write("POST /households/:id/introduction", record_held)
 }
 
 data Wanted is http.Query { from: Text = "", limit: PageSize = 50 }
@@ -33,6 +35,7 @@ fn list_options(
     viewer = access.viewer_for(caller)
     Household { region, diary, .. } = access.household(state, viewer, id)
     current = outcomes.require_booked(diary)
+    outcomes.require_not_held(current, current.interview(which).slot())
     today = state.local_time(region, now).date
     (first, last) = booking.dates_for(which, current.day, today)
       else return OptionPage { slots: [], next: none }
@@ -88,6 +91,7 @@ fn move(
     viewer = access.writer_for(tx)
     Household { region, diary, .. } = access.household(state, viewer, id)
     current = outcomes.require_booked_on(diary, input.date)
+    outcomes.require_not_held(current, current.interview(which).slot())
     key = (input.slot.interviewer, input.slot.date, input.slot.starts)
     today = state.local_time(region, tx.now).date
     chosen = option_at(state, viewer, region, current.day, which, key, today)
@@ -98,5 +102,24 @@ fn move(
     outcome: Outcome = if which is :introduction { :moved_introduction } else { :moved_collection }
     state.record(tx, id, outcome, current.day.date, input.note)
     http.json_of(200, views.of_diary(moved))
+  })
+}
+
+fn require_started(interview: Interview, now: LocalTime) {
+  if is_upcoming(interview.slot(), now) {
+    fail error.conflict("that interview hasn't started yet", code: "too_early")
+  }
+}
+
+fn record_held(caller: SignedIn<Text>, request: Request, id: Name, input: Report) -> Response {
+  database.write(request, caller, (state, tx) => {
+    Household { region, diary, .. } = access.household(state, access.writer_for(tx), id)
+    current = outcomes.require_booked_on(diary, input.date)
+    outcomes.require_not_held(current, current.introduction.slot())
+    require_started(current.introduction, state.local_time(region, tx.now))
+    held = Diary.booked(Booking { ..current, is_introduced: true })
+    booking.save(edit state, id, held)
+    state.record(tx, id, :introduction, current.day.date, input.note)
+    http.json_of(200, views.of_diary(held))
   })
 }

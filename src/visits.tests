@@ -2,13 +2,14 @@ import tasks
 import server/scenarios { Reply, TestClient }
 import ./samples { at, march }
 import ./scenes {
-  Person, add_interviewer, history, move_to, offer_slots, refusal, wait_until, with_visits,
+  Person, add_interviewer, dated, history, move_to, offer_slots, refusal, wait_until, with_visits,
 }
 
 with scenarios
 
 const move_introduction = "/households/h1/interviews/introduction/move"
 const move_collection = "/households/h1/interviews/collection/move"
+const hold_introduction = "/households/h1/introduction"
 
 fn options(client: TestClient, which: Str, query: Str = "") -> Reply {
   client.get("/households/h1/interviews/{which}/options{query}")
@@ -98,6 +99,7 @@ test "only a booked diary has interviews to rearrange" {
     expect refusal(options(sue, "collection")) == "409 not_booked"
     expect options(ian.client, "collection").status() == 404
     expect refusal(sue.post(move_collection, move_to(10, ian, 13, 17))) == "409 not_booked"
+    expect refusal(sue.post(hold_introduction, dated(10))) == "409 not_booked"
   })
 }
 
@@ -185,5 +187,69 @@ test "when two interviews are moved to one slot at once, one stays as it was" {
     expect replies[1 - loser].json_at(moves[1 - loser].2) == shown(ivy, 5, 10)
     expect refusal(replies[loser]) == "409 not_an_option"
     expect sue.get("/households/{moves[loser].1}").body == before[loser]
+  })
+}
+
+test "an introduction is recorded as held once it has started, and stays until a postponement" {
+  with_visits((sue, ian, ivy) => {
+    wait_until(9, 16, 59)
+    expect refusal(ian.client.post(hold_introduction, dated(10))) == "409 too_early"
+    wait_until(9, 17)
+    expect refusal(ian.client.post(hold_introduction, dated(17))) == "409 wrong_date"
+    expect ivy.client.post(hold_introduction, dated(10)).status() == 404
+    expect not sue.get("/households/h1").contains("held")
+
+    held = ian.client.post(hold_introduction, `{"date":"2027-03-10","note":"Met Ada"}`)
+    expect held.json_at("introduction.held") == "true"
+    expect held.json_at("collection") == shown(ian, 11, 17)
+    scenarios.kill()
+    scenarios.start([])
+
+    for refused in [
+      ian.client.post(hold_introduction, dated(10)),
+      options(ian.client, "introduction"),
+      sue.post(move_introduction, move_to(10, ian, 10, 17)),
+      ian.client.delete("/interviewers/{ian.id}/slots/2027-03-09/17:00"),
+    ] {
+      expect refusal(refused) == "409 held"
+    }
+
+    expect sue.get("/households/h1").json_at("diary") == held.body
+    expect sue.get("/households/h1").text_at("history.0.note") == "Met Ada"
+
+    postponed = ian.client.post("/households/h1/postponement", dated(10))
+    expect dates(postponed) == "03-16 03-17 03-18" and not postponed.contains("held")
+    expect history(sue) == ["introduction 2027-03-10", "postponement 2027-03-10"]
+  })
+}
+
+test "an introduction stays held however its collection is rearranged" {
+  with_visits((sue, ian, ivy) => {
+    wait_until(9, 17)
+    held = Text(ian.client.post(hold_introduction, dated(10)).json_at("introduction"))
+    expect options(sue, "collection").int_at("slots.size") == 2
+    expect sue.post(move_collection, move_to(10, ian, 13, 17)).json_at("introduction") == held
+    expect ian.client.delete("/interviewers/{ian.id}/slots/2027-03-13/17:00").status() == 204
+    expect sue.delete("/staff/{ian.id}").json_at("moved") == `["h1"]`
+
+    after = sue.get("/households/h1")
+    expect after.json_at("diary.introduction") == held
+    expect after.json_at("diary.collection") == shown(ivy, 12, 10)
+  })
+}
+
+test "a leaver's held introduction isn't handed over when the region's clocks go back" {
+  with_visits((sue, ian, ivy) => {
+    _ = sue.post(move_introduction, move_to(10, ian, 5, 17))
+    is_collection_ians = each(true, false)
+    if not is_collection_ians { _ = sue.post(move_collection, move_to(10, ivy, 12, 10)) }
+    wait_until(5, 17)
+    held = Text(ian.client.post(hold_introduction, dated(10)).json_at("introduction"))
+
+    offer_slots(ivy, [8])
+    scenes.add_region(sue, "north", "America/New_York")
+    expect sue.delete("/staff/{ian.id}").json_at("moved")
+      == if is_collection_ians { `["h1"]` } else { "[]" }
+    expect sue.get("/households/h1").json_at("diary.introduction") == held
   })
 }
