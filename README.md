@@ -64,6 +64,7 @@ and households' ids, have lower-case letters, digits and hyphens.
 | `GET /households/:id/interviews/:which/options` | its interviewer | The free `slots` that could take its `introduction` or `collection`, by date, start and interviewer's id. An interviewer gets only their own |
 | `POST /households/:id/interviews/:which/move` | its interviewer | The diary's `date`, any `note`, and one of the caller's options as `slot`, with just its `interviewer`, `date` and `starts` |
 | `POST /households/:id/introduction` | its interviewer | The diary's `date`, and any `note`. Records that the introduction took place, which then has `"held": true` |
+| `POST /households/:id/interviews/:which/miss` | its interviewer | The diary's `date`, and any `note`. Records that the visit didn't take place, and books it again. If no slot can take an introduction, the diary is postponed |
 | `POST /households/:id/postponement` | its interviewer | The diary's current `date`, and any `note`. Returns the replacement |
 | `POST /households/:id/refusal` | its interviewer | Any `note` |
 | `POST /households/:id/loss` | supervisor | Any `note`. Gives up on a household that can't be reached, which closes its diary as a refusal does |

@@ -78,7 +78,8 @@ pub fn find_stand_in(
   claim if result is some(found) { is_free(state, found) }
 
   (first, last) = try dates_for(purpose, day, today)
-  if free_slots(state, interviewer, (first, last)).first() is some(own) { return own }
+  own = free_slots(state, interviewer, (first, last)).first()
+  if own is not none and not has_left(state, interviewer) { return own }
   free = state.slots.all_by(it => it.free).from((region, first)).through((region, last))
   free
     .first_where(row => not has_left(state, row.key().0))

@@ -47,7 +47,8 @@ pub fn move_interview(edit state: State, id: Str, slot: SlotKey, today: Date) ->
   true
 }
 
-fn booking_of(state: State, id: Str) -> (Text, Booking) {
+// The region and booking of a household that's known to be booked.
+pub fn booking_of(state: State, id: Str) -> (Text, Booking) {
   household = state.households.get(id) else panic("a slot names an enrolled household")
   (household.region, household.diary.booking() else panic("only a booked household has slots"))
 }

@@ -55,6 +55,7 @@ fn set_up_interviewer(name: Str) -> Customer {
   _ = client.post("/households/{name}-2/refusal", `{}`)
   _ = client.post("/households/{name}-3/introduction", report)
   _ = client.post("/households/{name}-3/collection", report)
+  _ = client.post("/households/{name}-4/interviews/collection/miss", report)
   _ = supervisor.post("/households/{name}-4/collection", report)
   _ = client.delete("/interviewers/{interviewer.id}/slots/{march(monday + 17)}/10:00")
 

@@ -75,6 +75,8 @@ pub type Outcome is Json =
   | moved_introduction
   | moved_collection
   | introduction
+  | missed_introduction
+  | missed_collection
 
 // An entry in a household's history, with the diary date that it was about. It's private, as a
 // contact is.

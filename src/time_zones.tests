@@ -121,10 +121,21 @@ test "an interview's options begin on the region's tomorrow" {
   })
 }
 
-test "an introduction is recorded as held once it starts on the region's clocks" {
+test "an introduction is recorded as held or missed once it starts on the region's clocks" {
   in_each_zone(scene => {
     has_started = scene.wait_for_either_side(8, at_hour: 10)
-    expect scene.ian.client.post("/households/h1/introduction", tenth).status()
+    action = each("introduction", "interviews/introduction/miss")
+    expect scene.ian.client.post("/households/h1/{action}", tenth).status()
       == if has_started { 200 } else { 409 }
+  })
+}
+
+test "a missed interview isn't booked again for the region's today" {
+  in_each_zone(scene => {
+    offer_slots(scene.ian, [12])
+    is_the_12th = scene.wait_for_either_side(12)
+    missed = scene.ian.client.post("/households/h1/interviews/collection/miss", tenth)
+    expect missed.text_at("collection.date")
+      == if is_the_12th { "2027-03-11" } else { "2027-03-12" }
   })
 }

@@ -9,6 +9,7 @@ import ./access { Viewer }
 import ./booking
 import ./calendar { DiaryDay }
 import ./diary { Booking, Diary, Interview, Purpose, SlotKey, is_upcoming }
+import ./handover
 import ./inputs { Name, PageSize }
 import ./outcomes { Note, Report }
 import ./state { database, Household, Outcome, State }
@@ -18,6 +19,7 @@ pub fn add_routes(edit router: http.Router<Text>) {
   router.read("GET /households/:id/interviews/:which/options", list_options)
   router.write("POST /households/:id/interviews/:which/move", move)
   router.write("POST /households/:id/introduction", record_held)
+  router.write("POST /households/:id/interviews/:which/miss", record_missed)
 }
 
 data Wanted is http.Query { from: Text = "", limit: PageSize = 50 }
@@ -122,4 +124,48 @@ fn record_held(caller: SignedIn<Text>, request: Request, id: Name, input: Report
     state.record(tx, id, :introduction, current.day.date, input.note)
     http.json_of(200, views.of_diary(held))
   })
+}
+
+fn record_missed(
+  caller: SignedIn<Text>,
+  request: Request,
+  id: Name,
+  which: Purpose,
+  input: Report,
+) -> Response {
+  database.write(request, caller, (state, tx) => {
+    Household { region, diary, .. } = access.household(state, access.writer_for(tx), id)
+    current = outcomes.require_booked_on(diary, input.date)
+    now = state.local_time(region, tx.now)
+    outcomes.require_not_held(current, current.interview(which).slot())
+    require_started(current.interview(which), now)
+
+    rebooked = rebook_missed(edit state, id, which, now.date)
+    outcome: Outcome = if which is :introduction {
+      :missed_introduction
+    } else {
+      :missed_collection
+    }
+
+    state.record(tx, id, outcome, current.day.date, input.note)
+    if rebooked.booking()?.day != some(current.day) {
+      state.record(tx, id, :postponement, current.day.date, "")
+    }
+
+    http.json_of(200, views.of_diary(rebooked))
+  })
+}
+
+// Books a missed interview again, and returns the diary. If no slot can take it, a diary that
+// nobody has explained is postponed, and one that may have been kept stays as it's booked.
+fn rebook_missed(edit state: State, id: Str, purpose: Purpose, today: Date) -> Diary {
+  (region, current) = handover.booking_of(state, id)
+  if handover.move_interview(edit state, id, current.interview(purpose).slot(), today) {
+    return :booked(handover.booking_of(state, id).1)
+  }
+
+  match purpose {
+    :introduction => booking.postpone(edit state, id, region, current.day, today)
+    :collection => :booked(current)
+  }
 }

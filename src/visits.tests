@@ -10,6 +10,8 @@ with scenarios
 const move_introduction = "/households/h1/interviews/introduction/move"
 const move_collection = "/households/h1/interviews/collection/move"
 const hold_introduction = "/households/h1/introduction"
+const miss_introduction = "/households/h1/interviews/introduction/miss"
+const miss_collection = "/households/h1/interviews/collection/miss"
 
 fn options(client: TestClient, which: Str, query: Str = "") -> Reply {
   client.get("/households/h1/interviews/{which}/options{query}")
@@ -100,6 +102,7 @@ test "only a booked diary has interviews to rearrange" {
     expect options(ian.client, "collection").status() == 404
     expect refusal(sue.post(move_collection, move_to(10, ian, 13, 17))) == "409 not_booked"
     expect refusal(sue.post(hold_introduction, dated(10))) == "409 not_booked"
+    expect refusal(sue.post(miss_collection, dated(10))) == "409 not_booked"
   })
 }
 
@@ -208,6 +211,7 @@ test "an introduction is recorded as held once it has started, and stays until a
     for refused in [
       ian.client.post(hold_introduction, dated(10)),
       options(ian.client, "introduction"),
+      ian.client.post(miss_introduction, dated(10)),
       sue.post(move_introduction, move_to(10, ian, 10, 17)),
       ian.client.delete("/interviewers/{ian.id}/slots/2027-03-09/17:00"),
     ] {
@@ -251,5 +255,133 @@ test "a leaver's held introduction isn't handed over when the region's clocks go
     expect sue.delete("/staff/{ian.id}").json_at("moved")
       == if is_collection_ians { `["h1"]` } else { "[]" }
     expect sue.get("/households/h1").json_at("diary.introduction") == held
+  })
+}
+
+test "a missed introduction is booked again, and postpones the diary once no slot can take it" {
+  with_visits((sue, ian, ivy) => {
+    _ = ian.client.post(move_introduction, move_to(10, ian, 5, 17))
+    wait_until(5, 18)
+    expect refusal(ian.client.post(miss_introduction, dated(17))) == "409 wrong_date"
+    expect ivy.client.post(miss_introduction, dated(10)).status() == 404
+    expect dates(ian.client.post(miss_introduction, dated(10))) == "03-09 03-10 03-11"
+    expect booked_days(sue, ian) == [9, 11]
+
+    has_replacement = each(true, false)
+    if not has_replacement {
+      _ = ian.client.delete("/interviewers/{ian.id}/slots/2027-03-18/17:00")
+    }
+
+    wait_until(9, 18)
+    missed = ian.client.post(miss_introduction, `{"date":"2027-03-10","note":"Nobody home"}`)
+    if has_replacement {
+      expect dates(missed) == "03-16 03-17 03-18" and booked_days(sue, ian) == [16, 18]
+    } else {
+      expect missed.text_at("status") == "postponed" and booked_days(sue, ian).is_empty()
+      expect sue.get("/regions/north/coverage").int_at("days.2.short_by") == 1
+    }
+
+    expect history(sue) == [
+      "moved_introduction 2027-03-10",
+      "missed_introduction 2027-03-10",
+      "missed_introduction 2027-03-10",
+      "postponement 2027-03-10",
+    ]
+
+    after = sue.get("/households/h1")
+    expect after.text_at("history.2.note") == "Nobody home"
+      and after.text_at("history.3.note") == ""
+  })
+}
+
+test "a missed collection is booked again, and stays as it's booked once no slot can take it" {
+  with_visits((sue, ian, _) => {
+    wait_until(11, 18)
+    moved = ian.client.post(miss_collection, dated(10))
+    expect moved.json_at("collection") == shown(ian, 13, 17)
+    expect refusal(ian.client.post(miss_collection, dated(10))) == "409 too_early"
+
+    wait_until(13, 18)
+    expect ian.client.post(miss_collection, dated(10)).body == moved.body
+    expect booked_days(sue, ian) == [9, 13]
+
+    wait_until(14)
+    expect ian.client.post("/households/h1/collection", dated(10)).text_at("status") == "collected"
+    expect history(sue)
+      == ["missed_collection 2027-03-10", "missed_collection 2027-03-10", "collection 2027-03-10"]
+  })
+}
+
+test "a missed collection that stayed can be moved, postponed or reported missed again" {
+  with_visits((sue, ian, ivy) => {
+    wait_until(9, 17)
+    _ = ian.client.post(hold_introduction, dated(10))
+    _ = ian.client.delete("/interviewers/{ian.id}/slots/2027-03-13/17:00")
+    wait_until(12)
+    expect dates(ian.client.post(miss_collection, dated(10))) == "03-09 03-10 03-11"
+
+    offer_slots(ivy, [13])
+    (path, body, expected) = each<(Text, Text, Text)>(
+      (move_collection, move_to(10, ivy, 13, 10), "03-09 03-10 03-13"),
+      (miss_collection, dated(10), "03-09 03-10 03-13"),
+      ("/households/h1/postponement", dated(10), "03-16 03-17 03-18"),
+    )
+
+    after = sue.post(path, body)
+    expect dates(after) == expected
+    expect after.contains("held") == (after.text_at("date") == "2027-03-10")
+  })
+}
+
+test "a missed interview stays with its own interviewer, whoever reports it" {
+  with_visits((sue, ian, ivy) => {
+    _ = sue.post(move_introduction, move_to(10, ivy, 5, 10))
+    wait_until(11, 18)
+    expect ivy.client.post(miss_collection, dated(10)).json_at("collection") == shown(ian, 13, 17)
+  })
+}
+
+test "a leaver's missed interview goes to a colleague, even if the leaver's slots come round again" {
+  with_visits((sue, ian, ivy) => {
+    _ = sue.post(move_introduction, move_to(10, ivy, 5, 10))
+    offer_slots(ivy, [6])
+    wait_until(5, 12)
+    scenarios.move_clock(2 * scenarios.day)
+    expect sue.delete("/staff/{ivy.id}").status() == 200
+    scenarios.move_clock(-2 * scenarios.day)
+    expect sue.post(miss_introduction, dated(10)).json_at("introduction") == shown(ian, 9, 17)
+  })
+}
+
+test "when an introduction is reported held and missed at once, only one report is taken" {
+  with_visits((sue, ian, _) => {
+    _ = ian.client.post(move_introduction, move_to(10, ian, 5, 17))
+    wait_until(5, 18)
+    reports = [(sue, hold_introduction), (ian.client, miss_introduction)]
+    replies =
+      simulate(only: [], () => tasks.map_index(2, i => reports[i].0.post(reports[i].1, dated(10))))
+
+    after = sue.get("/households/h1")
+    if replies[0].status() == 200 {
+      expect refusal(replies[1]) == "409 held" and after.json_at("diary") == replies[0].body
+    } else {
+      expect refusal(replies[0]) == "409 too_early" and after.json_at("diary") == replies[1].body
+    }
+
+    expect after.int_at("history.size") == 2
+  })
+}
+
+test "whatever fails, a miss and its postponement are saved together, and only once" {
+  with_visits((sue, ian, _) => {
+    wait_until(9, 18)
+    client = ian.client.with_header("idempotency-key", "miss")
+    first = simulate(() => client.post(miss_introduction, dated(10)))
+    both: List<Text> = ["missed_introduction 2027-03-10", "postponement 2027-03-10"]
+    saved = history(sue)
+    expect saved == both or (saved.is_empty() and first.end is not :status(200))
+
+    expect dates(client.post(miss_introduction, dated(10))) == "03-16 03-17 03-18"
+    expect history(sue) == both
   })
 }
