@@ -57,7 +57,7 @@ and households' ids, have lower-case letters, digits and hyphens.
 | `DELETE /interviewers/:id/slots/:date/:starts` | that interviewer | Withdraws a slot, and moves its interview if it's booked. A held introduction's slot stays |
 | `POST /households` | supervisor | `id` (its serial number in the sample), `region`, `address`, `members` |
 | `DELETE /households/:id` | supervisor | Only while it's waiting |
-| `GET /regions/:region/households` | supervisor | All of them, or those with a `?status=` |
+| `GET /regions/:region/households` | supervisor | All of them, or those with a `?status=`. `?overdue=collection` or `?overdue=introduction` keeps the booked ones whose interview was before today, unless it's recorded as held |
 | `POST /regions/:region/assignments` | supervisor | Gives dates to up to 500 households, or `?limit=`. Repeat it until `assigned` is empty |
 | `GET /households/:id` | its interviewer | Its address, members, diary and history |
 | `PUT /households/:id/contact` | its interviewer | `address`, `members` |

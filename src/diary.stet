@@ -112,6 +112,13 @@ pub fn Diary.counted_day(self) -> DiaryDay? {
 
 pub fn Diary.is_closed(self) -> Bool { self is :collected(_) | :refused(_) | :lost(_) }
 
+// Whether this interview's date has passed, and it isn't known to have taken place.
+pub fn Diary.is_overdue(self, purpose: Purpose, today: Date) -> Bool {
+  :booked(booking) = self else return false
+  interview = booking.interview(purpose)
+  interview.date < today and not booking.was_introduced_in(interview.slot())
+}
+
 pub fn Diary.has_interviewer(self, id: Str) -> Bool {
   self is :booked(booking)
     and (booking.introduction.interviewer == id or booking.collection.interviewer == id)

@@ -6,7 +6,7 @@ import server/http { Created, Reply, Request, Response, SignedIn, Staff }
 import server/private_rows { Private }
 import server/verbs { Verbs }
 import ./access { Viewer }
-import ./diary { Status }
+import ./diary { Purpose, Status }
 import ./inputs { Name, PageSize }
 import ./state { Contact, database, Event, Household, Outcome, State }
 import ./views { DiaryView, HouseholdDiary }
@@ -78,15 +78,27 @@ fn show(caller: SignedIn<Text>, request: Request, id: Name) -> HouseholdView {
   database.read(request, state => view(state, access.viewer_for(caller), id))
 }
 
-data Wanted is http.Query { status: Status?, from: Text = "", limit: PageSize = 50 }
+data Wanted is http.Query {
+  status: Status?,
+  overdue: Purpose?,
+  from: Text = "",
+  limit: PageSize = 50,
+}
+
 data HouseholdPage is Json { households: List<HouseholdDiary>, next: Text? }
 
 fn list(_: Staff<Text>, request: Request, region: Name, wanted: Wanted) -> HouseholdPage {
+  now = Clock.now()
   database.read(request, state => {
     _ = error.found(state.regions.get(region))
+    today = state.local_time(region, now).date
     rows = state.households.all_with_key(it => it.region, region)
     page = rows.page(wanted.from, wanted.limit, (id, household) => {
       if wanted.status is some(status) and status != household.diary.status() { return none }
+      if wanted.overdue is some(purpose) and not household.diary.is_overdue(purpose, today) {
+        return none
+      }
+
       HouseholdDiary { id, diary: views.of_diary(household.diary) }
     })
 

@@ -1,5 +1,7 @@
-import server/scenarios
-import ./scenes { add_household, add_interviewer, add_region, log_in, refusal, with_server }
+import server/scenarios { TestClient }
+import ./scenes {
+  add_household, add_interviewer, add_region, dated, log_in, refusal, wait_until, with_server,
+}
 
 with scenarios
 
@@ -60,5 +62,55 @@ test "a household has at most 50 members" {
     (size, status) = each((50, 204), (51, 400))
     body = json.object().put("address", "2 Elm Road").put("members", List.filled(size, "Cy"))
     expect sue.put("/households/h1/contact", body.finish()).status() == status
+  })
+}
+
+fn listed(supervisor: TestClient, query: Str) -> List<Text> {
+  page = supervisor.get("/regions/north/households?{query}")
+  List.filled_by(page.int_at("households.size"), i => Text(page.text_at("households.{i}.id")))
+}
+
+test "an interview is overdue from the day after its date, until it's held or moved" {
+  scenes.with_visits((sue, ian, _) => {
+    wait_until(9, 23, 59)
+    expect listed(sue, "overdue=introduction").is_empty()
+    wait_until(10, 0)
+    expect listed(sue, "overdue=introduction") == ["h1"]
+    wait_until(11, 23, 59)
+    expect listed(sue, "overdue=collection").is_empty()
+    wait_until(12, 0)
+    expect listed(sue, "overdue=collection") == ["h1"]
+
+    expect ian.client.post("/households/h1/introduction", dated(10)).status() == 200
+    expect listed(sue, "overdue=introduction").is_empty()
+    expect listed(sue, "overdue=collection") == ["h1"]
+    move = scenes.move_to(10, ian, 13, 17)
+    expect sue.post("/households/h1/interviews/collection/move", move).status() == 200
+    expect listed(sue, "overdue=collection").is_empty()
+    expect sue.get("/regions/north/coverage").int_at("days.2.overdue") == 0
+    expect sue.get("/regions/north/households?overdue=yes").status() == 400
+  })
+}
+
+test "overdue households are booked ones, and are listed in pages and by status" {
+  scenes.with_survey((sue, ian) => {
+    _ = scenes.set_targets(sue, [0, 0, 4, 0, 0, 0, 0])
+    scenes.offer_slots(ian, [2, 4], hours: [10, 11, 12, 13])
+    scenes.add_households(sue, 4)
+    _ = scenes.assign(sue)
+    _ = add_household(sue, "h5")
+    wait_until(5)
+    _ = sue.post("/households/h2/collection", dated(3))
+    _ = sue.post("/households/h3/loss", `{}`)
+
+    for query in ["overdue=introduction", "overdue=collection"] {
+      expect listed(sue, query) == ["h1", "h4"]
+      expect listed(sue, "{query}&status=booked") == ["h1", "h4"]
+      expect listed(sue, "{query}&status=collected").is_empty()
+      next = sue.get("/regions/north/households?{query}&limit=1").text_at("next")
+      expect listed(sue, "{query}&from={next}") == ["h4"]
+    }
+
+    expect listed(sue, "overdue=").size == 5
   })
 }

@@ -98,6 +98,16 @@ test "a collection is overdue once its date is over in its region" {
     overdue = if scene.wait_for_either_side(12) { 1 } else { 0 }
     expect scene.sue.get("/regions/north/coverage").int_at("days.2.overdue") == overdue
     expect scene.sue.get("/shortfalls").int_at("days.0.overdue") == overdue
+    expect scene.sue.get("/regions/north/households?overdue=collection").int_at("households.size")
+      == overdue
+  })
+}
+
+test "an introduction is overdue once its date is over in its region" {
+  in_each_zone(scene => {
+    overdue = if scene.wait_for_either_side(9) { 1 } else { 0 }
+    expect scene.sue.get("/regions/north/households?overdue=introduction").int_at("households.size")
+      == overdue
   })
 }
 
