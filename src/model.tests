@@ -3,11 +3,14 @@
 import json { Json }
 import time { Date }
 import server/scenarios { TestClient, day, kill, start, wait }
+import ./samples { march }
 import ./scenes { Person }
 
 type Who = Int where 0 <= it <= 1
 type Which = Int where 0 <= it <= 5
 type Pattern = u32  // Bit n is set for a slot on March n + 1.
+type Purpose = introduction | collection
+type Pick = Int where 0 <= it <= 7
 
 type Step =
   | offer(Who, Pattern)
@@ -19,10 +22,21 @@ type Step =
   | two_days_pass
   | ivy_leaves
   | crash
+  | lose(Which)
+  | move(Which, Purpose, Pick, Who?)  // by a supervisor, or by this interviewer
+  | hold(Which)
+  | miss(Which, Purpose)
 
 type Steps = List<Step> where it.size <= 20
 
-data Visit is Json { interviewer: Text = "", date: Date, starts: Text, household: Text? }
+data Visit is Json {
+  interviewer: Text = "",
+  date: Date,
+  starts: Text,
+  household: Text?,
+  held: Bool?,
+}
+
 data Calendar is Json { slots: List<Visit> }
 data Plan is Json { status: Text, date: Date?, introduction: Visit?, collection: Visit? }
 data Row is Json { id: Text, diary: Plan }
@@ -58,6 +72,33 @@ fn World.first_replacement(self, date: Int) -> Int? {
   none
 }
 
+fn Plan.visit(self, purpose: Purpose) -> Visit? {
+  if purpose is :introduction { @introduction } else { @collection }
+}
+
+fn Plan.with_visit(self, purpose: Purpose, visit: Visit) -> Plan {
+  if purpose is :introduction {
+    Plan { ..self, introduction: visit }
+  } else {
+    Plan { ..self, collection: visit }
+  }
+}
+
+// It's always just after 09:00, and slots start on the hour.
+fn World.has_started(self, visit: Visit) -> Bool {
+  visit.date.day < @today or (visit.date.day == @today and visit.starts <= "09:00:00")
+}
+
+// A supervisor's options for an interview of a diary on this date.
+fn World.options(self, date: Int, purpose: Purpose) -> List<Visit> {
+  (first, last) = if purpose is :introduction { (date - 7, date - 1) } else { (date + 1, date + 3) }
+  @slots
+    .filter(
+      slot => slot.household is none and slot.date.day > @today and first <= slot.date.day <= last
+    )
+    .sorted_by(slot => (slot.date, slot.starts, slot.interviewer))
+}
+
 fn look(sue: TestClient, staff: [Person], today: Int) -> World {
   var slots = List<Visit>()
   for person in staff {
@@ -83,7 +124,7 @@ fn check_rules(sue: TestClient, world: World, edit given: [Int?]) {
     (introduction, collection) =
       (plan.introduction else panic("no introduction"), plan.collection else panic("no collection"))
     expect date - 7 <= introduction.date.day < date < collection.date.day <= date + 3
-    for visit in [introduction, collection] {
+    for visit in [Visit { ..introduction, held: none }, collection] {
       expect not visits.has(visit)
       visits.push(visit)
       is_listed = world.slots.any(slot => slot.interviewer == visit.interviewer)
@@ -94,6 +135,15 @@ fn check_rules(sue: TestClient, world: World, edit given: [Int?]) {
   expect world.slots.all(
     slot => slot.household is none or visits.has(Visit { ..slot, household: none })
   )
+
+  for purpose in Purpose.all {
+    listed = sue.get("/regions/north/households?overdue={purpose.name}")
+    overdue = world.diaries.filter(plan => {
+      plan.visit(purpose) is some(visit) and visit.date.day < world.today and visit.held is none
+    })
+
+    expect json.decode<Rows>(listed.body).households.map(row => row.diary) == overdue
+  }
 
   report = sue.get("/regions/north/coverage")
   for row in 0..14 {
@@ -129,12 +179,95 @@ fn check_postponement(before: World, after: World, which: Which) {
   expect after.diaries[which].day() == World { ..before, slots: freed }.first_replacement(date)
 }
 
+// While a diary keeps its date, a held introduction stays, and only `:hold` makes one held.
+fn check_held(before: World, after: World, step: Step) {
+  for at, plan in after.diaries {
+    visit = plan.introduction else continue
+    earlier = before.diaries[at]
+    if earlier.date == plan.date and earlier.introduction?.held is not none {
+      expect earlier.introduction == visit
+    } else if step is not :hold(_) {
+      expect visit.held is none
+    }
+  }
+}
+
+// The refusal that any request about this interview gets, whatever it asks for.
+fn Plan.refusal(self, purpose: Purpose) -> Text? {
+  visit = @visit(purpose) else return "409 not_booked"
+  if visit.held is none { none } else { "409 held" }
+}
+
+// Tries to move an interview to one of the slots around its window, which may not be an option.
+fn try_move(client: TestClient, own: Text?, world: World, at: Which, purpose: Purpose, pick: Pick) {
+  (plan, path) = (world.diaries[at], "/households/h{at + 1}/interviews/{purpose.name}")
+  listed = client.get("{path}/options?limit=500")
+  if own is not none
+      and plan.introduction?.interviewer != own
+      and plan.collection?.interviewer != own {
+    expect listed.status() == 404
+    return
+  }
+
+  if plan.refusal(purpose) is some(expected) {
+    expect scenes.refusal(listed) == expected
+    return
+  }
+
+  date = plan.day() else panic("it's booked")
+  options = world.options(date, purpose).filter(slot => own is none or own == slot.interviewer)
+  expect json.decode<Calendar>(listed.body).slots == options
+
+  (first, last) = if purpose is :introduction { (date - 8, date) } else { (date, date + 4) }
+  nearby = world.slots.filter(slot => first <= slot.date.day <= last)
+  slot = options.get(pick) else nearby.get(pick * nearby.size / 8) else return
+  choice = json.object().put("interviewer", slot.interviewer).put("date", slot.date)
+  body = json.object().put("date", march(date)).object("slot", choice.put("starts", slot.starts))
+  reply = client.post("{path}/move", body.finish())
+  if options.has(slot) {
+    expect json.decode<Plan>(reply.body) == plan.with_visit(purpose, slot)
+  } else {
+    expect scenes.refusal(reply) == "409 not_an_option"
+  }
+}
+
+// Reports an interview as held or missed, and returns whether that postponed the diary.
+fn try_report(sue: TestClient, world: World, at: Which, purpose: Purpose, is_held: Bool) -> Bool {
+  plan = world.diaries[at]
+  action = if is_held { "introduction" } else { "interviews/{purpose.name}/miss" }
+  reply = sue.post("/households/h{at + 1}/{action}", scenes.dated(plan.day() else 1))
+  if plan.refusal(purpose) is some(expected) {
+    expect scenes.refusal(reply) == expected
+    return false
+  }
+
+  (date, visit) =
+    (plan.day() else panic("it's booked"), plan.visit(purpose) else panic("it's booked"))
+  if not world.has_started(visit) {
+    expect scenes.refusal(reply) == "409 too_early"
+    return false
+  }
+
+  after = json.decode<Plan>(reply.body)
+  options = world.options(date, purpose)
+  stand_in = options.first_where(slot => slot.interviewer == visit.interviewer) else options.first()
+  if is_held {
+    expect after == plan.with_visit(purpose, Visit { ..visit, held: true })
+  } else if stand_in is not none or purpose is :collection {
+    expect after == plan.with_visit(purpose, stand_in else visit)
+  } else {
+    expect after.introduction != visit
+    return true
+  }
+
+  false
+}
+
 fn days_in(pattern: Pattern, today: Int) -> List<Int> {
   List.filled_by(31, i => i + 1).filter(date => date >= today and (pattern >> (date - 1)) & 1 == 1)
 }
 
-test "fieldwork keeps the spec's rules" (first_slots: Pattern, steps: Steps) with scenarios {
-  set_time_limit(5m)
+fn play(steps: [Step]) {
   scenes.with_server(() => {
     sue = scenes.log_in("admin")
     scenes.add_region(sue, "north")
@@ -146,16 +279,15 @@ test "fieldwork keeps the spec's rules" (first_slots: Pattern, steps: Steps) wit
       scenes.add_interviewer(sue, "ian"),
       scenes.add_interviewer(sue, "ivy"),
     ]
-    var today = 1, given = List<Int?>.filled(6, none)
+    var today = 1, offers = 0, given = List<Int?>.filled(6, none)
 
-    // Small numbers are generated most, so this gives Ivy a full month with a few gaps.
-    start_up: List<Step> = [:offer(1, ~first_slots), :assign]
     var before = look(sue, staff, today)
-    for number, step in start_up + steps {
+    for step in steps {
       var has_postponed = false
       match step {
         :offer(who, pattern) => if staff.get(who) is some(person) {
-          scenes.offer_slots(person, days_in(pattern, today), hours: [number])
+          scenes.offer_slots(person, days_in(pattern, today), hours: [offers * 10 % 23])
+          offers += 1  // Each has an hour of its own, and they're spread over the day.
         }
         :assign => expect scenes.assign(sue).status() == 200
         :postpone(which) | :collect(which) => if before.diaries[which].date is some(date) {
@@ -179,6 +311,18 @@ test "fieldwork keeps the spec's rules" (first_slots: Pattern, steps: Steps) wit
           expect sue.delete("/staff/{staff[1].id}").status() == 200
           staff.truncate(1)
         }
+        :lose(which) => {
+          is_open = ["waiting", "booked", "postponed"].has(before.diaries[which].status)
+          expect sue.post("/households/h{which + 1}/loss", `{}`).status()
+            == if is_open { 200 } else { 409 }
+        }
+        :move(which, purpose, pick, who) => {
+          person = if who is some(n) { staff.get(n) } else { none }
+          try_move(person?.client else sue, person?.id, before, which, purpose, pick)
+        }
+        :hold(which) => _ = try_report(sue, before, which, :introduction, is_held: true)
+        :miss(which, purpose) =>
+          has_postponed = try_report(sue, before, which, purpose, is_held: false)
         :crash => {
           kill()
           start([])
@@ -187,13 +331,38 @@ test "fieldwork keeps the spec's rules" (first_slots: Pattern, steps: Steps) wit
 
       after = look(sue, staff, today)
       check_rules(sue, after, edit given)
+      check_held(before, after, step)
       if step is :assign { check_batch(before, after, given) }
-      if has_postponed and step is :postpone(which) { check_postponement(before, after, which) }
-      if step is :crash | :withdraw(_) | :two_days_pass {
+      if has_postponed and step is :postpone(which) | :miss(which, _) {
+        check_postponement(before, after, which)
+      }
+
+      if step is :crash | :withdraw(_) | :two_days_pass | :move(_, _, _, _) | :hold(_) {
         expect after.diaries.map(plan => plan.date) == before.diaries.map(plan => plan.date)
       }
 
       before = after
     }
   })
+}
+
+test "fieldwork keeps the spec's rules" (first_slots: Pattern, steps: Steps) with scenarios {
+  set_time_limit(5m)
+
+  // Small numbers are generated most, so this gives Ivy a full month with a few gaps.
+  start_up: List<Step> = [:offer(1, ~first_slots), :assign]
+  play(start_up + steps)
+}
+
+test "so does fieldwork whose first interviews have started" (gaps: [Pattern; 2], steps: Steps)
+    with scenarios {
+  set_time_limit(5m)
+  start_up: List<Step> = [
+    :offer(1, ~gaps[0]),
+    :assign,
+    :offer(0, ~gaps[1]),
+    :two_days_pass,
+    :two_days_pass,
+  ]
+  play(start_up + steps)
 }
