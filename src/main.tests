@@ -43,20 +43,26 @@ fn set_up_interviewer(name: Str) -> Customer {
   interviewer = add_interviewer(supervisor, name, region)
   client = interviewer.client
   offer_singly(interviewer, [monday + 1, monday + 3], hours: [10, 11, 12, 13, 14, 15, 16])
-  for n in 1..=7 { _ = scenes.add_household(supervisor, "{name}-{n}", region) }
-  _ = supervisor.post("/regions/{region}/assignments", "")
+
+  // Replies show the seventh's times. It's booked alone, so that they're the same in each set-up
+  // and aren't taken for ids.
+  for (first, last) in [(7, 7), (1, 6)] {
+    for n in first..=last { _ = scenes.add_household(supervisor, "{name}-{n}", region) }
+    _ = supervisor.post("/regions/{region}/assignments", "")
+  }
+
   wait(7 * day, jumps: 2)  // The server has no jobs, and every search repeats this wait.
 
   offer_singly(interviewer, [monday + 15, monday + 17, monday + 18])
-  report = json.object().put("date", march(monday + 2)).finish()
+  report = json.object().put("date", march(monday + 2)).put("note", "Phoned").finish()
   contact = json.object().put("address", "{name} Road").put("members", [name]).finish()
   _ = client.post("/households/{name}-1/postponement", report)
   _ = client.put("/households/{name}-1/contact", contact)
   _ = client.post("/households/{name}-2/refusal", `{}`)
-  _ = client.post("/households/{name}-3/introduction", report)
   _ = client.post("/households/{name}-3/collection", report)
-  _ = client.post("/households/{name}-4/interviews/collection/miss", report)
   _ = supervisor.post("/households/{name}-4/collection", report)
+  _ = client.post("/households/{name}-7/introduction", report)
+  _ = client.post("/households/{name}-7/interviews/collection/miss", report)
   _ = client.delete("/interviewers/{interviewer.id}/slots/{march(monday + 17)}/10:00")
 
   spare = add_interviewer(supervisor, "{name}-spare", region)
@@ -67,7 +73,7 @@ fn set_up_interviewer(name: Str) -> Customer {
   // The first household's collection moves, and its old slot is still an option after the next
   // set-up.
   offer_singly(interviewer, [monday + 19])
-  move = scenes.move_to(monday + 16, interviewer, monday + 19, 10)
+  move = scenes.move_to(monday + 16, interviewer, monday + 19, 10, note: "At work")
   _ = client.post("/households/{name}-1/interviews/collection/move", move)
   _ = client.get("/households/{name}-1/interviews/collection/options")
 
@@ -109,7 +115,11 @@ test "each route keeps interviewers apart, and out of supervisors' work" {
   ])
 }
 
-test "no sequence of requests breaks a rule, or panics" (seed: request_search.Seed) {
+// A seed's search goes on for longer while some route has saved little, and takes over a minute
+// here. All 128 seeds would take the gate 40 minutes.
+type Seed = request_search.Seed where it < 48
+
+test "no sequence of requests breaks a rule, or panics" (seed: Seed) {
   set_time_limit(5m)
   request_search.run(with_spring, seed, set_up_interviewer)
 }

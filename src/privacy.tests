@@ -1,17 +1,22 @@
 // Each scene is played with and without a secret, and no route may answer Ivy differently. Every
 // word in a scene is tried in every input, so these have as few as they can.
-import server/scenarios { TestClient }
+import server/scenarios
 import server/two_worlds
-import ./scenes { add_household, add_interviewer, log_in, offer_slots, with_server }
+import ./scenes { Person, add_household, add_interviewer, log_in, offer_slots, with_server }
 
 with scenarios
 
 // The test can't make up these requests. One has the diary's date, and the other doesn't.
-fn guess_at_diary(ivy: TestClient) {
-  for action in ["postponement", "collection"] {
-    for date in ["2027-03-03", "2027-03-04"] {
-      _ = ivy.post("/households/h1/{action}", "\{\"date\":\"{date}\"}")
+fn guess_at_diary(ivy: Person) {
+  for date in [3, 4] {
+    for action in ["postponement", "collection", "introduction", "interviews/collection/miss"] {
+      _ = ivy.client.post("/households/h1/{action}", scenes.dated(date))
     }
+
+    _ = ivy.client.post(
+      "/households/h1/interviews/collection/move",
+      scenes.move_to(date, ivy, 4, 10),
+    )
   }
 }
 
@@ -30,6 +35,6 @@ test "an interviewer can't tell that a colleague's household exists, or anything
       enrolled
     })
 
-    guess_at_diary(ivy.client)
+    guess_at_diary(ivy)
   })
 }

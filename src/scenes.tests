@@ -104,9 +104,10 @@ pub fn wait_until(day_of_march: Int, hour: Int = 9, minute: Int = 0) {
 pub fn dated(day_of_march: Int) -> Text { json.object().put("date", march(day_of_march)).finish() }
 
 // The body of a request to move an interview of the diary on `diary_day` to this slot.
-pub fn move_to(diary_day: Int, interviewer: Person, day: Int, hour: Int) -> Text {
+pub fn move_to(diary_day: Int, interviewer: Person, day: Int, hour: Int, note: Str = "") -> Text {
   slot = json.object().put("interviewer", interviewer.id).put("date", march(day))
-  json.object().put("date", march(diary_day)).object("slot", slot.put("starts", at(hour))).finish()
+  body = json.object().put("date", march(diary_day)).object("slot", slot.put("starts", at(hour)))
+  if note.is_empty() { body.finish() } else { body.put("note", note).finish() }
 }
 
 // Each entry in a household's history, as in "postponement 2027-03-10".

@@ -154,7 +154,7 @@ test "an interview that has started can be moved, which frees its slot and recor
   with_visits((sue, ian, ivy) => {
     wait_until(12)
     expect refusal(sue.post(move_collection, move_to(10, ivy, 12, 10))) == "409 not_an_option"
-    body = `{"note":"At work",` + move_to(10, ian, 13, 17)[1..]
+    body = move_to(10, ian, 13, 17, note: "At work")
     expect dates(ian.client.post(move_collection, body)) == "03-09 03-10 03-13"
     expect booked_days(sue, ian) == [9, 13]
     expect sue.get("/households/h1")
