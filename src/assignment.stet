@@ -56,6 +56,7 @@ spec fn is_same_or_booked(before: Household?, after: Household?) -> Bool {
   later = after else return false
   :booked(made) = later.diary else return false
   later.region == earlier.region
+    and not made.is_introduced
     and (earlier.diary is :waiting
       or (earlier.diary is :postponed(day) and made.day.can_replace(day)))
 }
@@ -110,6 +111,8 @@ fn next_booking(state: State, region: Str, today: Date, edit open: List<Opening>
   claim if result is some(found) {
     booking.is_free(state, found.introduction) and booking.is_free(state, found.collection)
   }
+
+  claim if result is some(found) { not found.is_introduced }
 
   loop {
     at = try openings.neediest(open)

@@ -29,7 +29,7 @@ pub spec fn is_free(state: State, interview: Interview) -> Bool {
 // Finds one interviewer for both interviews, with the earliest collection that's possible and then
 // the latest introduction. Neither is today, so that the household gets some notice.
 pub fn find(state: State, region: Str, day: DiaryDay, today: Date) -> Booking? {
-  claim if result is some(found) { found.day == day }
+  claim if result is some(found) { found.day == day and not found.is_introduced }
   claim if result is some(found) {
     is_free(state, found.introduction) and is_free(state, found.collection)
   }
@@ -106,7 +106,7 @@ pub fn find_replacement(
   today: Date,
   edit unbookable: Set<Date>,
 ) -> Booking? {
-  claim if result is some(found) { found.day.can_replace(day) }
+  claim if result is some(found) { found.day.can_replace(day) and not found.is_introduced }
   claim if result is some(found) {
     is_free(state, found.introduction) and is_free(state, found.collection)
   }
@@ -120,13 +120,19 @@ pub fn find_replacement(
   none
 }
 
+// The diary has no date, or a replacement for `day` whose introduction is still to be held.
+pub spec fn is_postponement(day: DiaryDay, diary: Diary) -> Bool {
+  diary == :postponed(day)
+    or (diary is :booked(moved) and moved.day.can_replace(day) and not moved.is_introduced)
+}
+
 // Moves a booked diary to its replacement, or leaves it postponed if there's none yet.
 pub fn postpone(edit state: State, id: Str, region: Str, day: DiaryDay, today: Date) -> Diary {
   claim identical(state, State { ..old state, households: state.households, slots: state.slots })
   claim state.households.differs_only_at(old state.households, id)
   claim (old state).households.row(id) is some(earlier)
     and state.households.row(id) == some(Household { ..earlier, diary: result })
-  claim result == :postponed(day) or (result is :booked(moved) and moved.day.can_replace(day))
+  claim is_postponement(day, result)
   claim keeps_calendars(old state, state)
   claim if (old state).is_valid() { state.is_valid() }
 

@@ -47,11 +47,6 @@ pub fn Booking.was_introduced_in(self, slot: SlotKey) -> Bool {
 }
 
 pub fn Booking.with_interview(self, purpose: Purpose, interview: Interview) -> Booking {
-  claim result.day == @day and result.interview(purpose) == interview
-  claim every other: Purpose {
-    other == purpose or result.interview(other) == @interview(other)
-  }
-
   match purpose {
     :introduction => Booking { ..self, introduction: interview }
     :collection => Booking { ..self, collection: interview }

@@ -8,8 +8,9 @@ import ./cover { Cover, Window }
 import ./diary { Booking, Purpose, SlotKey, is_upcoming, window }
 import ./state { State }
 
-// Only this household and the slots have changed, and it's still booked for the same day.
-spec fn only_moves_interviews(before: State, after: State, id: Str) -> Bool {
+// Only this household and the slots have changed, and it's still booked for the same day. An
+// introduction that was held is as it was.
+pub spec fn only_moves_interviews(before: State, after: State, id: Str) -> Bool {
   identical(after, State { ..before, households: after.households, slots: after.slots })
     and booking.keeps_calendars(before, after)
     and after.households.differs_only_at(before.households, id)
@@ -19,6 +20,8 @@ spec fn only_moves_interviews(before: State, after: State, id: Str) -> Bool {
     and later.diary is :booked(new_booking)
     and later.region == earlier.region
     and new_booking.day == old_booking.day
+    and new_booking.is_introduced == old_booking.is_introduced
+    and (new_booking.introduction == old_booking.introduction or not old_booking.is_introduced)
 }
 
 // Moves the household's interview out of this slot, and keeps its diary date. Returns false, and
@@ -26,6 +29,10 @@ spec fn only_moves_interviews(before: State, after: State, id: Str) -> Bool {
 pub fn move_interview(edit state: State, id: Str, slot: SlotKey, today: Date) -> Bool {
   claim only_moves_interviews(old state, state, id)
   claim if (old state).is_valid() { state.is_valid() }
+  claim result or state.households.row(id) == (old state).households.row(id)
+  claim (old state).households.row(id)?.diary is some(:booked(was))
+    and state.households.row(id)?.diary is some(:booked(now))
+    and (was.introduction.slot() == slot or now.introduction == was.introduction)
 
   // The household has left the slot, so it can be removed.
   spec was_held = (old state).is_valid() and (old state).slots.row(slot)?.household == some(id)
@@ -60,6 +67,17 @@ pub data Handover is Json {
   to_collect: List<Text> = [],  // Their diary day has begun, so a supervisor has to collect it.
 }
 
+// Each diary that's still booked has its introduction as it was, if that was held.
+spec fn keeps_introductions(before: State, after: State) -> Bool {
+  every id: Text {
+    if after.households.row(id)?.diary is some(:booked(now)) {
+      before.households.row(id)?.diary is some(:booked(was))
+        and now.is_introduced == was.is_introduced
+        and (now.introduction == was.introduction or not was.is_introduced)
+    }
+  }
+}
+
 // Removes an interviewer and their free slots, and hands over the interviews that haven't started.
 pub fn remove_interviewer(edit state: State, tx: Tx, interviewer: Str) -> Handover {
   region = state.interviewers.get(interviewer)?.region else return Handover {}
@@ -84,6 +102,7 @@ pub fn remove_interviewer(edit state: State, tx: Tx, interviewer: Str) -> Handov
   for id in uncovered {
     invariant if (old state).is_valid() { state.is_valid() }
     invariant booking.offers_no_slot(old state, state)
+    invariant keeps_introductions(old state, state)
 
     (_, current) = booking_of(state, id)
     if current.day.date <= now.date {
@@ -97,6 +116,7 @@ pub fn remove_interviewer(edit state: State, tx: Tx, interviewer: Str) -> Handov
 
   for Move { household, slot, .. } in moves {
     invariant booking.offers_no_slot(old state, state)
+    invariant keeps_introductions(old state, state)
 
     if not move_interview(edit state, household, slot, now.date) { panic("it was promised a slot") }
   }

@@ -63,20 +63,54 @@ fn option_at(
   today: Date,
 ) -> Interview? {
   spec days_after = days_between(day.date, key.1)
-  claim (result is not none)
-    == (state.slots.row(key) is some(slot)
-      and slot.household is none
-      and slot.region == region
+  claim if result is some(found) {
+    found.slot() == key
+      and booking.is_free(state, found)
+      and state.slots.row(key)?.region == some(region)
       and access.may_use_slots(state, viewer, key.0)
       and days_between(today, key.1) >= 1
-      and if purpose is :introduction { -7 <= days_after <= -1 } else { 1 <= days_after <= 3 })
-  claim if result is some(found) { found.slot() == key and booking.is_free(state, found) }
+      and if purpose is :introduction { -7 <= days_after <= -1 } else { 1 <= days_after <= 3 }
+  }
 
   (first, last) = try booking.dates_for(purpose, day, today)
   slot = try state.slots.get(key)
   if slot.household is not none or slot.region != region { return none }
   if not (first <= key.1 <= last) or not access.may_use_slots(state, viewer, key.0) { return none }
   booking.interview_in(key, slot)
+}
+
+// Moves one of the diary's interviews to a slot, if that's one of the viewer's options.
+fn move_to_option(
+  edit state: State,
+  viewer: Viewer,
+  id: Str,
+  purpose: Purpose,
+  key: SlotKey,
+  today: Date,
+) -> Diary {
+  claim if (old state).is_valid() { state.is_valid() }
+
+  // The diary keeps its date, and its other interview.
+  claim if succeeds {
+    state.households.row(id)?.diary == some(result)
+      and (old state).households.row(id)?.diary is some(:booked(was))
+      and result is :booked(now)
+      and now.day == was.day
+      and now.interview(purpose).slot() == key
+      and if purpose is :introduction {
+        now.collection == was.collection
+      } else {
+        now.introduction == was.introduction
+      }
+  }
+
+  (region, current) = handover.booking_of(state, id)
+  chosen = option_at(state, viewer, region, current.day, purpose, key, today)
+    else fail error.conflict("that slot can't take this interview", code: "not_an_option")
+
+  moved = Diary.booked(current.with_interview(purpose, chosen))
+  booking.save(edit state, id, moved)
+  moved
 }
 
 data Choice is Json { interviewer: Text, date: Date, starts: TimeOfDay }
@@ -96,11 +130,7 @@ fn move(
     outcomes.require_not_held(current, current.interview(which).slot())
     key = (input.slot.interviewer, input.slot.date, input.slot.starts)
     today = state.local_time(region, tx.now).date
-    chosen = option_at(state, viewer, region, current.day, which, key, today)
-      else fail error.conflict("that slot can't take this interview", code: "not_an_option")
-
-    moved = Diary.booked(current.with_interview(which, chosen))
-    booking.save(edit state, id, moved)
+    moved = move_to_option(edit state, viewer, id, which, key, today)
     outcome: Outcome = if which is :introduction { :moved_introduction } else { :moved_collection }
     state.record(tx, id, outcome, current.day.date, input.note)
     http.json_of(200, views.of_diary(moved))
@@ -159,13 +189,45 @@ fn record_missed(
 // Books a missed interview again, and returns the diary. If no slot can take it, a diary that
 // nobody has explained is postponed, and one that may have been kept stays as it's booked.
 fn rebook_missed(edit state: State, id: Str, purpose: Purpose, today: Date) -> Diary {
+  claim identical(state, State { ..old state, households: state.households, slots: state.slots })
+  claim state.households.differs_only_at(old state.households, id)
+  claim booking.keeps_calendars(old state, state)
+  claim (old state).households.row(id) is some(earlier)
+    and state.households.row(id) is some(later)
+    and later.region == earlier.region
+    and later.diary == result
+    and earlier.diary is :booked(was)
+    and (handover.only_moves_interviews(old state, state, id)
+      or booking.is_postponement(was.day, result))
+  claim if (old state).is_valid() { state.is_valid() }
+
+  // No diary stays booked on an introduction that was missed.
+  spec missed = (old state).households.row(id)?.diary.booking()
+  claim if purpose is :introduction
+      and (old state).is_valid()
+      and missed is some(was)
+      and result is :booked(now) {
+    now.introduction.slot() != was.introduction.slot()
+  }
+
+  // A missed collection costs the household neither its date nor its introduction.
+  claim if purpose is :collection and missed is some(was) {
+    result is :booked(now) and now.day == was.day and now.introduction == was.introduction
+  }
+
   (region, current) = handover.booking_of(state, id)
   if handover.move_interview(edit state, id, current.interview(purpose).slot(), today) {
     return :booked(handover.booking_of(state, id).1)
   }
 
-  match purpose {
-    :introduction => booking.postpone(edit state, id, region, current.day, today)
-    :collection => :booked(current)
+  if purpose is :collection { return :booked(current) }
+  postponed = booking.postpone(edit state, id, region, current.day, today)
+
+  // A replacement is at least a week later, so its introduction is after the old one.
+  prove if postponed is :booked(later) {
+    days_between(current.day.date, later.day.date) >= 7
+      and days_between(current.introduction.date, later.introduction.date) > 0
   }
+
+  postponed
 }
