@@ -7,6 +7,7 @@ INTERVIEWERS = int(os.environ.get("INTERVIEWERS", 10))
 HOUSEHOLDS = int(os.environ.get("HOUSEHOLDS", 4000))
 REGIONS = int(os.environ.get("REGIONS", 20))
 PASSWORDS = int(os.environ.get("PASSWORDS", 200))
+MOVES = int(os.environ.get("MOVES", 500))
 SEASONS, SLOTS_EACH, DAYS_AHEAD = 200, 3000, 729
 WEEKDAYS = "monday tuesday wednesday thursday friday saturday sunday".split()
 
@@ -39,12 +40,12 @@ def in_parallel(work, items):
         return list(pool.map(work, items))
 
 
-def add_interviewer(name, region, days):
+def add_interviewer(name, region, days, length=29, every=30):
     account = {"name": name, "password": "a long password", "region": region}
     id = call("add an interviewer", "POST", "/interviewers", account)["id"]
     slots = [
-        {"date": date(days[n % len(days)]), "starts": minute(n // len(days) * 30),
-         "ends": minute(n // len(days) * 30 + 29)}
+        {"date": date(days[n % len(days)]), "starts": minute(n // len(days) * every),
+         "ends": minute(n // len(days) * every + length)}
         for n in range(SLOTS_EACH)
     ]
     for at in range(0, SLOTS_EACH, 1000):
@@ -66,6 +67,51 @@ def assign_all(region):
     while batch := call("assign " + region, "POST", f"/regions/{region}/assignments")["assigned"]:
         assigned += batch
     return assigned
+
+
+def all_pages(label, path, field):
+    items, page = [], {"next": ""}
+    while "next" in page:
+        page = call(label, "GET", f"{path}limit=500&from={page['next']}")
+        items += page[field]
+    return items
+
+
+def rearrange(region):
+    """Moves and reports interviews in a region whose calendars are full of the shortest slots."""
+    call("region", "PUT", f"/regions/{region}", {"time_zone": "Etc/GMT+12"})
+    for n in range(INTERVIEWERS):
+        add_interviewer(f"dense-{n}", region, range(32), length=15, every=15)
+    in_parallel(lambda n: enroll(f"dense-{n}", region), range(28))
+    booked = sorted(assign_all(region), key=lambda household: household["diary"]["date"])
+
+    def options(household):
+        path = f"/households/{household['id']}/interviews/introduction/options?"
+        return all_pages("options", path, "slots")
+
+    def report(label, household, action, **fields):
+        body = {"date": household["diary"]["date"], "note": "é" * 500, **fields}
+        return call(label, "POST", f"/households/{household['id']}/{action}", body)
+
+    def move(household, slot):
+        chosen = {key: slot[key] for key in ["interviewer", "date", "starts"]}
+        assert report("move", household, "interviews/introduction/move", slot=chosen)["introduction"] == slot
+
+    slots = options(booked[-1])
+    order = [(slot["date"], slot["starts"], slot["interviewer"]) for slot in slots]
+    assert order == sorted(set(order)) and len(slots) > 640 * INTERVIEWERS
+    for n in range(MOVES):
+        move(booked[-1], slots[n % 2])
+    assert len(call("long history", "GET", f"/households/{booked[-1]['id']}")["history"]) == MOVES
+
+    # Putting the clocks forward by 26 hours starts tomorrow's first interviews.
+    held, missed = booked[:2]
+    for household in [held, missed]:
+        move(household, options(household)[0])
+    call("region", "PUT", f"/regions/{region}", {"time_zone": "Etc/GMT-14"})
+    assert report("held", held, "introduction")["introduction"]["held"]
+    assert report("miss", missed, "interviews/introduction/miss")["status"] == "booked"
+    assert call("loss", "POST", f"/households/{missed['id']}/loss", {"note": "é" * 500})["status"] == "lost"
 
 
 def run():
@@ -98,6 +144,11 @@ def run():
     days = call("coverage", "GET", "/regions/r0/coverage")["days"]
     assert sum(day["booked"] + day["postponed"] for day in days) == HOUSEHOLDS
     assert len(call("shortfalls", "GET", "/shortfalls?limit=500")["days"]) == 500
+
+    # Nothing is overdue, so each of these goes through all of the region's households.
+    for which in ["introduction", "collection"]:
+        assert all_pages("overdue", f"/regions/r0/households?overdue={which}&", "households") == []
+    rearrange("r2")
 
     # The longest search: every slot is free, and no two are close enough for one diary.
     for n in range(INTERVIEWERS):
