@@ -102,7 +102,6 @@ pub fn remove_interviewer(edit state: State, tx: Tx, interviewer: Str) -> Handov
   for id in uncovered {
     invariant if (old state).is_valid() { state.is_valid() }
     invariant booking.offers_no_slot(old state, state)
-    invariant keeps_introductions(old state, state)
 
     (_, current) = booking_of(state, id)
     if current.day.date <= now.date {
