@@ -78,6 +78,13 @@ A supervisor may do whatever an interviewer may, and the admin is also a supervi
 Lists of slots and households come in pages: pass a reply's `next` as `?from=`. A refused request
 gets `{"error": code, "message": …}`. A write that repeats an `Idempotency-Key` isn't done twice.
 
+A `slot` that isn't an option gets 409 `not_an_option`, and recording an interview as held or missed
+before it starts gets 409 `too_early`. A held introduction gets 409 `held` from its options, a move,
+another report or the withdrawal of its slot. Each entry in a history has the `outcome`
+`postponement`, `refusal`, `loss`, `collection`, `introduction`, `moved_introduction`,
+`moved_collection`, `missed_introduction` or `missed_collection`. A miss that postpones the diary is
+followed by a `postponement`.
+
 Dismissing a supervisor stops every password that they set, by adding an account or resetting it, and
 ends those accounts' sessions. It leaves alone one that its owner has since changed, or that someone
 else has since reset. A stopped password is refused as a wrong one is. Its owner keeps their slots and
@@ -100,8 +107,12 @@ also hold of a server that refused everything, so that valid requests are accept
   has had a date is never removed.
 - A diary is collected only after the day that it's booked for. Reading the region's date from the
   clock is only tested.
-- A collection or a refusal is final, and history isn't rewritten. That each outcome is added to the
-  history is only tested.
+- A collection, a refusal or a loss is final, only a supervisor records a loss, and history isn't
+  rewritten. That each outcome is added to the history is only tested.
+- An introduction becomes held only where it was already booked, and once it has started. Telling from
+  the clock whether it has started is only tested.
+- A held introduction stays held, in the same slot, for as long as its diary stays booked for that
+  date. For a withdrawal, a miss or a handover, that rests on a check that's made at every move.
 - An address, its members and their history are read from the store only for a supervisor, or an
   interviewer who is booked with that household. Only they change those or its diary. The address
   and members are removed with their household, but not erased at once: the data files, and a reply
@@ -125,6 +136,13 @@ also hold of a server that refused everything, so that valid requests are accept
   target. Listing those dates and keeping their counts during the batch are only tested.
 - The interviews that a search finds are in free slots. That it finds the best, or any, is only
   tested.
+- Moving an interview keeps the diary's date and its other interview. The slot that it takes was free,
+  is in the interview's window and after today, and is a current interviewer's in that region. If an
+  interviewer chose it, it's their own. That every such slot is listed and accepted is only tested.
+- Booking a missed introduction again never leaves the diary on that introduction's slot, in data that
+  keeps the first rule above. A missed collection changes neither the diary's date nor its
+  introduction. Which slot takes the interview, and that a diary is postponed only if none can, are
+  only tested.
 - Showing a household that isn't the viewer's gives the same refusal as if there were none, and who
   lives there changes nothing that's shown of another. The other routes are only tested for leaks.
 
@@ -139,9 +157,9 @@ booking has both interviews.
 - No first date goes over its target.
 - No date is in two seasons, and a season that has diaries stays as it is.
 
-**Only tested:** the random order of a batch, handing interviews over, the reports, the quotas,
-accounts, and who may read each route. The tests include a slow model of the brief, handovers
-against every way of sharing out the slots, shortfalls on drawn surveys, passwords on drawn
-histories, generated requests, every route as every kind of caller, both sides of a region's
-midnight, races, crashes and disk faults. test/large.py runs the built server at the limits of each
-request, and test/old_data.py on data that an earlier build saved.
+**Only tested:** the random order of a batch, handing interviews over, the reports and overdue
+lists, the quotas, accounts, and who may read each route. The tests include a slow model of the
+rules, handovers against every way of sharing out the slots, shortfalls on drawn surveys, passwords
+on drawn histories, generated requests, every route as every kind of caller, both sides of a
+region's midnight, races, crashes and disk faults. test/large.py runs the built server at the limits
+of each request, and test/old_data.py on data that an earlier build saved.
