@@ -1,9 +1,10 @@
 # Notes
 
 ## Open questions about the spec
-- **Should a missed introduction postpone a diary whose day has already begun?** Here it does, however
-  late it's reported, since nobody has explained the diary. If the household kept it anyway, collect it
-  and don't report the miss.
+- **What if a household is back too late for its season?** The ticket on `back_on` moves a diary
+  "however long they're away", but the spec keeps it within its season. Here the season wins: the diary
+  stays `postponed`, shows its `back_on` and stops counting, so another household can make up the
+  shortfall.
 
 ## Rules that must always hold
 1. A postponed diary keeps its day of the week and stays within its season.
@@ -20,6 +21,8 @@
 11. A diary never stays booked on an introduction that's recorded as missed.
 12. An introduction that was held is never moved or booked again while the diary keeps its date.
 13. Moving an interview never changes the diary's date.
+14. No interview is booked for a date before the household is back.
+15. A date that's ruled out by one household's `back_on` is still open to the others.
 
 ## Other rules
 - Seasons are shared by all regions, last 7 to 366 days and don't overlap. Interviews may fall outside them.
@@ -33,6 +36,12 @@
   the latest introduction. No interview is booked for today.
 - A replacement is the earliest later date that can have both interviews, which are booked afresh. A
   diary may be postponed again, and after its day if it wasn't kept.
+- A postponement may give `back_on`, the first date on which the household is home again. No earlier slot
+  is of use to that diary: not for its replacement, at once or in a batch, nor as an option, nor after a
+  withdrawal, a miss or a handover. It may be in the past, and a null is the same as leaving it out.
+- A diary keeps its `back_on` while it's booked or postponed, even once that date has passed. Any later
+  postponement drops it, whatever the cause, unless it gives a new one. Only a booked diary can be
+  postponed, so the `back_on` of one that's still `postponed` can't be corrected.
 - A diary that's postponed from the last such weekday of its season gets no other date, and stops
   counting, so that another household can make up the shortfall.
 - A postponed diary may take its kind of day over the target, if others have filled it meanwhile.
@@ -56,7 +65,8 @@
   Nor is it handed over, even if the clocks have gone back to before it started. A postponement books a
   fresh one, which isn't held.
 - A missed interview is booked again as if its slot were withdrawn, and that slot is freed. If no slot can
-  take it, a missed introduction postpones the diary, and a missed collection stays as it's booked.
+  take it, a missed introduction postpones the diary, however late it's reported, and a missed collection
+  stays as it's booked.
 - When an interviewer leaves, colleagues take the interviews that haven't started: all of them if their
   free slots can be shared out that way, and otherwise those of the earliest diaries. A diary that can't
   be covered is postponed, unless its day has begun, when it stays booked for a supervisor to collect.
