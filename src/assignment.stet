@@ -4,7 +4,7 @@ import json { Json }
 import time { Date }
 import server/http { Request, Response, Staff }
 import server/verbs { Verbs }
-import ./booking
+import ./booking { Unbookable }
 import ./calendar { DiaryDay, Weekday }
 import ./diary { Booking, Status }
 import ./inputs { Name }
@@ -58,7 +58,8 @@ spec fn is_same_or_booked(before: Household?, after: Household?) -> Bool {
   later.region == earlier.region
     and not made.is_introduced
     and (earlier.diary is :waiting
-      or (earlier.diary is :postponed(day) and made.day.can_replace(day)))
+      or (earlier.diary is :postponed(postponement)
+        and booking.is_replacement_for(postponement, made)))
 }
 
 // Books replacements for up to `limit` postponed households, and returns them.
@@ -72,14 +73,16 @@ fn book_postponed(
   claim booking.offers_no_slot(old state, state)
   claim if (old state).is_valid() { state.is_valid() }
 
-  var unbookable = Set<Date>(), booked = List<(Text, Booking)>()
+  var unbookable = Unbookable(), booked = List<(Text, Booking)>()
   queue = state.households.all_by(it => it.queue).under((region, Status.postponed.name))
   for id in queue.keys() {
     invariant only_books(old state, state)
 
     if booked.size >= limit { break }
-    some(:postponed(day)) = state.households.get(id)?.diary else panic("the queue is by status")
-    found = booking.find_replacement(state, region, day, today, edit unbookable) else continue
+    some(:postponed(postponement)) =
+      state.households.get(id)?.diary else panic("the queue is by status")
+    found =
+      booking.find_replacement(state, region, postponement, today, edit unbookable) else continue
     booking.save(edit state, id, :booked(found))
     booked.push((id, found))
   }

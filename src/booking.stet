@@ -1,13 +1,15 @@
 // Finds interviews for a diary day, and keeps slots in step with the diaries that use them.
 import time { Date, days_between }
 import ./calendar { DiaryDay }
-import ./diary { Booking, Diary, Interview, Purpose, SlotKey, window }
+import ./diary { Booking, Diary, Interview, Postponement, Purpose, SlotKey, window }
 import ./state { Household, Slot, State }
 
-// The first and last dates for an interview from tomorrow on, if it has any left.
-pub fn dates_for(purpose: Purpose, day: DiaryDay, today: Date) -> (Date, Date)? {
+// The first and last dates for an interview, if it has any left. None is before tomorrow, or before
+// the household is back.
+pub fn dates_for(purpose: Purpose, day: DiaryDay, today: Date, back_on: Date?) -> (Date, Date)? {
   (start, end) = window(purpose)
-  first = try day.date.plus_days(max(start, days_between(day.date, today) + 1))
+  var first = try day.date.plus_days(max(start, days_between(day.date, today) + 1))
+  if back_on is some(back) and first < back { first = back }
   last = try day.date.plus_days(end)
   if first <= last { (first, last) } else { none }
 }
@@ -28,14 +30,21 @@ pub spec fn is_free(state: State, interview: Interview) -> Bool {
 
 // Finds one interviewer for both interviews, with the earliest collection that's possible and then
 // the latest introduction. Neither is today, so that the household gets some notice.
-pub fn find(state: State, region: Str, day: DiaryDay, today: Date) -> Booking? {
+pub fn find(
+  state: State,
+  region: Str,
+  day: DiaryDay,
+  today: Date,
+  back_on: Date? = none,
+) -> Booking? {
   claim if result is some(found) { found.day == day and not found.is_introduced }
+  claim if result is some(found) { found.back_on == back_on }
   claim if result is some(found) {
     is_free(state, found.introduction) and is_free(state, found.collection)
   }
 
-  introduction_dates = try dates_for(:introduction, day, today)
-  (first, last) = try dates_for(:collection, day, today)
+  introduction_dates = try dates_for(:introduction, day, today, back_on)
+  (first, last) = try dates_for(:collection, day, today, back_on)
 
   var tried = Set<Text>()
   for row in state.slots.all_by(it => it.free).from((region, first)).through((region, last)) {
@@ -45,7 +54,7 @@ pub fn find(state: State, region: Str, day: DiaryDay, today: Date) -> Booking? {
     prove is_free(state, collection)
     if tried.has(collection.interviewer) or has_left(state, collection.interviewer) { continue }
     if free_slots(state, collection.interviewer, introduction_dates).last() is some(introduction) {
-      return Booking { day, introduction, collection }
+      return Booking { day, introduction, collection, back_on }
     }
 
     tried.add(collection.interviewer)
@@ -77,7 +86,7 @@ pub fn find_stand_in(
 ) -> Interview? {
   claim if result is some(found) { is_free(state, found) }
 
-  (first, last) = try dates_for(purpose, day, today)
+  (first, last) = try dates_for(purpose, day, today, none)
   own = free_slots(state, interviewer, (first, last)).first()
   if own is not none and not has_left(state, interviewer) { return own }
   free = state.slots.all_by(it => it.free).from((region, first)).through((region, last))
@@ -97,49 +106,70 @@ pub fn count_free(state: State, region: Str, date: Date, limit: Int) -> Int {
   count
 }
 
-// Finds the earliest day that can replace `day`, with its interviews. `unbookable` remembers the
-// dates that have none, so it may be used again only while no slot is freed or added.
+// The diary dates for which a search has found no interviews, each with the first date that it
+// tried for the introduction. A household that's home before then may still be booked for that
+// date.
+pub type Unbookable = Map<Date, Date>
+
+// Finds the earliest replacement for a postponed diary, with its interviews. `unbookable` may be
+// used again only while no slot is freed or added.
 pub fn find_replacement(
   state: State,
   region: Str,
-  day: DiaryDay,
+  postponement: Postponement,
   today: Date,
-  edit unbookable: Set<Date>,
+  edit unbookable: Unbookable,
 ) -> Booking? {
-  claim if result is some(found) { found.day.can_replace(day) and not found.is_introduced }
+  claim if result is some(found) { is_replacement_for(postponement, found) }
   claim if result is some(found) {
     is_free(state, found.introduction) and is_free(state, found.collection)
   }
 
+  Postponement { day, back_on } = postponement
   for later in day.replacements() {
-    if unbookable.has(later.date) { continue }
-    if find(state, region, later, today) is some(found) { return found }
-    unbookable.add(later.date)
+    (first, _) = dates_for(:introduction, later, today, back_on) else continue
+    if unbookable.get(later.date) is some(tried_from) and tried_from <= first { continue }
+    if find(state, region, later, today, back_on) is some(found) { return found }
+    unbookable[later.date] = first
   }
 
   none
 }
 
-// The diary has no date, or a replacement for `day` whose introduction is still to be held.
-pub spec fn is_postponement(day: DiaryDay, diary: Diary) -> Bool {
-  diary == :postponed(day)
-    or (diary is :booked(moved) and moved.day.can_replace(day) and not moved.is_introduced)
+// It's on a later day of the same kind, has the same `back_on`, and is still to be introduced.
+pub spec fn is_replacement_for(postponement: Postponement, booking: Booking) -> Bool {
+  booking.day.can_replace(postponement.day)
+    and booking.back_on == postponement.back_on
+    and not booking.is_introduced
+}
+
+// The diary is postponed in just this way, or already has its replacement.
+pub spec fn is_postponement(postponement: Postponement, diary: Diary) -> Bool {
+  diary == :postponed(postponement)
+    or (diary is :booked(moved) and is_replacement_for(postponement, moved))
 }
 
 // Moves a booked diary to its replacement, or leaves it postponed if there's none yet.
-pub fn postpone(edit state: State, id: Str, region: Str, day: DiaryDay, today: Date) -> Diary {
+pub fn postpone(
+  edit state: State,
+  id: Str,
+  region: Str,
+  postponement: Postponement,
+  today: Date,
+) -> Diary {
   claim identical(state, State { ..old state, households: state.households, slots: state.slots })
   claim state.households.differs_only_at(old state.households, id)
   claim (old state).households.row(id) is some(earlier)
     and state.households.row(id) == some(Household { ..earlier, diary: result })
-  claim is_postponement(day, result)
+  claim is_postponement(postponement, result)
   claim keeps_calendars(old state, state)
   claim if (old state).is_valid() { state.is_valid() }
 
   // This comes first, since the old collection's slot may suit the new introduction.
-  save(edit state, id, :postponed(day))
-  var unbookable = Set<Date>()
-  found = find_replacement(state, region, day, today, edit unbookable) else return :postponed(day)
+  save(edit state, id, :postponed(postponement))
+  var unbookable = Unbookable()
+  found = find_replacement(state, region, postponement, today, edit unbookable)
+    else return :postponed(postponement)
   save(edit state, id, :booked(found))
   :booked(found)
 }

@@ -76,16 +76,19 @@ test "a booking has the earliest collection there can be, and then the latest in
   offers: List<Offer>,
 ) {
   today = each(1, 9, 13)
-  (state, free) = with_offers(offers, today)
+  back_on = each<Int?>(none, 8, 12, 14, 15)
+  (state, all_free) = with_offers(offers, today)
+  free = all_free.filter(visit => visit.date.day >= (back_on else 1))
+  back = back_on.map(day => march(day))
   var pairs = List<Booking>()
   for collection in free.filter(visit => 16 <= visit.date.day <= 18) {
     for introduction in reverse free.filter(visit => 8 <= visit.date.day <= 14) {
       if introduction.interviewer != collection.interviewer { continue }
-      pairs.push(Booking { day: spring_day(15), introduction, collection })
+      pairs.push(Booking { day: spring_day(15), introduction, collection, back_on: back })
     }
   }
 
-  expect find(state, "north", spring_day(15), march(today)) == pairs.first()
+  expect find(state, "north", spring_day(15), march(today), back) == pairs.first()
 }
 
 test "a stand-in is the interviewer's earliest slot, or else a colleague's" (offers: List<Offer>) {
@@ -102,4 +105,21 @@ test "an interviewer who has no introduction doesn't hide a colleague's later co
   add_slots(edit state, "ian", [16, 17])
   add_slots(edit state, "ivy", [14, 18])
   expect find(state, "north", spring_day(15), march(1))?.collection.interviewer == "ivy"
+}
+
+type BackOn = Int where 4 <= it <= 20
+
+test "no search for a replacement is changed by those for other households before it" (
+  offers: List<Offer>,
+  returns: List<BackOn?>,
+) {
+  today = each(1, 9)
+  (state, _) = with_offers(offers, today)
+  var shared = Unbookable()
+  for back_on in returns {
+    postponement = Postponement { day: spring_day(1), back_on: back_on.map(day => march(day)) }
+    var fresh = Unbookable()
+    expect find_replacement(state, "north", postponement, march(today), edit shared)
+      == find_replacement(state, "north", postponement, march(today), edit fresh)
+  }
 }

@@ -2,6 +2,7 @@
 import json { Json }
 import time { Date, TimeOfDay, days_between }
 import zone { LocalTime }
+import server/store
 import ./calendar { DiaryDay }
 
 // An interviewer's id, a date and a starting time.
@@ -30,6 +31,7 @@ pub data Booking {
   introduction: Interview,
   collection: Interview,
   is_introduced: Bool = false,  // The introduction is recorded as held.
+  back_on: Date? = none,        // The first date on which the household is home again.
 }
   where 1 <= days_between(introduction.date, day.date) <= 7
     and 1 <= days_between(day.date, collection.date) <= 3
@@ -53,11 +55,19 @@ pub fn Booking.with_interview(self, purpose: Purpose, interview: Interview) -> B
   }
 }
 
+// A diary that's been postponed from `day`. No interview for it may be before `back_on`.
+pub data Postponement { day: DiaryDay, back_on: Date? = none }
+
+pub Postponement is store.Row {
+  version = 2  // Version 1 was just the day.
+  fn upgrade(take old: DiaryDay) -> Postponement { Postponement { day: old } }
+}
+
 // It belongs to the household and not to a member, so members can't have different dates.
 pub type Diary =
   | waiting
   | booked(Booking)
-  | postponed(DiaryDay)  // from this day, and no replacement has been found yet
+  | postponed(Postponement)  // No replacement has been found yet.
   | collected(DiaryDay)
   | refused(DiaryDay?)
   | lost(DiaryDay?)  // A supervisor has given up trying to reach the household.
@@ -84,15 +94,24 @@ pub fn Diary.day(self) -> DiaryDay? {
   // The rule on postponing looks only at this, so it mustn't miss a day.
   claim (result is none) == (self is :waiting | :refused(none) | :lost(none))
   claim if self is :booked(booking) { result == some(booking.day) }
-  claim if self is :postponed(day) | :collected(day) | :refused(some(day)) | :lost(some(day)) {
-    result == some(day)
-  }
+  claim if self is :postponed(postponement) { result == some(postponement.day) }
+  claim if self is :collected(day) | :refused(some(day)) | :lost(some(day)) { result == some(day) }
 
   match self {
     :waiting => none
     :booked(booking) => booking.day
-    :postponed(day) | :collected(day) => day
+    :postponed(postponement) => postponement.day
+    :collected(day) => day
     :refused(day) | :lost(day) => day
+  }
+}
+
+// When the household is home again, if the last postponement said so and the diary is still open.
+pub fn Diary.back_on(self) -> Date? {
+  match self {
+    :waiting | :collected(_) | :refused(_) | :lost(_) => none
+    :booked(booking) => booking.back_on
+    :postponed(postponement) => postponement.back_on
   }
 }
 

@@ -5,7 +5,7 @@ import zone { LocalTime }
 import server/saved_state { Tx }
 import ./booking
 import ./cover { Cover, Window }
-import ./diary { Booking, Purpose, SlotKey, is_upcoming, window }
+import ./diary { Booking, Postponement, Purpose, SlotKey, is_upcoming, window }
 import ./state { State }
 
 // Only this household and the slots have changed, and it's still booked for the same day. An
@@ -107,7 +107,7 @@ pub fn remove_interviewer(edit state: State, tx: Tx, interviewer: Str) -> Handov
     if current.day.date <= now.date {
       handover.to_collect.push(id)  // Postponing it would throw away a diary that's been kept.
     } else {
-      booking.save(edit state, id, :postponed(current.day))
+      booking.save(edit state, id, :postponed(Postponement { day: current.day }))
       state.record(tx, id, :postponement, current.day.date, "The interviewer left.")
       handover.postponed.push(id)
     }

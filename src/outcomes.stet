@@ -7,7 +7,7 @@ import server/saved_state { Tx }
 import server/verbs { Verbs }
 import ./access
 import ./booking
-import ./diary { Booking, Diary, SlotKey }
+import ./diary { Booking, Diary, Postponement, SlotKey }
 import ./inputs { Name }
 import ./state { database, State }
 import ./views
@@ -74,12 +74,16 @@ pub fn require_not_held(current: Booking, slot: SlotKey) {
   }
 }
 
-fn postpone(caller: SignedIn<Text>, request: Request, id: Name, input: Report) -> Response {
+// A `Report` that may also give the first date on which the household is home again.
+data Absence is Json { date: Date, back_on: Date?, note: Note = "" }
+
+fn postpone(caller: SignedIn<Text>, request: Request, id: Name, input: Absence) -> Response {
   database.write(request, caller, (state, tx) => {
     household = access.household(state, access.writer_for(tx), id)
     day = require_booked_on(household.diary, input.date).day
     today = state.local_time(household.region, tx.now).date
-    moved = booking.postpone(edit state, id, household.region, day, today)
+    postponement = Postponement { day, back_on: input.back_on }
+    moved = booking.postpone(edit state, id, household.region, postponement, today)
     state.record(tx, id, :postponement, day.date, input.note)
     http.json_of(200, views.of_diary(moved))
   })

@@ -119,9 +119,8 @@ pub fn history(supervisor: TestClient, id: Str = "h1") -> List<Text> {
 }
 
 // Gives the scene Sue, Ian and Ivy. Spring runs to May 30 and wants one Wednesday, which is h1's
-// diary on March 10. Its interviews are Ian's, at 17:00 on the 9th and the 11th. He's also free
-// then on the 2nd, 5th, 10th, 13th, 16th and 18th, and Ivy is at 10:00 on the 5th and the 12th.
-pub fn with_visits(scene: fn(TestClient, Person, Person)) {
+// diary on March 10. Its interviews are Ian's, at 17:00 on the 9th and the 11th. No slot is free.
+pub fn with_first_booking(scene: fn(TestClient, Person, Person)) {
   with_server(() => {
     sue = add_supervisor(log_in("admin"), "sue").client
     add_region(sue, "north")
@@ -131,6 +130,14 @@ pub fn with_visits(scene: fn(TestClient, Person, Person)) {
     add_households(sue, 1)
     offer_slots(ian, [9, 11], hours: [17])
     expect assign(sue).text_at("assigned.0.diary.date") == "2027-03-10"
+    scene(sue, ian, ivy)
+  })
+}
+
+// The same, but Ian is also free at 17:00 on the 2nd, 5th, 10th, 13th, 16th and 18th, and Ivy is at
+// 10:00 on the 5th and the 12th.
+pub fn with_visits(scene: fn(TestClient, Person, Person)) {
+  with_first_booking((sue, ian, ivy) => {
     offer_slots(ian, [2, 5, 10, 13, 16, 18], hours: [17])
     offer_slots(ivy, [5, 12])
     scene(sue, ian, ivy)

@@ -2,6 +2,7 @@
 // would notice if a rule were weakened or removed.
 import ./booking
 import ./calendar { DiaryDay }
+import ./diary { Postponement }
 import ./samples { at, booking_with, march, spring_day }
 
 // Both interviewers have a slot on every day, and Ian has the password that Sue gave him.
@@ -90,7 +91,7 @@ test "a shorter slot that's already saved can be booked, freed and withdrawn" {
   plan.introduction.ends = slot_of(1m).ends
   booking.save(edit booked, "h1", :booked(plan))
   var freed = copy booked
-  booking.save(edit freed, "h1", :postponed(plan.day))
+  booking.save(edit freed, "h1", :postponed(Postponement { day: plan.day }))
   withdrawn.slots.remove(key)
 
   (before, after) = each((free, booked), (booked, freed), (free, withdrawn))
@@ -230,7 +231,7 @@ test "a diary only moves to a later date of the same weekday and season" {
       day: DiaryDay { season: late, date: march(29) },
       collection: samples.interview("ian", 30),
     }),
-    :postponed(spring_day(1)),
+    :postponed(Postponement { day: spring_day(1) }),
     :waiting,
   )
 
@@ -253,7 +254,7 @@ test "a diary is collected only after its booked day" {
   expect broken_at(8, 10, booked, collected) == rule
   expect broken_at(8, 11, booked, collected) == ""
   expect broken_at(20, 0, booked, :collected(spring_day(15))) == rule
-  expect broken_at(20, 0, :postponed(spring_day(8)), collected) == rule
+  expect broken_at(20, 0, :postponed(Postponement { day: spring_day(8) }), collected) == rule
 }
 
 fn introduced(plan: Booking) -> Diary { :booked(Booking { ..plan, is_introduced: true }) }
@@ -265,7 +266,12 @@ test "an introduction is held only once it's booked and has started" {
   expect broken_at(6, 21, :booked(first), introduced(first)) == ""
 
   later = introduced(booking_with("ian", 15))
-  expect broken_at(6, 21, each(introduced(first), :postponed(first.day)), later) == rule
+  expect broken_at(
+    6,
+    21,
+    each(introduced(first), :postponed(Postponement { day: first.day })),
+    later,
+  ) == rule
 }
 
 test "a held introduction stays while its diary keeps its date" {

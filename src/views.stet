@@ -17,6 +17,7 @@ pub data DiaryView is Json {
   date: Date?,
   season: Text?,
   weekday: Weekday?,
+  back_on: Date?,
   introduction: InterviewView?,
   collection: InterviewView?,
 }
@@ -29,6 +30,7 @@ pub fn of_diary(diary: Diary) -> DiaryView {
     date: diary.counted_day()?.date,
     season: diary.day().map(day => Text(day.season.name)),
     weekday: diary.day().map(day => Weekday.of(day.date)),
+    back_on: diary.back_on(),
     introduction: diary.booking()
       .map(booking => of_interview(booking.introduction, booking.is_introduced)),
     collection: diary.booking().map(booking => of_interview(booking.collection)),

@@ -8,7 +8,7 @@ import server/verbs { Verbs }
 import ./access { Viewer }
 import ./booking
 import ./calendar { DiaryDay }
-import ./diary { Booking, Diary, Interview, Purpose, SlotKey, is_upcoming }
+import ./diary { Booking, Diary, Interview, Postponement, Purpose, SlotKey, is_upcoming }
 import ./handover
 import ./inputs { Name, PageSize }
 import ./outcomes { Note, Report }
@@ -39,7 +39,7 @@ fn list_options(
     current = outcomes.require_booked(diary)
     outcomes.require_not_held(current, current.interview(which).slot())
     today = state.local_time(region, now).date
-    (first, last) = booking.dates_for(which, current.day, today)
+    (first, last) = booking.dates_for(which, current.day, today, none)
       else return OptionPage { slots: [], next: none }
 
     free = state.slots.all_by(it => it.free).from((region, first)).through((region, last))
@@ -72,7 +72,7 @@ fn option_at(
       and if purpose is :introduction { -7 <= days_after <= -1 } else { 1 <= days_after <= 3 }
   }
 
-  (first, last) = try booking.dates_for(purpose, day, today)
+  (first, last) = try booking.dates_for(purpose, day, today, none)
   slot = try state.slots.get(key)
   if slot.household is not none or slot.region != region { return none }
   if not (first <= key.1 <= last) or not access.may_use_slots(state, viewer, key.0) { return none }
@@ -198,7 +198,7 @@ fn rebook_missed(edit state: State, id: Str, purpose: Purpose, today: Date) -> D
     and later.diary == result
     and earlier.diary is :booked(was)
     and (handover.only_moves_interviews(old state, state, id)
-      or booking.is_postponement(was.day, result))
+      or booking.is_postponement(Postponement { day: was.day }, result))
   claim if (old state).is_valid() { state.is_valid() }
 
   // No diary stays booked on an introduction that was missed.
@@ -221,12 +221,13 @@ fn rebook_missed(edit state: State, id: Str, purpose: Purpose, today: Date) -> D
   }
 
   if purpose is :collection { return :booked(current) }
-  postponed = booking.postpone(edit state, id, region, current.day, today)
+  spec earlier = current
+  postponed = booking.postpone(edit state, id, region, Postponement { day: current.day }, today)
 
   // A replacement is at least a week later, so its introduction is after the old one.
   prove if postponed is :booked(later) {
-    days_between(current.day.date, later.day.date) >= 7
-      and days_between(current.introduction.date, later.introduction.date) > 0
+    days_between(earlier.day.date, later.day.date) >= 7
+      and days_between(earlier.introduction.date, later.introduction.date) > 0
   }
 
   postponed

@@ -1,7 +1,11 @@
 #!/usr/bin/env python3
-"""Opens data that was saved before slots had a shortest length, or passwords a known setter.
+"""Opens data that earlier builds saved.
 
-In data/short-slot.tar.gz the supervisor Sue has added Ian, who is booked with the household h1.
+data/short-slot.tar.gz is from before slots had a shortest length, or passwords a known setter. The
+supervisor Sue has added Ian, who is booked with the household h1.
+
+data/postponed.tar.gz is from before a postponement had `back_on`. Its households h1 to h4 are
+postponed, refused, lost and booked.
 """
 import http.client, json, os, pathlib, subprocess, tarfile
 
@@ -22,7 +26,7 @@ def log_in(name, password):
     return call("POST", "/login", body={"name": name, "password": password})
 
 
-def run():
+def check_short_slot():
     admin, sue = log_in("admin", "a long password"), log_in("sue", "her first password")
     ian = log_in("ian", "his first password")
     assert call("GET", "/households/h1", admin["token"])["diary"] == {
@@ -38,14 +42,37 @@ def run():
     assert call("GET", "/households/h1", ian["token"])["address"] == "1 Mill Lane"
 
 
-with tarfile.open(pathlib.Path(__file__).parent / "data" / "short-slot.tar.gz") as archive:
-    archive.extractall()
-with open("server.log", "w") as log:
-    settings = {**os.environ, "DATA": "data"}
-    server = subprocess.Popen([os.environ["PROGRAM"]], env=settings, stdout=subprocess.PIPE, stderr=log)
-try:
-    server.stdout.readline()
-    run()
-finally:
-    server.terminate()
-    server.wait()
+def check_postponed():
+    admin, ian = log_in("admin", "a long password"), log_in("ian", "his first password")
+    kind = {"season": "spring", "weekday": "wednesday"}
+    visit = {"interviewer": ian["id"], "starts": "17:00:00", "ends": "18:00:00"}
+    listed = call("GET", "/regions/north/households", admin["token"])["households"]
+    assert [household["diary"] for household in listed] == [
+        {"status": "postponed", **kind},
+        {"status": "refused", **kind},
+        {"status": "lost", **kind},
+        {"status": "booked", "date": "2027-03-10", **kind,
+         "introduction": {"date": "2027-03-09", **visit}, "collection": {"date": "2027-03-11", **visit}},
+    ]
+    wednesday = call("GET", "/regions/north/coverage", admin["token"])["days"][2]
+    assert [wednesday[status] for status in ["postponed", "refused", "lost", "booked"]] == [1] * 4
+
+
+def open_saved(name, *checks):
+    """Unpacks an archive, and starts the server on it for each check."""
+    with tarfile.open(pathlib.Path(__file__).parent / "data" / f"{name}.tar.gz") as archive:
+        archive.extractall(name)
+    for check in checks:
+        with open("server.log", "a") as log:
+            settings = {**os.environ, "DATA": f"{name}/data"}
+            server = subprocess.Popen([os.environ["PROGRAM"]], env=settings, stdout=subprocess.PIPE, stderr=log)
+        try:
+            server.stdout.readline()
+            check()
+        finally:
+            server.terminate()
+            server.wait()
+
+
+open_saved("short-slot", check_short_slot)
+open_saved("postponed", check_postponed, check_postponed)  # The first start upgrades it.

@@ -1,0 +1,188 @@
+// Postponements that say when the household is back. Dates are written as month and day, in 2027.
+import json
+import server/scenarios { Reply, TestClient, kill, start }
+import ./scenes { Person, add_household, assign, history, refusal }
+
+with scenarios
+
+// Offers an hour's slot on each of these dates.
+fn offer(interviewer: Person, dates: [Str], hour: Int = 17) {
+  slots = dates.map(date => {
+    json.object()
+      .put("date", "2027-{date}")
+      .put("starts", "{hour}:00")
+      .put("ends", "{hour + 1}:00")
+      .finish()
+  })
+
+  body = "\{\"slots\":[{slots.join(",")}]}"
+  expect interviewer.client.post("/interviewers/{interviewer.id}/slots", body).status() == 204
+}
+
+// Ian has h1's diary on Wednesday, March 10, and slots for the next three Wednesdays. Ivy has none.
+fn with_later_slots(scene: fn(TestClient, Person, Person)) {
+  scenes.with_first_booking((sue, ian, ivy) => {
+    offer(ian, ["03-16", "03-18", "03-22", "03-23", "03-25", "03-30", "04-01"])
+    scene(sue, ian, ivy)
+  })
+}
+
+fn postpone(client: TestClient, back_on: Str?, from: Str = "03-10", id: Str = "h1") -> Reply {
+  var body = json.object().put("date", "2027-{from}")
+  if back_on is some(date) { body = body.put("back_on", "2027-{date}") }
+  client.post("/households/{id}/postponement", body.finish())
+}
+
+// A diary's status and whichever dates it has, as in "booked 03-23 03-24 03-25, back 03-22".
+fn summary(diary_json: Str) -> Text {
+  diary = json.parse(diary_json)
+  var text = Text(diary.at("status").text())
+  for date in [
+    diary.at("introduction").at("date"),
+    diary.at("date"),
+    diary.at("collection").at("date"),
+  ] {
+    if date.opt_text() is some(shown) { text += " {shown.trim_prefix("2027-")}" }
+  }
+
+  if diary_json.contains("back_on") {
+    text += ", back {diary.at("back_on").text().trim_prefix("2027-")}"
+  }
+
+  text
+}
+
+fn diary_of(client: TestClient, id: Str = "h1") -> Text {
+  summary(client.get("/households/{id}").json_at("diary"))
+}
+
+test "a diary moves on by as many weeks as it takes for both interviews to find the household home" {
+  with_later_slots((_, ian, _) => {
+    (back_on, expected) = each<(Str?, Str)>(
+      (none, "booked 03-16 03-17 03-18"),
+      ("02-20", "booked 03-16 03-17 03-18, back 02-20"),
+      ("03-16", "booked 03-16 03-17 03-18, back 03-16"),
+      ("03-17", "booked 03-23 03-24 03-25, back 03-17"),
+      ("03-22", "booked 03-23 03-24 03-25, back 03-22"),
+      ("03-23", "booked 03-23 03-24 03-25, back 03-23"),
+      ("03-24", "booked 03-30 03-31 04-01, back 03-24"),
+    )
+
+    expect summary(postpone(ian.client, back_on).body) == expected
+    expect history(ian.client) == ["postponement 2027-03-10"]
+  })
+}
+
+test "back_on is shown wherever the diary is, after a restart and once it has passed" {
+  with_later_slots((sue, ian, _) => {
+    moved = postpone(ian.client, "03-22")
+    expect moved.text_at("back_on") == "2027-03-22"
+    kill()
+    start([])
+    scenes.wait_until(each(2, 24))
+    expect ian.client.get("/households/h1").json_at("diary") == moved.body
+    expect sue.get("/regions/north/households").json_at("households.0.diary") == moved.body
+  })
+}
+
+test "a back_on that isn't a date is refused, and changes nothing" {
+  with_later_slots((sue, ian, _) => {
+    before = sue.get("/households/h1").body
+    back_on = each(`"soon"`, `"2027-02-30"`, `""`, `"2027-03-22T00:00:00Z"`, "20270322")
+    body = "\{\"date\":\"2027-03-10\",\"back_on\":{back_on}}"
+    expect ian.client.post("/households/h1/postponement", body).status() == 400
+    expect sue.get("/households/h1").body == before
+  })
+}
+
+test "only a postponement takes back_on" {
+  with_later_slots((sue, _, _) => {
+    scenes.wait_until(12)
+    action = each("collection", "introduction", "interviews/introduction/miss")
+    body = `{"date":"2027-03-10","back_on":"2027-03-22"}`
+    expect sue.post("/households/h1/{action}", body).status() == 400
+  })
+}
+
+test "back_on may be null or any date at all, but takes no diary out of its season" {
+  with_later_slots((sue, ian, _) => {
+    _ = scenes.add_season(sue, "summer", "2027-05-31", "2027-08-31")
+    _ = scenes.set_targets(sue, [1; 7], season: "summer")
+    offer(ian, ["05-25", "05-27", "06-01", "06-03"])
+    (back_on, expected) = each(
+      ("null", "booked 03-16 03-17 03-18"),
+      (`"0000-01-01"`, "booked 03-16 03-17 03-18, back 0000-01-01"),
+      (`"2027-05-25"`, "booked 05-25 05-26 05-27, back 05-25"),
+      (`"2027-05-26"`, "postponed, back 05-26"),
+      (`"9999-12-31"`, "postponed, back 9999-12-31"),
+    )
+
+    body = "\{\"date\":\"2027-03-10\",\"back_on\":{back_on}}"
+    expect summary(ian.client.post("/households/h1/postponement", body).body) == expected
+    expect assign(sue).json_at("assigned") == "[]"
+  })
+}
+
+test "a later batch heeds back_on" {
+  with_later_slots((sue, ian, _) => {
+    expect summary(postpone(ian.client, "04-05").body) == "postponed, back 04-05"
+    expect sue.get("/regions/north/coverage").int_at("days.2.short_by") == 1
+    kill()
+    start([])
+    expect diary_of(sue) == "postponed, back 04-05"
+
+    offer(ian, ["04-02", "04-08"])
+    expect assign(sue).json_at("assigned") == "[]"
+    offer(ian, ["04-06"])
+    expect summary(assign(sue).json_at("assigned.0.diary"))
+      == "booked 04-06 04-07 04-08, back 04-05"
+    expect diary_of(sue) == "booked 04-06 04-07 04-08, back 04-05"
+    expect history(sue) == ["postponement 2027-03-10"]
+  })
+}
+
+test "a later postponement drops back_on, unless it gives a new one" {
+  with_later_slots((_, ian, _) => {
+    _ = postpone(ian.client, "03-22")
+    (back_on, expected) = each<(Str?, Str)>(
+      (none, "booked 03-30 03-31 04-01"),
+      ("03-02", "booked 03-30 03-31 04-01, back 03-02"),
+      ("03-31", "postponed, back 03-31"),
+    )
+
+    expect summary(postpone(ian.client, back_on, from: "03-24").body) == expected
+  })
+}
+
+test "a closed diary has no back_on" {
+  with_later_slots((sue, ian, _) => {
+    (back_on, action, body, expected) = each(
+      ("03-22", "refusal", `{}`, "refused"),
+      ("04-05", "refusal", `{}`, "refused"),
+      ("03-22", "loss", `{}`, "lost"),
+      ("03-22", "collection", `{"date":"2027-03-24"}`, "collected 03-24"),
+    )
+
+    _ = postpone(ian.client, back_on)
+    scenes.wait_until(25)
+    expect summary(sue.post("/households/h1/{action}", body).body) == expected
+    expect diary_of(sue) == expected
+  })
+}
+
+test "a date that one household's back_on rules out is still open to another in the same batch" {
+  with_later_slots((sue, ian, _) => {
+    // Either may be first in the queue, so each has a turn at being the one that's back sooner.
+    (h1_back, h2_back, sooner, later) =
+      each(("04-06", "04-02", "h2", "h1"), ("04-02", "04-06", "h1", "h2"))
+    _ = postpone(ian.client, h1_back)
+    _ = add_household(sue, "h2")
+    expect assign(sue).text_at("assigned.0.diary.date") == "2027-03-10"
+    expect postpone(ian.client, h2_back, id: "h2").text_at("status") == "postponed"
+
+    offer(ian, ["04-02", "04-08"])
+    expect assign(sue).int_at("assigned.size") == 1
+    expect diary_of(sue, sooner) == "booked 04-02 04-07 04-08, back 04-02"
+    expect diary_of(sue, later) == "postponed, back 04-06"
+  })
+}
