@@ -1,7 +1,8 @@
 // Postponements that say when the household is back. Dates are written as month and day, in 2027.
 import json
+import tasks
 import server/scenarios { Reply, TestClient, kill, start }
-import ./scenes { Person, add_household, assign, history, refusal }
+import ./scenes { Person, add_household, assign, history, move_to, refusal }
 
 with scenarios
 
@@ -184,5 +185,95 @@ test "a date that one household's back_on rules out is still open to another in 
     expect assign(sue).int_at("assigned.size") == 1
     expect diary_of(sue, sooner) == "booked 04-02 04-07 04-08, back 04-02"
     expect diary_of(sue, later) == "postponed, back 04-06"
+  })
+}
+
+fn withdraw(interviewer: Person, date: Str) -> Reply {
+  interviewer.client.delete("/interviewers/{interviewer.id}/slots/2027-{date}/17:00")
+}
+
+test "a slot from before the household is back isn't an option" {
+  with_later_slots((sue, ian, _) => {
+    _ = postpone(ian.client, "03-22")
+    (client, path) = (each(sue, ian.client), "/households/h1/interviews/introduction")
+    options = client.get("{path}/options")
+    expect options.int_at("slots.size") == 1 and options.text_at("slots.0.date") == "2027-03-22"
+    expect refusal(client.post("{path}/move", move_to(24, ian, 18, 17))) == "409 not_an_option"
+    expect summary(client.post("{path}/move", move_to(24, ian, 22, 17)).body)
+      == "booked 03-22 03-24 03-25, back 03-22"
+  })
+}
+
+test "nor does such a slot take an interview that's withdrawn" {
+  with_later_slots((sue, ian, ivy) => {
+    _ = postpone(ian.client, "03-22")
+    offer(ivy, ["03-21"])
+    expect withdraw(ian, "03-23").status() == 204
+    expect diary_of(sue) == "booked 03-22 03-24 03-25, back 03-22"
+    expect refusal(withdraw(ian, "03-22")) == "409 in_use"
+  })
+}
+
+test "a handover heeds back_on, and drops it if it postpones the diary" {
+  with_later_slots((sue, ian, ivy) => {
+    _ = postpone(ian.client, "03-22")
+    offer(ivy, ["03-19", "03-25"], hour: 10)
+    has_cover = each(true, false)
+    if has_cover { offer(ivy, ["03-23"], hour: 10) }
+
+    handover = sue.delete("/staff/{ian.id}")
+    expect handover.json_at(if has_cover { "moved" } else { "postponed" }) == `["h1"]`
+    expect diary_of(sue)
+      == if has_cover { "booked 03-23 03-24 03-25, back 03-22" } else { "postponed" }
+    expect not sue.get("/households/h1").json_at("diary").contains(ian.id)
+  })
+}
+
+test "a slot that's too early for one of a leaver's households can cover another" {
+  with_later_slots((sue, ian, ivy) => {
+    _ = postpone(ian.client, "03-22")
+    _ = scenes.set_targets(sue, [0, 0, 1, 1, 0, 0, 0])
+    _ = add_household(sue, "h2")
+    for date in ["03-09", "03-11", "03-16", "03-18", "03-30", "04-01"] { _ = withdraw(ian, date) }
+    offer(ian, ["03-26"])
+    expect summary(assign(sue).json_at("assigned.0.diary")) == "booked 03-22 03-25 03-26"
+
+    offer(ivy, ["03-19", "03-23", "03-25", "03-26"])
+    expect sue.delete("/staff/{ian.id}").json_at("postponed") == "[]"
+    expect diary_of(sue) == "booked 03-23 03-24 03-25, back 03-22"
+    expect diary_of(sue, "h2") == "booked 03-19 03-25 03-26"
+  })
+}
+
+test "back_on outlasts a visit that's held or booked again, but not a miss that postpones" {
+  with_later_slots((sue, ian, _) => {
+    _ = postpone(ian.client, "03-22")
+    _ = sue.post("/households/h1/interviews/introduction/move", move_to(24, ian, 22, 17))
+    offer(ian, ["03-26"])
+    (today, action, expected) = each(
+      (22, "introduction", "booked 03-22 03-24 03-25, back 03-22"),
+      (22, "interviews/introduction/miss", "booked 03-23 03-24 03-25, back 03-22"),
+      (25, "interviews/collection/miss", "booked 03-22 03-24 03-26, back 03-22"),
+      (23, "interviews/introduction/miss", "booked 03-30 03-31 04-01"),
+      (30, "interviews/introduction/miss", "postponed"),
+    )
+
+    scenes.wait_until(today, hour: 18)
+    expect summary(ian.client.post("/households/h1/{action}", scenes.dated(24)).body) == expected
+  })
+}
+
+test "of two postponements at once, only the one that's accepted gives its back_on" {
+  with_later_slots((sue, ian, _) => {
+    (callers, dates) = ([sue, ian.client], ["03-22", "03-24"])
+    statuses =
+      simulate(only: [], () => tasks.map_index(2, i => postpone(callers[i], dates[i]).status()))
+    expect statuses.sorted() == [200, 409]
+    expect diary_of(sue)
+      == if statuses[0] == 200 {
+        "booked 03-23 03-24 03-25, back 03-22"
+      } else {
+        "booked 03-30 03-31 04-01, back 03-24"
+      }
   })
 }

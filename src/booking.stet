@@ -83,10 +83,11 @@ pub fn find_stand_in(
   purpose: Purpose,
   interviewer: Str,
   today: Date,
+  back_on: Date?,
 ) -> Interview? {
   claim if result is some(found) { is_free(state, found) }
 
-  (first, last) = try dates_for(purpose, day, today, none)
+  (first, last) = try dates_for(purpose, day, today, back_on)
   own = free_slots(state, interviewer, (first, last)).first()
   if own is not none and not has_left(state, interviewer) { return own }
   free = state.slots.all_by(it => it.free).from((region, first)).through((region, last))
@@ -107,8 +108,7 @@ pub fn count_free(state: State, region: Str, date: Date, limit: Int) -> Int {
 }
 
 // The diary dates for which a search has found no interviews, each with the first date that it
-// tried for the introduction. A household that's home before then may still be booked for that
-// date.
+// tried for the introduction. A household that's home before then may still get that diary date.
 pub type Unbookable = Map<Date, Date>
 
 // Finds the earliest replacement for a postponed diary, with its interviews. `unbookable` may be

@@ -94,9 +94,11 @@ test "a booking has the earliest collection there can be, and then the latest in
 test "a stand-in is the interviewer's earliest slot, or else a colleague's" (offers: List<Offer>) {
   today = each(1, 9, 16)
   (purpose, first, last) = each((Purpose.introduction, 8, 14), (Purpose.collection, 16, 18))
+  back_on = each<Int?>(none, 8, 12, 14)
   (state, free) = with_offers(offers, today)
-  fitting = free.filter(visit => first <= visit.date.day <= last)
-  expect find_stand_in(state, "north", spring_day(15), purpose, "ivy", march(today))
+  fitting = free.filter(visit => max(first, back_on else 1) <= visit.date.day <= last)
+  back = back_on.map(day => march(day))
+  expect find_stand_in(state, "north", spring_day(15), purpose, "ivy", march(today), back)
     == (fitting.first_where(visit => visit.interviewer == "ivy") else fitting.first())
 }
 

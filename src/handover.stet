@@ -43,10 +43,10 @@ pub fn move_interview(edit state: State, id: Str, slot: SlotKey, today: Date) ->
   (region, current) = booking_of(state, id)
   if current.was_introduced_in(slot) { panic("a held introduction is never moved") }
   moved = if current.introduction.slot() == slot {
-    booking.find_stand_in(state, region, current.day, :introduction, slot.0, today)
+    booking.find_stand_in(state, region, current.day, :introduction, slot.0, today, current.back_on)
       .map(introduction => Booking { ..current, introduction })
   } else {
-    booking.find_stand_in(state, region, current.day, :collection, slot.0, today)
+    booking.find_stand_in(state, region, current.day, :collection, slot.0, today, current.back_on)
       .map(collection => Booking { ..current, collection })
   }
 
@@ -186,6 +186,7 @@ fn windows_of(moves: [Move]) -> List<Window> { moves.map(move => move.window) }
 // The household's interviews with this interviewer that haven't started.
 fn moves_for(id: Str, current: Booking, interviewer: Str, now: LocalTime) -> List<Move> {
   diary_day = days_between(now.date, current.day.date)
+  soonest = if current.back_on is some(back) { max(days_between(now.date, back), 1) } else { 1 }
   visits = [(Purpose.introduction, current.introduction), (Purpose.collection, current.collection)]
   visits.filter_map(((purpose, interview)) => {
     if interview.interviewer != interviewer
@@ -195,7 +196,7 @@ fn moves_for(id: Str, current: Booking, interviewer: Str, now: LocalTime) -> Lis
 
     // No interview is booked for today, so the window may be empty.
     (start, end) = window(purpose)
-    days = Window { first: max(diary_day + start, 1), last: diary_day + end }
+    days = Window { first: max(diary_day + start, soonest), last: diary_day + end }
     Move { household: id, slot: interview.slot(), window: days }
   })
 }

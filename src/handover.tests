@@ -185,6 +185,7 @@ test "a leaver's slots aren't counted as cover when a clock that ran fast is put
 type DiaryDate = Int where 8 <= it <= 14
 type DaysBefore = Int where 1 <= it <= 7
 type DaysAfter = Int where 1 <= it <= 3
+type DaysHome = Int where 0 <= it <= 6
 type SlotDate = Int where 1 <= it <= 17
 
 // A diary whose interviews are Ian's, unless Ivy has them. Dates are days of March.
@@ -194,7 +195,10 @@ data Case {
   after: DaysAfter,
   ivy_introduces: Bool,
   ivy_collects: Bool,
+  days_home: DaysHome?,  // It's back this long before its introduction, or else was never away.
 }
+
+fn Case.back_on(self) -> Int? { @days_home.map(days => max(@date - @before - days, 1)) }
 
 type Cases = List<Case> where it.size <= 5
 type SlotDates = List<SlotDate> where it.size <= 10
@@ -209,12 +213,14 @@ fn add_slot(edit state: State, interviewer: Str, date: Int, hour: Int) -> Interv
 // Books case n for the household "cn", at n o'clock, and gives Ivy a free slot on each date.
 fn survey_with(cases: [Case], free: [SlotDate]) -> State {
   var state = samples.survey()
-  for n, Case { date, before, after, ivy_introduces, ivy_collects } in cases {
+  for n, case in cases {
+    Case { date, before, after, ivy_introduces, ivy_collects, .. } = case
     introduction =
       add_slot(edit state, if ivy_introduces { "ivy" } else { "ian" }, date - before, n)
     collection = add_slot(edit state, if ivy_collects { "ivy" } else { "ian" }, date + after, n)
     state.households.put("c{n}", Household { region: "north", lot: n })
-    booked = Diary.booked(Booking { day: spring_day(date), introduction, collection })
+    back_on = case.back_on().map(back => march(back))
+    booked = Diary.booked(Booking { day: spring_day(date), introduction, collection, back_on })
     booking.save(edit state, "c{n}", booked)
   }
 
@@ -230,7 +236,10 @@ fn ian_leaves(edit state: State, today: Int) -> Handover {
 // The first and last dates for each of Ian's interviews that's still to come.
 fn Case.needs(self, today: Int) -> List<(Int, Int)> {
   var needs = List<(Int, Int)>()
-  if not @ivy_introduces and @date - @before > today { needs.push((@date - 7, @date - 1)) }
+  if not @ivy_introduces and @date - @before > today {
+    needs.push((max(@date - 7, @back_on() else 1), @date - 1))
+  }
+
   if not @ivy_collects and @date + @after > today { needs.push((@date + 1, @date + 3)) }
   needs
 }
@@ -268,6 +277,8 @@ test "a leaver's diary is given up only if covering it would cost an earlier one
     if case.needs(today).is_empty() or handover.moved.has("c{n}") {
       kept = diary.booking() else panic("a covered diary stays booked")
       expect kept.day.date == march(case.date)
+      expect kept.back_on == case.back_on().map(back => march(back))
+      expect kept.introduction.date.day >= (case.back_on() else 1)
       expect [kept.introduction, kept.collection].all(
         visit => visit.interviewer == "ivy" or visit.date <= march(today)
       )

@@ -56,7 +56,10 @@ fn set_up_interviewer(name: Str) -> Customer {
   offer_singly(interviewer, [monday + 15, monday + 17, monday + 18])
   report = json.object().put("date", march(monday + 2)).put("note", "Phoned").finish()
   contact = json.object().put("address", "{name} Road").put("members", [name]).finish()
-  _ = client.post("/households/{name}-1/postponement", report)
+
+  // Replies show `back_on`, so it too is the same in each set-up.
+  absence = json.object().put("date", march(monday + 2)).put("back_on", march(16))
+  _ = client.post("/households/{name}-1/postponement", absence.put("note", "Away").finish())
   _ = client.put("/households/{name}-1/contact", contact)
   _ = client.post("/households/{name}-2/refusal", `{}`)
   _ = client.post("/households/{name}-3/collection", report)

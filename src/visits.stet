@@ -7,7 +7,6 @@ import server/http { Request, Response, SignedIn }
 import server/verbs { Verbs }
 import ./access { Viewer }
 import ./booking
-import ./calendar { DiaryDay }
 import ./diary { Booking, Diary, Interview, Postponement, Purpose, SlotKey, is_upcoming }
 import ./handover
 import ./inputs { Name, PageSize }
@@ -39,7 +38,7 @@ fn list_options(
     current = outcomes.require_booked(diary)
     outcomes.require_not_held(current, current.interview(which).slot())
     today = state.local_time(region, now).date
-    (first, last) = booking.dates_for(which, current.day, today, none)
+    (first, last) = booking.dates_for(which, current.day, today, current.back_on)
       else return OptionPage { slots: [], next: none }
 
     free = state.slots.all_by(it => it.free).from((region, first)).through((region, last))
@@ -57,22 +56,23 @@ fn option_at(
   state: State,
   viewer: Viewer,
   region: Str,
-  day: DiaryDay,
+  current: Booking,
   purpose: Purpose,
   key: SlotKey,
   today: Date,
 ) -> Interview? {
-  spec days_after = days_between(day.date, key.1)
+  spec days_after = days_between(current.day.date, key.1)
   claim if result is some(found) {
     found.slot() == key
       and booking.is_free(state, found)
       and state.slots.row(key)?.region == some(region)
       and access.may_use_slots(state, viewer, key.0)
       and days_between(today, key.1) >= 1
+      and days_between(current.back_on else key.1, key.1) >= 0
       and if purpose is :introduction { -7 <= days_after <= -1 } else { 1 <= days_after <= 3 }
   }
 
-  (first, last) = try booking.dates_for(purpose, day, today, none)
+  (first, last) = try booking.dates_for(purpose, current.day, today, current.back_on)
   slot = try state.slots.get(key)
   if slot.household is not none or slot.region != region { return none }
   if not (first <= key.1 <= last) or not access.may_use_slots(state, viewer, key.0) { return none }
@@ -105,7 +105,7 @@ fn move_to_option(
   }
 
   (region, current) = handover.booking_of(state, id)
-  chosen = option_at(state, viewer, region, current.day, purpose, key, today)
+  chosen = option_at(state, viewer, region, current, purpose, key, today)
     else fail error.conflict("that slot can't take this interview", code: "not_an_option")
 
   moved = Diary.booked(current.with_interview(purpose, chosen))
