@@ -28,8 +28,12 @@ fn assign(caller: Staff<Text>, request: Request, region: Name, batch: Batch) -> 
     today = state.local_time(region, tx.now).date
 
     // A postponed household has fewer dates that it can take, so it gets the first of the slots.
+    spec before = state
     rebooked = book_postponed(edit state, region, today, batch.limit)
     booked = rebooked + book_waiting(edit state, region, today, batch.limit - rebooked.size)
+
+    // No household is booked by both, so the rules can take the two as one step.
+    prove only_books(before, state)
     http.json_of(200, BatchResult {
       assigned: booked.map(((id, made)) => HouseholdDiary {
         id,

@@ -8,8 +8,8 @@ import ./cover { Cover, Window }
 import ./diary { Booking, Postponement, Purpose, SlotKey, is_upcoming, window }
 import ./state { State }
 
-// Only this household and the slots have changed, and it's still booked for the same day. An
-// introduction that was held is as it was.
+// Only this household and the slots have changed, and it's still booked for the same day, with
+// the same `back_on`. An introduction that was held is as it was.
 pub spec fn only_moves_interviews(before: State, after: State, id: Str) -> Bool {
   identical(after, State { ..before, households: after.households, slots: after.slots })
     and booking.keeps_calendars(before, after)
@@ -20,6 +20,7 @@ pub spec fn only_moves_interviews(before: State, after: State, id: Str) -> Bool 
     and later.diary is :booked(new_booking)
     and later.region == earlier.region
     and new_booking.day == old_booking.day
+    and new_booking.back_on == old_booking.back_on
     and new_booking.is_introduced == old_booking.is_introduced
     and (new_booking.introduction == old_booking.introduction or not old_booking.is_introduced)
 }
@@ -67,11 +68,13 @@ pub data Handover is Json {
   to_collect: List<Text> = [],  // Their diary day has begun, so a supervisor has to collect it.
 }
 
-// Each diary that's still booked has its introduction as it was, if that was held.
-spec fn keeps_introductions(before: State, after: State) -> Bool {
+// Each diary that's still booked has its `back_on` as it was, and its introduction if that was
+// held.
+spec fn keeps_bookings(before: State, after: State) -> Bool {
   every id: Text {
     if after.households.row(id)?.diary is some(:booked(now)) {
       before.households.row(id)?.diary is some(:booked(was))
+        and now.back_on == was.back_on
         and now.is_introduced == was.is_introduced
         and (now.introduction == was.introduction or not was.is_introduced)
     }
@@ -115,7 +118,7 @@ pub fn remove_interviewer(edit state: State, tx: Tx, interviewer: Str) -> Handov
 
   for Move { household, slot, .. } in moves {
     invariant booking.offers_no_slot(old state, state)
-    invariant keeps_introductions(old state, state)
+    invariant keeps_bookings(old state, state)
 
     if not move_interview(edit state, household, slot, now.date) { panic("it was promised a slot") }
   }

@@ -402,6 +402,30 @@ pub State is saved_state.Stored {
 
     tx.guard_rule("no interview is booked for today or earlier", gives_notice)
 
+    // This goes by the earlier `back_on` too, so dropping it can't bring an interview forward.
+    finds_home = households.all_changes(before.households, (_, earlier, saved) => {
+      booking = saved?.diary.booking() else return true
+      [earlier?.diary.back_on(), booking.back_on].all(back_on => {
+        back = back_on else return true
+        booking.introduction.date >= back and booking.collection.date >= back
+      })
+    })
+
+    tx.guard_rule("no interview is booked before its household is back", finds_home)
+
+    keeps_back_on = households.all_changes(before.households, (_, earlier, saved) => {
+      booking = saved?.diary.booking() else return true
+      match earlier?.diary {
+        some(:booked(was)) => booking.back_on == was.back_on or booking.day.can_replace(was.day)
+        some(:postponed(was)) => booking.back_on == was.back_on
+        else => true
+      }
+    })
+
+    kept_back_on =
+      tx.keeps_rule("a diary keeps its back_on until it's postponed again", keeps_back_on)
+    proved require kept_back_on
+
     kept_history =
       tx.keeps_rule("history is never rewritten", events.all_old_rows(before.events, _ => false))
     proved require kept_history

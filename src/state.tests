@@ -299,6 +299,50 @@ test "no interview is booked for today or earlier" {
   expect broken_at(9, 11, :booked(first), :booked(handed_over)) == rule
 }
 
+fn back_on(day: Int, plan: Booking) -> Diary { :booked(Booking { ..plan, back_on: march(day) }) }
+
+fn away_until(day: Int) -> Diary {
+  :postponed(Postponement { day: spring_day(8), back_on: march(day) })
+}
+
+test "no interview is booked before its household is back" {
+  rule = "no interview is booked before its household is back"
+  (first, later) = (booking_with("ian", 8), booking_with("ian", 15))
+  (before, after, expected) = each<(Diary, Diary, Text)>(
+    (:booked(first), back_on(14, later), ""),
+    (:booked(first), back_on(15, later), rule),
+    (away_until(15), back_on(15, later), rule),
+    (away_until(15), :booked(later), rule),
+    (
+      back_on(7, first),
+      back_on(7, Booking { ..first, introduction: samples.interview("ivy", 7) }),
+      "",
+    ),
+    (
+      back_on(7, first),
+      back_on(7, Booking { ..first, introduction: samples.interview("ivy", 6) }),
+      rule,
+    ),
+  )
+
+  expect broken_at(1, 0, before, after) == expected
+}
+
+test "a diary keeps its back_on until it's postponed again" {
+  rule = "a diary keeps its back_on until it's postponed again"
+  (first, later) = (booking_with("ian", 8), booking_with("ian", 15))
+  (before, after, expected) = each<(Diary, Diary, Text)>(
+    (back_on(7, first), :booked(first), rule),
+    (back_on(7, first), back_on(6, first), rule),
+    (back_on(7, first), :booked(later), ""),
+    (back_on(7, first), away_until(20), ""),
+    (away_until(14), :booked(later), rule),
+    (away_until(14), back_on(14, later), ""),
+  )
+
+  expect broken_at(1, 0, before, after) == expected
+}
+
 test "history is never rewritten" {
   expect broken_by("sue", state => state.events.remove(("h1", 0))) == "history is never rewritten"
 }

@@ -90,12 +90,13 @@ fn move_to_option(
 ) -> Diary {
   claim if (old state).is_valid() { state.is_valid() }
 
-  // The diary keeps its date, and its other interview.
+  // The diary keeps its date, its `back_on` and its other interview.
   claim if succeeds {
     state.households.row(id)?.diary == some(result)
       and (old state).households.row(id)?.diary is some(:booked(was))
       and result is :booked(now)
       and now.day == was.day
+      and now.back_on == was.back_on
       and now.interview(purpose).slot() == key
       and if purpose is :introduction {
         now.collection == was.collection
