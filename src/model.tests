@@ -11,14 +11,15 @@ type Which = Int where 0 <= it <= 5
 type Pattern = u32  // Bit n is set for a slot on March n + 1.
 type Purpose = introduction | collection
 type Pick = Int where 0 <= it <= 7
+type DaysAway = Int where -9 <= it <= 21  // from the diary day until the household is back
 
 type Step =
   | offer(Who, Pattern)
   | assign
-  | postpone(Which)
+  | postpone(Which, DaysAway?)
   | refuse(Which)
   | collect(Which)
-  | withdraw(Which)
+  | withdraw(Which, Purpose)
   | two_days_pass
   | ivy_leaves
   | crash
@@ -38,7 +39,15 @@ data Visit is Json {
 }
 
 data Calendar is Json { slots: List<Visit> }
-data Plan is Json { status: Text, date: Date?, introduction: Visit?, collection: Visit? }
+
+data Plan is Json {
+  status: Text,
+  date: Date?,
+  back_on: Date?,
+  introduction: Visit?,
+  collection: Visit?,
+}
+
 data Row is Json { id: Text, diary: Plan }
 data Rows is Json { households: List<Row> }
 
@@ -56,17 +65,24 @@ fn World.count(self, date: Int) -> Int {
   @diaries.count(plan => plan.day() is some(other) and kind(other) == kind(date))
 }
 
-fn World.can_book(self, date: Int) -> Bool {
+// The slots that are of use to a household.
+fn World.free_from(self, back_on: Date?) -> List<Visit> {
   free = @slots.filter(slot => slot.household is none and slot.date.day > @today)
+  back = back_on else return free
+  free.filter(slot => slot.date >= back)
+}
+
+fn World.can_book(self, date: Int, back_on: Date?) -> Bool {
+  free = @free_from(back_on)
   free.any(a => {
     date - 7 <= a.date.day < date
       and free.any(b => b.interviewer == a.interviewer and date < b.date.day <= date + 3)
   })
 }
 
-fn World.first_replacement(self, date: Int) -> Int? {
+fn World.first_replacement(self, date: Int, back_on: Date?) -> Int? {
   for later in date + 1..=31 {
-    if kind(later) == kind(date) and @can_book(later) { return later }
+    if kind(later) == kind(date) and @can_book(later, back_on) { return later }
   }
 
   none
@@ -90,12 +106,10 @@ fn World.has_started(self, visit: Visit) -> Bool {
 }
 
 // A supervisor's options for an interview of a diary on this date.
-fn World.options(self, date: Int, purpose: Purpose) -> List<Visit> {
+fn World.options(self, date: Int, purpose: Purpose, back_on: Date?) -> List<Visit> {
   (first, last) = if purpose is :introduction { (date - 7, date - 1) } else { (date + 1, date + 3) }
-  @slots
-    .filter(
-      slot => slot.household is none and slot.date.day > @today and first <= slot.date.day <= last
-    )
+  @free_from(back_on)
+    .filter(slot => first <= slot.date.day <= last)
     .sorted_by(slot => (slot.date, slot.starts, slot.interviewer))
 }
 
@@ -161,10 +175,11 @@ fn check_batch(before: World, after: World, given: [Int?]) {
     }
 
     if plan.status == "postponed" {
-      expect after.first_replacement(given[at] else panic("it never had a date")) is none
+      expect after.first_replacement(given[at] else panic("it never had a date"), plan.back_on)
+        is none
     } else if plan.status == "waiting" {
       for date in 1..=31 {
-        expect after.count(date) >= targets[kind(date).1] or not after.can_book(date)
+        expect after.count(date) >= targets[kind(date).1] or not after.can_book(date, none)
       }
     }
   }
@@ -176,7 +191,32 @@ fn check_postponement(before: World, after: World, which: Which) {
     if slot.household == "h{which + 1}" { Visit { ..slot, household: none } } else { slot }
   })
 
-  expect after.diaries[which].day() == World { ..before, slots: freed }.first_replacement(date)
+  plan = after.diaries[which]
+  expect plan.day() == World { ..before, slots: freed }.first_replacement(date, plan.back_on)
+}
+
+// The `back_on` that this step sends about a diary.
+fn Step.back_on(self, plan: Plan) -> Date? {
+  :postpone(_, some(days)) = self else return none
+  (try plan.date).plus_days(days)
+}
+
+// A booked or postponed diary shows what its last postponement gave, and has no visit before that.
+fn check_back_on(before: World, after: World, step: Step) {
+  for at, plan in after.diaries {
+    earlier = before.diaries[at]
+    if plan.status != "booked" and plan.status != "postponed" {
+      expect plan.back_on is none
+    } else if earlier.status == "booked" and plan.date != earlier.date {
+      expect plan.back_on == step.back_on(earlier)
+    } else {
+      expect plan.back_on == earlier.back_on
+    }
+
+    for visit in Purpose.all.filter_map(purpose => plan.visit(purpose)) {
+      if plan.back_on is some(back) { expect visit.date >= back }
+    }
+  }
 }
 
 // While a diary keeps its date, a held introduction stays, and only `:hold` makes one held.
@@ -215,7 +255,8 @@ fn try_move(client: TestClient, own: Text?, world: World, at: Which, purpose: Pu
   }
 
   date = plan.day() else panic("it's booked")
-  options = world.options(date, purpose).filter(slot => own is none or own == slot.interviewer)
+  options = world.options(date, purpose, plan.back_on)
+    .filter(slot => own is none or own == slot.interviewer)
   expect json.decode<Calendar>(listed.body).slots == options
 
   (first, last) = if purpose is :introduction { (date - 8, date) } else { (date, date + 4) }
@@ -249,7 +290,7 @@ fn try_report(sue: TestClient, world: World, at: Which, purpose: Purpose, is_hel
   }
 
   after = json.decode<Plan>(reply.body)
-  options = world.options(date, purpose)
+  options = world.options(date, purpose, plan.back_on)
   stand_in = options.first_where(slot => slot.interviewer == visit.interviewer) else options.first()
   if is_held {
     expect after == plan.with_visit(purpose, Visit { ..visit, held: true })
@@ -290,17 +331,18 @@ fn play(steps: [Step]) {
           offers += 1  // Each has an hour of its own, and they're spread over the day.
         }
         :assign => expect scenes.assign(sue).status() == 200
-        :postpone(which) | :collect(which) => if before.diaries[which].date is some(date) {
-          action = if step is :postpone(_) { "postponement" } else { "collection" }
-          reply =
-            sue.post("/households/h{which + 1}/{action}", json.object().put("date", date).finish())
-          is_allowed =
-            before.diaries[which].status == "booked" and (step is :postpone(_) or today > date.day)
+        :postpone(which, _) | :collect(which) => if before.diaries[which].date is some(date) {
+          action = if step is :postpone(_, _) { "postponement" } else { "collection" }
+          var body = json.object().put("date", date)
+          if step.back_on(before.diaries[which]) is some(back) { body = body.put("back_on", back) }
+          reply = sue.post("/households/h{which + 1}/{action}", body.finish())
+          is_allowed = before.diaries[which].status == "booked"
+            and (step is :postpone(_, _) or today > date.day)
           expect reply.status() == if is_allowed { 200 } else { 409 }
-          has_postponed = is_allowed and step is :postpone(_)
+          has_postponed = is_allowed and step is :postpone(_, _)
         }
         :refuse(which) => _ = sue.post("/households/h{which + 1}/refusal", `{}`)
-        :withdraw(which) => if before.diaries[which].collection is some(visit) {
+        :withdraw(which, purpose) => if before.diaries[which].visit(purpose) is some(visit) {
           _ = sue.delete("/interviewers/{visit.interviewer}/slots/{visit.date}/{visit.starts}")
         }
         :two_days_pass => if today < 28 {
@@ -332,12 +374,13 @@ fn play(steps: [Step]) {
       after = look(sue, staff, today)
       check_rules(sue, after, edit given)
       check_held(before, after, step)
+      check_back_on(before, after, step)
       if step is :assign { check_batch(before, after, given) }
-      if has_postponed and step is :postpone(which) | :miss(which, _) {
+      if has_postponed and step is :postpone(which, _) | :miss(which, _) {
         check_postponement(before, after, which)
       }
 
-      if step is :crash | :withdraw(_) | :two_days_pass | :move(_, _, _, _) | :hold(_) {
+      if step is :crash | :withdraw(_, _) | :two_days_pass | :move(_, _, _, _) | :hold(_) {
         expect after.diaries.map(plan => plan.date) == before.diaries.map(plan => plan.date)
       }
 
@@ -365,4 +408,15 @@ test "so does fieldwork whose first interviews have started" (gaps: [Pattern; 2]
     :two_days_pass,
   ]
   play(start_up + steps)
+}
+
+test "so does fieldwork in which every household has been away" (
+  gaps: [Pattern; 2],
+  absences: [DaysAway; 6],
+  steps: Steps,
+) with scenarios {
+  set_time_limit(5m)
+  var start_up: List<Step> = [:offer(1, ~gaps[0]), :assign]
+  for which, days in absences { start_up.push(:postpone(which, days)) }
+  play(start_up + [:offer(0, ~gaps[1]), :assign] + steps)
 }
