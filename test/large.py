@@ -8,6 +8,7 @@ HOUSEHOLDS = int(os.environ.get("HOUSEHOLDS", 4000))
 REGIONS = int(os.environ.get("REGIONS", 20))
 PASSWORDS = int(os.environ.get("PASSWORDS", 200))
 MOVES = int(os.environ.get("MOVES", 500))
+AWAY = int(os.environ.get("AWAY", 1000))
 SEASONS, SLOTS_EACH, DAYS_AHEAD = 200, 3000, 729
 WEEKDAYS = "monday tuesday wednesday thursday friday saturday sunday".split()
 
@@ -114,6 +115,22 @@ def rearrange(region):
     assert call("loss", "POST", f"/households/{missed['id']}/loss", {"note": "é" * 500})["status"] == "lost"
 
 
+def send_away(region):
+    """Leaves a region with no slots, and its households postponed until dates all over a season."""
+    leaver = add_interviewer("early", region, range(1, 33), length=15, every=15)
+    in_parallel(lambda n: enroll(f"away-{n}", region), range(AWAY))
+    booked = assign_all(region)
+    assert len(booked) == AWAY
+
+    def postpone(n):
+        body = {"date": booked[n]["diary"]["date"], "back_on": date(33 + n % 58), "note": "é" * 500}
+        diary = call("postpone until back", "POST", f"/households/{booked[n]['id']}/postponement", body)
+        assert (diary["status"], diary["back_on"]) == ("postponed", body["back_on"])
+
+    in_parallel(postpone, range(AWAY))
+    call("dismiss", "DELETE", f"/staff/{leaver}")
+
+
 def run():
     global token
     token = call("log in", "POST", "/login", {"name": "admin", "password": "a long password"})["token"]
@@ -151,10 +168,15 @@ def run():
     rearrange("r2")
 
     # The longest search: every slot is free, and no two are close enough for one diary.
+    send_away("r1")
     for n in range(INTERVIEWERS):
         add_interviewer(f"sparse-{n}", "r1", range(1 + n % 11, DAYS_AHEAD + 1, 11))
     enroll("unlucky", "r1")
     assert assign_all("r1") == []
+    add_interviewer("late", "r1", range(32, 96))
+    returned = [household["diary"] for household in assign_all("r1") if household["id"] != "unlucky"]
+    assert len(returned) > AWAY * 0.8
+    assert all(diary["introduction"]["date"] >= diary["back_on"] for diary in returned)
 
     # A supervisor leaves who has set many passwords.
     admin, sue = token, {"name": "sue", "password": "a long password"}
