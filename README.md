@@ -162,4 +162,7 @@ lists, the quotas, accounts, and who may read each route. The tests include a sl
 rules, handovers against every way of sharing out the slots, shortfalls on drawn surveys, passwords
 on drawn histories, generated requests, every route as every kind of caller, both sides of a
 region's midnight, races, crashes and disk faults. test/large.py runs the built server at the limits
-of each request, and test/old_data.py on data that an earlier build saved.
+of each request, and test/old_data.py on data that earlier builds saved.
+
+The search of generated requests has 128 seeds. `stet test --thorough` tries the first 48, and
+`slow/other_seeds.py` the other 80. That takes about half an hour, so it's run by hand.

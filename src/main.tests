@@ -119,12 +119,15 @@ test "each route keeps interviewers apart, and out of supervisors' work" {
 }
 
 // A seed's search goes on for longer while some route has saved little, and takes over a minute
-// here. All 128 seeds would take the gate 40 minutes.
-type Seed = request_search.Seed where it < 48
+// here. All 128 seeds would take the gate 40 minutes, so slow/other_seeds.py tries the other 80.
+const everyday_seeds = 48
+type Seed = request_search.Seed where it < everyday_seeds
+
+fn search(seed: request_search.Seed) { request_search.run(with_spring, seed, set_up_interviewer) }
 
 test "no sequence of requests breaks a rule, or panics" (seed: Seed) {
   set_time_limit(5m)
-  request_search.run(with_spring, seed, set_up_interviewer)
+  search(seed)
 }
 
 fn postpone_once(client: TestClient, id: Str) -> Reply {

@@ -1,0 +1,25 @@
+#!/usr/bin/env python3
+"""Runs the search of generated requests on the 80 seeds that src/main.tests leaves out.
+
+It takes about half an hour on four cores. `stet test` would find a .tests file even in this folder,
+so the test is added to a copy of the project.
+"""
+import pathlib, shutil, subprocess, sys, tempfile
+
+TITLE = "nor does a search from any other seed"
+TEST = f"""
+test "{TITLE}" {{
+  set_time_limit(5m)
+  search(request_search.Seed(each(everyday_seeds..128)))
+}}
+"""
+
+project = pathlib.Path(__file__).resolve().parent.parent
+with tempfile.TemporaryDirectory() as folder:
+    copy = pathlib.Path(folder)
+    shutil.copy(project / "package.stet", copy)
+    for name in ["src", "saved"]:
+        shutil.copytree(project / name, copy / name)
+    with open(copy / "src" / "main.tests", "a") as tests:
+        tests.write(TEST)
+    sys.exit(subprocess.run(["stet", "test", "--thorough", "--only", TITLE], cwd=copy).returncode)
