@@ -65,7 +65,7 @@ and households' ids, have lower-case letters, digits and hyphens.
 | `POST /households/:id/interviews/:which/move` | its interviewer | The diary's `date`, any `note`, and one of the caller's options as `slot`, with just its `interviewer`, `date` and `starts` |
 | `POST /households/:id/introduction` | its interviewer | The diary's `date`, and any `note`. Records that the introduction took place, which then has `"held": true` |
 | `POST /households/:id/interviews/:which/miss` | its interviewer | The diary's `date`, and any `note`. Records that the visit didn't take place, and books it again. If no slot can take an introduction, the diary is postponed |
-| `POST /households/:id/postponement` | its interviewer | The diary's current `date`, and any `note`. Returns the replacement |
+| `POST /households/:id/postponement` | its interviewer | The diary's current `date`, any `note`, and any `back_on`, the first date on which the household is home again. Returns the replacement |
 | `POST /households/:id/refusal` | its interviewer | Any `note` |
 | `POST /households/:id/loss` | supervisor | Any `note`. Gives up on a household that can't be reached, which closes its diary as a refusal does |
 | `POST /households/:id/collection` | its interviewer | The diary's `date`, and any `note` |
@@ -77,6 +77,11 @@ A supervisor may do whatever an interviewer may, and the admin is also a supervi
 `status` is `waiting`, `booked`, `postponed` (with no replacement yet), `collected`, `refused` or `lost`.
 Lists of slots and households come in pages: pass a reply's `next` as `?from=`. A refused request
 gets `{"error": code, "message": …}`. A write that repeats an `Idempotency-Key` isn't done twice.
+
+With `back_on`, a diary moves on by as many weeks as it takes to have both interviews on or after that
+date, and at least one. If no such date in its season can be booked yet, it's `postponed`, and later
+batches heed `back_on` too. Earlier slots aren't among its options, and never take its interviews. A
+booked or postponed diary shows its `back_on` until its next postponement, whatever causes that.
 
 A `slot` that isn't an option gets 409 `not_an_option`, and recording an interview as held or missed
 before it starts gets 409 `too_early`. A held introduction gets 409 `held` from its options, a move,
@@ -113,6 +118,9 @@ also hold of a server that refused everything, so that valid requests are accept
   the clock whether it has started is only tested.
 - A held introduction stays held, in the same slot, for as long as its diary stays booked for that
   date. For a withdrawal, a miss or a handover, that rests on a check that's made at every move.
+- A diary keeps its `back_on` while it stays booked for the same date, and a postponed one has the same
+  `back_on` once it's booked. That a request's `back_on` is the one that's saved and shown, and that a
+  later postponement drops it, are only tested.
 - An address, its members and their history are read from the store only for a supervisor, or an
   interviewer who is booked with that household. Only they change those or its diary. The address
   and members are removed with their household, but not erased at once: the data files, and a reply
@@ -137,8 +145,9 @@ also hold of a server that refused everything, so that valid requests are accept
 - The interviews that a search finds are in free slots. That it finds the best, or any, is only
   tested.
 - Moving an interview keeps the diary's date and its other interview. The slot that it takes was free,
-  is in the interview's window and after today, and is a current interviewer's in that region. If an
-  interviewer chose it, it's their own. That every such slot is listed and accepted is only tested.
+  is in the interview's window, after today and not before any `back_on`, and is a current interviewer's
+  in that region. If an interviewer chose it, it's their own. That every such slot is listed and accepted
+  is only tested.
 - Booking a missed introduction again never leaves the diary on that introduction's slot, in data that
   keeps the first rule above. A missed collection changes neither the diary's date nor its
   introduction. Which slot takes the interview, and that a diary is postponed only if none can, are
@@ -152,13 +161,15 @@ booking has both interviews.
 **Checked at every change,** which saves nothing if a check fails:
 - The interviews are 1 to 7 days before and 1 to 3 days after, and none is booked for the region's
   today or earlier.
+- No interview is before its diary's `back_on`, or before one that the same change drops.
 - An interviewer's slots don't overlap, so with the first proof, nor do their interviews.
 - A slot is offered and booked only for a current interviewer, in their own region.
 - No first date goes over its target.
 - No date is in two seasons, and a season that has diaries stays as it is.
 
-**Only tested:** the random order of a batch, handing interviews over, the reports and overdue
-lists, the quotas, accounts, and who may read each route. The tests include a slow model of the
+**Only tested:** the random order of a batch, that a date which one household's `back_on` rules out is
+still open to the others, handing interviews over, the reports and overdue lists, the quotas,
+accounts, and who may read each route. The tests include a slow model of the
 rules, handovers against every way of sharing out the slots, shortfalls on drawn surveys, passwords
 on drawn histories, generated requests, every route as every kind of caller, both sides of a
 region's midnight, races, crashes and disk faults. test/large.py runs the built server at the limits
