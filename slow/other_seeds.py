@@ -8,9 +8,11 @@ import pathlib, shutil, subprocess, sys, tempfile
 
 TITLE = "nor does a search from any other seed"
 TEST = f"""
-test "{TITLE}" {{
+type OtherSeed = request_search.Seed where it >= everyday_seeds
+
+test "{TITLE}" (seed: OtherSeed) {{
   set_time_limit(5m)
-  search(request_search.Seed(each(everyday_seeds..128)))
+  search(seed)
 }}
 """
 
