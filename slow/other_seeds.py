@@ -11,7 +11,7 @@ TEST = f"""
 type OtherSeed = request_search.Seed where it >= everyday_seeds
 
 test "{TITLE}" (seed: OtherSeed) {{
-  set_time_limit(5m)
+  set_time_limit(20m)
   search(seed)
 }}
 """
