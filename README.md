@@ -101,59 +101,57 @@ that a leaver may know.
 
 ## How sure each rule is
 
-The proofs take the store's word for its tables, and trust sign-in to say who is calling. They'd
-also hold of a server that refused everything, so that valid requests are accepted is only tested.
+The proofs trust the store, and trust sign-in to say who is calling. They start from an empty server,
+so they wouldn't mend data that was already wrong. Two things that they rest on are only tested: that
+valid requests are accepted at all, and that a region's date and time are read correctly from the clock.
 
 **Proved for every route**
-- Each booked household has a slot for each of its two interviews, at just that time, which no other
-  household has. No other slot is held. This is proved from an empty server on, so it wouldn't mend
-  data that was already wrong. It doesn't say that the interviewer is still on the staff.
-- A diary never moves except to a later date of the same weekday and season, and a household that
-  has had a date is never removed.
-- A diary is collected only after the day that it's booked for. Reading the region's date from the
-  clock is only tested.
-- A collection, a refusal or a loss is final, only a supervisor records a loss, and history isn't
-  rewritten. That each outcome is added to the history is only tested.
-- An introduction becomes held only where it was already booked, and once it has started. Telling from
-  the clock whether it has started is only tested.
-- A held introduction stays held, in the same slot, for as long as its diary stays booked for that
-  date. For a withdrawal, a miss or a handover, that rests on a check that's made at every move.
-- A diary keeps its `back_on` while it stays booked for the same date, and a postponed one has the same
-  `back_on` once it's booked. That a request's `back_on` is the one that's saved and shown, and that a
-  later postponement drops it, are only tested.
-- An address, its members and their history are read from the store only for a supervisor, or an
-  interviewer who is booked with that household. Only they change those or its diary. The address
-  and members are removed with their household, but not erased at once: the data files, and a reply
-  that's kept for an `Idempotency-Key`, can hold them for a day or two.
-- Only a supervisor, or the interviewer whose slot it is, offers or withdraws one, except that a
-  leaver's slot goes as soon as it's freed. Only supervisors change regions, seasons, targets and
-  interviewers.
+- Each booked household has its own slot for each of its two interviews, and no other slot is taken.
+  The slot's interviewer may have left since.
+- A diary never moves except to a later date of the same weekday and season.
+- A household that has had a date is never removed.
+- A diary is collected only after the day that it's booked for.
+- A collection, a refusal or a loss is final, and only a supervisor records a loss.
+- History is never rewritten. That each outcome is added to it is only tested.
+- An introduction is recorded as held only once it's booked and has started.
+- A held introduction stays held, in the same slot, while its diary stays booked for that date. For a
+  withdrawal, a miss or a handover, this is checked on every call.
+- A diary keeps its `back_on` while it stays booked for the same date, and when it goes from `postponed`
+  to `booked`. That the `back_on` you send is the one that's saved and shown, and that a later
+  postponement drops it, are only tested.
+- A household's address, members and history are read from the store only for a supervisor, or an
+  interviewer who is booked with it. Only they can change those, or its diary.
+- Removing a household removes its address and members. They aren't erased at once: the data files, and
+  a reply that's kept for an `Idempotency-Key`, can hold them for a day or two.
+- Only a supervisor, or the interviewer whose slot it is, offers or withdraws one. A leaver's slots
+  are the exception, since they go as they're freed.
+- Only supervisors change regions, seasons, targets and who works in each region. Who may add an
+  account, reset its password or lock it is only tested.
 - A slot that's offered ends at least 15 minutes after it starts, on the region's clocks. Shorter ones
   in older data stay.
-- Whoever is recorded as having set a password made that request, and only the account's owner or a
-  supervisor clears the record. That each password is recorded, and that a dismissal stops the right
-  ones, are only tested.
+- The record of who set a password never names anyone but the caller who saved it. Only the account's
+  owner or a supervisor clears it. That every password gets this record, and that a dismissal stops the
+  right ones, are only tested.
 
-**Proved of one function**
-- The dates that are tried as replacements are all the later ones of that weekday and season, in
-  order. That the first bookable one is taken is only tested.
-- The count that's compared with a target is the number of the region's households that are booked
-  or collected on that kind of day, each once, and the target is the one for that weekday. The
-  reports built from them are only tested.
-- Among the dates still open in a batch, the one chosen is of a kind that has met the least of its
-  target. Listing those dates and keeping their counts during the batch are only tested.
-- The interviews that a search finds are in free slots. That it finds the best, or any, is only
-  tested.
-- Moving an interview keeps the diary's date and its other interview. The slot that it takes was free,
-  is in the interview's window, after today and not before any `back_on`, and is a current interviewer's
-  in that region. If an interviewer chose it, it's their own. That every such slot is listed and accepted
-  is only tested.
-- Booking a missed introduction again never leaves the diary on that introduction's slot, in data that
-  keeps the first rule above. A missed collection changes neither the diary's date nor its
-  introduction. Which slot takes the interview, and that a diary is postponed only if none can, are
-  only tested.
-- Showing a household that isn't the viewer's gives the same refusal as if there were none, and who
-  lives there changes nothing that's shown of another. The other routes are only tested for leaks.
+**Proved of one function.** That the routes call each of these with the right data, and use its answer,
+is only tested.
+- The list of a diary's possible replacements has every later date of its weekday and season, in order.
+  That the diary gets the first one that can be booked is only tested, since the search skips the dates
+  that it has ruled out.
+- A target is read for the right weekday. The count that's compared with it has each of the region's
+  households that's booked or collected on that kind of day, once.
+- Among the dates still open in a batch, the one chosen is on a kind of day that has met the smallest
+  share of its target. Listing those dates, and keeping their counts during the batch, are only tested.
+- A search for interviews finds only free slots. That it finds the best, or any, is only tested.
+- Moving an interview to a slot that the caller chooses keeps the diary's date and its other interview.
+- That slot passes as an option only if it's free, in the interview's window, after today and not before
+  any `back_on`. It has to be a current interviewer's in that region, and the caller's own unless they're
+  a supervisor. That every such slot is listed and accepted is only tested.
+- A missed introduction never stays in the slot where it was missed. A missed collection changes neither
+  the diary's date nor its introduction. Which slot takes the interview, and that a diary is postponed
+  only if none can, are only tested.
+- Asking to see another interviewer's household gets the same refusal as if it didn't exist. Who lives
+  there changes nothing that's shown of any other. The other routes are only tested for leaks.
 
 **True by the types:** a household has one diary date, and its members have none of their own. A
 booking has both interviews.
@@ -161,8 +159,9 @@ booking has both interviews.
 **Checked at every change,** which saves nothing if a check fails:
 - The interviews are 1 to 7 days before and 1 to 3 days after, and none is booked for the region's
   today or earlier.
-- No interview is before its diary's `back_on`, or before one that the same change drops.
-- An interviewer's slots don't overlap, so with the first proof, nor do their interviews.
+- No interview is before its diary's `back_on`. Nor does a postponement that drops a `back_on` book one
+  before it.
+- An interviewer's slots don't overlap. Each interview has its own slot, so nor do their interviews.
 - A slot is offered and booked only for a current interviewer, in their own region.
 - No first date goes over its target.
 - No date is in two seasons, and a season that has diaries stays as it is.
