@@ -60,3 +60,51 @@ Each was seen on the built server. They follow README.md and NOTES.md, but could
 7. **Is there a limit on a region's free slots?** With 300 interviewers who each have nearly 3,000 slots, on
    dates 11 days apart, a batch gets 422 `over_cpu`, even with `?limit=1`. With 100 it takes 0.6 s. No ordinary
    calendar that was tried caused this.
+
+## 2027-01-09, second review, of 4d8375c
+
+No new bug. This one looked where the first didn't. The code hasn't changed, so bug 1 above is still open.
+
+### What was tried
+All of it was on the built server.
+- **Upgrades.** 90 random surveys, each with two regions, three seasons and 20 days of fieldwork, were saved
+  by 08e7db6, d5e6c7c or 31052f8, in copies whose clock could be moved. After a stop or a kill, this build
+  showed the same households, histories, calendars and counts, and repeated a batch's reply for its
+  `Idempotency-Key`. The build from before `back_on` refuses newer data, and leaves it intact.
+- **Changing a region's time zone during fieldwork.** Each of those surveys went on for 720 steps, with its
+  dates going back and forth. Coverage, overdue lists and calendars always agreed with the diaries.
+- **Requests under way while a supervisor is dismissed.** 60 races with sign-ins, new accounts, resets and
+  changes of password, and bodies that arrived only after the dismissal. No stopped password or session
+  survived. Other spellings of an account's id or of the same password got nowhere.
+- **Cursors** from another list, household or region showed nothing outside the list that was asked for.
+- **Storage.** A write with no room gets 507, and loses nothing. A linked data folder works. If the data is
+  replaced or deleted while in use, writes get 503. When the whole folder was swapped, though, the next write
+  was still accepted, and went to the old folder. So stop the server before restoring a backup.
+- **Size.** Shortfalls took 0.6 s with targets for all 1,000 regions and 200 seasons. A batch took 0.2 s with
+  26,000 postponed households. Zones with daylight saving were as fast as UTC.
+
+### For the owner to decide
+These follow README.md and NOTES.md, but could hurt a user. The numbers go on from the first review's.
+Spring runs from 03-01 to 05-30, and hasn't begun.
+
+8. **Should a batch spread a target over the whole season?** With a target of 4 for each weekday, and slots
+   on every day of spring, all 28 diaries fell from 03-01 to 03-28, and none in April or May. With a target of
+   13, and five interviewers who had offered three slots a day only up to 03-14, all 91 fell by 03-13.
+   Coverage shows both seasons as fully met, and no batch moves a date afterward.
+9. **Should a batch save Friday's and Monday's slots for the diaries that have no others?** Ten interviewers
+   each offer 17:00, 18:00 and 19:00, Monday to Friday, from 02-22 to 06-04. The target is 130 for each weekday,
+   and 910 households wait. The batches stop with Thursday at 122 and Friday at 110, and the other days full.
+   The slots were enough: one such interviewer alone meets a target of 13. A Thursday diary can only be
+   collected on Friday, and a Friday one on Monday.
+10. **Should an admin who leaves be dismissible?** Nobody outranks the admin. Starting the server with a new
+    `ADMIN_NAME` adds a second one, who gets 403 `outranked` on dismissing the first or resetting their
+    password. The first still reads every address. Only their own `PUT /me/password` can end that.
+11. **Should a withdrawal or a handover leave a record of the interviews that it moves?** A withdrawal moved a
+    collection from 17:00 to a colleague's 10:00. Its reply was an empty 204, and the household's history
+    stayed empty, so nothing shows that the household has to be told. A dismissal lists its `moved`
+    households only in its reply, and sending it again without an `Idempotency-Key` lists none.
+12. **Should an interviewer be able to change region, or come back?** No route does either. Dismissing them
+    and adding them again gets 409 `taken`, so even a mistyped region costs them their name for good.
+13. **Should a batch refuse a limit that it doesn't read?** With `{"limit": 1}` in the body, in place of
+    `?limit=1`, it booked all ten waiting households, which can't be undone. A misspelled query is ignored
+    too, so `?staus=lost` lists every household.
