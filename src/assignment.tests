@@ -1,7 +1,9 @@
 import tasks
-import server/scenarios { Reply, TestClient }
+import server/scenarios { Reply, TestClient, move_clock }
 import ./samples { march }
-import ./scenes { add_household, add_households, offer_slots, refusal, set_targets, with_survey }
+import ./scenes {
+  Person, add_household, add_households, offer_slots, refusal, set_targets, with_survey,
+}
 
 with scenarios
 
@@ -19,6 +21,56 @@ test "households are spread over the weekdays and then the weeks, until the targ
     rest = scenes.assign(sue)
     expect dates_in(rest) == ["2027-03-14", "2027-03-15"] and rest.int_at("still_waiting") == 2
     expect dates_in(scenes.assign(sue)).is_empty()
+  })
+}
+
+fn in_2027(month_and_day: Str) -> Date {
+  Date.parse("2027-{month_and_day}") else panic("there's no such date")
+}
+
+// Gives the scene Sue and Ian, on February 15. Spring runs from this date to May 30.
+fn with_spring_ahead(first: Str, scene: fn(TestClient, Person)) {
+  scenes.with_server(() => {
+    move_clock(-14 * scenarios.day)
+    sue = scenes.log_in("admin")
+    scenes.add_region(sue, "north")
+    expect scenes.add_season(sue, "spring", "2027-{first}", "2027-05-30").status() == 201
+    scene(sue, scenes.add_interviewer(sue, "ian"))
+  })
+}
+
+fn all_spring() -> List<Date> { in_2027("02-22").through(in_2027("06-02")) }
+
+test "a small target is spread over all of its season's weeks, by one batch or by several" {
+  with_spring_ahead("03-01", (sue, ian) => {
+    scenes.offer_dates(ian, all_spring(), hours: [15, 17, 19])
+    _ = set_targets(sue, [4; 7])
+    add_households(sue, 28)
+    dates = dates_in(scenes.assign(sue, "?limit={each(28, 5)}")) + dates_in(scenes.assign(sue))
+    weeks = in_2027("03-01").through(in_2027("05-30")).chunks(7)
+    expect weeks.map(week => week.count(date => dates.has("{date}")))
+      == [3, 3, 2, 2, 2, 2, 2, 2, 2, 2, 2, 2, 2]
+  })
+}
+
+test "weeks run from a season's first date" {
+  (first, expected) =
+    each(("03-01", ["03-01", "03-09", "03-17"]), ("03-03", ["03-03", "03-15", "03-23"]))
+  with_spring_ahead(first, (sue, ian) => {
+    scenes.offer_dates(ian, all_spring(), hours: [15, 17, 19])
+    _ = set_targets(sue, [1, 1, 1, 0, 0, 0, 0])
+    add_households(sue, 3)
+    expect dates_in(scenes.assign(sue)) == expected.map(date => "2027-{date}")
+  })
+}
+
+test "a target of one diary for each date is met with slots from Monday to Friday" {
+  with_spring_ahead("03-01", (sue, ian) => {
+    scenes.offer_dates(ian, all_spring().filter(date => date.weekday() <= 5), hours: [17, 18, 19])
+    _ = set_targets(sue, [13; 7])
+    add_households(sue, 91)
+    expect dates_in(scenes.assign(sue)).sorted()
+      == in_2027("03-01").through(in_2027("05-30")).map(date => "{date}")
   })
 }
 

@@ -1,6 +1,7 @@
 // Steps for the tests that run the real server on a simulated network, disk and clock. That clock
 // starts on Monday 2027-03-01, just after 09:00 UTC.
 import json
+import time { Date }
 import server/scenarios { Reply, TestClient, anonymous, as_user, wait }
 import ./calendar { Weekday }
 import ./main
@@ -66,10 +67,15 @@ pub fn add_households(supervisor: TestClient, count: Int) {
 
 // Offers an hour's slot at each of these hours, on each of these days of March.
 pub fn offer_slots(interviewer: Person, days: [Int], hours: [Int] = [10]) {
+  offer_dates(interviewer, days.map(day => march(day)), hours)
+}
+
+// The same, on any dates.
+pub fn offer_dates(interviewer: Person, dates: [Date], hours: [Int]) {
   var slots = List<Text>()
-  for day in days {
+  for date in dates {
     for hour in hours {
-      slot = json.object().put("date", march(day)).put("starts", at(hour)).put("ends", at(hour + 1))
+      slot = json.object().put("date", date).put("starts", at(hour)).put("ends", at(hour + 1))
       slots.push(slot.finish())
     }
   }
