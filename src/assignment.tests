@@ -1,6 +1,8 @@
 import tasks
 import server/scenarios { Reply, TestClient, move_clock }
-import ./samples { march }
+import ./calendar { Season }
+import ./samples { at, march }
+import ./state { Slot }
 import ./scenes {
   Person, add_household, add_households, offer_slots, refusal, set_targets, with_survey,
 }
@@ -221,4 +223,39 @@ test "batches that run at the same time share out the slots and the targets" {
     batches = simulate(only: [], () => tasks.map_index(3, _ => scenes.assign(sue, "?limit=2")))
     expect batches.flat_map(dates_in).sorted() == ["2027-03-03", "2027-03-03", "2027-03-10"]
   })
+}
+
+type Weeks = Int where 1 <= it <= 18
+type Wanted = Int where 0 <= it <= 20
+
+test "with slots to spare, no week of a season gets over two diaries more than another" (
+  first_day: Weekday,
+  weeks: Weeks,
+  target: Wanted,
+) {
+  calendar = march(1).through(in_2027("07-31"))
+  dates = calendar[7 + Int(first_day)..].first_items(7 * weeks)
+  var state = samples.survey()
+  state.seasons.put("spring", Season {
+    name: "spring",
+    first: dates[0],
+    last: dates[7 * weeks - 1],
+  })
+
+  state.targets.put(("spring", "north"), samples.each_weekday(target))
+  for lot in 1..=7 * target {
+    state.households.put("h{lot}", Household { region: "north", lot })
+  }
+
+  for date in calendar {
+    for n in 0..2 * target {
+      starts = at(0).plus(15m * n)
+      state.slots.put(("ian", date, starts), Slot { region: "north", ends: starts.plus(15m) })
+    }
+  }
+
+  booked = book_waiting(edit state, "north", march(1), 500)
+  counts = dates.chunks(7).map(week => booked.count(((_, made)) => week.has(made.day.date)))
+  expect counts.sum() == 7 * target
+  expect counts.all(count => counts.all(other => count <= other + 2))
 }

@@ -185,6 +185,40 @@ fn check_batch(before: World, after: World, given: [Int?]) {
   }
 }
 
+fn World.diaries_on(self, dates: [Int]) -> Int {
+  @diaries.count(plan => plan.day() is some(date) and dates.has(date))
+}
+
+// A first date is the one with the lowest rank. It's none for one that can't be given out.
+fn World.rank(self, date: Int) -> (Int, Int, Int, Int)? {
+  target = targets[kind(date).1]
+  if @count(date) >= target or not @can_book(date, none) { return none }
+  season = List.filled_by(31, i => i + 1).filter(other => kind(other).0 == kind(date).0)
+  week = season.chunks(7).first_where(days => days.has(date)) else panic("it's in its season")
+  is_below_share = @diaries_on([date]) < target / season.count(other => kind(other) == kind(date))
+  percent_met = 100 * @count(date) / target
+  (percent_met, @diaries_on([date]), if is_below_share { -1 } else { @diaries_on(week) }, date)
+}
+
+data Batch is Json { assigned: List<Row> }
+
+// Each first date was the best that was left, after those that the batch lists before it.
+fn check_first_dates(before: World, batch: Batch) {
+  var world = copy before
+  for Row { id, diary } in batch.assigned {
+    at = (id.trim_prefix("h").to_int() else panic("it's numbered")) - 1
+    if world.diaries[at].status == "waiting" {
+      best = List.filled_by(31, i => i + 1).filter_map(date => world.rank(date)).min()
+      expect diary.day() == best?.3
+    }
+
+    world.diaries[at] = diary
+    for edit slot in world.slots {
+      if Purpose.all.any(purpose => diary.visit(purpose) == slot) { slot.household = id }
+    }
+  }
+}
+
 fn check_postponement(before: World, after: World, which: Which) {
   date = before.diaries[which].day() else panic("it had no date")
   freed = before.slots.map(slot => {
@@ -330,7 +364,7 @@ fn play(steps: [Step]) {
           scenes.offer_slots(person, days_in(pattern, today), hours: [offers * 10 % 23])
           offers += 1  // Each has an hour of its own, and they're spread over the day.
         }
-        :assign => expect scenes.assign(sue).status() == 200
+        :assign => check_first_dates(before, json.decode<Batch>(scenes.assign(sue).body))
         :postpone(which, _) | :collect(which) => if before.diaries[which].date is some(date) {
           action = if step is :postpone(_, _) { "postponement" } else { "collection" }
           var body = json.object().put("date", date)

@@ -1,6 +1,6 @@
 // Plain values and States, for the tests that need no server. March 2027 begins on a Monday.
 import time { Date, TimeOfDay }
-import ./calendar { DiaryDay, Season, Targets }
+import ./calendar { DiaryDay, Season, Target, Targets }
 import ./diary { Booking, Interview }
 import ./state { Household, Interviewer, Region, Slot, State }
 
@@ -12,22 +12,25 @@ pub fn spring() -> Season { Season { name: "spring", first: march(1), last: marc
 
 pub fn spring_day(day: Int) -> DiaryDay { DiaryDay { season: spring(), date: march(day) } }
 
+pub fn each_weekday(target: Target) -> Targets {
+  Targets {
+    monday: target,
+    tuesday: target,
+    wednesday: target,
+    thursday: target,
+    friday: target,
+    saturday: target,
+    sunday: target,
+  }
+}
+
 // The north wants one diary for each weekday of spring. It has the interviewers Ian and Ivy, who
 // have no slots yet, and the waiting households h1 and h2.
 pub fn survey() -> State {
   var state = State {}
   state.regions.put("north", Region { time_zone: "UTC" })
   state.seasons.put("spring", spring())
-  state.targets.put(("spring", "north"), Targets {
-    monday: 1,
-    tuesday: 1,
-    wednesday: 1,
-    thursday: 1,
-    friday: 1,
-    saturday: 1,
-    sunday: 1,
-  })
-
+  state.targets.put(("spring", "north"), each_weekday(1))
   for id in ["ian", "ivy"] { state.interviewers.put(id, Interviewer { region: "north" }) }
   for lot, id in ["h1", "h2"] { state.households.put(id, Household { region: "north", lot }) }
   state
