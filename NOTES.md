@@ -29,8 +29,11 @@
 - Dates are given out only by a batch that a supervisor starts. Postponed households go first, and then
   waiting ones in a random order.
 - A first date goes to the bookable kind of day that has met the smallest share of its target, on its
-  date with the fewest diaries, and then the earliest. So a season is spread only over the weeks for
-  which slots have been offered. A batch never moves a booking to make room for another.
+  date with the fewest diaries. Among equals, dates below their even share go first, the earliest first.
+  That share is the target divided by the number of such weekdays in the whole season, rounded down.
+  Otherwise it's the date whose week has the fewest of the region's counted diaries, and then the earliest.
+- Weeks run in sevens from a season's first date, and end with it.
+- A batch never moves a booking to make room for another.
 - The introduction is 1 to 7 days before the diary day, and the collection 1 to 3 days after.
 - A new booking has one interviewer, from the household's region, with the earliest collection and then
   the latest introduction. No interview is booked for today.

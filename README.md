@@ -78,6 +78,10 @@ A supervisor may do whatever an interviewer may, and the admin is also a supervi
 Lists of slots and households come in pages: pass a reply's `next` as `?from=`. A refused request
 gets `{"error": code, "message": …}`. A write that repeats an `Idempotency-Key` isn't done twice.
 
+**A batch can use only the weeks that have slots.** If those are only a season's first, its whole target
+is met there, coverage shows nothing short, and no later batch moves those dates. So have slots offered
+for all of a season before you give out its dates.
+
 With `back_on`, a diary moves on by as many weeks as it takes to have both interviews on or after that
 date, and at least one. If no such date in its season can be booked yet, it's `postponed`, and later
 batches heed `back_on` too. Earlier slots aren't among its options, and never take its interviews. A

@@ -136,12 +136,16 @@ fn openings_in(state: State, region: Str, today: Date) -> List<Opening> {
   for season in state.seasons.all().values() {
     targets = state.targets.get((season.name, region)) else continue
     for date in max(season.first, today).through(min(season.last, horizon)) {
-      weekday = Weekday.of(date)
+      (day, weekday) = (DiaryDay { season, date }, Weekday.of(date))
+      (first, last) = day.week()
+      week =
+        state.households.all_by(it => it.counted_on).from((region, first)).through((region, last))
       open.push(Opening {
-        day: DiaryDay { season, date },
+        day,
         target: targets.on(weekday),
         counted: state.counted(season.name, region, weekday),
         on_date: state.households.count_by(it => it.counted_on, (region, date)),
+        in_week: week.count(),
       })
     }
   }

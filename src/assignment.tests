@@ -19,9 +19,9 @@ test "households are spread over the weekdays and then the weeks, until the targ
     offer_slots(ian, List.filled_by(31, i => i + 1), hours: [10, 14])
     add_households(sue, 7)
 
-    expect dates_in(scenes.assign(sue, "?limit=3")) == ["2027-03-06", "2027-03-07", "2027-03-08"]
+    expect dates_in(scenes.assign(sue, "?limit=3")) == ["2027-03-06", "2027-03-08", "2027-03-21"]
     rest = scenes.assign(sue)
-    expect dates_in(rest) == ["2027-03-14", "2027-03-15"] and rest.int_at("still_waiting") == 2
+    expect dates_in(rest) == ["2027-03-22", "2027-03-07"] and rest.int_at("still_waiting") == 2
     expect dates_in(scenes.assign(sue)).is_empty()
   })
 }

@@ -35,6 +35,20 @@ pub fn DiaryDay.is_same_kind(self, other: DiaryDay) -> Bool {
   @date.weekday() == other.date.weekday() and @season == other.season
 }
 
+// How many dates its kind of day has.
+pub fn DiaryDay.dates_of_kind(self) -> Int {
+  days_between(@season.first, @date) / 7 + 1 + days_between(@date, @season.last) / 7
+}
+
+// The first and last dates of its week. Weeks run in sevens from the season's first date, and end
+// with it.
+pub fn DiaryDay.week(self) -> (Date, Date) {
+  first =
+    @date.plus_days(-(days_between(@season.first, @date) % 7)) else panic("it's in the season")
+  last = first.plus_days(min(days_between(first, @season.last), 6)) else panic("it's in the season")
+  (first, last)
+}
+
 // The spec's rule, in day numbers: a whole number of weeks later, and no later than its season
 // ends.
 spec fn is_replacement(earlier: DiaryDay, date: Date) -> Bool {

@@ -8,10 +8,13 @@ pub data Opening {
   target: Target,  // for its kind of day: its weekday in its season
   counted: Size,   // the diaries that count toward that target
   on_date: Size,   // those of them that are on this date
+  in_week: Size,   // the region's counted diaries in this date's week, on any weekday
 }
 
-// The position of the opening whose kind of day has met the least of its target. Among equals it's
-// the date with the fewest diaries, and then the earliest. It's none if every target is met.
+fn Opening.is_below_even_share(self) -> Bool { @on_date < @target / @day.dates_of_kind() }
+
+// The position of the opening whose kind of day has met the least of its target. `goes_before`
+// breaks ties. It's none if every target is met.
 pub fn neediest(openings: [Opening]) -> Int? {
   claim (result is none) == openings.all(opening => opening.counted >= opening.target)
   claim if result is some(at) {
@@ -37,13 +40,21 @@ fn goes_before(a: Opening, b: Opening) -> Bool {
   (a_share, b_share) = (a.counted * b.target, b.counted * a.target)
   if a_share != b_share { return a_share < b_share }
   if a.on_date != b.on_date { return a.on_date < b.on_date }
+
+  // Dates below their even share will all be needed, and taking them in order wastes the fewest
+  // slots. The rest of a target is spread over the weeks.
+  is_below = a.is_below_even_share()
+  if is_below != b.is_below_even_share() { return is_below }
+  if not is_below and a.in_week != b.in_week { return a.in_week < b.in_week }
   days_between(a.day.date, b.day.date) > 0
 }
 
 // Brings the counts up to date after a diary is booked on `day`.
 pub fn count_booking(edit openings: [Opening], day: DiaryDay) {
+  (first, last) = day.week()
   for edit opening in openings {
     if opening.day.is_same_kind(day) { opening.counted += 1 }
     if opening.day.date == day.date { opening.on_date += 1 }
+    if first <= opening.day.date <= last { opening.in_week += 1 }
   }
 }
