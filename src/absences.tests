@@ -277,3 +277,110 @@ test "of two postponements at once, only the one that's accepted gives its back_
       }
   })
 }
+
+fn correct(client: TestClient, body: Str, id: Str = "h1") -> Reply {
+  client.put("/households/{id}/back-on", body)
+}
+
+// Ian has postponed h1 from March 10, and typed 2028 for 2027. He has slots for the next two
+// Wednesdays.
+fn with_mistyped_year(scene: fn(TestClient, Person)) {
+  scenes.with_first_booking((sue, ian, _) => {
+    offer(ian, ["03-16", "03-18", "03-23", "03-25"])
+    body = `{"date":"2027-03-10","back_on":"2028-03-22"}`
+    expect summary(ian.client.post("/households/h1/postponement", body).body)
+      == "postponed, back 2028-03-22"
+    expect assign(sue).json_at("assigned") == "[]"
+    scene(sue, ian)
+  })
+}
+
+test "a supervisor corrects or clears a back_on, and the next batch heeds that" {
+  with_mistyped_year((sue, _) => {
+    (body, note, corrected, booked) = each(
+      (
+        `{"back_on":"2027-03-22","note":"Wrong year"}`,
+        "Wrong year",
+        "postponed, back 03-22",
+        "booked 03-23 03-24 03-25, back 03-22",
+      ),
+      (`{"back_on":null}`, "", "postponed", "booked 03-16 03-17 03-18"),
+      (`{}`, "", "postponed", "booked 03-16 03-17 03-18"),
+    )
+
+    reply = correct(sue, body)
+    expect reply.status() == 200 and summary(reply.body) == corrected
+    kill()
+    start([])
+    shown = sue.get("/households/h1")
+    expect shown.json_at("diary") == reply.body
+    expect shown.text_at("history.1.note") == note
+    expect shown.text_at("history.1.by") == scenes.id_of("sue")
+
+    expect summary(assign(sue).json_at("assigned.0.diary")) == booked
+    expect history(sue) == ["postponement 2027-03-10", "correction 2027-03-10"]
+  })
+}
+
+test "a correction that's refused changes nothing" {
+  with_mistyped_year((sue, ian) => {
+    before = sue.get("/households/h1").body
+    expect correct(ian.client, `{"back_on":"2027-03-22"}`).status() == 403
+    expect correct(sue, `{"back_on":"soon"}`).status() == 400
+    expect correct(sue, json.object().put("note", "x".repeat(501)).finish()).status() == 400
+    expect correct(sue, `{"back_on":"2027-03-22"}`, id: "h9").status() == 404
+    expect sue.get("/households/h1").body == before
+  })
+}
+
+test "only a postponed diary's back_on can be corrected" {
+  with_later_slots((sue, ian, _) => {
+    _ = postpone(ian.client, "03-22")
+    _ = add_household(sue, "h2")
+    scenes.wait_until(25)
+    (id, status) = each(
+      ("h2", "waiting"),
+      ("h1", "booked"),
+      ("h1", "refused"),
+      ("h1", "lost"),
+      ("h1", "collected"),
+    )
+
+    if status == "refused" { _ = sue.post("/households/h1/refusal", `{}`) }
+    if status == "lost" { _ = sue.post("/households/h1/loss", `{}`) }
+    if status == "collected" { _ = sue.post("/households/h1/collection", scenes.dated(24)) }
+    before = sue.get("/households/{id}")
+    expect before.text_at("diary.status") == status
+    expect refusal(correct(sue, `{"back_on":"2027-03-02"}`, id)) == "409 not_postponed"
+    expect sue.get("/households/{id}").body == before.body
+  })
+}
+
+test "a correction takes no diary out of its season" {
+  with_mistyped_year((sue, ian) => {
+    _ = scenes.add_season(sue, "summer", "2027-05-31", "2027-08-31")
+    _ = scenes.set_targets(sue, [1; 7], season: "summer")
+    offer(ian, ["06-15", "06-17", "06-22", "06-24"])
+    expect correct(sue, `{"back_on":"2027-06-10"}`).body
+      == `{"status":"postponed","season":"spring","weekday":"wednesday","back_on":"2027-06-10"}`
+    expect assign(sue).json_at("assigned") == "[]"
+    expect diary_of(sue) == "postponed, back 06-10"
+  })
+}
+
+test "a correction that races a batch is either heeded or refused" {
+  with_mistyped_year((sue, _) => {
+    _ = correct(sue, `{}`)
+    (reply, _) = simulate(
+      only: [],
+      () => tasks.all(() => correct(sue, `{"back_on":"2027-03-22"}`), () => assign(sue)),
+    )
+
+    expect (reply.status(), diary_of(sue))
+      == if history(sue).size == 3 {
+        (200, "booked 03-23 03-24 03-25, back 03-22")
+      } else {
+        (409, "booked 03-16 03-17 03-18")
+      }
+  })
+}
