@@ -12,6 +12,7 @@ type Pattern = u32  // Bit n is set for a slot on March n + 1.
 type Purpose = introduction | collection
 type Pick = Int where 0 <= it <= 7
 type DaysAway = Int where -9 <= it <= 21  // from the diary day until the household is back
+type DayBack = Int where 1 <= it <= 31
 
 type Step =
   | offer(Who, Pattern)
@@ -27,6 +28,7 @@ type Step =
   | move(Which, Purpose, Pick, Who?)  // by a supervisor, or by this interviewer
   | hold(Which)
   | miss(Which, Purpose)
+  | correct(Which, DayBack?)
 
 type Steps = List<Step> where it.size <= 20
 
@@ -235,7 +237,8 @@ fn Step.back_on(self, plan: Plan) -> Date? {
   (try plan.date).plus_days(days)
 }
 
-// A booked or postponed diary shows what its last postponement gave, and has no visit before that.
+// A booked or postponed diary shows what its last postponement or correction gave, and has no visit
+// before that.
 fn check_back_on(before: World, after: World, step: Step) {
   for at, plan in after.diaries {
     earlier = before.diaries[at]
@@ -243,6 +246,8 @@ fn check_back_on(before: World, after: World, step: Step) {
       expect plan.back_on is none
     } else if earlier.status == "booked" and plan.date != earlier.date {
       expect plan.back_on == step.back_on(earlier)
+    } else if earlier.status == "postponed" and step is :correct(which, back) and which == at {
+      expect plan == Plan { ..earlier, back_on: back.map(date => march(date)) }
     } else {
       expect plan.back_on == earlier.back_on
     }
@@ -399,6 +404,12 @@ fn play(steps: [Step]) {
         :hold(which) => _ = try_report(sue, before, which, :introduction, is_held: true)
         :miss(which, purpose) =>
           has_postponed = try_report(sue, before, which, purpose, is_held: false)
+        :correct(which, back) => {
+          var body = json.object()
+          if back is some(date) { body = body.put("back_on", march(date)) }
+          expect sue.put("/households/h{which + 1}/back-on", body.finish()).status()
+            == if before.diaries[which].status == "postponed" { 200 } else { 409 }
+        }
         :crash => {
           kill()
           start([])
@@ -414,7 +425,12 @@ fn play(steps: [Step]) {
         check_postponement(before, after, which)
       }
 
-      if step is :crash | :withdraw(_, _) | :two_days_pass | :move(_, _, _, _) | :hold(_) {
+      if step is :crash
+          | :withdraw(_, _)
+          | :two_days_pass
+          | :move(_, _, _, _)
+          | :hold(_)
+          | :correct(_, _) {
         expect after.diaries.map(plan => plan.date) == before.diaries.map(plan => plan.date)
       }
 
@@ -453,4 +469,16 @@ test "so does fieldwork in which every household has been away" (
   var start_up: List<Step> = [:offer(1, ~gaps[0]), :assign]
   for which, days in absences { start_up.push(:postpone(which, days)) }
   play(start_up + [:offer(0, ~gaps[1]), :assign] + steps)
+}
+
+// `check_batch` lets no household stay postponed that the date it was last given would let in.
+test "no wrong back_on strands a household once it's corrected" (
+  gaps: Pattern,
+  corrections: [DayBack?; 6],
+  steps: Steps,
+) with scenarios {
+  set_time_limit(5m)
+  var start_up: List<Step> = [:offer(1, ~gaps), :assign]
+  for which, back in corrections { start_up += [:postpone(which, 21), :correct(which, back)] }
+  play(start_up + [:assign] + steps)
 }
