@@ -1,10 +1,7 @@
 # Notes
 
 ## Open questions about the spec
-- **What if a household is back too late for its season?** The ticket on `back_on` moves a diary
-  "however long they're away", but the spec keeps it within its season. Here the season wins: the diary
-  stays `postponed`, shows its `back_on` and stops counting, so another household can make up the
-  shortfall.
+None.
 
 ## Rules that must always hold
 1. A postponed diary keeps its day of the week and stays within its season.
@@ -23,6 +20,7 @@
 13. Moving an interview never changes the diary's date.
 14. No interview is booked for a date before the household is back.
 15. A date that's ruled out by one household's `back_on` is still open to the others.
+16. A correction never takes a diary out of its weekday or season.
 
 ## Other rules
 - Seasons are shared by all regions, last 7 to 366 days and don't overlap. Interviews may fall outside them.
@@ -43,8 +41,10 @@
   is of use to that diary: not for its replacement, at once or in a batch, nor as an option, nor after a
   withdrawal, a miss or a handover. It may be in the past, and a null is the same as leaving it out.
 - A diary keeps its `back_on` while it's booked or postponed, even once that date has passed. Any later
-  postponement drops it, whatever the cause, unless it gives a new one. Only a booked diary can be
-  postponed, so the `back_on` of one that's still `postponed` can't be corrected.
+  postponement drops it, whatever the cause, unless it gives a new one. A supervisor can correct it only
+  while the diary is `postponed`. Each correction is added to the history, even if it changes nothing.
+- A diary whose household is back too late for its season stays `postponed`, shows its `back_on` and stops
+  counting, so that another household can make up the shortfall.
 - A diary that's postponed from the last such weekday of its season gets no other date, and stops
   counting, so that another household can make up the shortfall.
 - A postponed diary may take its kind of day over the target, if others have filled it meanwhile.

@@ -66,6 +66,7 @@ and households' ids, have lower-case letters, digits and hyphens.
 | `POST /households/:id/introduction` | its interviewer | The diary's `date`, and any `note`. Records that the introduction took place, which then has `"held": true` |
 | `POST /households/:id/interviews/:which/miss` | its interviewer | The diary's `date`, and any `note`. Records that the visit didn't take place, and books it again. If no slot can take an introduction, the diary is postponed |
 | `POST /households/:id/postponement` | its interviewer | The diary's current `date`, any `note`, and any `back_on`, the first date on which the household is home again. Returns the replacement |
+| `PUT /households/:id/back-on` | supervisor | `back_on`, and any `note`. Corrects it for a `postponed` diary, or clears it if it's null or left out. Returns the diary, which stays `postponed` until a batch books it. Any other status gets 409 `not_postponed` |
 | `POST /households/:id/refusal` | its interviewer | Any `note` |
 | `POST /households/:id/loss` | supervisor | Any `note`. Gives up on a household that can't be reached, which closes its diary as a refusal does |
 | `POST /households/:id/collection` | its interviewer | The diary's `date`, and any `note` |
@@ -85,14 +86,15 @@ for all of a season before you give out its dates.
 With `back_on`, a diary moves on by as many weeks as it takes to have both interviews on or after that
 date, and at least one. If no such date in its season can be booked yet, it's `postponed`, and later
 batches heed `back_on` too. Earlier slots aren't among its options, and never take its interviews. A
-booked or postponed diary shows its `back_on` until its next postponement, whatever causes that.
+booked or postponed diary shows its `back_on` until its next postponement, whatever causes that, or
+until it's corrected.
 
 A `slot` that isn't an option gets 409 `not_an_option`, and recording an interview as held or missed
 before it starts gets 409 `too_early`. A held introduction gets 409 `held` from its options, a move,
 another report or the withdrawal of its slot. Each entry in a history has the `outcome`
 `postponement`, `refusal`, `loss`, `collection`, `introduction`, `moved_introduction`,
-`moved_collection`, `missed_introduction` or `missed_collection`. A miss that postpones the diary is
-followed by a `postponement`.
+`moved_collection`, `missed_introduction`, `missed_collection` or `correction`. A miss that postpones the
+diary is followed by a `postponement`. A `correction` has the date that the diary was postponed from.
 
 Dismissing a supervisor stops every password that they set, by adding an account or resetting it, and
 ends those accounts' sessions. It leaves alone one that its owner has since changed, or that someone

@@ -106,7 +106,8 @@ pub fn Diary.day(self) -> DiaryDay? {
   }
 }
 
-// When the household is home again, if the last postponement said so and the diary is still open.
+// When the household is home again, if its last postponement or correction said so and the diary is
+// still open.
 pub fn Diary.back_on(self) -> Date? {
   match self {
     :waiting | :collected(_) | :refused(_) | :lost(_) => none

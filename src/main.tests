@@ -42,11 +42,11 @@ fn set_up_interviewer(name: Str) -> Customer {
   monday = Int(time.date(Clock.now()).day)
   interviewer = add_interviewer(supervisor, name, region)
   client = interviewer.client
-  offer_singly(interviewer, [monday + 1, monday + 3], hours: [10, 11, 12, 13, 14, 15, 16])
+  offer_singly(interviewer, [monday + 1, monday + 3], hours: [10, 11, 12, 13, 14, 15, 16, 17])
 
   // Replies show the seventh's times. It's booked alone, so that they're the same in each set-up
   // and aren't taken for ids.
-  for (first, last) in [(7, 7), (1, 6)] {
+  for (first, last) in [(7, 7), (0, 6)] {
     for n in first..=last { _ = scenes.add_household(supervisor, "{name}-{n}", region) }
     _ = supervisor.post("/regions/{region}/assignments", "")
   }
@@ -61,6 +61,9 @@ fn set_up_interviewer(name: Str) -> Customer {
   absence = json.object().put("date", march(monday + 2)).put("back_on", march(16))
   _ = client.post("/households/{name}-1/postponement", absence.put("note", "Away").finish())
   _ = client.put("/households/{name}-1/contact", contact)
+  mistyped = json.object().put("date", march(monday + 2)).put("back_on", "2028-06-10")
+  _ = client.post("/households/{name}-0/postponement", mistyped.finish())
+  _ = supervisor.put("/households/{name}-0/back-on", `{"back_on":"2027-06-10","note":"Typo"}`)
   _ = client.post("/households/{name}-2/refusal", `{}`)
   _ = client.post("/households/{name}-3/collection", report)
   _ = supervisor.post("/households/{name}-4/collection", report)
@@ -105,6 +108,7 @@ fn set_up_interviewer(name: Str) -> Customer {
       "POST /households",
       "DELETE /households/:id",
       "POST /households/:id/loss",
+      "PUT /households/:id/back-on",
     ],
     leavers: [(spare.client, supervisor.new_request("DELETE", "/staff/{spare.id}", ""))],
   }

@@ -16,6 +16,7 @@ pub fn add_routes(edit router: http.Router<Text>) {
   router.write("POST /households/:id/refusal", refuse)
   router.write("POST /households/:id/loss", give_up)
   router.write("POST /households/:id/postponement", postpone)
+  router.write("PUT /households/:id/back-on", correct_back_on)
   router.write("POST /households/:id/collection", collect)
 }
 
@@ -86,6 +87,21 @@ fn postpone(caller: SignedIn<Text>, request: Request, id: Name, input: Absence) 
     moved = booking.postpone(edit state, id, household.region, postponement, today)
     state.record(tx, id, :postponement, day.date, input.note)
     http.json_of(200, views.of_diary(moved))
+  })
+}
+
+data Correction is Json { back_on: Date?, note: Note = "" }
+
+// This books nothing, so the diary takes its turn in the next batch.
+fn correct_back_on(caller: Staff<Text>, request: Request, id: Name, input: Correction) -> Response {
+  database.write(request, caller, (state, tx) => {
+    :postponed(Postponement { day, .. }) = access.household(state, access.writer_for(tx), id).diary
+      else fail error.conflict("that diary isn't postponed", code: "not_postponed")
+
+    corrected = Diary.postponed(Postponement { day, back_on: input.back_on })
+    booking.save(edit state, id, corrected)
+    state.record(tx, id, :correction, day.date, input.note)
+    http.json_of(200, views.of_diary(corrected))
   })
 }
 

@@ -77,6 +77,7 @@ pub type Outcome is Json =
   | introduction
   | missed_introduction
   | missed_collection
+  | correction
 
 // An entry in a household's history, with the diary date that it was about. It's private, as a
 // contact is.
