@@ -172,6 +172,42 @@ test "a colleague's slot that a postponed diary frees can cover a later diary" {
   })
 }
 
+// Ian has h1's diary on the 10th, and h2's on the 14th, whose introduction is in Ivy's slot on the
+// 12th. He may have h3's on the 18th too. Ivy is free on the 5th, and for h3 on the 19th.
+fn with_contested_slot(has_h3: Bool, scene: fn(TestClient, Person, Person)) {
+  scenes.with_first_booking((sue, ian, ivy) => {
+    offer_slots(ian, [13, 15], hours: [17])
+    _ = scenes.set_targets(sue, [0, 0, 1, 0, 0, 0, 1])
+    _ = add_household(sue, "h2")
+    expect scenes.assign(sue).text_at("assigned.0.diary.date") == "2027-03-14"
+    offer_slots(ivy, [12], hours: [17])
+    expect ian.client.delete("/interviewers/{ian.id}/slots/2027-03-13/17:00").status() == 204
+    if has_h3 {
+      offer_slots(ian, [17, 19], hours: [17])
+      _ = scenes.set_targets(sue, [0, 0, 1, 1, 0, 0, 1])
+      _ = add_household(sue, "h3")
+      expect scenes.assign(sue).text_at("assigned.0.diary.date") == "2027-03-18"
+      offer_slots(ivy, [19], hours: [17])
+    }
+
+    offer_slots(ivy, [5], hours: [17])
+    scene(sue, ian, ivy)
+  })
+}
+
+test "it can cover an earlier diary too, which comes first" {
+  (has_h3, postponed) = each((true, `["h2","h3"]`), (false, `["h2"]`))
+  with_contested_slot(has_h3, (sue, ian, ivy) => {
+    dismissal = sue.delete("/staff/{ian.id}")
+    expect dismissal.json_at("moved") == `["h1"]` and dismissal.json_at("postponed") == postponed
+    shown = sue.get("/households/h1")
+    for (purpose, date) in [("introduction", "2027-03-05"), ("collection", "2027-03-12")] {
+      expect shown.text_at("diary.{purpose}.date") == date
+      expect shown.text_at("diary.{purpose}.interviewer") == ivy.id
+    }
+  })
+}
+
 test "a leaver's slots aren't counted as cover when a clock that ran fast is put right" {
   with_colleague((sue, ian, ivy) => {
     offer_slots(ivy, [9, 12])
