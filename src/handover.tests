@@ -280,6 +280,12 @@ fn Case.needs(self, today: Int) -> List<(Int, Int)> {
   needs
 }
 
+// The date of the slot of Ivy's that postponing it would free, if that's still to come.
+fn Case.ivys_date(self, today: Int) -> SlotDate? {
+  if @ivy_introduces and @date - @before > today { return SlotDate(@date - @before) }
+  if @ivy_collects and @date + @after > today { SlotDate(@date + @after) } else { none }
+}
+
 // Tries every way to give each need a slot of its own.
 fn can_arrange(needs: [(Int, Int)], free: [SlotDate]) -> Bool {
   (first, last) = needs.first() else return true
@@ -321,14 +327,56 @@ test "a leaver's diary is given up only if covering it would cost an earlier one
       continue
     }
 
-    var needs = case.needs(today)
+    var needs = case.needs(today), slots = copy usable
     for m, other in cases {
       if other.date <= case.date and handover.moved.has("c{m}") { needs += other.needs(today) }
+      if m != n and handover.postponed.has("c{m}") and other.ivys_date(today) is some(freed) {
+        slots.push(freed)
+      }
     }
 
-    expect not can_arrange(needs, usable)
+    expect not can_arrange(needs, slots)
     expect handover.postponed.has("c{n}") == (case.date > today)
     expect (diary is :postponed(_)) == (case.date > today)
+  }
+}
+
+// Few slots are free, so that most diaries depend on what becomes of the others.
+type ScarceDates = List<SlotDate> where it.size <= 4
+
+test "a dismissal never postpones a diary that the slots left free could cover" (
+  cases: [Case; 5],
+  free: ScarceDates,
+) {
+  today = each(1, 7, 10)
+  var state = survey_with(cases, free)
+  handover = ian_leaves(edit state, today)
+  left = state.slots.all().under("ivy").to_list().filter_map(((key, slot)) => {
+    if slot.household is none and key.1.day > today { SlotDate(key.1.day) } else { none }
+  })
+
+  for n, case in cases {
+    // Ivy's interview needs a slot too, since another diary may have taken the one that it had.
+    needs = Case { ..case, ivy_introduces: false, ivy_collects: false }.needs(today)
+    if handover.postponed.has("c{n}") { expect not can_arrange(needs, left) }
+  }
+}
+
+test "nor one that has more free slots than the diaries before it could take" (
+  cases: [Case; 5],
+  free: SlotDates,
+) {
+  today = each(1, 7, 10)
+  var state = survey_with(cases, free)
+  handover = ian_leaves(edit state, today)
+  for n, case in cases {
+    wanted = cases.filter(other => other.date <= case.date).flat_map(other => other.needs(today))
+    has_enough = case.needs(today).all(((first, last)) => {
+      free.count(date => date > today and first <= date <= last)
+        >= wanted.count(other => other.0 <= last and first <= other.1)
+    })
+
+    if has_enough { expect not handover.postponed.has("c{n}") }
   }
 }
 
