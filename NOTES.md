@@ -21,6 +21,7 @@ None.
 14. No interview is booked for a date before the household is back.
 15. A date that's ruled out by one household's `back_on` is still open to the others.
 16. A correction never takes a diary out of its weekday or season.
+17. A dismissal never postpones a diary that the slots left free afterwards could cover.
 
 ## Other rules
 - Seasons are shared by all regions, last 7 to 366 days and don't overlap. Interviews may fall outside them.
@@ -74,6 +75,11 @@ None.
   free slots can be shared out that way, and otherwise those of the earliest diaries. A diary that can't
   be covered is postponed, unless its day has begun, when it stays booked for a supervisor to collect.
   So does one whose collection has started or is overdue. Offer a successor's slots first.
+- A colleague's slot that a postponed diary frees is open to the leaver's other diaries, earlier ones too.
+  If only an earlier diary's wish for that slot stands in a diary's way, it keeps the slot, and loses it
+  only if it then can't be covered anyway. Of two that each need the other's slot, either may stay.
+- A colleague's interview with a leaver's household stays where it is, unless the diary would otherwise be
+  postponed: if another diary took that slot, and what's left can take both interviews, both are moved.
 - A slot's length is measured on the region's clocks. So on the night that they go forward, a slot from
   01:55 to 03:05 is accepted, though it lasts ten minutes.
 - Slots of under 15 minutes that were saved before they were refused stay, and work as any other does.

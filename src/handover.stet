@@ -4,7 +4,7 @@ import time { Date, days_between }
 import zone { LocalTime }
 import server/saved_state { Tx }
 import ./booking
-import ./cover { Cover, Window }
+import ./cover { Need, Window }
 import ./diary { Booking, Postponement, Purpose, SlotKey, is_upcoming, window }
 import ./state { State }
 
@@ -96,12 +96,9 @@ pub fn remove_interviewer(edit state: State, tx: Tx, interviewer: Str) -> Handov
     }
   }
 
-  (moves, uncovered) = plan(state, region, households.keys(), interviewer, now)
-  var handover = Handover {
-    moved: households.keys().filter(id => not uncovered.has(id)),
-    to_collect: uncollected(state, interviewer, now),
-  }
-
+  var (moves, uncovered) = plan(state, region, households.keys(), interviewer, now)
+  var handover = Handover { to_collect: uncollected(state, interviewer, now) }
+  var given_up = List<(Text, Booking)>()
   for id in uncovered {
     invariant if (old state).is_valid() { state.is_valid() }
     invariant booking.offers_no_slot(old state, state)
@@ -111,8 +108,7 @@ pub fn remove_interviewer(edit state: State, tx: Tx, interviewer: Str) -> Handov
       handover.to_collect.push(id)  // Postponing it would throw away a diary that's been kept.
     } else {
       booking.save(edit state, id, :postponed(Postponement { day: current.day }))
-      state.record(tx, id, :postponement, current.day.date, "The interviewer left.")
-      handover.postponed.push(id)
+      given_up.push((id, current))
     }
   }
 
@@ -123,7 +119,34 @@ pub fn remove_interviewer(edit state: State, tx: Tx, interviewer: Str) -> Handov
     if not move_interview(edit state, household, slot, now.date) { panic("it was promised a slot") }
   }
 
+  // A diary that gave up its colleague's slot may still find both interviews in what's left.
+  for (id, was) in given_up {
+    if with_stand_ins(state, region, was, now.date) is some(again) {
+      booking.save(edit state, id, :booked(again))
+      _ = uncovered.swap_remove(id)
+    } else {
+      state.record(tx, id, :postponement, was.day.date, "The interviewer left.")
+      handover.postponed.push(id)
+    }
+  }
+
+  handover.moved = households.keys().filter(id => not uncovered.has(id))
   handover
+}
+
+// The same booking with both of its interviews in free slots, if there are any that will do.
+fn with_stand_ins(state: State, region: Str, was: Booking, today: Date) -> Booking? {
+  Booking { day, introduction, collection, is_introduced, back_on } = was
+  if is_introduced { return none }
+  Booking {
+    ..was,
+    introduction: try booking.find_stand_in(
+      state, region, day, :introduction, introduction.interviewer, today, back_on,
+    ),
+    collection: try booking.find_stand_in(
+      state, region, day, :collection, collection.interviewer, today, back_on,
+    ),
+  }
 }
 
 // An introduction that was held seems upcoming again if the region's clocks go back.
@@ -159,32 +182,31 @@ fn plan(
     .map(id => (id, booking_of(state, id).1))
     .sorted_by(((_, current)) => current.day.date)
   wanted = diaries.map(((id, current)) => moves_for(id, current, interviewer, now))
-  var cover = Cover(wanted.flat_map(own => windows_of(own)), (day, limit) => {
+  needs = List.filled_by(diaries.size, at => Need {
+    windows: wanted[at].map(move => move.window),
+    own_day: colleagues_day(state, diaries[at].1, now.date),
+  })
+
+  kept = cover.choose(needs, (day, limit) => {
     date = now.date.plus_days(day) else panic("it's no later than an interview's last date")
     booking.count_free(state, region, date, limit)
   })
 
   var moves = List<Move>(), uncovered = Set<Text>()
-  for at, (id, current) in diaries {
-    if cover.promise(windows_of(wanted[at])) {
-      moves += wanted[at]
-      continue
-    }
-
-    uncovered.add(id)
-
-    // Postponing it frees any upcoming slot of a colleague's. One whose day has begun has none.
-    for interview in [current.introduction, current.collection] {
-      if state.interviewers.has(interview.interviewer) {
-        cover.add_slot(days_between(now.date, interview.date))
-      }
-    }
+  for at, (id, _) in diaries {
+    if kept[at] { moves += wanted[at] } else { uncovered.add(id) }
   }
 
   (moves.sorted_by(move => move.window.last), uncovered)
 }
 
-fn windows_of(moves: [Move]) -> List<Window> { moves.map(move => move.window) }
+// The day of a leaver's diary's interview with a colleague, if its slot could be booked again. A
+// diary whose day has begun has none, so any that has one is postponed if it isn't covered.
+fn colleagues_day(state: State, current: Booking, today: Date) -> Int? {
+  [current.introduction, current.collection]
+    .first_where(visit => state.interviewers.has(visit.interviewer) and visit.date > today)
+    .map(visit => days_between(today, visit.date))
+}
 
 // The household's interviews with this interviewer that haven't started.
 fn moves_for(id: Str, current: Booking, interviewer: Str, now: LocalTime) -> List<Move> {

@@ -380,6 +380,41 @@ test "nor one that has more free slots than the diaries before it could take" (
   }
 }
 
+// The diaries that are postponed when Ian leaves on the 1st. Each has a date, and an introduction
+// this long before it, which is Ivy's. Ian has their collections.
+fn postponed_among(diaries: [(DiaryDate, DaysBefore)], free: [SlotDate]) -> List<Text> {
+  cases = diaries.map(((date, before)) => {
+    Case { date, before, after: 1, ivy_introduces: true, ivy_collects: false, days_home: none }
+  })
+
+  var state = survey_with(cases, free)
+  ian_leaves(edit state, today: 1).postponed
+}
+
+test postponed_among {
+  [(8, 1), (11, 1)], []            => ["c1"]
+  [(8, 1), (11, 1)], [13]          => ["c0"]  // The second has cover, so it keeps its slot.
+  [(8, 1), (11, 1), (14, 1)], []   => ["c0", "c2"]
+  [(8, 1), (11, 1), (14, 1)], [16] => ["c1"]
+  [(9, 5), (11, 1)], [12]          => ["c1"]
+  [(9, 5), (11, 1)], [12, 7]       => []  // The first takes the 10th, and the second both free slots.
+}
+
+test "of two diaries that could each be kept only with the other's slot, one stays" {
+  first = Case {
+    date: 8,
+    before: 1,
+    after: 1,
+    ivy_introduces: true,
+    ivy_collects: false,
+    days_home: none,
+  }
+
+  var state =
+    survey_with([first, Case { ..first, date: 9, ivy_introduces: false, ivy_collects: true }], [])
+  expect ian_leaves(edit state, today: 1) == Handover { moved: ["c0"], postponed: ["c1"] }
+}
+
 test "a handover lists just the diaries that it moved, postponed or left with nobody to collect" (
   cases: Cases,
   free: SlotDates,
