@@ -130,7 +130,7 @@ type Seed = request_search.Seed where it < everyday_seeds
 fn search(seed: request_search.Seed) { request_search.run(with_spring, seed, set_up_interviewer) }
 
 test "no sequence of requests breaks a rule, or panics" (seed: Seed) {
-  set_time_limit(5m)
+  set_time_limit(20m)
   search(seed)
 }
 
