@@ -119,6 +119,37 @@ test "a password that's changed to itself is still the supervisor's" {
   })
 }
 
+// Starts the server again with this `ADMIN_NAME`.
+fn start_with_admin(name: Str) {
+  start(["ADMIN_NAME={name}", "ADMIN_PASSWORD={name} password"])
+}
+
+test "an admin is replaced by starting the server with another, who can then lock them out" {
+  with_sue((ann, sue) => {
+    start_with_admin("bea")
+    (bea, ann_id, bea_id) = (log_in("bea"), scenes.id_of("admin"), scenes.id_of("bea"))
+    for name in ["admin", "bea"] {
+      expect bea.get("/staff").contains("\"name\":\"{name}\",\"role\":\"admin\"")
+    }
+
+    for admin in [ann, bea] {
+      expect scenes.refusal(admin.delete("/staff/{bea_id}")) == "403 outranked"
+      expect scenes.refusal(reset(admin, bea_id, "taken over")) == "403 outranked"
+    }
+
+    expect reset(bea, ann_id, "set by bea").status() == 204
+    again = session("admin", "set by bea")
+    expect is_signed_in(again) and not is_signed_in(ann)
+    expect needs_password(bea.delete("/staff/{ann_id}")) == [sue.id]
+    expect not is_signed_in(again) and not is_signed_in(sue.client)
+
+    start_with_admin("admin")
+    expect try_login("admin", "admin password").status() == 401
+    expect try_login("admin", "set by bea").status() == 403
+    expect bea.get("/staff").int_at("staff.size") == 3
+  })
+}
+
 type Boss = Int where 0 <= it <= 2  // Sue, Sam or the admin
 type Supervisor = Int where 0 <= it <= 1
 type Who = Int where 0 <= it <= 2

@@ -6,11 +6,14 @@ supervisor Sue has added Ian, who is booked with the household h1.
 
 data/postponed.tar.gz is from before a postponement had `back_on`. Its households h1 to h4 are
 postponed, refused, lost and booked.
+
+data/two-admins.tar.gz is from before one admin could outrank another. It has the admins Ann and Abe,
+and the supervisor Sue, who has the password that Ann gave her.
 """
 import http.client, json, os, pathlib, subprocess, tarfile
 
 
-def call(method, path, token=None, body=None):
+def call(method, path, token=None, body=None, status=200):
     connection = http.client.HTTPConnection("127.0.0.1", int(os.environ["PORT"]))
     headers = {"content-type": "application/json"}
     if token:
@@ -18,8 +21,8 @@ def call(method, path, token=None, body=None):
     connection.request(method, path, body and json.dumps(body), headers)
     reply = connection.getresponse()
     text = reply.read()
-    assert reply.status == 200, (path, reply.status, text)
-    return json.loads(text)
+    assert reply.status == status, (path, reply.status, text)
+    return json.loads(text) if text else None
 
 
 def log_in(name, password):
@@ -58,13 +61,31 @@ def check_postponed():
     assert [wednesday[status] for status in ["postponed", "refused", "lost", "booked"]] == [1] * 4
 
 
-def open_saved(name, *checks):
+def check_two_admins():
+    ann, abe, bea, sue = [log_in(name, "a long password") for name in ["ann", "abe", "bea", "sue"]]
+    staff = call("GET", "/staff", bea["token"])["staff"]
+    assert [account["name"] for account in staff if account["role"] == "admin"] == ["ann", "abe", "bea"]
+    new = {"password": "another password"}
+    for caller, other in [(ann, abe), (abe, ann), (ann, bea), (bea, bea)]:
+        path = f"/staff/{other['id']}"
+        assert call("DELETE", path, caller["token"], status=403)["error"] == "outranked"
+        assert call("PUT", path + "/password", caller["token"], new, status=403)["error"] == "outranked"
+
+    call("PUT", f"/staff/{ann['id']}/password", bea["token"], new, status=204)
+    ann = log_in("ann", new["password"])
+    assert call("DELETE", f"/staff/{ann['id']}", bea["token"])["needs_password"] == [sue["id"]]
+    assert call("DELETE", f"/staff/{abe['id']}", bea["token"])["needs_password"] == []
+    for leaver in [ann, abe, sue]:
+        call("GET", "/staff", leaver["token"], status=401)
+
+
+def open_saved(name, *checks, **variables):
     """Unpacks an archive, and starts the server on it for each check."""
     with tarfile.open(pathlib.Path(__file__).parent / "data" / f"{name}.tar.gz") as archive:
         archive.extractall(name)
     for check in checks:
         with open("server.log", "a") as log:
-            settings = {**os.environ, "DATA": f"{name}/data"}
+            settings = {**os.environ, **variables, "DATA": f"{name}/data"}
             server = subprocess.Popen([os.environ["PROGRAM"]], env=settings, stdout=subprocess.PIPE, stderr=log)
         try:
             server.stdout.readline()
@@ -76,3 +97,4 @@ def open_saved(name, *checks):
 
 open_saved("short-slot", check_short_slot)
 open_saved("postponed", check_postponed, check_postponed)  # The first start upgrades it.
+open_saved("two-admins", check_two_admins, ADMIN_NAME="bea", ADMIN_PASSWORD="a long password")
