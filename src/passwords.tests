@@ -235,6 +235,64 @@ test "just those whose password no leaver set can sign in, or stay signed in" (
   })
 }
 
+type Admin = Int where 0 <= it <= 3
+type AdminStep = start_with(Admin) | reset(Admin, Admin) | dismiss(Admin, Admin)
+type AdminSteps = List<AdminStep> where it.size <= 10
+
+test "an admin can lock out just the admins before them, in whatever order they come and go" (
+  steps: AdminSteps,
+) {
+  set_time_limit(2m)
+  names = ["admin", "bea", "abe", "cat"]
+
+  // Drawn steps seldom name two admins who are both there, so at the end the last one tries all.
+  var ending = List<AdminStep>()
+  for n in 0..4 { ending.push(:start_with(n)) }
+  for other in 0..4 {
+    ending += [:reset(other, 3), :reset(3, other), :dismiss(3, other)]
+  }
+
+  scenes.with_server(() => {
+    // These are in order of joining, and a reset or a dismissal names two of their positions.
+    var joined: List<Text> = ["admin"], ids: List<Text> = [scenes.id_of("admin")]
+    var setters = Map<Int, Int>(), leavers = Set<Int>()
+    for step in steps + ending {
+      works = List.filled_by(joined.size, at => {
+        not leavers.has(at) and not (setters.get(at) is some(setter) and leavers.has(setter))
+      })
+
+      expect joined.map(name => try_login(name, "{name} password").status() == 200) == works
+      match step {
+        :start_with(n) => {
+          start_with_admin(names[n])
+          if joined.has(names[n]) { continue }
+          joined.push(names[n])
+          ids.push(scenes.id_of(names[n]))
+        }
+        :reset(by, other) | :dismiss(by, other) => {
+          if max(by, other) >= joined.size or not works[by] { continue }
+          (caller, password) = (log_in(joined[by]), "{joined[other]} password")
+          reply = if step is :reset(_, _) {
+            reset(caller, ids[other], password)
+          } else {
+            caller.delete("/staff/{ids[other]}")
+          }
+
+          if by <= other {
+            expect scenes.refusal(reply) == "403 outranked"
+          } else if step is :reset(_, _) {
+            expect reply.status() == 204
+            setters[other] = by
+          } else {
+            expect reply.status() == 200
+            leavers.add(other)
+          }
+        }
+      }
+    }
+  })
+}
+
 test "a supervisor who acts as they're dismissed is left no way in" {
   with_sue((admin, sue) => {
     _ = add_interviewer(sue.client, "ian")
