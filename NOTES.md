@@ -13,7 +13,8 @@ None.
 7. Only supervisors and a household's own interviewers see who lives there, or record what it did.
 8. A later season never pushes off the shortfalls list an earlier season's kind of day that still has a
    date left.
-9. Nobody can sign in, or stay signed in, by a password that a dismissed supervisor set.
+9. Nobody can sign in, or stay signed in, by a password that a dismissed supervisor or admin set. A password
+   that was changed from inside its account counts as the owner's own, even if it's changed back.
 10. No slot shorter than 15 minutes is accepted.
 11. A diary never stays booked on an introduction that's recorded as missed.
 12. An introduction that was held is never moved or booked again while the diary keeps its date.
@@ -88,6 +89,7 @@ None.
   listed by region, and then from Monday to Sunday.
 - Whoever adds an account or resets its password knows that password until its owner changes it. Changing
   it to the same password is accepted, but it's then still stopped when whoever set it is dismissed.
+- Admins who were saved before admins had ranks are equals, and any who's added later outranks them all.
 - A supervisor's dismissal also stops the passwords that they set for those who have left, whose sign-in
   then gets 401 and no longer 403.
 - The quotas are 1,000 regions, 200 seasons, 50 members in a household, and 3,000 upcoming slots for an

@@ -32,6 +32,16 @@ This books one household, postpones its diary by a week and shows what's still s
     api POST /households/n-001/postponement '{"date":"'$(day 5)'","note":"In hospital"}'
     api GET /shortfalls
 
+### Replacing an admin
+1. Stop the server, and start it with a new `ADMIN_NAME` and `ADMIN_PASSWORD`. The name has to be one that
+   no account has ever had, or nobody is added. The new admin outranks all earlier ones.
+2. Sign in as the new admin, find the earlier one's `id` in `GET /staff`, and send `DELETE /staff/:id`.
+   Until then they keep their access. If they've only forgotten their password, reset it instead.
+3. Set new passwords for the accounts in the reply's `needs_password`.
+
+Starting the server with a dismissed admin's name doesn't let them back in. An admin who tries to dismiss
+or reset themselves, or a later admin, gets 403 `outranked`.
+
 ## Routes
 
 Bodies are JSON. Dates and times of day are local to the region. The names of regions and seasons,
@@ -74,7 +84,7 @@ and households' ids, have lower-case letters, digits and hyphens.
 | `GET /shortfalls` | supervisor | The 50 (or `?limit=`) kinds of day that are short, in all regions. Those with `dates_left` come first, then the earliest season, the smallest share of its target met, and the larger target |
 | `GET /healthz` | anyone | |
 
-A supervisor may do whatever an interviewer may, and the admin is also a supervisor. A diary's
+A supervisor may do whatever an interviewer may, and an admin is also a supervisor. A diary's
 `status` is `waiting`, `booked`, `postponed` (with no replacement yet), `collected`, `refused` or `lost`.
 Lists of slots and households come in pages: pass a reply's `next` as `?from=`. A refused request
 gets `{"error": code, "message": …}`. A write that repeats an `Idempotency-Key` isn't done twice.
@@ -96,8 +106,8 @@ another report or the withdrawal of its slot. Each entry in a history has the `o
 `moved_collection`, `missed_introduction`, `missed_collection` or `correction`. A miss that postpones the
 diary is followed by a `postponement`. A `correction` has the date that the diary was postponed from.
 
-Dismissing a supervisor stops every password that they set, by adding an account or resetting it, and
-ends those accounts' sessions. It leaves alone one that its owner has since changed, or that someone
+Dismissing a supervisor or an admin stops every password that they set, by adding an account or resetting
+it, and ends those accounts' sessions. It leaves alone one that its owner has since changed, or that someone
 else has since reset. A stopped password is refused as a wrong one is. Its owner keeps their slots and
 bookings, and can sign in again once a higher role sets a new one.
 

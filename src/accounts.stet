@@ -1,4 +1,4 @@
-// Logging in and out. Nobody signs up: the first account comes from the server's settings, and
+// Logging in and out. Nobody signs up: admins come from the server's settings, and
 // staff.stet adds the rest.
 import json { Json }
 import unicode

@@ -22,7 +22,7 @@ import ./seasons
 import ./regions
 import ./staff
 import ./visits
-import ./state { admin_role, database, supervisor_role }
+import ./state { database, supervisor_role }
 
 // A household's address and members can only be read through access.stet, which checks who's
 // asking.
@@ -59,7 +59,12 @@ pub fn main() {
   // Check the settings first, since opening the data may upgrade it, and that can't be undone.
   http_config.validate(host)
   with saved_state.Store = database.open() {
-    members.add_admin_from_env("ADMIN_NAME", "ADMIN_PASSWORD", database, role: admin_role)
+    members.add_admin_from_env(
+      "ADMIN_NAME",
+      "ADMIN_PASSWORD",
+      database,
+      role: staff.next_admin_role(),
+    )
     cores.each(config.core_count(port), _ => {
       http.serve(
         host,

@@ -1,4 +1,4 @@
-// What becomes of the passwords that a supervisor set, once they're dismissed.
+// What becomes of the passwords that a supervisor or an admin set, once they're dismissed.
 import json
 import tasks
 import server/scenarios { Reply, TestClient, anonymous, kill, start }

@@ -1,5 +1,5 @@
-// The routes by which supervisors manage interviewers' accounts, and the admin manages
-// supervisors'.
+// The routes by which supervisors manage interviewers' accounts, and admins manage
+// supervisors' and earlier admins'.
 import error
 import format
 import json { Json }
@@ -31,6 +31,12 @@ data AccountList is Json { staff: List<AccountView> }
 fn role_of(member: members.Member) -> Role {
   if member.role >= admin_role { return :admin }
   if member.role >= supervisor_role { :supervisor } else { :interviewer }
+}
+
+// A new admin outranks all of the earlier ones, so that they can lock out any who has left.
+pub fn next_admin_role() -> Int {
+  highest = database.members().list().items.map(member => member.role).max() else return admin_role
+  max(highest + 1, admin_role)
 }
 
 fn view(state: State, member: members.Member) -> AccountView {

@@ -11,7 +11,7 @@ import ./diary { Booking, Diary, Interview, SlotKey, is_upcoming }
 
 // Accounts' roles. A higher one includes the lower ones.
 pub const supervisor_role = 1
-pub const admin_role = 2
+pub const admin_role = 2  // the first admin's, since each later one's is higher
 
 // Every date and time of day in a region is on the clocks of its time zone.
 pub data Region { time_zone: Text }
