@@ -218,6 +218,44 @@ test "a leaver's slots aren't counted as cover when a clock that ran fast is put
   })
 }
 
+// Each entry in a household's history, with who added it and why.
+fn entries(sue: TestClient, id: Str = "h1") -> List<(Text, Text, Text)> {
+  (shown, history) = (sue.get("/households/{id}"), scenes.history(sue, id))
+  List.filled_by(history.size, i => {
+    (history[i], shown.text_at("history.{i}.by"), shown.text_at("history.{i}.note"))
+  })
+}
+
+test "an interview that a withdrawal or a dismissal moves is added to the history" {
+  scenes.with_first_booking((sue, ian, ivy) => {
+    slot = "/interviewers/{ian.id}/slots/2027-03-11/17:00"
+    expect refusal(ian.client.delete(slot)) == "409 in_use" and entries(sue).is_empty()
+
+    offer_slots(ivy, [5, 12])
+    (caller, caller_id) = each((ian.client, ian.id), (sue, scenes.id_of("sue")))
+    expect caller.delete(slot).status() == 204
+    withdrawn = (Text("moved_collection 2027-03-10"), caller_id, Text("The slot was withdrawn."))
+    expect entries(sue) == [withdrawn]
+
+    left =
+      (Text("moved_introduction 2027-03-10"), scenes.id_of("sue"), Text("The interviewer left."))
+    for _ in 0..2 {
+      expect sue.delete("/staff/{ian.id}").status() == 200
+      expect entries(sue) == [withdrawn, left]
+    }
+  })
+}
+
+test "a dismissal records an introduction's move before a collection's, and a postponement alone" {
+  with_contested_slot(has_h3: true, (sue, ian, _) => {
+    _ = sue.delete("/staff/{ian.id}")
+    expect scenes.history(sue) == ["moved_introduction 2027-03-10", "moved_collection 2027-03-10"]
+    expect entries(sue).all(entry => entry.2 == "The interviewer left.")
+    expect scenes.history(sue, "h2") == ["moved_introduction 2027-03-14", "postponement 2027-03-14"]
+    expect scenes.history(sue, "h3") == ["postponement 2027-03-18"]
+  })
+}
+
 type DiaryDate = Int where 8 <= it <= 14
 type DaysBefore = Int where 1 <= it <= 7
 type DaysAfter = Int where 1 <= it <= 3
