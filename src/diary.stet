@@ -55,6 +55,13 @@ pub fn Booking.with_interview(self, purpose: Purpose, interview: Interview) -> B
   }
 }
 
+// How many of its interviews aren't in the slots that they had.
+pub fn Booking.moves_since(self, was: Booking) -> Int {
+  introduction = if @introduction.slot() == was.introduction.slot() { 0 } else { 1 }
+  collection = if @collection.slot() == was.collection.slot() { 0 } else { 1 }
+  introduction + collection
+}
+
 // A diary that's been postponed from `day`. No interview for it may be before `back_on`.
 pub data Postponement { day: DiaryDay, back_on: Date? = none }
 

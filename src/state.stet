@@ -431,6 +431,17 @@ pub State is saved_state.Stored {
       tx.keeps_rule("history is never rewritten", events.all_old_rows(before.events, _ => false))
     proved require kept_history
 
+    // What an entry says is private, so this can only count them.
+    records_moves = households.all_changes(before.households, (id, earlier, saved) => {
+      was = earlier?.diary.booking() else return true
+      booking = saved?.diary.booking() else return true
+      booking.day.date != was.day.date
+        or events.count_under(id) - before.events.count_under(id) >= booking.moves_since(was)
+    })
+
+    kept_moves = tx.keeps_rule("each interview that moves adds to the history", records_moves)
+    proved require kept_moves
+
     is_staffed = slots.all_changes(before.slots, ((interviewer, _, _), _, new_slot) => {
       slot = new_slot else return true
       if slot.household is some(id) and households.get(id)?.region != some(slot.region) {

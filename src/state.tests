@@ -240,12 +240,17 @@ test "a diary only moves to a later date of the same weekday and season" {
 }
 
 // The rule that Sue breaks by changing h1's diary at this hour in UTC, on a day of March. The
-// region is 13 hours ahead of that.
+// region is 13 hours ahead of that. She adds an entry to its history, as a route would.
 fn broken_at(day: Int, hour: Int, from: Diary, to: Diary) -> Text {
   broken_from(from, "sue", now: march(day).at(at(hour)), make_edit: state => {
     state.regions.put("north", Region { time_zone: "Pacific/Auckland" })
     booking.save(edit state, "h1", to)
+    add_entry(edit state, "h1")
   })
+}
+
+fn add_entry(edit state: State, id: Str) {
+  state.record(saved_state.fake_tx("sue", Moment.epoch()), id, :moved_collection, march(8), "")
 }
 
 test "a diary is collected only after its booked day" {
@@ -345,6 +350,24 @@ test "a diary keeps its back_on until it's postponed again" {
 
 test "history is never rewritten" {
   expect broken_by("sue", state => state.events.remove(("h1", 0))) == "history is never rewritten"
+}
+
+test "each interview that moves adds to the history" {
+  rule = "each interview that moves adds to the history"
+  first = booking_with("ian", 8)
+  (moved, entries, expected) = each<(Booking, List<Text>, Text)>(
+    (Booking { ..first, introduction: samples.interview("ian", 6) }, [], rule),
+    (Booking { ..first, collection: samples.interview("ivy", 9) }, [], rule),
+    (Booking { ..first, collection: samples.interview("ivy", 9) }, ["h2"], rule),
+    (Booking { ..first, collection: samples.interview("ivy", 9) }, ["h1"], ""),
+    (booking_with("ivy", 8), ["h1"], rule),
+    (booking_with("ivy", 8), ["h1", "h1"], ""),
+  )
+
+  expect broken_by("sue", state => {
+    booking.save(edit state, "h1", :booked(moved))
+    for id in entries { add_entry(edit state, id) }
+  }) == expected
 }
 
 test "a slot is offered and booked only in its interviewer's region" {
