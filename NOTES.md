@@ -23,6 +23,7 @@ None.
 15. A date that's ruled out by one household's `back_on` is still open to the others.
 16. A correction never takes a diary out of its weekday or season.
 17. A dismissal never postpones a diary that the slots left free afterwards could cover.
+18. An interview never changes its slot, while its diary keeps its date, without an entry in the history.
 
 ## Other rules
 - Seasons are shared by all regions, last 7 to 366 days and don't overlap. Interviews may fall outside them.

@@ -106,6 +106,10 @@ another report or the withdrawal of its slot. Each entry in a history has the `o
 `moved_collection`, `missed_introduction`, `missed_collection` or `correction`. A miss that postpones the
 diary is followed by a `postponement`. A `correction` has the date that the diary was postponed from.
 
+Each interview that a withdrawal or a dismissal moves adds `moved_introduction` or `moved_collection`, in
+that order, by the caller and with the diary's date. Its note is "The slot was withdrawn." or "The
+interviewer left."
+
 Dismissing a supervisor or an admin stops every password that they set, by adding an account or resetting
 it, and ends those accounts' sessions. It leaves alone one that its owner has since changed, or that someone
 else has since reset. A stopped password is refused as a wrong one is. Its owner keeps their slots and

@@ -55,6 +55,18 @@ pub fn move_interview(edit state: State, id: Str, slot: SlotKey, today: Date) ->
   true
 }
 
+// Adds an entry to the household's history for each interview that isn't as it was.
+pub fn record_moves(edit state: State, tx: Tx, id: Str, was: Booking, note: Str) {
+  (_, now) = booking_of(state, id)
+  if now.introduction != was.introduction {
+    state.record(tx, id, :moved_introduction, was.day.date, note)
+  }
+
+  if now.collection != was.collection {
+    state.record(tx, id, :moved_collection, was.day.date, note)
+  }
+}
+
 // The region and booking of a household that's known to be booked.
 pub fn booking_of(state: State, id: Str) -> (Text, Booking) {
   household = state.households.get(id) else panic("a slot names an enrolled household")
@@ -80,6 +92,8 @@ spec fn keeps_bookings(before: State, after: State) -> Bool {
     }
   }
 }
+
+const leaving_note = "The interviewer left."
 
 // Removes an interviewer and their free slots, and hands over the interviews that haven't started.
 pub fn remove_interviewer(edit state: State, tx: Tx, interviewer: Str) -> Handover {
@@ -116,16 +130,19 @@ pub fn remove_interviewer(edit state: State, tx: Tx, interviewer: Str) -> Handov
     invariant booking.offers_no_slot(old state, state)
     invariant keeps_bookings(old state, state)
 
+    (_, was) = booking_of(state, household)
     if not move_interview(edit state, household, slot, now.date) { panic("it was promised a slot") }
+    record_moves(edit state, tx, household, was, leaving_note)
   }
 
   // A diary that gave up its colleague's slot may still find both interviews in what's left.
   for (id, was) in given_up {
     if with_stand_ins(state, region, was, now.date) is some(again) {
       booking.save(edit state, id, :booked(again))
+      record_moves(edit state, tx, id, was, leaving_note)
       _ = uncovered.swap_remove(id)
     } else {
-      state.record(tx, id, :postponement, was.day.date, "The interviewer left.")
+      state.record(tx, id, :postponement, was.day.date, leaving_note)
       handover.postponed.push(id)
     }
   }

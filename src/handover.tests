@@ -1,8 +1,9 @@
 import server/saved_state
 import server/scenarios { TestClient, day, move_clock, wait }
+import ./access
 import ./diary { Diary, Interview }
 import ./samples { at, march, spring_day }
-import ./state { Household, Slot }
+import ./state { Household, Outcome, Slot, supervisor_role }
 import ./scenes { Person, add_household, add_interviewer, offer_slots, refusal, with_survey }
 
 with scenarios
@@ -453,7 +454,7 @@ test "of two diaries that could each be kept only with the other's slot, one sta
   expect ian_leaves(edit state, today: 1) == Handover { moved: ["c0"], postponed: ["c1"] }
 }
 
-test "a handover lists just the diaries that it moved, postponed or left with nobody to collect" (
+test "a handover lists and records just the diaries that it moved, postponed or left with nobody to collect" (
   cases: Cases,
   free: SlotDates,
 ) {
@@ -469,6 +470,18 @@ test "a handover lists just the diaries that it moved, postponed or left with no
     } else if before.households.get(id) != some(household) {
       expected.moved.push(id)
     }
+
+    var outcomes = List<Outcome>()
+    (was, now) = (before.households.get(id)?.diary.booking(), household.diary.booking())
+    if household.diary is :postponed(_) {
+      outcomes.push(:postponement)
+    } else {
+      if now?.introduction != was?.introduction { outcomes.push(:moved_introduction) }
+      if now?.collection != was?.collection { outcomes.push(:moved_collection) }
+    }
+
+    sue = access.writer_for(saved_state.fake_tx("sue", Moment.epoch(), supervisor_role))
+    expect access.history(state, sue, id).map(event => event.outcome) == outcomes
   }
 
   expect handover.moved.sorted() == expected.moved

@@ -95,12 +95,14 @@ fn withdraw(
     region = access.interviewer(state, viewer, id).region
     key = (Text(id), date, starts)
     if error.found(state.slots.get(key)).household is some(household) {
-      diary = access.household(state, viewer, household).diary
-      if diary is :booked(current) { outcomes.require_not_held(current, key) }
+      current = outcomes.require_booked(access.household(state, viewer, household).diary)
+      outcomes.require_not_held(current, key)
       today = state.local_time(region, tx.now).date
       if not handover.move_interview(edit state, household, key, today) {
         fail error.conflict("no other slot can take that interview", code: "in_use")
       }
+
+      handover.record_moves(edit state, tx, household, current, "The slot was withdrawn.")
     }
 
     state.slots.remove(key)
