@@ -55,10 +55,10 @@ pub fn Booking.with_interview(self, purpose: Purpose, interview: Interview) -> B
   }
 }
 
-// How many of its interviews aren't in the slots that they had.
+// How many of its interviews aren't as they were.
 pub fn Booking.moves_since(self, was: Booking) -> Int {
-  introduction = if @introduction.slot() == was.introduction.slot() { 0 } else { 1 }
-  collection = if @collection.slot() == was.collection.slot() { 0 } else { 1 }
+  introduction = if @introduction == was.introduction { 0 } else { 1 }
+  collection = if @collection == was.collection { 0 } else { 1 }
   introduction + collection
 }
 

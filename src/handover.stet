@@ -6,10 +6,17 @@ import server/saved_state { Tx }
 import ./booking
 import ./cover { Need, Window }
 import ./diary { Booking, Postponement, Purpose, SlotKey, is_upcoming, window }
-import ./state { State }
+import ./state { only_adds_history, State }
 
-// Only this household and the slots have changed, and it's still booked for the same day, with
-// the same `back_on`. An introduction that was held is as it was.
+// It's for the same day, with the same `back_on`. An introduction that was held is as it was.
+spec fn is_same_diary(was: Booking, now: Booking) -> Bool {
+  now.day == was.day
+    and now.back_on == was.back_on
+    and now.is_introduced == was.is_introduced
+    and (now.introduction == was.introduction or not was.is_introduced)
+}
+
+// Only this household and the slots have changed, and at most one of its interviews has moved.
 pub spec fn only_moves_interviews(before: State, after: State, id: Str) -> Bool {
   identical(after, State { ..before, households: after.households, slots: after.slots })
     and booking.keeps_calendars(before, after)
@@ -19,10 +26,8 @@ pub spec fn only_moves_interviews(before: State, after: State, id: Str) -> Bool 
     and earlier.diary is :booked(old_booking)
     and later.diary is :booked(new_booking)
     and later.region == earlier.region
-    and new_booking.day == old_booking.day
-    and new_booking.back_on == old_booking.back_on
-    and new_booking.is_introduced == old_booking.is_introduced
-    and (new_booking.introduction == old_booking.introduction or not old_booking.is_introduced)
+    and is_same_diary(old_booking, new_booking)
+    and new_booking.moves_since(old_booking) <= 1
 }
 
 // Moves the household's interview out of this slot, and keeps its diary date. Returns false, and
@@ -57,6 +62,10 @@ pub fn move_interview(edit state: State, id: Str, slot: SlotKey, today: Date) ->
 
 // Adds an entry to the household's history for each interview that isn't as it was.
 pub fn record_moves(edit state: State, tx: Tx, id: Str, was: Booking, note: Str) {
+  claim only_adds_history(old state, state, id)
+  claim state.households.row(id)?.diary is some(:booked(now))
+    and state.history_size(id) - (old state).history_size(id) >= now.moves_since(was)
+
   (_, now) = booking_of(state, id)
   if now.introduction != was.introduction {
     state.record(tx, id, :moved_introduction, was.day.date, note)
@@ -80,23 +89,68 @@ pub data Handover is Json {
   to_collect: List<Text> = [],  // Their diary day has begun, so a supervisor has to collect it.
 }
 
-// Each diary that's still booked has its `back_on` as it was, and its introduction if that was
-// held.
-spec fn keeps_bookings(before: State, after: State) -> Bool {
-  every id: Text {
-    if after.households.row(id)?.diary is some(:booked(now)) {
-      before.households.row(id)?.diary is some(:booked(was))
-        and now.back_on == was.back_on
-        and now.is_introduced == was.is_introduced
-        and (now.introduction == was.introduction or not was.is_introduced)
+// All that a handover may do to a household: postpone it, or move its interviews and record that.
+spec fn is_handed_over(before: State, after: State, id: Str) -> Bool {
+  (earlier, later) = (before.households.row(id), after.households.row(id))
+  new_entries = after.history_size(id) - before.history_size(id)
+  new_entries >= 0
+    and later?.region == earlier?.region
+    and later?.diary.day() == earlier?.diary.day()
+    and (later == earlier
+      or (earlier?.diary is some(:booked(_)) and later?.diary is some(:booked(_) | :postponed(_))))
+    and if later?.diary is some(:booked(now)) {
+      earlier?.diary is some(:booked(was))
+        and is_same_diary(was, now)
+        and new_entries >= now.moves_since(was)
     }
+}
+
+spec fn only_hands_over(before: State, after: State) -> Bool {
+  every id: Text { is_handed_over(before, after, id) }
+}
+
+// Every entry is as it was, or is new and belongs to its own household.
+spec fn keeps_history(before: State, after: State) -> Bool {
+  every key: (Text, Int) {
+    identical(after.events.row(key), before.events.row(key))
+      or (before.events.row(key) is none and after.events.row(key)?.owner == some(key.0))
   }
+}
+
+// A step that changes one household has to answer only for that one.
+proof fn after_changing(start: State, before: State, after: State, id: Str) {
+  require only_hands_over(start, before), is_handed_over(start, after, id)
+  require after.households.differs_only_at(before.households, id)
+  require every other: Text { after.history_size(other) >= before.history_size(other) }
+  claim only_hands_over(start, after)
 }
 
 const leaving_note = "The interviewer left."
 
 // Removes an interviewer and their free slots, and hands over the interviews that haven't started.
 pub fn remove_interviewer(edit state: State, tx: Tx, interviewer: Str) -> Handover {
+  claim identical(state, State {
+    ..old state,
+    interviewers: state.interviewers,
+    households: state.households,
+    slots: state.slots,
+    events: state.events,
+  })
+
+  claim only_hands_over(old state, state)
+  claim keeps_history(old state, state)
+  claim booking.offers_no_slot(old state, state)
+  claim if (old state).is_valid() { state.is_valid() }
+
+  // This follows from `only_hands_over`, but the rules' proofs need it in their own words.
+  claim every id: Text {
+    if state.households.row(id)?.diary.booking() is some(booked) {
+      (old state).households.row(id)?.diary.booking() is some(was)
+        and is_same_diary(was, booked)
+        and state.history_size(id) - (old state).history_size(id) >= booked.moves_since(was)
+    }
+  }
+
   region = state.interviewers.get(interviewer)?.region else return Handover {}
   now = state.local_time(region, tx.now)
   state.interviewers.remove(interviewer)
@@ -116,6 +170,15 @@ pub fn remove_interviewer(edit state: State, tx: Tx, interviewer: Str) -> Handov
   for id in uncovered {
     invariant if (old state).is_valid() { state.is_valid() }
     invariant booking.offers_no_slot(old state, state)
+    invariant only_hands_over(old state, state)
+    invariant every other: Text {
+      state.households.row(other) == (old state).households.row(other)
+        or state.households.row(other)?.diary is some(:postponed(_))
+    }
+
+    invariant every (other, was) in given_up {
+      (old state).households.row(other)?.diary == some(:booked(was))
+    }
 
     (_, current) = booking_of(state, id)
     if current.day.date <= now.date {
@@ -128,23 +191,39 @@ pub fn remove_interviewer(edit state: State, tx: Tx, interviewer: Str) -> Handov
 
   for Move { household, slot, .. } in moves {
     invariant booking.offers_no_slot(old state, state)
-    invariant keeps_bookings(old state, state)
+    invariant only_hands_over(old state, state)
+    invariant keeps_history(old state, state)
 
+    spec before = state
+    prove is_handed_over(old state, state, household)
     (_, was) = booking_of(state, household)
     if not move_interview(edit state, household, slot, now.date) { panic("it was promised a slot") }
     record_moves(edit state, tx, household, was, leaving_note)
+    proof after_changing(old state, before, state, household)
   }
 
   // A diary that gave up its colleague's slot may still find both interviews in what's left.
   for (id, was) in given_up {
+    invariant if (old state).is_valid() { state.is_valid() }
+    invariant booking.offers_no_slot(old state, state)
+    invariant only_hands_over(old state, state)
+    invariant keeps_history(old state, state)
+
+    spec before = state
+    prove (old state).households.row(id)?.diary == some(:booked(was))
+    prove is_handed_over(old state, state, id)
     if with_stand_ins(state, region, was, now.date) is some(again) {
       booking.save(edit state, id, :booked(again))
       record_moves(edit state, tx, id, was, leaving_note)
+      prove is_handed_over(old state, state, id)
       _ = uncovered.swap_remove(id)
     } else {
       state.record(tx, id, :postponement, was.day.date, leaving_note)
+      prove is_handed_over(old state, state, id)
       handover.postponed.push(id)
     }
+
+    proof after_changing(old state, before, state, id)
   }
 
   handover.moved = households.keys().filter(id => not uncovered.has(id))
@@ -153,6 +232,12 @@ pub fn remove_interviewer(edit state: State, tx: Tx, interviewer: Str) -> Handov
 
 // The same booking with both of its interviews in free slots, if there are any that will do.
 fn with_stand_ins(state: State, region: Str, was: Booking, today: Date) -> Booking? {
+  claim if result is some(found) {
+    is_same_diary(was, found)
+      and booking.is_free(state, found.introduction)
+      and booking.is_free(state, found.collection)
+  }
+
   Booking { day, introduction, collection, is_introduced, back_on } = was
   if is_introduced { return none }
   Booking {

@@ -147,7 +147,30 @@ pub fn State.is_season_in_use(self, season: Str) -> Bool {
   @households.all_by(it => it.tally).under(season).limit(1).count() > 0
 }
 
+pub spec fn State.history_size(self, id: Str) -> Int { @events.count_in(:under(id)) }
+
+fn State.count_entries(self, id: Str) -> Int {
+  claim result == @history_size(id)
+
+  @events.count_under(id)
+}
+
+// Nothing has changed, except that this household's history may be longer.
+pub spec fn only_adds_history(before: State, after: State, id: Str) -> Bool {
+  identical(after, State { ..before, events: after.events })
+    and every other: Text { after.history_size(other) >= before.history_size(other) }
+    and every key: (Text, Int) {
+      identical(after.events.row(key), before.events.row(key))
+        or (key.0 == id
+          and before.events.row(key) is none
+          and after.events.row(key)?.owner == some(id))
+    }
+}
+
 pub fn State.record(edit self, tx: Tx, id: Str, outcome: Outcome, date: Date?, note: Str) {
+  claim only_adds_history(old self, self, id)
+  claim @history_size(id) == (old self).history_size(id) + 1
+
   event = Event { outcome, date, note, by: tx.user_id, at: tx.now }
   @events.insert((id, @events.count_under(id)), Private(id, event))
 }
@@ -436,7 +459,7 @@ pub State is saved_state.Stored {
       was = earlier?.diary.booking() else return true
       booking = saved?.diary.booking() else return true
       booking.day.date != was.day.date
-        or events.count_under(id) - before.events.count_under(id) >= booking.moves_since(was)
+        or after.count_entries(id) - before.count_entries(id) >= booking.moves_since(was)
     })
 
     kept_moves = tx.keeps_rule("each interview that moves adds to the history", records_moves)

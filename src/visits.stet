@@ -211,6 +211,11 @@ fn rebook_missed(edit state: State, id: Str, purpose: Purpose, today: Date) -> D
     now.introduction.slot() != was.introduction.slot()
   }
 
+  // So the miss's one entry in the history covers whatever moved.
+  claim if missed is some(was) and result is :booked(now) and now.day.date == was.day.date {
+    now.moves_since(was) <= 1
+  }
+
   // A missed collection costs the household neither its date nor its introduction.
   claim if purpose is :collection and missed is some(was) {
     result is :booked(now) and now.day == was.day and now.introduction == was.introduction
