@@ -123,12 +123,44 @@ def send_away(region):
     assert len(booked) == AWAY
 
     def postpone(n):
-        body = {"date": booked[n]["diary"]["date"], "back_on": date(33 + n % 58), "note": "é" * 500}
-        diary = call("postpone until back", "POST", f"/households/{booked[n]['id']}/postponement", body)
+        path = f"/households/{booked[n]['id']}"
+        body = {"date": booked[n]["diary"]["date"], "back_on": date(34 + n % 58), "note": "é" * 500}
+        diary = call("postpone until back", "POST", path + "/postponement", body)
+        assert (diary["status"], diary["back_on"]) == ("postponed", body["back_on"])
+        body = {"back_on": date(33 + n % 58), "note": "é" * 500}
+        diary = call("correct back_on", "PUT", path + "/back-on", body)
         assert (diary["status"], diary["back_on"]) == ("postponed", body["back_on"])
 
     in_parallel(postpone, range(AWAY))
     call("dismiss", "DELETE", f"/staff/{leaver}")
+
+
+def share_visits(region):
+    """Dismisses an interviewer whose diaries each need the slot of a later one's introduction."""
+    days = range(2, DAYS_AHEAD, 3)
+    leaver = add_interviewer("collector", region, days)
+    in_parallel(lambda n: enroll(f"shared-{n}", region), range(SLOTS_EACH // 2))
+    booked = assign_all(region)
+    calendar = f"/interviewers/{leaver}/slots"
+    for slot in all_pages("calendar", calendar + "?", "slots"):
+        if "household" not in slot:
+            call("withdraw", "DELETE", f"{calendar}/{slot['date']}/{slot['starts']}")
+
+    # A colleague takes the introductions, and has no other slots.
+    visits = [household["diary"]["introduction"] for household in booked]
+    account = {"name": "introducer", "password": "a long password", "region": region}
+    colleague = call("add an interviewer", "POST", "/interviewers", account)["id"]
+    slots = [{key: visit[key] for key in ["date", "starts", "ends"]} for visit in visits]
+    for at in range(0, len(slots), 500):
+        call("offer slots", "POST", f"/interviewers/{colleague}/slots", {"slots": slots[at:at + 500]})
+    for slot in sorted(slots, key=lambda slot: slot["date"]):
+        call("withdraw", "DELETE", f"{calendar}/{slot['date']}/{slot['starts']}")
+
+    handover = call("dismiss from shared diaries", "DELETE", f"/staff/{leaver}")
+    assert len(handover["moved"]) + len(handover["postponed"]) == len(booked) > 1400
+    assert len(handover["moved"]) > len(booked) * 0.4
+    history = call("show", "GET", f"/households/{handover['moved'][0]}")["history"]
+    assert [entry["outcome"] for entry in history] == ["moved_introduction", "moved_collection"]
 
 
 def run():
@@ -166,6 +198,7 @@ def run():
     for which in ["introduction", "collection"]:
         assert all_pages("overdue", f"/regions/r0/households?overdue={which}&", "households") == []
     rearrange("r2")
+    share_visits("r3")
 
     # The longest search: every slot is free, and no two are close enough for one diary.
     send_away("r1")
