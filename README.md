@@ -55,8 +55,8 @@ and households' ids, have lower-case letters, digits and hyphens.
 | `POST /supervisors` | admin | `name`, `password` |
 | `POST /interviewers` | supervisor | `name`, `password`, `region` |
 | `GET /staff` | supervisor | Lists the accounts |
-| `PUT /staff/:id/password` | a higher role | `password` |
-| `DELETE /staff/:id` | a higher role | Locks the account for good, and hands its interviews over. Lists the households that were `moved` or `postponed`, and those left for a supervisor `to_collect`. `needs_password` has the ids of the current staff whose passwords it stopped, in order |
+| `PUT /staff/:id/password` | a higher role, or a later admin | `password` |
+| `DELETE /staff/:id` | a higher role, or a later admin | Locks the account for good, and hands its interviews over. Lists the households that were `moved` or `postponed`, and those left for a supervisor `to_collect`. `needs_password` has the ids of the current staff whose passwords it stopped, in order |
 | `GET /regions`, `GET /seasons` | signed in | |
 | `PUT /regions/:region` | supervisor | `time_zone` |
 | `POST /seasons` | supervisor | `name`, `first`, `last` |
@@ -128,17 +128,19 @@ valid requests are accepted at all, and that a region's date and time are read c
 **Proved for every route**
 - Each booked household has its own slot for each of its two interviews, and no other slot is taken.
   The slot's interviewer may have left since.
-- A diary never moves except to a later date of the same weekday and season.
+- A diary never moves except to a later date of the same weekday and season, even if its `back_on` is
+  corrected.
 - A household that has had a date is never removed.
 - A diary is collected only after the day that it's booked for.
 - A collection, a refusal or a loss is final, and only a supervisor records a loss.
-- History is never rewritten. That each outcome is added to it is only tested.
+- History is never rewritten. While a diary keeps its date, each interview that changes its slot adds an
+  entry. What that entry says, and that the other outcomes are added, are only tested.
 - An introduction is recorded as held only once it's booked and has started.
 - A held introduction stays held, in the same slot, while its diary stays booked for that date. For a
   withdrawal, a miss or a handover, this is checked on every call.
 - A diary keeps its `back_on` while it stays booked for the same date, and when it goes from `postponed`
-  to `booked`. That the `back_on` you send is the one that's saved and shown, and that a later
-  postponement drops it, are only tested.
+  to `booked`. That the `back_on` you send or correct is the one that's saved and shown, and that a
+  later postponement drops it, are only tested.
 - A household's address, members and history are read from the store only for a supervisor, or an
   interviewer who is booked with it. Only they can change those, or its diary.
 - Removing a household removes its address and members. They aren't erased at once: the data files, and
@@ -161,7 +163,8 @@ is only tested.
 - A target is read for the right weekday. The count that's compared with it has each of the region's
   households that's booked or collected on that kind of day, once.
 - Among the dates still open in a batch, the one chosen is on a kind of day that has met the smallest
-  share of its target. Listing those dates, and keeping their counts during the batch, are only tested.
+  share of its target. Listing those dates, keeping their counts during the batch, and breaking ties so
+  as to spread them over the weeks are only tested.
 - A search for interviews finds only free slots. That it finds the best, or any, is only tested.
 - Moving an interview to a slot that the caller chooses keeps the diary's date and its other interview.
 - That slot passes as an option only if it's free, in the interview's window, after today and not before
@@ -187,12 +190,13 @@ booking has both interviews.
 - No date is in two seasons, and a season that has diaries stays as it is.
 
 **Only tested:** the random order of a batch, that a date which one household's `back_on` rules out is
-still open to the others, handing interviews over, the reports and overdue lists, the quotas,
-accounts, and who may read each route. The tests include a slow model of the
-rules, handovers against every way of sharing out the slots, shortfalls on drawn surveys, passwords
-on drawn histories, generated requests, every route as every kind of caller, both sides of a
-region's midnight, races, crashes and disk faults. test/large.py runs the built server at the limits
-of each request, and test/old_data.py on data that earlier builds saved.
+still open to the others, which diaries a dismissal keeps and that it postpones none that the free slots
+could cover, the reports and overdue lists, the quotas, accounts and which admin outranks which, and who
+may read each route. The tests include a slow model of the rules, handovers against every way of sharing
+out the slots, shortfalls and the spread over weeks on drawn surveys, passwords and admins on drawn
+histories, generated requests, every route as every kind of caller, both sides of a region's midnight,
+races, crashes and disk faults. test/large.py runs the built server at the limits of each request, and
+test/old_data.py on data that earlier builds saved.
 
 The search of generated requests has 128 seeds. `stet test --thorough` tries the first 48, and
 `slow/other_seeds.py` the other 80. That takes about half an hour, so it's run by hand.
