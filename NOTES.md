@@ -1,10 +1,5 @@
 # Notes
 
-## Open questions about the spec
-- **Should a dismissal postpone a diary that can be covered, so that an earlier one gets its slot?** The
-  earliest come first, but the ticket opens only the slots of diaries that are postponed. Here the later
-  diary keeps its slot, and the earlier one is postponed.
-
 ## Rules that must always hold
 1. A postponed diary keeps its day of the week and stays within its season.
 2. All members of a household share one diary date.
@@ -80,8 +75,10 @@
   be covered is postponed, unless its day has begun, when it stays booked for a supervisor to collect.
   So does one whose collection has started or is overdue. Offer a successor's slots first.
 - A colleague's slot that a postponed diary frees is open to the leaver's other diaries, earlier ones too.
-  Of two diaries that each need the other's slot, either may stay. Among three or more that depend on each
-  other, one that seemed to have cover may lose its slot to an earlier one.
+  Of two diaries that each need the other's slot, either may stay.
+- A diary that can be covered isn't postponed just to give its slot to an earlier one. The limit is that
+  among three or more diaries that depend on each other's slots, one that seemed to have cover may lose
+  its slot to an earlier one.
 - A colleague's interview with a leaver's household stays where it is, unless the diary would otherwise be
   postponed: if another diary took that slot, and what's left can take both interviews, both are moved.
 - A slot's length is measured on the region's clocks. So on the night that they go forward, a slot from

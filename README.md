@@ -3,7 +3,7 @@
 An HTTP service that books households' diary days for a time use survey, and the interviews around
 them. Supervisors set targets for each weekday of each season in each region, and interviewers offer
 slots. The service picks every date, replaces those that are postponed, and shows which kinds of day
-are falling short. NOTES.md has the finer rules, and the questions that the brief leaves open.
+are falling short. NOTES.md has the finer rules.
 
 ## Running it
 
