@@ -142,6 +142,24 @@ test "a later batch heeds back_on" {
   })
 }
 
+test "a household that comes back is booked, though another has met its target meanwhile" {
+  scenes.with_first_booking((sue, ian, _) => {
+    _ = postpone(ian.client, "03-22")
+    _ = add_household(sue, "h2")
+    expect summary(assign(sue).json_at("assigned.0.diary")) == "booked 03-09 03-10 03-11"
+    offer(ian, ["03-23", "03-25"])
+    expect summary(assign(sue).json_at("assigned.0.diary"))
+      == "booked 03-23 03-24 03-25, back 03-22"
+
+    coverage = sue.get("/regions/north/coverage")
+    expect ["target", "booked", "short_by"].map(field => coverage.int_at("days.2.{field}"))
+      == [1, 2, 0]
+    listed = sue.get("/regions/north/households?status=")
+    expect listed.int_at("households.size") == 2
+    expect listed.text_at("households.0.id") == "h1" and listed.text_at("households.1.id") == "h2"
+  })
+}
+
 test "a later postponement drops back_on, unless it gives a new one" {
   with_later_slots((_, ian, _) => {
     _ = postpone(ian.client, "03-22")
@@ -319,6 +337,19 @@ test "a supervisor corrects or clears a back_on, and the next batch heeds that" 
 
     expect summary(assign(sue).json_at("assigned.0.diary")) == booked
     expect history(sue) == ["postponement 2027-03-10", "correction 2027-03-10"]
+  })
+}
+
+test "a correction that changes nothing is still added to the history" {
+  scenes.with_first_booking((sue, ian, _) => {
+    _ = postpone(ian.client, "03-22")
+    for _ in 0..2 {
+      expect correct(sue, `{"back_on":"2027-03-22"}`).status() == 200
+    }
+
+    expect diary_of(sue) == "postponed, back 03-22"
+    expect history(sue)
+      == ["postponement 2027-03-10", "correction 2027-03-10", "correction 2027-03-10"]
   })
 }
 

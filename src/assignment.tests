@@ -190,6 +190,21 @@ test "a batch's limit covers postponed and waiting households together" {
   })
 }
 
+test "a batch's limit is from 1 to 500" {
+  with_survey((sue, _) => {
+    (limit, status) = each((0, 400), (1, 200), (500, 200), (501, 400))
+    expect scenes.assign(sue, "?limit={limit}").status() == status
+  })
+}
+
+test "a batch ignores a limit in its body" {
+  with_survey((sue, ian) => {
+    add_households(sue, 2)
+    offer_slots(ian, [2, 4, 10, 12])
+    expect sue.post("/regions/north/assignments", `{"limit":1}`).int_at("assigned.size") == 2
+  })
+}
+
 test "a postponed household that can't have a date doesn't hold up one that can" {
   with_survey((sue, ian) => {
     _ = set_targets(sue, [0, 0, 1, 0, 0, 0, 1])

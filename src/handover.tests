@@ -257,6 +257,72 @@ test "a dismissal records an introduction's move before a collection's, and a po
   })
 }
 
+// Enrolls a household and books it for this date. Each interview is then moved to a new slot of
+// this interviewer's, at 17:00 on this date, which adds two entries to its history.
+fn book(
+  sue: TestClient,
+  id: Str,
+  date: Int,
+  introduction: (Person, Int),
+  collection: (Person, Int),
+) {
+  var targets = [0; 7]
+  targets[march(date).weekday() - 1] = 1
+  _ = scenes.set_targets(sue, targets)
+  _ = add_household(sue, id)
+  (first_visitor, first_dates) = (introduction.0, [introduction.1, collection.1])
+  offer_slots(first_visitor, first_dates)
+  expect scenes.assign(sue).text_at("assigned.0.diary.date") == "{march(date)}"
+
+  for (which, (visitor, visit_date)) in [
+    ("introduction", introduction),
+    ("collection", collection),
+  ] {
+    offer_slots(visitor, [visit_date], hours: [17])
+    body = scenes.move_to(date, visitor, visit_date, 17)
+    expect sue.post("/households/{id}/interviews/{which}/move", body).status() == 200
+    slot = "/interviewers/{first_visitor.id}/slots/{march(visit_date)}/10:00"
+    expect sue.delete(slot).status() == 204
+  }
+}
+
+fn expect_ivys(sue: TestClient, ivy: Person, id: Str, introduction: Int, collection: Int) {
+  shown = sue.get("/households/{id}")
+  for (which, date) in [("introduction", introduction), ("collection", collection)] {
+    expect shown.text_at("diary.{which}.date") == "{march(date)}"
+    expect shown.text_at("diary.{which}.interviewer") == ivy.id
+  }
+}
+
+test "of three diaries that each need another's slot, the earliest is kept" {
+  scenes.with_team((sue, ian, ivy) => {
+    book(sue, "h1", 10, (ian, 9), (ivy, 12))
+    book(sue, "h2", 14, (ian, 13), (ivy, 16))
+    book(sue, "h3", 15, (ivy, 8), (ian, 16))
+    expect sue.delete("/staff/{ian.id}").body
+      == `{"moved":["h1"],"postponed":["h2","h3"],"to_collect":[],"needs_password":[]}`
+    expect_ivys(sue, ivy, "h1", 8, 12)
+    expect scenes.history(sue, "h1")[2..] == ["moved_introduction 2027-03-10"]
+    expect scenes.history(sue, "h2")[2..] == ["postponement 2027-03-14"]
+    expect scenes.history(sue, "h3")[2..] == ["postponement 2027-03-15"]
+  })
+}
+
+test "a diary whose slot goes to an earlier one keeps its date if both its interviews can move" {
+  scenes.with_team((sue, ian, ivy) => {
+    book(sue, "h1", 9, (ivy, 4), (ian, 10))
+    book(sue, "h2", 11, (ivy, 10), (ian, 12))
+    offer_slots(ivy, [7, 12])
+    expect sue.delete("/staff/{ian.id}").body
+      == `{"moved":["h1","h2"],"postponed":[],"to_collect":[],"needs_password":[]}`
+    expect_ivys(sue, ivy, "h1", 4, 10)
+    expect_ivys(sue, ivy, "h2", 7, 12)
+    expect scenes.history(sue, "h1")[2..] == ["moved_collection 2027-03-09"]
+    expect scenes.history(sue, "h2")[2..]
+      == ["moved_introduction 2027-03-11", "moved_collection 2027-03-11"]
+  })
+}
+
 type DiaryDate = Int where 8 <= it <= 14
 type DaysBefore = Int where 1 <= it <= 7
 type DaysAfter = Int where 1 <= it <= 3

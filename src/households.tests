@@ -65,6 +65,27 @@ test "a household has at most 50 members" {
   })
 }
 
+test "an id has at most 40 characters, an address 500 and a member's name 100" {
+  scenes.with_survey((sue, _) => {
+    (id, address, name, status) =
+      each((40, 500, 100, 201), (41, 500, 100, 400), (40, 501, 100, 400), (40, 500, 101, 400))
+
+    body = json.object()
+      .put("id", "a".repeat(id))
+      .put("region", "north")
+      .put("address", "é".repeat(address))
+      .put("members", ["é".repeat(name)])
+    expect sue.post("/households", body.finish()).status() == status
+  })
+}
+
+test "a page of households has from 1 to 500" {
+  scenes.with_survey((sue, _) => {
+    (limit, status) = each((0, 400), (1, 200), (500, 200), (501, 400))
+    expect sue.get("/regions/north/households?limit={limit}").status() == status
+  })
+}
+
 fn listed(supervisor: TestClient, query: Str) -> List<Text> {
   page = supervisor.get("/regions/north/households?{query}")
   List.filled_by(page.int_at("households.size"), i => Text(page.text_at("households.{i}.id")))

@@ -162,6 +162,15 @@ test "a household's history says who recorded what, and why" {
   })
 }
 
+test "a note has at most 500 characters" {
+  with_booking((sue, _) => {
+    for (size, status) in [(501, 400), (500, 200)] {
+      body = json.object().put("note", "é".repeat(size)).finish()
+      expect sue.post("/households/h1/refusal", body).status() == status
+    }
+  })
+}
+
 test "a collection is in the history, with its time" {
   with_booking((sue, ian) => {
     wait(3 * day)

@@ -150,6 +150,17 @@ test "an admin is replaced by starting the server with another, who can then loc
   })
 }
 
+test "starting the server with a supervisor's name changes neither her password nor her role" {
+  with_sue((admin, _) => {
+    before = admin.get("/staff").body
+    start(["ADMIN_NAME=sue", "ADMIN_PASSWORD=another password"])
+    expect try_login("sue", "another password").status() == 401
+    expect try_login("sue", "sue password").status() == 200
+    expect admin.get("/staff").body == before
+    expect before.contains(`"name":"sue","role":"supervisor"`)
+  })
+}
+
 type Boss = Int where 0 <= it <= 2  // Sue, Sam or the admin
 type Supervisor = Int where 0 <= it <= 1
 type Who = Int where 0 <= it <= 2

@@ -127,15 +127,21 @@ pub fn history(supervisor: TestClient, id: Str = "h1") -> List<Text> {
   })
 }
 
-// Gives the scene Sue, Ian and Ivy. Spring runs to May 30 and wants one Wednesday, which is h1's
-// diary on March 10. Its interviews are Ian's, at 17:00 on the 9th and the 11th. No slot is free.
-pub fn with_first_booking(scene: fn(TestClient, Person, Person)) {
+// Gives the scene Sue, Ian and Ivy, and a spring that runs to May 30. It has no targets or slots.
+pub fn with_team(scene: fn(TestClient, Person, Person)) {
   with_server(() => {
     sue = add_supervisor(log_in("admin"), "sue").client
     add_region(sue, "north")
     expect add_season(sue, "spring", "2027-03-01", "2027-05-30").status() == 201
+    scene(sue, add_interviewer(sue, "ian"), add_interviewer(sue, "ivy"))
+  })
+}
+
+// The same, but spring wants one Wednesday, which is h1's diary on March 10. Its interviews are
+// Ian's, at 17:00 on the 9th and the 11th. No slot is free.
+pub fn with_first_booking(scene: fn(TestClient, Person, Person)) {
+  with_team((sue, ian, ivy) => {
     expect set_targets(sue, [0, 0, 1, 0, 0, 0, 0]).status() == 200
-    (ian, ivy) = (add_interviewer(sue, "ian"), add_interviewer(sue, "ivy"))
     add_households(sue, 1)
     offer_slots(ian, [9, 11], hours: [17])
     expect assign(sue).text_at("assigned.0.diary.date") == "2027-03-10"

@@ -44,6 +44,13 @@ test "targets need a region, a season and a count for every weekday" {
   })
 }
 
+test "a target is at most 1,000,000" {
+  scenes.with_survey((sue, _) => {
+    (target, status) = each((1_000_000, 200), (1_000_001, 400))
+    expect set_targets(sue, [target, 0, 0, 0, 0, 0, 0]).status() == status
+  })
+}
+
 test "a season that's removed takes its targets with it" {
   scenes.with_survey((sue, _) => {
     expect sue.delete("/seasons/spring").status() == 204

@@ -120,3 +120,10 @@ test "an offer with a slot of under 15 minutes saves none of its slots" {
       == `[{"date":"2027-03-02","starts":"17:00:00","ends":"17:15:00"}]`
   })
 }
+
+test "a slot's length is measured on the region's clocks, even as they go forward" {
+  scenes.with_survey((sue, ian) => {
+    add_region(sue, "north", "Europe/Oslo")
+    expect offer_one(ian, "2027-03-28", "01:55", "03:05").status() == 204
+  })
+}
