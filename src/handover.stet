@@ -1,4 +1,4 @@
-// Moves interviews that their interviewer can no longer make.
+// Hands a leaver's interviews over to colleagues, and postpones the diaries that they can't cover.
 import json { Json }
 import time { Date, days_between }
 import zone { LocalTime }
@@ -6,81 +6,8 @@ import server/saved_state { Tx }
 import ./booking
 import ./cover { Need, Window }
 import ./diary { Booking, Postponement, Purpose, SlotKey, is_upcoming, window }
-import ./state { only_adds_history, State }
-
-// It's for the same day, with the same `back_on`. An introduction that was held is as it was.
-spec fn is_same_diary(was: Booking, now: Booking) -> Bool {
-  now.day == was.day
-    and now.back_on == was.back_on
-    and now.is_introduced == was.is_introduced
-    and (now.introduction == was.introduction or not was.is_introduced)
-}
-
-// Only this household and the slots have changed, and at most one of its interviews has moved.
-pub spec fn only_moves_interviews(before: State, after: State, id: Str) -> Bool {
-  identical(after, State { ..before, households: after.households, slots: after.slots })
-    and booking.keeps_calendars(before, after)
-    and after.households.differs_only_at(before.households, id)
-    and before.households.row(id) is some(earlier)
-    and after.households.row(id) is some(later)
-    and earlier.diary is :booked(old_booking)
-    and later.diary is :booked(new_booking)
-    and later.region == earlier.region
-    and is_same_diary(old_booking, new_booking)
-    and new_booking.moves_since(old_booking) <= 1
-}
-
-// Moves the household's interview out of this slot, and keeps its diary date. Returns false, and
-// changes nothing, if no other slot will do.
-pub fn move_interview(edit state: State, id: Str, slot: SlotKey, today: Date) -> Bool {
-  claim only_moves_interviews(old state, state, id)
-  claim if (old state).is_valid() { state.is_valid() }
-  claim result or state.households.row(id) == (old state).households.row(id)
-  claim (old state).households.row(id)?.diary is some(:booked(was))
-    and state.households.row(id)?.diary is some(:booked(now))
-    and (was.introduction.slot() == slot or now.introduction == was.introduction)
-
-  // The household has left the slot, so it can be removed.
-  spec was_held = (old state).is_valid() and (old state).slots.row(slot)?.household == some(id)
-  claim if result and was_held {
-    state.households.row(id)?.diary.uses_slot(slot) == some(false)
-  }
-
-  (region, current) = booking_of(state, id)
-  if current.was_introduced_in(slot) { panic("a held introduction is never moved") }
-  moved = if current.introduction.slot() == slot {
-    booking.find_stand_in(state, region, current.day, :introduction, slot.0, today, current.back_on)
-      .map(introduction => Booking { ..current, introduction })
-  } else {
-    booking.find_stand_in(state, region, current.day, :collection, slot.0, today, current.back_on)
-      .map(collection => Booking { ..current, collection })
-  }
-
-  booking.save(edit state, id, :booked(moved else return false))
-  true
-}
-
-// Adds an entry to the household's history for each interview that isn't as it was.
-pub fn record_moves(edit state: State, tx: Tx, id: Str, was: Booking, note: Str) {
-  claim only_adds_history(old state, state, id)
-  claim state.households.row(id)?.diary is some(:booked(now))
-    and state.history_size(id) - (old state).history_size(id) >= now.moves_since(was)
-
-  (_, now) = booking_of(state, id)
-  if now.introduction != was.introduction {
-    state.record(tx, id, :moved_introduction, was.day.date, note)
-  }
-
-  if now.collection != was.collection {
-    state.record(tx, id, :moved_collection, was.day.date, note)
-  }
-}
-
-// The region and booking of a household that's known to be booked.
-pub fn booking_of(state: State, id: Str) -> (Text, Booking) {
-  household = state.households.get(id) else panic("a slot names an enrolled household")
-  (household.region, household.diary.booking() else panic("only a booked household has slots"))
-}
+import ./moving { is_same_diary }
+import ./state { State }
 
 // What became of a leaver's households, by id.
 pub data Handover is Json {
@@ -158,7 +85,7 @@ pub fn remove_interviewer(edit state: State, tx: Tx, interviewer: Str) -> Handov
   var households = Set<Text>()
   for (key, slot) in state.slots.all().under(interviewer).from((interviewer, now.date)).to_list() {
     if slot.household is some(id) {
-      if is_still_to_come(booking_of(state, id).1, key, now) { households.add(id) }
+      if is_still_to_come(state.booking_of(id).1, key, now) { households.add(id) }
     } else {
       state.slots.remove(key)
     }
@@ -180,7 +107,7 @@ pub fn remove_interviewer(edit state: State, tx: Tx, interviewer: Str) -> Handov
       (old state).households.row(other)?.diary == some(:booked(was))
     }
 
-    (_, current) = booking_of(state, id)
+    (_, current) = state.booking_of(id)
     if current.day.date <= now.date {
       handover.to_collect.push(id)  // Postponing it would throw away a diary that's been kept.
     } else {
@@ -196,9 +123,12 @@ pub fn remove_interviewer(edit state: State, tx: Tx, interviewer: Str) -> Handov
 
     spec before = state
     prove is_handed_over(old state, state, household)
-    (_, was) = booking_of(state, household)
-    if not move_interview(edit state, household, slot, now.date) { panic("it was promised a slot") }
-    record_moves(edit state, tx, household, was, leaving_note)
+    (_, was) = state.booking_of(household)
+    if not moving.move_interview(edit state, household, slot, now.date) {
+      panic("it was promised a slot")
+    }
+
+    moving.record_moves(edit state, tx, household, was, leaving_note)
     proof after_changing(old state, before, state, household)
   }
 
@@ -214,7 +144,7 @@ pub fn remove_interviewer(edit state: State, tx: Tx, interviewer: Str) -> Handov
     prove is_handed_over(old state, state, id)
     if with_stand_ins(state, region, was, now.date) is some(again) {
       booking.save(edit state, id, :booked(again))
-      record_moves(edit state, tx, id, was, leaving_note)
+      moving.record_moves(edit state, tx, id, was, leaving_note)
       prove is_handed_over(old state, state, id)
       _ = uncovered.swap_remove(id)
     } else {
@@ -262,7 +192,7 @@ fn uncollected(state: State, interviewer: Str, now: LocalTime) -> List<Text> {
   for row in state.slots.all().under(interviewer) {
     if is_upcoming(row.key(), now) { break }
     id = row.value().household else continue
-    if booking_of(state, id).1.collection.slot() == row.key() { households.push(id) }
+    if state.booking_of(id).1.collection.slot() == row.key() { households.push(id) }
   }
 
   households
@@ -280,9 +210,8 @@ fn plan(
   interviewer: Str,
   now: LocalTime,
 ) -> (List<Move>, Set<Text>) {
-  diaries = households
-    .map(id => (id, booking_of(state, id).1))
-    .sorted_by(((_, current)) => current.day.date)
+  diaries =
+    households.map(id => (id, state.booking_of(id).1)).sorted_by(((_, current)) => current.day.date)
   wanted = diaries.map(((id, current)) => moves_for(id, current, interviewer, now))
   needs = List.filled_by(diaries.size, at => Need {
     windows: wanted[at].map(move => move.window),

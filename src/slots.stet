@@ -6,8 +6,8 @@ import server/http { Request, Response, SignedIn }
 import server/verbs { Verbs }
 import ./access
 import ./diary { SlotKey }
-import ./handover
 import ./inputs { PageSize }
+import ./moving
 import ./outcomes
 import ./state { database, Slot, State }
 
@@ -98,11 +98,11 @@ fn withdraw(
       current = outcomes.require_booked(access.household(state, viewer, household).diary)
       outcomes.require_not_held(current, key)
       today = state.local_time(region, tx.now).date
-      if not handover.move_interview(edit state, household, key, today) {
+      if not moving.move_interview(edit state, household, key, today) {
         fail error.conflict("no other slot can take that interview", code: "in_use")
       }
 
-      handover.record_moves(edit state, tx, household, current, "The slot was withdrawn.")
+      moving.record_moves(edit state, tx, household, current, "The slot was withdrawn.")
     }
 
     state.slots.remove(key)

@@ -117,6 +117,12 @@ pub fn State.local_time(self, region: Str, now: Moment) -> LocalTime {
   (tzdata.load(name) else panic("a region's time zone was checked")).to_local(now)
 }
 
+// The region and booking of a household that's known to be booked.
+pub fn State.booking_of(self, id: Str) -> (Text, Booking) {
+  household = @households.get(id) else panic("a slot names an enrolled household")
+  (household.region, household.diary.booking() else panic("only a booked household has slots"))
+}
+
 spec fn counts_toward(household: Household, season: Str, region: Str, weekday: Weekday) -> Bool {
   day = match household.diary {
     :booked(booking) => booking.day

@@ -8,8 +8,8 @@ import server/verbs { Verbs }
 import ./access { Viewer }
 import ./booking
 import ./diary { Booking, Diary, Interview, Postponement, Purpose, SlotKey, is_upcoming }
-import ./handover
 import ./inputs { Name, PageSize }
+import ./moving
 import ./outcomes { Note, Report }
 import ./state { database, Household, Outcome, State }
 import ./views { InterviewView }
@@ -105,7 +105,7 @@ fn move_to_option(
       }
   }
 
-  (region, current) = handover.booking_of(state, id)
+  (region, current) = state.booking_of(id)
   chosen = option_at(state, viewer, region, current, purpose, key, today)
     else fail error.conflict("that slot can't take this interview", code: "not_an_option")
 
@@ -198,7 +198,7 @@ fn rebook_missed(edit state: State, id: Str, purpose: Purpose, today: Date) -> D
     and later.region == earlier.region
     and later.diary == result
     and earlier.diary is :booked(was)
-    and (handover.only_moves_interviews(old state, state, id)
+    and (moving.only_moves_interviews(old state, state, id)
       or booking.is_postponement(Postponement { day: was.day }, result))
   claim if (old state).is_valid() { state.is_valid() }
 
@@ -221,9 +221,9 @@ fn rebook_missed(edit state: State, id: Str, purpose: Purpose, today: Date) -> D
     result is :booked(now) and now.day == was.day and now.introduction == was.introduction
   }
 
-  (region, current) = handover.booking_of(state, id)
-  if handover.move_interview(edit state, id, current.interview(purpose).slot(), today) {
-    return :booked(handover.booking_of(state, id).1)
+  (region, current) = state.booking_of(id)
+  if moving.move_interview(edit state, id, current.interview(purpose).slot(), today) {
+    return :booked(state.booking_of(id).1)
   }
 
   if purpose is :collection { return :booked(current) }
