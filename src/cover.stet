@@ -20,6 +20,19 @@ type Loan =
 //
 // Whether a slot is freed depends on what becomes of the diaries that want it, so this goes through
 // them again until no loan changes. By then, no slot is withheld for a diary that isn't kept.
+//
+// For example, say that no slot is free, and the leaver has one interview of each of these diaries:
+//
+//     diary   its own slot   the window that it needs
+//     h1      day 12         days 3 to 9
+//     h2      day 16         days 7 to 13
+//     h3      day 8          days 16 to 18
+//
+// 1. All three slots are offered. h1 keeps its 12 and takes the 8, which leaves h2 nothing. h3
+//    could have the 16, so all that stops it is that its own 8 has gone. That loan is now withheld.
+// 2. Without the 8, h1 isn't kept, so h2 takes the 12 and keeps its 16. That leaves h3 nothing, so
+//    withholding the 8 didn't save it. That loan is now forfeited.
+// 3. This goes as the first did, but h3 can't withhold its slot again. Only h1 is kept.
 pub fn choose(needs: [Need], count_free: fn(Int, Int) -> Int) -> List<Bool> {
   free = free_by_day(needs, count_free)
   var loans = List.filled(needs.size, Loan.offered)

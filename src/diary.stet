@@ -48,6 +48,12 @@ pub fn Booking.was_introduced_in(self, slot: SlotKey) -> Bool {
   @is_introduced and @introduction.slot() == slot
 }
 
+// Whether the interview in this slot has yet to take place. An introduction that was held seems
+// upcoming again if the region's clocks go back.
+pub fn Booking.is_still_to_come(self, slot: SlotKey, now: LocalTime) -> Bool {
+  is_upcoming(slot, now) and not @was_introduced_in(slot)
+}
+
 pub fn Booking.with_interview(self, purpose: Purpose, interview: Interview) -> Booking {
   match purpose {
     :introduction => Booking { ..self, introduction: interview }
