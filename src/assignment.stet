@@ -7,6 +7,7 @@ import server/verbs { Verbs }
 import ./booking { Unbookable }
 import ./calendar { DiaryDay, Weekday }
 import ./diary { Booking, Status }
+import ./free_slots { is_free }
 import ./inputs { Name }
 import ./openings { Opening }
 import ./state { database, Household, State }
@@ -116,7 +117,7 @@ fn book_waiting(edit state: State, region: Str, today: Date, limit: Int) -> List
 // Drops each opening that has no interviews, since a batch frees no slots that could change that.
 fn next_booking(state: State, region: Str, today: Date, edit open: List<Opening>) -> Booking? {
   claim if result is some(found) {
-    booking.is_free(state, found.introduction) and booking.is_free(state, found.collection)
+    is_free(state, found.introduction) and is_free(state, found.collection)
   }
 
   claim if result is some(found) { not found.is_introduced }

@@ -1,32 +1,9 @@
 // Finds interviews for a diary day, and keeps slots in step with the diaries that use them.
-import time { Date, days_between }
+import time { Date }
 import ./calendar { DiaryDay }
-import ./diary { Booking, Diary, Interview, Postponement, Purpose, SlotKey, window }
+import ./diary { Booking, Diary, Interview, Postponement, Purpose, SlotKey, dates_for }
+import ./free_slots { is_free }
 import ./state { Household, Slot, State }
-
-// The first and last dates for an interview, if it has any left. None is before tomorrow, or before
-// the household is back.
-pub fn dates_for(purpose: Purpose, day: DiaryDay, today: Date, back_on: Date?) -> (Date, Date)? {
-  (start, end) = window(purpose)
-  var first = try day.date.plus_days(max(start, days_between(day.date, today) + 1))
-  if back_on is some(back) and first < back { first = back }
-  last = try day.date.plus_days(end)
-  if first <= last { (first, last) } else { none }
-}
-
-pub fn interview_in(key: SlotKey, slot: Slot) -> Interview {
-  Interview { interviewer: key.0, date: key.1, starts: key.2, ends: slot.ends }
-}
-
-// A leaver's past slots stay stored, and come round again if the clock is set back.
-fn has_left(state: State, interviewer: Str) -> Bool { not state.interviewers.has(interviewer) }
-
-// The interview is at the time of a slot that no household has.
-pub spec fn is_free(state: State, interview: Interview) -> Bool {
-  state.slots.row((interview.interviewer, interview.date, interview.starts)) is some(slot)
-    and slot.household is none
-    and slot.ends == interview.ends
-}
 
 // Finds one interviewer for both interviews, with the earliest collection that's possible and then
 // the latest introduction. Neither is today, so that the household gets some notice.
@@ -44,67 +21,31 @@ pub fn find(
   }
 
   introduction_dates = try dates_for(:introduction, day, today, back_on)
-  (first, last) = try dates_for(:collection, day, today, back_on)
+  collection_dates = try dates_for(:collection, day, today, back_on)
 
-  var tried = Set<Text>()
-  for row in state.slots.all_by(it => it.free).from((region, first)).through((region, last)) {
-    collection = interview_in(row.key(), row.value())
-    prove state.slots.row(row.key()) == some(row.value())
-    prove row.value().household is none
-    prove is_free(state, collection)
-    if tried.has(collection.interviewer) or has_left(state, collection.interviewer) { continue }
-    if free_slots(state, collection.interviewer, introduction_dates).last() is some(introduction) {
-      return Booking { day, introduction, collection, back_on }
-    }
-
-    tried.add(collection.interviewer)
-  }
-
-  none
-}
-
-// The interviewer's free slots on these dates, in order.
-fn free_slots(state: State, interviewer: Str, dates: (Date, Date)) -> List<Interview> {
-  claim every interview in result { is_free(state, interview) }
-
-  rows = state.slots.all().from((interviewer, dates.0)).through((interviewer, dates.1)).to_list()
-  rows.filter_map(((key, slot)) => if slot.household is none {
-    interview_in(key, slot)
-  } else {
-    none
+  var tried = Set<Text>(), introduction: Interview? = none
+  collection = try free_slots.first(state, region, collection_dates, interviewer => {
+    if not tried.add(interviewer) { return false }
+    introduction = free_slots.of_interviewer(state, interviewer, introduction_dates).last()
+    introduction is not none
   })
+
+  Booking { day, introduction: try introduction, collection, back_on }
 }
 
 // Finds the earliest other slot for one interview, with the same interviewer if they have one.
 pub fn find_stand_in(
   state: State,
   region: Str,
-  day: DiaryDay,
+  current: Booking,
   purpose: Purpose,
-  interviewer: Str,
   today: Date,
-  back_on: Date?,
 ) -> Interview? {
   claim if result is some(found) { is_free(state, found) }
 
-  (first, last) = try dates_for(purpose, day, today, back_on)
-  own = free_slots(state, interviewer, (first, last)).first()
-  if own is not none and not has_left(state, interviewer) { return own }
-  free = state.slots.all_by(it => it.free).from((region, first)).through((region, last))
-  free
-    .first_where(row => not has_left(state, row.key().0))
-    .map(row => interview_in(row.key(), row.value()))
-}
-
-// How many slots `find_stand_in` could choose from on this date. It stops counting at `limit`.
-pub fn count_free(state: State, region: Str, date: Date, limit: Int) -> Int {
-  var count = 0
-  for row in state.slots.all_by(it => it.free).under((region, date)) {
-    if count >= limit { break }
-    if not has_left(state, row.key().0) { count += 1 }
-  }
-
-  count
+  dates = try current.dates_for(purpose, today)
+  own = free_slots.of_interviewer(state, current.interview(purpose).interviewer, dates)
+  own.first() else free_slots.first(state, region, dates, _ => true)
 }
 
 // The diary dates for which a search has found no interviews, each with the first date that it
@@ -127,7 +68,7 @@ pub fn find_replacement(
 
   Postponement { day, back_on } = postponement
   for later in day.replacements() {
-    (first, _) = dates_for(:introduction, later, today, back_on) else continue
+    first = dates_for(:introduction, later, today, back_on)?.first else continue
     if unbookable.get(later.date) is some(tried_from) and tried_from <= first { continue }
     if find(state, region, later, today, back_on) is some(found) { return found }
     unbookable[later.date] = first
@@ -239,7 +180,7 @@ pub fn save(edit state: State, id: Str, diary: Diary) {
 fn free_slot(edit state: State, key: SlotKey, id: Str) {
   slot = state.slots.get(key) else panic("a booked slot is never removed")
   if slot.household != some(Text(id)) { panic("a booked slot names its household") }
-  if has_left(state, key.0) {
+  if state.has_left(key.0) {
     state.slots.remove(key)
   } else {
     state.slots.put(key, Slot { ..slot, household: none })

@@ -97,8 +97,8 @@ test "a stand-in is the interviewer's earliest slot, or else a colleague's" (off
   back_on = each<Int?>(none, 8, 12, 14)
   (state, free) = with_offers(offers, today)
   fitting = free.filter(visit => max(first, back_on else 1) <= visit.date.day <= last)
-  back = back_on.map(day => march(day))
-  expect find_stand_in(state, "north", spring_day(15), purpose, "ivy", march(today), back)
+  current = Booking { ..booking_with("ivy", 15), back_on: back_on.map(day => march(day)) }
+  expect find_stand_in(state, "north", current, purpose, march(today))
     == (fitting.first_where(visit => visit.interviewer == "ivy") else fitting.first())
 }
 

@@ -20,9 +20,22 @@ pub fn Interview.slot(self) -> SlotKey { (@interviewer, @date, @starts) }
 pub type Purpose is Json = introduction | collection
 
 // The first and last days for an interview, counted from the diary day.
-pub table window(purpose: Purpose) -> (Int, Int) {
+table window(purpose: Purpose) -> (Int, Int) {
   :introduction => (-7, -1)
   :collection   => (1, 3)
+}
+
+// The dates from `first` to `last`, including both.
+pub data Dates { first: Date, last: Date }
+
+// The dates on which an interview may be booked, if it has any left. None is before tomorrow, or
+// before the household is back.
+pub fn dates_for(purpose: Purpose, day: DiaryDay, today: Date, back_on: Date?) -> Dates? {
+  (start, end) = window(purpose)
+  var first = try day.date.plus_days(max(start, days_between(day.date, today) + 1))
+  if back_on is some(back) and first < back { first = back }
+  last = try day.date.plus_days(end)
+  if first <= last { Dates { first, last } } else { none }
 }
 
 // A confirmed date, which can't be written down without both of its interviews.
@@ -41,6 +54,11 @@ pub fn Booking.interview(self, purpose: Purpose) -> Interview {
     :introduction => @introduction
     :collection => @collection
   }
+}
+
+// The dates to which one of its interviews may be moved.
+pub fn Booking.dates_for(self, purpose: Purpose, today: Date) -> Dates? {
+  dates_for(purpose, @day, today, @back_on)
 }
 
 // Whether this slot has the introduction, and that's recorded as held.

@@ -5,6 +5,7 @@ import zone { LocalTime }
 import server/saved_state { Tx }
 import ./booking
 import ./diary { Booking, Postponement }
+import ./free_slots { is_free }
 import ./handover_plan { Move }
 import ./moving { is_same_diary }
 import ./state { State }
@@ -163,21 +164,14 @@ fn rebook_or_postpone(
 fn with_stand_ins(state: State, region: Str, was: Booking, today: Date) -> Booking? {
   claim if result is some(found) {
     is_same_diary(was, found)
-      and booking.is_free(state, found.introduction)
-      and booking.is_free(state, found.collection)
+      and is_free(state, found.introduction)
+      and is_free(state, found.collection)
   }
 
-  Booking { day, introduction, collection, is_introduced, back_on } = was
-  if is_introduced { return none }
-  Booking {
-    ..was,
-    introduction: try booking.find_stand_in(
-      state, region, day, :introduction, introduction.interviewer, today, back_on,
-    ),
-    collection: try booking.find_stand_in(
-      state, region, day, :collection, collection.interviewer, today, back_on,
-    ),
-  }
+  if was.is_introduced { return none }
+  introduction = try booking.find_stand_in(state, region, was, :introduction, today)
+  collection = try booking.find_stand_in(state, region, was, :collection, today)
+  Booking { ..was, introduction, collection }
 }
 
 // All that a handover may do to a household: postpone it, or move its interviews and record that.

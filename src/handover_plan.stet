@@ -1,9 +1,9 @@
 // Decides what to do with each of a leaver's diaries, before handover.stet changes any of them.
 import time { Date, days_between }
 import zone { LocalTime }
-import ./booking
 import ./cover { Need, Window }
-import ./diary { Booking, Purpose, SlotKey, is_upcoming, window }
+import ./diary { Booking, Dates, Purpose, SlotKey, is_upcoming }
+import ./free_slots
 import ./state { State }
 
 // An interview that has to leave its slot.
@@ -28,7 +28,7 @@ pub fn make(state: State, region: Str, households: [Text], leaver: Str, now: Loc
 
   is_covered = cover.choose(needs, (day, limit) => {
     date = now.date.plus_days(day) else panic("it's no later than an interview's last date")
-    booking.count_free(state, region, date, limit)
+    free_slots.count(state, region, date, limit)
   })
 
   var plan = Plan { to_collect: uncollected(state, leaver, now) }
@@ -62,23 +62,21 @@ fn uncollected(state: State, interviewer: Str, now: LocalTime) -> List<Text> {
 // diary whose day has begun has none, so any that has one is postponed if it isn't covered.
 fn colleagues_day(state: State, current: Booking, today: Date) -> Int? {
   [current.introduction, current.collection]
-    .first_where(visit => state.interviewers.has(visit.interviewer) and visit.date > today)
+    .first_where(visit => not state.has_left(visit.interviewer) and visit.date > today)
     .map(visit => days_between(today, visit.date))
 }
 
 // The household's interviews with this interviewer that haven't started.
 fn moves_for(id: Str, current: Booking, interviewer: Str, now: LocalTime) -> List<Move> {
-  diary_day = days_between(now.date, current.day.date)
-  soonest = if current.back_on is some(back) { max(days_between(now.date, back), 1) } else { 1 }
-  visits = [(Purpose.introduction, current.introduction), (Purpose.collection, current.collection)]
-  visits.filter_map(((purpose, interview)) => {
-    if interview.interviewer != interviewer or not current.is_still_to_come(interview.slot(), now) {
-      return none
-    }
-
-    // No interview is booked for today, so the window may be empty.
-    (start, end) = window(purpose)
-    days = Window { first: max(diary_day + start, soonest), last: diary_day + end }
-    Move { household: id, slot: interview.slot(), window: days }
+  Purpose.all.filter_map(purpose => {
+    slot = current.interview(purpose).slot()
+    if slot.0 != interviewer or not current.is_still_to_come(slot, now) { return none }
+    Move { household: id, slot, window: in_days(current.dates_for(purpose, now.date), now.date) }
   })
+}
+
+// These dates as `cover` counts them. An interview that has none left gets an empty window.
+fn in_days(dates: Dates?, today: Date) -> Window {
+  Dates { first, last } = dates else return Window { first: 1, last: 0 }
+  Window { first: days_between(today, first), last: days_between(today, last) }
 }

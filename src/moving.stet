@@ -3,7 +3,7 @@
 import time { Date }
 import server/saved_state { Tx }
 import ./booking
-import ./diary { Booking, SlotKey }
+import ./diary { Booking, Purpose, SlotKey }
 import ./state { only_adds_history, State }
 
 // It's for the same day, with the same `back_on`. An introduction that was held is as it was.
@@ -46,15 +46,9 @@ pub fn move_interview(edit state: State, id: Str, slot: SlotKey, today: Date) ->
 
   (region, current) = state.booking_of(id)
   if current.was_introduced_in(slot) { panic("a held introduction is never moved") }
-  moved = if current.introduction.slot() == slot {
-    booking.find_stand_in(state, region, current.day, :introduction, slot.0, today, current.back_on)
-      .map(introduction => Booking { ..current, introduction })
-  } else {
-    booking.find_stand_in(state, region, current.day, :collection, slot.0, today, current.back_on)
-      .map(collection => Booking { ..current, collection })
-  }
-
-  booking.save(edit state, id, :booked(moved else return false))
+  purpose: Purpose = if current.introduction.slot() == slot { :introduction } else { :collection }
+  stand_in = booking.find_stand_in(state, region, current, purpose, today) else return false
+  booking.save(edit state, id, :booked(current.with_interview(purpose, stand_in)))
   true
 }
 

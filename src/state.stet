@@ -117,6 +117,8 @@ pub fn State.local_time(self, region: Str, now: Moment) -> LocalTime {
   (tzdata.load(name) else panic("a region's time zone was checked")).to_local(now)
 }
 
+pub fn State.has_left(self, interviewer: Str) -> Bool { not @interviewers.has(interviewer) }
+
 // The region and booking of a household that's known to be booked.
 pub fn State.booking_of(self, id: Str) -> (Text, Booking) {
   household = @households.get(id) else panic("a slot names an enrolled household")

@@ -7,7 +7,8 @@ import server/http { Request, Response, SignedIn }
 import server/verbs { Verbs }
 import ./access { Viewer }
 import ./booking
-import ./diary { Booking, Diary, Interview, Postponement, Purpose, SlotKey, is_upcoming }
+import ./diary { Booking, Dates, Diary, Interview, Postponement, Purpose, SlotKey, is_upcoming }
+import ./free_slots { is_free }
 import ./inputs { Name, PageSize }
 import ./moving
 import ./outcomes { Note, Report }
@@ -38,16 +39,12 @@ fn list_options(
     current = outcomes.require_booked(diary)
     outcomes.require_not_held(current, current.interview(which).slot())
     today = state.local_time(region, now).date
-    (first, last) = booking.dates_for(which, current.day, today, current.back_on)
-      else return OptionPage { slots: [], next: none }
-
-    free = state.slots.all_by(it => it.free).from((region, first)).through((region, last))
-    page = free.page(wanted.from, wanted.limit, (key, slot) => {
-      if not access.may_use_slots(state, viewer, key.0) { return none }
-      views.of_interview(booking.interview_in(key, slot))
+    dates = current.dates_for(which, today) else return OptionPage { slots: [], next: none }
+    page = free_slots.page(state, region, dates, wanted.from, wanted.limit, interviewer => {
+      access.may_use_slots(state, viewer, interviewer)
     })
 
-    OptionPage { slots: page.items, next: page.next }
+    OptionPage { slots: page.items.map(option => views.of_interview(option)), next: page.next }
   })
 }
 
@@ -64,7 +61,7 @@ fn option_at(
   spec days_after = days_between(current.day.date, key.1)
   claim if result is some(found) {
     found.slot() == key
-      and booking.is_free(state, found)
+      and is_free(state, found)
       and state.slots.row(key)?.region == some(region)
       and access.may_use_slots(state, viewer, key.0)
       and days_between(today, key.1) >= 1
@@ -72,11 +69,11 @@ fn option_at(
       and if purpose is :introduction { -7 <= days_after <= -1 } else { 1 <= days_after <= 3 }
   }
 
-  (first, last) = try booking.dates_for(purpose, current.day, today, current.back_on)
+  Dates { first, last } = try current.dates_for(purpose, today)
   slot = try state.slots.get(key)
   if slot.household is not none or slot.region != region { return none }
   if not (first <= key.1 <= last) or not access.may_use_slots(state, viewer, key.0) { return none }
-  booking.interview_in(key, slot)
+  free_slots.interview_in(key, slot)
 }
 
 // Moves one of the diary's interviews to a slot, if that's one of the viewer's options.
