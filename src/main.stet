@@ -1,5 +1,5 @@
 // Books households' diary days, and the interviews around them, for a time use survey.
-// NOTES.md lists what must always hold, and `State.rules` in state.stet enforces it.
+// NOTES.md lists what must always hold, and rules.stet enforces it.
 
 import cores
 import settings

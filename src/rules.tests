@@ -1,9 +1,12 @@
-// These tests break each rule in `State.rules` on purpose. The routes never do, so nothing else
-// would notice if a rule were weakened or removed.
+// These tests break each rule on purpose. The routes never do, so nothing else would notice
+// if a rule were weakened or removed.
+import time { Date }
+import server/private_rows { Private }
 import ./booking
-import ./calendar { DiaryDay }
-import ./diary { Postponement }
+import ./calendar { DiaryDay, Season }
+import ./diary { Booking, Diary, Postponement }
 import ./samples { at, booking_with, march, spring_day }
+import ./state { Contact, Event, Household, Interviewer, Region, Slot }
 
 // Both interviewers have a slot on every day, and Ian has the password that Sue gave him.
 fn survey() -> State {
