@@ -58,7 +58,7 @@ data KindView is Json {
   lost: Int,
 }
 
-data Report is Json { days: List<KindView> }
+data KindList is Json { days: List<KindView> }
 
 fn view(state: State, kind: Kind, today: Date) -> KindView {
   Kind { region, season, weekday, target, counted, dates_left } = kind
@@ -84,21 +84,21 @@ fn tally(state: State, kind: Kind, status: Status) -> Int {
   state.households.count_by(it => it.tally, key)
 }
 
-fn show_region(_: Staff<Text>, request: Request, region: Name) -> Report {
+fn show_region(_: Staff<Text>, request: Request, region: Name) -> KindList {
   now = Clock.now()
   database.read(request, state => {
     _ = error.found(state.regions.get(region))
     today = state.local_time(region, now).date
     kinds = state.seasons_in_order().flat_map(season => kinds_in(state, region, season, today))
-    Report { days: kinds.map(kind => view(state, kind, today)) }
+    KindList { days: kinds.map(kind => view(state, kind, today)) }
   })
 }
 
 data Wanted is http.Query { limit: PageSize = 50 }
 
-fn list_shortfalls(_: Staff<Text>, request: Request, wanted: Wanted) -> Report {
+fn list_shortfalls(_: Staff<Text>, request: Request, wanted: Wanted) -> KindList {
   now = Clock.now()
-  database.read(request, state => Report { days: shortfalls(state, now, wanted.limit) })
+  database.read(request, state => KindList { days: shortfalls(state, now, wanted.limit) })
 }
 
 // The short kinds of day in every season that hasn't ended, with the most urgent first.

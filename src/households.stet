@@ -106,9 +106,9 @@ fn list(_: Staff<Text>, request: Request, region: Name, wanted: Wanted) -> House
   })
 }
 
-data Correction is Json { address: Address, members: Members }
+data ContactInput is Json { address: Address, members: Members }
 
-fn correct(caller: SignedIn<Text>, request: Request, id: Name, input: Correction) -> Response {
+fn correct(caller: SignedIn<Text>, request: Request, id: Name, input: ContactInput) -> Response {
   database.write(request, caller, (state, tx) => {
     _ = access.household(state, access.writer_for(tx), id)
     state.contacts.put(id, contact_row(id, input.address, input.members))

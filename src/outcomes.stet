@@ -1,4 +1,4 @@
-// The routes by which interviewers record what became of a diary.
+// The routes by which interviewers and supervisors record what became of a diary.
 import error
 import json { Json }
 import time { Date }
@@ -7,9 +7,10 @@ import server/saved_state { Tx }
 import server/verbs { Verbs }
 import ./access
 import ./booking
-import ./diary { Booking, Diary, Postponement, SlotKey }
-import ./inputs { Name }
-import ./state { database, State }
+import ./checks
+import ./diary { Diary, Postponement }
+import ./inputs { Name, Note, Report }
+import ./state { database, Outcome, State }
 import ./views
 
 pub fn add_routes(edit router: http.Router<Text>) {
@@ -20,59 +21,29 @@ pub fn add_routes(edit router: http.Router<Text>) {
   router.write("POST /households/:id/collection", collect)
 }
 
-pub type Note = Text where it.char_count() <= 500, "must have at most 500 characters"
-
+type Ending = refusal | loss
 data Closure is Json { note: Note = "" }
 
-fn open_diary(state: State, tx: Tx, id: Str) -> Diary {
-  diary = access.household(state, access.writer_for(tx), id).diary
-  if diary.is_closed() { fail error.conflict("that diary is closed", code: "closed") }
-  diary
-}
-
 fn refuse(caller: SignedIn<Text>, request: Request, id: Name, input: Closure) -> Response {
-  database.write(request, caller, (state, tx) => {
-    diary = open_diary(state, tx, id)
-    refused = Diary.refused(diary.day())
-    booking.save(edit state, id, refused)
-    state.record(tx, id, :refusal, diary.counted_day()?.date, input.note)
-    http.json_of(200, views.of_diary(refused))
-  })
+  database.write(request, caller, (state, tx) => close(edit state, tx, id, :refusal, input.note))
 }
 
 fn give_up(caller: Staff<Text>, request: Request, id: Name, input: Closure) -> Response {
-  database.write(request, caller, (state, tx) => {
-    diary = open_diary(state, tx, id)
-    lost = Diary.lost(diary.day())
-    booking.save(edit state, id, lost)
-    state.record(tx, id, :loss, diary.counted_day()?.date, input.note)
-    http.json_of(200, views.of_diary(lost))
-  })
+  database.write(request, caller, (state, tx) => close(edit state, tx, id, :loss, input.note))
 }
 
-// It names the diary's date, so that a late or repeated request can't act on a newer one.
-pub data Report is Json { date: Date, note: Note = "" }
-
-pub fn require_booked(diary: Diary) -> Booking {
-  diary.booking() else fail error.conflict("that household has no date", code: "not_booked")
-}
-
-pub fn require_booked_on(diary: Diary, date: Date) -> Booking {
-  claim succeeds == (diary is :booked(booking) and booking.day.date == date)
-  claim if succeeds { diary == :booked(result) }
-
-  current = require_booked(diary)
-  if current.day.date != date {
-    fail error.conflict("that isn't the household's date", code: "wrong_date")
+// Closes a diary that won't be collected, whether or not it has a date.
+fn close(edit state: State, tx: Tx, id: Str, ending: Ending, note: Str) -> Response {
+  diary = access.household(state, access.writer_for(tx), id).diary
+  if diary.is_closed() { fail error.conflict("that diary is closed", code: "closed") }
+  (closed, outcome) = match ending {
+    :refusal => (Diary.refused(diary.day()), Outcome.refusal)
+    :loss => (Diary.lost(diary.day()), Outcome.loss)
   }
 
-  current
-}
-
-pub fn require_not_held(current: Booking, slot: SlotKey) {
-  if current.was_introduced_in(slot) {
-    fail error.conflict("that introduction has been held", code: "held")
-  }
+  booking.save(edit state, id, closed)
+  state.record(tx, id, outcome, diary.counted_day()?.date, note)
+  http.json_of(200, views.of_diary(closed))
 }
 
 // A `Report` that may also give the first date on which the household is home again.
@@ -81,7 +52,7 @@ data Absence is Json { date: Date, back_on: Date?, note: Note = "" }
 fn postpone(caller: SignedIn<Text>, request: Request, id: Name, input: Absence) -> Response {
   database.write(request, caller, (state, tx) => {
     household = access.household(state, access.writer_for(tx), id)
-    day = require_booked_on(household.diary, input.date).day
+    day = checks.require_booked_on(household.diary, input.date).day
     today = state.local_time(household.region, tx.now).date
     postponement = Postponement { day, back_on: input.back_on }
     moved = booking.postpone(edit state, id, household.region, postponement, today)
@@ -90,10 +61,15 @@ fn postpone(caller: SignedIn<Text>, request: Request, id: Name, input: Absence) 
   })
 }
 
-data Correction is Json { back_on: Date?, note: Note = "" }
+data BackOnInput is Json { back_on: Date?, note: Note = "" }
 
 // This books nothing, so the diary takes its turn in the next batch.
-fn correct_back_on(caller: Staff<Text>, request: Request, id: Name, input: Correction) -> Response {
+fn correct_back_on(
+  caller: Staff<Text>,
+  request: Request,
+  id: Name,
+  input: BackOnInput,
+) -> Response {
   database.write(request, caller, (state, tx) => {
     :postponed(Postponement { day, .. }) = access.household(state, access.writer_for(tx), id).diary
       else fail error.conflict("that diary isn't postponed", code: "not_postponed")
@@ -108,7 +84,7 @@ fn correct_back_on(caller: Staff<Text>, request: Request, id: Name, input: Corre
 fn collect(caller: SignedIn<Text>, request: Request, id: Name, input: Report) -> Response {
   database.write(request, caller, (state, tx) => {
     household = access.household(state, access.writer_for(tx), id)
-    day = require_booked_on(household.diary, input.date).day
+    day = checks.require_booked_on(household.diary, input.date).day
     if state.local_time(household.region, tx.now).date <= day.date {
       fail error.conflict("the diary day isn't over yet", code: "too_early")
     }

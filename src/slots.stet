@@ -5,10 +5,10 @@ import time { Date, TimeOfDay, days_between }
 import server/http { Request, Response, SignedIn }
 import server/verbs { Verbs }
 import ./access
+import ./checks
 import ./diary { SlotKey }
 import ./inputs { PageSize }
 import ./moving
-import ./outcomes
 import ./state { database, Slot, State }
 
 pub fn add_routes(edit router: http.Router<Text>) {
@@ -95,8 +95,8 @@ fn withdraw(
     region = access.interviewer(state, viewer, id).region
     key = (Text(id), date, starts)
     if error.found(state.slots.get(key)).household is some(household) {
-      current = outcomes.require_booked(access.household(state, viewer, household).diary)
-      outcomes.require_not_held(current, key)
+      current = checks.require_booked(access.household(state, viewer, household).diary)
+      checks.require_not_held(current, key)
       today = state.local_time(region, tx.now).date
       if not moving.move_interview(edit state, household, key, today) {
         fail error.conflict("no other slot can take that interview", code: "in_use")

@@ -70,7 +70,7 @@ fn add_interviewer(caller: Staff<Text>, request: Request, new: NewInterviewer) -
 
 data NewSupervisor is Json { name: Text, password: Text }
 
-// Only the admin may, or a supervisor could keep a spare account for after they've left.
+// Only an admin may, or a supervisor could keep a spare account for after they've left.
 fn add_supervisor(caller: Staff<Text>, request: Request, new: NewSupervisor) -> Response {
   if caller.role < admin_role { fail error.forbidden("only the admin adds supervisors") }
   password = members.hash_password(new.password, database)

@@ -4,14 +4,15 @@ import json { Json }
 import time { Date, TimeOfDay, days_between }
 import zone { LocalTime }
 import server/http { Request, Response, SignedIn }
+import server/saved_state { Tx }
 import server/verbs { Verbs }
 import ./access { Viewer }
 import ./booking
-import ./diary { Booking, Dates, Diary, Interview, Postponement, Purpose, SlotKey, is_upcoming }
+import ./checks
+import ./diary { Booking, Dates, Diary, Interview, Postponement, Purpose, SlotKey }
 import ./free_slots { is_free }
-import ./inputs { Name, PageSize }
+import ./inputs { Name, Note, PageSize, Report }
 import ./moving
-import ./outcomes { Note, Report }
 import ./state { database, Household, Outcome, State }
 import ./views { InterviewView }
 
@@ -36,8 +37,8 @@ fn list_options(
   database.read(request, state => {
     viewer = access.viewer_for(caller)
     Household { region, diary, .. } = access.household(state, viewer, id)
-    current = outcomes.require_booked(diary)
-    outcomes.require_not_held(current, current.interview(which).slot())
+    current = checks.require_booked(diary)
+    checks.require_not_held(current, current.interview(which).slot())
     today = state.local_time(region, now).date
     dates = current.dates_for(which, today) else return OptionPage { slots: [], next: none }
     page = free_slots.page(state, region, dates, wanted.from, wanted.limit, interviewer => {
@@ -111,42 +112,46 @@ fn move_to_option(
   moved
 }
 
+// The booking that a request about one of its interviews acts on, and the time in its region. It
+// refuses a caller who may not see the household, a diary that isn't booked for this date, and an
+// introduction that's been held.
+fn open_interview(
+  state: State,
+  tx: Tx,
+  id: Str,
+  purpose: Purpose,
+  date: Date,
+) -> (Booking, LocalTime) {
+  Household { region, diary, .. } = access.household(state, access.writer_for(tx), id)
+  current = checks.require_booked_on(diary, date)
+  checks.require_not_held(current, current.interview(purpose).slot())
+  (current, state.local_time(region, tx.now))
+}
+
 data Choice is Json { interviewer: Text, date: Date, starts: TimeOfDay }
-data Move is Json { date: Date, slot: Choice, note: Note = "" }
+data MoveInput is Json { date: Date, slot: Choice, note: Note = "" }
 
 fn move(
   caller: SignedIn<Text>,
   request: Request,
   id: Name,
   which: Purpose,
-  input: Move,
+  input: MoveInput,
 ) -> Response {
   database.write(request, caller, (state, tx) => {
-    viewer = access.writer_for(tx)
-    Household { region, diary, .. } = access.household(state, viewer, id)
-    current = outcomes.require_booked_on(diary, input.date)
-    outcomes.require_not_held(current, current.interview(which).slot())
+    (current, now) = open_interview(state, tx, id, which, input.date)
     key = (input.slot.interviewer, input.slot.date, input.slot.starts)
-    today = state.local_time(region, tx.now).date
-    moved = move_to_option(edit state, viewer, id, which, key, today)
+    moved = move_to_option(edit state, access.writer_for(tx), id, which, key, now.date)
     outcome: Outcome = if which is :introduction { :moved_introduction } else { :moved_collection }
     state.record(tx, id, outcome, current.day.date, input.note)
     http.json_of(200, views.of_diary(moved))
   })
 }
 
-fn require_started(interview: Interview, now: LocalTime) {
-  if is_upcoming(interview.slot(), now) {
-    fail error.conflict("that interview hasn't started yet", code: "too_early")
-  }
-}
-
 fn record_held(caller: SignedIn<Text>, request: Request, id: Name, input: Report) -> Response {
   database.write(request, caller, (state, tx) => {
-    Household { region, diary, .. } = access.household(state, access.writer_for(tx), id)
-    current = outcomes.require_booked_on(diary, input.date)
-    outcomes.require_not_held(current, current.introduction.slot())
-    require_started(current.introduction, state.local_time(region, tx.now))
+    (current, now) = open_interview(state, tx, id, :introduction, input.date)
+    checks.require_started(current.introduction, now)
     held = Diary.booked(Booking { ..current, is_introduced: true })
     booking.save(edit state, id, held)
     state.record(tx, id, :introduction, current.day.date, input.note)
@@ -162,12 +167,8 @@ fn record_missed(
   input: Report,
 ) -> Response {
   database.write(request, caller, (state, tx) => {
-    Household { region, diary, .. } = access.household(state, access.writer_for(tx), id)
-    current = outcomes.require_booked_on(diary, input.date)
-    now = state.local_time(region, tx.now)
-    outcomes.require_not_held(current, current.interview(which).slot())
-    require_started(current.interview(which), now)
-
+    (current, now) = open_interview(state, tx, id, which, input.date)
+    checks.require_started(current.interview(which), now)
     rebooked = rebook_missed(edit state, id, which, now.date)
     outcome: Outcome = if which is :introduction {
       :missed_introduction
