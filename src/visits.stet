@@ -209,9 +209,9 @@ fn rebook_missed(edit state: State, id: Str, purpose: Purpose, today: Date) -> D
     now.introduction.slot() != was.introduction.slot()
   }
 
-  // So the miss's one entry in the history covers whatever moved.
+  // If it keeps its date, a held introduction stays, and the miss's one entry covers what moved.
   claim if missed is some(was) and result is :booked(now) and now.day.date == was.day.date {
-    now.moves_since(was) <= 1
+    moving.is_same_diary(was, now) and now.moves_since(was) <= 1
   }
 
   // A missed collection costs the household neither its date nor its introduction.
