@@ -2,28 +2,14 @@
 import json
 import tasks
 import server/scenarios { Reply, TestClient, kill, start }
-import ./scenes { Person, add_household, assign, history, move_to, refusal }
+import ./scenes { Person, add_household, assign, history, move_to, offer_slots, refusal }
 
 with scenarios
-
-// Offers an hour's slot on each of these dates.
-fn offer(interviewer: Person, dates: [Str], hour: Int = 17) {
-  slots = dates.map(date => {
-    json.object()
-      .put("date", "2027-{date}")
-      .put("starts", "{hour}:00")
-      .put("ends", "{hour + 1}:00")
-      .finish()
-  })
-
-  body = "\{\"slots\":[{slots.join(",")}]}"
-  expect interviewer.client.post("/interviewers/{interviewer.id}/slots", body).status() == 204
-}
 
 // Ian has h1's diary on Wednesday, March 10, and slots for the next three Wednesdays. Ivy has none.
 fn with_later_slots(scene: fn(TestClient, Person, Person)) {
   scenes.with_first_booking((sue, ian, ivy) => {
-    offer(ian, ["03-16", "03-18", "03-22", "03-23", "03-25", "03-30", "04-01"])
+    offer_slots(ian, ["03-16", "03-18", "03-22", "03-23", "03-25", "03-30", "04-01"], hours: [17])
     scene(sue, ian, ivy)
   })
 }
@@ -109,7 +95,7 @@ test "back_on may be null or any date at all, but takes no diary out of its seas
   with_later_slots((sue, ian, _) => {
     _ = scenes.add_season(sue, "summer", "2027-05-31", "2027-08-31")
     _ = scenes.set_targets(sue, [1; 7], season: "summer")
-    offer(ian, ["05-25", "05-27", "06-01", "06-03"])
+    offer_slots(ian, ["05-25", "05-27", "06-01", "06-03"], hours: [17])
     (back_on, expected) = each(
       ("null", "booked 03-16 03-17 03-18"),
       (`"0000-01-01"`, "booked 03-16 03-17 03-18, back 0000-01-01"),
@@ -132,9 +118,9 @@ test "a later batch heeds back_on" {
     start([])
     expect diary_of(sue) == "postponed, back 04-05"
 
-    offer(ian, ["04-02", "04-08"])
+    offer_slots(ian, ["04-02", "04-08"], hours: [17])
     expect assign(sue).json_at("assigned") == "[]"
-    offer(ian, ["04-06"])
+    offer_slots(ian, ["04-06"], hours: [17])
     expect summary(assign(sue).json_at("assigned.0.diary"))
       == "booked 04-06 04-07 04-08, back 04-05"
     expect diary_of(sue) == "booked 04-06 04-07 04-08, back 04-05"
@@ -147,7 +133,7 @@ test "a household that comes back is booked, though another has met its target m
     _ = postpone(ian.client, "03-22")
     _ = add_household(sue, "h2")
     expect summary(assign(sue).json_at("assigned.0.diary")) == "booked 03-09 03-10 03-11"
-    offer(ian, ["03-23", "03-25"])
+    offer_slots(ian, ["03-23", "03-25"], hours: [17])
     expect summary(assign(sue).json_at("assigned.0.diary"))
       == "booked 03-23 03-24 03-25, back 03-22"
 
@@ -199,7 +185,7 @@ test "a date that one household's back_on rules out is still open to another in 
     expect assign(sue).text_at("assigned.0.diary.date") == "2027-03-10"
     expect postpone(ian.client, h2_back, id: "h2").text_at("status") == "postponed"
 
-    offer(ian, ["04-02", "04-08"])
+    offer_slots(ian, ["04-02", "04-08"], hours: [17])
     expect assign(sue).int_at("assigned.size") == 1
     expect diary_of(sue, sooner) == "booked 04-02 04-07 04-08, back 04-02"
     expect diary_of(sue, later) == "postponed, back 04-06"
@@ -225,7 +211,7 @@ test "a slot from before the household is back isn't an option" {
 test "nor does such a slot take an interview that's withdrawn" {
   with_later_slots((sue, ian, ivy) => {
     _ = postpone(ian.client, "03-22")
-    offer(ivy, ["03-21"])
+    offer_slots(ivy, ["03-21"], hours: [17])
     expect withdraw(ian, "03-23").status() == 204
     expect diary_of(sue) == "booked 03-22 03-24 03-25, back 03-22"
     expect refusal(withdraw(ian, "03-22")) == "409 in_use"
@@ -235,9 +221,9 @@ test "nor does such a slot take an interview that's withdrawn" {
 test "a handover heeds back_on, and drops it if it postpones the diary" {
   with_later_slots((sue, ian, ivy) => {
     _ = postpone(ian.client, "03-22")
-    offer(ivy, ["03-19", "03-25"], hour: 10)
+    offer_slots(ivy, ["03-19", "03-25"])
     has_cover = each(true, false)
-    if has_cover { offer(ivy, ["03-23"], hour: 10) }
+    if has_cover { offer_slots(ivy, ["03-23"]) }
 
     handover = sue.delete("/staff/{ian.id}")
     expect handover.json_at(if has_cover { "moved" } else { "postponed" }) == `["h1"]`
@@ -253,10 +239,10 @@ test "a slot that's too early for one of a leaver's households can cover another
     _ = scenes.set_targets(sue, [0, 0, 1, 1, 0, 0, 0])
     _ = add_household(sue, "h2")
     for date in ["03-09", "03-11", "03-16", "03-18", "03-30", "04-01"] { _ = withdraw(ian, date) }
-    offer(ian, ["03-26"])
+    offer_slots(ian, ["03-26"], hours: [17])
     expect summary(assign(sue).json_at("assigned.0.diary")) == "booked 03-22 03-25 03-26"
 
-    offer(ivy, ["03-19", "03-23", "03-25", "03-26"])
+    offer_slots(ivy, ["03-19", "03-23", "03-25", "03-26"], hours: [17])
     expect sue.delete("/staff/{ian.id}").json_at("postponed") == "[]"
     expect diary_of(sue) == "booked 03-23 03-24 03-25, back 03-22"
     expect diary_of(sue, "h2") == "booked 03-19 03-25 03-26"
@@ -267,7 +253,7 @@ test "back_on outlasts a visit that's held or booked again, but not a miss that 
   with_later_slots((sue, ian, _) => {
     _ = postpone(ian.client, "03-22")
     _ = sue.post("/households/h1/interviews/introduction/move", move_to(24, ian, 22, 17))
-    offer(ian, ["03-26"])
+    offer_slots(ian, ["03-26"], hours: [17])
     (today, action, expected) = each(
       (22, "introduction", "booked 03-22 03-24 03-25, back 03-22"),
       (22, "interviews/introduction/miss", "booked 03-23 03-24 03-25, back 03-22"),
@@ -304,7 +290,7 @@ fn correct(client: TestClient, body: Str, id: Str = "h1") -> Reply {
 // Wednesdays.
 fn with_mistyped_year(scene: fn(TestClient, Person)) {
   scenes.with_first_booking((sue, ian, _) => {
-    offer(ian, ["03-16", "03-18", "03-23", "03-25"])
+    offer_slots(ian, ["03-16", "03-18", "03-23", "03-25"], hours: [17])
     body = `{"date":"2027-03-10","back_on":"2028-03-22"}`
     expect summary(ian.client.post("/households/h1/postponement", body).body)
       == "postponed, back 2028-03-22"
@@ -391,7 +377,7 @@ test "a correction takes no diary out of its season" {
   with_mistyped_year((sue, ian) => {
     _ = scenes.add_season(sue, "summer", "2027-05-31", "2027-08-31")
     _ = scenes.set_targets(sue, [1; 7], season: "summer")
-    offer(ian, ["06-15", "06-17", "06-22", "06-24"])
+    offer_slots(ian, ["06-15", "06-17", "06-22", "06-24"], hours: [17])
     expect correct(sue, `{"back_on":"2027-06-10"}`).body
       == `{"status":"postponed","season":"spring","weekday":"wednesday","back_on":"2027-06-10"}`
     expect assign(sue).json_at("assigned") == "[]"

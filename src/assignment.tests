@@ -1,10 +1,10 @@
 import tasks
 import server/scenarios { Reply, TestClient, move_clock }
 import ./calendar { Season }
-import ./samples { at, march }
+import ./samples { at, date_of, march }
 import ./state { Slot }
 import ./scenes {
-  Person, add_household, add_households, offer_slots, refusal, set_targets, with_survey,
+  Person, add_household, add_households, every_date, offer_slots, refusal, set_targets, with_survey,
 }
 
 with scenarios
@@ -16,7 +16,7 @@ fn dates_in(batch: Reply) -> List<Text> {
 test "households are spread over the weekdays and then the weeks, until the targets are met" {
   with_survey((sue, ian) => {
     _ = set_targets(sue, [2, 0, 0, 0, 0, 1, 2])
-    offer_slots(ian, List.filled_by(31, i => i + 1), hours: [10, 14])
+    offer_slots(ian, every_date("03-01", "03-31"), hours: [10, 14])
     add_households(sue, 7)
 
     expect dates_in(scenes.assign(sue, "?limit=3")) == ["2027-03-06", "2027-03-08", "2027-03-21"]
@@ -24,10 +24,6 @@ test "households are spread over the weekdays and then the weeks, until the targ
     expect dates_in(rest) == ["2027-03-22", "2027-03-07"] and rest.int_at("still_waiting") == 2
     expect dates_in(scenes.assign(sue)).is_empty()
   })
-}
-
-fn in_2027(month_and_day: Str) -> Date {
-  Date.parse("2027-{month_and_day}") else panic("there's no such date")
 }
 
 // Gives the scene Sue and Ian, on February 15. Spring runs from this date to May 30.
@@ -41,15 +37,15 @@ fn with_spring_ahead(first: Str, scene: fn(TestClient, Person)) {
   })
 }
 
-fn all_spring() -> List<Date> { in_2027("02-22").through(in_2027("06-02")) }
+fn all_spring() -> List<Text> { every_date("02-22", "06-02") }
 
 test "a small target is spread over all of its season's weeks, by one batch or by several" {
   with_spring_ahead("03-01", (sue, ian) => {
-    scenes.offer_dates(ian, all_spring(), hours: [15, 17, 19])
+    offer_slots(ian, all_spring(), hours: [15, 17, 19])
     _ = set_targets(sue, [4; 7])
     add_households(sue, 28)
     dates = dates_in(scenes.assign(sue, "?limit={each(28, 5)}")) + dates_in(scenes.assign(sue))
-    weeks = in_2027("03-01").through(in_2027("05-30")).chunks(7)
+    weeks = date_of("03-01").through(date_of("05-30")).chunks(7)
     expect weeks.map(week => week.count(date => dates.has("{date}")))
       == [3, 3, 2, 2, 2, 2, 2, 2, 2, 2, 2, 2, 2]
   })
@@ -59,7 +55,7 @@ test "weeks run from a season's first date" {
   (first, expected) =
     each(("03-01", ["03-01", "03-09", "03-17"]), ("03-03", ["03-03", "03-15", "03-23"]))
   with_spring_ahead(first, (sue, ian) => {
-    scenes.offer_dates(ian, all_spring(), hours: [15, 17, 19])
+    offer_slots(ian, all_spring(), hours: [15, 17, 19])
     _ = set_targets(sue, [1, 1, 1, 0, 0, 0, 0])
     add_households(sue, 3)
     expect dates_in(scenes.assign(sue)) == expected.map(date => "2027-{date}")
@@ -68,11 +64,11 @@ test "weeks run from a season's first date" {
 
 test "a target of one diary for each date is met with slots from Monday to Friday" {
   with_spring_ahead("03-01", (sue, ian) => {
-    scenes.offer_dates(ian, all_spring().filter(date => date.weekday() <= 5), hours: [17, 18, 19])
+    offer_slots(ian, all_spring().filter(date => date_of(date).weekday() <= 5), hours: [17, 18, 19])
     _ = set_targets(sue, [13; 7])
     add_households(sue, 91)
     expect dates_in(scenes.assign(sue)).sorted()
-      == in_2027("03-01").through(in_2027("05-30")).map(date => "{date}")
+      == date_of("03-01").through(date_of("05-30")).map(date => "{date}")
   })
 }
 
@@ -80,7 +76,7 @@ test "each weekday gets as many diaries as its own target" {
   with_survey((sue, ian) => {
     targets = [3, 1, 4, 0, 5, 2, 6]
     _ = set_targets(sue, targets)
-    offer_slots(ian, List.filled_by(31, i => i + 1), hours: [10, 11, 12, 13])
+    offer_slots(ian, every_date("03-01", "03-31"), hours: [10, 11, 12, 13])
     add_households(sue, 22)
     dates = dates_in(scenes.assign(sue))
     report = sue.get("/regions/north/coverage")
@@ -101,7 +97,7 @@ test "a later season gets its share before an earlier one is full" {
     _ = scenes.add_season(sue, "late", "2027-03-29", "2027-04-30")
     _ = set_targets(sue, [5, 0, 0, 0, 0, 0, 0])
     _ = set_targets(sue, [5, 0, 0, 0, 0, 0, 0], season: "late")
-    offer_slots(ian, List.filled_by(31, i => i + 1))
+    offer_slots(ian, every_date("03-01", "03-31"))
     add_households(sue, 3)
     expect dates_in(scenes.assign(sue)) == ["2027-03-08", "2027-03-29", "2027-03-15"]
   })
@@ -110,7 +106,7 @@ test "a later season gets its share before an earlier one is full" {
 test "dates go out in a random order, and not in the order of the sample" {
   with_survey((sue, ian) => {
     _ = set_targets(sue, [10; 7])
-    offer_slots(ian, List.filled_by(31, i => i + 1), hours: [9, 10, 11, 12, 13, 14, 15, 16])
+    offer_slots(ian, every_date("03-01", "03-31"), hours: [9, 10, 11, 12, 13, 14, 15, 16])
     for serial in 100..160 { _ = add_household(sue, "{serial}") }
     batch = scenes.assign(sue)
     order = List.filled_by(60, i => batch.text_at("assigned.{i}.id"))
@@ -126,11 +122,11 @@ test "dates go out in a random order, and not in the order of the sample" {
 test "a household waits until both interviews can be booked" {
   with_survey((sue, ian) => {
     _ = add_household(sue, "h1")
-    offer_slots(ian, [2])
+    offer_slots(ian, ["03-02"])
     expect scenes.assign(sue).int_at("still_waiting") == 1
     expect sue.get("/households/h1").json_at("diary") == `{"status":"waiting"}`
 
-    offer_slots(ian, [4])
+    offer_slots(ian, ["03-04"])
     expect scenes.assign(sue).int_at("still_waiting") == 0
     shown = sue.get("/households/h1")
     expect shown.contains(`"date":"2027-03-03","season":"spring","weekday":"wednesday"`)
@@ -146,7 +142,7 @@ test "the last day of a season is given out, and a season with no targets is pas
     _ = scenes.add_season(sue, "autumn", "2027-09-01", "2027-11-30")
     _ = set_targets(sue, [0, 0, 0, 0, 0, 0, 1])
     _ = add_household(sue, "h1")
-    offer_slots(ian, [27, 29])
+    offer_slots(ian, ["03-27", "03-29"])
     expect dates_in(scenes.assign(sue)) == ["2027-03-28"]
   })
 }
@@ -155,7 +151,7 @@ test "a date whose household refused is as empty as any other" {
   with_survey((sue, ian) => {
     _ = set_targets(sue, [0, 0, 2, 0, 0, 0, 0])
     _ = add_household(sue, "h1")
-    offer_slots(ian, [2, 4, 9, 11])
+    offer_slots(ian, ["03-02", "03-04", "03-09", "03-11"])
     expect dates_in(scenes.assign(sue)) == ["2027-03-03"]
     _ = sue.post("/households/h1/refusal", `{}`)
     _ = add_household(sue, "h2")
@@ -177,10 +173,10 @@ test "a batch's limit covers postponed and waiting households together" {
   with_survey((sue, ian) => {
     _ = set_targets(sue, [0, 0, 9, 0, 0, 0, 0])
     add_households(sue, 3)
-    offer_slots(ian, [2, 4], hours: [10, 12, 14])
+    offer_slots(ian, ["03-02", "03-04"], hours: [10, 12, 14])
     book_and_postpone(sue, 3)
     for id in ["h4", "h5"] { _ = add_household(sue, id) }
-    offer_slots(ian, [9, 11], hours: [10, 11, 12, 13, 14])
+    offer_slots(ian, ["03-09", "03-11"], hours: [10, 11, 12, 13, 14])
 
     for (assigned, still_waiting) in [(2, 2), (2, 1), (1, 0)] {
       batch = scenes.assign(sue, "?limit=2")
@@ -200,7 +196,7 @@ test "a batch's limit is from 1 to 500" {
 test "a batch ignores a limit in its body" {
   with_survey((sue, ian) => {
     add_households(sue, 2)
-    offer_slots(ian, [2, 4, 10, 12])
+    offer_slots(ian, ["03-02", "03-04", "03-10", "03-12"])
     expect sue.post("/regions/north/assignments", `{"limit":1}`).int_at("assigned.size") == 2
   })
 }
@@ -209,12 +205,12 @@ test "a postponed household that can't have a date doesn't hold up one that can"
   with_survey((sue, ian) => {
     _ = set_targets(sue, [0, 0, 1, 0, 0, 0, 1])
     add_households(sue, 2)
-    offer_slots(ian, [2, 4, 6, 8])
+    offer_slots(ian, ["03-02", "03-04", "03-06", "03-08"])
     book_and_postpone(sue, 2)
 
     // Either may be first in the queue, so each has a turn at being the one that can.
-    (days, date) = each(([16, 18], "2027-03-17"), ([20, 22], "2027-03-21"))
-    offer_slots(ian, days)
+    (before, date, after) = each(("03-16", "2027-03-17", "03-18"), ("03-20", "2027-03-21", "03-22"))
+    offer_slots(ian, [before, after])
     expect dates_in(scenes.assign(sue)) == [date]
   })
 }
@@ -222,7 +218,7 @@ test "a postponed household that can't have a date doesn't hold up one that can"
 test "nothing that a booking rests on can be deleted" {
   with_survey((sue, ian) => {
     _ = add_household(sue, "h1")
-    offer_slots(ian, [2, 4])
+    offer_slots(ian, ["03-02", "03-04"])
     _ = scenes.assign(sue)
     expect refusal(sue.delete("/households/h1")) == "409 in_use"
     expect refusal(sue.delete("/seasons/spring")) == "409 in_use"
@@ -233,7 +229,7 @@ test "nothing that a booking rests on can be deleted" {
 test "batches that run at the same time share out the slots and the targets" {
   with_survey((sue, ian) => {
     _ = set_targets(sue, [0, 0, 3, 0, 0, 0, 0])
-    offer_slots(ian, [2, 4, 9, 11], hours: [10, 14])
+    offer_slots(ian, ["03-02", "03-04", "03-09", "03-11"], hours: [10, 14])
     add_households(sue, 5)
     batches = simulate(only: [], () => tasks.map_index(3, _ => scenes.assign(sue, "?limit=2")))
     expect batches.flat_map(dates_in).sorted() == ["2027-03-03", "2027-03-03", "2027-03-10"]
@@ -248,7 +244,7 @@ test "with slots to spare, no week of a season gets over two diaries more than a
   weeks: Weeks,
   target: Wanted,
 ) {
-  calendar = march(1).through(in_2027("07-31"))
+  calendar = march(1).through(date_of("07-31"))
   dates = calendar[7 + Int(first_day)..].first_items(7 * weeks)
   var state = samples.survey()
   state.seasons.put("spring", Season {

@@ -1,4 +1,4 @@
-import ./samples { spring_day }
+import ./samples { date_of, spring_day }
 
 fn replacement_days(day: Int) -> List<Int> {
   spring_day(day).replacements().map(later => Int(later.date.day))
@@ -12,12 +12,10 @@ test replacement_days {
 }
 
 test "replacements cross a leap day, and stop at the end of the calendar" {
-  season = Season { name: "winter", first: date("2027-12-01"), last: date("2028-03-10") }
-  expect DiaryDay { season, date: date("2028-02-22") }.replacements().map(day => "{day.date}")
+  season = Season { name: "winter", first: date_of("12-01"), last: date_of("2028-03-10") }
+  expect DiaryDay { season, date: date_of("2028-02-22") }.replacements().map(day => "{day.date}")
     == ["2028-02-29", "2028-03-07"]
 
-  last = Season { name: "last", first: date("9999-12-01"), last: date("9999-12-31") }
-  expect DiaryDay { season: last, date: date("9999-12-24") }.replacements().size == 1
+  last = Season { name: "last", first: date_of("9999-12-01"), last: date_of("9999-12-31") }
+  expect DiaryDay { season: last, date: date_of("9999-12-24") }.replacements().size == 1
 }
-
-fn date(text: Str) -> Date { Date.parse(text) else panic("that isn't a date") }

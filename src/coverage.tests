@@ -15,7 +15,7 @@ fn kinds_listed(report: Reply) -> List<Text> {
 test "each household is in one column, and only those booked or collected meet the target" {
   with_survey((sue, ian) => {
     _ = set_targets(sue, [0, 0, 5, 0, 0, 0, 0])
-    offer_slots(ian, [2, 4], hours: [10, 11, 12, 13])
+    offer_slots(ian, ["03-02", "03-04"], hours: [10, 11, 12, 13])
     add_households(sue, 4)
     _ = scenes.assign(sue)
     wait(3 * day)
@@ -42,7 +42,7 @@ test "each household is in one column, and only those booked or collected meet t
 test "postponed and refused households each have their own column" {
   with_survey((sue, ian) => {
     _ = set_targets(sue, [0, 0, 3, 0, 0, 0, 0])
-    offer_slots(ian, [2, 4], hours: [10, 11, 12])
+    offer_slots(ian, ["03-02", "03-04"], hours: [10, 11, 12])
     add_households(sue, 3)
     _ = scenes.assign(sue)
     _ = sue.post("/households/h1/postponement", `{"date":"2027-03-03"}`)
@@ -57,7 +57,7 @@ test "a shortfall is ranked by the share of its target that's met, and not by a 
   with_survey((sue, ian) => {
     // Wednesdays get two diaries, and Thursdays and Fridays one each.
     _ = set_targets(sue, [0, 0, 2, 1, 1, 0, 0])
-    offer_slots(ian, [2, 6], hours: [10, 11, 12, 13])
+    offer_slots(ian, ["03-02", "03-06"], hours: [10, 11, 12, 13])
     add_households(sue, 4)
     expect scenes.assign(sue).int_at("still_waiting") == 0
 
@@ -74,7 +74,7 @@ test "shortfalls come worst first from every region, and leave out met targets a
     _ = set_targets(sue, [9; 7], season: "winter")
     _ = set_targets(sue, [1, 0, 8, 0, 0, 0, 2])
     _ = set_targets(sue, [0, 0, 0, 0, 0, 3, 0], region: "south")
-    offer_slots(ian, [2, 4, 7, 9])
+    offer_slots(ian, ["03-02", "03-04", "03-07", "03-09"])
     add_households(sue, 2)
     _ = scenes.assign(sue, "?limit=1")  // Wednesday the 3rd
     _ = set_targets(sue, [1, 0, 8, 0, 0, 0, 0])
@@ -97,7 +97,7 @@ fn with_two_seasons(scene: fn(TestClient)) {
     _ = scenes.add_season(sue, "summer", "2027-05-31", "2027-08-29")
     _ = set_targets(sue, [2; 7])
     _ = set_targets(sue, [5; 7], season: "summer")
-    offer_slots(scenes.add_interviewer(sue, "ian"), [8, 10])
+    offer_slots(scenes.add_interviewer(sue, "ian"), ["03-08", "03-10"])
     add_households(sue, 1)
     expect scenes.assign(sue).text_at("assigned.0.diary.date") == "2027-03-09"
     scene(sue)

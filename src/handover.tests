@@ -14,7 +14,7 @@ fn with_colleague(scene: fn(TestClient, Person, Person)) {
   with_survey((sue, ian) => {
     _ = scenes.set_targets(sue, [0, 0, 1, 0, 0, 0, 0])
     _ = add_household(sue, "h1")
-    offer_slots(ian, [8, 11])
+    offer_slots(ian, ["03-08", "03-11"])
     expect scenes.assign(sue).text_at("assigned.0.diary.date") == "2027-03-10"
     scene(sue, ian, add_interviewer(sue, "ivy"))
   })
@@ -22,8 +22,8 @@ fn with_colleague(scene: fn(TestClient, Person, Person)) {
 
 test "a withdrawn interview moves to its interviewer's other slot, or else to a colleague's" {
   with_colleague((sue, ian, ivy) => {
-    offer_slots(ian, [13])
-    offer_slots(ivy, [12, 14])
+    offer_slots(ian, ["03-13"])
+    offer_slots(ivy, ["03-12", "03-14"])
     slots = "/interviewers/{ian.id}/slots"
     expect ian.client.delete("{slots}/2027-03-11/10:00").status() == 204
     expect sue.get("/households/h1").text_at("diary.collection.date") == "2027-03-13"
@@ -42,8 +42,8 @@ test "a withdrawn interview moves to its interviewer's other slot, or else to a 
 
 test "a leaver's interviews go to a colleague, and their free slots are never booked" {
   with_colleague((sue, ian, ivy) => {
-    offer_slots(ian, [9, 12, 16, 18])
-    offer_slots(ivy, [5, 13])
+    offer_slots(ian, ["03-09", "03-12", "03-16", "03-18"])
+    offer_slots(ivy, ["03-05", "03-13"])
     expect sue.delete("/staff/{ian.id}").body
       == `{"moved":["h1"],"postponed":[],"to_collect":[],"needs_password":[]}`
     shown = sue.get("/households/h1")
@@ -57,7 +57,7 @@ test "a leaver's interviews go to a colleague, and their free slots are never bo
 
 test "a diary is postponed if nobody can take over both of a leaver's interviews" {
   with_colleague((sue, ian, ivy) => {
-    offer_slots(ivy, [9])
+    offer_slots(ivy, ["03-09"])
     expect sue.delete("/staff/{ian.id}").json_at("postponed") == `["h1"]`
     expect sue.get("/households/h1").text_at("history.0.note") == "The interviewer left."
     expect sue.get("/households/h1")
@@ -65,14 +65,14 @@ test "a diary is postponed if nobody can take over both of a leaver's interviews
       .starts_with(`{"outcome":"postponement","date":"2027-03-10"`)
     expect not sue.get("/interviewers/{ivy.id}/slots").contains("h1")
 
-    offer_slots(ivy, [16, 18])
+    offer_slots(ivy, ["03-16", "03-18"])
     expect scenes.assign(sue).text_at("assigned.0.diary.date") == "2027-03-17"
   })
 }
 
 test "an introduction that has been held isn't held again" {
   with_colleague((sue, ian, ivy) => {
-    offer_slots(ivy, [9, 12])
+    offer_slots(ivy, ["03-09", "03-12"])
     wait(7 * day + 3h)
     expect sue.delete("/staff/{ian.id}").json_at("moved") == `["h1"]`
     expect sue.get("/households/h1").text_at("diary.introduction.date") == "2027-03-08"
@@ -98,9 +98,9 @@ test "a leaver's overdue diary is left for a supervisor to collect" {
 test "a diary is postponed if its introduction was later today, and there's no other day for it" {
   with_survey((sue, ian) => {
     _ = add_household(sue, "h1")
-    offer_slots(ian, [2, 4])
+    offer_slots(ian, ["03-02", "03-04"])
     _ = scenes.assign(sue)
-    offer_slots(add_interviewer(sue, "ivy"), [2, 4], hours: [15])
+    offer_slots(add_interviewer(sue, "ivy"), ["03-02", "03-04"], hours: [15])
     wait(day)
     expect sue.delete("/staff/{ian.id}").json_at("postponed") == `["h1"]`
   })
@@ -108,7 +108,7 @@ test "a diary is postponed if its introduction was later today, and there's no o
 
 test "a leaver's collection is handed over on its own day, until it starts" {
   with_colleague((sue, ian, ivy) => {
-    offer_slots(ivy, [12])
+    offer_slots(ivy, ["03-12"])
     wait(10 * day)  // It's just after 09:00 on the 11th.
     expect sue.delete("/staff/{ian.id}").json_at("moved") == `["h1"]`
     expect sue.get("/households/h1").text_at("diary.collection.interviewer") == ivy.id
@@ -117,9 +117,9 @@ test "a leaver's collection is handed over on its own day, until it starts" {
 
 test "a colleague's interview with a leaver's household stays where it is" {
   with_colleague((sue, ian, ivy) => {
-    offer_slots(ivy, [9])
+    offer_slots(ivy, ["03-09"])
     expect ian.client.delete("/interviewers/{ian.id}/slots/2027-03-08/10:00").status() == 204
-    offer_slots(ivy, [5, 12])
+    offer_slots(ivy, ["03-05", "03-12"])
     expect sue.delete("/staff/{ian.id}").json_at("moved") == `["h1"]`
     shown = sue.get("/households/h1")
     expect shown.text_at("diary.introduction.date") == "2027-03-09"
@@ -129,7 +129,7 @@ test "a colleague's interview with a leaver's household stays where it is" {
 
 test "a leaver's past slots aren't booked when a clock that ran fast is put right" {
   with_colleague((sue, ian, ivy) => {
-    offer_slots(ivy, [2, 4, 9])
+    offer_slots(ivy, ["03-02", "03-04", "03-09"])
     move_clock(9 * day)
     expect sue.delete("/staff/{ivy.id}").status() == 200
     move_clock(-9 * day)
@@ -146,11 +146,11 @@ test "a successor who offers all of a leaver's times takes over all of their dia
   with_colleague((sue, ian, ivy) => {
     _ = scenes.set_targets(sue, [0, 0, 0, 0, 0, 0, 1])
     _ = add_household(sue, "h2")
-    offer_slots(ian, [6, 10])
+    offer_slots(ian, ["03-06", "03-10"])
     expect scenes.assign(sue).text_at("assigned.0.diary.date") == "2027-03-07"
 
     // The 8th would suit h2's collection, but h1's introduction can't do without it.
-    offer_slots(ivy, [6, 8, 10, 11])
+    offer_slots(ivy, ["03-06", "03-08", "03-10", "03-11"])
     expect sue.delete("/staff/{ian.id}").json_at("postponed") == "[]"
     expect sue.get("/households/h1").text_at("diary.date") == "2027-03-10"
     expect sue.get("/households/h2").text_at("diary.date") == "2027-03-07"
@@ -159,14 +159,14 @@ test "a successor who offers all of a leaver's times takes over all of their dia
 
 test "a colleague's slot that a postponed diary frees can cover a later diary" {
   with_colleague((sue, ian, ivy) => {
-    offer_slots(ivy, [9])
+    offer_slots(ivy, ["03-09"])
     expect ian.client.delete("/interviewers/{ian.id}/slots/2027-03-08/10:00").status() == 204
     _ = scenes.set_targets(sue, [0, 0, 0, 0, 0, 0, 1])
     _ = add_household(sue, "h2")
-    offer_slots(ian, [13, 15])
+    offer_slots(ian, ["03-13", "03-15"])
     expect scenes.assign(sue).text_at("assigned.0.diary.date") == "2027-03-14"
 
-    offer_slots(ivy, [15])
+    offer_slots(ivy, ["03-15"])
     expect sue.delete("/staff/{ian.id}").body
       == `{"moved":["h2"],"postponed":["h1"],"to_collect":[],"needs_password":[]}`
     expect sue.get("/households/h2").text_at("diary.introduction.date") == "2027-03-09"
@@ -177,21 +177,21 @@ test "a colleague's slot that a postponed diary frees can cover a later diary" {
 // 12th. He may have h3's on the 18th too. Ivy is free on the 5th, and for h3 on the 19th.
 fn with_contested_slot(has_h3: Bool, scene: fn(TestClient, Person, Person)) {
   scenes.with_first_booking((sue, ian, ivy) => {
-    offer_slots(ian, [13, 15], hours: [17])
+    offer_slots(ian, ["03-13", "03-15"], hours: [17])
     _ = scenes.set_targets(sue, [0, 0, 1, 0, 0, 0, 1])
     _ = add_household(sue, "h2")
     expect scenes.assign(sue).text_at("assigned.0.diary.date") == "2027-03-14"
-    offer_slots(ivy, [12], hours: [17])
+    offer_slots(ivy, ["03-12"], hours: [17])
     expect ian.client.delete("/interviewers/{ian.id}/slots/2027-03-13/17:00").status() == 204
     if has_h3 {
-      offer_slots(ian, [17, 19], hours: [17])
+      offer_slots(ian, ["03-17", "03-19"], hours: [17])
       _ = scenes.set_targets(sue, [0, 0, 1, 1, 0, 0, 1])
       _ = add_household(sue, "h3")
       expect scenes.assign(sue).text_at("assigned.0.diary.date") == "2027-03-18"
-      offer_slots(ivy, [19], hours: [17])
+      offer_slots(ivy, ["03-19"], hours: [17])
     }
 
-    offer_slots(ivy, [5], hours: [17])
+    offer_slots(ivy, ["03-05"], hours: [17])
     scene(sue, ian, ivy)
   })
 }
@@ -211,7 +211,7 @@ test "it can cover an earlier diary too, which comes first" {
 
 test "a leaver's slots aren't counted as cover when a clock that ran fast is put right" {
   with_colleague((sue, ian, ivy) => {
-    offer_slots(ivy, [9, 12])
+    offer_slots(ivy, ["03-09", "03-12"])
     move_clock(12 * day)
     expect sue.delete("/staff/{ivy.id}").status() == 200
     move_clock(-12 * day)
@@ -232,7 +232,7 @@ test "an interview that a withdrawal or a dismissal moves is added to the histor
     slot = "/interviewers/{ian.id}/slots/2027-03-11/17:00"
     expect refusal(ian.client.delete(slot)) == "409 in_use" and entries(sue).is_empty()
 
-    offer_slots(ivy, [5, 12])
+    offer_slots(ivy, ["03-05", "03-12"])
     (caller, caller_id) = each((ian.client, ian.id), (sue, scenes.id_of("sue")))
     expect caller.delete(slot).status() == 204
     withdrawn = (Text("moved_collection 2027-03-10"), caller_id, Text("The slot was withdrawn."))
@@ -271,14 +271,14 @@ fn book(
   _ = scenes.set_targets(sue, targets)
   _ = add_household(sue, id)
   (first_visitor, first_dates) = (introduction.0, [introduction.1, collection.1])
-  offer_slots(first_visitor, first_dates)
+  offer_slots(first_visitor, first_dates.map(visit_date => "{march(visit_date)}"))
   expect scenes.assign(sue).text_at("assigned.0.diary.date") == "{march(date)}"
 
   for (which, (visitor, visit_date)) in [
     ("introduction", introduction),
     ("collection", collection),
   ] {
-    offer_slots(visitor, [visit_date], hours: [17])
+    offer_slots(visitor, ["{march(visit_date)}"], hours: [17])
     body = scenes.move_to(date, visitor, visit_date, 17)
     expect sue.post("/households/{id}/interviews/{which}/move", body).status() == 200
     slot = "/interviewers/{first_visitor.id}/slots/{march(visit_date)}/10:00"
@@ -312,7 +312,7 @@ test "a diary whose slot goes to an earlier one keeps its date if both its inter
   scenes.with_team((sue, ian, ivy) => {
     book(sue, "h1", 9, (ivy, 4), (ian, 10))
     book(sue, "h2", 11, (ivy, 10), (ian, 12))
-    offer_slots(ivy, [7, 12])
+    offer_slots(ivy, ["03-07", "03-12"])
     expect sue.delete("/staff/{ian.id}").body
       == `{"moved":["h1","h2"],"postponed":[],"to_collect":[],"needs_password":[]}`
     expect_ivys(sue, ivy, "h1", 4, 10)

@@ -116,7 +116,7 @@ test "an interview is overdue from the day after its date, until it's held or mo
 test "overdue households are booked ones, and are listed in pages and by status" {
   scenes.with_survey((sue, ian) => {
     _ = scenes.set_targets(sue, [0, 0, 4, 0, 0, 0, 0])
-    scenes.offer_slots(ian, [2, 4], hours: [10, 11, 12, 13])
+    scenes.offer_slots(ian, ["03-02", "03-04"], hours: [10, 11, 12, 13])
     scenes.add_households(sue, 4)
     _ = scenes.assign(sue)
     _ = add_household(sue, "h5")

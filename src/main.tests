@@ -18,15 +18,10 @@ fn with_spring(scene: fn()) {
 }
 
 // The access test needs an offer of each size that it can repeat, so every offer has one slot.
-fn offer_singly(interviewer: scenes.Person, days: [Int], hours: [Int] = [10]) {
-  for date in days {
+fn offer_singly(interviewer: scenes.Person, dates: [Text], hours: [Int] = [10]) {
+  for date in dates {
     for hour in hours { offer_slots(interviewer, [date], [hour]) }
   }
-}
-
-fn offer_on(interviewer: scenes.Person, date: Str) -> Reply {
-  slot = json.object().put("date", date).put("starts", "10:00").put("ends", "11:00").finish()
-  interviewer.client.post("/interviewers/{interviewer.id}/slots", "\{\"slots\":[{slot}]}")
 }
 
 // What's kept apart is each interviewer's work. This one has a region to themselves, and takes its
@@ -42,7 +37,9 @@ fn set_up_interviewer(name: Str) -> Customer {
   monday = Int(time.date(Clock.now()).day)
   interviewer = add_interviewer(supervisor, name, region)
   client = interviewer.client
-  offer_singly(interviewer, [monday + 1, monday + 3], hours: [10, 11, 12, 13, 14, 15, 16, 17])
+  offer_singly(interviewer, ["{march(monday + 1)}", "{march(monday + 3)}"], hours: [
+    10, 11, 12, 13, 14, 15, 16, 17,
+  ])
 
   // Replies show the seventh's times. It's booked alone, so that they're the same in each set-up
   // and aren't taken for ids.
@@ -53,7 +50,11 @@ fn set_up_interviewer(name: Str) -> Customer {
 
   wait(7 * day, jumps: 2)  // The server has no jobs, and every search repeats this wait.
 
-  offer_singly(interviewer, [monday + 15, monday + 17, monday + 18])
+  offer_singly(interviewer, [
+    "{march(monday + 15)}",
+    "{march(monday + 17)}",
+    "{march(monday + 18)}",
+  ])
   report = json.object().put("date", march(monday + 2)).put("note", "Phoned").finish()
   contact = json.object().put("address", "{name} Road").put("members", [name]).finish()
 
@@ -72,23 +73,23 @@ fn set_up_interviewer(name: Str) -> Customer {
   _ = client.delete("/interviewers/{interviewer.id}/slots/{march(monday + 17)}/10:00")
 
   spare = add_interviewer(supervisor, "{name}-spare", region)
-  offer_singly(spare, [monday + 8, monday + 10])
+  offer_singly(spare, ["{march(monday + 8)}", "{march(monday + 10)}"])
   _ = scenes.add_household(supervisor, "{name}-8", region)
   _ = supervisor.post("/regions/{region}/assignments", "")
 
   // The first household's collection moves, and its old slot is still an option after the next
   // set-up.
-  offer_singly(interviewer, [monday + 19])
+  offer_singly(interviewer, ["{march(monday + 19)}"])
   move = scenes.move_to(monday + 16, interviewer, monday + 19, 10, note: "At work")
   _ = client.post("/households/{name}-1/interviews/collection/move", move)
   _ = client.get("/households/{name}-1/interviews/collection/options")
 
   // The next batch has one household to book, on the last Wednesday of spring.
   _ = scenes.add_household(supervisor, "{name}-9", region)
-  for date in ["2027-05-25", "2027-05-27"] { _ = offer_on(interviewer, date) }
+  offer_singly(interviewer, ["05-25", "05-27"])
 
   // These still work when they're replayed, after the search has moved the clock.
-  _ = offer_on(interviewer, "2028-06-01")
+  offer_singly(interviewer, ["2028-06-01"])
   _ = client.delete("/interviewers/{interviewer.id}/slots/2028-06-01/10:00")
   _ = scenes.add_season(supervisor, "trial", "2028-01-01", "2028-01-31")
   _ = supervisor.delete("/seasons/trial")
@@ -143,9 +144,9 @@ test "whatever fails, an acknowledged postponement is kept, and a retry doesn't 
   with_survey((sue, ian) => {
     _ = scenes.set_targets(sue, [0, 0, 2, 0, 0, 0, 0])
     add_households(sue, 2)
-    offer_slots(ian, [2, 4], hours: [10, 14])
+    offer_slots(ian, ["03-02", "03-04"], hours: [10, 14])
     _ = scenes.assign(sue)
-    offer_slots(ian, [9, 11, 16, 18], hours: [10, 14])
+    offer_slots(ian, ["03-09", "03-11", "03-16", "03-18"], hours: [10, 14])
 
     ids = ["h1", "h2"]
     replies = simulate(() => tasks.map_index(2, i => postpone_once(ian.client, ids[i])))

@@ -343,8 +343,9 @@ fn try_report(sue: TestClient, world: World, at: Which, purpose: Purpose, is_hel
   false
 }
 
-fn days_in(pattern: Pattern, today: Int) -> List<Int> {
-  List.filled_by(31, i => i + 1).filter(date => date >= today and (pattern >> (date - 1)) & 1 == 1)
+fn dates_in(pattern: Pattern, today: Int) -> List<Text> {
+  days = List.filled_by(31, i => i + 1).filter(date => (pattern >> (date - 1)) & 1 == 1)
+  days.filter(date => date >= today).map(date => "{march(date)}")
 }
 
 fn play(steps: [Step]) {
@@ -366,7 +367,7 @@ fn play(steps: [Step]) {
       var has_postponed = false
       match step {
         :offer(who, pattern) => if staff.get(who) is some(person) {
-          scenes.offer_slots(person, days_in(pattern, today), hours: [offers * 10 % 23])
+          scenes.offer_slots(person, dates_in(pattern, today), hours: [offers * 10 % 23])
           offers += 1  // Each has an hour of its own, and they're spread over the day.
         }
         :assign => check_first_dates(before, json.decode<Batch>(scenes.assign(sue).body))

@@ -9,7 +9,7 @@ with scenarios
 fn with_booking(scene: fn(TestClient, Person)) {
   with_survey((sue, ian) => {
     _ = add_household(sue, "h1")
-    offer_slots(ian, [2, 4])
+    offer_slots(ian, ["03-02", "03-04"])
     expect scenes.assign(sue).text_at("assigned.0.diary.date") == "2027-03-03"
     scene(sue, ian)
   })
@@ -34,7 +34,7 @@ test "a refusal is final, and frees its slots and its place for another househol
 test "a household can refuse before it has a date" {
   with_survey((sue, ian) => {
     _ = add_household(sue, "h1")
-    offer_slots(ian, [2, 4])
+    offer_slots(ian, ["03-02", "03-04"])
     expect sue.post("/households/h1/refusal", `{}`).body == `{"status":"refused"}`
     expect scenes.assign(sue).int_at("assigned.size") == 0
   })
@@ -53,7 +53,7 @@ test "a diary is collected once, after its day, and keeps its place in the targe
 
     _ = scenes.set_targets(sue, [0, 0, 1, 0, 0, 0, 0])
     _ = add_household(sue, "h2")
-    offer_slots(ian, [9, 11])
+    offer_slots(ian, ["03-09", "03-11"])
     expect scenes.assign(sue).int_at("assigned.size") == 0
   })
 }
@@ -84,7 +84,8 @@ fn postpone_from(client: TestClient, day_of_march: Int) -> scenarios.Reply {
 
 test "a postponed diary takes the next date of its weekday that has both interviews" {
   with_booking((sue, ian) => {
-    offer_slots(ian, [8, 9, 16, 18])  // Other weekdays could be booked sooner.
+    // Other weekdays could be booked sooner.
+    offer_slots(ian, ["03-08", "03-09", "03-16", "03-18"])
     moved = postpone_from(ian.client, 3)
     expect moved.text_at("date") == "2027-03-17"
     expect moved.text_at("introduction.date") == "2027-03-16"
@@ -96,14 +97,14 @@ test "a postponed diary takes the next date of its weekday that has both intervi
 
 test "the old collection's slot can become the new introduction's" {
   with_booking((_, ian) => {
-    offer_slots(ian, [11])
+    offer_slots(ian, ["03-11"])
     expect postpone_from(ian.client, 3).text_at("introduction.date") == "2027-03-04"
   })
 }
 
 test "a diary that wasn't kept is postponed afterward, to a date that's still to come" {
   with_booking((_, ian) => {
-    offer_slots(ian, [9, 11, 16, 18])
+    offer_slots(ian, ["03-09", "03-11", "03-16", "03-18"])
     wait(8 * day)  // The introduction for the 10th would be today.
     expect postpone_from(ian.client, 3).text_at("date") == "2027-03-17"
   })
@@ -115,7 +116,7 @@ test "a diary with no replacement yet has no date, and goes first once there are
       == `{"status":"postponed","season":"spring","weekday":"wednesday"}`
 
     _ = add_household(sue, "h2")
-    offer_slots(ian, [11])
+    offer_slots(ian, ["03-11"])
     batch = scenes.assign(sue)
     expect batch.int_at("assigned.size") == 1 and batch.text_at("assigned.0.id") == "h1"
     expect batch.text_at("assigned.0.diary.date") == "2027-03-10"
@@ -126,9 +127,7 @@ test "a diary is never postponed into the next season" {
   with_booking((sue, ian) => {
     _ = scenes.add_season(sue, "late", "2027-03-29", "2027-04-30")
     _ = scenes.set_targets(sue, [1; 7], season: "late")
-    offer_slots(ian, [23, 25, 30])
-    april = `{"slots":[{"date":"2027-04-01","starts":"10:00","ends":"11:00"}]}`
-    expect ian.client.post("/interviewers/{ian.id}/slots", april).status() == 204
+    offer_slots(ian, ["03-23", "03-25", "03-30", "04-01"])
 
     expect postpone_from(sue, 3).text_at("date") == "2027-03-24"
     expect postpone_from(sue, 24).text_at("status") == "postponed"
@@ -138,7 +137,7 @@ test "a diary is never postponed into the next season" {
 
 test "when two people record the same postponement at once, the diary moves once" {
   with_booking((sue, ian) => {
-    offer_slots(ian, [9, 11, 16, 18])
+    offer_slots(ian, ["03-09", "03-11", "03-16", "03-18"])
     callers = [sue, ian.client]
     statuses =
       simulate(only: [], () => tasks.map_index(2, i => postpone_from(callers[i], 3).status()))
@@ -149,7 +148,7 @@ test "when two people record the same postponement at once, the diary moves once
 
 test "a household's history says who recorded what, and why" {
   with_booking((sue, ian) => {
-    offer_slots(ian, [9, 11])
+    offer_slots(ian, ["03-09", "03-11"])
     _ = ian.client.post("/households/h1/postponement", `{"date":"2027-03-03","note":"In hospital"}`)
     _ = sue.post("/households/h1/refusal", `{"note":"Too ill"}`)
 
@@ -251,7 +250,7 @@ test "a household with no date can be lost, and then can't be booked or removed"
     expect sue.get("/households/h1").json_at("history.1").starts_with(`{"outcome":"loss","note":""`)
     expect sue.post("/households/h2/loss", `{}`).body == `{"status":"lost"}`
 
-    offer_slots(ian, [9, 11])
+    offer_slots(ian, ["03-09", "03-11"])
     expect scenes.assign(sue).int_at("assigned.size") == 0
     expect refusal(sue.delete("/households/h2")) == "409 in_use"
     expect sue.post("/households/h3/loss", `{}`).status() == 404

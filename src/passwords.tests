@@ -78,7 +78,7 @@ test "an interviewer whose password is stopped keeps their work, and is let in b
     _ = scenes.set_targets(admin, [1; 7])
     scenes.add_households(admin, 1)
     ian = add_interviewer(sue.client, "ian")
-    scenes.offer_slots(ian, [8, 10, 20])
+    scenes.offer_slots(ian, ["03-08", "03-10", "03-20"])
     expect scenes.assign(admin).int_at("assigned.size") == 1
     paths = ["/households/h1", "/interviewers/{ian.id}/slots"]
     before = paths.map(path => admin.get(path).body)

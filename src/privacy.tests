@@ -28,7 +28,7 @@ test "an interviewer can't tell that a colleague's household exists, or anything
     _ = scenes.add_season(sue, "spring", "2027-03-01", "2027-03-28")
     _ = scenes.set_targets(sue, [1; 7])
     (ian, ivy) = (add_interviewer(sue, "ian"), add_interviewer(sue, "ivy"))
-    offer_slots(ian, [2, 4])
+    offer_slots(ian, ["03-02", "03-04"])
     _ = worlds.secretly(owner: ian.client, outsiders: [ivy.client], () => {
       enrolled = add_household(sue, "h1")
       _ = scenes.assign(sue)

@@ -4,6 +4,14 @@ import ./calendar { DiaryDay, Season, Target, Targets }
 import ./diary { Booking, Interview }
 import ./state { Household, Interviewer, Region, Slot, State }
 
+// Reads a date as the tests write it: "03-10" in 2027, and in full in any other year.
+pub fn date_of(text: Str) -> Date {
+  Date.parse(text) else Date.parse("2027-{text}") else panic("there's no such date")
+}
+
+// Writes a full date in that way.
+pub fn short(date: Str) -> Text { date.trim_prefix("2027-") }
+
 pub fn march(day: Int) -> Date { Date.of(2027, 3, day) else panic("March has no such day") }
 
 pub fn at(hour: Int) -> TimeOfDay { TimeOfDay.of(hour, 0, 0) else panic("there's no such hour") }

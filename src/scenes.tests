@@ -1,11 +1,11 @@
 // Steps for the tests that run the real server on a simulated network, disk and clock. That clock
 // starts on Monday 2027-03-01, just after 09:00 UTC.
-import json
+import json { Json }
 import time { Date }
 import server/scenarios { Reply, TestClient, anonymous, as_user, wait }
 import ./calendar { Weekday }
 import ./main
-import ./samples { at, march }
+import ./samples { at, date_of, march, short }
 
 pub fn with_server(scene: fn()) {
   scenarios.run(main.main, settings: ["ADMIN_NAME=admin", "ADMIN_PASSWORD=admin password"], scene)
@@ -68,23 +68,25 @@ pub fn add_households(supervisor: TestClient, count: Int) {
   for n in 1..=count { expect add_household(supervisor, "h{n}").status() == 201 }
 }
 
-// Offers an hour's slot at each of these hours, on each of these days of March.
-pub fn offer_slots(interviewer: Person, days: [Int], hours: [Int] = [10]) {
-  offer_dates(interviewer, days.map(day => march(day)), hours)
+pub data OfferedSlot is Json { date: Date, starts: Text, ends: Text }
+
+pub fn slot(date: Str, starts: Str, ends: Str) -> OfferedSlot {
+  OfferedSlot { date: date_of(date), starts, ends }
 }
 
-// The same, on any dates.
-pub fn offer_dates(interviewer: Person, dates: [Date], hours: [Int]) {
-  var slots = List<Text>()
-  for date in dates {
-    for hour in hours {
-      slot = json.object().put("date", date).put("starts", at(hour)).put("ends", at(hour + 1))
-      slots.push(slot.finish())
-    }
-  }
+pub fn send_offer(interviewer: Person, slots: [OfferedSlot]) -> Reply {
+  body = json.object().put("slots", slots).finish()
+  interviewer.client.post("/interviewers/{interviewer.id}/slots", body)
+}
 
-  body = "\{\"slots\":[{slots.join(",")}]}"
-  expect interviewer.client.post("/interviewers/{interviewer.id}/slots", body).status() == 204
+// Offers an hour's slot at each of these hours, on each of these dates, and expects that to work.
+pub fn offer_slots(interviewer: Person, dates: [Text], hours: [Int] = [10]) {
+  slots = dates.flat_map(date => hours.map(hour => slot(date, "{at(hour)}", "{at(hour + 1)}")))
+  expect send_offer(interviewer, slots).status() == 204
+}
+
+pub fn every_date(first: Str, last: Str) -> List<Text> {
+  date_of(first).through(date_of(last)).map(date => short("{date}"))
 }
 
 pub fn assign(supervisor: TestClient, query: Str = "") -> Reply {
@@ -143,7 +145,7 @@ pub fn with_first_booking(scene: fn(TestClient, Person, Person)) {
   with_team((sue, ian, ivy) => {
     expect set_targets(sue, [0, 0, 1, 0, 0, 0, 0]).status() == 200
     add_households(sue, 1)
-    offer_slots(ian, [9, 11], hours: [17])
+    offer_slots(ian, ["03-09", "03-11"], hours: [17])
     expect assign(sue).text_at("assigned.0.diary.date") == "2027-03-10"
     scene(sue, ian, ivy)
   })
@@ -153,8 +155,8 @@ pub fn with_first_booking(scene: fn(TestClient, Person, Person)) {
 // 10:00 on the 5th and the 12th.
 pub fn with_visits(scene: fn(TestClient, Person, Person)) {
   with_first_booking((sue, ian, ivy) => {
-    offer_slots(ian, [2, 5, 10, 13, 16, 18], hours: [17])
-    offer_slots(ivy, [5, 12])
+    offer_slots(ian, ["03-02", "03-05", "03-10", "03-13", "03-16", "03-18"], hours: [17])
+    offer_slots(ivy, ["03-05", "03-12"])
     scene(sue, ian, ivy)
   })
 }

@@ -62,7 +62,7 @@ test "a season that's removed takes its targets with it" {
 test "a season stays even if none of its diaries counts any more" {
   scenes.with_survey((sue, ian) => {
     _ = scenes.add_household(sue, "h1")
-    scenes.offer_slots(ian, [2, 4])
+    scenes.offer_slots(ian, ["03-02", "03-04"])
     _ = scenes.assign(sue)
     (action, body) = each(("postponement", `{"date":"2027-03-03"}`), ("refusal", `{}`))
     expect sue.post("/households/h1/{action}", body).status() == 200

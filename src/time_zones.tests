@@ -16,7 +16,7 @@ fn in_each_zone(scene: fn(Scene)) {
     scenes.add_region(sue, "north", zone)
     _ = scenes.set_targets(sue, [0, 0, 9, 0, 0, 0, 0])
     _ = add_household(sue, "h1")
-    offer_slots(ian, [8, 11])
+    offer_slots(ian, ["03-08", "03-11"])
     expect scenes.assign(sue).text_at("assigned.0.diary.date") == "2027-03-10"
     scene(Scene { sue, ian, hours_from_utc })
   })
@@ -42,7 +42,7 @@ test "a batch books no interview for the region's today" {
       _ = add_household(scene.sue, "h2")
     }
 
-    offer_slots(scene.ian, [16, 18, 23, 25])
+    offer_slots(scene.ian, ["03-16", "03-18", "03-23", "03-25"])
     is_the_16th = scene.wait_for_either_side(16)
     expect scenes.assign(scene.sue).text_at("assigned.0.diary.date")
       == if is_the_16th { "2027-03-24" } else { "2027-03-17" }
@@ -51,7 +51,7 @@ test "a batch books no interview for the region's today" {
 
 test "a postponement books no interview for the region's today" {
   in_each_zone(scene => {
-    offer_slots(scene.ian, [16, 18, 23, 25])
+    offer_slots(scene.ian, ["03-16", "03-18", "03-23", "03-25"])
     is_the_16th = scene.wait_for_either_side(16)
     expect scene.ian.client.post("/households/h1/postponement", tenth).text_at("date")
       == if is_the_16th { "2027-03-24" } else { "2027-03-17" }
@@ -68,7 +68,7 @@ test "a diary is collected only once its day is over in its region" {
 
 test "a withdrawn interview isn't moved to the region's today" {
   in_each_zone(scene => {
-    offer_slots(scene.ian, [7])
+    offer_slots(scene.ian, ["03-07"])
     is_the_7th = scene.wait_for_either_side(7)
     expect scene.ian.client.delete("/interviewers/{scene.ian.id}/slots/2027-03-08/10:00").status()
       == if is_the_7th { 409 } else { 204 }
@@ -85,7 +85,7 @@ test "a leaver's diary is left to collect once its day has begun in its region" 
 
 test "a leaver's interview is handed over until it starts on the region's clocks" {
   in_each_zone(scene => {
-    offer_slots(add_interviewer(scene.sue, "ivy"), [9, 12])
+    offer_slots(add_interviewer(scene.sue, "ivy"), ["03-09", "03-12"])
     has_started = scene.wait_for_either_side(8, at_hour: 10)
     expect scene.sue.delete("/staff/{scene.ian.id}").json_at("moved") == `["h1"]`
     expect scene.sue.get("/households/h1").text_at("diary.introduction.date")
@@ -120,7 +120,7 @@ test "a season's shortfalls are listed until it has ended in their region" {
 
 test "an interview's options begin on the region's tomorrow" {
   in_each_zone(scene => {
-    offer_slots(scene.ian, [7])
+    offer_slots(scene.ian, ["03-07"])
     is_the_7th = scene.wait_for_either_side(7)
     listed = scene.ian.client.get("/households/h1/interviews/introduction/options")
     expect listed.int_at("slots.size") == if is_the_7th { 0 } else { 1 }
@@ -142,7 +142,7 @@ test "an introduction is recorded as held or missed once it starts on the region
 
 test "a missed interview isn't booked again for the region's today" {
   in_each_zone(scene => {
-    offer_slots(scene.ian, [12])
+    offer_slots(scene.ian, ["03-12"])
     is_the_12th = scene.wait_for_either_side(12)
     missed = scene.ian.client.post("/households/h1/interviews/collection/miss", tenth)
     expect missed.text_at("collection.date")

@@ -44,8 +44,8 @@ test "the options are the free slots in an interview's window, and an interviewe
 
 test "options come in pages, by date, start and interviewer's id" {
   with_visits((sue, ian, ivy) => {
-    offer_slots(ian, [3, 5])
-    offer_slots(ivy, [9])
+    offer_slots(ian, ["03-03", "03-05"])
+    offer_slots(ivy, ["03-09"])
     tied = [ian, ivy].sorted_by(person => person.id).map(person => shown(person, 5, 10))
     all: List<Text> = [shown(ian, 3, 10), tied[0], tied[1], shown(ian, 5, 17), shown(ivy, 9, 10)]
     (client, expected) = each((sue, all), (ian.client, all.filter(slot => slot.contains(ian.id))))
@@ -62,7 +62,7 @@ test "options come in pages, by date, start and interviewer's id" {
 
 test "a cursor from an earlier day, or for the other interview, lists nothing that's out of reach" {
   with_visits((sue, ian, ivy) => {
-    offer_slots(ian, [3, 8])
+    offer_slots(ian, ["03-03", "03-08"])
     from = options(sue, "introduction", "?limit=1").text_at("next")
     wait_until(5)
     expect options(sue, "introduction", "?from={from}").body == only_page([shown(ian, 8, 10)])
@@ -77,7 +77,7 @@ fn with_outsiders(scene: fn(TestClient, Person, Person, Person)) {
   with_visits((sue, ian, ivy) => {
     scenes.add_region(sue, "south")
     sol = add_interviewer(sue, "sol", "south")
-    offer_slots(sol, [5])
+    offer_slots(sol, ["03-05"])
     scenarios.move_clock(5 * scenarios.day)
     expect sue.delete("/staff/{ivy.id}").status() == 200
     scenarios.move_clock(-5 * scenarios.day)
@@ -250,7 +250,7 @@ test "a leaver's held introduction isn't handed over when the region's clocks go
     wait_until(5, 17)
     held = Text(ian.client.post(hold_introduction, dated(10)).json_at("introduction"))
 
-    offer_slots(ivy, [8])
+    offer_slots(ivy, ["03-08"])
     scenes.add_region(sue, "north", "America/New_York")
     expect sue.delete("/staff/{ian.id}").json_at("moved")
       == if is_collection_ians { `["h1"]` } else { "[]" }
@@ -320,7 +320,7 @@ test "a missed collection that stayed can be moved, postponed or reported missed
     wait_until(12)
     expect dates(ian.client.post(miss_collection, dated(10))) == "03-09 03-10 03-11"
 
-    offer_slots(ivy, [13])
+    offer_slots(ivy, ["03-13"])
     (path, body, expected) = each<(Text, Text, Text)>(
       (move_collection, move_to(10, ivy, 13, 10), "03-09 03-10 03-13"),
       (miss_collection, dated(10), "03-09 03-10 03-13"),
@@ -344,7 +344,7 @@ test "a missed interview stays with its own interviewer, whoever reports it" {
 test "a leaver's missed interview goes to a colleague, even if the leaver's slots come round again" {
   with_visits((sue, ian, ivy) => {
     _ = sue.post(move_introduction, move_to(10, ivy, 5, 10))
-    offer_slots(ivy, [6])
+    offer_slots(ivy, ["03-06"])
     wait_until(5, 12)
     scenarios.move_clock(2 * scenarios.day)
     expect sue.delete("/staff/{ivy.id}").status() == 200
