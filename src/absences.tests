@@ -1,8 +1,10 @@
-// Postponements that say when the household is back. Dates are written as month and day, in 2027.
+// Postponements that say when the household is back.
 import json
 import tasks
 import server/scenarios { Reply, TestClient, kill, start }
-import ./scenes { Person, add_household, assign, history, move_to, offer_slots, refusal }
+import ./scenes {
+  Person, add_household, assign, date_at, dated, history, move_to, offer_slots, refusal, withdraw,
+}
 
 with scenarios
 
@@ -56,17 +58,17 @@ test "a diary moves on by as many weeks as it takes for both interviews to find 
     )
 
     expect summary(postpone(ian.client, back_on).body) == expected
-    expect history(ian.client) == ["postponement 2027-03-10"]
+    expect history(ian.client) == ["postponement 03-10"]
   })
 }
 
 test "back_on is shown wherever the diary is, after a restart and once it has passed" {
   with_later_slots((sue, ian, _) => {
     moved = postpone(ian.client, "03-22")
-    expect moved.text_at("back_on") == "2027-03-22"
+    expect date_at(moved, "back_on") == "03-22"
     kill()
     start([])
-    scenes.wait_until(each(2, 24))
+    scenes.wait_until(each("03-02", "03-24"))
     expect ian.client.get("/households/h1").json_at("diary") == moved.body
     expect sue.get("/regions/north/households").json_at("households.0.diary") == moved.body
   })
@@ -84,7 +86,7 @@ test "a back_on that isn't a date is refused, and changes nothing" {
 
 test "only a postponement takes back_on" {
   with_later_slots((sue, _, _) => {
-    scenes.wait_until(12)
+    scenes.wait_until("03-12")
     action = each("collection", "introduction", "interviews/introduction/miss")
     body = `{"date":"2027-03-10","back_on":"2027-03-22"}`
     expect sue.post("/households/h1/{action}", body).status() == 400
@@ -93,7 +95,7 @@ test "only a postponement takes back_on" {
 
 test "back_on may be null or any date at all, but takes no diary out of its season" {
   with_later_slots((sue, ian, _) => {
-    _ = scenes.add_season(sue, "summer", "2027-05-31", "2027-08-31")
+    _ = scenes.add_season(sue, "summer", "05-31", "08-31")
     _ = scenes.set_targets(sue, [1; 7], season: "summer")
     offer_slots(ian, ["05-25", "05-27", "06-01", "06-03"], hours: [17])
     (back_on, expected) = each(
@@ -124,7 +126,7 @@ test "a later batch heeds back_on" {
     expect summary(assign(sue).json_at("assigned.0.diary"))
       == "booked 04-06 04-07 04-08, back 04-05"
     expect diary_of(sue) == "booked 04-06 04-07 04-08, back 04-05"
-    expect history(sue) == ["postponement 2027-03-10"]
+    expect history(sue) == ["postponement 03-10"]
   })
 }
 
@@ -165,11 +167,11 @@ test "a closed diary has no back_on" {
       ("03-22", "refusal", `{}`, "refused"),
       ("04-05", "refusal", `{}`, "refused"),
       ("03-22", "loss", `{}`, "lost"),
-      ("03-22", "collection", `{"date":"2027-03-24"}`, "collected 03-24"),
+      ("03-22", "collection", dated("03-24"), "collected 03-24"),
     )
 
     _ = postpone(ian.client, back_on)
-    scenes.wait_until(25)
+    scenes.wait_until("03-25")
     expect summary(sue.post("/households/h1/{action}", body).body) == expected
     expect diary_of(sue) == expected
   })
@@ -182,7 +184,7 @@ test "a date that one household's back_on rules out is still open to another in 
       each(("04-06", "04-02", "h2", "h1"), ("04-02", "04-06", "h1", "h2"))
     _ = postpone(ian.client, h1_back)
     _ = add_household(sue, "h2")
-    expect assign(sue).text_at("assigned.0.diary.date") == "2027-03-10"
+    expect date_at(assign(sue), "assigned.0.diary.date") == "03-10"
     expect postpone(ian.client, h2_back, id: "h2").text_at("status") == "postponed"
 
     offer_slots(ian, ["04-02", "04-08"], hours: [17])
@@ -192,18 +194,15 @@ test "a date that one household's back_on rules out is still open to another in 
   })
 }
 
-fn withdraw(interviewer: Person, date: Str) -> Reply {
-  interviewer.client.delete("/interviewers/{interviewer.id}/slots/2027-{date}/17:00")
-}
-
 test "a slot from before the household is back isn't an option" {
   with_later_slots((sue, ian, _) => {
     _ = postpone(ian.client, "03-22")
     (client, path) = (each(sue, ian.client), "/households/h1/interviews/introduction")
     options = client.get("{path}/options")
-    expect options.int_at("slots.size") == 1 and options.text_at("slots.0.date") == "2027-03-22"
-    expect refusal(client.post("{path}/move", move_to(24, ian, 18, 17))) == "409 not_an_option"
-    expect summary(client.post("{path}/move", move_to(24, ian, 22, 17)).body)
+    expect options.int_at("slots.size") == 1 and date_at(options, "slots.0.date") == "03-22"
+    expect refusal(client.post("{path}/move", move_to("03-24", ian, "03-18", 17)))
+      == "409 not_an_option"
+    expect summary(client.post("{path}/move", move_to("03-24", ian, "03-22", 17)).body)
       == "booked 03-22 03-24 03-25, back 03-22"
   })
 }
@@ -212,9 +211,9 @@ test "nor does such a slot take an interview that's withdrawn" {
   with_later_slots((sue, ian, ivy) => {
     _ = postpone(ian.client, "03-22")
     offer_slots(ivy, ["03-21"], hours: [17])
-    expect withdraw(ian, "03-23").status() == 204
+    expect withdraw(ian, "03-23", 17).status() == 204
     expect diary_of(sue) == "booked 03-22 03-24 03-25, back 03-22"
-    expect refusal(withdraw(ian, "03-22")) == "409 in_use"
+    expect refusal(withdraw(ian, "03-22", 17)) == "409 in_use"
   })
 }
 
@@ -238,7 +237,10 @@ test "a slot that's too early for one of a leaver's households can cover another
     _ = postpone(ian.client, "03-22")
     _ = scenes.set_targets(sue, [0, 0, 1, 1, 0, 0, 0])
     _ = add_household(sue, "h2")
-    for date in ["03-09", "03-11", "03-16", "03-18", "03-30", "04-01"] { _ = withdraw(ian, date) }
+    for date in ["03-09", "03-11", "03-16", "03-18", "03-30", "04-01"] {
+      _ = withdraw(ian, date, 17)
+    }
+
     offer_slots(ian, ["03-26"], hours: [17])
     expect summary(assign(sue).json_at("assigned.0.diary")) == "booked 03-22 03-25 03-26"
 
@@ -252,18 +254,18 @@ test "a slot that's too early for one of a leaver's households can cover another
 test "back_on outlasts a visit that's held or booked again, but not a miss that postpones" {
   with_later_slots((sue, ian, _) => {
     _ = postpone(ian.client, "03-22")
-    _ = sue.post("/households/h1/interviews/introduction/move", move_to(24, ian, 22, 17))
+    _ = sue.post("/households/h1/interviews/introduction/move", move_to("03-24", ian, "03-22", 17))
     offer_slots(ian, ["03-26"], hours: [17])
     (today, action, expected) = each(
-      (22, "introduction", "booked 03-22 03-24 03-25, back 03-22"),
-      (22, "interviews/introduction/miss", "booked 03-23 03-24 03-25, back 03-22"),
-      (25, "interviews/collection/miss", "booked 03-22 03-24 03-26, back 03-22"),
-      (23, "interviews/introduction/miss", "booked 03-30 03-31 04-01"),
-      (30, "interviews/introduction/miss", "postponed"),
+      ("03-22", "introduction", "booked 03-22 03-24 03-25, back 03-22"),
+      ("03-22", "interviews/introduction/miss", "booked 03-23 03-24 03-25, back 03-22"),
+      ("03-25", "interviews/collection/miss", "booked 03-22 03-24 03-26, back 03-22"),
+      ("03-23", "interviews/introduction/miss", "booked 03-30 03-31 04-01"),
+      ("03-30", "interviews/introduction/miss", "postponed"),
     )
 
     scenes.wait_until(today, hour: 18)
-    expect summary(ian.client.post("/households/h1/{action}", scenes.dated(24)).body) == expected
+    expect summary(ian.client.post("/households/h1/{action}", dated("03-24")).body) == expected
   })
 }
 
@@ -322,7 +324,7 @@ test "a supervisor corrects or clears a back_on, and the next batch heeds that" 
     expect shown.text_at("history.1.by") == scenes.id_of("sue")
 
     expect summary(assign(sue).json_at("assigned.0.diary")) == booked
-    expect history(sue) == ["postponement 2027-03-10", "correction 2027-03-10"]
+    expect history(sue) == ["postponement 03-10", "correction 03-10"]
   })
 }
 
@@ -334,8 +336,7 @@ test "a correction that changes nothing is still added to the history" {
     }
 
     expect diary_of(sue) == "postponed, back 03-22"
-    expect history(sue)
-      == ["postponement 2027-03-10", "correction 2027-03-10", "correction 2027-03-10"]
+    expect history(sue) == ["postponement 03-10", "correction 03-10", "correction 03-10"]
   })
 }
 
@@ -354,7 +355,7 @@ test "only a postponed diary's back_on can be corrected" {
   with_later_slots((sue, ian, _) => {
     _ = postpone(ian.client, "03-22")
     _ = add_household(sue, "h2")
-    scenes.wait_until(25)
+    scenes.wait_until("03-25")
     (id, status) = each(
       ("h2", "waiting"),
       ("h1", "booked"),
@@ -365,7 +366,7 @@ test "only a postponed diary's back_on can be corrected" {
 
     if status == "refused" { _ = sue.post("/households/h1/refusal", `{}`) }
     if status == "lost" { _ = sue.post("/households/h1/loss", `{}`) }
-    if status == "collected" { _ = sue.post("/households/h1/collection", scenes.dated(24)) }
+    if status == "collected" { _ = sue.post("/households/h1/collection", dated("03-24")) }
     before = sue.get("/households/{id}")
     expect before.text_at("diary.status") == status
     expect refusal(correct(sue, `{"back_on":"2027-03-02"}`, id)) == "409 not_postponed"
@@ -375,7 +376,7 @@ test "only a postponed diary's back_on can be corrected" {
 
 test "a correction takes no diary out of its season" {
   with_mistyped_year((sue, ian) => {
-    _ = scenes.add_season(sue, "summer", "2027-05-31", "2027-08-31")
+    _ = scenes.add_season(sue, "summer", "05-31", "08-31")
     _ = scenes.set_targets(sue, [1; 7], season: "summer")
     offer_slots(ian, ["06-15", "06-17", "06-22", "06-24"], hours: [17])
     expect correct(sue, `{"back_on":"2027-06-10"}`).body

@@ -4,13 +4,14 @@ import ./calendar { Season }
 import ./samples { at, date_of, march }
 import ./state { Slot }
 import ./scenes {
-  Person, add_household, add_households, every_date, offer_slots, refusal, set_targets, with_survey,
+  Person, add_household, add_households, date_at, dated, every_date, offer_slots, refusal,
+  set_targets, with_survey, withdraw,
 }
 
 with scenarios
 
 fn dates_in(batch: Reply) -> List<Text> {
-  List.filled_by(batch.int_at("assigned.size"), i => batch.text_at("assigned.{i}.diary.date"))
+  List.filled_by(batch.int_at("assigned.size"), i => date_at(batch, "assigned.{i}.diary.date"))
 }
 
 test "households are spread over the weekdays and then the weeks, until the targets are met" {
@@ -19,9 +20,9 @@ test "households are spread over the weekdays and then the weeks, until the targ
     offer_slots(ian, every_date("03-01", "03-31"), hours: [10, 14])
     add_households(sue, 7)
 
-    expect dates_in(scenes.assign(sue, "?limit=3")) == ["2027-03-06", "2027-03-08", "2027-03-21"]
+    expect dates_in(scenes.assign(sue, "?limit=3")) == ["03-06", "03-08", "03-21"]
     rest = scenes.assign(sue)
-    expect dates_in(rest) == ["2027-03-22", "2027-03-07"] and rest.int_at("still_waiting") == 2
+    expect dates_in(rest) == ["03-22", "03-07"] and rest.int_at("still_waiting") == 2
     expect dates_in(scenes.assign(sue)).is_empty()
   })
 }
@@ -32,7 +33,7 @@ fn with_spring_ahead(first: Str, scene: fn(TestClient, Person)) {
     move_clock(-14 * scenarios.day)
     sue = scenes.log_in("admin")
     scenes.add_region(sue, "north")
-    expect scenes.add_season(sue, "spring", "2027-{first}", "2027-05-30").status() == 201
+    expect scenes.add_season(sue, "spring", first, "05-30").status() == 201
     scene(sue, scenes.add_interviewer(sue, "ian"))
   })
 }
@@ -45,8 +46,8 @@ test "a small target is spread over all of its season's weeks, by one batch or b
     _ = set_targets(sue, [4; 7])
     add_households(sue, 28)
     dates = dates_in(scenes.assign(sue, "?limit={each(28, 5)}")) + dates_in(scenes.assign(sue))
-    weeks = date_of("03-01").through(date_of("05-30")).chunks(7)
-    expect weeks.map(week => week.count(date => dates.has("{date}")))
+    weeks = every_date("03-01", "05-30").chunks(7)
+    expect weeks.map(week => week.count(date => dates.has(date)))
       == [3, 3, 2, 2, 2, 2, 2, 2, 2, 2, 2, 2, 2]
   })
 }
@@ -58,7 +59,7 @@ test "weeks run from a season's first date" {
     offer_slots(ian, all_spring(), hours: [15, 17, 19])
     _ = set_targets(sue, [1, 1, 1, 0, 0, 0, 0])
     add_households(sue, 3)
-    expect dates_in(scenes.assign(sue)) == expected.map(date => "2027-{date}")
+    expect dates_in(scenes.assign(sue)) == expected.map(date => Text(date))
   })
 }
 
@@ -67,8 +68,7 @@ test "a target of one diary for each date is met with slots from Monday to Frida
     offer_slots(ian, all_spring().filter(date => date_of(date).weekday() <= 5), hours: [17, 18, 19])
     _ = set_targets(sue, [13; 7])
     add_households(sue, 91)
-    expect dates_in(scenes.assign(sue)).sorted()
-      == date_of("03-01").through(date_of("05-30")).map(date => "{date}")
+    expect dates_in(scenes.assign(sue)).sorted() == every_date("03-01", "05-30")
   })
 }
 
@@ -79,12 +79,11 @@ test "each weekday gets as many diaries as its own target" {
     offer_slots(ian, every_date("03-01", "03-31"), hours: [10, 11, 12, 13])
     add_households(sue, 22)
     dates = dates_in(scenes.assign(sue))
-    report = sue.get("/regions/north/coverage")
+    expect dates.all(date => "03-01" <= date <= "03-28")
 
-    // March 1 is a Monday.
+    report = sue.get("/regions/north/coverage")
     for at, name in "monday tuesday wednesday thursday friday saturday sunday".words().list() {
-      expect dates.count(date => [1, 8, 15, 22].any(monday => date == "{march(monday + at)}"))
-        == targets[at]
+      expect dates.count(date => date_of(date).weekday() == at + 1) == targets[at]
       expect report.text_at("days.{at}.weekday") == name
       expect report.int_at("days.{at}.target") == targets[at]
       expect report.int_at("days.{at}.booked") == targets[at]
@@ -94,12 +93,12 @@ test "each weekday gets as many diaries as its own target" {
 
 test "a later season gets its share before an earlier one is full" {
   with_survey((sue, ian) => {
-    _ = scenes.add_season(sue, "late", "2027-03-29", "2027-04-30")
+    _ = scenes.add_season(sue, "late", "03-29", "04-30")
     _ = set_targets(sue, [5, 0, 0, 0, 0, 0, 0])
     _ = set_targets(sue, [5, 0, 0, 0, 0, 0, 0], season: "late")
     offer_slots(ian, every_date("03-01", "03-31"))
     add_households(sue, 3)
-    expect dates_in(scenes.assign(sue)) == ["2027-03-08", "2027-03-29", "2027-03-15"]
+    expect dates_in(scenes.assign(sue)) == ["03-08", "03-29", "03-15"]
   })
 }
 
@@ -130,7 +129,7 @@ test "a household waits until both interviews can be booked" {
     expect scenes.assign(sue).int_at("still_waiting") == 0
     shown = sue.get("/households/h1")
     expect shown.contains(`"date":"2027-03-03","season":"spring","weekday":"wednesday"`)
-    expect shown.text_at("diary.introduction.date") == "2027-03-02"
+    expect date_at(shown, "diary.introduction.date") == "03-02"
     expect shown.json_at("diary.introduction").ends_with(`"starts":"10:00:00","ends":"11:00:00"}`)
     expect shown.text_at("diary.collection.interviewer") == ian.id
     expect ian.client.get("/interviewers/{ian.id}/slots").text_at("slots.1.household") == "h1"
@@ -139,11 +138,11 @@ test "a household waits until both interviews can be booked" {
 
 test "the last day of a season is given out, and a season with no targets is passed over" {
   with_survey((sue, ian) => {
-    _ = scenes.add_season(sue, "autumn", "2027-09-01", "2027-11-30")
+    _ = scenes.add_season(sue, "autumn", "09-01", "11-30")
     _ = set_targets(sue, [0, 0, 0, 0, 0, 0, 1])
     _ = add_household(sue, "h1")
     offer_slots(ian, ["03-27", "03-29"])
-    expect dates_in(scenes.assign(sue)) == ["2027-03-28"]
+    expect dates_in(scenes.assign(sue)) == ["03-28"]
   })
 }
 
@@ -152,10 +151,10 @@ test "a date whose household refused is as empty as any other" {
     _ = set_targets(sue, [0, 0, 2, 0, 0, 0, 0])
     _ = add_household(sue, "h1")
     offer_slots(ian, ["03-02", "03-04", "03-09", "03-11"])
-    expect dates_in(scenes.assign(sue)) == ["2027-03-03"]
+    expect dates_in(scenes.assign(sue)) == ["03-03"]
     _ = sue.post("/households/h1/refusal", `{}`)
     _ = add_household(sue, "h2")
-    expect dates_in(scenes.assign(sue)) == ["2027-03-03"]
+    expect dates_in(scenes.assign(sue)) == ["03-03"]
   })
 }
 
@@ -165,7 +164,7 @@ fn book_and_postpone(sue: TestClient, count: Int) {
   expect batch.int_at("assigned.size") == count
   for i, date in dates_in(batch) {
     path = "/households/{batch.text_at("assigned.{i}.id")}/postponement"
-    expect sue.post(path, json.object().put("date", date).finish()).text_at("status") == "postponed"
+    expect sue.post(path, dated(date)).text_at("status") == "postponed"
   }
 }
 
@@ -209,7 +208,7 @@ test "a postponed household that can't have a date doesn't hold up one that can"
     book_and_postpone(sue, 2)
 
     // Either may be first in the queue, so each has a turn at being the one that can.
-    (before, date, after) = each(("03-16", "2027-03-17", "03-18"), ("03-20", "2027-03-21", "03-22"))
+    (before, date, after) = each(("03-16", "03-17", "03-18"), ("03-20", "03-21", "03-22"))
     offer_slots(ian, [before, after])
     expect dates_in(scenes.assign(sue)) == [date]
   })
@@ -222,7 +221,7 @@ test "nothing that a booking rests on can be deleted" {
     _ = scenes.assign(sue)
     expect refusal(sue.delete("/households/h1")) == "409 in_use"
     expect refusal(sue.delete("/seasons/spring")) == "409 in_use"
-    expect refusal(sue.delete("/interviewers/{ian.id}/slots/2027-03-02/10:00")) == "409 in_use"
+    expect refusal(withdraw(Person { ..ian, client: sue }, "03-02")) == "409 in_use"
   })
 }
 
@@ -232,7 +231,7 @@ test "batches that run at the same time share out the slots and the targets" {
     offer_slots(ian, ["03-02", "03-04", "03-09", "03-11"], hours: [10, 14])
     add_households(sue, 5)
     batches = simulate(only: [], () => tasks.map_index(3, _ => scenes.assign(sue, "?limit=2")))
-    expect batches.flat_map(dates_in).sorted() == ["2027-03-03", "2027-03-03", "2027-03-10"]
+    expect batches.flat_map(dates_in).sorted() == ["03-03", "03-03", "03-10"]
   })
 }
 

@@ -2,7 +2,7 @@ import server/scenarios { Reply, TestClient, day, wait }
 import ./calendar { DiaryDay, Targets }
 import ./samples { at, march }
 import ./state { Household, Region }
-import ./scenes { add_households, offer_slots, set_targets, with_survey }
+import ./scenes { add_households, date_at, dated, offer_slots, set_targets, with_survey }
 
 with scenarios
 
@@ -19,8 +19,8 @@ test "each household is in one column, and only those booked or collected meet t
     add_households(sue, 4)
     _ = scenes.assign(sue)
     wait(3 * day)
-    _ = sue.post("/households/h1/collection", `{"date":"2027-03-03"}`)
-    _ = sue.post("/households/h2/postponement", `{"date":"2027-03-03"}`)
+    _ = sue.post("/households/h1/collection", dated("03-03"))
+    _ = sue.post("/households/h2/postponement", dated("03-03"))
     _ = sue.post("/households/h3/refusal", `{}`)
 
     report = sue.get("/regions/north/coverage")
@@ -45,7 +45,7 @@ test "postponed and refused households each have their own column" {
     offer_slots(ian, ["03-02", "03-04"], hours: [10, 11, 12])
     add_households(sue, 3)
     _ = scenes.assign(sue)
-    _ = sue.post("/households/h1/postponement", `{"date":"2027-03-03"}`)
+    _ = sue.post("/households/h1/postponement", dated("03-03"))
     for id in ["h2", "h3"] { _ = sue.post("/households/{id}/refusal", `{}`) }
     expect sue.get("/regions/north/coverage")
       .json_at("days.2")
@@ -70,7 +70,7 @@ test "a shortfall is ranked by the share of its target that's met, and not by a 
 test "shortfalls come worst first from every region, and leave out met targets and past seasons" {
   with_survey((sue, ian) => {
     scenes.add_region(sue, "south")
-    _ = scenes.add_season(sue, "winter", "2026-12-01", "2027-02-28")
+    _ = scenes.add_season(sue, "winter", "2026-12-01", "02-28")
     _ = set_targets(sue, [9; 7], season: "winter")
     _ = set_targets(sue, [1, 0, 8, 0, 0, 0, 2])
     _ = set_targets(sue, [0, 0, 0, 0, 0, 3, 0], region: "south")
@@ -93,13 +93,13 @@ fn with_two_seasons(scene: fn(TestClient)) {
   scenes.with_server(() => {
     sue = scenes.log_in("admin")
     scenes.add_region(sue, "north")
-    _ = scenes.add_season(sue, "spring", "2027-03-01", "2027-05-30")
-    _ = scenes.add_season(sue, "summer", "2027-05-31", "2027-08-29")
+    _ = scenes.add_season(sue, "spring", "03-01", "05-30")
+    _ = scenes.add_season(sue, "summer", "05-31", "08-29")
     _ = set_targets(sue, [2; 7])
     _ = set_targets(sue, [5; 7], season: "summer")
     offer_slots(scenes.add_interviewer(sue, "ian"), ["03-08", "03-10"])
     add_households(sue, 1)
-    expect scenes.assign(sue).text_at("assigned.0.diary.date") == "2027-03-09"
+    expect date_at(scenes.assign(sue), "assigned.0.diary.date") == "03-09"
     scene(sue)
   })
 }

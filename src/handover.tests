@@ -2,9 +2,12 @@ import server/saved_state
 import server/scenarios { TestClient, day, move_clock, wait }
 import ./access
 import ./diary { Diary, Interview }
-import ./samples { at, march, spring_day }
+import ./samples { at, date_of, march, spring_day }
 import ./state { Household, Outcome, Slot, supervisor_role }
-import ./scenes { Person, add_household, add_interviewer, offer_slots, refusal, with_survey }
+import ./scenes {
+  Person, add_household, add_interviewer, date_at, dated, offer_slots, refusal, with_survey,
+  withdraw,
+}
 
 with scenarios
 
@@ -15,7 +18,7 @@ fn with_colleague(scene: fn(TestClient, Person, Person)) {
     _ = scenes.set_targets(sue, [0, 0, 1, 0, 0, 0, 0])
     _ = add_household(sue, "h1")
     offer_slots(ian, ["03-08", "03-11"])
-    expect scenes.assign(sue).text_at("assigned.0.diary.date") == "2027-03-10"
+    expect date_at(scenes.assign(sue), "assigned.0.diary.date") == "03-10"
     scene(sue, ian, add_interviewer(sue, "ivy"))
   })
 }
@@ -24,19 +27,17 @@ test "a withdrawn interview moves to its interviewer's other slot, or else to a 
   with_colleague((sue, ian, ivy) => {
     offer_slots(ian, ["03-13"])
     offer_slots(ivy, ["03-12", "03-14"])
-    slots = "/interviewers/{ian.id}/slots"
-    expect ian.client.delete("{slots}/2027-03-11/10:00").status() == 204
-    expect sue.get("/households/h1").text_at("diary.collection.date") == "2027-03-13"
+    expect withdraw(ian, "03-11").status() == 204
+    expect date_at(sue.get("/households/h1"), "diary.collection.date") == "03-13"
 
-    expect ian.client.delete("{slots}/2027-03-13/10:00").status() == 204
+    expect withdraw(ian, "03-13").status() == 204
     shown = ivy.client.get("/households/h1")
     expect shown.text_at("diary.collection.interviewer") == ivy.id
-    expect shown.text_at("diary.date") == "2027-03-10"
-    expect ian.client.get(slots).int_at("slots.size") == 1
+    expect date_at(shown, "diary.date") == "03-10"
+    expect ian.client.get("/interviewers/{ian.id}/slots").int_at("slots.size") == 1
 
     // The 14th is too long after the diary day.
-    expect refusal(ivy.client.delete("/interviewers/{ivy.id}/slots/2027-03-12/10:00"))
-      == "409 in_use"
+    expect refusal(withdraw(ivy, "03-12")) == "409 in_use"
   })
 }
 
@@ -47,7 +48,7 @@ test "a leaver's interviews go to a colleague, and their free slots are never bo
     expect sue.delete("/staff/{ian.id}").body
       == `{"moved":["h1"],"postponed":[],"to_collect":[],"needs_password":[]}`
     shown = sue.get("/households/h1")
-    expect shown.text_at("diary.date") == "2027-03-10" and not shown.contains(ian.id)
+    expect date_at(shown, "diary.date") == "03-10" and not shown.contains(ian.id)
 
     _ = scenes.set_targets(sue, [9; 7])
     _ = add_household(sue, "h2")
@@ -66,7 +67,7 @@ test "a diary is postponed if nobody can take over both of a leaver's interviews
     expect not sue.get("/interviewers/{ivy.id}/slots").contains("h1")
 
     offer_slots(ivy, ["03-16", "03-18"])
-    expect scenes.assign(sue).text_at("assigned.0.diary.date") == "2027-03-17"
+    expect date_at(scenes.assign(sue), "assigned.0.diary.date") == "03-17"
   })
 }
 
@@ -75,7 +76,7 @@ test "an introduction that has been held isn't held again" {
     offer_slots(ivy, ["03-09", "03-12"])
     wait(7 * day + 3h)
     expect sue.delete("/staff/{ian.id}").json_at("moved") == `["h1"]`
-    expect sue.get("/households/h1").text_at("diary.introduction.date") == "2027-03-08"
+    expect date_at(sue.get("/households/h1"), "diary.introduction.date") == "03-08"
   })
 }
 
@@ -84,7 +85,7 @@ test "a diary that's being kept when its interviewer leaves is left for a superv
     wait(9 * day)
     expect sue.delete("/staff/{ian.id}").json_at("to_collect") == `["h1"]`
     wait(day)
-    expect sue.post("/households/h1/collection", `{"date":"2027-03-10"}`).status() == 200
+    expect sue.post("/households/h1/collection", dated("03-10")).status() == 200
   })
 }
 
@@ -118,12 +119,12 @@ test "a leaver's collection is handed over on its own day, until it starts" {
 test "a colleague's interview with a leaver's household stays where it is" {
   with_colleague((sue, ian, ivy) => {
     offer_slots(ivy, ["03-09"])
-    expect ian.client.delete("/interviewers/{ian.id}/slots/2027-03-08/10:00").status() == 204
+    expect withdraw(ian, "03-08").status() == 204
     offer_slots(ivy, ["03-05", "03-12"])
     expect sue.delete("/staff/{ian.id}").json_at("moved") == `["h1"]`
     shown = sue.get("/households/h1")
-    expect shown.text_at("diary.introduction.date") == "2027-03-09"
-    expect shown.text_at("diary.collection.date") == "2027-03-12"
+    expect date_at(shown, "diary.introduction.date") == "03-09"
+    expect date_at(shown, "diary.collection.date") == "03-12"
   })
 }
 
@@ -137,8 +138,7 @@ test "a leaver's past slots aren't booked when a clock that ran fast is put righ
     _ = scenes.set_targets(sue, [9; 7])
     _ = add_household(sue, "h2")
     expect scenes.assign(sue).int_at("still_waiting") == 1
-    expect refusal(ian.client.delete("/interviewers/{ian.id}/slots/2027-03-08/10:00"))
-      == "409 in_use"
+    expect refusal(withdraw(ian, "03-08")) == "409 in_use"
   })
 }
 
@@ -147,29 +147,29 @@ test "a successor who offers all of a leaver's times takes over all of their dia
     _ = scenes.set_targets(sue, [0, 0, 0, 0, 0, 0, 1])
     _ = add_household(sue, "h2")
     offer_slots(ian, ["03-06", "03-10"])
-    expect scenes.assign(sue).text_at("assigned.0.diary.date") == "2027-03-07"
+    expect date_at(scenes.assign(sue), "assigned.0.diary.date") == "03-07"
 
     // The 8th would suit h2's collection, but h1's introduction can't do without it.
     offer_slots(ivy, ["03-06", "03-08", "03-10", "03-11"])
     expect sue.delete("/staff/{ian.id}").json_at("postponed") == "[]"
-    expect sue.get("/households/h1").text_at("diary.date") == "2027-03-10"
-    expect sue.get("/households/h2").text_at("diary.date") == "2027-03-07"
+    expect date_at(sue.get("/households/h1"), "diary.date") == "03-10"
+    expect date_at(sue.get("/households/h2"), "diary.date") == "03-07"
   })
 }
 
 test "a colleague's slot that a postponed diary frees can cover a later diary" {
   with_colleague((sue, ian, ivy) => {
     offer_slots(ivy, ["03-09"])
-    expect ian.client.delete("/interviewers/{ian.id}/slots/2027-03-08/10:00").status() == 204
+    expect withdraw(ian, "03-08").status() == 204
     _ = scenes.set_targets(sue, [0, 0, 0, 0, 0, 0, 1])
     _ = add_household(sue, "h2")
     offer_slots(ian, ["03-13", "03-15"])
-    expect scenes.assign(sue).text_at("assigned.0.diary.date") == "2027-03-14"
+    expect date_at(scenes.assign(sue), "assigned.0.diary.date") == "03-14"
 
     offer_slots(ivy, ["03-15"])
     expect sue.delete("/staff/{ian.id}").body
       == `{"moved":["h2"],"postponed":["h1"],"to_collect":[],"needs_password":[]}`
-    expect sue.get("/households/h2").text_at("diary.introduction.date") == "2027-03-09"
+    expect date_at(sue.get("/households/h2"), "diary.introduction.date") == "03-09"
   })
 }
 
@@ -180,14 +180,14 @@ fn with_contested_slot(has_h3: Bool, scene: fn(TestClient, Person, Person)) {
     offer_slots(ian, ["03-13", "03-15"], hours: [17])
     _ = scenes.set_targets(sue, [0, 0, 1, 0, 0, 0, 1])
     _ = add_household(sue, "h2")
-    expect scenes.assign(sue).text_at("assigned.0.diary.date") == "2027-03-14"
+    expect date_at(scenes.assign(sue), "assigned.0.diary.date") == "03-14"
     offer_slots(ivy, ["03-12"], hours: [17])
-    expect ian.client.delete("/interviewers/{ian.id}/slots/2027-03-13/17:00").status() == 204
+    expect withdraw(ian, "03-13", 17).status() == 204
     if has_h3 {
       offer_slots(ian, ["03-17", "03-19"], hours: [17])
       _ = scenes.set_targets(sue, [0, 0, 1, 1, 0, 0, 1])
       _ = add_household(sue, "h3")
-      expect scenes.assign(sue).text_at("assigned.0.diary.date") == "2027-03-18"
+      expect date_at(scenes.assign(sue), "assigned.0.diary.date") == "03-18"
       offer_slots(ivy, ["03-19"], hours: [17])
     }
 
@@ -201,11 +201,7 @@ test "it can cover an earlier diary too, which comes first" {
   with_contested_slot(has_h3, (sue, ian, ivy) => {
     dismissal = sue.delete("/staff/{ian.id}")
     expect dismissal.json_at("moved") == `["h1"]` and dismissal.json_at("postponed") == postponed
-    shown = sue.get("/households/h1")
-    for (purpose, date) in [("introduction", "2027-03-05"), ("collection", "2027-03-12")] {
-      expect shown.text_at("diary.{purpose}.date") == date
-      expect shown.text_at("diary.{purpose}.interviewer") == ivy.id
-    }
+    expect_ivys(sue, ivy, "h1", "03-05", "03-12")
   })
 }
 
@@ -229,17 +225,15 @@ fn entries(sue: TestClient, id: Str = "h1") -> List<(Text, Text, Text)> {
 
 test "an interview that a withdrawal or a dismissal moves is added to the history" {
   scenes.with_first_booking((sue, ian, ivy) => {
-    slot = "/interviewers/{ian.id}/slots/2027-03-11/17:00"
-    expect refusal(ian.client.delete(slot)) == "409 in_use" and entries(sue).is_empty()
+    expect refusal(withdraw(ian, "03-11", 17)) == "409 in_use" and entries(sue).is_empty()
 
     offer_slots(ivy, ["03-05", "03-12"])
     (caller, caller_id) = each((ian.client, ian.id), (sue, scenes.id_of("sue")))
-    expect caller.delete(slot).status() == 204
-    withdrawn = (Text("moved_collection 2027-03-10"), caller_id, Text("The slot was withdrawn."))
+    expect withdraw(Person { ..ian, client: caller }, "03-11", 17).status() == 204
+    withdrawn = (Text("moved_collection 03-10"), caller_id, Text("The slot was withdrawn."))
     expect entries(sue) == [withdrawn]
 
-    left =
-      (Text("moved_introduction 2027-03-10"), scenes.id_of("sue"), Text("The interviewer left."))
+    left = (Text("moved_introduction 03-10"), scenes.id_of("sue"), Text("The interviewer left."))
     for _ in 0..2 {
       expect sue.delete("/staff/{ian.id}").status() == 200
       expect entries(sue) == [withdrawn, left]
@@ -250,10 +244,10 @@ test "an interview that a withdrawal or a dismissal moves is added to the histor
 test "a dismissal records an introduction's move before a collection's, and a postponement alone" {
   with_contested_slot(has_h3: true, (sue, ian, _) => {
     _ = sue.delete("/staff/{ian.id}")
-    expect scenes.history(sue) == ["moved_introduction 2027-03-10", "moved_collection 2027-03-10"]
+    expect scenes.history(sue) == ["moved_introduction 03-10", "moved_collection 03-10"]
     expect entries(sue).all(entry => entry.2 == "The interviewer left.")
-    expect scenes.history(sue, "h2") == ["moved_introduction 2027-03-14", "postponement 2027-03-14"]
-    expect scenes.history(sue, "h3") == ["postponement 2027-03-18"]
+    expect scenes.history(sue, "h2") == ["moved_introduction 03-14", "postponement 03-14"]
+    expect scenes.history(sue, "h3") == ["postponement 03-18"]
   })
 }
 
@@ -262,64 +256,63 @@ test "a dismissal records an introduction's move before a collection's, and a po
 fn book(
   sue: TestClient,
   id: Str,
-  date: Int,
-  introduction: (Person, Int),
-  collection: (Person, Int),
+  date: Str,
+  introduction: (Person, Text),
+  collection: (Person, Text),
 ) {
   var targets = [0; 7]
-  targets[march(date).weekday() - 1] = 1
+  targets[date_of(date).weekday() - 1] = 1
   _ = scenes.set_targets(sue, targets)
   _ = add_household(sue, id)
-  (first_visitor, first_dates) = (introduction.0, [introduction.1, collection.1])
-  offer_slots(first_visitor, first_dates.map(visit_date => "{march(visit_date)}"))
-  expect scenes.assign(sue).text_at("assigned.0.diary.date") == "{march(date)}"
+  first_visitor = introduction.0
+  offer_slots(first_visitor, [introduction.1, collection.1])
+  expect date_at(scenes.assign(sue), "assigned.0.diary.date") == date
 
   for (which, (visitor, visit_date)) in [
     ("introduction", introduction),
     ("collection", collection),
   ] {
-    offer_slots(visitor, ["{march(visit_date)}"], hours: [17])
+    offer_slots(visitor, [visit_date], hours: [17])
     body = scenes.move_to(date, visitor, visit_date, 17)
     expect sue.post("/households/{id}/interviews/{which}/move", body).status() == 200
-    slot = "/interviewers/{first_visitor.id}/slots/{march(visit_date)}/10:00"
-    expect sue.delete(slot).status() == 204
+    expect withdraw(first_visitor, visit_date).status() == 204
   }
 }
 
-fn expect_ivys(sue: TestClient, ivy: Person, id: Str, introduction: Int, collection: Int) {
+// Expects both of the household's interviews to be Ivy's, on these dates.
+fn expect_ivys(sue: TestClient, ivy: Person, id: Str, introduction: Str, collection: Str) {
   shown = sue.get("/households/{id}")
   for (which, date) in [("introduction", introduction), ("collection", collection)] {
-    expect shown.text_at("diary.{which}.date") == "{march(date)}"
+    expect date_at(shown, "diary.{which}.date") == date
     expect shown.text_at("diary.{which}.interviewer") == ivy.id
   }
 }
 
 test "of three diaries that each need another's slot, the earliest is kept" {
   scenes.with_team((sue, ian, ivy) => {
-    book(sue, "h1", 10, (ian, 9), (ivy, 12))
-    book(sue, "h2", 14, (ian, 13), (ivy, 16))
-    book(sue, "h3", 15, (ivy, 8), (ian, 16))
+    book(sue, "h1", "03-10", (ian, "03-09"), (ivy, "03-12"))
+    book(sue, "h2", "03-14", (ian, "03-13"), (ivy, "03-16"))
+    book(sue, "h3", "03-15", (ivy, "03-08"), (ian, "03-16"))
     expect sue.delete("/staff/{ian.id}").body
       == `{"moved":["h1"],"postponed":["h2","h3"],"to_collect":[],"needs_password":[]}`
-    expect_ivys(sue, ivy, "h1", 8, 12)
-    expect scenes.history(sue, "h1")[2..] == ["moved_introduction 2027-03-10"]
-    expect scenes.history(sue, "h2")[2..] == ["postponement 2027-03-14"]
-    expect scenes.history(sue, "h3")[2..] == ["postponement 2027-03-15"]
+    expect_ivys(sue, ivy, "h1", "03-08", "03-12")
+    expect scenes.history(sue, "h1")[2..] == ["moved_introduction 03-10"]
+    expect scenes.history(sue, "h2")[2..] == ["postponement 03-14"]
+    expect scenes.history(sue, "h3")[2..] == ["postponement 03-15"]
   })
 }
 
 test "a diary whose slot goes to an earlier one keeps its date if both its interviews can move" {
   scenes.with_team((sue, ian, ivy) => {
-    book(sue, "h1", 9, (ivy, 4), (ian, 10))
-    book(sue, "h2", 11, (ivy, 10), (ian, 12))
+    book(sue, "h1", "03-09", (ivy, "03-04"), (ian, "03-10"))
+    book(sue, "h2", "03-11", (ivy, "03-10"), (ian, "03-12"))
     offer_slots(ivy, ["03-07", "03-12"])
     expect sue.delete("/staff/{ian.id}").body
       == `{"moved":["h1","h2"],"postponed":[],"to_collect":[],"needs_password":[]}`
-    expect_ivys(sue, ivy, "h1", 4, 10)
-    expect_ivys(sue, ivy, "h2", 7, 12)
-    expect scenes.history(sue, "h1")[2..] == ["moved_collection 2027-03-09"]
-    expect scenes.history(sue, "h2")[2..]
-      == ["moved_introduction 2027-03-11", "moved_collection 2027-03-11"]
+    expect_ivys(sue, ivy, "h1", "03-04", "03-10")
+    expect_ivys(sue, ivy, "h2", "03-07", "03-12")
+    expect scenes.history(sue, "h1")[2..] == ["moved_collection 03-09"]
+    expect scenes.history(sue, "h2")[2..] == ["moved_introduction 03-11", "moved_collection 03-11"]
   })
 }
 

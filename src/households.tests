@@ -93,19 +93,19 @@ fn listed(supervisor: TestClient, query: Str) -> List<Text> {
 
 test "an interview is overdue from the day after its date, until it's held or moved" {
   scenes.with_visits((sue, ian, _) => {
-    wait_until(9, 23, 59)
+    wait_until("03-09", 23, 59)
     expect listed(sue, "overdue=introduction").is_empty()
-    wait_until(10, 0)
+    wait_until("03-10", 0)
     expect listed(sue, "overdue=introduction") == ["h1"]
-    wait_until(11, 23, 59)
+    wait_until("03-11", 23, 59)
     expect listed(sue, "overdue=collection").is_empty()
-    wait_until(12, 0)
+    wait_until("03-12", 0)
     expect listed(sue, "overdue=collection") == ["h1"]
 
-    expect ian.client.post("/households/h1/introduction", dated(10)).status() == 200
+    expect ian.client.post("/households/h1/introduction", dated("03-10")).status() == 200
     expect listed(sue, "overdue=introduction").is_empty()
     expect listed(sue, "overdue=collection") == ["h1"]
-    move = scenes.move_to(10, ian, 13, 17)
+    move = scenes.move_to("03-10", ian, "03-13", 17)
     expect sue.post("/households/h1/interviews/collection/move", move).status() == 200
     expect listed(sue, "overdue=collection").is_empty()
     expect sue.get("/regions/north/coverage").int_at("days.2.overdue") == 0
@@ -120,8 +120,8 @@ test "overdue households are booked ones, and are listed in pages and by status"
     scenes.add_households(sue, 4)
     _ = scenes.assign(sue)
     _ = add_household(sue, "h5")
-    wait_until(5)
-    _ = sue.post("/households/h2/collection", dated(3))
+    wait_until("03-05")
+    _ = sue.post("/households/h2/collection", dated("03-03"))
     _ = sue.post("/households/h3/loss", `{}`)
 
     for query in ["overdue=introduction", "overdue=collection"] {

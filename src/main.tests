@@ -6,13 +6,16 @@ import server/access_test { Customer }
 import server/request_search
 import server/scenarios { Reply, TestClient, day, wait }
 import ./samples { march }
-import ./scenes { add_households, add_interviewer, log_in, offer_slots, with_server, with_survey }
+import ./scenes {
+  add_households, add_interviewer, date_at, dated, log_in, offer_slots, with_server, with_survey,
+  withdraw,
+}
 
 with scenarios
 
 fn with_spring(scene: fn()) {
   with_server(() => {
-    _ = scenes.add_season(log_in("admin"), "spring", "2027-03-01", "2027-05-31")
+    _ = scenes.add_season(log_in("admin"), "spring", "03-01", "05-31")
     scene()
   })
 }
@@ -70,7 +73,7 @@ fn set_up_interviewer(name: Str) -> Customer {
   _ = supervisor.post("/households/{name}-4/collection", report)
   _ = client.post("/households/{name}-7/introduction", report)
   _ = client.post("/households/{name}-7/interviews/collection/miss", report)
-  _ = client.delete("/interviewers/{interviewer.id}/slots/{march(monday + 17)}/10:00")
+  _ = withdraw(interviewer, "{march(monday + 17)}")
 
   spare = add_interviewer(supervisor, "{name}-spare", region)
   offer_singly(spare, ["{march(monday + 8)}", "{march(monday + 10)}"])
@@ -80,7 +83,8 @@ fn set_up_interviewer(name: Str) -> Customer {
   // The first household's collection moves, and its old slot is still an option after the next
   // set-up.
   offer_singly(interviewer, ["{march(monday + 19)}"])
-  move = scenes.move_to(monday + 16, interviewer, monday + 19, 10, note: "At work")
+  move =
+    scenes.move_to("{march(monday + 16)}", interviewer, "{march(monday + 19)}", 10, note: "At work")
   _ = client.post("/households/{name}-1/interviews/collection/move", move)
   _ = client.get("/households/{name}-1/interviews/collection/options")
 
@@ -90,7 +94,7 @@ fn set_up_interviewer(name: Str) -> Customer {
 
   // These still work when they're replayed, after the search has moved the clock.
   offer_singly(interviewer, ["2028-06-01"])
-  _ = client.delete("/interviewers/{interviewer.id}/slots/2028-06-01/10:00")
+  _ = withdraw(interviewer, "2028-06-01")
   _ = scenes.add_season(supervisor, "trial", "2028-01-01", "2028-01-31")
   _ = supervisor.delete("/seasons/trial")
   temp = add_interviewer(supervisor, "{name}-temp", region).id
@@ -136,8 +140,7 @@ test "no sequence of requests breaks a rule, or panics" (seed: Seed) {
 }
 
 fn postpone_once(client: TestClient, id: Str) -> Reply {
-  client.with_header("idempotency-key", id)
-    .post("/households/{id}/postponement", `{"date":"2027-03-03"}`)
+  client.with_header("idempotency-key", id).post("/households/{id}/postponement", dated("03-03"))
 }
 
 test "whatever fails, an acknowledged postponement is kept, and a retry doesn't move it again" {
@@ -152,10 +155,10 @@ test "whatever fails, an acknowledged postponement is kept, and a retry doesn't 
     replies = simulate(() => tasks.map_index(2, i => postpone_once(ian.client, ids[i])))
     for at, id in ids {
       if replies[at].end is :status(200) {
-        expect sue.get("/households/{id}").text_at("diary.date") == "2027-03-10"
+        expect date_at(sue.get("/households/{id}"), "diary.date") == "03-10"
       }
 
-      expect postpone_once(ian.client, id).text_at("date") == "2027-03-10"
+      expect date_at(postpone_once(ian.client, id), "date") == "03-10"
       expect sue.get("/households/{id}").int_at("history.size") == 1
     }
 

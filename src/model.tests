@@ -4,7 +4,7 @@ import json { Json }
 import time { Date }
 import server/scenarios { TestClient, day, kill, start, wait }
 import ./samples { march }
-import ./scenes { Person }
+import ./scenes { Person, dated, withdraw }
 
 type Who = Int where 0 <= it <= 1
 type Which = Int where 0 <= it <= 5
@@ -315,7 +315,7 @@ fn try_move(client: TestClient, own: Text?, world: World, at: Which, purpose: Pu
 fn try_report(sue: TestClient, world: World, at: Which, purpose: Purpose, is_held: Bool) -> Bool {
   plan = world.diaries[at]
   action = if is_held { "introduction" } else { "interviews/{purpose.name}/miss" }
-  reply = sue.post("/households/h{at + 1}/{action}", scenes.dated(plan.day() else 1))
+  reply = sue.post("/households/h{at + 1}/{action}", dated("{plan.date else march(1)}"))
   if plan.refusal(purpose) is some(expected) {
     expect scenes.refusal(reply) == expected
     return false
@@ -352,8 +352,8 @@ fn play(steps: [Step]) {
   scenes.with_server(() => {
     sue = scenes.log_in("admin")
     scenes.add_region(sue, "north")
-    _ = scenes.add_season(sue, "spring", "2027-03-01", "2027-03-17")
-    _ = scenes.add_season(sue, "late", "2027-03-18", "2027-03-31")
+    _ = scenes.add_season(sue, "spring", "03-01", "03-17")
+    _ = scenes.add_season(sue, "late", "03-18", "03-31")
     for season in ["spring", "late"] { _ = scenes.set_targets(sue, targets, season) }
     scenes.add_households(sue, 6)
     var staff: List<Person> = [

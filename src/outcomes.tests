@@ -1,7 +1,6 @@
 import tasks
 import server/scenarios { TestClient, day, wait }
-import ./samples { march }
-import ./scenes { Person, add_household, offer_slots, refusal, with_survey }
+import ./scenes { Person, add_household, date_at, dated, offer_slots, refusal, with_survey }
 
 with scenarios
 
@@ -10,12 +9,10 @@ fn with_booking(scene: fn(TestClient, Person)) {
   with_survey((sue, ian) => {
     _ = add_household(sue, "h1")
     offer_slots(ian, ["03-02", "03-04"])
-    expect scenes.assign(sue).text_at("assigned.0.diary.date") == "2027-03-03"
+    expect date_at(scenes.assign(sue), "assigned.0.diary.date") == "03-03"
     scene(sue, ian)
   })
 }
-
-const third = `{"date":"2027-03-03"}`
 
 test "a refusal is final, and frees its slots and its place for another household" {
   with_booking((sue, ian) => {
@@ -23,11 +20,11 @@ test "a refusal is final, and frees its slots and its place for another househol
     expect ian.client.post("/households/h1/refusal", `{}`).body
       == `{"status":"refused","season":"spring","weekday":"wednesday"}`
     expect refusal(sue.post("/households/h1/refusal", `{}`)) == "409 closed"
-    expect refusal(sue.post("/households/h1/collection", third)) == "409 not_booked"
+    expect refusal(sue.post("/households/h1/collection", dated("03-03"))) == "409 not_booked"
 
     batch = scenes.assign(sue)
     expect batch.int_at("assigned.size") == 1 and batch.text_at("assigned.0.id") == "h2"
-    expect batch.text_at("assigned.0.diary.date") == "2027-03-03"
+    expect date_at(batch, "assigned.0.diary.date") == "03-03"
   })
 }
 
@@ -43,12 +40,12 @@ test "a household can refuse before it has a date" {
 test "a diary is collected once, after its day, and keeps its place in the targets" {
   with_booking((sue, ian) => {
     wait(2 * day)
-    expect refusal(ian.client.post("/households/h1/collection", third)) == "409 too_early"
+    expect refusal(ian.client.post("/households/h1/collection", dated("03-03"))) == "409 too_early"
     wait(day)
-    expect refusal(ian.client.post("/households/h1/collection", `{"date":"2027-03-02"}`))
-      == "409 wrong_date"
-    expect ian.client.post("/households/h1/collection", third).text_at("status") == "collected"
-    expect refusal(sue.post("/households/h1/collection", third)) == "409 not_booked"
+    expect refusal(ian.client.post("/households/h1/collection", dated("03-02"))) == "409 wrong_date"
+    expect ian.client.post("/households/h1/collection", dated("03-03")).text_at("status")
+      == "collected"
+    expect refusal(sue.post("/households/h1/collection", dated("03-03"))) == "409 not_booked"
     expect refusal(sue.post("/households/h1/refusal", `{}`)) == "409 closed"
 
     _ = scenes.set_targets(sue, [0, 0, 1, 0, 0, 0, 0])
@@ -63,34 +60,31 @@ test "an interviewer has a household only while they're booked with it" {
     ivy = scenes.add_interviewer(sue, "ivy").client
     expect ivy.get("/households/h1").status() == 404
     expect ivy.post("/households/h1/refusal", `{}`).status() == 404
-    expect ivy.post("/households/h1/collection", third).status() == 404
+    expect ivy.post("/households/h1/collection", dated("03-03")).status() == 404
 
     contact = `{"address":"h1 Mill Lane","members":["Ada","Ben","Cy"]}`
     expect ian.client.put("/households/h1/contact", contact).status() == 204
     shown = ian.client.get("/households/h1")
-    expect shown.int_at("members.size") == 3 and shown.text_at("diary.date") == "2027-03-03"
+    expect shown.int_at("members.size") == 3 and date_at(shown, "diary.date") == "03-03"
 
     _ = ian.client.post("/households/h1/refusal", `{}`)
     expect ian.client.get("/households/h1").status() == 404
   })
 }
 
-fn postpone_from(client: TestClient, day_of_march: Int) -> scenarios.Reply {
-  client.post(
-    "/households/h1/postponement",
-    json.object().put("date", march(day_of_march)).finish(),
-  )
+fn postpone_from(client: TestClient, date: Str) -> scenarios.Reply {
+  client.post("/households/h1/postponement", dated(date))
 }
 
 test "a postponed diary takes the next date of its weekday that has both interviews" {
   with_booking((sue, ian) => {
     // Other weekdays could be booked sooner.
     offer_slots(ian, ["03-08", "03-09", "03-16", "03-18"])
-    moved = postpone_from(ian.client, 3)
-    expect moved.text_at("date") == "2027-03-17"
-    expect moved.text_at("introduction.date") == "2027-03-16"
-    expect moved.text_at("collection.date") == "2027-03-18"
-    expect refusal(postpone_from(ian.client, 3)) == "409 wrong_date"
+    moved = postpone_from(ian.client, "03-03")
+    expect date_at(moved, "date") == "03-17"
+    expect date_at(moved, "introduction.date") == "03-16"
+    expect date_at(moved, "collection.date") == "03-18"
+    expect refusal(postpone_from(ian.client, "03-03")) == "409 wrong_date"
     expect not sue.get("/interviewers/{ian.id}/slots?limit=2").contains("h1")
   })
 }
@@ -98,7 +92,7 @@ test "a postponed diary takes the next date of its weekday that has both intervi
 test "the old collection's slot can become the new introduction's" {
   with_booking((_, ian) => {
     offer_slots(ian, ["03-11"])
-    expect postpone_from(ian.client, 3).text_at("introduction.date") == "2027-03-04"
+    expect date_at(postpone_from(ian.client, "03-03"), "introduction.date") == "03-04"
   })
 }
 
@@ -106,31 +100,31 @@ test "a diary that wasn't kept is postponed afterward, to a date that's still to
   with_booking((_, ian) => {
     offer_slots(ian, ["03-09", "03-11", "03-16", "03-18"])
     wait(8 * day)  // The introduction for the 10th would be today.
-    expect postpone_from(ian.client, 3).text_at("date") == "2027-03-17"
+    expect date_at(postpone_from(ian.client, "03-03"), "date") == "03-17"
   })
 }
 
 test "a diary with no replacement yet has no date, and goes first once there are slots" {
   with_booking((sue, ian) => {
-    expect postpone_from(ian.client, 3).body
+    expect postpone_from(ian.client, "03-03").body
       == `{"status":"postponed","season":"spring","weekday":"wednesday"}`
 
     _ = add_household(sue, "h2")
     offer_slots(ian, ["03-11"])
     batch = scenes.assign(sue)
     expect batch.int_at("assigned.size") == 1 and batch.text_at("assigned.0.id") == "h1"
-    expect batch.text_at("assigned.0.diary.date") == "2027-03-10"
+    expect date_at(batch, "assigned.0.diary.date") == "03-10"
   })
 }
 
 test "a diary is never postponed into the next season" {
   with_booking((sue, ian) => {
-    _ = scenes.add_season(sue, "late", "2027-03-29", "2027-04-30")
+    _ = scenes.add_season(sue, "late", "03-29", "04-30")
     _ = scenes.set_targets(sue, [1; 7], season: "late")
     offer_slots(ian, ["03-23", "03-25", "03-30", "04-01"])
 
-    expect postpone_from(sue, 3).text_at("date") == "2027-03-24"
-    expect postpone_from(sue, 24).text_at("status") == "postponed"
+    expect date_at(postpone_from(sue, "03-03"), "date") == "03-24"
+    expect postpone_from(sue, "03-24").text_at("status") == "postponed"
     expect scenes.assign(sue).int_at("assigned.size") == 0
   })
 }
@@ -140,9 +134,9 @@ test "when two people record the same postponement at once, the diary moves once
     offer_slots(ian, ["03-09", "03-11", "03-16", "03-18"])
     callers = [sue, ian.client]
     statuses =
-      simulate(only: [], () => tasks.map_index(2, i => postpone_from(callers[i], 3).status()))
+      simulate(only: [], () => tasks.map_index(2, i => postpone_from(callers[i], "03-03").status()))
     expect statuses.sorted() == [200, 409]
-    expect sue.get("/households/h1").text_at("diary.date") == "2027-03-10"
+    expect date_at(sue.get("/households/h1"), "diary.date") == "03-10"
   })
 }
 
@@ -186,7 +180,7 @@ test "a collection is in the history, with its time" {
 
 test "a refusal names no date if the household had none at the time" {
   with_booking((sue, ian) => {
-    _ = postpone_from(ian.client, 3)
+    _ = postpone_from(ian.client, "03-03")
     _ = sue.post("/households/h1/refusal", `{}`)
     expect sue.get("/households/h1")
       .json_at("history.1")
@@ -213,7 +207,7 @@ test "a household's history has nothing from one whose id begins the same way" {
 
 test "a supervisor gives up on a household, and a batch makes up the shortfall" {
   scenes.with_visits((sue, ian, _) => {
-    scenes.wait_until(12)
+    scenes.wait_until("03-12")
     expect ian.client.post("/households/h1/loss", `{}`).status() == 403
     expect sue.post("/households/h1/loss", `{"note":"Moved away"}`).body
       == `{"status":"lost","season":"spring","weekday":"wednesday"}`
@@ -231,20 +225,20 @@ test "a supervisor gives up on a household, and a batch makes up the shortfall" 
 
     expect refusal(sue.post("/households/h1/loss", `{}`)) == "409 closed"
     expect refusal(sue.post("/households/h1/refusal", `{}`)) == "409 closed"
-    expect refusal(sue.post("/households/h1/collection", scenes.dated(10))) == "409 not_booked"
-    expect scenes.history(sue) == ["loss 2027-03-10"]
+    expect refusal(sue.post("/households/h1/collection", dated("03-10"))) == "409 not_booked"
+    expect scenes.history(sue) == ["loss 03-10"]
     expect sue.get("/households/h1").text_at("history.0.note") == "Moved away"
 
     _ = add_household(sue, "h2")
     batch = scenes.assign(sue)
     expect batch.int_at("assigned.size") == 1 and batch.text_at("assigned.0.id") == "h2"
-    expect batch.text_at("assigned.0.diary.date") == "2027-03-17"
+    expect date_at(batch, "assigned.0.diary.date") == "03-17"
   })
 }
 
 test "a household with no date can be lost, and then can't be booked or removed" {
   with_booking((sue, ian) => {
-    _ = postpone_from(ian.client, 3)
+    _ = postpone_from(ian.client, "03-03")
     _ = add_household(sue, "h2")
     expect sue.post("/households/h1/loss", `{}`).text_at("weekday") == "wednesday"
     expect sue.get("/households/h1").json_at("history.1").starts_with(`{"outcome":"loss","note":""`)
@@ -260,7 +254,7 @@ test "a household with no date can be lost, and then can't be booked or removed"
 test "a diary that's been collected or refused can't be lost" {
   with_booking((sue, _) => {
     wait(3 * day)
-    (action, body) = each(("collection", third), ("refusal", `{}`))
+    (action, body) = each(("collection", dated("03-03")), ("refusal", `{}`))
     expect sue.post("/households/h1/{action}", body).status() == 200
     expect refusal(sue.post("/households/h1/loss", `{}`)) == "409 closed"
   })

@@ -74,7 +74,7 @@ test "a dismissal stops just the passwords that the supervisor set and that are 
 
 test "an interviewer whose password is stopped keeps their work, and is let in by a new one" {
   with_sue((admin, sue) => {
-    _ = scenes.add_season(admin, "spring", "2027-03-01", "2027-03-28")
+    _ = scenes.add_season(admin, "spring", "03-01", "03-28")
     _ = scenes.set_targets(admin, [1; 7])
     scenes.add_households(admin, 1)
     ian = add_interviewer(sue.client, "ian")

@@ -1,11 +1,12 @@
 // Steps for the tests that run the real server on a simulated network, disk and clock. That clock
-// starts on Monday 2027-03-01, just after 09:00 UTC.
+// starts on Monday 2027-03-01, just after 09:00 UTC. Every step takes and returns dates as month
+// and day, as in "03-10", and a date outside 2027 in full.
 import json { Json }
 import time { Date }
 import server/scenarios { Reply, TestClient, anonymous, as_user, wait }
 import ./calendar { Weekday }
 import ./main
-import ./samples { at, date_of, march, short }
+import ./samples { at, date_of, short }
 
 pub fn with_server(scene: fn()) {
   scenarios.run(main.main, settings: ["ADMIN_NAME=admin", "ADMIN_PASSWORD=admin password"], scene)
@@ -42,7 +43,7 @@ pub fn add_interviewer(supervisor: TestClient, name: Str, region: Str = "north")
 }
 
 pub fn add_season(supervisor: TestClient, name: Str, first: Str, last: Str) -> Reply {
-  body = json.object().put("name", name).put("first", first).put("last", last)
+  body = json.object().put("name", name).put("first", date_of(first)).put("last", date_of(last))
   supervisor.post("/seasons", body.finish())
 }
 
@@ -99,33 +100,43 @@ pub fn with_survey(scene: fn(TestClient, Person)) {
   with_server(() => {
     sue = add_supervisor(log_in("admin"), "sue").client
     add_region(sue, "north")
-    expect add_season(sue, "spring", "2027-03-01", "2027-03-28").status() == 201
+    expect add_season(sue, "spring", "03-01", "03-28").status() == 201
     expect set_targets(sue, [1; 7]).status() == 200
     scene(sue, add_interviewer(sue, "ian"))
   })
 }
 
-// Waits until this time in UTC on a day of March, or just after it.
-pub fn wait_until(day_of_march: Int, hour: Int = 9, minute: Int = 0) {
-  left = march(day_of_march).at(at(hour)) + 1m * minute - Clock.now()
+// Waits until this time in UTC, or just after it.
+pub fn wait_until(date: Str, hour: Int = 9, minute: Int = 0) {
+  left = date_of(date).at(at(hour)) + 1m * minute - Clock.now()
   wait(left + 1ms)  // A long wait drops any fraction of a millisecond.
 }
 
-// The body of a request about a diary on this day of March.
-pub fn dated(day_of_march: Int) -> Text { json.object().put("date", march(day_of_march)).finish() }
+// The body of a request about a diary on this date.
+pub fn dated(date: Str) -> Text { json.object().put("date", date_of(date)).finish() }
 
-// The body of a request to move an interview of the diary on `diary_day` to this slot.
-pub fn move_to(diary_day: Int, interviewer: Person, day: Int, hour: Int, note: Str = "") -> Text {
-  slot = json.object().put("interviewer", interviewer.id).put("date", march(day))
-  body = json.object().put("date", march(diary_day)).object("slot", slot.put("starts", at(hour)))
+// The body of a request to move an interview of the diary on `diary_date` to this slot.
+pub fn move_to(diary_date: Str, interviewer: Person, date: Str, hour: Int, note: Str = "") -> Text {
+  chosen = json.object().put("interviewer", interviewer.id).put("date", date_of(date))
+  body =
+    json.object().put("date", date_of(diary_date)).object("slot", chosen.put("starts", at(hour)))
   if note.is_empty() { body.finish() } else { body.put("note", note).finish() }
 }
 
-// Each entry in a household's history, as in "postponement 2027-03-10".
+pub fn withdraw(interviewer: Person, date: Str, hour: Int = 10) -> Reply {
+  interviewer.client.delete(
+    "/interviewers/{interviewer.id}/slots/{date_of(date)}/{hour.zero_pad(2)}:00"
+  )
+}
+
+// A field of a reply that's a date.
+pub fn date_at(reply: Reply, path: Str) -> Text { short(reply.text_at(path)) }
+
+// Each entry in a household's history, as in "postponement 03-10".
 pub fn history(supervisor: TestClient, id: Str = "h1") -> List<Text> {
   shown = supervisor.get("/households/{id}")
   List.filled_by(shown.int_at("history.size"), i => {
-    "{shown.text_at("history.{i}.outcome")} {shown.text_at("history.{i}.date")}"
+    "{shown.text_at("history.{i}.outcome")} {date_at(shown, "history.{i}.date")}"
   })
 }
 
@@ -134,7 +145,7 @@ pub fn with_team(scene: fn(TestClient, Person, Person)) {
   with_server(() => {
     sue = add_supervisor(log_in("admin"), "sue").client
     add_region(sue, "north")
-    expect add_season(sue, "spring", "2027-03-01", "2027-05-30").status() == 201
+    expect add_season(sue, "spring", "03-01", "05-30").status() == 201
     scene(sue, add_interviewer(sue, "ian"), add_interviewer(sue, "ivy"))
   })
 }
@@ -146,7 +157,7 @@ pub fn with_first_booking(scene: fn(TestClient, Person, Person)) {
     expect set_targets(sue, [0, 0, 1, 0, 0, 0, 0]).status() == 200
     add_households(sue, 1)
     offer_slots(ian, ["03-09", "03-11"], hours: [17])
-    expect assign(sue).text_at("assigned.0.diary.date") == "2027-03-10"
+    expect date_at(assign(sue), "assigned.0.diary.date") == "03-10"
     scene(sue, ian, ivy)
   })
 }

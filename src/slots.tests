@@ -29,8 +29,8 @@ test "an interviewer's slots may touch, but not overlap" {
     expect send_offer(ivy, [slot("03-02", "23:00", "01:00")]).status() == 400
 
     slots = "/interviewers/{ian.id}/slots"
-    expect ian.client.delete("{slots}/2027-03-02/09:00").status() == 204
-    expect ian.client.delete("{slots}/2027-03-02/09:00").status() == 404
+    expect scenes.withdraw(ian, "03-02", 9).status() == 204
+    expect scenes.withdraw(ian, "03-02", 9).status() == 404
     first = ian.client.get("{slots}?limit=2")
     expect first.json_at("slots.0") == `{"date":"2027-03-02","starts":"10:00:00","ends":"11:00:00"}`
     expect ian.client.get("{slots}?from={first.text_at("next")}").int_at("slots.size") == 1
@@ -64,7 +64,7 @@ test "an interviewer can't see or edit another's slots" {
         .status()
       == 404
     expect ivy.client.get("/interviewers/{ian.id}/slots").status() == 404
-    expect ivy.client.delete("/interviewers/{ian.id}/slots/2027-03-02/10:00").status() == 404
+    expect scenes.withdraw(Person { ..ian, client: ivy.client }, "03-02").status() == 404
   })
 }
 

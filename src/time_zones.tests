@@ -1,8 +1,10 @@
 // Each route that reads the clock, on both sides of a region's midnight. The date in UTC is the
 // same on both sides, so a route that went by UTC would fail one of them.
-import time
 import server/scenarios { TestClient, day, hour, minute, wait }
-import ./scenes { Person, add_household, add_interviewer, offer_slots, with_survey }
+import ./samples { at, date_of }
+import ./scenes {
+  Person, add_household, add_interviewer, date_at, dated, offer_slots, with_survey, withdraw,
+}
 
 with scenarios
 
@@ -17,51 +19,48 @@ fn in_each_zone(scene: fn(Scene)) {
     _ = scenes.set_targets(sue, [0, 0, 9, 0, 0, 0, 0])
     _ = add_household(sue, "h1")
     offer_slots(ian, ["03-08", "03-11"])
-    expect scenes.assign(sue).text_at("assigned.0.diary.date") == "2027-03-10"
+    expect date_at(scenes.assign(sue), "assigned.0.diary.date") == "03-10"
     scene(Scene { sue, ian, hours_from_utc })
   })
 }
 
-// Waits until a minute before the region's clocks show this hour of a day in March, and in another
-// run until a minute after. Returns whether the hour has passed.
-fn Scene.wait_for_either_side(self, day_of_march: Int, at_hour: Int = 0) -> Bool {
+// Waits until a minute before the region's clocks show this date and hour, and in another run until
+// a minute after. Returns whether the hour has passed.
+fn Scene.wait_for_either_side(self, date: Str, at_hour: Int = 0) -> Bool {
   has_passed = each(false, true)
-  march_begins = time.parse("2027-03-01T00:00:00Z") else panic("it's a time")
-  moment = march_begins + day * (day_of_march - 1) + hour * (at_hour - @hours_from_utc)
+  moment = date_of(date).at(at(at_hour)) - hour * @hours_from_utc
   wait((if has_passed { moment + minute } else { moment - minute }) - Clock.now())
   has_passed
 }
 
-const tenth = `{"date":"2027-03-10"}`
-
 test "a batch books no interview for the region's today" {
   in_each_zone(scene => {
     if each(false, true) {
-      _ = scene.sue.post("/households/h1/postponement", tenth)
+      _ = scene.sue.post("/households/h1/postponement", dated("03-10"))
     } else {
       _ = add_household(scene.sue, "h2")
     }
 
     offer_slots(scene.ian, ["03-16", "03-18", "03-23", "03-25"])
-    is_the_16th = scene.wait_for_either_side(16)
-    expect scenes.assign(scene.sue).text_at("assigned.0.diary.date")
-      == if is_the_16th { "2027-03-24" } else { "2027-03-17" }
+    is_the_16th = scene.wait_for_either_side("03-16")
+    expect date_at(scenes.assign(scene.sue), "assigned.0.diary.date")
+      == if is_the_16th { "03-24" } else { "03-17" }
   })
 }
 
 test "a postponement books no interview for the region's today" {
   in_each_zone(scene => {
     offer_slots(scene.ian, ["03-16", "03-18", "03-23", "03-25"])
-    is_the_16th = scene.wait_for_either_side(16)
-    expect scene.ian.client.post("/households/h1/postponement", tenth).text_at("date")
-      == if is_the_16th { "2027-03-24" } else { "2027-03-17" }
+    is_the_16th = scene.wait_for_either_side("03-16")
+    expect date_at(scene.ian.client.post("/households/h1/postponement", dated("03-10")), "date")
+      == if is_the_16th { "03-24" } else { "03-17" }
   })
 }
 
 test "a diary is collected only once its day is over in its region" {
   in_each_zone(scene => {
-    is_over = scene.wait_for_either_side(11)
-    expect scene.ian.client.post("/households/h1/collection", tenth).status()
+    is_over = scene.wait_for_either_side("03-11")
+    expect scene.ian.client.post("/households/h1/collection", dated("03-10")).status()
       == if is_over { 200 } else { 409 }
   })
 }
@@ -69,15 +68,14 @@ test "a diary is collected only once its day is over in its region" {
 test "a withdrawn interview isn't moved to the region's today" {
   in_each_zone(scene => {
     offer_slots(scene.ian, ["03-07"])
-    is_the_7th = scene.wait_for_either_side(7)
-    expect scene.ian.client.delete("/interviewers/{scene.ian.id}/slots/2027-03-08/10:00").status()
-      == if is_the_7th { 409 } else { 204 }
+    is_the_7th = scene.wait_for_either_side("03-07")
+    expect withdraw(scene.ian, "03-08").status() == if is_the_7th { 409 } else { 204 }
   })
 }
 
 test "a leaver's diary is left to collect once its day has begun in its region" {
   in_each_zone(scene => {
-    has_begun = scene.wait_for_either_side(10)
+    has_begun = scene.wait_for_either_side("03-10")
     outcome = if has_begun { "to_collect" } else { "postponed" }
     expect scene.sue.delete("/staff/{scene.ian.id}").json_at(outcome) == `["h1"]`
   })
@@ -86,16 +84,16 @@ test "a leaver's diary is left to collect once its day has begun in its region" 
 test "a leaver's interview is handed over until it starts on the region's clocks" {
   in_each_zone(scene => {
     offer_slots(add_interviewer(scene.sue, "ivy"), ["03-09", "03-12"])
-    has_started = scene.wait_for_either_side(8, at_hour: 10)
+    has_started = scene.wait_for_either_side("03-08", at_hour: 10)
     expect scene.sue.delete("/staff/{scene.ian.id}").json_at("moved") == `["h1"]`
-    expect scene.sue.get("/households/h1").text_at("diary.introduction.date")
-      == if has_started { "2027-03-08" } else { "2027-03-09" }
+    expect date_at(scene.sue.get("/households/h1"), "diary.introduction.date")
+      == if has_started { "03-08" } else { "03-09" }
   })
 }
 
 test "a collection is overdue once its date is over in its region" {
   in_each_zone(scene => {
-    overdue = if scene.wait_for_either_side(12) { 1 } else { 0 }
+    overdue = if scene.wait_for_either_side("03-12") { 1 } else { 0 }
     expect scene.sue.get("/regions/north/coverage").int_at("days.2.overdue") == overdue
     expect scene.sue.get("/shortfalls").int_at("days.0.overdue") == overdue
     expect scene.sue.get("/regions/north/households?overdue=collection").int_at("households.size")
@@ -105,7 +103,7 @@ test "a collection is overdue once its date is over in its region" {
 
 test "an introduction is overdue once its date is over in its region" {
   in_each_zone(scene => {
-    overdue = if scene.wait_for_either_side(9) { 1 } else { 0 }
+    overdue = if scene.wait_for_either_side("03-09") { 1 } else { 0 }
     expect scene.sue.get("/regions/north/households?overdue=introduction").int_at("households.size")
       == overdue
   })
@@ -113,7 +111,7 @@ test "an introduction is overdue once its date is over in its region" {
 
 test "a season's shortfalls are listed until it has ended in their region" {
   in_each_zone(scene => {
-    has_ended = scene.wait_for_either_side(29)
+    has_ended = scene.wait_for_either_side("03-29")
     expect scene.sue.get("/shortfalls").int_at("days.size") == if has_ended { 0 } else { 1 }
   })
 }
@@ -121,21 +119,21 @@ test "a season's shortfalls are listed until it has ended in their region" {
 test "an interview's options begin on the region's tomorrow" {
   in_each_zone(scene => {
     offer_slots(scene.ian, ["03-07"])
-    is_the_7th = scene.wait_for_either_side(7)
+    is_the_7th = scene.wait_for_either_side("03-07")
     listed = scene.ian.client.get("/households/h1/interviews/introduction/options")
     expect listed.int_at("slots.size") == if is_the_7th { 0 } else { 1 }
 
     path = "/households/h1/interviews/introduction/move"
-    expect scene.ian.client.post(path, scenes.move_to(10, scene.ian, 7, 10)).status()
+    expect scene.ian.client.post(path, scenes.move_to("03-10", scene.ian, "03-07", 10)).status()
       == if is_the_7th { 409 } else { 200 }
   })
 }
 
 test "an introduction is recorded as held or missed once it starts on the region's clocks" {
   in_each_zone(scene => {
-    has_started = scene.wait_for_either_side(8, at_hour: 10)
+    has_started = scene.wait_for_either_side("03-08", at_hour: 10)
     action = each("introduction", "interviews/introduction/miss")
-    expect scene.ian.client.post("/households/h1/{action}", tenth).status()
+    expect scene.ian.client.post("/households/h1/{action}", dated("03-10")).status()
       == if has_started { 200 } else { 409 }
   })
 }
@@ -143,9 +141,8 @@ test "an introduction is recorded as held or missed once it starts on the region
 test "a missed interview isn't booked again for the region's today" {
   in_each_zone(scene => {
     offer_slots(scene.ian, ["03-12"])
-    is_the_12th = scene.wait_for_either_side(12)
-    missed = scene.ian.client.post("/households/h1/interviews/collection/miss", tenth)
-    expect missed.text_at("collection.date")
-      == if is_the_12th { "2027-03-11" } else { "2027-03-12" }
+    is_the_12th = scene.wait_for_either_side("03-12")
+    missed = scene.ian.client.post("/households/h1/interviews/collection/miss", dated("03-10"))
+    expect date_at(missed, "collection.date") == if is_the_12th { "03-11" } else { "03-12" }
   })
 }

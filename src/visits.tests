@@ -1,8 +1,9 @@
 import tasks
 import server/scenarios { Reply, TestClient }
-import ./samples { at, march }
+import ./samples { at, date_of }
 import ./scenes {
-  Person, add_interviewer, dated, history, move_to, offer_slots, refusal, wait_until, with_visits,
+  Person, add_interviewer, date_at, dated, history, move_to, offer_slots, refusal, wait_until,
+  with_visits, withdraw,
 }
 
 with scenarios
@@ -17,9 +18,9 @@ fn options(client: TestClient, which: Str, query: Str = "") -> Reply {
   client.get("/households/h1/interviews/{which}/options{query}")
 }
 
-// An hour's slot on a day of March, as replies show it.
-fn shown(interviewer: Person, day: Int, hour: Int) -> Text {
-  slot = json.object().put("interviewer", interviewer.id).put("date", march(day))
+// An hour's slot, as replies show it.
+fn shown(interviewer: Person, date: Str, hour: Int) -> Text {
+  slot = json.object().put("interviewer", interviewer.id).put("date", date_of(date))
   slot.put("starts", at(hour)).put("ends", at(hour + 1)).finish()
 }
 
@@ -27,17 +28,19 @@ fn only_page(slots: [Text]) -> Text { "\{\"slots\":[{slots.join(",")}]}" }
 
 test "the options are the free slots in an interview's window, and an interviewer's are their own" {
   with_visits((sue, ian, ivy) => {
-    expect options(sue, "introduction").body == only_page([shown(ivy, 5, 10), shown(ian, 5, 17)])
-    expect options(sue, "collection").body == only_page([shown(ivy, 12, 10), shown(ian, 13, 17)])
-    expect options(ian.client, "introduction").body == only_page([shown(ian, 5, 17)])
-    expect options(ian.client, "collection").body == only_page([shown(ian, 13, 17)])
+    expect options(sue, "introduction").body
+      == only_page([shown(ivy, "03-05", 10), shown(ian, "03-05", 17)])
+    expect options(sue, "collection").body
+      == only_page([shown(ivy, "03-12", 10), shown(ian, "03-13", 17)])
+    expect options(ian.client, "introduction").body == only_page([shown(ian, "03-05", 17)])
+    expect options(ian.client, "collection").body == only_page([shown(ian, "03-13", 17)])
     for which in ["introduction", "collection"] {
       expect options(ivy.client, which).status() == 404
     }
 
     expect options(sue, "refusal").status() == 404
 
-    wait_until(each(5, 9))
+    wait_until(each("03-05", "03-09"))
     expect options(sue, "introduction").body == only_page([])
   })
 }
@@ -46,8 +49,14 @@ test "options come in pages, by date, start and interviewer's id" {
   with_visits((sue, ian, ivy) => {
     offer_slots(ian, ["03-03", "03-05"])
     offer_slots(ivy, ["03-09"])
-    tied = [ian, ivy].sorted_by(person => person.id).map(person => shown(person, 5, 10))
-    all: List<Text> = [shown(ian, 3, 10), tied[0], tied[1], shown(ian, 5, 17), shown(ivy, 9, 10)]
+    tied = [ian, ivy].sorted_by(person => person.id).map(person => shown(person, "03-05", 10))
+    all: List<Text> = [
+      shown(ian, "03-03", 10),
+      tied[0],
+      tied[1],
+      shown(ian, "03-05", 17),
+      shown(ivy, "03-09", 10),
+    ]
     (client, expected) = each((sue, all), (ian.client, all.filter(slot => slot.contains(ian.id))))
 
     var from = ""
@@ -64,10 +73,10 @@ test "a cursor from an earlier day, or for the other interview, lists nothing th
   with_visits((sue, ian, ivy) => {
     offer_slots(ian, ["03-03", "03-08"])
     from = options(sue, "introduction", "?limit=1").text_at("next")
-    wait_until(5)
-    expect options(sue, "introduction", "?from={from}").body == only_page([shown(ian, 8, 10)])
+    wait_until("03-05")
+    expect options(sue, "introduction", "?from={from}").body == only_page([shown(ian, "03-08", 10)])
     expect options(sue, "collection", "?from={from}").body
-      == only_page([shown(ivy, 12, 10), shown(ian, 13, 17)])
+      == only_page([shown(ivy, "03-12", 10), shown(ian, "03-13", 17)])
   })
 }
 
@@ -87,9 +96,9 @@ fn with_outsiders(scene: fn(TestClient, Person, Person, Person)) {
 
 test "a leaver's slot isn't an option, and nor is another region's" {
   with_outsiders((sue, ian, ivy, sol) => {
-    expect options(sue, "introduction").body == only_page([shown(ian, 5, 17)])
+    expect options(sue, "introduction").body == only_page([shown(ian, "03-05", 17)])
     for outsider in [ivy, sol] {
-      expect refusal(sue.post(move_introduction, move_to(10, outsider, 5, 10)))
+      expect refusal(sue.post(move_introduction, move_to("03-10", outsider, "03-05", 10)))
         == "409 not_an_option"
     }
   })
@@ -100,19 +109,20 @@ test "only a booked diary has interviews to rearrange" {
     _ = sue.post("/households/h1/refusal", `{}`)
     expect refusal(options(sue, "collection")) == "409 not_booked"
     expect options(ian.client, "collection").status() == 404
-    expect refusal(sue.post(move_collection, move_to(10, ian, 13, 17))) == "409 not_booked"
-    expect refusal(sue.post(hold_introduction, dated(10))) == "409 not_booked"
-    expect refusal(sue.post(miss_collection, dated(10))) == "409 not_booked"
+    expect refusal(sue.post(move_collection, move_to("03-10", ian, "03-13", 17)))
+      == "409 not_booked"
+    expect refusal(sue.post(hold_introduction, dated("03-10"))) == "409 not_booked"
+    expect refusal(sue.post(miss_collection, dated("03-10"))) == "409 not_booked"
   })
 }
 
-// The days of March on which the interviewer is booked.
-fn booked_days(sue: TestClient, interviewer: Person) -> List<Int> {
+// The dates on which the interviewer is booked.
+fn booked_dates(sue: TestClient, interviewer: Person) -> List<Text> {
   listed = sue.get("/interviewers/{interviewer.id}/slots?since=2027-03-01")
-  slots = List.filled_by(listed.int_at("slots.size"), i => listed.json_at("slots.{i}"))
-  List.filled_by(31, i => i + 1).filter(day => {
-    slots.any(slot => slot.contains("{march(day)}") and slot.contains("household"))
-  })
+  List
+    .filled_by(listed.int_at("slots.size"), i => "slots.{i}")
+    .filter(slot => listed.json_at(slot).contains("household"))
+    .map(slot => date_at(listed, "{slot}.date"))
 }
 
 // The dates of a diary's introduction, its day and its collection, as in "03-09 03-10 03-11".
@@ -124,39 +134,42 @@ fn dates(diary: Reply, under: Str = "") -> Text {
 test "an interview moves only to one of the caller's options, and the diary keeps its date" {
   with_visits((sue, ian, ivy) => {
     before = sue.get("/households/h1").body
-    for (owner, day, hour) in [
-      (ian, 2, 17),
-      (ian, 10, 17),
-      (ivy, 5, 10),
-      (ian, 9, 17),
-      (ian, 5, 10),
+    for (owner, date, hour) in [
+      (ian, "03-02", 17),
+      (ian, "03-10", 17),
+      (ivy, "03-05", 10),
+      (ian, "03-09", 17),
+      (ian, "03-05", 10),
     ] {
-      expect refusal(ian.client.post(move_introduction, move_to(10, owner, day, hour)))
+      expect refusal(ian.client.post(move_introduction, move_to("03-10", owner, date, hour)))
         == "409 not_an_option"
     }
 
-    expect refusal(ian.client.post(move_introduction, move_to(17, ian, 5, 17))) == "409 wrong_date"
-    expect ivy.client.post(move_introduction, move_to(10, ivy, 5, 10)).status() == 404
+    expect refusal(ian.client.post(move_introduction, move_to("03-17", ian, "03-05", 17)))
+      == "409 wrong_date"
+    expect ivy.client.post(move_introduction, move_to("03-10", ivy, "03-05", 10)).status() == 404
     expect sue.get("/households/h1").body == before
 
-    expect dates(ian.client.post(move_introduction, move_to(10, ian, 5, 17))) == "03-05 03-10 03-11"
-    expect booked_days(sue, ian) == [5, 11]
+    expect dates(ian.client.post(move_introduction, move_to("03-10", ian, "03-05", 17)))
+      == "03-05 03-10 03-11"
+    expect booked_dates(sue, ian) == ["03-05", "03-11"]
 
-    expect sue.post(move_introduction, move_to(10, ivy, 5, 10)).json_at("introduction")
-      == shown(ivy, 5, 10)
+    expect sue.post(move_introduction, move_to("03-10", ivy, "03-05", 10)).json_at("introduction")
+      == shown(ivy, "03-05", 10)
     expect dates(ivy.client.get("/households/h1"), "diary.") == "03-05 03-10 03-11"
-    expect booked_days(sue, ian) == [11] and booked_days(sue, ivy) == [5]
-    expect history(sue) == ["moved_introduction 2027-03-10", "moved_introduction 2027-03-10"]
+    expect booked_dates(sue, ian) == ["03-11"] and booked_dates(sue, ivy) == ["03-05"]
+    expect history(sue) == ["moved_introduction 03-10", "moved_introduction 03-10"]
   })
 }
 
 test "an interview that has started can be moved, which frees its slot and records the note" {
   with_visits((sue, ian, ivy) => {
-    wait_until(12)
-    expect refusal(sue.post(move_collection, move_to(10, ivy, 12, 10))) == "409 not_an_option"
-    body = move_to(10, ian, 13, 17, note: "At work")
+    wait_until("03-12")
+    expect refusal(sue.post(move_collection, move_to("03-10", ivy, "03-12", 10)))
+      == "409 not_an_option"
+    body = move_to("03-10", ian, "03-13", 17, note: "At work")
     expect dates(ian.client.post(move_collection, body)) == "03-09 03-10 03-13"
-    expect booked_days(sue, ian) == [9, 13]
+    expect booked_dates(sue, ian) == ["03-09", "03-13"]
     expect sue.get("/households/h1")
       .json_at("history.0")
       .starts_with(
@@ -167,8 +180,9 @@ test "an interview that has started can be moved, which frees its slot and recor
 
 test "an interviewer who takes over a colleague's only interview ends the colleague's access" {
   with_visits((sue, ian, ivy) => {
-    _ = sue.post(move_introduction, move_to(10, ivy, 5, 10))
-    expect dates(ivy.client.post(move_collection, move_to(10, ivy, 12, 10))) == "03-05 03-10 03-12"
+    _ = sue.post(move_introduction, move_to("03-10", ivy, "03-05", 10))
+    expect dates(ivy.client.post(move_collection, move_to("03-10", ivy, "03-12", 10)))
+      == "03-05 03-10 03-12"
     expect ian.client.get("/households/h1").status() == 404
   })
 }
@@ -179,15 +193,18 @@ test "when two interviews are moved to one slot at once, one stays as it was" {
     _ = scenes.add_household(sue, "h2")
     expect dates(scenes.assign(sue), "assigned.0.diary.") == "03-02 03-03 03-05"
 
-    moves = [(sue, "h1", "introduction", 10), (scenes.log_in("admin"), "h2", "collection", 3)]
+    moves = [
+      (sue, "h1", "introduction", "03-10"),
+      (scenes.log_in("admin"), "h2", "collection", "03-03"),
+    ]
     before = moves.map(it => Text(sue.get("/households/{it.1}").body))
     replies = simulate(only: [], () => tasks.map_index(2, i => {
       (client, id, which, diary_day) = moves[i]
-      client.post("/households/{id}/interviews/{which}/move", move_to(diary_day, ivy, 5, 10))
+      client.post("/households/{id}/interviews/{which}/move", move_to(diary_day, ivy, "03-05", 10))
     }))
 
     loser = if replies[0].status() == 200 { 1 } else { 0 }
-    expect replies[1 - loser].json_at(moves[1 - loser].2) == shown(ivy, 5, 10)
+    expect replies[1 - loser].json_at(moves[1 - loser].2) == shown(ivy, "03-05", 10)
     expect refusal(replies[loser]) == "409 not_an_option"
     expect sue.get("/households/{moves[loser].1}").body == before[loser]
   })
@@ -195,25 +212,25 @@ test "when two interviews are moved to one slot at once, one stays as it was" {
 
 test "an introduction is recorded as held once it has started, and stays until a postponement" {
   with_visits((sue, ian, ivy) => {
-    wait_until(9, 16, 59)
-    expect refusal(ian.client.post(hold_introduction, dated(10))) == "409 too_early"
-    wait_until(9, 17)
-    expect refusal(ian.client.post(hold_introduction, dated(17))) == "409 wrong_date"
-    expect ivy.client.post(hold_introduction, dated(10)).status() == 404
+    wait_until("03-09", 16, 59)
+    expect refusal(ian.client.post(hold_introduction, dated("03-10"))) == "409 too_early"
+    wait_until("03-09", 17)
+    expect refusal(ian.client.post(hold_introduction, dated("03-17"))) == "409 wrong_date"
+    expect ivy.client.post(hold_introduction, dated("03-10")).status() == 404
     expect not sue.get("/households/h1").contains("held")
 
     held = ian.client.post(hold_introduction, `{"date":"2027-03-10","note":"Met Ada"}`)
     expect held.json_at("introduction.held") == "true"
-    expect held.json_at("collection") == shown(ian, 11, 17)
+    expect held.json_at("collection") == shown(ian, "03-11", 17)
     scenarios.kill()
     scenarios.start([])
 
     for refused in [
-      ian.client.post(hold_introduction, dated(10)),
+      ian.client.post(hold_introduction, dated("03-10")),
       options(ian.client, "introduction"),
-      ian.client.post(miss_introduction, dated(10)),
-      sue.post(move_introduction, move_to(10, ian, 10, 17)),
-      ian.client.delete("/interviewers/{ian.id}/slots/2027-03-09/17:00"),
+      ian.client.post(miss_introduction, dated("03-10")),
+      sue.post(move_introduction, move_to("03-10", ian, "03-10", 17)),
+      withdraw(ian, "03-09", 17),
     ] {
       expect refusal(refused) == "409 held"
     }
@@ -221,34 +238,38 @@ test "an introduction is recorded as held once it has started, and stays until a
     expect sue.get("/households/h1").json_at("diary") == held.body
     expect sue.get("/households/h1").text_at("history.0.note") == "Met Ada"
 
-    postponed = ian.client.post("/households/h1/postponement", dated(10))
+    postponed = ian.client.post("/households/h1/postponement", dated("03-10"))
     expect dates(postponed) == "03-16 03-17 03-18" and not postponed.contains("held")
-    expect history(sue) == ["introduction 2027-03-10", "postponement 2027-03-10"]
+    expect history(sue) == ["introduction 03-10", "postponement 03-10"]
   })
 }
 
 test "an introduction stays held however its collection is rearranged" {
   with_visits((sue, ian, ivy) => {
-    wait_until(9, 17)
-    held = Text(ian.client.post(hold_introduction, dated(10)).json_at("introduction"))
+    wait_until("03-09", 17)
+    held = Text(ian.client.post(hold_introduction, dated("03-10")).json_at("introduction"))
     expect options(sue, "collection").int_at("slots.size") == 2
-    expect sue.post(move_collection, move_to(10, ian, 13, 17)).json_at("introduction") == held
-    expect ian.client.delete("/interviewers/{ian.id}/slots/2027-03-13/17:00").status() == 204
+    expect sue.post(move_collection, move_to("03-10", ian, "03-13", 17)).json_at("introduction")
+      == held
+    expect withdraw(ian, "03-13", 17).status() == 204
     expect sue.delete("/staff/{ian.id}").json_at("moved") == `["h1"]`
 
     after = sue.get("/households/h1")
     expect after.json_at("diary.introduction") == held
-    expect after.json_at("diary.collection") == shown(ivy, 12, 10)
+    expect after.json_at("diary.collection") == shown(ivy, "03-12", 10)
   })
 }
 
 test "a leaver's held introduction isn't handed over when the region's clocks go back" {
   with_visits((sue, ian, ivy) => {
-    _ = sue.post(move_introduction, move_to(10, ian, 5, 17))
+    _ = sue.post(move_introduction, move_to("03-10", ian, "03-05", 17))
     is_collection_ians = each(true, false)
-    if not is_collection_ians { _ = sue.post(move_collection, move_to(10, ivy, 12, 10)) }
-    wait_until(5, 17)
-    held = Text(ian.client.post(hold_introduction, dated(10)).json_at("introduction"))
+    if not is_collection_ians {
+      _ = sue.post(move_collection, move_to("03-10", ivy, "03-12", 10))
+    }
+
+    wait_until("03-05", 17)
+    held = Text(ian.client.post(hold_introduction, dated("03-10")).json_at("introduction"))
 
     offer_slots(ivy, ["03-08"])
     scenes.add_region(sue, "north", "America/New_York")
@@ -260,32 +281,30 @@ test "a leaver's held introduction isn't handed over when the region's clocks go
 
 test "a missed introduction is booked again, and postpones the diary once no slot can take it" {
   with_visits((sue, ian, ivy) => {
-    _ = ian.client.post(move_introduction, move_to(10, ian, 5, 17))
-    wait_until(5, 18)
-    expect refusal(ian.client.post(miss_introduction, dated(17))) == "409 wrong_date"
-    expect ivy.client.post(miss_introduction, dated(10)).status() == 404
-    expect dates(ian.client.post(miss_introduction, dated(10))) == "03-09 03-10 03-11"
-    expect booked_days(sue, ian) == [9, 11]
+    _ = ian.client.post(move_introduction, move_to("03-10", ian, "03-05", 17))
+    wait_until("03-05", 18)
+    expect refusal(ian.client.post(miss_introduction, dated("03-17"))) == "409 wrong_date"
+    expect ivy.client.post(miss_introduction, dated("03-10")).status() == 404
+    expect dates(ian.client.post(miss_introduction, dated("03-10"))) == "03-09 03-10 03-11"
+    expect booked_dates(sue, ian) == ["03-09", "03-11"]
 
     has_replacement = each(true, false)
-    if not has_replacement {
-      _ = ian.client.delete("/interviewers/{ian.id}/slots/2027-03-18/17:00")
-    }
+    if not has_replacement { _ = withdraw(ian, "03-18", 17) }
 
-    wait_until(9, 18)
+    wait_until("03-09", 18)
     missed = ian.client.post(miss_introduction, `{"date":"2027-03-10","note":"Nobody home"}`)
     if has_replacement {
-      expect dates(missed) == "03-16 03-17 03-18" and booked_days(sue, ian) == [16, 18]
+      expect dates(missed) == "03-16 03-17 03-18" and booked_dates(sue, ian) == ["03-16", "03-18"]
     } else {
-      expect missed.text_at("status") == "postponed" and booked_days(sue, ian).is_empty()
+      expect missed.text_at("status") == "postponed" and booked_dates(sue, ian).is_empty()
       expect sue.get("/regions/north/coverage").int_at("days.2.short_by") == 1
     }
 
     expect history(sue) == [
-      "moved_introduction 2027-03-10",
-      "missed_introduction 2027-03-10",
-      "missed_introduction 2027-03-10",
-      "postponement 2027-03-10",
+      "moved_introduction 03-10",
+      "missed_introduction 03-10",
+      "missed_introduction 03-10",
+      "postponement 03-10",
     ]
 
     after = sue.get("/households/h1")
@@ -296,70 +315,75 @@ test "a missed introduction is booked again, and postpones the diary once no slo
 
 test "a missed collection is booked again, and stays as it's booked once no slot can take it" {
   with_visits((sue, ian, _) => {
-    wait_until(11, 18)
-    moved = ian.client.post(miss_collection, dated(10))
-    expect moved.json_at("collection") == shown(ian, 13, 17)
-    expect refusal(ian.client.post(miss_collection, dated(10))) == "409 too_early"
+    wait_until("03-11", 18)
+    moved = ian.client.post(miss_collection, dated("03-10"))
+    expect moved.json_at("collection") == shown(ian, "03-13", 17)
+    expect refusal(ian.client.post(miss_collection, dated("03-10"))) == "409 too_early"
 
-    wait_until(13, 18)
-    expect ian.client.post(miss_collection, dated(10)).body == moved.body
-    expect booked_days(sue, ian) == [9, 13]
+    wait_until("03-13", 18)
+    expect ian.client.post(miss_collection, dated("03-10")).body == moved.body
+    expect booked_dates(sue, ian) == ["03-09", "03-13"]
 
-    wait_until(14)
-    expect ian.client.post("/households/h1/collection", dated(10)).text_at("status") == "collected"
+    wait_until("03-14")
+    expect ian.client.post("/households/h1/collection", dated("03-10")).text_at("status")
+      == "collected"
     expect history(sue)
-      == ["missed_collection 2027-03-10", "missed_collection 2027-03-10", "collection 2027-03-10"]
+      == ["missed_collection 03-10", "missed_collection 03-10", "collection 03-10"]
   })
 }
 
 test "a missed collection that stayed can be moved, postponed or reported missed again" {
   with_visits((sue, ian, ivy) => {
-    wait_until(9, 17)
-    _ = ian.client.post(hold_introduction, dated(10))
-    _ = ian.client.delete("/interviewers/{ian.id}/slots/2027-03-13/17:00")
-    wait_until(12)
-    expect dates(ian.client.post(miss_collection, dated(10))) == "03-09 03-10 03-11"
+    wait_until("03-09", 17)
+    _ = ian.client.post(hold_introduction, dated("03-10"))
+    _ = withdraw(ian, "03-13", 17)
+    wait_until("03-12")
+    expect dates(ian.client.post(miss_collection, dated("03-10"))) == "03-09 03-10 03-11"
 
     offer_slots(ivy, ["03-13"])
     (path, body, expected) = each<(Text, Text, Text)>(
-      (move_collection, move_to(10, ivy, 13, 10), "03-09 03-10 03-13"),
-      (miss_collection, dated(10), "03-09 03-10 03-13"),
-      ("/households/h1/postponement", dated(10), "03-16 03-17 03-18"),
+      (move_collection, move_to("03-10", ivy, "03-13", 10), "03-09 03-10 03-13"),
+      (miss_collection, dated("03-10"), "03-09 03-10 03-13"),
+      ("/households/h1/postponement", dated("03-10"), "03-16 03-17 03-18"),
     )
 
     after = sue.post(path, body)
     expect dates(after) == expected
-    expect after.contains("held") == (after.text_at("date") == "2027-03-10")
+    expect after.contains("held") == (date_at(after, "date") == "03-10")
   })
 }
 
 test "a missed interview stays with its own interviewer, whoever reports it" {
   with_visits((sue, ian, ivy) => {
-    _ = sue.post(move_introduction, move_to(10, ivy, 5, 10))
-    wait_until(11, 18)
-    expect ivy.client.post(miss_collection, dated(10)).json_at("collection") == shown(ian, 13, 17)
+    _ = sue.post(move_introduction, move_to("03-10", ivy, "03-05", 10))
+    wait_until("03-11", 18)
+    expect ivy.client.post(miss_collection, dated("03-10")).json_at("collection")
+      == shown(ian, "03-13", 17)
   })
 }
 
 test "a leaver's missed interview goes to a colleague, even if the leaver's slots come round again" {
   with_visits((sue, ian, ivy) => {
-    _ = sue.post(move_introduction, move_to(10, ivy, 5, 10))
+    _ = sue.post(move_introduction, move_to("03-10", ivy, "03-05", 10))
     offer_slots(ivy, ["03-06"])
-    wait_until(5, 12)
+    wait_until("03-05", 12)
     scenarios.move_clock(2 * scenarios.day)
     expect sue.delete("/staff/{ivy.id}").status() == 200
     scenarios.move_clock(-2 * scenarios.day)
-    expect sue.post(miss_introduction, dated(10)).json_at("introduction") == shown(ian, 9, 17)
+    expect sue.post(miss_introduction, dated("03-10")).json_at("introduction")
+      == shown(ian, "03-09", 17)
   })
 }
 
 test "when an introduction is reported held and missed at once, only one report is taken" {
   with_visits((sue, ian, _) => {
-    _ = ian.client.post(move_introduction, move_to(10, ian, 5, 17))
-    wait_until(5, 18)
+    _ = ian.client.post(move_introduction, move_to("03-10", ian, "03-05", 17))
+    wait_until("03-05", 18)
     reports = [(sue, hold_introduction), (ian.client, miss_introduction)]
-    replies =
-      simulate(only: [], () => tasks.map_index(2, i => reports[i].0.post(reports[i].1, dated(10))))
+    replies = simulate(
+      only: [],
+      () => tasks.map_index(2, i => reports[i].0.post(reports[i].1, dated("03-10"))),
+    )
 
     after = sue.get("/households/h1")
     if replies[0].status() == 200 {
@@ -374,14 +398,14 @@ test "when an introduction is reported held and missed at once, only one report 
 
 test "whatever fails, a miss and its postponement are saved together, and only once" {
   with_visits((sue, ian, _) => {
-    wait_until(9, 18)
+    wait_until("03-09", 18)
     client = ian.client.with_header("idempotency-key", "miss")
-    first = simulate(() => client.post(miss_introduction, dated(10)))
-    both: List<Text> = ["missed_introduction 2027-03-10", "postponement 2027-03-10"]
+    first = simulate(() => client.post(miss_introduction, dated("03-10")))
+    both: List<Text> = ["missed_introduction 03-10", "postponement 03-10"]
     saved = history(sue)
     expect saved == both or (saved.is_empty() and first.end is not :status(200))
 
-    expect dates(client.post(miss_introduction, dated(10))) == "03-16 03-17 03-18"
+    expect dates(client.post(miss_introduction, dated("03-10"))) == "03-16 03-17 03-18"
     expect history(sue) == both
   })
 }
