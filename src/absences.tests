@@ -3,7 +3,8 @@ import json
 import tasks
 import server/scenarios { Reply, TestClient, kill, start }
 import ./scenes {
-  Person, add_household, assign, date_at, dated, history, move_to, offer_slots, refusal, withdraw,
+  Person, add_household, assign, date_at, dated, diary_of, history, move_to, offer_slots, postpone,
+  refusal, summary, withdraw,
 }
 
 with scenarios
@@ -14,35 +15,6 @@ fn with_later_slots(scene: fn(TestClient, Person, Person)) {
     offer_slots(ian, ["03-16", "03-18", "03-22", "03-23", "03-25", "03-30", "04-01"], hours: [17])
     scene(sue, ian, ivy)
   })
-}
-
-fn postpone(client: TestClient, back_on: Str?, from: Str = "03-10", id: Str = "h1") -> Reply {
-  var body = json.object().put("date", "2027-{from}")
-  if back_on is some(date) { body = body.put("back_on", "2027-{date}") }
-  client.post("/households/{id}/postponement", body.finish())
-}
-
-// A diary's status and whichever dates it has, as in "booked 03-23 03-24 03-25, back 03-22".
-fn summary(diary_json: Str) -> Text {
-  diary = json.parse(diary_json)
-  var text = Text(diary.at("status").text())
-  for date in [
-    diary.at("introduction").at("date"),
-    diary.at("date"),
-    diary.at("collection").at("date"),
-  ] {
-    if date.opt_text() is some(shown) { text += " {shown.trim_prefix("2027-")}" }
-  }
-
-  if diary_json.contains("back_on") {
-    text += ", back {diary.at("back_on").text().trim_prefix("2027-")}"
-  }
-
-  text
-}
-
-fn diary_of(client: TestClient, id: Str = "h1") -> Text {
-  summary(client.get("/households/{id}").json_at("diary"))
 }
 
 test "a diary moves on by as many weeks as it takes for both interviews to find the household home" {
@@ -57,14 +29,14 @@ test "a diary moves on by as many weeks as it takes for both interviews to find 
       ("03-24", "booked 03-30 03-31 04-01, back 03-24"),
     )
 
-    expect summary(postpone(ian.client, back_on).body) == expected
+    expect summary(postpone(ian.client, "03-10", back_on).body) == expected
     expect history(ian.client) == ["postponement 03-10"]
   })
 }
 
 test "back_on is shown wherever the diary is, after a restart and once it has passed" {
   with_later_slots((sue, ian, _) => {
-    moved = postpone(ian.client, "03-22")
+    moved = postpone(ian.client, "03-10", back_on: "03-22")
     expect date_at(moved, "back_on") == "03-22"
     kill()
     start([])
@@ -114,7 +86,7 @@ test "back_on may be null or any date at all, but takes no diary out of its seas
 
 test "a later batch heeds back_on" {
   with_later_slots((sue, ian, _) => {
-    expect summary(postpone(ian.client, "04-05").body) == "postponed, back 04-05"
+    expect summary(postpone(ian.client, "03-10", back_on: "04-05").body) == "postponed, back 04-05"
     expect sue.get("/regions/north/coverage").int_at("days.2.short_by") == 1
     kill()
     start([])
@@ -132,7 +104,7 @@ test "a later batch heeds back_on" {
 
 test "a household that comes back is booked, though another has met its target meanwhile" {
   scenes.with_first_booking((sue, ian, _) => {
-    _ = postpone(ian.client, "03-22")
+    _ = postpone(ian.client, "03-10", back_on: "03-22")
     _ = add_household(sue, "h2")
     expect summary(assign(sue).json_at("assigned.0.diary")) == "booked 03-09 03-10 03-11"
     offer_slots(ian, ["03-23", "03-25"], hours: [17])
@@ -150,14 +122,14 @@ test "a household that comes back is booked, though another has met its target m
 
 test "a later postponement drops back_on, unless it gives a new one" {
   with_later_slots((_, ian, _) => {
-    _ = postpone(ian.client, "03-22")
+    _ = postpone(ian.client, "03-10", back_on: "03-22")
     (back_on, expected) = each<(Str?, Str)>(
       (none, "booked 03-30 03-31 04-01"),
       ("03-02", "booked 03-30 03-31 04-01, back 03-02"),
       ("03-31", "postponed, back 03-31"),
     )
 
-    expect summary(postpone(ian.client, back_on, from: "03-24").body) == expected
+    expect summary(postpone(ian.client, "03-24", back_on).body) == expected
   })
 }
 
@@ -170,7 +142,7 @@ test "a closed diary has no back_on" {
       ("03-22", "collection", dated("03-24"), "collected 03-24"),
     )
 
-    _ = postpone(ian.client, back_on)
+    _ = postpone(ian.client, "03-10", back_on)
     scenes.wait_until("03-25")
     expect summary(sue.post("/households/h1/{action}", body).body) == expected
     expect diary_of(sue) == expected
@@ -182,10 +154,10 @@ test "a date that one household's back_on rules out is still open to another in 
     // Either may be first in the queue, so each has a turn at being the one that's back sooner.
     (h1_back, h2_back, sooner, later) =
       each(("04-06", "04-02", "h2", "h1"), ("04-02", "04-06", "h1", "h2"))
-    _ = postpone(ian.client, h1_back)
+    _ = postpone(ian.client, "03-10", h1_back)
     _ = add_household(sue, "h2")
     expect date_at(assign(sue), "assigned.0.diary.date") == "03-10"
-    expect postpone(ian.client, h2_back, id: "h2").text_at("status") == "postponed"
+    expect postpone(ian.client, "03-10", h2_back, id: "h2").text_at("status") == "postponed"
 
     offer_slots(ian, ["04-02", "04-08"], hours: [17])
     expect assign(sue).int_at("assigned.size") == 1
@@ -196,7 +168,7 @@ test "a date that one household's back_on rules out is still open to another in 
 
 test "a slot from before the household is back isn't an option" {
   with_later_slots((sue, ian, _) => {
-    _ = postpone(ian.client, "03-22")
+    _ = postpone(ian.client, "03-10", back_on: "03-22")
     (client, path) = (each(sue, ian.client), "/households/h1/interviews/introduction")
     options = client.get("{path}/options")
     expect options.int_at("slots.size") == 1 and date_at(options, "slots.0.date") == "03-22"
@@ -209,7 +181,7 @@ test "a slot from before the household is back isn't an option" {
 
 test "nor does such a slot take an interview that's withdrawn" {
   with_later_slots((sue, ian, ivy) => {
-    _ = postpone(ian.client, "03-22")
+    _ = postpone(ian.client, "03-10", back_on: "03-22")
     offer_slots(ivy, ["03-21"], hours: [17])
     expect withdraw(ian, "03-23", 17).status() == 204
     expect diary_of(sue) == "booked 03-22 03-24 03-25, back 03-22"
@@ -219,7 +191,7 @@ test "nor does such a slot take an interview that's withdrawn" {
 
 test "a handover heeds back_on, and drops it if it postpones the diary" {
   with_later_slots((sue, ian, ivy) => {
-    _ = postpone(ian.client, "03-22")
+    _ = postpone(ian.client, "03-10", back_on: "03-22")
     offer_slots(ivy, ["03-19", "03-25"])
     has_cover = each(true, false)
     if has_cover { offer_slots(ivy, ["03-23"]) }
@@ -234,7 +206,7 @@ test "a handover heeds back_on, and drops it if it postpones the diary" {
 
 test "a slot that's too early for one of a leaver's households can cover another" {
   with_later_slots((sue, ian, ivy) => {
-    _ = postpone(ian.client, "03-22")
+    _ = postpone(ian.client, "03-10", back_on: "03-22")
     _ = scenes.set_targets(sue, [0, 0, 1, 1, 0, 0, 0])
     _ = add_household(sue, "h2")
     for date in ["03-09", "03-11", "03-16", "03-18", "03-30", "04-01"] {
@@ -253,7 +225,7 @@ test "a slot that's too early for one of a leaver's households can cover another
 
 test "back_on outlasts a visit that's held or booked again, but not a miss that postpones" {
   with_later_slots((sue, ian, _) => {
-    _ = postpone(ian.client, "03-22")
+    _ = postpone(ian.client, "03-10", back_on: "03-22")
     _ = sue.post("/households/h1/interviews/introduction/move", move_to("03-24", ian, "03-22", 17))
     offer_slots(ian, ["03-26"], hours: [17])
     (today, action, expected) = each(
@@ -272,8 +244,10 @@ test "back_on outlasts a visit that's held or booked again, but not a miss that 
 test "of two postponements at once, only the one that's accepted gives its back_on" {
   with_later_slots((sue, ian, _) => {
     (callers, dates) = ([sue, ian.client], ["03-22", "03-24"])
-    statuses =
-      simulate(only: [], () => tasks.map_index(2, i => postpone(callers[i], dates[i]).status()))
+    statuses = simulate(
+      only: [],
+      () => tasks.map_index(2, i => postpone(callers[i], "03-10", dates[i]).status()),
+    )
     expect statuses.sorted() == [200, 409]
     expect diary_of(sue)
       == if statuses[0] == 200 {
@@ -293,8 +267,7 @@ fn correct(client: TestClient, body: Str, id: Str = "h1") -> Reply {
 fn with_mistyped_year(scene: fn(TestClient, Person)) {
   scenes.with_first_booking((sue, ian, _) => {
     offer_slots(ian, ["03-16", "03-18", "03-23", "03-25"], hours: [17])
-    body = `{"date":"2027-03-10","back_on":"2028-03-22"}`
-    expect summary(ian.client.post("/households/h1/postponement", body).body)
+    expect summary(postpone(ian.client, "03-10", back_on: "2028-03-22").body)
       == "postponed, back 2028-03-22"
     expect assign(sue).json_at("assigned") == "[]"
     scene(sue, ian)
@@ -303,15 +276,15 @@ fn with_mistyped_year(scene: fn(TestClient, Person)) {
 
 test "a supervisor corrects or clears a back_on, and the next batch heeds that" {
   with_mistyped_year((sue, _) => {
-    (body, note, corrected, booked) = each(
+    (body, entry, corrected, booked) = each(
       (
         `{"back_on":"2027-03-22","note":"Wrong year"}`,
-        "Wrong year",
+        "correction 03-10: Wrong year",
         "postponed, back 03-22",
         "booked 03-23 03-24 03-25, back 03-22",
       ),
-      (`{"back_on":null}`, "", "postponed", "booked 03-16 03-17 03-18"),
-      (`{}`, "", "postponed", "booked 03-16 03-17 03-18"),
+      (`{"back_on":null}`, "correction 03-10", "postponed", "booked 03-16 03-17 03-18"),
+      (`{}`, "correction 03-10", "postponed", "booked 03-16 03-17 03-18"),
     )
 
     reply = correct(sue, body)
@@ -320,17 +293,16 @@ test "a supervisor corrects or clears a back_on, and the next batch heeds that" 
     start([])
     shown = sue.get("/households/h1")
     expect shown.json_at("diary") == reply.body
-    expect shown.text_at("history.1.note") == note
     expect shown.text_at("history.1.by") == scenes.id_of("sue")
 
     expect summary(assign(sue).json_at("assigned.0.diary")) == booked
-    expect history(sue) == ["postponement 03-10", "correction 03-10"]
+    expect history(sue) == ["postponement 03-10", entry]
   })
 }
 
 test "a correction that changes nothing is still added to the history" {
   scenes.with_first_booking((sue, ian, _) => {
-    _ = postpone(ian.client, "03-22")
+    _ = postpone(ian.client, "03-10", back_on: "03-22")
     for _ in 0..2 {
       expect correct(sue, `{"back_on":"2027-03-22"}`).status() == 200
     }
@@ -353,7 +325,7 @@ test "a correction that's refused changes nothing" {
 
 test "only a postponed diary's back_on can be corrected" {
   with_later_slots((sue, ian, _) => {
-    _ = postpone(ian.client, "03-22")
+    _ = postpone(ian.client, "03-10", back_on: "03-22")
     _ = add_household(sue, "h2")
     scenes.wait_until("03-25")
     (id, status) = each(

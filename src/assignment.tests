@@ -4,7 +4,7 @@ import ./calendar { Season }
 import ./samples { at, date_of, march }
 import ./state { Slot }
 import ./scenes {
-  Person, add_household, add_households, date_at, dated, every_date, offer_slots, refusal,
+  Person, add_household, add_households, date_at, every_date, offer_slots, postpone, refusal,
   set_targets, with_survey, withdraw,
 }
 
@@ -163,8 +163,8 @@ fn book_and_postpone(sue: TestClient, count: Int) {
   batch = scenes.assign(sue)
   expect batch.int_at("assigned.size") == count
   for i, date in dates_in(batch) {
-    path = "/households/{batch.text_at("assigned.{i}.id")}/postponement"
-    expect sue.post(path, dated(date)).text_at("status") == "postponed"
+    id = batch.text_at("assigned.{i}.id")
+    expect postpone(sue, date, id: id).text_at("status") == "postponed"
   }
 }
 

@@ -2,7 +2,7 @@ import server/scenarios { Reply, TestClient, day, wait }
 import ./calendar { DiaryDay, Targets }
 import ./samples { at, march }
 import ./state { Household, Region }
-import ./scenes { add_households, date_at, dated, offer_slots, set_targets, with_survey }
+import ./scenes { add_households, date_at, dated, offer_slots, postpone, set_targets, with_survey }
 
 with scenarios
 
@@ -20,7 +20,7 @@ test "each household is in one column, and only those booked or collected meet t
     _ = scenes.assign(sue)
     wait(3 * day)
     _ = sue.post("/households/h1/collection", dated("03-03"))
-    _ = sue.post("/households/h2/postponement", dated("03-03"))
+    _ = postpone(sue, "03-03", id: "h2")
     _ = sue.post("/households/h3/refusal", `{}`)
 
     report = sue.get("/regions/north/coverage")
@@ -45,7 +45,7 @@ test "postponed and refused households each have their own column" {
     offer_slots(ian, ["03-02", "03-04"], hours: [10, 11, 12])
     add_households(sue, 3)
     _ = scenes.assign(sue)
-    _ = sue.post("/households/h1/postponement", dated("03-03"))
+    _ = postpone(sue, "03-03")
     for id in ["h2", "h3"] { _ = sue.post("/households/{id}/refusal", `{}`) }
     expect sue.get("/regions/north/coverage")
       .json_at("days.2")

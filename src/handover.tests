@@ -5,8 +5,8 @@ import ./diary { Diary, Interview }
 import ./samples { at, date_of, march, spring_day }
 import ./state { Household, Outcome, Slot, supervisor_role }
 import ./scenes {
-  Person, add_household, add_interviewer, date_at, dated, offer_slots, refusal, with_survey,
-  withdraw,
+  Person, add_household, add_interviewer, date_at, dated, history, offer_slots, refusal,
+  with_survey, withdraw,
 }
 
 with scenarios
@@ -215,39 +215,39 @@ test "a leaver's slots aren't counted as cover when a clock that ran fast is put
   })
 }
 
-// Each entry in a household's history, with who added it and why.
-fn entries(sue: TestClient, id: Str = "h1") -> List<(Text, Text, Text)> {
-  (shown, history) = (sue.get("/households/{id}"), scenes.history(sue, id))
-  List.filled_by(history.size, i => {
-    (history[i], shown.text_at("history.{i}.by"), shown.text_at("history.{i}.note"))
-  })
-}
-
 test "an interview that a withdrawal or a dismissal moves is added to the history" {
   scenes.with_first_booking((sue, ian, ivy) => {
-    expect refusal(withdraw(ian, "03-11", 17)) == "409 in_use" and entries(sue).is_empty()
+    expect refusal(withdraw(ian, "03-11", 17)) == "409 in_use" and history(sue).is_empty()
 
     offer_slots(ivy, ["03-05", "03-12"])
     (caller, caller_id) = each((ian.client, ian.id), (sue, scenes.id_of("sue")))
     expect withdraw(Person { ..ian, client: caller }, "03-11", 17).status() == 204
-    withdrawn = (Text("moved_collection 03-10"), caller_id, Text("The slot was withdrawn."))
-    expect entries(sue) == [withdrawn]
+    withdrawn = "moved_collection 03-10: The slot was withdrawn."
+    expect history(sue) == [withdrawn]
 
-    left = (Text("moved_introduction 03-10"), scenes.id_of("sue"), Text("The interviewer left."))
     for _ in 0..2 {
       expect sue.delete("/staff/{ian.id}").status() == 200
-      expect entries(sue) == [withdrawn, left]
+      expect history(sue) == [withdrawn, "moved_introduction 03-10: The interviewer left."]
     }
+
+    shown = sue.get("/households/h1")
+    expect shown.text_at("history.0.by") == caller_id
+    expect shown.text_at("history.1.by") == scenes.id_of("sue")
   })
 }
 
 test "a dismissal records an introduction's move before a collection's, and a postponement alone" {
   with_contested_slot(has_h3: true, (sue, ian, _) => {
     _ = sue.delete("/staff/{ian.id}")
-    expect scenes.history(sue) == ["moved_introduction 03-10", "moved_collection 03-10"]
-    expect entries(sue).all(entry => entry.2 == "The interviewer left.")
-    expect scenes.history(sue, "h2") == ["moved_introduction 03-14", "postponement 03-14"]
-    expect scenes.history(sue, "h3") == ["postponement 03-18"]
+    expect history(sue) == [
+      "moved_introduction 03-10: The interviewer left.",
+      "moved_collection 03-10: The interviewer left.",
+    ]
+    expect history(sue, "h2") == [
+      "moved_introduction 03-14: The slot was withdrawn.",
+      "postponement 03-14: The interviewer left.",
+    ]
+    expect history(sue, "h3") == ["postponement 03-18: The interviewer left."]
   })
 }
 
@@ -296,9 +296,9 @@ test "of three diaries that each need another's slot, the earliest is kept" {
     expect sue.delete("/staff/{ian.id}").body
       == `{"moved":["h1"],"postponed":["h2","h3"],"to_collect":[],"needs_password":[]}`
     expect_ivys(sue, ivy, "h1", "03-08", "03-12")
-    expect scenes.history(sue, "h1")[2..] == ["moved_introduction 03-10"]
-    expect scenes.history(sue, "h2")[2..] == ["postponement 03-14"]
-    expect scenes.history(sue, "h3")[2..] == ["postponement 03-15"]
+    expect history(sue, "h1")[2..] == ["moved_introduction 03-10: The interviewer left."]
+    expect history(sue, "h2")[2..] == ["postponement 03-14: The interviewer left."]
+    expect history(sue, "h3")[2..] == ["postponement 03-15: The interviewer left."]
   })
 }
 
@@ -311,8 +311,11 @@ test "a diary whose slot goes to an earlier one keeps its date if both its inter
       == `{"moved":["h1","h2"],"postponed":[],"to_collect":[],"needs_password":[]}`
     expect_ivys(sue, ivy, "h1", "03-04", "03-10")
     expect_ivys(sue, ivy, "h2", "03-07", "03-12")
-    expect scenes.history(sue, "h1")[2..] == ["moved_collection 03-09"]
-    expect scenes.history(sue, "h2")[2..] == ["moved_introduction 03-11", "moved_collection 03-11"]
+    expect history(sue, "h1")[2..] == ["moved_collection 03-09: The interviewer left."]
+    expect history(sue, "h2")[2..] == [
+      "moved_introduction 03-11: The interviewer left.",
+      "moved_collection 03-11: The interviewer left.",
+    ]
   })
 }
 

@@ -7,7 +7,7 @@ import server/request_search
 import server/scenarios { Reply, TestClient, day, wait }
 import ./samples { march }
 import ./scenes {
-  add_households, add_interviewer, date_at, dated, log_in, offer_slots, with_server, with_survey,
+  add_households, add_interviewer, date_at, log_in, offer_slots, postpone, with_server, with_survey,
   withdraw,
 }
 
@@ -140,7 +140,7 @@ test "no sequence of requests breaks a rule, or panics" (seed: Seed) {
 }
 
 fn postpone_once(client: TestClient, id: Str) -> Reply {
-  client.with_header("idempotency-key", id).post("/households/{id}/postponement", dated("03-03"))
+  postpone(client.with_header("idempotency-key", id), "03-03", id: id)
 }
 
 test "whatever fails, an acknowledged postponement is kept, and a retry doesn't move it again" {

@@ -72,19 +72,15 @@ test "an interviewer has a household only while they're booked with it" {
   })
 }
 
-fn postpone_from(client: TestClient, date: Str) -> scenarios.Reply {
-  client.post("/households/h1/postponement", dated(date))
-}
-
 test "a postponed diary takes the next date of its weekday that has both interviews" {
   with_booking((sue, ian) => {
     // Other weekdays could be booked sooner.
     offer_slots(ian, ["03-08", "03-09", "03-16", "03-18"])
-    moved = postpone_from(ian.client, "03-03")
+    moved = scenes.postpone(ian.client, "03-03")
     expect date_at(moved, "date") == "03-17"
     expect date_at(moved, "introduction.date") == "03-16"
     expect date_at(moved, "collection.date") == "03-18"
-    expect refusal(postpone_from(ian.client, "03-03")) == "409 wrong_date"
+    expect refusal(scenes.postpone(ian.client, "03-03")) == "409 wrong_date"
     expect not sue.get("/interviewers/{ian.id}/slots?limit=2").contains("h1")
   })
 }
@@ -92,7 +88,7 @@ test "a postponed diary takes the next date of its weekday that has both intervi
 test "the old collection's slot can become the new introduction's" {
   with_booking((_, ian) => {
     offer_slots(ian, ["03-11"])
-    expect date_at(postpone_from(ian.client, "03-03"), "introduction.date") == "03-04"
+    expect date_at(scenes.postpone(ian.client, "03-03"), "introduction.date") == "03-04"
   })
 }
 
@@ -100,13 +96,13 @@ test "a diary that wasn't kept is postponed afterward, to a date that's still to
   with_booking((_, ian) => {
     offer_slots(ian, ["03-09", "03-11", "03-16", "03-18"])
     wait(8 * day)  // The introduction for the 10th would be today.
-    expect date_at(postpone_from(ian.client, "03-03"), "date") == "03-17"
+    expect date_at(scenes.postpone(ian.client, "03-03"), "date") == "03-17"
   })
 }
 
 test "a diary with no replacement yet has no date, and goes first once there are slots" {
   with_booking((sue, ian) => {
-    expect postpone_from(ian.client, "03-03").body
+    expect scenes.postpone(ian.client, "03-03").body
       == `{"status":"postponed","season":"spring","weekday":"wednesday"}`
 
     _ = add_household(sue, "h2")
@@ -123,8 +119,8 @@ test "a diary is never postponed into the next season" {
     _ = scenes.set_targets(sue, [1; 7], season: "late")
     offer_slots(ian, ["03-23", "03-25", "03-30", "04-01"])
 
-    expect date_at(postpone_from(sue, "03-03"), "date") == "03-24"
-    expect postpone_from(sue, "03-24").text_at("status") == "postponed"
+    expect date_at(scenes.postpone(sue, "03-03"), "date") == "03-24"
+    expect scenes.postpone(sue, "03-24").text_at("status") == "postponed"
     expect scenes.assign(sue).int_at("assigned.size") == 0
   })
 }
@@ -133,8 +129,10 @@ test "when two people record the same postponement at once, the diary moves once
   with_booking((sue, ian) => {
     offer_slots(ian, ["03-09", "03-11", "03-16", "03-18"])
     callers = [sue, ian.client]
-    statuses =
-      simulate(only: [], () => tasks.map_index(2, i => postpone_from(callers[i], "03-03").status()))
+    statuses = simulate(
+      only: [],
+      () => tasks.map_index(2, i => scenes.postpone(callers[i], "03-03").status()),
+    )
     expect statuses.sorted() == [200, 409]
     expect date_at(sue.get("/households/h1"), "diary.date") == "03-10"
   })
@@ -180,7 +178,7 @@ test "a collection is in the history, with its time" {
 
 test "a refusal names no date if the household had none at the time" {
   with_booking((sue, ian) => {
-    _ = postpone_from(ian.client, "03-03")
+    _ = scenes.postpone(ian.client, "03-03")
     _ = sue.post("/households/h1/refusal", `{}`)
     expect sue.get("/households/h1")
       .json_at("history.1")
@@ -226,8 +224,7 @@ test "a supervisor gives up on a household, and a batch makes up the shortfall" 
     expect refusal(sue.post("/households/h1/loss", `{}`)) == "409 closed"
     expect refusal(sue.post("/households/h1/refusal", `{}`)) == "409 closed"
     expect refusal(sue.post("/households/h1/collection", dated("03-10"))) == "409 not_booked"
-    expect scenes.history(sue) == ["loss 03-10"]
-    expect sue.get("/households/h1").text_at("history.0.note") == "Moved away"
+    expect scenes.history(sue) == ["loss 03-10: Moved away"]
 
     _ = add_household(sue, "h2")
     batch = scenes.assign(sue)
@@ -238,7 +235,7 @@ test "a supervisor gives up on a household, and a batch makes up the shortfall" 
 
 test "a household with no date can be lost, and then can't be booked or removed" {
   with_booking((sue, ian) => {
-    _ = postpone_from(ian.client, "03-03")
+    _ = scenes.postpone(ian.client, "03-03")
     _ = add_household(sue, "h2")
     expect sue.post("/households/h1/loss", `{}`).text_at("weekday") == "wednesday"
     expect sue.get("/households/h1").json_at("history.1").starts_with(`{"outcome":"loss","note":""`)

@@ -1,8 +1,8 @@
 // What becomes of the passwords that a supervisor or an admin set, once they're dismissed.
 import json
 import tasks
-import server/scenarios { Reply, TestClient, anonymous, kill, start }
-import ./scenes { Person, add_interviewer, add_supervisor, log_in }
+import server/scenarios { Reply, TestClient, kill, start }
+import ./scenes { Person, add_interviewer, add_supervisor, log_in, try_login }
 
 with scenarios
 
@@ -13,14 +13,6 @@ fn with_sue(scene: fn(TestClient, Person)) {
     scenes.add_region(admin, "north")
     scene(admin, add_supervisor(admin, "sue"))
   })
-}
-
-fn try_login(name: Str, password: Str) -> Reply {
-  anonymous().post("/login", json.object().put("name", name).put("password", password).finish())
-}
-
-fn session(name: Str, password: Str) -> TestClient {
-  scenarios.as_user(name).with_login(try_login(name, password))
 }
 
 fn is_signed_in(client: TestClient) -> Bool {
@@ -57,7 +49,7 @@ test "a dismissal stops just the passwords that the supervisor set and that are 
       ("ida", "from the admin"),
       ("ike", "set by sue"),
     ]
-    clients = logins.map(((name, password)) => session(name, password))
+    clients = logins.map(((name, password)) => log_in(name, password))
     if each(false, true) {
       kill()
       start([])
@@ -67,7 +59,7 @@ test "a dismissal stops just the passwords that the supervisor set and that are 
     expect clients.map(client => is_signed_in(client)) == [false, true, true, false]
     expect logins.map(((name, password)) => try_login(name, password).status())
       == [401, 200, 200, 401]
-    expect try_login("ian", "ian password").body == try_login("ivy", "a wrong guess").body
+    expect try_login("ian").body == try_login("ivy", "a wrong guess").body
     expect needs_password(dismissal) == [ian.id, ike.id].sorted()
   })
 }
@@ -90,7 +82,7 @@ test "an interviewer whose password is stopped keeps their work, and is let in b
       .contains(`"name":"ian","role":"interviewer","region":"north","has_left":false`)
 
     expect reset(add_supervisor(admin, "sam").client, ian.id, "set by sam").status() == 204
-    expect session("ian", "set by sam").get("/households/h1").body == before[0]
+    expect log_in("ian", "set by sam").get("/households/h1").body == before[0]
     expect needs_password(admin.delete("/staff/{sue.id}")).is_empty()
     expect try_login("ian", "set by sam").status() == 200
   })
@@ -101,7 +93,7 @@ test "someone who has left doesn't need a password" {
     ian = add_interviewer(sue.client, "ian")
     expect needs_password(sue.client.delete("/staff/{ian.id}")).is_empty()
     expect needs_password(admin.delete("/staff/{sue.id}")).is_empty()
-    expect try_login("ian", "ian password").status() == 401
+    expect try_login("ian").status() == 401
   })
 }
 
@@ -112,7 +104,7 @@ test "a password that's changed to itself is still the supervisor's" {
 
     // Signing in takes these two spellings of the accent for the same.
     again = each("caf\u{e9} au lait", "cafe\u{301} au lait")
-    expect change(session("ian", again), "caf\u{e9} au lait", again).status() == 200
+    expect change(log_in("ian", again), "caf\u{e9} au lait", again).status() == 200
     dismissal = admin.delete("/staff/{sue.id}")
     expect try_login("ian", again).status() == 401
     expect needs_password(dismissal) == [ian.id]
@@ -138,13 +130,13 @@ test "an admin is replaced by starting the server with another, who can then loc
     }
 
     expect reset(bea, ann_id, "set by bea").status() == 204
-    again = session("admin", "set by bea")
+    again = log_in("admin", "set by bea")
     expect is_signed_in(again) and not is_signed_in(ann)
     expect needs_password(bea.delete("/staff/{ann_id}")) == [sue.id]
     expect not is_signed_in(again) and not is_signed_in(sue.client)
 
     start_with_admin("admin")
-    expect try_login("admin", "admin password").status() == 401
+    expect try_login("admin").status() == 401
     expect try_login("admin", "set by bea").status() == 403
     expect bea.get("/staff").int_at("staff.size") == 3
   })
@@ -155,7 +147,7 @@ test "starting the server with a supervisor's name changes neither her password 
     before = admin.get("/staff").body
     start(["ADMIN_NAME=sue", "ADMIN_PASSWORD=another password"])
     expect try_login("sue", "another password").status() == 401
-    expect try_login("sue", "sue password").status() == 200
+    expect try_login("sue").status() == 200
     expect admin.get("/staff").body == before
     expect before.contains(`"name":"sue","role":"supervisor"`)
   })
@@ -211,7 +203,7 @@ test "just those whose password no leaver set can sign in, or stay signed in" (
           edit account = accounts[who]
           expect reset(bosses[boss].client, account.id, fresh).status() == 204
           account = Account { ..account, password: fresh, set_by: boss }
-          if not account.has_left { account.client = session(account.name, fresh) }
+          if not account.has_left { account.client = log_in(account.name, fresh) }
         }
         :change(who) | :change_to_itself(who) => if accounts[who].works(leavers) {
           edit account = accounts[who]
@@ -272,7 +264,7 @@ test "an admin can lock out just the admins before them, in whatever order they 
         not leavers.has(at) and not (setters.get(at) is some(setter) and leavers.has(setter))
       })
 
-      expect joined.map(name => try_login(name, "{name} password").status() == 200) == works
+      expect joined.map(name => try_login(name).status() == 200) == works
       match step {
         :start_with(n) => {
           start_with_admin(names[n])
@@ -312,7 +304,7 @@ test "a supervisor who acts as they're dismissed is left no way in" {
     (login, _, _, dismissal) = simulate(
       only: [],
       () => tasks.all(
-        () => try_login("ian", "ian password"),
+        () => try_login("ian"),
         () => reset(sue.client, ivy.id, "set by sue"),
         () => sue.client.post("/interviewers", ida),
         () => admin.delete("/staff/{sue.id}"),
@@ -345,7 +337,7 @@ test "a password that's changed during a dismissal is either changed or stopped"
     is_stopped = needs_password(dismissal) == [ian.id]
     expect (changed.status() == 200) != is_stopped
     expect try_login("ian", "ian's own").status() == if is_stopped { 401 } else { 200 }
-    expect try_login("ian", "ian password").status() == 401
+    expect try_login("ian").status() == 401
   })
 }
 
@@ -356,6 +348,6 @@ test "whatever fails, a supervisor's passwords stop just if they're dismissed" {
     has_left = admin.get("/staff").contains(`"name":"sue","role":"supervisor","has_left":true`)
     expect has_left or dismissal.end is not :status(200)
     expect is_signed_in(ian.client) != has_left
-    expect try_login("ian", "ian password").status() == if has_left { 401 } else { 200 }
+    expect try_login("ian").status() == if has_left { 401 } else { 200 }
   })
 }

@@ -12,13 +12,17 @@ pub fn with_server(scene: fn()) {
   scenarios.run(main.main, settings: ["ADMIN_NAME=admin", "ADMIN_PASSWORD=admin password"], scene)
 }
 
-fn send_login(name: Str) -> Reply {
-  anonymous().post("/login", "name={name}&password={name}+password", :form)
+// Unless it's given, an account's password is its name and " password".
+pub fn try_login(name: Str, password: Str? = none) -> Reply {
+  body = json.object().put("name", name).put("password", password else "{name} password")
+  anonymous().post("/login", body.finish())
 }
 
-pub fn log_in(name: Str) -> TestClient { as_user(name).with_login(send_login(name)) }
+pub fn log_in(name: Str, password: Str? = none) -> TestClient {
+  as_user(name).with_login(try_login(name, password))
+}
 
-pub fn id_of(name: Str) -> Text { send_login(name).text_at("id") }
+pub fn id_of(name: Str) -> Text { try_login(name).text_at("id") }
 
 // A refusal's status and code, as in "409 taken".
 pub fn refusal(reply: Reply) -> Text { "{reply.status()} {reply.text_at("error")}" }
@@ -123,6 +127,13 @@ pub fn move_to(diary_date: Str, interviewer: Person, date: Str, hour: Int, note:
   if note.is_empty() { body.finish() } else { body.put("note", note).finish() }
 }
 
+// Postpones the diary that's booked for this date.
+pub fn postpone(client: TestClient, date: Str, back_on: Str? = none, id: Str = "h1") -> Reply {
+  var body = json.object().put("date", date_of(date))
+  if back_on is some(back) { body = body.put("back_on", date_of(back)) }
+  client.post("/households/{id}/postponement", body.finish())
+}
+
 pub fn withdraw(interviewer: Person, date: Str, hour: Int = 10) -> Reply {
   interviewer.client.delete(
     "/interviewers/{interviewer.id}/slots/{date_of(date)}/{hour.zero_pad(2)}:00"
@@ -132,11 +143,35 @@ pub fn withdraw(interviewer: Person, date: Str, hour: Int = 10) -> Reply {
 // A field of a reply that's a date.
 pub fn date_at(reply: Reply, path: Str) -> Text { short(reply.text_at(path)) }
 
-// Each entry in a household's history, as in "postponement 03-10".
-pub fn history(supervisor: TestClient, id: Str = "h1") -> List<Text> {
-  shown = supervisor.get("/households/{id}")
+// A diary's status and whichever dates it has, as in "booked 03-23 03-24 03-25, back 03-22".
+pub fn summary(diary_json: Str) -> Text {
+  diary = json.parse(diary_json)
+  var text = Text(diary.at("status").text())
+  for date in [
+    diary.at("introduction").at("date"),
+    diary.at("date"),
+    diary.at("collection").at("date"),
+  ] {
+    if date.opt_text() is some(shown) { text += " {short(shown)}" }
+  }
+
+  if diary_json.contains("back_on") { text += ", back {short(diary.at("back_on").text())}" }
+
+  text
+}
+
+// The summary of a household's diary.
+pub fn diary_of(client: TestClient, id: Str = "h1") -> Text {
+  summary(client.get("/households/{id}").json_at("diary"))
+}
+
+// Each entry in a household's history, with any note, as in "postponement 03-10: In hospital".
+pub fn history(client: TestClient, id: Str = "h1") -> List<Text> {
+  shown = client.get("/households/{id}")
   List.filled_by(shown.int_at("history.size"), i => {
-    "{shown.text_at("history.{i}.outcome")} {date_at(shown, "history.{i}.date")}"
+    entry = "{shown.text_at("history.{i}.outcome")} {date_at(shown, "history.{i}.date")}"
+    note = shown.text_at("history.{i}.note")
+    if note.is_empty() { entry } else { "{entry}: {note}" }
   })
 }
 

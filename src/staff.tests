@@ -1,5 +1,5 @@
 import server/scenarios { anonymous }
-import ./scenes { add_region, log_in, refusal, with_server }
+import ./scenes { add_region, log_in, refusal, try_login, with_server }
 
 with scenarios
 
@@ -39,7 +39,7 @@ test "someone who is dismissed is locked out at once, but only by a higher role"
     expect sue.client.delete("/staff/{ian.id}").status() == 200
     expect ian.client.get("/regions").status() == 401
     expect sue.client.get("/staff").contains(`"name":"ian","role":"interviewer","has_left":true`)
-    expect anonymous().post("/login", "name=ian&password=ian+password", :form).status() == 403
+    expect try_login("ian").status() == 403
   })
 }
 
@@ -49,12 +49,20 @@ test "a password is changed by its owner, or reset by a higher role" {
     (sue, sam) = (scenes.add_supervisor(admin, "sue"), scenes.add_supervisor(admin, "sam"))
     change = `{"old_password":"sue password","password":"something private"}`
     expect sue.client.put("/me/password", change).status() == 200
-    expect anonymous().post("/login", "name=sue&password=sue+password", :form).status() == 401
+    expect try_login("sue").status() == 401
 
     reset = `{"password":"sue password"}`
     expect refusal(sam.client.put("/staff/{sue.id}/password", reset)) == "403 outranked"
     expect admin.put("/staff/{sue.id}/password", reset).status() == 204
     expect log_in("sue").get("/staff").status() == 200
+  })
+}
+
+test "signing in takes a form, as well as JSON" {
+  with_server(() => {
+    expect anonymous().post("/login", "name=admin&password=a+wrong+guess", :form).status() == 401
+    reply = anonymous().post("/login", "name=admin&password=admin+password", :form)
+    expect scenarios.as_user("admin").with_login(reply).get("/staff").status() == 200
   })
 }
 

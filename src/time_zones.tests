@@ -3,7 +3,8 @@
 import server/scenarios { TestClient, day, hour, minute, wait }
 import ./samples { at, date_of }
 import ./scenes {
-  Person, add_household, add_interviewer, date_at, dated, offer_slots, with_survey, withdraw,
+  Person, add_household, add_interviewer, date_at, dated, offer_slots, postpone, with_survey,
+  withdraw,
 }
 
 with scenarios
@@ -36,7 +37,7 @@ fn Scene.wait_for_either_side(self, date: Str, at_hour: Int = 0) -> Bool {
 test "a batch books no interview for the region's today" {
   in_each_zone(scene => {
     if each(false, true) {
-      _ = scene.sue.post("/households/h1/postponement", dated("03-10"))
+      _ = postpone(scene.sue, "03-10")
     } else {
       _ = add_household(scene.sue, "h2")
     }
@@ -52,7 +53,7 @@ test "a postponement books no interview for the region's today" {
   in_each_zone(scene => {
     offer_slots(scene.ian, ["03-16", "03-18", "03-23", "03-25"])
     is_the_16th = scene.wait_for_either_side("03-16")
-    expect date_at(scene.ian.client.post("/households/h1/postponement", dated("03-10")), "date")
+    expect date_at(postpone(scene.ian.client, "03-10"), "date")
       == if is_the_16th { "03-24" } else { "03-17" }
   })
 }

@@ -2,8 +2,8 @@ import tasks
 import server/scenarios { Reply, TestClient }
 import ./samples { at, date_of }
 import ./scenes {
-  Person, add_interviewer, date_at, dated, history, move_to, offer_slots, refusal, wait_until,
-  with_visits, withdraw,
+  Person, add_interviewer, date_at, dated, diary_of, history, move_to, offer_slots, postpone,
+  refusal, summary, wait_until, with_visits, withdraw,
 }
 
 with scenarios
@@ -125,12 +125,6 @@ fn booked_dates(sue: TestClient, interviewer: Person) -> List<Text> {
     .map(slot => date_at(listed, "{slot}.date"))
 }
 
-// The dates of a diary's introduction, its day and its collection, as in "03-09 03-10 03-11".
-fn dates(diary: Reply, under: Str = "") -> Text {
-  fields = ["introduction.date", "date", "collection.date"]
-  fields.map(field => Text(diary.text_at(under + field).trim_prefix("2027-"))).join(" ")
-}
-
 test "an interview moves only to one of the caller's options, and the diary keeps its date" {
   with_visits((sue, ian, ivy) => {
     before = sue.get("/households/h1").body
@@ -150,13 +144,13 @@ test "an interview moves only to one of the caller's options, and the diary keep
     expect ivy.client.post(move_introduction, move_to("03-10", ivy, "03-05", 10)).status() == 404
     expect sue.get("/households/h1").body == before
 
-    expect dates(ian.client.post(move_introduction, move_to("03-10", ian, "03-05", 17)))
-      == "03-05 03-10 03-11"
+    expect summary(ian.client.post(move_introduction, move_to("03-10", ian, "03-05", 17)).body)
+      == "booked 03-05 03-10 03-11"
     expect booked_dates(sue, ian) == ["03-05", "03-11"]
 
     expect sue.post(move_introduction, move_to("03-10", ivy, "03-05", 10)).json_at("introduction")
       == shown(ivy, "03-05", 10)
-    expect dates(ivy.client.get("/households/h1"), "diary.") == "03-05 03-10 03-11"
+    expect diary_of(ivy.client) == "booked 03-05 03-10 03-11"
     expect booked_dates(sue, ian) == ["03-11"] and booked_dates(sue, ivy) == ["03-05"]
     expect history(sue) == ["moved_introduction 03-10", "moved_introduction 03-10"]
   })
@@ -168,7 +162,7 @@ test "an interview that has started can be moved, which frees its slot and recor
     expect refusal(sue.post(move_collection, move_to("03-10", ivy, "03-12", 10)))
       == "409 not_an_option"
     body = move_to("03-10", ian, "03-13", 17, note: "At work")
-    expect dates(ian.client.post(move_collection, body)) == "03-09 03-10 03-13"
+    expect summary(ian.client.post(move_collection, body).body) == "booked 03-09 03-10 03-13"
     expect booked_dates(sue, ian) == ["03-09", "03-13"]
     expect sue.get("/households/h1")
       .json_at("history.0")
@@ -181,8 +175,8 @@ test "an interview that has started can be moved, which frees its slot and recor
 test "an interviewer who takes over a colleague's only interview ends the colleague's access" {
   with_visits((sue, ian, ivy) => {
     _ = sue.post(move_introduction, move_to("03-10", ivy, "03-05", 10))
-    expect dates(ivy.client.post(move_collection, move_to("03-10", ivy, "03-12", 10)))
-      == "03-05 03-10 03-12"
+    expect summary(ivy.client.post(move_collection, move_to("03-10", ivy, "03-12", 10)).body)
+      == "booked 03-05 03-10 03-12"
     expect ian.client.get("/households/h1").status() == 404
   })
 }
@@ -191,7 +185,7 @@ test "when two interviews are moved to one slot at once, one stays as it was" {
   with_visits((sue, _, ivy) => {
     _ = scenes.set_targets(sue, [0, 0, 2, 0, 0, 0, 0])
     _ = scenes.add_household(sue, "h2")
-    expect dates(scenes.assign(sue), "assigned.0.diary.") == "03-02 03-03 03-05"
+    expect summary(scenes.assign(sue).json_at("assigned.0.diary")) == "booked 03-02 03-03 03-05"
 
     moves = [
       (sue, "h1", "introduction", "03-10"),
@@ -236,11 +230,10 @@ test "an introduction is recorded as held once it has started, and stays until a
     }
 
     expect sue.get("/households/h1").json_at("diary") == held.body
-    expect sue.get("/households/h1").text_at("history.0.note") == "Met Ada"
 
-    postponed = ian.client.post("/households/h1/postponement", dated("03-10"))
-    expect dates(postponed) == "03-16 03-17 03-18" and not postponed.contains("held")
-    expect history(sue) == ["introduction 03-10", "postponement 03-10"]
+    postponed = postpone(ian.client, "03-10")
+    expect summary(postponed.body) == "booked 03-16 03-17 03-18" and not postponed.contains("held")
+    expect history(sue) == ["introduction 03-10: Met Ada", "postponement 03-10"]
   })
 }
 
@@ -285,7 +278,8 @@ test "a missed introduction is booked again, and postpones the diary once no slo
     wait_until("03-05", 18)
     expect refusal(ian.client.post(miss_introduction, dated("03-17"))) == "409 wrong_date"
     expect ivy.client.post(miss_introduction, dated("03-10")).status() == 404
-    expect dates(ian.client.post(miss_introduction, dated("03-10"))) == "03-09 03-10 03-11"
+    expect summary(ian.client.post(miss_introduction, dated("03-10")).body)
+      == "booked 03-09 03-10 03-11"
     expect booked_dates(sue, ian) == ["03-09", "03-11"]
 
     has_replacement = each(true, false)
@@ -294,7 +288,8 @@ test "a missed introduction is booked again, and postpones the diary once no slo
     wait_until("03-09", 18)
     missed = ian.client.post(miss_introduction, `{"date":"2027-03-10","note":"Nobody home"}`)
     if has_replacement {
-      expect dates(missed) == "03-16 03-17 03-18" and booked_dates(sue, ian) == ["03-16", "03-18"]
+      expect summary(missed.body) == "booked 03-16 03-17 03-18"
+        and booked_dates(sue, ian) == ["03-16", "03-18"]
     } else {
       expect missed.text_at("status") == "postponed" and booked_dates(sue, ian).is_empty()
       expect sue.get("/regions/north/coverage").int_at("days.2.short_by") == 1
@@ -303,13 +298,9 @@ test "a missed introduction is booked again, and postpones the diary once no slo
     expect history(sue) == [
       "moved_introduction 03-10",
       "missed_introduction 03-10",
-      "missed_introduction 03-10",
+      "missed_introduction 03-10: Nobody home",
       "postponement 03-10",
     ]
-
-    after = sue.get("/households/h1")
-    expect after.text_at("history.2.note") == "Nobody home"
-      and after.text_at("history.3.note") == ""
   })
 }
 
@@ -338,17 +329,18 @@ test "a missed collection that stayed can be moved, postponed or reported missed
     _ = ian.client.post(hold_introduction, dated("03-10"))
     _ = withdraw(ian, "03-13", 17)
     wait_until("03-12")
-    expect dates(ian.client.post(miss_collection, dated("03-10"))) == "03-09 03-10 03-11"
+    expect summary(ian.client.post(miss_collection, dated("03-10")).body)
+      == "booked 03-09 03-10 03-11"
 
     offer_slots(ivy, ["03-13"])
     (path, body, expected) = each<(Text, Text, Text)>(
-      (move_collection, move_to("03-10", ivy, "03-13", 10), "03-09 03-10 03-13"),
-      (miss_collection, dated("03-10"), "03-09 03-10 03-13"),
-      ("/households/h1/postponement", dated("03-10"), "03-16 03-17 03-18"),
+      (move_collection, move_to("03-10", ivy, "03-13", 10), "booked 03-09 03-10 03-13"),
+      (miss_collection, dated("03-10"), "booked 03-09 03-10 03-13"),
+      ("/households/h1/postponement", dated("03-10"), "booked 03-16 03-17 03-18"),
     )
 
     after = sue.post(path, body)
-    expect dates(after) == expected
+    expect summary(after.body) == expected
     expect after.contains("held") == (date_at(after, "date") == "03-10")
   })
 }
@@ -405,7 +397,8 @@ test "whatever fails, a miss and its postponement are saved together, and only o
     saved = history(sue)
     expect saved == both or (saved.is_empty() and first.end is not :status(200))
 
-    expect dates(client.post(miss_introduction, dated("03-10"))) == "03-16 03-17 03-18"
+    expect summary(client.post(miss_introduction, dated("03-10")).body)
+      == "booked 03-16 03-17 03-18"
     expect history(sue) == both
   })
 }
