@@ -6,7 +6,7 @@ so the test is added to a copy of the project.
 """
 import pathlib, shutil, subprocess, sys, tempfile
 
-TITLE = "nor does a search from any other seed"
+TITLE = "no sequence of requests from the other seeds breaks a rule, or panics"
 TEST = f"""
 type OtherSeed = request_search.Seed where it >= everyday_seeds
 

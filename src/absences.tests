@@ -179,7 +179,7 @@ test "a slot from before the household is back isn't an option" {
   })
 }
 
-test "nor does such a slot take an interview that's withdrawn" {
+test "a slot from before the household is back doesn't take an interview that's withdrawn" {
   with_later_slots((sue, ian, ivy) => {
     _ = postpone(ian.client, "03-10", back_on: "03-22")
     offer_slots(ivy, ["03-21"], hours: [17])

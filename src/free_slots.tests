@@ -14,7 +14,7 @@ test "no search finds a leaver's slot, or another region's" {
   expect of_interviewer(state, "ian", dates).is_empty()
 }
 
-test "a count stops at its limit" {
+test "a count of free slots stops at its limit" {
   var state = survey()
   for interviewer in ["ian", "ivy"] { add_slots(edit state, interviewer, [9]) }
   expect [0, 1, 2, 3].map(limit => count(state, "north", march(9), limit)) == [0, 1, 2, 2]

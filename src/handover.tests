@@ -71,7 +71,7 @@ test "a diary is postponed if nobody can take over both of a leaver's interviews
   })
 }
 
-test "an introduction that has been held isn't held again" {
+test "a leaver's introduction that has started isn't handed over, though it's not recorded as held" {
   with_colleague((sue, ian, ivy) => {
     offer_slots(ivy, ["03-09", "03-12"])
     wait(7 * day + 3h)
@@ -196,7 +196,7 @@ fn with_contested_slot(has_h3: Bool, scene: fn(TestClient, Person, Person)) {
   })
 }
 
-test "it can cover an earlier diary too, which comes first" {
+test "a colleague's slot that a postponed diary frees goes to an earlier diary before a later one" {
   (has_h3, postponed) = each((true, `["h2","h3"]`), (false, `["h2"]`))
   with_contested_slot(has_h3, (sue, ian, ivy) => {
     dismissal = sue.delete("/staff/{ian.id}")
@@ -463,7 +463,7 @@ test "a dismissal never postpones a diary that the slots left free could cover" 
   }
 }
 
-test "nor one that has more free slots than the diaries before it could take" (
+test "a dismissal never postpones a diary with more free slots than earlier ones could take" (
   cases: [Case; 5],
   free: SlotDates,
 ) {

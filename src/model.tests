@@ -448,8 +448,10 @@ test "fieldwork keeps the spec's rules" (first_slots: Pattern, steps: Steps) wit
   play(start_up + steps)
 }
 
-test "so does fieldwork whose first interviews have started" (gaps: [Pattern; 2], steps: Steps)
-    with scenarios {
+test "fieldwork whose first interviews have started keeps the spec's rules" (
+  gaps: [Pattern; 2],
+  steps: Steps,
+) with scenarios {
   set_time_limit(5m)
   start_up: List<Step> = [
     :offer(1, ~gaps[0]),
@@ -461,7 +463,7 @@ test "so does fieldwork whose first interviews have started" (gaps: [Pattern; 2]
   play(start_up + steps)
 }
 
-test "so does fieldwork in which every household has been away" (
+test "fieldwork in which every household has been away keeps the spec's rules" (
   gaps: [Pattern; 2],
   absences: [DaysAway; 6],
   steps: Steps,

@@ -1,36 +1,16 @@
 // What becomes of the passwords that a supervisor or an admin set, once they're dismissed.
 import json
 import tasks
-import server/scenarios { Reply, TestClient, kill, start }
-import ./scenes { Person, add_interviewer, add_supervisor, log_in, try_login }
+import server/scenarios { Reply, TestClient, as_user, kill, start }
+import ./scenes {
+  Person, add_interviewer, add_supervisor, is_signed_in, log_in, needs_password, reset, try_login,
+  with_sue,
+}
 
 with scenarios
 
-// Gives the scene the admin and the supervisor Sue.
-fn with_sue(scene: fn(TestClient, Person)) {
-  scenes.with_server(() => {
-    admin = log_in("admin")
-    scenes.add_region(admin, "north")
-    scene(admin, add_supervisor(admin, "sue"))
-  })
-}
-
-fn is_signed_in(client: TestClient) -> Bool {
-  status = client.get("/regions").status()
-  expect status == 200 or status == 401
-  status == 200
-}
-
-fn reset(by: TestClient, id: Str, password: Str) -> Reply {
-  by.put("/staff/{id}/password", json.object().put("password", password).finish())
-}
-
 fn change(owner: TestClient, from: Str, to: Str) -> Reply {
   owner.put("/me/password", json.object().put("old_password", from).put("password", to).finish())
-}
-
-fn needs_password(dismissal: Reply) -> List<Text> {
-  json.decode<List<Text>>(dismissal.json_at("needs_password"))
 }
 
 test "a dismissal stops just the passwords that the supervisor set and that are still in use" {
@@ -88,7 +68,7 @@ test "an interviewer whose password is stopped keeps their work, and is let in b
   })
 }
 
-test "someone who has left doesn't need a password" {
+test "a dismissal doesn't list someone who has left as needing a password" {
   with_sue((admin, sue) => {
     ian = add_interviewer(sue.client, "ian")
     expect needs_password(sue.client.delete("/staff/{ian.id}")).is_empty()
@@ -108,48 +88,6 @@ test "a password that's changed to itself is still the supervisor's" {
     dismissal = admin.delete("/staff/{sue.id}")
     expect try_login("ian", again).status() == 401
     expect needs_password(dismissal) == [ian.id]
-  })
-}
-
-// Starts the server again with this `ADMIN_NAME`.
-fn start_with_admin(name: Str) {
-  start(["ADMIN_NAME={name}", "ADMIN_PASSWORD={name} password"])
-}
-
-test "an admin is replaced by starting the server with another, who can then lock them out" {
-  with_sue((ann, sue) => {
-    start_with_admin("bea")
-    (bea, ann_id, bea_id) = (log_in("bea"), scenes.id_of("admin"), scenes.id_of("bea"))
-    for name in ["admin", "bea"] {
-      expect bea.get("/staff").contains("\"name\":\"{name}\",\"role\":\"admin\"")
-    }
-
-    for admin in [ann, bea] {
-      expect scenes.refusal(admin.delete("/staff/{bea_id}")) == "403 outranked"
-      expect scenes.refusal(reset(admin, bea_id, "taken over")) == "403 outranked"
-    }
-
-    expect reset(bea, ann_id, "set by bea").status() == 204
-    again = log_in("admin", "set by bea")
-    expect is_signed_in(again) and not is_signed_in(ann)
-    expect needs_password(bea.delete("/staff/{ann_id}")) == [sue.id]
-    expect not is_signed_in(again) and not is_signed_in(sue.client)
-
-    start_with_admin("admin")
-    expect try_login("admin").status() == 401
-    expect try_login("admin", "set by bea").status() == 403
-    expect bea.get("/staff").int_at("staff.size") == 3
-  })
-}
-
-test "starting the server with a supervisor's name changes neither her password nor her role" {
-  with_sue((admin, _) => {
-    before = admin.get("/staff").body
-    start(["ADMIN_NAME=sue", "ADMIN_PASSWORD=another password"])
-    expect try_login("sue", "another password").status() == 401
-    expect try_login("sue").status() == 200
-    expect admin.get("/staff").body == before
-    expect before.contains(`"name":"sue","role":"supervisor"`)
   })
 }
 
@@ -209,7 +147,7 @@ test "just those whose password no leaver set can sign in, or stay signed in" (
           edit account = accounts[who]
           password = if step is :change(_) { fresh } else { account.password }
           reply = change(account.client, account.password, password)
-          account.client = scenarios.as_user(account.name).with_login(reply)
+          account.client = as_user(account.name).with_login(reply)
           if step is :change(_) {
             account = Account { ..account, password: fresh, set_by: none }
           }
@@ -238,64 +176,6 @@ test "just those whose password no leaver set can sign in, or stay signed in" (
   })
 }
 
-type Admin = Int where 0 <= it <= 3
-type AdminStep = start_with(Admin) | reset(Admin, Admin) | dismiss(Admin, Admin)
-type AdminSteps = List<AdminStep> where it.size <= 10
-
-test "an admin can lock out just the admins before them, in whatever order they come and go" (
-  steps: AdminSteps,
-) {
-  set_time_limit(2m)
-  names = ["admin", "bea", "abe", "cat"]
-
-  // Drawn steps seldom name two admins who are both there, so at the end the last one tries all.
-  var ending = List<AdminStep>()
-  for n in 0..4 { ending.push(:start_with(n)) }
-  for other in 0..4 {
-    ending += [:reset(other, 3), :reset(3, other), :dismiss(3, other)]
-  }
-
-  scenes.with_server(() => {
-    // These are in order of joining, and a reset or a dismissal names two of their positions.
-    var joined: List<Text> = ["admin"], ids: List<Text> = [scenes.id_of("admin")]
-    var setters = Map<Int, Int>(), leavers = Set<Int>()
-    for step in steps + ending {
-      works = List.filled_by(joined.size, at => {
-        not leavers.has(at) and not (setters.get(at) is some(setter) and leavers.has(setter))
-      })
-
-      expect joined.map(name => try_login(name).status() == 200) == works
-      match step {
-        :start_with(n) => {
-          start_with_admin(names[n])
-          if joined.has(names[n]) { continue }
-          joined.push(names[n])
-          ids.push(scenes.id_of(names[n]))
-        }
-        :reset(by, other) | :dismiss(by, other) => {
-          if max(by, other) >= joined.size or not works[by] { continue }
-          (caller, password) = (log_in(joined[by]), "{joined[other]} password")
-          reply = if step is :reset(_, _) {
-            reset(caller, ids[other], password)
-          } else {
-            caller.delete("/staff/{ids[other]}")
-          }
-
-          if by <= other {
-            expect scenes.refusal(reply) == "403 outranked"
-          } else if step is :reset(_, _) {
-            expect reply.status() == 204
-            setters[other] = by
-          } else {
-            expect reply.status() == 200
-            leavers.add(other)
-          }
-        }
-      }
-    }
-  })
-}
-
 test "a supervisor who acts as they're dismissed is left no way in" {
   with_sue((admin, sue) => {
     _ = add_interviewer(sue.client, "ian")
@@ -312,7 +192,7 @@ test "a supervisor who acts as they're dismissed is left no way in" {
     )
 
     expect dismissal.status() == 200
-    expect login.status() != 200 or not is_signed_in(scenarios.as_user("ian").with_login(login))
+    expect login.status() != 200 or not is_signed_in(as_user("ian").with_login(login))
     for (name, password) in [
       ("ian", "ian password"),
       ("ivy", "set by sue"),

@@ -46,6 +46,20 @@ pub fn add_interviewer(supervisor: TestClient, name: Str, region: Str = "north")
   Person { id, client: log_in(name) }
 }
 
+pub fn is_signed_in(client: TestClient) -> Bool {
+  status = client.get("/regions").status()
+  expect status == 200 or status == 401
+  status == 200
+}
+
+pub fn reset(by: TestClient, id: Str, password: Str) -> Reply {
+  by.put("/staff/{id}/password", json.object().put("password", password).finish())
+}
+
+pub fn needs_password(dismissal: Reply) -> List<Text> {
+  json.decode<List<Text>>(dismissal.json_at("needs_password"))
+}
+
 pub fn add_season(supervisor: TestClient, name: Str, first: Str, last: Str) -> Reply {
   body = json.object().put("name", name).put("first", date_of(first)).put("last", date_of(last))
   supervisor.post("/seasons", body.finish())
@@ -96,6 +110,15 @@ pub fn every_date(first: Str, last: Str) -> List<Text> {
 
 pub fn assign(supervisor: TestClient, query: Str = "") -> Reply {
   supervisor.post("/regions/north/assignments{query}", "")
+}
+
+// Gives the scene the admin and the supervisor Sue.
+pub fn with_sue(scene: fn(TestClient, Person)) {
+  with_server(() => {
+    admin = log_in("admin")
+    add_region(admin, "north")
+    scene(admin, add_supervisor(admin, "sue"))
+  })
 }
 
 // Gives the scene the supervisor Sue and the interviewer Ian, who has no slots yet. The north wants

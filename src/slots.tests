@@ -37,7 +37,7 @@ test "an interviewer's slots may touch, but not overlap" {
   })
 }
 
-test "today is the region's today" {
+test "a slot can be offered from the region's today to 730 days ahead" {
   with_server(() => {
     admin = log_in("admin")
     add_region(admin, "north", "Pacific/Auckland")
