@@ -7,8 +7,8 @@ import server/request_search
 import server/scenarios { Reply, TestClient, day, wait }
 import ./samples { march }
 import ./scenes {
-  add_households, add_interviewer, date_at, log_in, offer_slots, postpone, with_server, with_survey,
-  withdraw,
+  Person, add_households, add_interviewer, date_at, log_in, offer_slots, postpone, with_server,
+  with_survey, withdraw,
 }
 
 with scenarios
@@ -21,88 +21,129 @@ fn with_spring(scene: fn()) {
 }
 
 // The access test needs an offer of each size that it can repeat, so every offer has one slot.
-fn offer_singly(interviewer: scenes.Person, dates: [Text], hours: [Int] = [10]) {
+fn offer_singly(interviewer: Person, dates: [Text], hours: [Int] = [10]) {
   for date in dates {
     for hour in hours { offer_slots(interviewer, [date], [hour]) }
   }
 }
 
-// What's kept apart is each interviewer's work. This one has a region to themselves, and takes its
-// households through each outcome. Three are left overdue, so that a search can collect them.
-fn set_up_interviewer(name: Str) -> Customer {
-  admin = log_in("admin")
+// One interviewer's work, which is what the access test keeps apart. They have a region to
+// themselves, and their households are numbered after their name, as in "ann-1".
+data Work { name: Text, region: Text, supervisor: TestClient, interviewer: Person, monday: Int }
+
+// Each set-up takes a week, so it begins on a Monday, and its dates are counted from there.
+fn Work.date(self, days: Int) -> Text { "{march(@monday + days)}" }
+
+fn Work.path(self, n: Int, action: Str) -> Text { "/households/{@name}-{n}/{action}" }
+
+fn Work.enroll(self, n: Int) {
+  _ = scenes.add_household(@supervisor, "{@name}-{n}", @region)
+}
+
+fn Work.assign(self) { _ = @supervisor.post("/regions/{@region}/assignments", "") }
+
+fn start_work(admin: TestClient, name: Str) -> Work {
   supervisor = scenes.add_supervisor(admin, "{name}-supervisor").client
   region = "region-{name.size}-{name.bytes.sum(byte => Int(byte))}"  // Everyone may list regions.
   scenes.add_region(supervisor, region)
   _ = scenes.set_targets(supervisor, [0, 0, 8, 0, 0, 0, 0], region: region)
-
-  // Each set-up takes a week, so it begins on a Monday. The diaries are for that Wednesday.
   monday = Int(time.date(Clock.now()).day)
-  interviewer = add_interviewer(supervisor, name, region)
-  client = interviewer.client
-  offer_singly(interviewer, ["{march(monday + 1)}", "{march(monday + 3)}"], hours: [
-    10, 11, 12, 13, 14, 15, 16, 17,
-  ])
+  Work { name, region, supervisor, interviewer: add_interviewer(supervisor, name, region), monday }
+}
 
-  // Replies show the seventh's times. It's booked alone, so that they're the same in each set-up
-  // and aren't taken for ids.
+// Books households 0 to 7 for the first Wednesday, and waits until that's past. No later step
+// collects 5, 6 or 7, so that a search can.
+fn Work.book_first_week(self) {
+  offer_singly(@interviewer, [@date(1), @date(3)], hours: [10, 11, 12, 13, 14, 15, 16, 17])
+
+  // Replies show 7's times. It's booked alone, so that they're the same in each set-up and aren't
+  // taken for ids.
   for (first, last) in [(7, 7), (0, 6)] {
-    for n in first..=last { _ = scenes.add_household(supervisor, "{name}-{n}", region) }
-    _ = supervisor.post("/regions/{region}/assignments", "")
+    for n in first..=last { @enroll(n) }
+    @assign()
   }
 
   wait(7 * day, jumps: 2)  // The server has no jobs, and every search repeats this wait.
+}
 
-  offer_singly(interviewer, [
-    "{march(monday + 15)}",
-    "{march(monday + 17)}",
-    "{march(monday + 18)}",
-  ])
-  report = json.object().put("date", march(monday + 2)).put("note", "Phoned").finish()
-  contact = json.object().put("address", "{name} Road").put("members", [name]).finish()
+// Household 1 gets the third Wednesday and a new contact. Household 0 stays postponed, so that its
+// `back_on` can be corrected. Replies show `back_on`, so it's the same in each set-up.
+fn Work.postpone_and_correct(self) {
+  client = @interviewer.client
+  offer_singly(@interviewer, [@date(15), @date(17), @date(18)])
+  absence = json.object().put("date", @date(2)).put("back_on", march(16)).put("note", "Away")
+  _ = client.post(@path(1, "postponement"), absence.finish())
+  contact = json.object().put("address", "{@name} Road").put("members", [@name])
+  _ = client.put(@path(1, "contact"), contact.finish())
 
-  // Replies show `back_on`, so it too is the same in each set-up.
-  absence = json.object().put("date", march(monday + 2)).put("back_on", march(16))
-  _ = client.post("/households/{name}-1/postponement", absence.put("note", "Away").finish())
-  _ = client.put("/households/{name}-1/contact", contact)
-  mistyped = json.object().put("date", march(monday + 2)).put("back_on", "2028-06-10")
-  _ = client.post("/households/{name}-0/postponement", mistyped.finish())
-  _ = supervisor.put("/households/{name}-0/back-on", `{"back_on":"2027-06-10","note":"Typo"}`)
-  _ = client.post("/households/{name}-2/refusal", `{}`)
-  _ = client.post("/households/{name}-3/collection", report)
-  _ = supervisor.post("/households/{name}-4/collection", report)
-  _ = client.post("/households/{name}-7/introduction", report)
-  _ = client.post("/households/{name}-7/interviews/collection/miss", report)
-  _ = withdraw(interviewer, "{march(monday + 17)}")
+  _ = postpone(client, @date(2), back_on: "2028-06-10", id: "{@name}-0")
+  _ = @supervisor.put(@path(0, "back-on"), `{"back_on":"2027-06-10","note":"Typo"}`)
+}
 
-  spare = add_interviewer(supervisor, "{name}-spare", region)
-  offer_singly(spare, ["{march(monday + 8)}", "{march(monday + 10)}"])
-  _ = scenes.add_household(supervisor, "{name}-8", region)
-  _ = supervisor.post("/regions/{region}/assignments", "")
+// Gives each route that reports on a diary or a visit one request that works.
+fn Work.report_outcomes(self) {
+  client = @interviewer.client
+  report = json.object().put("date", @date(2)).put("note", "Phoned").finish()
+  _ = client.post(@path(2, "refusal"), `{}`)
+  _ = client.post(@path(3, "collection"), report)
+  _ = @supervisor.post(@path(4, "collection"), report)
+  _ = client.post(@path(7, "introduction"), report)
+  _ = client.post(@path(7, "interviews/collection/miss"), report)
+}
 
-  // The first household's collection moves, and its old slot is still an option after the next
-  // set-up.
-  offer_singly(interviewer, ["{march(monday + 19)}"])
-  move =
-    scenes.move_to("{march(monday + 16)}", interviewer, "{march(monday + 19)}", 10, note: "At work")
-  _ = client.post("/households/{name}-1/interviews/collection/move", move)
-  _ = client.get("/households/{name}-1/interviews/collection/options")
+// Household 1's collection goes to the next day's slot.
+fn Work.withdraw_booked_slot(self) { _ = withdraw(@interviewer, @date(17)) }
 
-  // The next batch has one household to book, on the last Wednesday of spring.
-  _ = scenes.add_household(supervisor, "{name}-9", region)
-  offer_singly(interviewer, ["05-25", "05-27"])
+// A colleague who's booked with household 8, for the access test to dismiss.
+fn Work.add_leaver(self) -> Person {
+  leaver = add_interviewer(@supervisor, "{@name}-spare", @region)
+  offer_singly(leaver, [@date(8), @date(10)])
+  @enroll(8)
+  @assign()
+  leaver
+}
 
-  // These still work when they're replayed, after the search has moved the clock.
-  offer_singly(interviewer, ["2028-06-01"])
-  _ = withdraw(interviewer, "2028-06-01")
-  _ = scenes.add_season(supervisor, "trial", "2028-01-01", "2028-01-31")
-  _ = supervisor.delete("/seasons/trial")
-  temp = add_interviewer(supervisor, "{name}-temp", region).id
-  _ = supervisor.put("/staff/{temp}/password", `{"password":"another password"}`)
-  _ = supervisor.delete("/staff/{temp}")
+// Household 1's collection moves again. Its old slot is still an option after the next set-up.
+fn Work.move_collection(self) {
+  offer_singly(@interviewer, [@date(19)])
+  move = scenes.move_to(@date(16), @interviewer, @date(19), 10, note: "At work")
+  _ = @interviewer.client.post(@path(1, "interviews/collection/move"), move)
+  _ = @interviewer.client.get(@path(1, "interviews/collection/options"))
+}
+
+// Leaves the next batch household 9 to book, on the last Wednesday of spring.
+fn Work.prepare_batch(self) {
+  @enroll(9)
+  offer_singly(@interviewer, ["05-25", "05-27"])
+}
+
+// Adds and removes a slot, a season and an account. These requests still work when they're
+// replayed, after the search has moved the clock.
+fn Work.add_and_remove(self) {
+  offer_singly(@interviewer, ["2028-06-01"])
+  _ = withdraw(@interviewer, "2028-06-01")
+  _ = scenes.add_season(@supervisor, "trial", "2028-01-01", "2028-01-31")
+  _ = @supervisor.delete("/seasons/trial")
+  temp = add_interviewer(@supervisor, "{@name}-temp", @region).id
+  _ = scenes.reset(@supervisor, temp, "another password")
+  _ = @supervisor.delete("/staff/{temp}")
+}
+
+// The access test and the search both copy the requests that this sends, and act on what it leaves.
+fn set_up_interviewer(name: Str) -> Customer {
+  admin = log_in("admin")
+  work = start_work(admin, name)
+  work.book_first_week()
+  work.postpone_and_correct()
+  work.report_outcomes()
+  work.withdraw_booked_slot()
+  leaver = work.add_leaver()
+  work.move_collection()
+  work.prepare_batch()
+  work.add_and_remove()
   Customer {
-    people: [client, spare.client],
-    staff: [admin, supervisor],
+    people: [work.interviewer.client, leaver.client],
+    staff: [admin, work.supervisor],
     staff_only: [
       "/staff/*",
       "POST /interviewers",
@@ -115,7 +156,7 @@ fn set_up_interviewer(name: Str) -> Customer {
       "POST /households/:id/loss",
       "PUT /households/:id/back-on",
     ],
-    leavers: [(spare.client, supervisor.new_request("DELETE", "/staff/{spare.id}", ""))],
+    leavers: [(leaver.client, work.supervisor.new_request("DELETE", "/staff/{leaver.id}", ""))],
   }
 }
 
