@@ -10,23 +10,8 @@ postponed, refused, lost and booked.
 data/two-admins.tar.gz is from before one admin could outrank another. It has the admins Ann and Abe,
 and the supervisor Sue, who has the password that Ann gave her.
 """
-import http.client, json, os, pathlib, subprocess, tarfile
-
-
-def call(method, path, token=None, body=None, status=200):
-    connection = http.client.HTTPConnection("127.0.0.1", int(os.environ["PORT"]))
-    headers = {"content-type": "application/json"}
-    if token:
-        headers["authorization"] = "Bearer " + token
-    connection.request(method, path, body and json.dumps(body), headers)
-    reply = connection.getresponse()
-    text = reply.read()
-    assert reply.status == status, (path, reply.status, text)
-    return json.loads(text) if text else None
-
-
-def log_in(name, password):
-    return call("POST", "/login", body={"name": name, "password": password})
+import pathlib, tarfile
+from harness import call, log_in, running_server
 
 
 def check_short_slot():
@@ -68,15 +53,15 @@ def check_two_admins():
     new = {"password": "another password"}
     for caller, other in [(ann, abe), (abe, ann), (ann, bea), (bea, bea)]:
         path = f"/staff/{other['id']}"
-        assert call("DELETE", path, caller["token"], status=403)["error"] == "outranked"
-        assert call("PUT", path + "/password", caller["token"], new, status=403)["error"] == "outranked"
+        assert call("DELETE", path, caller["token"], statuses=[403])["error"] == "outranked"
+        assert call("PUT", path + "/password", caller["token"], new, statuses=[403])["error"] == "outranked"
 
-    call("PUT", f"/staff/{ann['id']}/password", bea["token"], new, status=204)
+    call("PUT", f"/staff/{ann['id']}/password", bea["token"], new, statuses=[204])
     ann = log_in("ann", new["password"])
     assert call("DELETE", f"/staff/{ann['id']}", bea["token"])["needs_password"] == [sue["id"]]
     assert call("DELETE", f"/staff/{abe['id']}", bea["token"])["needs_password"] == []
     for leaver in [ann, abe, sue]:
-        call("GET", "/staff", leaver["token"], status=401)
+        call("GET", "/staff", leaver["token"], statuses=[401])
 
 
 def open_saved(name, *checks, **variables):
@@ -84,15 +69,8 @@ def open_saved(name, *checks, **variables):
     with tarfile.open(pathlib.Path(__file__).parent / "data" / f"{name}.tar.gz") as archive:
         archive.extractall(name)
     for check in checks:
-        with open("server.log", "a") as log:
-            settings = {**os.environ, **variables, "DATA": f"{name}/data"}
-            server = subprocess.Popen([os.environ["PROGRAM"]], env=settings, stdout=subprocess.PIPE, stderr=log)
-        try:
-            server.stdout.readline()
+        with running_server(DATA=f"{name}/data", **variables):
             check()
-        finally:
-            server.terminate()
-            server.wait()
 
 
 open_saved("short-slot", check_short_slot)
