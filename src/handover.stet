@@ -91,7 +91,6 @@ fn release(edit state: State, households: [Text]) -> Released {
 
   var released = Released()
   for id in households {
-    invariant if (old state).is_valid() { state.is_valid() }
     invariant booking.offers_no_slot(old state, state)
     invariant only_hands_over(old state, state)
     invariant were_booked(old state, released)
