@@ -71,7 +71,7 @@ test "a diary is postponed if nobody can take over both of a leaver's interviews
   })
 }
 
-test "a leaver's introduction that has started isn't handed over, though it's not recorded as held" {
+test "a leaver's introduction isn't handed over once it has started" {
   with_colleague((sue, ian, ivy) => {
     offer_slots(ivy, ["03-09", "03-12"])
     wait(7 * day + 3h)
@@ -463,7 +463,7 @@ test "a dismissal never postpones a diary that the slots left free could cover" 
   }
 }
 
-test "a dismissal never postpones a diary with more free slots than earlier ones could take" (
+test "a dismissal keeps a diary that has more free slots than earlier ones could take" (
   cases: [Case; 5],
   free: SlotDates,
 ) {
