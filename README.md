@@ -1,19 +1,26 @@
 # Diary days
 
-An HTTP service that books households' diary days for a time use survey, and the interviews around
-them. Supervisors set targets for each weekday of each season in each region, and interviewers offer
-slots. The service picks every date, replaces those that are postponed, and shows which kinds of day
-are falling short. NOTES.md has the finer rules.
+A time use survey asks households to write down everything they do on one day. If they chose that day,
+they'd choose quiet ones, so this HTTP service chooses it for them. It also books an interviewer to
+explain the diary beforehand (the *introduction*) and to fetch it soon afterward (the *collection*).
+
+Supervisors enroll the households, and set each region a target for each *kind of day*, which is one
+weekday in one season. Interviewers offer *slots*, the times at which they can visit. A supervisor then
+starts a *batch*, which gives out the dates. The service replaces any date that's postponed, and shows
+which kinds of day are falling short. SPEC.md is the owner's brief, and NOTES.md has the finer rules.
 
 ## Running it
+
+Build the server, and start it with a name and a password for its first admin:
 
     stet build
     ADMIN_NAME=admin ADMIN_PASSWORD='a long password' tmp/main
 
-It listens on 127.0.0.1:8080 and saves its data in data/. HOST, PORT and DATA change those.
+It listens on 127.0.0.1:8080 and saves its data in data/. Set `HOST`, `PORT` or `DATA` to change those.
 
-This books one household, postpones its diary by a week and shows what's still short. It needs GNU
-`date`.
+While it runs, paste this into bash in another terminal. It sets up a survey, books one household,
+postpones its diary and shows what's still short. It needs GNU `date`, curl 7.82 or later, and a server
+that has no data yet.
 
     field() { sed "s/.*\"$1\":\"\([^\"]*\)\".*/\1/"; }
     day() { date -d "+$1 days" +%F; }
@@ -32,20 +39,20 @@ This books one household, postpones its diary by a week and shows what's still s
     api POST /households/n-001/postponement '{"date":"'$(day 5)'","note":"In hospital"}'
     api GET /shortfalls
 
-### Replacing an admin
-1. Stop the server, and start it with a new `ADMIN_NAME` and `ADMIN_PASSWORD`. The name has to be one that
-   no account has ever had, or nobody is added. The new admin outranks all earlier ones.
-2. Sign in as the new admin, find the earlier one's `id` in `GET /staff`, and send `DELETE /staff/:id`.
-   Until then they keep their access. If they've only forgotten their password, reset it instead.
-3. Set new passwords for the accounts in the reply's `needs_password`.
+You'll see a line of JSON for each reply, and an empty line for the slots. The first five lines are the
+set-up. The last three show the service at work:
+1. The batch has `assigned` n-001 a diary that's `booked` for 5 days from today. Its `introduction` is
+   the day before and its `collection` the day after, and `still_waiting` is 0.
+2. The postponement moves the diary to the same weekday a week later, 12 days from today. Its interviews
+   are now 6 and 13 days from today.
+3. The shortfalls list all seven weekdays. Six are `short_by` 2, and the diary's comes last, `short_by` 1.
 
-Starting the server with a dismissed admin's name doesn't let them back in. An admin who tries to dismiss
-or reset themselves, or a later admin, gets 403 `outranked`.
+Press Ctrl-C in the first terminal to stop the server.
+
+**Stop the server before you restore a backup.** If the data folder is swapped while it runs, it can go
+on accepting writes and saving them to the old folder.
 
 ## Routes
-
-Bodies are JSON. Dates and times of day are local to the region. The names of regions and seasons,
-and households' ids, have lower-case letters, digits and hyphens.
 
 | Route | Who | What it takes or does |
 |-|-|-|
@@ -84,14 +91,43 @@ and households' ids, have lower-case letters, digits and hyphens.
 | `GET /shortfalls` | supervisor | The 50 (or `?limit=`) kinds of day that are short, in all regions. Those with `dates_left` come first, then the earliest season, the smallest share of its target met, and the larger target |
 | `GET /healthz` | anyone | |
 
-A supervisor may do whatever an interviewer may, and an admin is also a supervisor. A diary's
-`status` is `waiting`, `booked`, `postponed` (with no replacement yet), `collected`, `refused` or `lost`.
-Lists of slots and households come in pages: pass a reply's `next` as `?from=`. A refused request
-gets `{"error": code, "message": …}`. A write that repeats an `Idempotency-Key` isn't done twice.
+### Sending requests
+Bodies are JSON, and dates and times of day are local to the region. Send the `token` from `POST /login`
+as `Authorization: Bearer …`. A supervisor may do whatever an interviewer may, and an admin is also a
+supervisor.
+
+A refused request gets `{"error": code, "message": …}`. A write that repeats an `Idempotency-Key` isn't
+done twice. Lists of slots and households come in pages, so pass a reply's `next` as `?from=` to get the
+next one. An empty `?status=` or `?overdue=` filters nothing.
+
+### Setting up a survey
+Seasons are shared by all regions, last 7 to 366 days and don't overlap. A survey can have 1,000 regions
+and 200 seasons, and an interviewer 3,000 upcoming slots, at most 730 days ahead. A body or a query that
+goes past one of the limits below gets 400. Lengths are in characters and not bytes, so "é" counts as one.
+
+| Value | Limit |
+|-|-|
+| A household's id, or the name of a region or a season | 1 to 40 lower-case letters, digits or hyphens |
+| An address | 1 to 500 characters |
+| A household's members | 1 to 50 names, each of 1 to 100 characters |
+| A note | At most 500 characters |
+| A target | 0 to 1,000,000 |
+| `?limit=`, on a batch or a list | 1 to 500 |
+
+### Giving out dates
+A diary's `status` is `waiting` until a batch gives it a date, and then `booked`. It's `postponed` while
+it waits for a replacement, and it ends as `collected`, `refused` or `lost`.
 
 **A batch can use only the weeks that have slots.** If those are only a season's first, its whole target
 is met there, coverage shows nothing short, and no later batch moves those dates. So have slots offered
 for all of a season before you give out its dates.
+
+**A batch ignores a `limit` in its body.** Send it in the query, as in `?limit=1`. Otherwise the batch
+books up to 500 households, which can't be undone.
+
+### Postponing a diary
+A postponed diary gets the earliest later date of its weekday and season that can have both interviews,
+which are booked afresh.
 
 With `back_on`, a diary moves on by as many weeks as it takes to have both interviews on or after that
 date, and at least one. If no such date in its season can be booked yet, it's `postponed`, and later
@@ -99,16 +135,26 @@ batches heed `back_on` too. Earlier slots aren't among its options, and never ta
 booked or postponed diary shows its `back_on` until its next postponement, whatever causes that, or
 until it's corrected.
 
-A `slot` that isn't an option gets 409 `not_an_option`, and recording an interview as held or missed
-before it starts gets 409 `too_early`. A held introduction gets 409 `held` from its options, a move,
-another report or the withdrawal of its slot. Each entry in a history has the `outcome`
-`postponement`, `refusal`, `loss`, `collection`, `introduction`, `moved_introduction`,
-`moved_collection`, `missed_introduction`, `missed_collection` or `correction`. A miss that postpones the
-diary is followed by a `postponement`. A `correction` has the date that the diary was postponed from.
+### Moving an interview, and reporting on it
+To move an interview, list its options and send one of them back. A `slot` that isn't an option gets 409
+`not_an_option`. Recording an interview as held or missed before it starts gets 409 `too_early`. A held
+introduction gets 409 `held` from its options, a move, another report or the withdrawal of its slot.
+
+### Reading a household's history
+Each entry in a history has the `outcome` `postponement`, `refusal`, `loss`, `collection`, `introduction`,
+`moved_introduction`, `moved_collection`, `missed_introduction`, `missed_collection` or `correction`. A
+miss that postpones the diary is followed by a `postponement`. Each correction of a `back_on` adds a
+`correction`, even if it changes nothing, with the date that the diary was postponed from.
 
 Each interview that a withdrawal or a dismissal moves adds `moved_introduction` or `moved_collection`, in
 that order, by the caller and with the diary's date. Its note is "The slot was withdrawn." or "The
 interviewer left."
+
+### Dismissing staff
+When you dismiss an interviewer, colleagues take the interviews that haven't started, and a diary that
+they can't cover is postponed. So have a successor offer their slots first. A diary that can't be covered
+stays booked for a supervisor to collect if its day has begun, as does one whose collection has started
+or is overdue.
 
 Dismissing a supervisor or an admin stops every password that they set, by adding an account or resetting
 it, and ends those accounts' sessions. It leaves alone one that its owner has since changed, or that someone
@@ -119,17 +165,38 @@ The service can't tell who set a password before it began to record that, or who
 from inside an account. It counts both as the owner's own, so a dismissal doesn't stop them. Reset any
 that a leaver may know.
 
+### Replacing an admin
+1. Stop the server, and start it with a new `ADMIN_NAME` and `ADMIN_PASSWORD`. The name has to be one that
+   no account has ever had, or nobody is added. The new admin outranks all earlier ones.
+2. Sign in as the new admin, find the earlier one's `id` in `GET /staff`, and send `DELETE /staff/:id`.
+   Until then they keep their access. If they've only forgotten their password, reset it instead.
+3. Set new passwords for the accounts in the reply's `needs_password`.
+
+Starting the server with the name of an existing account changes neither its password nor its role, and
+doesn't let a dismissed admin back in. An admin who tries to dismiss or reset themselves, or a later
+admin, gets 403 `outranked`.
+
 ## How sure each rule is
+
+The brief has four rules.
+1. **A postponed diary keeps its day of the week and stays within its season.** This is proved for every
+   route: a diary never moves except to a later date of the same weekday and season, even if its
+   `back_on` is corrected.
+2. **All members of a household share one diary date.** This is true by the types: a household has one
+   diary date, and its members have none of their own.
+3. **No date is confirmed without both interviews.** By the types, a booking has both. It's proved for
+   every route that each booked household has its own slot for each of them, and that no other slot is
+   taken. The slot's interviewer may have left since. That the interviews are 1 to 7 days before and 1 to
+   3 days after is checked at every change.
+4. **Each household counts once toward the targets.** This is proved of the function that counts: it has
+   each of the region's households that's booked or collected on that kind of day, once. That the routes
+   call it with the right data, use its answer and keep count during a batch is only tested.
 
 The proofs trust the store, and trust sign-in to say who is calling. They start from an empty server,
 so they wouldn't mend data that was already wrong. Two things that they rest on are only tested: that
 valid requests are accepted at all, and that a region's date and time are read correctly from the clock.
 
-**Proved for every route**
-- Each booked household has its own slot for each of its two interviews, and no other slot is taken.
-  The slot's interviewer may have left since.
-- A diary never moves except to a later date of the same weekday and season, even if its `back_on` is
-  corrected.
+### Proved for every route
 - A household that has had a date is never removed.
 - A diary is collected only after the day that it's booked for.
 - A collection, a refusal or a loss is final, and only a supervisor records a loss.
@@ -155,13 +222,12 @@ valid requests are accepted at all, and that a region's date and time are read c
   owner or a supervisor clears it. That every password gets this record, and that a dismissal stops the
   right ones, are only tested.
 
-**Proved of one function.** That the routes call each of these with the right data, and use its answer,
-is only tested.
+### Proved of one function
+That the routes call each of these with the right data, and use its answer, is only tested.
 - The list of a diary's possible replacements has every later date of its weekday and season, in order.
   That the diary gets the first one that can be booked is only tested, since the search skips the dates
   that it has ruled out.
-- A target is read for the right weekday. The count that's compared with it has each of the region's
-  households that's booked or collected on that kind of day, once.
+- A target is read for the right weekday.
 - Among the dates still open in a batch, the one chosen is on a kind of day that has met the smallest
   share of its target. Listing those dates, keeping their counts during the batch, and breaking ties so
   as to spread them over the weeks are only tested.
@@ -176,12 +242,9 @@ is only tested.
 - Asking to see another interviewer's household gets the same refusal as if it didn't exist. Who lives
   there changes nothing that's shown of any other. The other routes are only tested for leaks.
 
-**True by the types:** a household has one diary date, and its members have none of their own. A
-booking has both interviews.
-
-**Checked at every change,** which saves nothing if a check fails:
-- The interviews are 1 to 7 days before and 1 to 3 days after, and none is booked for the region's
-  today or earlier.
+### Checked at every change
+A change that fails one of these checks saves nothing.
+- No interview is booked for the region's today or earlier.
 - No interview is before its diary's `back_on`. Nor does a postponement that drops a `back_on` book one
   before it.
 - An interviewer's slots don't overlap. Each interview has its own slot, so nor do their interviews.
@@ -189,14 +252,19 @@ booking has both interviews.
 - No first date goes over its target.
 - No date is in two seasons, and a season that has diaries stays as it is.
 
-**Only tested:** the random order of a batch, that a date which one household's `back_on` rules out is
-still open to the others, which diaries a dismissal keeps and that it postpones none that the free slots
-could cover, the reports and overdue lists, the quotas, accounts and which admin outranks which, and who
-may read each route. The tests include a slow model of the rules, handovers against every way of sharing
-out the slots, shortfalls and the spread over weeks on drawn surveys, passwords and admins on drawn
-histories, generated requests, every route as every kind of caller, both sides of a region's midnight,
-races, crashes and disk faults. test/large.py runs the built server at the limits of each request, and
-test/old_data.py on data that earlier builds saved.
+### Only tested
+- A batch goes in a random order, and a date that one household's `back_on` rules out is still open to
+  the others.
+- A dismissal keeps the right diaries, and postpones none that the free slots could cover.
+- The reports and the overdue lists are right, and the limits above are kept.
+- Accounts work, the right admin outranks another, and only the right callers may read each route.
 
-The search of generated requests has 128 seeds. `stet test --thorough` tries the first 48, and
-`slow/other_seeds.py` the other 80. That takes about half an hour, so it's run by hand.
+The tests include a slow model of the rules, handovers against every way of sharing out the slots,
+shortfalls and the spread over weeks on drawn surveys, passwords and admins on drawn histories, generated
+requests, every route as every kind of caller, both sides of a region's midnight, races, crashes and disk
+faults. test/large.py runs the built server at the limits of each request, and test/old_data.py runs it
+on data that earlier builds saved.
+
+`stet prove --thorough` runs the proofs, and `stet test --thorough --scripts` runs the tests. The search
+of generated requests has 128 seeds, and that command tries the first 48. `slow/other_seeds.py` tries the
+other 80. That takes about half an hour, so it's run by hand.
